@@ -1,0 +1,3 @@
+# doccheck
+
+Checks the command lines in Markdown tutorials against a description of the tool that they use.
