@@ -1,0 +1,9 @@
+// What the checker reports.
+
+pub table Code | label: Str {
+  markup       | "markup"
+}
+
+// `at` is an offset in the bytes of the tutorial. Every stage keeps such offsets, and none works on
+// a joined copy of the lines, so a finding needs no mapping back.
+pub data Finding { at: Size, code: Code, message: Text }

@@ -1,0 +1,197 @@
+// Splits a Markdown document into code blocks, comments and lines of prose.
+import ./findings { Finding }
+
+// A piece of one line of the document, and the offset at which it starts.
+pub data Line { at: Size, text: Str }
+
+pub data Block {
+  at: Size,
+  info: Str,          // What follows the opening fence, such as `bash title="x"`.
+  lines: List<Line>,  // Without the block's own indentation and quote marks.
+}
+
+pub data Part { indent: Size, content: Content }
+
+// A line of prose is trimmed, and is never blank.
+pub type Content = prose(Line) | comment(Line) | code(Block)
+
+pub const blanks = ascii_set(" \t")
+const digits = ascii_set("0123456789")
+
+pub fn Line.after(self, count: Int) -> Line { Line { at: @at + count, text: @text[count..] } }
+
+pub fn Line.trimmed(self) -> Line {
+  rest = @after(@text.bytes.skip(0, blanks))
+  Line { at: rest.at, text: rest.text.trim_end() }
+}
+
+fn column_after(column: Size, blank: u8) -> Size {
+  if blank == '\t' { column + 4 - column % 4 } else { column + 1 }
+}
+
+pub fn Line.indent(self) -> Size {
+  var column: Size = 0
+  for blank in @text.bytes.span(blanks) { column = column_after(column, blank) }
+  column
+}
+
+// Removes at most `columns` of indentation.
+fn Line.dedented(self, columns: Size) -> Line {
+  var column: Size = 0, count = 0
+  while column < columns and @text.get(count) is some(byte) and blanks.has(byte) {
+    column = column_after(column, byte)
+    count += 1
+  }
+
+  @after(count)
+}
+
+// Removes the marks of at most `limit` levels of block quote, and says how many there were.
+fn Line.unquoted(self, limit: Size) -> (Line, Size) {
+  var line = self, depth: Size = 0
+  while depth < limit {
+    start = line.text.bytes.skip(0, blanks)
+    if line.text.get(start) != '>' { break }
+    line = line.after(start + 1).dedented(1)
+    depth += 1
+  }
+
+  (line, depth)
+}
+
+fn split_lines(source: Str) -> List<Line> {
+  var lines = List<Line>(), at: Size = 0
+  for text in source.split('\n') {
+    lines.push(Line { at, text: text.trim_suffix("\r") })
+    at += text.size + 1
+  }
+
+  lines
+}
+
+// Returns the size of the `- ` or `1. ` that begins a list item, or 0 if there's none.
+fn bullet_size(text: Str) -> Size {
+  number = text.bytes.skip(0, digits)
+  mark = text.get(number) else return 0
+  is_mark = if number == 0 { mark is '-' | '*' | '+' } else { mark is '.' | ')' }
+  end = text.bytes.skip(number + 1, blanks)
+  if is_mark and end > number + 1 { end } else { 0 }
+}
+
+type Fence { at: Size, marks: Str, info: Str, indent: Size }
+
+fn opening_fence(line: Line) -> Fence? {
+  item = line.trimmed()
+  bullet = bullet_size(item.text)
+  rest = item.after(bullet)
+  info = match try rest.text.get(0) {
+    '`' => rest.text.trim_start_chars("`")
+    '~' => rest.text.trim_start_chars("~")
+    else => return none
+  }
+
+  marks = rest.text[..rest.text.size - info.size]
+  is_inline_code = marks.starts_with("`") and info.has('`')
+  if marks.size < 3 or is_inline_code { return none }
+
+  Fence { at: rest.at, marks, info: info.trim(), indent: line.indent() + bullet }
+}
+
+fn Fence.is_closed_by(self, line: Line) -> Bool {
+  text = line.text.trim()
+  text.starts_with(@marks) and text.bytes.all(b => b == text[0]) and line.indent() < @indent + 4
+}
+
+type Reader {
+  lines: List<Line>,
+  next: Size = 0,
+  parts: List<Part> = [],
+  findings: List<Finding> = [],
+}
+
+// A fence counts at any indentation, since lists and tabs indent the blocks that are in them.
+pub fn parse(source: Str) -> (List<Part>, List<Finding>) {
+  var reader = Reader { lines: split_lines(source) }
+  while reader.next < reader.lines.size {
+    (line, depth) = reader.lines[reader.next].unquoted(source.size)
+    reader.next += 1
+    if opening_fence(line) is some(fence) {
+      reader.read_fenced(fence, line.indent(), depth)
+    } else if not line.text.is_blank() {
+      reader.read_prose(line)
+    }
+  }
+
+  (reader.parts, reader.findings)
+}
+
+fn Reader.read_fenced(edit self, fence: Fence, indent: Size, quote_depth: Size) {
+  from fence
+
+  var lines = List<Line>()
+  loop {
+    // The rest of the document is probably prose, so none of it is taken for code.
+    whole = @lines.get(@next) else return @never_closed(fence.at, "code block")
+    (line, depth) = whole.unquoted(quote_depth)
+    if depth < quote_depth { break }  // A block ends with the quote that it's in.
+    @next += 1
+    if fence.is_closed_by(line) { break }
+    lines.push(line.dedented(fence.indent))
+  }
+
+  @parts.push(Part { indent, content: :code(Block { at: fence.at, info: fence.info, lines }) })
+}
+
+fn Reader.never_closed(edit self, at: Size, what: Str) {
+  message = "this {what} is never closed, so the rest of the file isn't checked"
+  @findings.push(Finding { at, code: :markup, message })
+}
+
+// MDX has the second kind of comment in place of HTML's.
+table Comment | opener: Str | closer: Str {
+  html        | "<!--"      | "-->"
+  mdx         | "\{/*"      | "*/}"
+}
+
+// Finds the first comment in a line that isn't inside `inline code`.
+fn find_comment(text: Str) -> (Size, Comment)? {
+  var is_in_code = false
+  for at, byte in text.bytes {
+    if byte == '`' { is_in_code = not is_in_code }
+    if is_in_code or byte is not ('<' | '{') { continue }
+    for kind in Comment.all {
+      if text[at..].starts_with(kind.opener) { return (at, kind) }
+    }
+  }
+
+  none
+}
+
+// Only a comment that begins its line can go on to later ones, and hide the blocks there.
+fn Reader.read_prose(edit self, whole: Line) {
+  from whole
+
+  line = whole.trimmed()
+  indent = whole.indent()
+  if find_comment(line.text) is not some((0, _)) {
+    @parts.push(Part { indent, content: :prose(line) })
+  }
+
+  var rest = line
+  while find_comment(rest.text) is some((start, kind)) {
+    opened_at = rest.at + start
+    rest = rest.after(start + kind.opener.size)
+    loop {
+      (text, after) = rest.text.cut_text(kind.closer)
+      if after is none and opened_at != line.at { return }
+      @parts.push(Part { indent, content: :comment(Line { at: rest.at, text }.trimmed()) })
+      if after is not none {
+        rest = rest.after(text.size + kind.closer.size)
+        break
+      }
+
+      rest = @lines.get(@next) else return @never_closed(opened_at, "comment")
+      @next += 1
+    }
+  }
+}

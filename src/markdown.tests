@@ -1,0 +1,68 @@
+// Shows each code block as its info string and then its lines.
+fn blocks(source: Str) -> List<Text> {
+  parse(source).0.filter_map(part => {
+    :code(block) = part.content else return none
+    "{block.info}: {block.lines.map(line => line.text).join("|")}"
+  })
+}
+
+fn comments(source: Str) -> List<Str> {
+  parse(source).0.filter_map(part => if part.content is :comment(line) { line.text } else { none })
+}
+
+test "fenced blocks are found" {
+  expect blocks("a\n```sh\nx\n\n  y\n```\nb\n~~~ text\nz\n~~~") == ["sh: x||  y", "text: z"]
+  expect blocks("```sh\r\nx\r\n```\r\n") == ["sh: x"]
+  expect blocks("```inline``` code\n``\nx\n``") == []
+}
+
+test "only a matching fence closes a block" {
+  expect blocks("````md\n```sh\nx\n```\n````") == ["md: ```sh|x|```"]
+  expect blocks("```\n~~~\n```sh\n    ```\n`````") == [": ~~~|```sh|    ```"]
+}
+
+test "blocks in lists and quotes lose their margins" {
+  expect blocks("1. Run:\n\n    ```sh\n    x\n      y\n    ```") == ["sh: x|  y"]
+  expect blocks("10. ```sh\n    x\n    ```") == ["sh: x"]
+  expect blocks("\t```sh\n\tx\n\t```") == ["sh: x"]
+  expect blocks("> ```sh\n> x\n> > y\n> ```") == ["sh: x|> y"]
+  expect blocks("> ```sh\n> x\n\n```sh\ny\n```") == ["sh: x", "sh: y"]
+}
+
+test "a comment hides the blocks in it" {
+  expect blocks("<!--\n```sh\nx\n```\n-->\n```sh\ny\n```") == ["sh: y"]
+  expect blocks("\{/*\n```sh\nx\n```\n*/}") == []
+  expect blocks("Write <!-- to begin one.\n```sh\nx\n```") == ["sh: x"]
+  expect comments("a <!-- b --> `<!-- c -->` \{/* d */}\n<!-- e\n  f -->") == ["b", "d", "e", "f"]
+}
+
+test "what's never closed is reported, and isn't code" {
+  source = each("a\n```sh\nx\n", "a\n<!--\n```sh\nx\n```\n")
+  expect blocks(source) == []
+  expect parse(source).1.map(finding => (finding.at, finding.code)) == [(2, :markup)]
+}
+
+table Fragment | text: Str {
+  fence        | "```"
+  newline      | "\n"
+  crlf         | "\r\n"
+  quote        | "> "
+  bullet       | "- "
+  space        | "  "
+  tab          | "\t"
+  open         | "<!--"
+  close        | "-->"
+  word         | "né"
+}
+
+test "every line is where it says that it is" (fragments: List<Fragment>) {
+  source = fragments.map(fragment => fragment.text).join("")
+  for part in parse(source).0 {
+    lines: List<Line> = match part.content {
+      :prose(line) | :comment(line) => [line]
+      :code(block) => block.lines
+    }
+
+    for line in lines { expect source[line.at..].starts_with(line.text) }
+  }
+}
