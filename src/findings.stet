@@ -2,6 +2,7 @@
 
 pub table Code | label: Str {
   markup       | "markup"
+  syntax       | "syntax"
 }
 
 // `at` is an offset in the bytes of the tutorial. Every stage keeps such offsets, and none works on

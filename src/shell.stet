@@ -1,0 +1,348 @@
+// Splits lines of shell into commands and words, as a shell would, and runs nothing.
+import ./findings { Finding }
+import ./markdown { Line, blanks }
+
+pub type Piece =
+  | literal(Text)
+  | variable(Text)
+  | computed(Text)  // Only known when it runs, like $(date). It holds what was written.
+
+pub data Word { at: Size, pieces: List<Piece> }
+
+pub data Command {
+  words: List<Word> = [],
+  slips: List<Finding> = [],   // Mistakes in how its lines are continued.
+  has_fallback: Bool = false,  // It's followed by ||.
+}
+
+// Commands are in the order that they'd run, so one in $(…) comes before the one that it's in.
+pub data Script { commands: List<Command>, broken: Broken? }
+
+// Something is never closed, so the lines from `unread` on have no commands.
+pub data Broken { finding: Finding, unread: Size }
+
+pub fn Piece.text(self) -> Text {
+  match self {
+    :literal(text) | :computed(text) => text
+    :variable(name) => "${name}"
+  }
+}
+
+pub fn Word.text(self) -> Text { @pieces.map(piece => piece.text()).join("") }
+
+fn Word.add(edit self, text: Str) {
+  if edit @pieces.last() is some(:literal(last)) {
+    last.add(text)
+  } else {
+    @pieces.push(:literal(text))
+  }
+}
+
+// Reads every line as a command.
+pub fn read_script(lines: [Line]) -> Script { read(lines, is_script: true) }
+
+// Reads the first line and those that continue it. The rest may be output, and isn't looked at.
+pub fn read_first(lines: [Line]) -> Script { read(lines, is_script: false) }
+
+pub const name_bytes = ascii_set_where(c => c is 'a'..='z' | 'A'..='Z' | '0'..='9' | '_')
+const redirection_bytes = ascii_set("<>&")
+
+type Reader {
+  lines: [Line],
+  is_script: Bool,
+  row: Size = 0,
+  rest: Line,  // What's left of the line at `row`.
+  commands: List<Command> = [],
+  here_documents: List<Word> = [],  // The end marks of those that start on the next line.
+}
+
+// What ends the commands that are being read.
+type Closer = line_end | parenthesis | backtick
+
+type Unclosed { at: Size, what: Text }
+
+fn read(lines: [Line], is_script: Bool) -> Script {
+  first = lines.first() else return Script { commands: [], broken: none }
+  var reader = Reader { lines, is_script, rest: first }
+  loop {
+    unread = reader.row
+    complete = reader.commands.size
+    at = reader.rest.trimmed().at
+    reader.read_commands(:line_end, at) catch e {
+      reader.commands.truncate(complete)
+      finding = match e {
+        Unclosed(open) => Finding {
+          at: open.at,
+          code: :syntax,
+          message: "this {open.what} is never closed",
+        }
+        TooDeep(_) => Finding { at, code: :syntax, message: "this command is nested too deeply" }
+      }
+
+      return Script { commands: reader.commands, broken: Broken { finding, unread } }
+    }
+
+    if not is_script or not reader.next_line() { break }
+  }
+
+  Script { commands: reader.commands, broken: none }
+}
+
+fn Reader.next_line(edit self) -> Bool {
+  @rest = @lines.get(@row + 1) else return false
+  @row += 1
+  true
+}
+
+fn Reader.peek(self, ahead: Size = 0) -> u8? { @rest.text.get(ahead) }
+
+fn Reader.skip(edit self, count: Int) { @rest = @rest.after(count) }
+
+fn Reader.skip_blanks(edit self) { @skip(@rest.text.bytes.skip(0, blanks)) }
+
+fn Reader.eat(edit self, text: Str) -> Bool {
+  if not @rest.text.starts_with(text) { return false }
+  @skip(text.size)
+  true
+}
+
+fn Reader.move_to(edit self, edit word: Word, count: Int) {
+  word.add(@rest.text[..count])
+  @skip(count)
+}
+
+fn Reader.move_char_to(edit self, edit word: Word) {
+  @move_to(edit word, @rest.text.first_chars(1).size)
+}
+
+fn Reader.finish(edit self, edit command: Command) {
+  done = replace(edit command, Command {})
+  if not done.words.is_empty() { @commands.push(done) }
+}
+
+fn Reader.read_commands(edit self, closer: Closer, opened_at: Size) {
+  max_depth 200  // Deeper input is reported, and can't overflow the stack.
+
+  var command = Command {}, needs_more = false
+  loop {
+    @skip_blanks()
+    if @continue_line(edit command) { continue }
+    if @peek() is none | some('#') {
+      if @continue_without_backslash(edit command) { continue }
+      needs_more = needs_more and command.words.is_empty()
+      @finish(edit command)
+      @skip_here_documents()
+      if closer is :line_end and not needs_more { return }
+      if @next_line() { continue }
+      if closer is :line_end { return }
+      fail Unclosed {
+        at: opened_at,
+        what: if closer is :backtick { "backtick" } else { "parenthesis" },
+      }
+    }
+
+    if (closer is :parenthesis and @eat(")")) or (closer is :backtick and @eat("`")) {
+      return @finish(edit command)
+    }
+
+    if @skip_redirection(closer) { continue }
+    if @peek() is some(';' | '&' | '|' | ')') {
+      command.has_fallback = @eat("||")
+      needs_more = command.has_fallback or @eat("&&") or @eat("|")
+      if not needs_more { @skip(1) }
+      @finish(edit command)
+    } else {
+      word = @read_word(closer)
+      command.words.push(word)
+    }
+  }
+}
+
+// Goes on to the next line if this one has only a backslash left. A shell wouldn't do so if there
+// are spaces or a comment after it, but the writer meant it to, so that's reported and forgiven.
+fn Reader.continue_line(edit self, edit command: Command) -> Bool {
+  if not @is_at_continuation() { return false }
+  at = @rest.at
+  if @rest.text.size > 1 {
+    message = "this doesn't continue the line, because it isn't the last character"
+    command.slips.push(Finding { at, code: :syntax, message })
+  }
+
+  if not @next_line() {
+    command.slips.push(Finding {
+      at,
+      code: :syntax,
+      message: "the line is continued, but nothing follows",
+    })
+
+    @skip(@rest.text.size)
+  }
+
+  true
+}
+
+fn Reader.is_at_continuation(self) -> Bool {
+  after = @rest.text.strip_prefix("\\") else return false
+  remark = after.trim_start()
+  remark.is_empty() or (remark.size < after.size and remark.starts_with("#"))
+}
+
+// In a script, an indented line that begins with a long option was meant to continue the last one.
+fn Reader.continue_without_backslash(edit self, edit command: Command) -> Bool {
+  next = @lines.get(@row + 1) else return false
+  start = next.trimmed()
+  is_option = start.text.starts_with("--") and start.text.get(2) is some('a'..='z')
+  is_open = @is_script and not command.words.is_empty() and @here_documents.is_empty()
+  if not (is_open and is_option and next.indent() > 0) { return false }
+
+  message = "this is cut off from its command, because the line before isn't continued"
+  command.slips.push(Finding { at: start.at, code: :syntax, message })
+  @next_line()
+}
+
+fn Reader.skip_redirection(edit self, closer: Closer) -> Bool {
+  if @eat("<<") {
+    if @eat("<") {
+      @skip_blanks()
+      _ = @read_word(closer)
+      return true
+    }
+
+    _ = @eat("-")
+    @skip_blanks()
+    end_mark = @read_word(closer)
+
+    // $((1 << 2)) is a shift.
+    if end_mark.text().get(0) is some(first) and not first.is_digit() {
+      @here_documents.push(end_mark)
+    }
+
+    return true
+  }
+
+  descriptor = if @peek() is some('0'..='9' | '&') { 1 } else { 0 }
+  if @peek(descriptor) is not some('<' | '>') or bracketed_size(@rest.text[descriptor..]) > 0 {
+    return false
+  }
+
+  @skip(@rest.text.bytes.skip(descriptor, redirection_bytes))
+  @skip_blanks()
+  _ = @read_word(closer)
+  true
+}
+
+fn Reader.skip_here_documents(edit self) {
+  for end_mark in replace(edit @here_documents, []) {
+    mark = end_mark.text()
+    loop {
+      if not @next_line() { fail Unclosed { at: end_mark.at, what: "here-document" } }
+      if @rest.text.trim() == mark { break }
+    }
+
+    @skip(@rest.text.size)
+  }
+}
+
+const angles = ascii_set("<>")
+const squares = ascii_set("[]")
+const braces = ascii_set("\{}")
+
+// Returns the size of the <placeholder>, [placeholder] or {{ placeholder }} that `text` begins
+// with, or 0. It's kept in one word, whatever a shell would make of it. `<in >out` and `[ -f x ]`
+// aren't placeholders, as their spaces show.
+fn bracketed_size(text: Str) -> Size {
+  if text.strip_prefix("\{\{") is some(inner) {
+    end = inner.bytes.find_in_or_end(braces)
+    return if inner[end..].starts_with("}}") { end + 4 } else { 0 }
+  }
+
+  (set, closer) = match text.get(0) {
+    some('<') => (angles, ">")
+    some('[') => (squares, "]")
+    some('{') => (braces, "}")
+    else => return 0
+  }
+
+  (inner, _) = text[1..].cut_in(set)
+  is_plain = not inner.bytes.any(b => b is '"' | '\'' | '$' | '`' | '(' | ';')
+  is_tight = not inner.is_empty() and inner == inner.trim()
+  if is_plain and is_tight and text[1 + inner.size..].starts_with(closer) {
+    inner.size + 2
+  } else {
+    0
+  }
+}
+
+fn Reader.read_word(edit self, closer: Closer) -> Word {
+  var word = Word { at: @rest.at, pieces: [] }
+  while @peek() is some(byte) {
+    bracketed = bracketed_size(@rest.text)
+    match byte {
+      _ if bracketed > 0 => @move_to(edit word, bracketed)
+      ' ' | '\t' | ';' | '&' | '|' | ')' | '<' | '>' => break
+      '`' if closer is :backtick => break
+      '\\' => {
+        // A word goes on across a proper continuation. Any other is left to be reported.
+        if @rest.text.size == 1 and @next_line() { continue }
+        if @is_at_continuation() { break }
+        @skip(1)
+        @move_char_to(edit word)
+      }
+      '\'' | '"' => @read_quoted(edit word, byte)
+      '$' | '`' | '(' => @read_expansion(edit word)
+      else => @move_char_to(edit word)
+    }
+  }
+
+  word
+}
+
+fn Reader.read_quoted(edit self, edit word: Word, quote: u8) {
+  opened_at = @rest.at
+  expands = quote == '"'
+  @skip(1)
+  loop {
+    match @peek() {
+      some(byte) if byte == quote => return @skip(1)
+      some('$' | '`') if expands => @read_expansion(edit word)
+      some('\\') if expands and @peek(1) is some('$' | '`' | '"' | '\\') => {
+        @skip(1)
+        @move_char_to(edit word)
+      }
+      some('\\') if expands and @peek(1) is none => {
+        if not @next_line() { fail Unclosed { at: opened_at, what: "quote" } }
+      }
+      some(_) => @move_char_to(edit word)
+      none => {
+        if not @next_line() { fail Unclosed { at: opened_at, what: "quote" } }
+        word.add("\n")
+      }
+    }
+  }
+}
+
+// Reads what begins with $, a backtick or a parenthesis.
+fn Reader.read_expansion(edit self, edit word: Word) {
+  start = @rest
+  row = @row
+  if @eat("$(") or @eat("(") {
+    @read_commands(:parenthesis, start.at)
+  } else if @eat("`") {
+    @read_commands(:backtick, start.at)
+  } else if @eat("$\{") {
+    (inner, after) = @rest.text.cut('}')
+    if after is none { fail Unclosed { at: start.at, what: "brace" } }
+    @skip(inner.size + 1)
+    if inner.bytes.all(b => name_bytes.has(b)) { return word.pieces.push(:variable(inner)) }
+    if inner.starts_with("\{") { _ = @eat("}") }
+  } else {
+    @skip(1)
+    name = @rest.text[..@rest.text.bytes.skip(0, name_bytes)]
+    @skip(name.size)
+    if name.is_empty() { return word.add("$") }
+    if name != "RANDOM" { return word.pieces.push(:variable(name)) }
+  }
+
+  written: Text = if row == @row { start.text[..@rest.at - start.at] } else { "{start.text}…" }
+  word.pieces.push(:computed(written))
+}
