@@ -1,5 +1,6 @@
 // Splits a Markdown document into code blocks, comments and lines of prose.
 import ./findings { Finding }
+import ./prompts
 
 // A piece of one line of the document, and the offset at which it starts.
 pub data Line { at: Size, text: Str }
@@ -117,6 +118,8 @@ pub fn parse(source: Str) -> (List<Part>, List<Finding>) {
     reader.next += 1
     if opening_fence(line) is some(fence) {
       reader.read_fenced(fence, line.indent(), depth)
+    } else if reader.starts_indented_session(line) {
+      reader.read_indented(line)
     } else if not line.text.is_blank() {
       reader.read_prose(line)
     }
@@ -140,6 +143,26 @@ fn Reader.read_fenced(edit self, fence: Fence, indent: Size, quote_depth: Size) 
   }
 
   @parts.push(Part { indent, content: :code(Block { at: fence.at, info: fence.info, lines }) })
+}
+
+// Indentation alone may also mean a list or a tab, so it's only code if it begins with a prompt.
+fn Reader.starts_indented_session(self, line: Line) -> Bool {
+  follows_blank = @next == 1 or @lines[@next - 2].text.is_blank()
+  follows_blank and line.indent() >= 4 and prompts.size(line.trimmed().text) is not none
+}
+
+fn Reader.read_indented(edit self, first: Line) {
+  from first
+
+  indent = first.indent()
+  var lines: List<Line> = [first.dedented(indent)]
+  while @lines.get(@next) is some(line) and (line.text.is_blank() or line.indent() >= indent) {
+    if opening_fence(line) is not none { break }
+    lines.push(line.dedented(indent))
+    @next += 1
+  }
+
+  @parts.push(Part { indent, content: :code(Block { at: lines[0].at, info: "", lines }) })
 }
 
 fn Reader.never_closed(edit self, at: Size, what: Str) {

@@ -29,6 +29,12 @@ test "blocks in lists and quotes lose their margins" {
   expect blocks("> ```sh\n> x\n\n```sh\ny\n```") == ["sh: x", "sh: y"]
 }
 
+test "an indented block is code if it begins with a prompt" {
+  expect blocks("Run:\n\n    $ x\n      y\n\n    $ z\nDone.") == [": $ x|  y||$ z"]
+  expect blocks("Run:\n\n    x\n") == []
+  expect blocks("It costs\n    $ 5 a day.") == []
+}
+
 test "a comment hides the blocks in it" {
   expect blocks("<!--\n```sh\nx\n```\n-->\n```sh\ny\n```") == ["sh: y"]
   expect blocks("\{/*\n```sh\nx\n```\n*/}") == []

@@ -1,0 +1,138 @@
+// Tells the commands in a code block from sample output. When in doubt, it's output.
+import ./findings { Finding }
+import ./markdown { Block, Line }
+import ./prompts
+import ./shell
+
+// A script is commands, unless it has prompts. A session has commands only after its prompts. A
+// block with no language is a session if it begins with a prompt.
+type Language = script | session | unlabeled | other
+
+table language(name: Str) -> Language {
+  "sh" or "bash" or "zsh" or "ksh" or "shell" or "shellscript" => :script
+  "azurecli" or "azurecli-interactive" => :script
+  "console" or "terminal" or "shell-session" or "shellsession" => :session
+  "sh-session" or "bash-session"       => :session
+  ""                                   => :unlabeled
+  else                                 => :other
+}
+
+// The commands of a block, whichever program they run, and the faults that hide some of `tool`'s.
+pub data Listing { commands: List<shell.Command> = [], findings: List<Finding> = [] }
+
+// `lead_in` is the line of prose just before the block, if there is one.
+pub fn read(block: Block, lead_in: Str, tool: Str) -> Listing {
+  var listing = Listing {}
+  info = block.info.lower_ascii()
+  labels = words_of(info)
+  name = labels.first() else ""
+  kind = if name == tool { Language.script } else { language(name) }
+  first = block.lines.first_where(line => not line.text.is_blank()) else return listing
+  if kind is :other or labels.has("output") or announces_output(lead_in) { return listing }
+
+  // Output that suggests a command usually indents it, so a prompt only counts at the margin.
+  margin = first.indent()
+  if kind is :unlabeled and typed_text(first, margin) is none { return listing }
+
+  if kind is :script and block.lines.all(line => typed_text(line, margin) is none) {
+    lines = before_output(block.lines)
+    listing.add(shell.read_script(lines), lines, tool)
+  } else {
+    for lines in entries(block.lines, margin) { listing.add(shell.read_first(lines), lines, tool) }
+  }
+
+  listing
+}
+
+fn Listing.add(edit self, take script: shell.Script, lines: [Line], tool: Str) {
+  if script.broken is some(broken)
+      and lines[broken.unread..].any(line => words_of(line.text).has(tool)) {
+    @findings.push(broken.finding)
+  }
+
+  @commands.append(take script.commands)
+}
+
+const punctuation = ascii_set_where(c => c is not ('a'..='z' | 'A'..='Z' | '0'..='9' | '-' | '_'))
+
+fn words_of(text: Str) -> List<Str> {
+  text.split_in(punctuation).filter(word => not word.is_empty())
+}
+
+// Returns what follows the line's prompt, or none if it has none.
+fn typed_text(line: Line, margin: Size) -> Line? {
+  if line.indent() > margin { return none }
+  start = line.after(line.text.bytes.skip(0, markdown.blanks))
+  start.after(try prompts.size(start.text))
+}
+
+// Returns each typed line, with the lines that follow it up to the next prompt.
+fn entries(lines: [Line], margin: Size) -> List<List<Line>> {
+  var found = List<List<Line>>()
+  for line in lines {
+    if typed_text(line, margin) is some(typed) {
+      found.push([typed])
+    } else if edit found.last() is some(entry) {
+      entry.push(without_second_prompt(line))
+    }
+  }
+
+  found
+}
+
+// A shell prints `> ` before each line that continues a command.
+fn without_second_prompt(line: Line) -> Line {
+  start = line.trimmed()
+  if start.text == ">" or start.text.starts_with("> ") {
+    line.after(start.at - line.at + 1)
+  } else {
+    line
+  }
+}
+
+// Cuts a script at a comment such as `# Output:`, unless the output is in comments too.
+fn before_output(lines: [Line]) -> [Line] {
+  for index in 1..lines.size {
+    heading = lines[index - 1].text.trim()
+    is_comment = lines[index].text.trim().starts_with("#")
+    if heading.starts_with("#") and is_output_title(heading) and not is_comment {
+      return lines[..index]
+    }
+  }
+
+  lines
+}
+
+const decoration = ascii_set(" #*_:")
+
+const output_titles = [
+  "output", "example output", "sample output", "expected output", "command output",
+]
+
+fn is_output_title(text: Str) -> Bool {
+  lower = text.lower_ascii()
+  output_titles.has(lower.trim_chars(decoration))
+}
+
+const output_phrases = [
+  "following output",
+  "output is as follows",
+  "output is similar",
+  "output is the following",
+  "output like",
+  "output looks",
+  "output resembles",
+  "output should",
+  "output similar",
+  "output will",
+]
+
+// Whether the prose says that output comes next, and isn't telling the reader to run something.
+fn announces_output(lead_in: Str) -> Bool {
+  lower = lead_in.lower_ascii()
+  (whole, last) = lower.cut_last_text(". ")
+  sentence = last else whole
+  is_instruction = words_of(sentence).first() is some("run" | "enter" | "use" | "to")
+  is_output_title(lead_in)
+    or (not is_instruction and output_phrases.any(phrase => sentence.contains(phrase)))
+}
