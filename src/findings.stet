@@ -1,8 +1,14 @@
 // What the checker reports.
 
-pub table Code | label: Str {
-  markup       | "markup"
-  syntax       | "syntax"
+pub table Code    | label: Str {
+  markup          | "markup"
+  syntax          | "syntax"
+  unknown_command | "unknown-command"
+  unknown_option  | "unknown-option"
+  deprecated      | "deprecated"
+  missing         | "missing"
+  unexpected      | "unexpected"
+  conflict        | "conflict"
 }
 
 // `at` is an offset in the bytes of the tutorial. Every stage keeps such offsets, and none works on

@@ -7,7 +7,7 @@ pub type Piece =
   | variable(Text)
   | computed(Text)  // Only known when it runs, like $(date). It holds what was written.
 
-pub data Word { at: Size, pieces: List<Piece> }
+pub data Word { at: Size, pieces: List<Piece>, starts_quoted: Bool = false }
 
 pub data Command {
   words: List<Word> = [],
@@ -29,6 +29,19 @@ pub fn Piece.text(self) -> Text {
 }
 
 pub fn Word.text(self) -> Text { @pieces.map(piece => piece.text()).join("") }
+
+// Returns the literal text that the word begins with.
+pub fn Word.head(self) -> Str {
+  if @pieces.first() is some(:literal(text)) { text } else { "" }
+}
+
+// Returns the word without `count` bytes of its head, as for the value in --size=small. It keeps
+// the whole word's place, since quotes and continuations may lie between the two.
+pub fn Word.without_head(self, count: Size) -> Word {
+  rest = @head()[count..]
+  start: List<Piece> = if rest.is_empty() { [] } else { [:literal(rest)] }
+  Word { at: @at, pieces: start + @pieces[1..] }
+}
 
 fn Word.add(edit self, text: Str) {
   if edit @pieces.last() is some(:literal(last)) {
@@ -274,7 +287,7 @@ fn bracketed_size(text: Str) -> Size {
 }
 
 fn Reader.read_word(edit self, closer: Closer) -> Word {
-  var word = Word { at: @rest.at, pieces: [] }
+  var word = Word { at: @rest.at, pieces: [], starts_quoted: @peek() is some('"' | '\'') }
   while @peek() is some(byte) {
     bracketed = bracketed_size(@rest.text)
     match byte {

@@ -1,0 +1,250 @@
+// Compares one command line with the tool's description.
+import ./description { Command, Parameter, Tool }
+import ./findings { Code, Finding }
+import ./shell { Word }
+import ./typos
+
+// A value, and the option or argument that it's for.
+pub data Value { parameter: read Parameter, word: Word }
+
+// `is_step` is false if the command would leave the reader's resources as they are.
+pub data Call { values: List<Value>, is_step: Bool, findings: List<Finding> }
+
+// A word that follows an unknown option is doubtful, because it may be that option's value.
+type Operand { word: Word, is_doubtful: Bool }
+
+type Parser {
+  words: [Word],
+  next: Size = 1,
+  name: Text,  // The command so far, such as "cloud vm", and where its last word is.
+  name_at: Size,
+  subcommands: read Map<Text, Command>,
+  options: List<read Parameter>,
+  arguments: [Parameter] = [],
+  given: List<read Parameter> = [],
+  guessed: List<Text> = [],  // The options that were probably meant by unknown ones.
+  has_unknown_option: Bool = false,
+  operands: List<Operand> = [],
+  values: List<Value> = [],
+  findings: List<Finding> = [],
+}
+
+// `words` begins with the tool's name.
+pub fn check(tool: Tool, words: [Word]) -> Call {
+  require not words.is_empty()
+
+  var parser = Parser {
+    words,
+    name: tool.name,
+    name_at: words[0].at,
+    subcommands: tool.commands,
+    options: [],
+  }
+
+  for option in tool.options { parser.options.push(option) }
+  is_understood = parser.read_words()
+  if is_understood { parser.finish() }
+
+  is_step = is_understood and parser.given.all(given => given.means is none)
+  Call { values: parser.values, is_step, findings: parser.findings }
+}
+
+fn Parser.report(edit self, at: Size, code: Code, take message: Text) {
+  @findings.push(Finding { at, code, message })
+}
+
+fn suggestion(guess: Text?) -> Text {
+  if guess is some(name) { "; did you mean {name}?" } else { "" }
+}
+
+// A lone - and a negative number are values.
+fn looks_like_option(word: Word) -> Bool {
+  word.head().starts_with("-") and word.head().get(1) is some(second) and not second.is_digit()
+}
+
+// Returns false if it can't tell which command this is, and so what the other words mean.
+fn Parser.read_words(edit self) -> Bool {
+  var takes_options = true, is_doubtful = false
+  while @words.get(@next) is some(word) {
+    @next += 1
+    follows_unknown = replace(edit is_doubtful, false)
+    if takes_options and word.text() == "--" {
+      takes_options = false
+    } else if takes_options and (looks_like_option(word) or @find_option(word.text()) is not none) {
+      is_doubtful = not @read_option(word) and not word.head().has('=')
+    } else if @subcommands.is_empty() {
+      @operands.push(Operand { word, is_doubtful: follows_unknown })
+    } else if not @enter(word) and not follows_unknown {
+      guess = typos.nearest(word.text(), @subcommands.keys())
+      @report(word.at, :unknown_command, "{@name} has no command {word.text()}{suggestion(guess)}")
+      return false
+    }
+  }
+
+  true
+}
+
+// Goes into the subcommand that `word` names, if there is one.
+fn Parser.enter(edit self, word: Word) -> Bool {
+  spelling = word.text()
+  subcommands = @subcommands
+  for name, command in subcommands {
+    if name != spelling and not command.aliases.has(spelling) { continue }
+    @name.add(" {spelling}")
+    @name_at = word.at
+    @subcommands = command.commands
+    @arguments = command.arguments
+    for option in command.options { @options.push(option) }
+    @report_if_deprecated(word.at, copy @name, command.deprecated)
+    return true
+  }
+
+  false
+}
+
+fn Parser.report_if_deprecated(edit self, at: Size, name: Str, advice: Text?) {
+  if advice is some(text) { @report(at, :deprecated, "{name} is deprecated: {text}") }
+}
+
+fn Parser.find_option(self, spelling: Str) -> Int? {
+  @options.find_where(option => option.is_spelled(spelling))
+}
+
+// Reads --name, --name=value, or letters as in -qo json and -ojson. Returns false if it's unknown.
+fn Parser.read_option(edit self, word: Word) -> Bool {
+  (spelling, joined) = word.head().cut('=')
+  if @find_option(spelling) is some(index) {
+    @give(@options[index], spelling, word.at, joined.map(_ => word.without_head(spelling.size + 1)))
+    return true
+  }
+
+  if spelling.starts_with("--") or @find_option(spelling.first_chars(2)) is none {
+    return @reject(word.at, spelling)
+  }
+
+  var done: Size = 1
+  for letter in word.head()[1..].chars {
+    short = "-{letter}"
+    done += letter.utf8_size()
+    option = @options[@find_option(short) else return @reject(word.at, short)]
+    if option.takes is :nothing {
+      @give(option, short, word.at, none)
+    } else {
+      rest = word.without_head(if word.head().get(done) == '=' { done + 1 } else { done })
+      @give(option, short, word.at, if rest.pieces.is_empty() { none } else { rest })
+      break
+    }
+  }
+
+  true
+}
+
+fn Parser.reject(edit self, at: Size, spelling: Str) -> Bool {
+  guess = typos.nearest(spelling, @options.flat_map(option => option.spellings()))
+  @report(at, :unknown_option, "{@name} has no option {spelling}{suggestion(guess)}")
+  if guess is some(name) { @guessed.push(name) }
+  @has_unknown_option = true
+  false
+}
+
+fn Parser.give(edit self, option: read Parameter, spelling: Str, at: Size, take joined: Word?) {
+  from option
+
+  @report_if_deprecated(at, spelling, option.deprecated)
+  if @given.first_where(earlier => clash(earlier, option)) is some(earlier) {
+    problem = if earlier.name == option.name {
+      "is given twice"
+    } else {
+      "can't be used with {earlier.name}"
+    }
+
+    @report(at, :conflict, "{spelling} {problem}")
+  }
+
+  if @given.all(earlier => earlier.name != option.name) { @given.push(option) }
+
+  if joined is some(word) {
+    if option.takes is :nothing { return @report(at, :unexpected, "{spelling} takes no value") }
+    @values.push(Value { parameter: option, word })
+  } else if option.takes is :one | :many {
+    if not @take_value(option) { return @report(at, :missing, "{spelling} needs a value") }
+    while option.takes is :many
+        and @words.get(@next) is some(word)
+        and not looks_like_option(word) {
+      if not @take_value(option) { break }
+    }
+  }
+}
+
+// Whether the two can't be on one command line. Either may declare the conflict.
+fn clash(a: Parameter, b: Parameter) -> Bool {
+  if a.name == b.name { return not a.repeatable }
+  a.conflicts.any(name => b.is_spelled(name)) or b.conflicts.any(name => a.is_spelled(name))
+}
+
+// Takes the next word as a value, unless it's plainly another option.
+fn Parser.take_value(edit self, option: read Parameter) -> Bool {
+  from option
+
+  word = @words.get(@next) else return false
+  is_option = word.head().starts_with("--") or @find_option(word.text()) is not none
+  if is_option and not word.starts_quoted { return false }
+  @values.push(Value { parameter: option, word })
+  @next += 1
+  true
+}
+
+// Gives the operands to the arguments, and reports what's missing or left over.
+fn Parser.finish(edit self) {
+  var wanted = @arguments.count(argument => argument.required)
+    - @operands.count(operand => not operand.is_doubtful)
+  var filled: Size = 0
+  for operand in replace(edit @operands, []) {
+    if operand.is_doubtful {
+      if wanted <= 0 { continue }
+      wanted -= 1
+    }
+
+    if argument_at(@arguments, filled) is some(argument) {
+      @report_if_deprecated(operand.word.at, argument.name, argument.deprecated)
+      @values.push(Value { parameter: argument, word: operand.word })
+      filled += 1
+    } else if not @has_unknown_option {
+      @report(
+        operand.word.at,
+        :unexpected,
+        "{@name} doesn't expect the argument {operand.word.text()}",
+      )
+    }
+  }
+
+  if @given.any(given => given.means == :help) { return }
+  for need in @needs(filled) { @report(@name_at, :missing, "{@name} needs {need}") }
+}
+
+fn argument_at(arguments: [Parameter], index: Size) -> read Parameter? {
+  last = try arguments.last()
+  if index >= arguments.size and last.takes is :many { last } else { arguments.get(index) }
+}
+
+// Lists what's required and wasn't given, when `filled` operands were.
+fn Parser.needs(self, filled: Size) -> List<Text> {
+  // The tool's name alone is how tutorials show that it's installed.
+  if not @subcommands.is_empty() {
+    return if @name.has(' ') { ["a subcommand"] } else { [] }
+  }
+
+  var needs = List<Text>()
+  for index, argument in @arguments {
+    if argument.required and index >= filled { needs.push(argument.name) }
+  }
+
+  for option in @options {
+    is_given = @given.any(given => given.name == option.name)
+    if option.required and not is_given and not @guessed.any(name => option.is_spelled(name)) {
+      needs.push(option.name)
+    }
+  }
+
+  needs
+}

@@ -1,0 +1,85 @@
+import ./markdown { Line }
+
+const cloud_json: [u8] = embed "../examples/cloud.json"
+
+fn words_of(line: Str) -> List<Word> {
+  shell.read_first([Line { at: 0, text: line }]).commands[0].words
+}
+
+// Shows each finding as the word that it points to, and its message.
+fn problems(line: Str) -> List<Text> {
+  tool = description.parse(cloud_json)
+  words = words_of(line)
+  check(tool, words).findings.map(finding => "{line[finding.at..].cut(' ').0}: {finding.message}")
+}
+
+fn values(line: Str) -> Text {
+  tool = description.parse(cloud_json)
+  words = words_of(line)
+  check(tool, words).values.map(value => "{value.parameter.name}={value.word.text()}").join(" ")
+}
+
+fn is_step(line: Str) -> Bool {
+  tool = description.parse(cloud_json)
+  words = words_of(line)
+  check(tool, words).is_step
+}
+
+test "correct commands have no findings" {
+  line = each(
+    "cloud",
+    "cloud login",
+    "cloud -q instance --group g list --output=json --color",
+    "cloud vm create --tags a b --label x --label '--y' --cpus -1 web",
+    "cloud vm ssh web -- ls --all",
+    "cloud vm --help",
+    "cloud network create -h",
+  )
+  expect problems(line) == []
+}
+
+test "values go to their options and arguments" {
+  expect values(each("cloud vm list -qo id", "cloud vm list -qoid", "cloud -o=id vm list"))
+    == "--output=id"
+  expect values("cloud vm create --color web --tags a b -q") == "--tags=a --tags=b NAME=web"
+  expect values("cloud vm delete a b") == "NAME=a NAME=b"
+}
+
+test "unknown commands and options" {
+  expect problems("cloud vm craete web --x")
+    == ["craete: cloud vm has no command craete; did you mean create?"]
+  expect problems("cloud vm create web --szie=small")
+    == ["--szie=small: cloud vm create has no option --szie; did you mean --size?"]
+  expect problems("cloud login --group g") == ["--group: cloud login has no option --group"]
+  expect problems("cloud login -qx") == ["-qx: cloud login has no option -x"]
+}
+
+test "one mistake makes one finding" {
+  expect problems("cloud --zone a vm start web") == ["--zone: cloud has no option --zone"]
+  expect problems("cloud network create n --rang r").size == 1
+  expect values(each("cloud vm create --zone a web", "cloud vm create --fast web")) == "NAME=web"
+}
+
+test "what's missing or left over" {
+  expect problems("cloud vm") == ["vm: cloud vm needs a subcommand"]
+  expect problems("cloud network create")
+    == ["create: cloud network create needs NAME", "create: cloud network create needs --range"]
+  expect problems(each("cloud vm list -g", "cloud vm list -g -q")) == ["-g: -g needs a value"]
+  expect problems("cloud vm start a b") == ["b: cloud vm start doesn't expect the argument b"]
+  expect problems("cloud login --quiet=1") == ["--quiet=1: --quiet takes no value"]
+}
+
+test "conflicts and deprecations" {
+  expect problems("cloud login -q --quiet") == ["--quiet: --quiet is given twice"]
+  expect problems("cloud vm create a -s small --cpus 2")
+    == ["--cpus: --cpus can't be used with --size"]
+  expect problems("cloud vm create a --cpus 2 -s small") == ["-s: -s can't be used with --cpus"]
+  expect problems("cloud vm create a --flavor x")
+    == ["--flavor: --flavor is deprecated: use --size"]
+  expect problems("cloud vm boot a") == ["boot: cloud vm boot is deprecated: use cloud vm start"]
+}
+
+test "help and dry runs aren't steps" {
+  expect is_step("cloud vm create a") and is_step("cloud vm create a --zone z")
+  expect not is_step(each("cloud vm create a -h", "cloud --dry-run vm create a", "cloud vm make a"))
+}
