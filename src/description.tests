@@ -1,4 +1,4 @@
-const cloud_json: [u8] = embed "../examples/cloud.json"
+import ./testing { cloud_json }
 
 // Returns why a description with these members is refused.
 fn problem(members: Str) -> Text {

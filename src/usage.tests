@@ -1,6 +1,5 @@
 import ./markdown { Line }
-
-const cloud_json: [u8] = embed "../examples/cloud.json"
+import ./testing { cloud_json }
 
 fn words_of(line: Str) -> List<Word> {
   shell.read_first([Line { at: 0, text: line }]).commands[0].words

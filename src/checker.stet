@@ -1,0 +1,43 @@
+// Checks one tutorial, from its text to its findings.
+import ./description { Tool }
+import ./findings { Finding }
+import ./listings
+import ./markdown
+import ./shell
+import ./statements
+import ./usage
+
+// The findings are in the order of the text.
+pub data Outcome { findings: List<Finding>, command_count: Size }
+
+type Checker { tool: read Tool, findings: List<Finding>, command_count: Size = 0 }
+
+pub fn check(tool: Tool, source: Str) -> Outcome {
+  (parts, findings) = markdown.parse(source)
+  var checker = Checker { tool, findings }, lead_in: Str = ""
+  for part in parts {
+    match part.content {
+      :prose(line) => lead_in = line.text
+      :comment(_) => {}
+      :code(block) => {
+        listing = listings.read(block, lead_in, tool.name)
+        checker.findings.extend(listing.findings)
+        for command in listing.commands { checker.check_command(command) }
+        lead_in = ""
+      }
+    }
+  }
+
+  Outcome {
+    findings: checker.findings.sorted_by(finding => finding.at),
+    command_count: checker.command_count,
+  }
+}
+
+fn Checker.check_command(edit self, command: shell.Command) {
+  run = statements.run_of(command, @tool.name) else return
+  call = usage.check(@tool, run.words)
+  @command_count += 1
+  @findings.extend(command.slips)
+  @findings.extend(call.findings)
+}

@@ -1,0 +1,46 @@
+import ./testing { findings_in, script }
+
+test "a finding points into a continued command, in a quote in a list" {
+  source = """
+    1. Look:
+
+       > ```console
+       > $ cloud vm \\
+       > >   list "-q" --zone a
+       > cloud vm list --bogus
+       > ```
+    """
+  expect findings_in(source.replace("\n", each("\n", "\r\n")))
+    == ["5:20: cloud vm list has no option --zone [unknown-option]"]
+}
+
+test "the tool is found wherever it's run" {
+  line = each(
+    "cloud login --x",
+    "A=1 sudo -u ann -E cloud login --x",
+    "./bin/cloud login --x | jq --y",
+    "if ! cloud login --x; then :; fi",
+    "ID=\"$(cloud login --x)\"",
+    "cd a && (cloud login --x)",
+  )
+  column = (line.find_bytes("--x") else panic("each has one")) + 1
+  expect findings_in(script(line)) == ["2:{column}: cloud login has no option --x [unknown-option]"]
+}
+
+test "other programs aren't checked" {
+  line =
+    each("echo cloud --x", "sudo apt install cloud --x", "cloudy --x", "# cloud --x", "ls \\ \n -l")
+  expect findings_in(script(line)) == []
+}
+
+test "a broken continuation is reported, and the rest is still checked" {
+  expect findings_in(script("cloud vm list \\ \n  --x")) == [
+    "2:15: this doesn't continue the line, because it isn't the last character [syntax]",
+    "3:3: cloud vm list has no option --x [unknown-option]",
+  ]
+}
+
+test "a lead-in only applies to the next block" {
+  expect findings_in("Output:\n{script("cloud is ready")}{script("cloud --x")}")
+    == ["6:7: cloud has no option --x [unknown-option]"]
+}

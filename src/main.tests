@@ -1,0 +1,68 @@
+// These tests run the real main on a simulated machine.
+import server/scenarios { CommandResult, run_command, write_file }
+import ./testing { cloud_json, script }
+
+fn with_tool(scene: fn()) {
+  scenarios.run(main, autostart: false, files: [("cloud.json", cloud_json)], () => {
+    write_file("good.md", script("cloud login"))
+    write_file("bad.md", "\u{FEFF}{script("cloud login --x")}")
+    scene()
+  })
+}
+
+const bad_finding = "bad.md:2:13: cloud login has no option --x [unknown-option]\n"
+
+test "the exit code says whether there are findings" with scenarios {
+  with_tool(() => {
+    expect run_command("--tool cloud.json good.md")
+      == CommandResult { stderr: "0 findings; checked 1 command in 1 tutorial\n" }
+    expect run_command("-t cloud.json good.md bad.md") == CommandResult {
+      exit_code: 1,
+      stdout: bad_finding,
+      stderr: "1 finding; checked 2 commands in 2 tutorials\n",
+    }
+  })
+}
+
+test "a folder is searched for Markdown" with scenarios {
+  with_tool(() => {
+    for name in ["b/c.MDX", "a.md", "d.txt", ".git/e.md", "b/node_modules/f.md"] {
+      write_file("docs/{name}", script("cloud --x"))
+    }
+
+    expect run_command("-t cloud.json docs/").stdout.lines().map(line => line.cut(':').0)
+      == ["docs/a.md", "docs/b/c.MDX"]
+  })
+}
+
+test "what can't be read is an error, and the rest is still checked" with scenarios {
+  with_tool(() => {
+    write_file("latin.md", [0xE9])
+    write_file("empty/a.txt", "")
+    expect run_command("-t cloud.json gone.md latin.md empty bad.md") == CommandResult {
+      exit_code: 2,
+      stdout: bad_finding,
+      stderr: """
+        doccheck: gone.md: no such file or folder
+        doccheck: latin.md: it isn't UTF-8 text
+        doccheck: empty: there are no Markdown files in it
+        1 finding; checked 1 command in 1 tutorial
+
+        """,
+    }
+  })
+}
+
+test "nothing is checked without a good description" with scenarios {
+  with_tool(() => {
+    write_file("odd.json", `{"name": "a b"}`)
+    expect run_command("-t odd.json bad.md") == CommandResult {
+      exit_code: 2,
+      stderr: "doccheck: odd.json: the tool's name has to be one word\n",
+    }
+
+    expect run_command("-t gone.json bad.md")
+      == CommandResult { exit_code: 2, stderr: "doccheck: gone.json: no such file or folder\n" }
+    expect run_command(each("bad.md", "-t cloud.json")).exit_code == 2
+  })
+}
