@@ -6,6 +6,7 @@ import ./markdown
 import ./shell
 import ./statements
 import ./usage
+import ./values
 
 // The findings are in the order of the text.
 pub data Outcome { findings: List<Finding>, command_count: Size }
@@ -40,4 +41,14 @@ fn Checker.check_command(edit self, command: shell.Command) {
   @command_count += 1
   @findings.extend(command.slips)
   @findings.extend(call.findings)
+  for value in call.values { @check_value(value) }
+}
+
+fn Checker.check_value(edit self, value: usage.Value) {
+  if not value.word.is_literal() { return }
+  text = value.word.text()
+  for item in values.items(value.parameter, text) {
+    message = values.problem(value.parameter, item) else continue
+    @findings.push(Finding { at: value.word.at, code: :invalid_value, message })
+  }
 }

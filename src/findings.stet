@@ -8,6 +8,7 @@ pub table Code    | label: Str {
   deprecated      | "deprecated"
   missing         | "missing"
   unexpected      | "unexpected"
+  invalid_value   | "invalid-value"
   conflict        | "conflict"
 }
 

@@ -30,6 +30,8 @@ pub fn Piece.text(self) -> Text {
 
 pub fn Word.text(self) -> Text { @pieces.map(piece => piece.text()).join("") }
 
+pub fn Word.is_literal(self) -> Bool { @pieces.all(piece => piece is :literal(_)) }
+
 // Returns the literal text that the word begins with.
 pub fn Word.head(self) -> Str {
   if @pieces.first() is some(:literal(text)) { text } else { "" }

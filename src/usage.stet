@@ -1,6 +1,7 @@
 // Compares one command line with the tool's description.
 import ./description { Command, Parameter, Tool }
 import ./findings { Code, Finding }
+import ./placeholders
 import ./shell { Word }
 import ./typos
 
@@ -24,6 +25,8 @@ type Parser {
   given: List<read Parameter> = [],
   guessed: List<Text> = [],  // The options that were probably meant by unknown ones.
   has_unknown_option: Bool = false,
+  is_abridged: Bool = false,  // Something stands for words that may supply what's required.
+  is_synopsis: Bool = false,
   operands: List<Operand> = [],
   values: List<Value> = [],
   findings: List<Finding> = [],
@@ -45,7 +48,8 @@ pub fn check(tool: Tool, words: [Word]) -> Call {
   is_understood = parser.read_words()
   if is_understood { parser.finish() }
 
-  is_step = is_understood and parser.given.all(given => given.means is none)
+  is_step =
+    is_understood and not parser.is_synopsis and parser.given.all(given => given.means is none)
   Call { values: parser.values, is_step, findings: parser.findings }
 }
 
@@ -62,6 +66,19 @@ fn looks_like_option(word: Word) -> Bool {
   word.head().starts_with("-") and word.head().get(1) is some(second) and not second.is_digit()
 }
 
+fn is_placeholder(word: Word) -> Bool {
+  not word.is_literal()
+    or placeholders.is_marked(word.head())
+    or placeholders.is_capitals(word.head())
+}
+
+// Whether it's an option whose name is left to fill in, as in --<option> or --$FLAG.
+fn has_blank_name(word: Word) -> Bool {
+  (name, value) = word.head().cut('=')
+  is_long = name.starts_with("--") or name == "-"
+  is_long and (placeholders.is_marked(name) or (value is none and not word.is_literal()))
+}
+
 // Returns false if it can't tell which command this is, and so what the other words mean.
 fn Parser.read_words(edit self) -> Bool {
   var takes_options = true, is_doubtful = false
@@ -70,11 +87,19 @@ fn Parser.read_words(edit self) -> Bool {
     follows_unknown = replace(edit is_doubtful, false)
     if takes_options and word.text() == "--" {
       takes_options = false
+    } else if placeholders.is_omission(word.text()) {
+      @is_abridged = true
+    } else if placeholders.is_synopsis(word.text()) {
+      @read_synopsis(word)
+    } else if takes_options and has_blank_name(word) {
+      @is_abridged = true
+      is_doubtful = true
     } else if takes_options and (looks_like_option(word) or @find_option(word.text()) is not none) {
       is_doubtful = not @read_option(word) and not word.head().has('=')
     } else if @subcommands.is_empty() {
       @operands.push(Operand { word, is_doubtful: follows_unknown })
     } else if not @enter(word) and not follows_unknown {
+      if is_placeholder(word) { return false }
       guess = typos.nearest(word.text(), @subcommands.keys())
       @report(word.at, :unknown_command, "{@name} has no command {word.text()}{suggestion(guess)}")
       return false
@@ -82,6 +107,14 @@ fn Parser.read_words(edit self) -> Bool {
   }
 
   true
+}
+
+fn Parser.read_synopsis(edit self, word: Word) {
+  @is_synopsis = true
+  text = word.text()
+  for spelling in placeholders.options_in(text) {
+    if @find_option(spelling) is none { _ = @reject(word.at, spelling) }
+  }
 }
 
 // Goes into the subcommand that `word` names, if there is one.
@@ -113,7 +146,8 @@ fn Parser.find_option(self, spelling: Str) -> Int? {
 // Reads --name, --name=value, or letters as in -qo json and -ojson. Returns false if it's unknown.
 fn Parser.read_option(edit self, word: Word) -> Bool {
   (spelling, joined) = word.head().cut('=')
-  if @find_option(spelling) is some(index) {
+  is_whole_name = joined is not none or word.is_literal()
+  if is_whole_name and @find_option(spelling) is some(index) {
     @give(@options[index], spelling, word.at, joined.map(_ => word.without_head(spelling.size + 1)))
     return true
   }
@@ -196,15 +230,10 @@ fn Parser.take_value(edit self, option: read Parameter) -> Bool {
 
 // Gives the operands to the arguments, and reports what's missing or left over.
 fn Parser.finish(edit self) {
-  var wanted = @arguments.count(argument => argument.required)
-    - @operands.count(operand => not operand.is_doubtful)
+  @drop_doubtful_operands()
+  @drop_spare_variables()
   var filled: Size = 0
   for operand in replace(edit @operands, []) {
-    if operand.is_doubtful {
-      if wanted <= 0 { continue }
-      wanted -= 1
-    }
-
     if argument_at(@arguments, filled) is some(argument) {
       @report_if_deprecated(operand.word.at, argument.name, argument.deprecated)
       @values.push(Value { parameter: argument, word: operand.word })
@@ -218,8 +247,30 @@ fn Parser.finish(edit self) {
     }
   }
 
-  if @given.any(given => given.means == :help) { return }
+  if @is_abridged or @is_synopsis or @given.any(given => given.means == :help) { return }
   for need in @needs(filled) { @report(@name_at, :missing, "{@name} needs {need}") }
+}
+
+// Keeps only as many doubtful operands as the required arguments need.
+fn Parser.drop_doubtful_operands(edit self) {
+  required = @arguments.count(argument => argument.required)
+  var wanted = required - @operands.count(operand => not operand.is_doubtful)
+  @operands.retain(operand => {
+    if not operand.is_doubtful { return true }
+    wanted -= 1
+    wanted >= 0
+  })
+}
+
+// A variable for which there's no argument is taken to hold options, as $FLAGS would.
+fn Parser.drop_spare_variables(edit self) {
+  for index in reverse 0..@operands.size {
+    if argument_at(@arguments, @operands.size - 1) is not none { return }
+    if @operands[index].word.pieces is [:variable(_) | :computed(_)] {
+      _ = @operands.remove(index)
+      @is_abridged = true
+    }
+  }
 }
 
 fn argument_at(arguments: [Parameter], index: Size) -> read Parameter? {

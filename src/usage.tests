@@ -82,3 +82,30 @@ test "help and dry runs aren't steps" {
   expect is_step("cloud vm create a") and is_step("cloud vm create a --zone z")
   expect not is_step(each("cloud vm create a -h", "cloud --dry-run vm create a", "cloud vm make a"))
 }
+
+test "placeholders stand for commands, arguments and options" {
+  line = each(
+    "cloud <command> --x",
+    "cloud vm COMMAND",
+    "cloud $GROUP list",
+    "cloud vm start <your vm>",
+    "cloud network create ...",
+    "cloud network create n --<option> <value>",
+    "cloud network create n --$FLAG",
+    "cloud network create n $FLAGS",
+    `cloud network create "$@"`,
+  )
+  expect problems(line) == []
+  expect values("cloud vm start $FLAGS web") == "NAME=web"
+  expect values("cloud vm start $VM --zone a") == "NAME=$VM"
+  expect values("cloud vm delete $A $B") == "NAME=$A NAME=$B"
+  expect values("cloud vm list -g$A --output=<format>") == "--group=$A --output=<format>"
+}
+
+test "a synopsis has its options checked, and isn't a step" {
+  expect problems("cloud network create [OPTIONS]") == []
+  expect problems("cloud vm create NAME [--size=SIZE | --zone ZONE]")
+    == ["[--size=SIZE: cloud vm create has no option --zone"]
+  expect not is_step(each("cloud vm delete NAME [flags]", "cloud vm delete NAME [-q]"))
+  expect is_step(each("cloud vm delete [NAME]", "cloud vm create web ..."))
+}

@@ -1,0 +1,34 @@
+// Recognizes the text that a writer leaves for the reader to fill in.
+
+const brackets = ascii_set("<>[]\{}")
+const brackets_and_dots = ascii_set("<>[]\{}.")
+
+// Whether it has <name>, [name], {name} or an ellipsis anywhere in it.
+pub fn is_marked(text: Str) -> Bool {
+  text.bytes.find_in(brackets) is not none or has_ellipsis(text)
+}
+
+pub fn has_ellipsis(text: Str) -> Bool { text.contains("...") or text.contains("…") }
+
+// Whether it's written like PROJECT_ID.
+pub fn is_capitals(text: Str) -> Bool {
+  text.get(0) is some('A'..='Z') and text.bytes.all(b => b is 'A'..='Z' | '0'..='9' | '_' | '-')
+}
+
+// Whether the word stands for some words that were left out.
+pub fn is_omission(text: Str) -> Bool { text is "..." | "…" | "[...]" | "$@" | "$*" }
+
+// Whether the word is like [--size SIZE] or [OPTIONS]. A line that has one shows how a command is
+// used, and isn't a step for the reader to take.
+pub fn is_synopsis(text: Str) -> Bool {
+  inner = text.trim_chars(brackets_and_dots).lower_ascii()
+  is_bracketed = text.get(0) is some(first) and brackets.has(first)
+  is_bracketed and (inner.starts_with("-") or inner is "option" | "options" | "flags" | "args")
+}
+
+const synopsis_marks = ascii_set("<>[]\{}.=| ")
+
+// Returns the options that are named in a word such as [--a=X | --b].
+pub fn options_in(synopsis: Str) -> List<Str> {
+  synopsis.split_in(synopsis_marks).filter(part => part.starts_with("-") and part != "--")
+}

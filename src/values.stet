@@ -1,0 +1,46 @@
+// Checks the value of an option or an argument.
+import ./description { Parameter }
+import ./placeholders
+import ./typos
+
+// Splits a value that's declared to be a list.
+pub fn items(parameter: Parameter, value: Str) -> List<Str> {
+  from value
+
+  if parameter.separator is some(separator) { value.split_text(separator) } else { [value] }
+}
+
+// Says what's wrong with one item of a value, if anything is.
+pub fn problem(parameter: Parameter, item: Str) -> Text? {
+  if parameter.choices.has(item) or is_placeholder(parameter, item) { return none }
+
+  if not parameter.choices.is_empty() {
+    advice = if typos.nearest(item, parameter.choices) is some(guess) {
+      "did you mean {guess}?"
+    } else {
+      "choose from {parameter.choices.join(", ")}"
+    }
+
+    return "{parameter.name} can't be \"{item}\"; {advice}"
+  }
+
+  digits = item.trim_prefix("-")
+  is_integer = not digits.is_empty() and digits.bytes.all(b => b.is_digit())
+  if parameter.integer and not is_integer {
+    "{parameter.name} takes an integer, not \"{item}\""
+  } else {
+    none
+  }
+}
+
+// Where the real choices are in capitals, capitals alone would hide every stale one. There a
+// placeholder also has to begin with YOUR_ or MY_, or be the parameter's own name.
+fn is_placeholder(parameter: Parameter, item: Str) -> Bool {
+  if placeholders.is_marked(item) { return true }
+  if not placeholders.is_capitals(item) { return false }
+  own_name = parameter.name.trim_start_chars("-").upper_ascii().replace("-", "_")
+  not parameter.choices.any(choice => placeholders.is_capitals(choice))
+    or item == own_name
+    or item.starts_with("YOUR_")
+    or item.starts_with("MY_")
+}

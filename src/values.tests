@@ -1,0 +1,37 @@
+import ./testing { findings_in, script }
+
+fn problems(options: Str) -> List<Text> { findings_in(script("cloud vm create a {options}")) }
+
+test "a value has to be among the choices, or an integer" {
+  expect problems(each("--size small", "--cpus 4", "--disk-type=HDD")) == []
+  expect problems("--size 'lagre'")
+    == [`2:26: --size can't be "lagre"; did you mean large? [invalid-value]`]
+  expect problems("--size=")
+    == [`2:19: --size can't be ""; choose from small, medium, large [invalid-value]`]
+  expect problems("--cpus 1.5") == [`2:26: --cpus takes an integer, not "1.5" [invalid-value]`]
+}
+
+test "a placeholder can be any value" {
+  value = each(
+    "<your size>",
+    "'<size>'",
+    `{{ size }}`,
+    `{size}`,
+    "[SIZE]",
+    "YOUR_SIZE",
+    "...",
+    "$SIZE",
+    "$(pick)",
+  )
+  expect problems("{each("--size ", "--cpus=", "--disk-type ")}{value}") == []
+}
+
+test "capitals aren't a placeholder where the choices have them" {
+  expect problems(each("--size BIG", "--disk-type DISK_TYPE")) == []
+  expect problems("--disk-type SLOW_SSD").size == 1
+}
+
+test "each item of a list is checked" {
+  parameter = Parameter { name: "--ports", integer: true, separator: "," }
+  expect items(parameter, "80,x").map(item => problem(parameter, item) is none) == [true, false]
+}
