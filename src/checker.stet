@@ -3,19 +3,22 @@ import ./description { Tool }
 import ./findings { Finding }
 import ./listings
 import ./markdown
+import ./mentions
+import ./resources { Ledger }
 import ./shell
 import ./statements
 import ./usage
 import ./values
+import ./wording
 
 // The findings are in the order of the text.
 pub data Outcome { findings: List<Finding>, command_count: Size }
 
-type Checker { tool: read Tool, findings: List<Finding>, command_count: Size = 0 }
+type Checker { tool: read Tool, ledger: Ledger, findings: List<Finding>, command_count: Size = 0 }
 
 pub fn check(tool: Tool, source: Str) -> Outcome {
   (parts, findings) = markdown.parse(source)
-  var checker = Checker { tool, findings }, lead_in: Str = ""
+  var checker = Checker { tool, ledger: Ledger(tool), findings }, lead_in: Str = ""
   for part in parts {
     match part.content {
       :prose(line) => lead_in = line.text
@@ -29,6 +32,7 @@ pub fn check(tool: Tool, source: Str) -> Outcome {
     }
   }
 
+  checker.findings.append(wording.findings_of(checker.ledger.problems(), source))
   Outcome {
     findings: checker.findings.sorted_by(finding => finding.at),
     command_count: checker.command_count,
@@ -42,6 +46,9 @@ fn Checker.check_command(edit self, command: shell.Command) {
   @findings.extend(command.slips)
   @findings.extend(call.findings)
   for value in call.values { @check_value(value) }
+  if call.is_step {
+    for step in mentions.steps(@tool, call.values, run.may_fail) { @ledger.record(step) }
+  }
 }
 
 fn Checker.check_value(edit self, value: usage.Value) {

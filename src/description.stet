@@ -63,6 +63,12 @@ pub fn Parameter.is_spelled(self, spelling: Str) -> Bool {
 
 pub fn Parameter.spellings(self) -> List<Text> { [@name] + @aliases }
 
+// Returns the kinds that a kind is inside, outermost first.
+pub fn Tool.containers_of(self, kind: Str) -> List<Text> {
+  container = @resources[kind].inside else return []
+  @containers_of(container) + [container]
+}
+
 // Fails if the description is malformed or contradicts itself, since a mistake there would show up
 // as false findings in every tutorial.
 pub fn parse(source: [u8]) -> Tool {

@@ -10,6 +10,11 @@ pub table Code    | label: Str {
   unexpected      | "unexpected"
   invalid_value   | "invalid-value"
   conflict        | "conflict"
+  never_created   | "never-created"
+  out_of_order    | "out-of-order"
+  already_deleted | "already-deleted"
+  already_exists  | "already-exists"
+  left_behind     | "left-behind"
 }
 
 // `at` is an offset in the bytes of the tutorial. Every stage keeps such offsets, and none works on

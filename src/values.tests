@@ -1,6 +1,8 @@
 import ./testing { findings_in, script }
 
-fn problems(options: Str) -> List<Text> { findings_in(script("cloud vm create a {options}")) }
+fn problems(options: Str) -> List<Text> {
+  findings_in(script("cloud vm create a {options}\ncloud vm delete a"))
+}
 
 test "a value has to be among the choices, or an integer" {
   expect problems(each("--size small", "--cpus 4", "--disk-type=HDD")) == []

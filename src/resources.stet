@@ -1,0 +1,130 @@
+// Follows the resources that one tutorial creates, uses and deletes.
+import ./description { Action, Tool }
+import ./lifecycle { State }
+import ./routes { Preference, Route, Varying }
+
+pub data Name { kind: Text, text: Text }
+
+// Two resources are the same if they have the same name in the same containers, outermost first.
+pub data Resource { name: Name, containers: List<Name> = [] }
+
+pub data Step {
+  action: Action,
+  resource: Resource,
+  at: Size,
+  route: Route,
+  is_placeholder: Bool = false,
+  may_fail: Bool = false,  // The script expects that it might, as in `delete x || true`.
+}
+
+// Each Size is where the other step is.
+pub type Fault =
+  | never_created
+  | created_later(Size)
+  | deleted(Size)
+  | swept(Size)
+  | created_earlier(Size)
+  | provided
+  | left_behind
+
+// `route` is the readers who run into it.
+pub data Problem { at: Size, resource: Resource, fault: Fault, route: Route }
+
+type History {
+  states: Varying<State>,
+  creations: List<Step> = [],
+  contents: List<Resource> = [],  // At any depth.
+}
+
+// A step that was wrong for some readers. Why is only known at the end, since a later step may
+// create what it needed.
+type Misstep { step: Step, state: State, earlier_creations: Size }
+
+pub type Ledger {
+  tool: read Tool,
+  histories: Map<Resource, History> = Map(),
+  missteps: List<Misstep> = [],
+}
+
+pub fn Ledger.new(tool: Tool) -> Ledger { Ledger { tool } }
+
+fn Ledger.is_provided(self, resource: Resource) -> Bool {
+  @tool.resources[resource.name.kind].existing.has(resource.name.text)
+}
+
+// Begins the history of a resource, and of its containers, if this is its first mention.
+fn Ledger.open(edit self, resource: Resource) {
+  if @histories.has(resource) { return }
+  is_provided = @is_provided(resource)
+  @histories[resource] = History {
+    states: routes.everywhere(if is_provided { State.provided } else { State.absent }),
+  }
+
+  for depth, name in resource.containers {
+    container = Resource { name, containers: copy resource.containers[..depth] }
+    @open(container)
+    if not is_provided { @histories[container].contents.push(resource) }
+  }
+}
+
+pub fn Ledger.record(edit self, step: Step) {
+  @open(step.resource)
+  edit history = @histories[step.resource]
+  earlier_creations = history.creations.size
+  wrong = lifecycle.take_step(edit history.states, step.action, step.at, step.route)
+  if step.action is :creates | :ensures { history.creations.push(step) }
+  if step.action is :deletes {
+    for inner in copy history.contents { @histories[inner].states.set(step.route, :swept(step.at)) }
+  }
+
+  if step.may_fail { return }
+  for case in wrong {
+    @missteps.push(Misstep {
+      step: Step { ..step, route: case.route },
+      state: case.value,
+      earlier_creations,
+    })
+  }
+}
+
+// Call this at the end of the tutorial.
+pub fn Ledger.problems(self) -> List<Problem> {
+  var problems = @missteps.filter_map(misstep => @explain(misstep))
+  for resource, history in @histories {
+    if not @tool.resources[resource.name.kind].billable or @is_provided(resource) { continue }
+    for case in lifecycle.leftovers(history.states) {
+      :created(at) = case.value else panic("a leftover was created")
+      problems.push(Problem { at, resource, fault: :left_behind, route: case.route })
+    }
+  }
+
+  problems
+}
+
+fn Ledger.explain(self, misstep: Misstep) -> Problem? {
+  step = misstep.step
+  fault: Fault = match misstep.state {
+    :provided => :provided
+    :created(at) => :created_earlier(at)
+    :deleted(at) => :deleted(at)
+    :swept(at) => :swept(at)
+    :absent => {
+      // A placeholder that the tutorial creates nowhere stands for something of the reader's own.
+      creations = @histories[step.resource].creations
+      if step.is_placeholder and creations.is_empty() { return none }
+      for later in creations[misstep.earlier_creations..] {
+        route = routes.both(step.route, later.route) else continue
+        return Problem {
+          at: step.at,
+          resource: step.resource,
+          fault: :created_later(later.at),
+          route,
+        }
+      }
+
+      :never_created
+    }
+  }
+
+  Problem { at: step.at, resource: step.resource, fault, route: step.route }
+}

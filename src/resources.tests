@@ -1,0 +1,81 @@
+import ./testing { findings_in, script }
+
+// Each command is on its own line, from line 2 on.
+fn after(commands: [Str]) -> List<Text> {
+  findings_in(script(commands.map(command => "cloud {command}").join("\n")))
+}
+
+test "a tutorial that cleans up has no findings" {
+  expect after([
+    "vm create a", "vm start a", "vm delete a", "vm create a", "vm create b", "vm delete b a",
+  ]) == []
+}
+
+test "steps out of order" {
+  expect after(["vm start a"]) == [`2:16: vm "a" was never created [never-created]`]
+  expect after(["vm start a", "vm create a", "vm delete a"])
+    == [`2:16: vm "a" isn't created until line 3 [out-of-order]`]
+  expect after(["vm create a", "vm delete a", each("vm start  a", "vm delete a")])
+    == [`4:17: vm "a" was deleted on line 3 [already-deleted]`]
+  expect after(["vm create a", "vm create a", "vm delete a"])
+    == [`3:17: vm "a" was already created on line 2 [already-exists]`]
+  expect after(["group create g", "group create g"]) == []
+}
+
+test "only what's billable has to be deleted" {
+  expect after(["network create a --range r", "bucket create a", "vm create a", "vm delete a"])
+    == [`3:21: bucket "a" is billable, and is never deleted [left-behind]`]
+}
+
+test "some names exist from the start" {
+  expect after([
+    "vm create a --networks default,n",
+    "vm delete a",
+    "network create default --range r",
+  ])
+    == [
+      `2:30: network "n" was never created [never-created]`,
+      `4:22: network "default" already exists [already-exists]`,
+    ]
+}
+
+test "a prefix marks the values that name a resource" {
+  expect after(["bucket copy a.txt bucket://b/x/a.txt"])
+    == [`2:25: bucket "b" was never created [never-created]`]
+}
+
+test "a dry run deletes nothing, but a command with a bad option still creates" {
+  expect after(["vm create a --x", "vm delete a --dry-run"]) == [
+    `2:17: vm "a" is billable, and is never deleted [left-behind]`,
+    "2:19: cloud vm create has no option --x [unknown-option]",
+  ]
+}
+
+test "a placeholder is followed by its spelling, or else is the reader's own" {
+  name = each("<vm>", "MY_VM", "$VM", "$(pick)")
+  expect after(["vm start {name}"]) == []
+  expect after(["vm create {name}", "vm delete {name}"]) == []
+  expect after(["vm start {name}", "vm create {name}"]) == [
+    "2:16: vm \"{name}\" isn't created until line 3 [out-of-order]",
+    "3:17: vm \"{name}\" is billable, and is never deleted [left-behind]",
+  ]
+}
+
+test "a step that's expected to fail isn't out of order" {
+  expect findings_in(script(each("cloud vm delete a || true", "if cloud vm start a; then :; fi")))
+    == []
+  expect findings_in(script("if true; then cloud vm start a; fi")).size == 1
+}
+
+test "deleting a container deletes all that's in it" {
+  steps = ["group create g", "vm create a -g g", "vm snapshot a s -g g", "group delete g"]
+  expect after(steps) == []
+  expect after(steps + ["group create g", "vm start a -g g"])
+    == [`7:16: vm "a" in group "g" was deleted with its container on line 5 [already-deleted]`]
+}
+
+test "the same name in two containers is two resources" {
+  expect after([
+    "group create g", "group create h", "vm create a -g g", "vm create a -g h", "group delete h",
+  ]) == [`4:17: vm "a" in group "g" is billable, and is never deleted [left-behind]`]
+}

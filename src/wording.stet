@@ -1,0 +1,34 @@
+// Turns problems with resources into findings.
+import scan
+import ./findings { Code, Finding }
+import ./resources { Fault, Problem, Resource }
+
+// A problem that's the same on several paths is reported once.
+pub fn findings_of(problems: [Problem], source: Str) -> List<Finding> {
+  lines = scan.LineIndex.new(source)
+  var seen = Set<(Size, Resource, Fault)>(), findings = List<Finding>()
+  for problem in problems {
+    if not seen.add((problem.at, problem.resource, problem.fault)) { continue }
+    (code, what) = describe(problem.fault, lines)
+    findings.push(Finding { at: problem.at, code, message: "{full_name(problem.resource)} {what}" })
+  }
+
+  findings
+}
+
+fn full_name(resource: Resource) -> Text {
+  names = [resource.name] + resource.containers.reversed()
+  names.map(name => "{name.kind} \"{name.text}\"").join(" in ")
+}
+
+fn describe(fault: Fault, lines: scan.LineIndex) -> (Code, Text) {
+  match fault {
+    :never_created => (:never_created, "was never created")
+    :created_later(at) => (:out_of_order, "isn't created until line {lines.line_at(at)}")
+    :deleted(at) => (:already_deleted, "was deleted on line {lines.line_at(at)}")
+    :swept(at) => (:already_deleted, "was deleted with its container on line {lines.line_at(at)}")
+    :created_earlier(at) => (:already_exists, "was already created on line {lines.line_at(at)}")
+    :provided => (:already_exists, "already exists")
+    :left_behind => (:left_behind, "is billable, and is never deleted")
+  }
+}
