@@ -1,0 +1,97 @@
+// Recognizes the marks that documentation sites put around tabs.
+import ./markdown { Line, blanks }
+
+pub type Mark =
+  // Tags, as in Docusaurus, Starlight, Mintlify, Hugo and GitBook.
+  | open_group(link: Str)  // Groups with different links are independent, whatever their labels.
+  | close_group
+  | open_tab(label: Str?)
+  | close_tab
+  // MkDocs: === "Label", with the content indented below it. ===! begins a new group.
+  | indented_tab(label: Str, begins_group: Bool)
+  // Microsoft Learn: # [Label](#tab/id), with a rule after the last tab.
+  | heading_tab(label: Str)
+  | rule
+
+// Returns the marks in a line of `source`'s prose, each with its offset.
+pub fn find(source: Str, line: Line) -> List<(Size, Mark)> {
+  if whole_line_mark(line.text) is some(mark) { return [(line.at, mark)] }
+
+  var marks = List<(Size, Mark)>(), is_in_code = false
+  for index, byte in line.text.bytes {
+    if byte == '`' { is_in_code = not is_in_code }
+
+    // A tag's attributes may go on to later lines, so it's read from the source.
+    if not is_in_code and byte is '<' | '{' and tag(source[line.at + index..]) is some(mark) {
+      is_repeat = index > 0 and line.text[index - 1] == '{'  // {{< has matched already.
+      if not is_repeat { marks.push((line.at + index, mark)) }
+    }
+  }
+
+  marks
+}
+
+const mkdocs_flags = ascii_set("!+")
+
+fn whole_line_mark(text: Str) -> Mark? {
+  if text is "---" | "***" { return :rule }
+  if text.starts_with("#") and text.cut_text("](#tab/") is (_, some(id)) {
+    return :heading_tab(id.cut(')').0)
+  }
+
+  rest = try text.strip_prefix("===")
+  quoted = rest.trim_start_chars(mkdocs_flags).trim_start()
+  label = try (try quoted.strip_prefix("\"")).strip_suffix("\"")
+  :indented_tab(label, rest.cut('"').0.has('!'))
+}
+
+const tag_openers = ["\{\{<", "\{\{%", "\{%", "<"]
+const name_bytes = ascii_set_where(c => c is 'a'..='z' | 'A'..='Z' | '/' | '-' | '_')
+const angles = ascii_set("<>")
+const angles_and_percent = ascii_set("<>%")
+
+fn tag(text: Str) -> Mark? {
+  opener = try tag_openers.first_where(each_opener => text.starts_with(each_opener))
+  inner = if opener == "<" { text[1..] } else { text[opener.size..].trim_start_chars(blanks) }
+  name = inner[..inner.bytes.skip(0, name_bytes)]
+  (attributes, _) =
+    inner[name.size..].cut_in(if opener.ends_with("%") { angles_and_percent } else { angles })
+  match name.lower_ascii() {
+    "tabs" | "tabpane" if not attributes.ends_with("/") =>
+      :open_group(attribute(attributes, ["groupId", "syncKey", "group"]) else "")
+    "/tabs" | "/tabpane" | "endtabs" => :close_group
+    // With no attributes, <Tab> is the key.
+    "tab" | "tabitem" if not attributes.is_blank() => :open_tab(label_in(attributes))
+    "/tab" | "/tabitem" | "endtab" => :close_tab
+    else => none
+  }
+}
+
+fn label_in(attributes: Str) -> Str? {
+  quoted_start(attributes.trim_start())
+    else attribute(attributes, ["value", "label", "title", "name", "header", "tabName"])
+}
+
+// Returns the value of the first of `names` that's there.
+fn attribute(attributes: Str, names: [Str]) -> Str? {
+  from attributes
+
+  for name in names {
+    for at in attributes.bytes.find_all_bytes("{name}=") {
+      is_whole_name = at > 0 and attributes[at - 1].is_space()
+      if is_whole_name and quoted_start(attributes[at + name.size + 1..]) is some(value) {
+        return value
+      }
+    }
+  }
+
+  none
+}
+
+fn quoted_start(text: Str) -> Str? {
+  if text.starts_with("'") {
+    text[1..].cut('\'').0
+  } else {
+    (try text.strip_prefix("\"")).cut('"').0
+  }
+}

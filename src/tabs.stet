@@ -1,0 +1,161 @@
+// Works out which readers see each part of a tutorial.
+import ./findings { Finding }
+import ./markdown { Part }
+import ./routes { Label, Labels, Preference, Route }
+import ./tab_marks { Mark }
+
+pub type Layout {
+  pub readonly labels: List<Text>,  // The text of each Label.
+  pub readonly findings: List<Finding>,
+  tab_routes: List<Route>,
+  part_tabs: List<Size?>,
+}
+
+// Returns the readers who see the part at this index.
+pub fn Layout.route(self, part: Size) -> [Preference] {
+  if @part_tabs[part] is some(tab) { @tab_routes[tab] } else { [] }
+}
+
+type Style = tags | indented(Size) | headings
+
+// Tabs and groups refer to each other by index. A group comes after the one that it's inside.
+type Group {
+  at: Size,
+  style: Style,
+  link: Text,
+  parent: Size?,
+  tabs: List<Size> = [],
+  current: Size? = none,
+}
+
+type Tab { group: Size, label: Text }
+
+type Reader {
+  groups: List<Group> = [],
+  tabs: List<Tab> = [],
+  open: List<Size> = [],  // The groups around the current part, outermost first.
+  findings: List<Finding> = [],
+}
+
+pub fn lay_out(source: Str, parts: [Part]) -> Layout {
+  var reader = Reader {}, part_tabs = List<Size?>()
+  for part in parts {
+    marks: List<(Size, Mark)> = if part.content is :prose(line) {
+      tab_marks.find(source, line)
+    } else {
+      []
+    }
+
+    reader.close_indented(part.indent, marks.first()?.1 is some(:indented_tab(_, false)))
+    for (at, mark) in marks { reader.apply(at, mark, part.indent) }
+    part_tabs.push(reader.current_tab())
+  }
+
+  for index in copy reader.open {
+    group = reader.groups[index]
+    if group.style is :tags {
+      reader.report(group.at, "this group of tabs is never closed")
+    }
+  }
+
+  (labels, tab_routes) = reader.find_routes()
+  Layout { labels, findings: reader.findings, tab_routes, part_tabs }
+}
+
+fn Reader.report(edit self, at: Size, take message: Text) {
+  @findings.push(Finding { at, code: :markup, message })
+}
+
+fn Reader.style(self) -> Style? { @groups[try @open.last()].style }
+
+// Between two tabs of a group, that's the tab that the group is in.
+fn Reader.current_tab(self) -> Size? {
+  group = @groups[try @open.last()]
+  group.current else group.parent
+}
+
+fn Reader.close_indented(edit self, indent: Size, is_next_tab: Bool) {
+  while @style() is some(:indented(margin))
+      and (indent < margin or (indent == margin and not is_next_tab)) {
+    _ = @open.pop()
+  }
+}
+
+fn Reader.apply(edit self, at: Size, mark: Mark, indent: Size) {
+  style = @style()
+  match mark {
+    :open_group(link) => @open_group(at, :tags, link)
+    :open_tab(label) if style == :tags =>
+      @open_tab(if label is some(text) { text } else { "tab {@tabs.size + 1}" })
+    :close_tab if style == :tags => @groups[@open[@open.size - 1]].current = none
+    :close_group if style == :tags => _ = @open.pop()
+    :open_tab(_) | :close_tab | :close_group => @report(at, "this isn't inside a group of tabs")
+    :indented_tab(label, _) => {
+      if style != :indented(indent) { @open_group(at, :indented(indent), "") }
+      @open_tab(label)
+    }
+    :heading_tab(label) => {
+      if style != :headings { @open_group(at, :headings, "") }
+      @open_tab(label)
+    }
+    :rule => if style == :headings { _ = @open.pop() }
+  }
+}
+
+fn Reader.open_group(edit self, at: Size, style: Style, link: Str) {
+  parent = @current_tab()
+  @open.push(@groups.size)
+  @groups.push(Group { at, style, link, parent })
+}
+
+fn Reader.open_tab(edit self, take label: Text) {
+  group = @open[@open.size - 1]
+  @groups[group].tabs.push(@tabs.size)
+  @groups[group].current = @tabs.size
+  @tabs.push(Tab { group, label })
+}
+
+// Numbers the labels, and returns their texts and each tab's route. A label that's repeated in a
+// group, or in one inside it, counts as another label, or no reader would ever open its tab.
+fn Reader.find_routes(self) -> (List<Text>, List<Route>) {
+  var numbers = Map<(Text, Text, Size), Label>(), texts = List<Text>()
+  var tab_routes = List<Route>.filled(@tabs.size, [])
+
+  // For each group, its labels and those of the groups around it.
+  var in_sight = List<Set<Label>>()
+  for group in @groups {
+    var taken = if group.parent is some(tab) {
+      copy in_sight[@tabs[tab].group]
+    } else {
+      Set<Label>()
+    }
+
+    var menu = List<Label>()
+    for tab in group.tabs {
+      text = @tabs[tab].label
+      for repeat in 0..=taken.size {
+        label = numbers.get_or_insert((group.link, text.trim().lower_ascii(), repeat), texts.size)
+        if label == texts.size { texts.push(text) }
+        if taken.add(label) {
+          menu.push(label)
+          break
+        }
+      }
+    }
+
+    for index, tab in group.tabs {
+      var route: Route = if group.parent is some(parent) { tab_routes[parent] } else { [] }
+
+      // Sorted, so that two groups with the same labels give equal preferences.
+      if Labels.of(menu.filter(label => label != menu[index]).sorted()) is some(passed) {
+        route.push(Preference { chosen: [menu[index]], passed })
+      }
+
+      tab_routes[tab] = route
+    }
+
+    in_sight.push(taken)
+  }
+
+  (texts, tab_routes)
+}
