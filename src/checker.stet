@@ -5,8 +5,10 @@ import ./listings
 import ./markdown
 import ./mentions
 import ./resources { Ledger }
+import ./routes { Preference }
 import ./shell
 import ./statements
+import ./tabs
 import ./usage
 import ./values
 import ./wording
@@ -18,28 +20,30 @@ type Checker { tool: read Tool, ledger: Ledger, findings: List<Finding>, command
 
 pub fn check(tool: Tool, source: Str) -> Outcome {
   (parts, findings) = markdown.parse(source)
-  var checker = Checker { tool, ledger: Ledger(tool), findings }, lead_in: Str = ""
-  for part in parts {
+  layout = tabs.lay_out(source, parts)
+  var checker = Checker { tool, ledger: Ledger(tool), findings: findings + layout.findings }
+  var lead_in: Str = ""
+  for index, part in parts {
     match part.content {
       :prose(line) => lead_in = line.text
       :comment(_) => {}
       :code(block) => {
         listing = listings.read(block, lead_in, tool.name)
         checker.findings.extend(listing.findings)
-        for command in listing.commands { checker.check_command(command) }
+        for command in listing.commands { checker.check_command(command, layout.route(index)) }
         lead_in = ""
       }
     }
   }
 
-  checker.findings.append(wording.findings_of(checker.ledger.problems(), source))
+  checker.findings.append(wording.findings_of(checker.ledger.problems(), source, layout.labels))
   Outcome {
     findings: checker.findings.sorted_by(finding => finding.at),
     command_count: checker.command_count,
   }
 }
 
-fn Checker.check_command(edit self, command: shell.Command) {
+fn Checker.check_command(edit self, command: shell.Command, route: [Preference]) {
   run = statements.run_of(command, @tool.name) else return
   call = usage.check(@tool, run.words)
   @command_count += 1
@@ -47,7 +51,7 @@ fn Checker.check_command(edit self, command: shell.Command) {
   @findings.extend(call.findings)
   for value in call.values { @check_value(value) }
   if call.is_step {
-    for step in mentions.steps(@tool, call.values, run.may_fail) { @ledger.record(step) }
+    for step in mentions.steps(@tool, call.values, route, run.may_fail) { @ledger.record(step) }
   }
 }
 

@@ -1,4 +1,4 @@
-import ./testing { findings_in, script }
+import ./testing { findings_in, group, script }
 
 test "a finding points into a continued command, in a quote in a list" {
   source = """
@@ -43,4 +43,30 @@ test "a broken continuation is reported, and the rest is still checked" {
 test "a lead-in only applies to the next block" {
   expect findings_in("Output:\n{script("cloud is ready")}{script("cloud --x")}")
     == ["6:7: cloud has no option --x [unknown-option]"]
+}
+
+const create = script("cloud vm create a")
+const delete = script("cloud vm delete a")
+
+test "tabs are alternatives, and not steps one after another" {
+  expect findings_in(group([("Linux", create), ("Windows", create)]) + delete) == []
+  expect findings_in(group([("Linux", create), ("Windows", "")]) + delete)
+    == [`11:17: vm "a" was never created (tabs: Windows) [never-created]`]
+}
+
+test "a reader keeps to the tab that they chose" {
+  start = group([("Linux", create), ("Windows", "")])
+  expect findings_in(start + group([("Windows", ""), ("Linux", delete)])) == []
+  expect findings_in(start + group([("Keep", ""), ("Remove", delete)])) == [
+    `4:17: vm "a" is billable, and is never deleted (tabs: Linux, Keep) [left-behind]`,
+    `15:17: vm "a" was never created (tabs: Windows, Remove) [never-created]`,
+  ]
+}
+
+test "a tab that only a later group offers is checked too" {
+  start = group([("Linux", create), ("Windows", create)])
+  expect findings_in(start + group([("Linux", delete), ("Windows", delete), ("BSD", "")])) == [
+    `4:17: vm "a" is billable, and is never deleted (tabs: BSD, Linux) [left-behind]`,
+    `9:17: vm "a" is billable, and is never deleted (tabs: BSD, Windows) [left-behind]`,
+  ]
 }

@@ -2,11 +2,12 @@
 import ./description { Action, Parameter, Tool }
 import ./placeholders
 import ./resources { Name, Resource, Step }
+import ./routes { Preference }
 import ./usage { Value }
 import ./values
 
 // Returns the steps in the order that they take effect.
-pub fn steps(tool: Tool, given: [Value], may_fail: Bool) -> List<Step> {
+pub fn steps(tool: Tool, given: [Value], route: [Preference], may_fail: Bool) -> List<Step> {
   var found = List<Step>()
   for value in given {
     kind = value.parameter.resource else continue
@@ -16,7 +17,7 @@ pub fn steps(tool: Tool, given: [Value], may_fail: Bool) -> List<Step> {
         action: value.parameter.action,
         resource: Resource { name: Name { kind, text: name } },
         at: value.word.at,
-        route: [],
+        route: copy route,
         is_placeholder: not value.word.is_literal()
           or placeholders.is_marked(name)
           or placeholders.is_capitals(name),

@@ -144,7 +144,7 @@ fn Reader.find_routes(self) -> (List<Text>, List<Route>) {
     }
 
     for index, tab in group.tabs {
-      var route: Route = if group.parent is some(parent) { tab_routes[parent] } else { [] }
+      var route: Route = if group.parent is some(parent) { copy tab_routes[parent] } else { [] }
 
       // Sorted, so that two groups with the same labels give equal preferences.
       if Labels.of(menu.filter(label => label != menu[index]).sorted()) is some(passed) {

@@ -11,5 +11,11 @@ pub fn findings_in(source: Str) -> List<Text> {
   report.format("", source, outcome.findings).lines().map(line => copy line[1..])
 }
 
+// Returns a group of tabs, from their labels and contents. Each tag is on a line of its own.
+pub fn group(tabs: [(Str, Text)]) -> Text {
+  items = tabs.map(((label, content)) => "<Tab title=\"{label}\">\n{content}</Tab>\n")
+  "<Tabs>\n{items.join("")}</Tabs>\n"
+}
+
 // The commands begin on line 2.
 pub fn script(commands: Str) -> Text { "```bash\n{commands}\n```\n" }

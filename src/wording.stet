@@ -2,18 +2,26 @@
 import scan
 import ./findings { Code, Finding }
 import ./resources { Fault, Problem, Resource }
+import ./routes { Preference }
 
-// A problem that's the same on several paths is reported once.
-pub fn findings_of(problems: [Problem], source: Str) -> List<Finding> {
+// A problem that's the same on several paths is reported once, with the first of them.
+pub fn findings_of(problems: [Problem], source: Str, labels: [Text]) -> List<Finding> {
   lines = scan.LineIndex.new(source)
   var seen = Set<(Size, Resource, Fault)>(), findings = List<Finding>()
   for problem in problems {
     if not seen.add((problem.at, problem.resource, problem.fault)) { continue }
     (code, what) = describe(problem.fault, lines)
-    findings.push(Finding { at: problem.at, code, message: "{full_name(problem.resource)} {what}" })
+    message = "{full_name(problem.resource)} {what}{path(problem.route, labels)}"
+    findings.push(Finding { at: problem.at, code, message })
   }
 
   findings
+}
+
+// Names tabs that a writer can open to see the problem.
+fn path(route: [Preference], labels: [Text]) -> Text {
+  if route.is_empty() { return "" }
+  " (tabs: {routes.example(route).map(label => labels[label]).join(", ")})"
 }
 
 fn full_name(resource: Resource) -> Text {
