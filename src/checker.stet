@@ -3,7 +3,7 @@ import ./description { Tool }
 import ./findings { Finding }
 import ./listings
 import ./markdown
-import ./mentions
+import ./mentions { Selections }
 import ./resources { Ledger }
 import ./routes { Preference }
 import ./shell
@@ -11,12 +11,20 @@ import ./statements
 import ./tabs
 import ./usage
 import ./values
+import ./variables { Variables }
 import ./wording
 
 // The findings are in the order of the text.
 pub data Outcome { findings: List<Finding>, command_count: Size }
 
-type Checker { tool: read Tool, ledger: Ledger, findings: List<Finding>, command_count: Size = 0 }
+type Checker {
+  tool: read Tool,
+  ledger: Ledger,
+  variables: Variables = Variables(),
+  selections: Selections = Selections(),
+  findings: List<Finding>,
+  command_count: Size = 0,
+}
 
 pub fn check(tool: Tool, source: Str) -> Outcome {
   (parts, findings) = markdown.parse(source)
@@ -44,22 +52,43 @@ pub fn check(tool: Tool, source: Str) -> Outcome {
 }
 
 fn Checker.check_command(edit self, command: shell.Command, route: [Preference]) {
-  run = statements.run_of(command, @tool.name) else return
-  call = usage.check(@tool, run.words)
-  @command_count += 1
-  @findings.extend(command.slips)
-  @findings.extend(call.findings)
-  for value in call.values { @check_value(value) }
-  if call.is_step {
-    for step in mentions.steps(@tool, call.values, route, run.may_fail) { @ledger.record(step) }
+  match statements.classify(command, @tool.name) {
+    :run(run) => {
+      @findings.extend(command.slips)
+      @check_run(run, route)
+    }
+    :assign(assignments) => for assignment in assignments {
+      @variables.assign(assignment.name, assignment.value, route)
+    }
+    :forget(names) => for name in names { @variables.forget(name, route) }
+    :other => {}
   }
 }
 
-fn Checker.check_value(edit self, value: usage.Value) {
-  if not value.word.is_literal() { return }
-  text = value.word.text()
-  for item in values.items(value.parameter, text) {
-    message = values.problem(value.parameter, item) else continue
+fn Checker.check_run(edit self, run: statements.Run, route: [Preference]) {
+  call = usage.check(@tool, run.words)
+  @command_count += 1
+  @findings.extend(call.findings)
+  for value in call.values { @check_value(value, route) }
+  if call.is_step { @follow(call.values, route, run.may_fail) }
+}
+
+fn Checker.check_value(edit self, value: usage.Value, route: [Preference]) {
+  var messages = Set<Text>()
+  for case in @variables.expand(value.word, route) {
+    if not case.value.is_exact { continue }
+    items = values.items(value.parameter, value.word, case.value.text)
+    messages.extend(items.filter_map(item => values.problem(value.parameter, item)))
+  }
+
+  for message in messages {
     @findings.push(Finding { at: value.word.at, code: :invalid_value, message })
+  }
+}
+
+fn Checker.follow(edit self, given: [usage.Value], route: [Preference], may_fail: Bool) {
+  for step in mentions.steps(@tool, given, @variables, @selections, route) {
+    if step.action is :selects { @selections.select(step.resource.name, step.route) }
+    @ledger.record(resources.Step { ..step, may_fail })
   }
 }

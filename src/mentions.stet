@@ -1,39 +1,64 @@
 // Works out which resources a command names, and what it does to them.
-import ./description { Action, Parameter, Tool }
+import ./description { Action, Tool }
 import ./placeholders
 import ./resources { Name, Resource, Step }
-import ./routes { Preference }
+import ./routes { Case, Preference, Varying }
 import ./usage { Value }
 import ./values
+import ./variables { Variables }
 
-// Returns the steps in the order that they take effect.
-pub fn steps(tool: Tool, given: [Value], route: [Preference], may_fail: Bool) -> List<Step> {
+// For each kind of container, the one that's meant when a command names none.
+pub type Selections { by_kind: Map<Text, Varying<Text?>> = Map() }
+
+pub fn Selections.new() -> Selections { Selections {} }
+
+pub fn Selections.select(edit self, name: Name, route: [Preference]) {
+  @by_kind.get_or_insert(name.kind, routes.everywhere<Text?>(none)).set(route, name.text)
+}
+
+// All that the names in one command depend on.
+type Scope {
+  tool: read Tool,
+  given: [Value],
+  variables: read Variables,
+  selections: read Selections,
+}
+
+// Returns the steps in the order that they take effect. A name that differs from path to path makes
+// a step for each.
+pub fn steps(
+  tool: Tool,
+  given: [Value],
+  variables: Variables,
+  selections: Selections,
+  route: [Preference],
+) -> List<Step> {
+  scope = Scope { tool, given, variables, selections }
   var found = List<Step>()
   for value in given {
     kind = value.parameter.resource else continue
-    text = value.word.text()
-    for name in names_in(value.parameter, text) {
-      found.push(Step {
-        action: value.parameter.action,
-        resource: Resource { name: Name { kind, text: name } },
-        at: value.word.at,
-        route: copy route,
-        is_placeholder: not value.word.is_literal()
-          or placeholders.is_marked(name)
-          or placeholders.is_capitals(name),
-        may_fail,
-      })
+    for named in variables.expand(value.word, route) {
+      for placed in scope.containers(kind, named.route) {
+        for text in names_in(value, named.value.text) {
+          found.push(Step {
+            action: value.parameter.action,
+            resource: Resource { name: Name { kind, text }, containers: placed.value },
+            at: value.word.at,
+            route: placed.route,
+            is_placeholder: is_placeholder(text, named.value.is_exact),
+          })
+        }
+      }
     }
   }
 
-  named = found.map(step => step.resource.name)
-  for edit step in found {
-    kinds = tool.containers_of(step.resource.name.kind)
-    step.resource.containers =
-      kinds.filter_map(kind => named.first_where(name => name.kind == kind).map(name => copy name))
-  }
-
   found.sorted_by(step => phase(step.action))
+}
+
+// In bucket://logs/$FILE, the name is known although the whole value isn't.
+fn is_placeholder(name: Str, is_value_exact: Bool) -> Bool {
+  has_unknown_part = not is_value_exact and name.bytes.any(b => b is '$' | '`' | '(')
+  has_unknown_part or placeholders.is_marked(name) or placeholders.is_capitals(name)
 }
 
 // A command needs its inputs before it changes anything, and a rename deletes before it creates.
@@ -43,11 +68,11 @@ table phase(action: Action) -> Int {
   :creates or :ensures => 2
 }
 
-fn names_in(parameter: Parameter, value: Str) -> List<Str> {
-  from value
+fn names_in(value: Value, text: Str) -> List<Str> {
+  from text
 
-  values.items(parameter, value).filter_map(item => {
-    name = if parameter.prefix is some(prefix) {
+  values.items(value.parameter, value.word, text).filter_map(item => {
+    name = if value.parameter.prefix is some(prefix) {
       (try item.strip_prefix(prefix)).cut('/').0
     } else {
       item
@@ -55,4 +80,31 @@ fn names_in(parameter: Parameter, value: Str) -> List<Str> {
 
     if name.is_empty() or placeholders.has_ellipsis(name) { none } else { name }
   })
+}
+
+// Returns the containers that the command's resources of this kind are in, outermost first.
+fn Scope.containers(self, kind: Str, route: [Preference]) -> List<Case<List<Name>>> {
+  var cases: List<Case<List<Name>>> = [Case { route: copy route, value: [] }]
+  for container in @tool.containers_of(kind) {
+    cases = cases.flat_map(outer => @name_of(container, outer.route).map(inner => {
+      var names = outer.value
+      if inner.value is some(text) { names.push(Name { kind: container, text }) }
+      Case { route: inner.route, value: names }
+    }))
+  }
+
+  cases
+}
+
+// Returns the first resource of this kind that the command names, or else the selected one.
+fn Scope.name_of(self, kind: Str, route: [Preference]) -> List<Case<Text?>> {
+  if @given.first_where(value => value.parameter.resource == kind) is some(value) {
+    return @variables.expand(value.word, route).map(case => {
+      name: Text? = names_in(value, case.value.text).first().map(text => copy text)
+      Case { route: case.route, value: name }
+    })
+  }
+
+  selected = @selections.by_kind.get(kind) else return [Case { route: copy route, value: none }]
+  selected.on(route)
 }

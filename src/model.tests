@@ -2,7 +2,11 @@
 // tutorial. The model shares no code with the checker.
 import ./testing { findings_in }
 
-type Name = a | b
+table Name | text: Str {
+  a        | "a"
+  b        | "b"
+  variable | "$VM"
+}
 
 type Command =
   | create_vm(Name, is_in_group: Bool)
@@ -10,6 +14,8 @@ type Command =
   | delete_vm(Name, is_in_group: Bool)
   | create_group
   | delete_group
+  | select_group
+  | assign(Name)
 
 // A group of tabs at the top has these labels, and one inside it has X and Y.
 table Menu | labels: Str {
@@ -30,11 +36,13 @@ type Tutorial { lines: List<Text> = [], steps: List<Step> = [], open: List<OpenT
 
 fn Command.text(self) -> Text {
   match self {
-    :create_vm(name, is_in_group) => "vm create {name}{group_option(is_in_group)}"
-    :start_vm(name, is_in_group) => "vm start {name}{group_option(is_in_group)}"
-    :delete_vm(name, is_in_group) => "vm delete {name}{group_option(is_in_group)}"
-    :create_group => "group create g"
-    :delete_group => "group delete g"
+    :create_vm(name, is_in_group) => "cloud vm create {name.text}{group_option(is_in_group)}"
+    :start_vm(name, is_in_group) => "cloud vm start {name.text}{group_option(is_in_group)}"
+    :delete_vm(name, is_in_group) => "cloud vm delete {name.text}{group_option(is_in_group)}"
+    :create_group => "cloud group create g"
+    :delete_group => "cloud group delete g"
+    :select_group => "cloud group use g"
+    :assign(name) => "VM={name.text}"
   }
 }
 
@@ -56,12 +64,12 @@ fn Tutorial.next_tab(edit self) {
 }
 
 fn write(moves: [Move]) -> Tutorial {
-  var tutorial = Tutorial {}
+  var tutorial = Tutorial { lines: ["```sh", "VM=a", "```"] }
   for move in moves {
     match move {
       :run(command) => {
         tutorial.steps.push(Step { command, line: tutorial.lines.size + 2, tabs: tutorial.open })
-        tutorial.lines.append(["```sh", "cloud {command.text()}", "```"])
+        tutorial.lines.append(["```sh", command.text(), "```"])
       }
       :open(menu) if tutorial.open.size < 2 => {
         tutorial.lines.push("<Tabs>")
@@ -79,16 +87,21 @@ fn write(moves: [Move]) -> Tutorial {
 }
 
 // What one reader has, each with the line that created it, and what has gone wrong for them.
-type Account { things: Map<Text, Int> = Map(), troubles: Set<(Int, Text)> = Set() }
+type Account {
+  variable: Text = "a",
+  has_selected: Bool = false,
+  things: Map<Text, Int> = Map(),
+  troubles: Set<(Int, Text)> = Set(),
+}
 
 fn Account.need(edit self, thing: Str, line: Int) {
   if not @things.has(thing) { @troubles.add((line, "lacks {thing}")) }
 }
 
 fn Account.find_vm(edit self, name: Name, is_in_group: Bool, line: Int) -> Text {
-  if not is_in_group { return "vm \"{name}\"" }
-  @need(`group "g"`, line)
-  "vm \"{name}\" in group \"g\""
+  if is_in_group { @need(`group "g"`, line) }
+  vm = "vm \"{if name is :variable { @variable[..] } else { name.text }}\""
+  if is_in_group or @has_selected { "{vm} in group \"g\"" } else { vm }
 }
 
 fn Account.run(edit self, command: Command, line: Int) {
@@ -104,6 +117,11 @@ fn Account.run(edit self, command: Command, line: Int) {
       if command is :delete_vm(_, _) { @things.swap_remove(vm) }
     }
     :create_group => @things[`group "g"`] = line
+    :assign(name) => if name is not :variable { @variable = name.text }
+    :select_group => {
+      @need(`group "g"`, line)
+      @has_selected = true
+    }
     :delete_group => {
       @need(`group "g"`, line)
       @things.retain((thing, _) => not thing.ends_with(`group "g"`))

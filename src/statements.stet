@@ -1,36 +1,54 @@
 // Works out what a shell command is for, as far as the checker cares.
 import ./shell { Word }
 
+pub type Statement =
+  | run(Run)
+  | assign(List<Assignment>)
+  | forget(List<Text>)  // These variables get values that only the reader knows.
+  | other
+
 // A run of the tool. `words` begins with its name. It may fail if the script tests whether it did.
 pub data Run { words: [Word], may_fail: Bool }
 
+pub data Assignment { name: Text, value: Word }
+
 const conditions = ["if", "elif", "while", "until", "!"]
 const keywords = ["then", "else", "do", "\{"]
+const declarations = ["export", "local", "readonly", "declare"]
 const wrappers = ["sudo", "env", "time", "nohup", "exec", "watch"]
 const wrapper_options_with_values = ["-u", "-n"]
 
-// Returns none if the command runs some other program, even one that's passed the tool's name.
-pub fn run_of(command: shell.Command, tool: Str) -> Run? {
+pub fn classify(command: shell.Command, tool: Str) -> Statement {
   from command
 
-  var is_wrapped = false, is_value = false, may_fail = command.has_fallback
+  var assignments = List<Assignment>(), may_fail = command.has_fallback
+  var is_wrapped = false, is_value = false
   for index, word in command.words {
     text = word.text()
-    if replace(edit is_value, false) or assigned_name(word) is not none { continue }
-    if is_named(text, tool) { return Run { words: command.words[index..], may_fail } }
+    if replace(edit is_value, false) or keywords.has(text) or declarations.has(text) { continue }
 
-    if wrappers.has(text) {
-      is_wrapped = true
-    } else if is_wrapped and text.starts_with("-") {
-      is_value = wrapper_options_with_values.has(text)
+    if assignment(word) is some(found) {
+      assignments.push(found)
+    } else if is_named(text, tool) {
+      // Assignments before a program are for that program alone.
+      return :run(Run { words: command.words[index..], may_fail })
     } else if conditions.has(text) {
       may_fail = true
-    } else if not keywords.has(text) {
-      break
+    } else if wrappers.has(text) {
+      is_wrapped = true
+    } else if text.starts_with("-") and index > 0 {
+      is_value = is_wrapped and wrapper_options_with_values.has(text)
+    } else {
+      rest = command.words[index + 1..]
+      return match text {
+        "for" => :forget(rest.first_items(1).map(name => name.text()))
+        "read" | "unset" => :forget(rest.map(name => name.text()))
+        else => :other
+      }
     }
   }
 
-  none
+  :assign(assignments)
 }
 
 fn is_named(program: Str, tool: Str) -> Bool {
@@ -38,8 +56,8 @@ fn is_named(program: Str, tool: Str) -> Bool {
   (file else whole).trim_suffix(".exe") == tool
 }
 
-// Returns the NAME of NAME=value.
-fn assigned_name(word: Word) -> Str? {
+fn assignment(word: Word) -> Assignment? {
   (name, some(_)) = word.head().cut('=') else return none
-  if not name.is_empty() and name.bytes.all(b => shell.name_bytes.has(b)) { name } else { none }
+  if name.is_empty() or not name.bytes.all(b => shell.name_bytes.has(b)) { return none }
+  Assignment { name, value: word.without_head(name.size + 1) }
 }

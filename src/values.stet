@@ -1,12 +1,16 @@
 // Checks the value of an option or an argument.
 import ./description { Parameter }
 import ./placeholders
+import ./shell { Word }
 import ./typos
 
-// Splits a value that's declared to be a list.
-pub fn items(parameter: Parameter, value: Str) -> List<Str> {
+// Splits what `word` came to, if it's declared to be a list or a shell would make it several words.
+pub fn items(parameter: Parameter, word: Word, value: Str) -> List<Str> {
   from value
 
+  is_split =
+    not word.starts_quoted and word.pieces is [:variable(_)] and not placeholders.is_marked(value)
+  if parameter.takes is :many and is_split and not value.has('$') { return value.words().list() }
   if parameter.separator is some(separator) { value.split_text(separator) } else { [value] }
 }
 

@@ -35,5 +35,7 @@ test "capitals aren't a placeholder where the choices have them" {
 
 test "each item of a list is checked" {
   parameter = Parameter { name: "--ports", integer: true, separator: "," }
-  expect items(parameter, "80,x").map(item => problem(parameter, item) is none) == [true, false]
+  word = Word { at: 0, pieces: [:literal("80,x")] }
+  expect items(parameter, word, "80,x").map(item => problem(parameter, item) is none)
+    == [true, false]
 }

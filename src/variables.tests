@@ -1,0 +1,58 @@
+import ./testing { findings_in, group, script }
+
+test "a name can be spelled with a variable in one place, and in full in another" {
+  assignment = each("APP=web", `export X=w APP="${X}eb"`, "APP=a; declare -x APP='web'")
+  expect findings_in(script("{assignment}\ncloud vm create $APP-1\ncloud vm delete web-1")) == []
+}
+
+test "a variable that changes names another resource" {
+  expect findings_in(
+    script("VM=a\ncloud vm create $VM\nVM=b\ncloud vm create $VM\ncloud vm delete $VM")
+  ) == [`3:17: vm "a" is billable, and is never deleted [left-behind]`]
+  expect findings_in(
+    script(
+      "VM=a$RANDOM\ncloud vm create $VM\nVM=a$RANDOM\ncloud vm create $VM\ncloud vm delete $VM"
+    )
+  ) == [`3:17: vm "a$RANDOM" is billable, and is never deleted [left-behind]`]
+}
+
+test "a variable's value is checked where it's used" {
+  expect findings_in(script("F=xml\ncloud login -o $F"))
+    == [`3:16: --output can't be "xml"; choose from json, table, id [invalid-value]`]
+}
+
+test "some assignments don't give a known value" {
+  line = each(
+    "F=xml cloud login",
+    "F=xml; read -r F",
+    "F=xml; for F in a b; do :; done",
+    "F=$(pick)",
+    "F=<format>",
+  )
+  expect findings_in(script("{line}\ncloud login -o $F")) == []
+}
+
+test "an unquoted variable can hold several names" {
+  expect findings_in(
+    script("ALL='a b'\ncloud vm create a\ncloud vm create b\ncloud vm delete $ALL")
+  ) == []
+}
+
+test "a variable can differ from tab to tab" {
+  start =
+    group([("Linux", script("VM=a")), ("Windows", script("VM=b"))]) + script("cloud vm create $VM")
+  expect findings_in(
+    start
+      + group([("Linux", script("cloud vm delete a")), ("Windows", script("cloud vm delete b"))])
+  ) == []
+  expect findings_in(start + script("cloud vm delete a")) == [
+    `14:17: vm "b" is billable, and is never deleted (tabs: Windows) [left-behind]`,
+    `17:17: vm "a" was never created (tabs: Windows) [never-created]`,
+  ]
+}
+
+test "a selected container is meant when none is named" {
+  start = script("cloud group create g") + group([("A", script("cloud group use g")), ("B", "")])
+  expect findings_in(start + script("cloud vm create a\ncloud group delete g"))
+    == [`14:17: vm "a" is billable, and is never deleted (tabs: B) [left-behind]`]
+}
