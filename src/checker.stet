@@ -1,8 +1,9 @@
 // Checks one tutorial, from its text to its findings.
 import ./description { Tool }
+import ./directives
 import ./findings { Finding }
 import ./listings
-import ./markdown
+import ./markdown { Block, Line }
 import ./mentions { Selections }
 import ./resources { Ledger }
 import ./routes { Preference }
@@ -24,6 +25,7 @@ type Checker {
   selections: Selections = Selections(),
   findings: List<Finding>,
   command_count: Size = 0,
+  skips_next_block: Bool = false,
 }
 
 pub fn check(tool: Tool, source: Str) -> Outcome {
@@ -34,13 +36,8 @@ pub fn check(tool: Tool, source: Str) -> Outcome {
   for index, part in parts {
     match part.content {
       :prose(line) => lead_in = line.text
-      :comment(_) => {}
-      :code(block) => {
-        listing = listings.read(block, lead_in, tool.name)
-        checker.findings.extend(listing.findings)
-        for command in listing.commands { checker.check_command(command, layout.route(index)) }
-        lead_in = ""
-      }
+      :comment(line) => checker.check_comment(line, layout.route(index))
+      :code(block) => checker.check_block(block, replace(edit lead_in, ""), layout.route(index))
     }
   }
 
@@ -49,6 +46,26 @@ pub fn check(tool: Tool, source: Str) -> Outcome {
     findings: checker.findings.sorted_by(finding => finding.at),
     command_count: checker.command_count,
   }
+}
+
+fn Checker.check_comment(edit self, comment: Line, route: [Preference]) {
+  directive = directives.parse(comment, @tool) else return
+  match directive {
+    :skip => @skips_next_block = true
+    :step(named) => @follow(
+      named.map(mention => usage.Value { parameter: mention.parameter, word: mention.word }),
+      route,
+      may_fail: false,
+    )
+    :invalid(message) => @findings.push(Finding { at: comment.at, code: :directive, message })
+  }
+}
+
+fn Checker.check_block(edit self, block: Block, lead_in: Str, route: [Preference]) {
+  if replace(edit @skips_next_block, false) { return }
+  listing = listings.read(block, lead_in, @tool.name)
+  @findings.extend(listing.findings)
+  for command in listing.commands { @check_command(command, route) }
 }
 
 fn Checker.check_command(edit self, command: shell.Command, route: [Preference]) {

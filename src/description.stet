@@ -52,8 +52,9 @@ pub type Arity = nothing | one | optional | many
 pub type Meaning = help | dry_run
 
 // What a command does to a resource that it names. `ensures` creates it unless it exists, and
-// `selects` makes it the container for later commands that don't name one.
-pub type Action = uses | creates | ensures | deletes | selects
+// `selects` makes it the container for later commands that don't name one. `assumes` says that the
+// reader has it already, and `keeps` that it's left behind on purpose.
+pub type Action = uses | creates | ensures | deletes | selects | assumes | keeps
 
 pub data Invalid { message: Text }
 

@@ -2,6 +2,7 @@
 
 pub table Code    | label: Str {
   markup          | "markup"
+  directive       | "directive"
   syntax          | "syntax"
   unknown_command | "unknown-command"
   unknown_option  | "unknown-option"

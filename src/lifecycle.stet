@@ -10,11 +10,11 @@ pub type State =
   | swept(at: Size)  // Its container was deleted.
 
 pub table is_wrong(action: Action, state: State) -> Bool {
-  :ensures | _                                   => false
-  :creates | :provided or :created(_)            => true
-  :creates | _                                   => false
-  _        | :absent or :deleted(_) or :swept(_) => true
-  _        | _                                   => false
+  :ensures or :assumes or :keeps | _                                   => false
+  :creates                       | :provided or :created(_)            => true
+  :creates                       | _                                   => false
+  _                              | :absent or :deleted(_) or :swept(_) => true
+  _                              | _                                   => false
 }
 
 // Takes a step for the readers on `route`, and returns the states in which it's wrong. Even a wrong
@@ -29,7 +29,8 @@ pub fn take_step(
   match action {
     :creates | :ensures => states.set(route, :created(at))
     :deletes => states.set(route, :deleted(at))
-    :uses | :selects => {}
+    :assumes => states.set(route, :provided)
+    :uses | :selects | :keeps => {}
   }
 
   wrong

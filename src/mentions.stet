@@ -63,9 +63,9 @@ fn is_placeholder(name: Str, is_value_exact: Bool) -> Bool {
 
 // A command needs its inputs before it changes anything, and a rename deletes before it creates.
 table phase(action: Action) -> Int {
-  :uses or :selects    => 0
-  :deletes             => 1
-  :creates or :ensures => 2
+  :uses or :selects or :assumes or :keeps => 0
+  :deletes                                => 1
+  :creates or :ensures                    => 2
 }
 
 fn names_in(value: Value, text: Str) -> List<Str> {

@@ -33,6 +33,7 @@ pub data Problem { at: Size, resource: Resource, fault: Fault, route: Route }
 type History {
   states: Varying<State>,
   creations: List<Step> = [],
+  kept_by: List<Route> = [],
   contents: List<Resource> = [],  // At any depth.
 }
 
@@ -73,6 +74,7 @@ pub fn Ledger.record(edit self, step: Step) {
   earlier_creations = history.creations.size
   wrong = lifecycle.take_step(edit history.states, step.action, step.at, step.route)
   if step.action is :creates | :ensures { history.creations.push(step) }
+  if step.action is :keeps { history.kept_by.push(step.route) }
   if step.action is :deletes {
     for inner in copy history.contents { @histories[inner].states.set(step.route, :swept(step.at)) }
   }
@@ -92,7 +94,11 @@ pub fn Ledger.problems(self) -> List<Problem> {
   var problems = @missteps.filter_map(misstep => @explain(misstep))
   for resource, history in @histories {
     if not @tool.resources[resource.name.kind].billable or @is_provided(resource) { continue }
-    for case in lifecycle.leftovers(history.states) {
+
+    // This is put off until now, so that a tutorial can say what it keeps before creating it.
+    var states = copy history.states
+    for route in history.kept_by { states.set(route, :provided) }
+    for case in lifecycle.leftovers(states) {
       :created(at) = case.value else panic("a leftover was created")
       problems.push(Problem { at, resource, fault: :left_behind, route: case.route })
     }
