@@ -1,16 +1,18 @@
 // Tells the commands in a code block from sample output. When in doubt, it's output.
 import ./findings { Finding }
 import ./markdown { Block, Line }
+import ./powershell
 import ./prompts
-import ./shell
+import ./shell { Dialect }
 
 // A script is commands, unless it has prompts. A session has commands only after its prompts. A
 // block with no language is a session if it begins with a prompt.
-type Language = script | session | unlabeled | other
+type Language = script(Dialect) | session | unlabeled | other
 
 table language(name: Str) -> Language {
-  "sh" or "bash" or "zsh" or "ksh" or "shell" or "shellscript" => :script
-  "azurecli" or "azurecli-interactive" => :script
+  "sh" or "bash" or "zsh" or "ksh" or "shell" or "shellscript" => :script(:posix)
+  "azurecli" or "azurecli-interactive" => :script(:posix)
+  "powershell" or "pwsh" or "ps1"      => :script(:powershell)
   "console" or "terminal" or "shell-session" or "shellsession" => :session
   "sh-session" or "bash-session"       => :session
   ""                                   => :unlabeled
@@ -26,7 +28,7 @@ pub fn read(block: Block, lead_in: Str, tool: Str) -> Listing {
   info = block.info.lower_ascii()
   labels = words_of(info)
   name = labels.first() else ""
-  kind = if name == tool { Language.script } else { language(name) }
+  kind = if name == tool { Language.script(:posix) } else { language(name) }
   first = block.lines.first_where(line => not line.text.is_blank()) else return listing
   if kind is :other or labels.has("output") or announces_output(lead_in) { return listing }
 
@@ -34,23 +36,33 @@ pub fn read(block: Block, lead_in: Str, tool: Str) -> Listing {
   margin = first.indent()
   if kind is :unlabeled and typed_text(first, margin) is none { return listing }
 
-  if kind is :script and block.lines.all(line => typed_text(line, margin) is none) {
+  if kind is :script(dialect) and block.lines.all(line => typed_text(line, margin) is none) {
     lines = before_output(block.lines)
-    listing.add(shell.read_script(lines), lines, tool)
+    listing.add(shell.read_script(lines, dialect), lines, dialect, tool)
   } else {
-    for lines in entries(block.lines, margin) { listing.add(shell.read_first(lines), lines, tool) }
+    is_powershell = kind is :script(:powershell)
+      or block.lines.any(line => prompts.is_powershell(line.text.trim()))
+    dialect = if is_powershell { Dialect.powershell } else { Dialect.posix }
+    for lines in entries(block.lines, margin) {
+      listing.add(shell.read_first(lines, dialect), lines, dialect, tool)
+    }
   }
 
   listing
 }
 
-fn Listing.add(edit self, take script: shell.Script, lines: [Line], tool: Str) {
+fn Listing.add(edit self, take script: shell.Script, lines: [Line], dialect: Dialect, tool: Str) {
   if script.broken is some(broken)
       and lines[broken.unread..].any(line => words_of(line.text).has(tool)) {
     @findings.push(broken.finding)
   }
 
-  @commands.append(take script.commands)
+  for command in take script.commands {
+    match dialect {
+      :posix => @commands.push(command)
+      :powershell => @commands.append(powershell.rewrite(command))
+    }
+  }
 }
 
 const punctuation = ascii_set_where(c => c is not ('a'..='z' | 'A'..='Z' | '0'..='9' | '-' | '_'))
@@ -80,14 +92,11 @@ fn entries(lines: [Line], margin: Size) -> List<List<Line>> {
   found
 }
 
-// A shell prints `> ` before each line that continues a command.
+// A shell prints `> ` before each line that continues a command, and PowerShell prints `>> `.
 fn without_second_prompt(line: Line) -> Line {
   start = line.trimmed()
-  if start.text == ">" or start.text.starts_with("> ") {
-    line.after(start.at - line.at + 1)
-  } else {
-    line
-  }
+  (mark, _) = start.text.cut(' ')
+  if mark is ">" | ">>" { line.after(start.at - line.at + mark.size) } else { line }
 }
 
 // Cuts a script at a comment such as `# Output:`, unless the output is in comments too.

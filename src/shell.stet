@@ -53,17 +53,28 @@ fn Word.add(edit self, text: Str) {
   }
 }
 
+// The escape also continues a line.
+pub table Dialect | escape: u8 {
+  posix           | '\\'
+  powershell      | '`'
+}
+
 // Reads every line as a command.
-pub fn read_script(lines: [Line]) -> Script { read(lines, is_script: true) }
+pub fn read_script(lines: [Line], dialect: Dialect = :posix) -> Script {
+  read(lines, dialect, is_script: true)
+}
 
 // Reads the first line and those that continue it. The rest may be output, and isn't looked at.
-pub fn read_first(lines: [Line]) -> Script { read(lines, is_script: false) }
+pub fn read_first(lines: [Line], dialect: Dialect = :posix) -> Script {
+  read(lines, dialect, is_script: false)
+}
 
 pub const name_bytes = ascii_set_where(c => c is 'a'..='z' | 'A'..='Z' | '0'..='9' | '_')
 const redirection_bytes = ascii_set("<>&")
 
 type Reader {
   lines: [Line],
+  dialect: Dialect,
   is_script: Bool,
   row: Size = 0,
   rest: Line,  // What's left of the line at `row`.
@@ -76,9 +87,9 @@ type Closer = line_end | parenthesis | backtick
 
 type Unclosed { at: Size, what: Text }
 
-fn read(lines: [Line], is_script: Bool) -> Script {
+fn read(lines: [Line], dialect: Dialect, is_script: Bool) -> Script {
   first = lines.first() else return Script { commands: [], broken: none }
-  var reader = Reader { lines, is_script, rest: first }
+  var reader = Reader { lines, dialect, is_script, rest: first }
   loop {
     unread = reader.row
     complete = reader.commands.size
@@ -141,7 +152,7 @@ fn Reader.read_commands(edit self, closer: Closer, opened_at: Size) {
   var command = Command {}, needs_more = false
   loop {
     @skip_blanks()
-    if @continue_line(edit command) { continue }
+    if @continue_line(edit command) or @skip_block_comment() { continue }
     if @peek() is none | some('#') {
       if @continue_without_backslash(edit command) { continue }
       needs_more = needs_more and command.words.is_empty()
@@ -173,7 +184,7 @@ fn Reader.read_commands(edit self, closer: Closer, opened_at: Size) {
   }
 }
 
-// Goes on to the next line if this one has only a backslash left. A shell wouldn't do so if there
+// Goes on to the next line if this one has only an escape left. A shell wouldn't do so if there
 // are spaces or a comment after it, but the writer meant it to, so that's reported and forgiven.
 fn Reader.continue_line(edit self, edit command: Command) -> Bool {
   if not @is_at_continuation() { return false }
@@ -197,7 +208,8 @@ fn Reader.continue_line(edit self, edit command: Command) -> Bool {
 }
 
 fn Reader.is_at_continuation(self) -> Bool {
-  after = @rest.text.strip_prefix("\\") else return false
+  if @peek() != @dialect.escape { return false }
+  after = @rest.text[1..]
   remark = after.trim_start()
   remark.is_empty() or (remark.size < after.size and remark.starts_with("#"))
 }
@@ -213,6 +225,19 @@ fn Reader.continue_without_backslash(edit self, edit command: Command) -> Bool {
   message = "this is cut off from its command, because the line before isn't continued"
   command.slips.push(Finding { at: start.at, code: :syntax, message })
   @next_line()
+}
+
+fn Reader.skip_block_comment(edit self) -> Bool {
+  at = @rest.at
+  if @dialect is not :powershell or not @eat("<#") { return false }
+  loop {
+    if @rest.text.find_bytes("#>") is some(end) {
+      @skip(end + 2)
+      return true
+    }
+
+    if not @next_line() { fail Unclosed { at, what: "comment" } }
+  }
 }
 
 fn Reader.skip_redirection(edit self, closer: Closer) -> Bool {
@@ -296,7 +321,7 @@ fn Reader.read_word(edit self, closer: Closer) -> Word {
       _ if bracketed > 0 => @move_to(edit word, bracketed)
       ' ' | '\t' | ';' | '&' | '|' | ')' | '<' | '>' => break
       '`' if closer is :backtick => break
-      '\\' => {
+      _ if byte == @dialect.escape => {
         // A word goes on across a proper continuation. Any other is left to be reported.
         if @rest.text.size == 1 and @next_line() { continue }
         if @is_at_continuation() { break }
@@ -317,16 +342,18 @@ fn Reader.read_quoted(edit self, edit word: Word, quote: u8) {
   expands = quote == '"'
   @skip(1)
   loop {
+    is_escape = expands and @peek() == @dialect.escape
+    is_powershell_escape = @dialect is :powershell and @peek(1) is not none
     match @peek() {
       some(byte) if byte == quote => return @skip(1)
-      some('$' | '`') if expands => @read_expansion(edit word)
-      some('\\') if expands and @peek(1) is some('$' | '`' | '"' | '\\') => {
+      _ if is_escape and (@peek(1) is some('$' | '`' | '"' | '\\') or is_powershell_escape) => {
         @skip(1)
         @move_char_to(edit word)
       }
-      some('\\') if expands and @peek(1) is none => {
+      _ if is_escape and @peek(1) is none => {
         if not @next_line() { fail Unclosed { at: opened_at, what: "quote" } }
       }
+      some('$' | '`') if expands => @read_expansion(edit word)
       some(_) => @move_char_to(edit word)
       none => {
         if not @next_line() { fail Unclosed { at: opened_at, what: "quote" } }
@@ -352,6 +379,7 @@ fn Reader.read_expansion(edit self, edit word: Word) {
     if inner.starts_with("\{") { _ = @eat("}") }
   } else {
     @skip(1)
+    if @dialect is :powershell { _ = @eat("env:") or @eat("Env:") }
     name = @rest.text[..@rest.text.bytes.skip(0, name_bytes)]
     @skip(name.size)
     if name.is_empty() { return word.add("$") }

@@ -1,0 +1,37 @@
+// Rewrites PowerShell's assignments in the form that other shells have, so that later stages only
+// need to know one.
+import ./shell { Command, Piece, Word }
+
+// `$name = "value"` becomes `name="value"`, and `$name = program …` becomes a run of the program
+// and then `name=$(program …)`. Any other command is returned as it is.
+pub fn rewrite(take command: Command) -> List<Command> {
+  first = command.words[0]
+  [:variable(name), ..] = first.pieces else return [command]
+  right = right_side(command.words) else return [command]
+  [start, ..] = right else return [command]
+
+  target: List<Piece> = [:literal("{name}=")]
+  is_value = right.size == 1 and (start.starts_quoted or not start.is_literal())
+  if is_value {
+    return [Command { words: [Word { at: first.at, pieces: target + start.pieces }] }]
+  }
+
+  result: Piece = :computed("${name}")
+  [
+    Command { ..command, words: right },
+    Command { words: [Word { at: first.at, pieces: target + [result] }] },
+  ]
+}
+
+// Returns the words after the = that follows the first word's variable, with or without spaces.
+fn right_side(words: [Word]) -> List<Word>? {
+  var rest = copy words
+  _ = rest[0].pieces.remove(0)
+  if rest[0].pieces.is_empty() { _ = rest.remove(0) }
+  if not (try rest.first()).head().starts_with("=") { return none }
+
+  // Whether the value was quoted is lost here, so it's taken to be if nothing follows it.
+  rest[0] = Word { ..rest[0].without_head(1), starts_quoted: rest.size == 1 }
+  if rest[0].pieces.is_empty() { _ = rest.remove(0) }
+  rest
+}

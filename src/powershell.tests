@@ -1,0 +1,32 @@
+import ./testing { findings_in }
+
+// The commands begin on line 2.
+fn in_powershell(commands: Str) -> List<Text> { findings_in("```powershell\n{commands}\n```") }
+
+test "a backtick continues a line, and a backslash is ordinary" {
+  expect in_powershell("cloud bucket copy C:\\a\\ \"C:\\`\"b\\\" `\n  --x")
+    == ["3:3: cloud bucket copy has no option --x [unknown-option]"]
+  expect in_powershell("cloud login \\\n  -q")
+    == ["2:13: cloud login doesn't expect the argument \\ [unexpected]"]
+}
+
+test "variables are followed" {
+  assignment = each(`$vm = "a"`, `$vm='a'`, `$vm= "a"`, `$x = "a"; $env:vm = $x`)
+  expect in_powershell("{assignment}\ncloud vm create {each("$vm", "$env:vm")}\ncloud vm delete a")
+    == []
+}
+
+test "a command whose result is assigned is checked" {
+  expect in_powershell("$f = cloud login --x\ncloud login -o $f")
+    == ["2:18: cloud login has no option --x [unknown-option]"]
+}
+
+test "a session has PowerShell's prompts" {
+  prompt = each("PS>", "PS C:\\Users\\ann>")
+  expect findings_in("```{each("console", "pwsh")}\n{prompt} cloud login `\n>> --x\ncloud --y\n```")
+    == ["3:4: cloud login has no option --x [unknown-option]"]
+}
+
+test "a block comment isn't commands" {
+  expect in_powershell("<#\ncloud --x isn't run\n#> cloud login") == []
+}
