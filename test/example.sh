@@ -1,0 +1,30 @@
+#!/bin/sh
+# Runs the built program on the example in README.md, and on a tutorial that tries to run things.
+set -eu
+
+project=$(cd "$(dirname "$0")/.." && pwd)
+cp -R "$project/examples" .
+
+code=0
+"$PROGRAM" --tool examples/cloud.json examples > out 2> err || code=$?
+[ "$code" = 1 ]
+diff - out <<'END'
+examples/web-server.md:14:11: cloud vm create has no option --szie; did you mean --size? [unknown-option]
+examples/web-server.md:21:25: vm "web" is billable, and is never deleted (tabs: Windows) [left-behind]
+examples/web-server.md:22:22: network "frontend" was never created (tabs: Windows) [never-created]
+examples/web-server.md:23:18: --size can't be "tiny"; choose from small, medium, large [invalid-value]
+examples/web-server.md:29:36: bucket "site" isn't created until line 31 [out-of-order]
+examples/web-server.md:40:22: vm "web" was deleted on line 39 (tabs: Linux) [already-deleted]
+END
+echo '6 findings; checked 9 commands in 1 tutorial' | diff - err
+
+printf '#!/bin/sh\ntouch ran\n' > cloud
+chmod +x cloud
+cat > trap.md <<'END'
+```sh
+touch ran
+./cloud login -o "$(touch ran)" > ran
+```
+END
+"$PROGRAM" --tool examples/cloud.json trap.md
+[ ! -e ran ]
