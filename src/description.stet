@@ -64,6 +64,11 @@ pub fn Parameter.is_spelled(self, spelling: Str) -> Bool {
 
 pub fn Parameter.spellings(self) -> List<Text> { [@name] + @aliases }
 
+// Whether there's anything to check in its values.
+pub fn Parameter.describes_value(self) -> Bool {
+  not @choices.is_empty() or @integer or @resource is not none
+}
+
 // Returns the kinds that a kind is inside, outermost first.
 pub fn Tool.containers_of(self, kind: Str) -> List<Text> {
   container = @resources[kind].inside else return []
@@ -179,9 +184,7 @@ fn Tool.check_value(self, place: Str, parameter: Parameter) {
   }
 
   if parameter.separator == "" { fail invalid(place, "the separator is empty") }
-  describes_value =
-    not parameter.choices.is_empty() or parameter.integer or parameter.resource is not none
-  if parameter.takes is :nothing and describes_value {
+  if parameter.takes is :nothing and parameter.describes_value() {
     fail invalid(place, "it takes nothing, so it can't describe a value")
   }
 }

@@ -2,15 +2,13 @@
 // <!-- doccheck: creates vm web in group demo --> in a tab that has the reader click through a form.
 import ./description { Action, Parameter, Tool }
 import ./markdown { Line }
-import ./shell { Word }
+import ./shell
+import ./usage { Value }
 
 pub type Directive =
-  | skip  // The next code block isn't read.
-  | step(List<Mention>)
+  | skip               // The next code block isn't read.
+  | step(List<Value>)  // It's followed as a command with these values would be.
   | invalid(Text)
-
-// A directive is followed as a command with these values would be.
-pub data Mention { parameter: Parameter, word: Word }
 
 const prefix = "doccheck:"
 const forms = "write skip, or creates, uses, deletes, assumes or keeps and then KIND NAME"
@@ -27,7 +25,7 @@ pub fn parse(comment: Line, tool: Tool) -> Directive? {
   // The words come in threes: VERB KIND NAME, and then `in KIND NAME` for each container.
   action = Action.from_name(verb) else return :invalid(forms)
   if words.size % 3 != 0 { return :invalid(forms) }
-  var mentions = List<Mention>()
+  var values = List<Value>()
   for at in 0..words.size by 3 {
     kind = words[at + 1].text()
     if not tool.resources.has(kind) { return :invalid("{kind} isn't among the resources") }
@@ -37,11 +35,11 @@ pub fn parse(comment: Line, tool: Tool) -> Directive? {
     }
 
     own_action = if at == 0 or action is :assumes | :keeps { action } else { Action.uses }
-    mentions.push(Mention {
+    values.push(Value {
       parameter: Parameter { name: kind, resource: kind, action: own_action },
       word: words[at + 2],
     })
   }
 
-  :step(mentions)
+  :step(values)
 }

@@ -6,7 +6,7 @@ import ./shell { Word }
 import ./typos
 
 // A value, and the option or argument that it's for.
-pub data Value { parameter: read Parameter, word: Word }
+pub data Value { parameter: Parameter, word: Word }
 
 // `is_step` is false if the command would leave the reader's resources as they are.
 pub data Call { values: List<Value>, is_step: Bool, findings: List<Finding> }

@@ -56,3 +56,8 @@ test "a selected container is meant when none is named" {
   expect findings_in(start + script("cloud vm create a\ncloud group delete g"))
     == [`14:17: vm "a" is billable, and is never deleted (tabs: B) [left-behind]`]
 }
+
+test "a variable that nothing checked depends on costs nothing, however it varies" {
+  groups = List.filled_by(40, n => group([("a{n}", script("PATH=$PATH:{n}")), ("b{n}", "")]))
+  expect findings_in(groups.join("") + script("cloud vm ssh $VM -- echo $PATH")) == []
+}

@@ -1,0 +1,88 @@
+// Reads a tutorial into the events that later ones depend on, and finds what's wrong with each
+// command by itself.
+import ./description { Tool }
+import ./directives
+import ./findings { Finding }
+import ./listings
+import ./markdown { Block, Line, Part }
+import ./shell
+import ./statements { Assignment }
+import ./usage { Value }
+
+// `part` is the index of the code block or the comment that it's in.
+pub data Event { part: Size, effect: Effect }
+
+pub type Effect = assign(Assignment) | forget(Text) | run(Run)
+
+pub data Run { values: List<Value>, is_step: Bool = true, may_fail: Bool = false }
+
+pub data Reading { events: List<Event> = [], findings: List<Finding> = [], command_count: Size = 0 }
+
+pub fn read(tool: Tool, parts: [Part]) -> Reading {
+  var reading = Reading {}, lead_in: Str = "", skips_next_block = false
+  for index, part in parts {
+    match part.content {
+      :prose(line) => lead_in = line.text
+      :comment(line) => match directives.parse(line, tool) {
+        none => {}
+        some(:skip) => skips_next_block = true
+        some(:step(values)) => reading.add(index, :run(Run { values }))
+        some(:invalid(message)) =>
+          reading.findings.push(Finding { at: line.at, code: :directive, message })
+      }
+      :code(block) => {
+        if not skips_next_block { reading.read_block(tool, index, block, lead_in) }
+        skips_next_block = false
+        lead_in = ""
+      }
+    }
+  }
+
+  reading
+}
+
+fn Reading.add(edit self, part: Size, take effect: Effect) { @events.push(Event { part, effect }) }
+
+fn Reading.read_block(edit self, tool: Tool, part: Size, block: Block, lead_in: Str) {
+  listing = listings.read(block, lead_in, tool.name)
+  @findings.extend(listing.findings)
+  for command in listing.commands {
+    match statements.classify(command, tool.name) {
+      :run(run) => {
+        call = usage.check(tool, run.words)
+        @command_count += 1
+        @findings.extend(command.slips + call.findings)
+        values = call.values.filter(value => value.parameter.describes_value())
+        @add(part, :run(Run { values, is_step: call.is_step, may_fail: run.may_fail }))
+      }
+      :assign(assignments) => for assignment in assignments { @add(part, :assign(assignment)) }
+      :forget(names) => for name in names { @add(part, :forget(name)) }
+      :other => {}
+    }
+  }
+}
+
+// Drops the assignments that no checked value depends on. Something like PATH=$PATH:… in each of
+// many groups of tabs would otherwise have a different value on every path.
+pub fn without_idle_assignments(take events: List<Event>) -> List<Event> {
+  var needed = Set<Text>(), kept = List<Event>()
+  while events.pop() is some(event) {
+    match event.effect {
+      :run(run) => for value in run.values { needed.extend(variables_in(value.word)) }
+      :assign(assignment) => {
+        if not needed.has(assignment.name) { continue }
+        needed.extend(variables_in(assignment.value))
+      }
+      :forget(_) => {}
+    }
+
+    kept.push(event)
+  }
+
+  kept.reverse()
+  kept
+}
+
+fn variables_in(word: shell.Word) -> List<Text> {
+  word.pieces.filter_map(piece => if piece is :variable(name) { copy name } else { none })
+}
