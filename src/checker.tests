@@ -70,3 +70,8 @@ test "a tab that only a later group offers is checked too" {
     `9:17: vm "a" is billable, and is never deleted (tabs: BSD, Windows) [left-behind]`,
   ]
 }
+
+test "a step that fails alike on several paths is reported once" {
+  expect findings_in(create + group([("Linux", delete), ("Windows", delete)]) + delete)
+    == [`17:17: vm "a" was deleted on line 7 (tabs: Linux) [already-deleted]`]
+}

@@ -4,13 +4,13 @@ import ./findings { Code, Finding }
 import ./resources { Fault, Problem, Resource }
 import ./routes { Preference }
 
-// A problem that's the same on several paths is reported once, with the first of them.
+// A step that goes wrong in the same way on several paths is reported once, with the first of them.
 pub fn findings_of(problems: [Problem], source: Str, labels: [Text]) -> List<Finding> {
   lines = scan.LineIndex.new(source)
-  var seen = Set<(Size, Resource, Fault)>(), findings = List<Finding>()
+  var seen = Set<(Size, Resource, Code)>(), findings = List<Finding>()
   for problem in problems {
-    if not seen.add((problem.at, problem.resource, problem.fault)) { continue }
     (code, what) = describe(problem.fault, lines)
+    if not seen.add((problem.at, problem.resource, code)) { continue }
     message = "{full_name(problem.resource)} {what}{path(problem.route, labels)}"
     findings.push(Finding { at: problem.at, code, message })
   }
