@@ -8,6 +8,11 @@ import ./checker
 import ./description { Tool }
 import ./report
 
+// Whatever a tutorial says, nothing is run, sent or changed.
+claim never uses programs
+claim never uses network
+claim never uses files except [files.read]
+
 // Checks the commands in Markdown tutorials against a description of the tool that they use.
 // Exits with 1 if there are findings, and with 2 if something couldn't be checked.
 data Options {

@@ -18,13 +18,34 @@ pub fn format(file: Str, source: Str, findings: [Finding]) -> Text {
   report
 }
 
+// The line and the column that follow the text `before`.
+spec fn line_after(before: [u8]) -> Int { 1 + before.count(byte => byte == '\n') }
+
+spec fn column_after(before: [u8]) -> Int {
+  line_start = (before.find_last_where(byte => byte == '\n') else -1) + 1
+  1 + before[line_start..].count(byte => byte < 0x80 or byte >= 0xC0)
+}
+
 // It makes one pass, however many offsets there are.
 fn locate(source: [u8], offsets: [Size]) -> List<Position> {
   require offsets.is_sorted(), offsets.all(offset => offset <= source.size)
 
+  claim result.size == offsets.size
+  claim every i, offset in offsets { result[i].line == line_after(source[..offset]) }
+  claim every i, offset in offsets { result[i].column == column_after(source[..offset]) }
+
   var positions = List<Position>(), at: Size = 0, line = 1, column = 1
-  for offset in offsets {
+  for index, offset in offsets {
+    invariant positions.size == index and at <= source.size
+    invariant every i in index..offsets.size { at <= offsets[i] }
+    invariant line == line_after(source[..at]) and column == column_after(source[..at])
+    invariant every i in 0..index { positions[i].line == line_after(source[..offsets[i]]) }
+    invariant every i in 0..index { positions[i].column == column_after(source[..offsets[i]]) }
+
     while at < offset {
+      invariant at <= offset
+      invariant line == line_after(source[..at]) and column == column_after(source[..at])
+
       if source[at] == '\n' {
         line += 1
         column = 1

@@ -199,7 +199,7 @@ fn Parser.give(edit self, option: read Parameter, spelling: Str, at: Size, take 
 
   if joined is some(word) {
     if option.takes is :nothing { return @report(at, :unexpected, "{spelling} takes no value") }
-    @values.push(Value { parameter: option, word })
+    @values.push(Value { parameter: copy option, word })
   } else if option.takes is :one | :many {
     if not @take_value(option) { return @report(at, :missing, "{spelling} needs a value") }
     while option.takes is :many
@@ -223,7 +223,7 @@ fn Parser.take_value(edit self, option: read Parameter) -> Bool {
   word = @words.get(@next) else return false
   is_option = word.head().starts_with("--") or @find_option(word.text()) is not none
   if is_option and not word.starts_quoted { return false }
-  @values.push(Value { parameter: option, word })
+  @values.push(Value { parameter: copy option, word })
   @next += 1
   true
 }
