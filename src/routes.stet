@@ -11,20 +11,92 @@ pub type Labels = List<Label> where it.size > 0
 
 // Holds for a reader whose favorite among all of these labels is one of `chosen`.
 pub data Preference { chosen: Labels, passed: Labels }
+  where every label in chosen { not passed.has(label) }
 
 // The readers who have all of these preferences. With none, that's everyone.
 pub type Route = List<Preference>
 
-fn Preference.opposite(self) -> Preference { Preference { chosen: @passed, passed: @chosen } }
+// In the claims, a reader is a rank for each label. The lowest is liked best, and of two labels
+// with the same rank, the earlier.
+pub type Reader = List<Int>
+
+pub spec fn likes_as_well(reader: [Int], a: Int, b: Int) -> Bool {
+  (rank_a, rank_b) = (reader.get(a) else 0, reader.get(b) else 0)
+  rank_a < rank_b or (rank_a == rank_b and a <= b)
+}
+
+pub spec fn favorite(reader: [Int], labels: [Label]) -> Int {
+  claim if labels.size > 0 {
+    any label in labels { label == result }
+  }
+
+  claim every label in labels { likes_as_well(reader, result, label) }
+
+  if labels.size == 0 { return 0 }
+  if labels.size == 1 { return labels[0] }
+  other = favorite(reader, labels[1..])
+  if likes_as_well(reader, labels[0], other) { labels[0] } else { other }
+}
+
+pub spec fn prefers(reader: [Int], preference: Preference) -> Bool {
+  likes_as_well(reader, favorite(reader, preference.chosen), favorite(reader, preference.passed))
+}
+
+pub spec fn is_on(reader: [Int], route: [Preference]) -> Bool {
+  every preference in route { prefers(reader, preference) }
+}
+
+// If each chosen label is also passed over, the best of them contradicts some preference.
+proof fn deadlock(reader: [Int], route: [Preference], passed: [Label]) {
+  require route.size > 0
+  require every preference in route {
+    every label in preference.chosen { passed.has(label) }
+  }
+
+  require every label in passed {
+    any preference in route { preference.passed.has(label) }
+  }
+
+  claim not is_on(reader, route)
+
+  prove passed.has(route[0].chosen[0])
+
+  best = favorite(reader, passed)
+  prove every preference in route {
+    if preference.passed.any(label => label == best) { not prefers(reader, preference) }
+  }
+}
+
+fn Preference.opposite(self) -> Preference {
+  claim every reader: Reader { prefers(reader, result) == not prefers(reader, self) }
+
+  Preference { chosen: @passed, passed: @chosen }
+}
 
 // Whether any reader has all of the preferences. It ranks the labels from the top: one that no open
 // preference passes over can come next, and that settles each preference that chooses it.
 fn is_possible(route: [Preference]) -> Bool {
+  claim every reader: Reader {
+    if is_on(reader, route) { result }
+  }
+
   var open = copy route
   while not open.is_empty() {
-    passed = Set.of(open.flat_map(preference => preference.passed))
+    invariant every reader: Reader {
+      if is_on(reader, route) { is_on(reader, open) }
+    }
+
+    all_passed = open.flat_map(preference => preference.passed)
+    passed = Set.of(all_passed)
     unsettled = open.filter(preference => preference.chosen.all(label => passed.has(label)))
-    if unsettled.size == open.size { return false }
+    if unsettled.size == open.size {
+      prove every reader: Reader { not is_on(reader, open) } by {
+        deadlock(reader, open, all_passed)
+      }
+
+      return false
+    }
+
     open = unsettled
   }
 
@@ -33,16 +105,35 @@ fn is_possible(route: [Preference]) -> Bool {
 
 // Returns the readers who are on both routes, or none if nobody is.
 pub fn both(first: [Preference], second: [Preference]) -> Route? {
+  claim every reader: Reader {
+    (result is some(route) and is_on(reader, route))
+      == (is_on(reader, first) and is_on(reader, second))
+  }
+
   joined = first + second.filter(preference => not first.has(preference))
   if is_possible(joined) { joined } else { none }
 }
 
 // Returns the readers who are on `route` but not on `other`, as routes that don't overlap.
 fn without(route: [Preference], other: [Preference]) -> List<Route> {
+  claim every reader: Reader {
+    (any piece in result { is_on(reader, piece) })
+      == (is_on(reader, route) and not is_on(reader, other))
+  }
+
   if both(route, other) is none { return [copy route] }
 
   var pieces = List<Route>(), agreeing = copy route
-  for preference in other {
+  for index, preference in other {
+    invariant every reader: Reader {
+      is_on(reader, agreeing) == (is_on(reader, route) and is_on(reader, other[..index]))
+    }
+
+    invariant every reader: Reader {
+      (any piece in pieces { is_on(reader, piece) })
+        == (is_on(reader, route) and not is_on(reader, other[..index]))
+    }
+
     if agreeing.has(preference) { continue }
     if both(agreeing, [preference.opposite()]) is some(piece) { pieces.push(piece) }
     agreeing.push(preference)

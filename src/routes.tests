@@ -9,7 +9,7 @@ fn orders(labels: [Label]) -> List<List<Label>> {
 
 const readers: List<List<Label>> = orders([0, 1, 2, 3])
 
-fn is_on(reader: [Label], route: [Preference]) -> Bool {
+fn takes(reader: [Label], route: [Preference]) -> Bool {
   route.all(preference => {
     opened =
       reader.first_where(label => preference.chosen.has(label) or preference.passed.has(label))
@@ -29,8 +29,8 @@ fn route_of(numbers: [u8]) -> Route {
 
 test "a route is possible exactly if some reader is on it" (numbers: List<u8>) {
   route = route_of(numbers.first_items(each(3, 6)))
-  expect is_possible(route) == readers.any(reader => is_on(reader, route))
-  if is_possible(route) { expect is_on(example(route), route) }
+  expect is_possible(route) == readers.any(reader => takes(reader, route))
+  if is_possible(route) { expect takes(example(route), route) }
 }
 
 test "each reader has the last value that was set on their path" (
@@ -42,16 +42,16 @@ test "each reader has the last value that was set on their path" (
     route = route_of([first, second])
     varying.set(route, step % 3)
     for index, reader in readers {
-      if is_on(reader, route) { expected[index] = step % 3 }
+      if takes(reader, route) { expected[index] = step % 3 }
     }
   }
 
   route = route_of([asked])
   cases = varying.on(route)
-  expect cases.all(case => readers.any(reader => is_on(reader, case.route)))
+  expect cases.all(case => readers.any(reader => takes(reader, case.route)))
   for index, reader in readers {
-    seen = cases.filter(case => is_on(reader, case.route)).map(case => case.value)
-    if is_on(reader, route) { expect seen == [expected[index]] } else { expect seen == [] }
+    seen = cases.filter(case => takes(reader, case.route)).map(case => case.value)
+    if takes(reader, route) { expect seen == [expected[index]] } else { expect seen == [] }
   }
 }
 
