@@ -1,6 +1,6 @@
 // The life of one resource, on every path at once. Each `at` is the offset of a step's word.
 import ./description { Action }
-import ./routes { Case, Preference, Varying }
+import ./routes { Case, Preference, Reader, Varying, gives, is_on }
 
 pub type State =
   | absent
@@ -17,6 +17,9 @@ pub table is_wrong(action: Action, state: State) -> Bool {
   _                              | _                                   => false
 }
 
+// Whether the reader has the resource.
+spec fn is_there(state: State) -> Bool { state is :provided | :created(_) }
+
 // Takes a step for the readers on `route`, and returns the states in which it's wrong. Even a wrong
 // step has its effect, so that later ones are judged as they will be once it's mended.
 pub fn take_step(
@@ -25,6 +28,32 @@ pub fn take_step(
   at: Size,
   route: [Preference],
 ) -> List<Case<State>> {
+  // Every reader who takes the step and lacks what it needs is found, and so is every reader who
+  // has what it creates. Nobody else is.
+  claim every reader: Reader, state: State {
+    gives(result, reader, state)
+      == (is_on(reader, route)
+        and gives(old states.cases, reader, state)
+        and ((action is :uses | :selects | :deletes and not is_there(state))
+          or (action is :creates and is_there(state))))
+  }
+
+  // What's done in one tab never counts for a reader who opens another.
+  claim every reader: Reader, state: State {
+    if not is_on(reader, route) or action is :uses | :selects | :keeps {
+      gives(states.cases, reader, state) == gives(old states.cases, reader, state)
+    }
+  }
+
+  // A reader who takes the step ends up with the resource, or without it.
+  claim every reader: Reader, state: State {
+    if is_on(reader, route) and gives(states.cases, reader, state) {
+      (if action is :creates | :ensures { state == :created(at) })
+        and (if action is :deletes { state == :deleted(at) })
+        and (if action is :assumes { state == :provided })
+    }
+  }
+
   wrong = states.on(route).filter(case => is_wrong(action, case.value))
   match action {
     :creates | :ensures => states.set(route, :created(at))
@@ -38,5 +67,9 @@ pub fn take_step(
 
 // Returns the readers who still have what a step created, and where that step is.
 pub fn leftovers(states: Varying<State>) -> List<Case<State>> {
+  claim every reader: Reader, state: State {
+    gives(result, reader, state) == (gives(states.cases, reader, state) and state is :created(_))
+  }
+
   states.on([]).filter(case => case.value is :created(_))
 }

@@ -159,26 +159,57 @@ pub fn example(route: [Preference]) -> List<Label> {
 
 pub data Case<T> { route: Route, value: T }
 
-// A value that can differ from one path to another. Every reader is in exactly one case.
-pub type Varying<T> { cases: List<Case<T>> }
+pub spec fn gives<T: Copy + Equal>(cases: [Case<T>], reader: [Int], value: T) -> Bool {
+  any case in cases { is_on(reader, case.route) and case.value == value }
+}
 
-pub fn everywhere<T>(take value: T) -> Varying<T> { Varying { cases: [Case { route: [], value }] } }
-
-// Changes the value for the readers on `route`, and for nobody else.
-pub fn Varying.set<T: Copy>(edit self, route: [Preference], take value: T) {
-  var cases = List<Case<T>>()
-  for case in @cases {
-    for rest in without(case.route, route) { cases.push(Case { route: rest, value: case.value }) }
+// A value that can differ from one path to another.
+pub type Varying<T> { pub readonly cases: List<Case<T>> }
+  // No reader is forgotten.
+  claim every reader: Reader {
+    any case in @cases { is_on(reader, case.route) }
   }
 
+pub fn everywhere<T: Copy + Equal>(take value: T) -> Varying<T> {
+  claim every reader: Reader, other: T {
+    gives(result.cases, reader, other) == (old value == other)
+  }
+
+  Varying { cases: [Case { route: [], value }] }
+}
+
+// Changes the value for the readers on `route`, and for nobody else.
+pub fn Varying.set<T: Copy + Equal>(edit self, route: [Preference], take value: T) {
+  claim every reader: Reader, other: T {
+    gives(@cases, reader, other)
+      == if is_on(reader, route) { old value == other } else { gives(old @cases, reader, other) }
+  }
+
+  var cases = @cases.flat_map(case => without(case.route, route)
+    .map(rest => Case { route: rest, value: case.value }))
   cases.push(Case { route: copy route, value })
   @cases = cases
 }
 
 // Returns the values that the readers on `route` have, and which of them have each.
 pub fn Varying.on<T: Copy + Equal>(self, route: [Preference]) -> List<Case<T>> {
+  claim every reader: Reader, value: T {
+    gives(result, reader, value) == (is_on(reader, route) and gives(@cases, reader, value))
+  }
+
   var found = List<Case<T>>()
-  for case in @cases {
+  for index, case in @cases {
+    invariant every reader: Reader, value: T {
+      gives(found, reader, value)
+        == (is_on(reader, route) and gives(@cases[..index], reader, value))
+    }
+
+    invariant every reader: Reader {
+      if is_on(reader, route) and any done in @cases[..index] { is_on(reader, done.route) } {
+        any kept in found { is_on(reader, kept.route) }
+      }
+    }
+
     if both(case.route, route) is some(common) {
       found.push(Case { route: common, value: case.value })
     }
