@@ -75,3 +75,51 @@ test "a step that fails alike on several paths is reported once" {
   expect findings_in(create + group([("Linux", delete), ("Windows", delete)]) + delete)
     == [`17:17: vm "a" was deleted on line 7 (tabs: Linux) [already-deleted]`]
 }
+
+table Gap      | text: Str {
+  space        | " "
+  tabs         | "\t\t"
+  continued    | " \\\n"
+  indented     | " \\\n    "
+  label        | " --label 'é\n€' "
+  substitution | " --label \"$(\n date\n)\" "
+  redirection  | " 2>&1 "
+}
+
+table Margin | text: Str {
+  bare       | ""
+  list       | "    "
+  tab        | "\t"
+  quote      | "  > > "
+}
+
+test "a finding is where the word is, however the command is laid out" (
+  gaps: List<Gap>,
+  margin: Margin,
+  has_prompt: Bool,
+  is_crlf: Bool,
+) {
+  command = "cloud vm create a --dry-run {gaps.map(gap => gap.text).join("")}--bogus \\\n -q"
+  block = script(if has_prompt { "$ {command}" } else { command })
+  lines = block.lines().map(line => "{margin.text}{line}")
+  row = lines.find_where(line => line.contains("--bogus")) else panic("it's in the command")
+  column = lines[row].cut_text("--bogus").0.char_count() + 1
+  expect findings_in(lines.join(if is_crlf { "\r\n" } else { "\n" }))
+    == ["{row + 1}:{column}: cloud vm create has no option --bogus [unknown-option]"]
+}
+
+const fragments = [
+  "\n```sh\n", "\n```pwsh\n", "\n```\n", "\n", "\n    ", "\n$ ", "\ncloud ", "\ncloud vm create ",
+  "\ncloud vm delete ", " ", "é", "a", "-", "-g", "-q", "-é", "--size", "=", "$A", "\nA=", "$(",
+  ")", "'", "\"", "`", "\\", "<", ">", "[", "]", "...", "<Tabs>", "</Tabs>", "<Tab title=\"é\">",
+  "</Tab>", "\n=== \"B\"\n", "\n# [C](#tab/c)\n", "\n---\n", "\n<!-- doccheck: ", "keeps vm ",
+  "-->",
+]
+
+test "any mix of markup is checked, and each finding is at a character" (picks: List<u8>) {
+  body = picks.map(pick => fragments[Int(pick) % fragments.size]).join("")
+  source = "{each("", "```sh\ncloud vm create ", "```pwsh\n$A")}{body}\n```"
+  for finding in check(description.parse(testing.cloud_json), source).findings {
+    expect source.is_boundary(finding.at) and not source[finding.at].is_space()
+  }
+}
