@@ -27,7 +27,7 @@ type Checker {
 pub fn check(tool: Tool, source: Str) -> Outcome {
   (parts, markup_findings) = markdown.parse(source)
   layout = tabs.lay_out(source, parts)
-  reading = events.read(tool, parts)
+  reading = events.read(tool, parts, layout)
 
   var checker = Checker { tool, ledger: Ledger(tool) }
   for event in events.without_idle_assignments(take reading.events) {

@@ -123,3 +123,8 @@ test "any mix of markup is checked, and each finding is at a character" (picks: 
     expect source.is_boundary(finding.at) and not source[finding.at].is_space()
   }
 }
+
+test "a tab of output is neither commands nor an alternative" {
+  expect findings_in(group([("Command", create), ("Output", script("cloud is ready"))]) + delete)
+    == []
+}

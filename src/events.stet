@@ -7,6 +7,7 @@ import ./listings
 import ./markdown { Block, Line, Part }
 import ./shell
 import ./statements { Assignment }
+import ./tabs
 import ./usage { Value }
 
 // `part` is the index of the code block or the comment that it's in.
@@ -18,9 +19,10 @@ pub data Run { values: List<Value>, is_step: Bool = true, may_fail: Bool = false
 
 pub data Reading { events: List<Event> = [], findings: List<Finding> = [], command_count: Size = 0 }
 
-pub fn read(tool: Tool, parts: [Part]) -> Reading {
+pub fn read(tool: Tool, parts: [Part], layout: tabs.Layout) -> Reading {
   var reading = Reading {}, lead_in: Str = "", skips_next_block = false
   for index, part in parts {
+    if layout.is_output(index) { continue }
     match part.content {
       :prose(line) => lead_in = line.text
       :comment(line) => match directives.parse(line, tool) {

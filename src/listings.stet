@@ -26,11 +26,10 @@ pub data Listing { commands: List<shell.Command> = [], findings: List<Finding> =
 pub fn read(block: Block, lead_in: Str, tool: Str) -> Listing {
   var listing = Listing {}
   info = block.info.lower_ascii()
-  labels = words_of(info)
-  name = labels.first() else ""
+  name = words_of(info).first() else ""
   kind = if name == tool { Language.script(:posix) } else { language(name) }
   first = block.lines.first_where(line => not line.text.is_blank()) else return listing
-  if kind is :other or labels.has("output") or announces_output(lead_in) { return listing }
+  if kind is :other or is_labeled_output(info) or announces_output(lead_in) { return listing }
 
   // Output that suggests a command usually indents it, so a prompt only counts at the margin.
   margin = first.indent()
@@ -118,9 +117,17 @@ const output_titles = [
   "output", "example output", "sample output", "expected output", "command output",
 ]
 
-fn is_output_title(text: Str) -> Bool {
+pub fn is_output_title(text: Str) -> Bool {
   lower = text.lower_ascii()
   output_titles.has(lower.trim_chars(decoration))
+}
+
+const quotes = ascii_set("\"'")
+
+// As in `bash output` or `bash title="Output"`, but not `bash title="Format the output"`.
+fn is_labeled_output(info: Str) -> Bool {
+  words_of(info.cut_in(quotes).0).has("output")
+    or info.split_in(quotes).any(part => is_output_title(part))
 }
 
 const output_phrases = [

@@ -11,8 +11,10 @@ fn commands(info: Str, body: Str, lead_in: Str = "") -> List<Text> {
 }
 
 test "a script is all commands" {
-  expect commands(each("sh", "Bash", `bash title="Create"`, "\{.bash}", "t"), "t a\n\nt b")
-    == ["t a", "t b"]
+  expect commands(
+    each("sh", "Bash", `bash title="Format the output"`, "\{.bash}", "t"),
+    "t a\n\nt b",
+  ) == ["t a", "t b"]
 }
 
 test "a session has commands only after its prompts" {
@@ -24,7 +26,7 @@ test "a session has commands only after its prompts" {
 
 test "other blocks are never commands" {
   expect commands(
-    each("text", "output", "json", "python", `bash title="Output"`),
+    each("text", "output", "json", "python", `bash title="Output"`, "bash output"),
     each("t a", "$ t a"),
   ) == []
   expect commands("", each("t a", "Next, run:\n$ t a")) == []

@@ -1,5 +1,6 @@
 // Works out which readers see each part of a tutorial.
 import ./findings { Finding }
+import ./listings
 import ./markdown { Part }
 import ./routes { Label, Labels, Preference, Route }
 import ./tab_marks { Mark }
@@ -7,6 +8,7 @@ import ./tab_marks { Mark }
 pub type Layout {
   pub readonly labels: List<Text>,  // The text of each Label.
   pub readonly findings: List<Finding>,
+  tabs: List<Tab>,
   tab_routes: List<Route>,
   part_tabs: List<Size?>,
 }
@@ -14,6 +16,11 @@ pub type Layout {
 // Returns the readers who see the part at this index.
 pub fn Layout.route(self, part: Size) -> [Preference] {
   if @part_tabs[part] is some(tab) { @tab_routes[tab] } else { [] }
+}
+
+// Whether the part is in a tab such as "Output", which shows the result of the one beside it.
+pub fn Layout.is_output(self, part: Size) -> Bool {
+  @part_tabs[part] is some(tab) and @tabs[tab].is_output
 }
 
 type Style = tags | indented(Size) | headings
@@ -24,11 +31,11 @@ type Group {
   style: Style,
   link: Text,
   parent: Size?,
-  tabs: List<Size> = [],
+  tabs: List<Size> = [],  // Only those that are alternatives.
   current: Size? = none,
 }
 
-type Tab { group: Size, label: Text }
+type Tab { group: Size, label: Text, is_output: Bool }
 
 type Reader {
   groups: List<Group> = [],
@@ -59,7 +66,7 @@ pub fn lay_out(source: Str, parts: [Part]) -> Layout {
   }
 
   (labels, tab_routes) = reader.find_routes()
-  Layout { labels, findings: reader.findings, tab_routes, part_tabs }
+  Layout { labels, findings: reader.findings, tabs: reader.tabs, tab_routes, part_tabs }
 }
 
 fn Reader.report(edit self, at: Size, take message: Text) {
@@ -110,9 +117,11 @@ fn Reader.open_group(edit self, at: Size, style: Style, link: Str) {
 
 fn Reader.open_tab(edit self, take label: Text) {
   group = @open[@open.size - 1]
-  @groups[group].tabs.push(@tabs.size)
+  is_in_output = @groups[group].parent is some(parent) and @tabs[parent].is_output
+  is_output = is_in_output or listings.is_output_title(label)
+  if not is_output { @groups[group].tabs.push(@tabs.size) }
   @groups[group].current = @tabs.size
-  @tabs.push(Tab { group, label })
+  @tabs.push(Tab { group, label, is_output })
 }
 
 // Numbers the labels, and returns their texts and each tab's route. A label that's repeated in a
