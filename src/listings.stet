@@ -42,8 +42,8 @@ pub fn read(block: Block, lead_in: Str, tool: Str) -> Listing {
     is_powershell = kind is :script(:powershell)
       or block.lines.any(line => prompts.is_powershell(line.text.trim()))
     dialect = if is_powershell { Dialect.powershell } else { Dialect.posix }
-    for lines in entries(block.lines, margin) {
-      listing.add(shell.read_first(lines, dialect), lines, dialect, tool)
+    for entry in entries(block.lines, margin) {
+      listing.add(entry.read(dialect), entry.lines, dialect, tool)
     }
   }
 
@@ -77,14 +77,19 @@ fn typed_text(line: Line, margin: Size) -> Line? {
   start.after(try prompts.size(start.text))
 }
 
-// Returns each typed line, with the lines that follow it up to the next prompt.
-fn entries(lines: [Line], margin: Size) -> List<List<Line>> {
-  var found = List<List<Line>>()
+// A typed line, and the lines that follow it up to the next prompt. The first `prompted` of them
+// all had a prompt of some kind.
+type Entry { lines: List<Line>, prompted: Size = 1 }
+
+fn entries(lines: [Line], margin: Size) -> List<Entry> {
+  var found = List<Entry>()
   for line in lines {
     if typed_text(line, margin) is some(typed) {
-      found.push([typed])
+      found.push(Entry { lines: [typed] })
     } else if edit found.last() is some(entry) {
-      entry.push(without_second_prompt(line))
+      continued = after_second_prompt(line)
+      if continued is not none and entry.prompted == entry.lines.size { entry.prompted += 1 }
+      entry.lines.push(continued else line)
     }
   }
 
@@ -92,10 +97,21 @@ fn entries(lines: [Line], margin: Size) -> List<List<Line>> {
 }
 
 // A shell prints `> ` before each line that continues a command, and PowerShell prints `>> `.
-fn without_second_prompt(line: Line) -> Line {
+fn after_second_prompt(line: Line) -> Line? {
   start = line.trimmed()
   (mark, _) = start.text.cut(' ')
-  if mark is ">" | ">>" { line.after(start.at - line.at + mark.size) } else { line }
+  if mark is ">" | ">>" { line.after(start.at - line.at + mark.size) } else { none }
+}
+
+// Output can begin with `> ` too, so those lines only start commands in the body of a loop or an
+// if.
+fn Entry.read(self, dialect: Dialect) -> shell.Script {
+  opens_body = @lines[0].text.words().last() is some("do" | "then" | "\{")
+  if opens_body {
+    shell.read_script(@lines[..@prompted], dialect)
+  } else {
+    shell.read_first(@lines, dialect)
+  }
 }
 
 // Cuts a script at a comment such as `# Output:`, unless the output is in comments too.

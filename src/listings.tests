@@ -24,6 +24,12 @@ test "a session has commands only after its prompts" {
   expect commands("console", "  $ t a\n  t b\n  $ t c") == ["t a", "t c"]
 }
 
+test "the body of a loop in a session is commands" {
+  expect commands("console", "$ for x in a; do\n> t a\n> done\nt b\n> t c")
+    == ["for x in a", "do", "t a", "done"]
+  expect commands("console", "$ t a\n> t b") == ["t a"]
+}
+
 test "other blocks are never commands" {
   expect commands(
     each("text", "output", "json", "python", `bash title="Output"`, "bash output"),
