@@ -26,6 +26,8 @@ Options is cli.Cli { tool as "-t --tool", tutorials as "TUTORIAL" }
 
 const extensions = [".md", ".mdx", ".markdown"]
 
+const closed_pipe_code: u8 = 141  // What a shell shows for any program that `| head` cuts off.
+
 type Session {
   tool: Tool,
   tutorial_count: Size = 0,
@@ -49,7 +51,7 @@ fn Session.check_file(edit self, path: Path, name: Str) {
   @tutorial_count += 1
   @command_count += outcome.command_count
   @finding_count += outcome.findings.size
-  for line in report.format(name, source, outcome.findings).lines() { Console.print(line) }
+  io.write_stdout(report.format(name, source, outcome.findings))
 }
 
 fn is_searched(folder: Str) -> Bool {
@@ -100,7 +102,16 @@ fn main() -> u8 {
   }
 
   var session = Session { tool }
-  for given in options.tutorials { session.check(given) }
+  for given in options.tutorials {
+    session.check(given) catch e {
+      return if e.reason is :closed {
+        closed_pipe_code
+      } else {
+        complain("the report is incomplete: {e.reason}")
+      }
+    }
+  }
+
   io.print_error(session.summary())
   if session.has_failed { 2 } else if session.finding_count > 0 { 1 } else { 0 }
 }

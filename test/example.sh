@@ -1,5 +1,6 @@
 #!/bin/sh
-# Runs the built program on the example in README.md, and on a tutorial that tries to run things.
+# Runs the built program on the example in README.md, with a full disk, and on a tutorial that tries
+# to run things.
 set -eu
 
 project=$(cd "$(dirname "$0")/.." && pwd)
@@ -17,6 +18,11 @@ examples/web-server.md:29:36: bucket "site" isn't created until line 31 [out-of-
 examples/web-server.md:40:22: vm "web" was deleted on line 39 (tabs: Linux) [already-deleted]
 END
 echo '6 findings; checked 9 commands in 1 tutorial' | diff - err
+
+code=0
+"$PROGRAM" --tool examples/cloud.json examples > /dev/full 2> err || code=$?
+[ "$code" = 2 ]
+grep -q 'the report is incomplete' err
 
 printf '#!/bin/sh\ntouch ran\n' > cloud
 chmod +x cloud
