@@ -39,11 +39,12 @@ fn locate(source: [u8], offsets: [Size]) -> List<Position> {
     invariant positions.size == index and at <= source.size
     invariant every i in index..offsets.size { at <= offsets[i] }
     invariant line == line_after(source[..at]) and column == column_after(source[..at])
+
+    // The positions found so far are right.
     invariant every i in 0..index { positions[i].line == line_after(source[..offsets[i]]) }
     invariant every i in 0..index { positions[i].column == column_after(source[..offsets[i]]) }
 
     while at < offset {
-      invariant at <= offset
       invariant line == line_after(source[..at]) and column == column_after(source[..at])
 
       if source[at] == '\n' {

@@ -59,8 +59,6 @@ proof fn deadlock(reader: [Int], route: [Preference], passed: [Label]) {
 
   claim not is_on(reader, route)
 
-  prove passed.has(route[0].chosen[0])
-
   best = favorite(reader, passed)
   prove every preference in route {
     if preference.passed.any(label => label == best) { not prefers(reader, preference) }
