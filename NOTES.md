@@ -16,3 +16,33 @@ SPEC.md is a short brief. These are the answers that the program gives where it'
 5. A step that needs a resource which the reader hasn't created, or has deleted, is reported.
 6. A billable resource that a reader still has at the end is reported.
 7. Every path through the tabs is checked, and nothing is reported for a path that no reader takes.
+
+## Other rules that a user would notice
+Files
+- A folder is searched for .md, .mdx and .markdown files, apart from hidden folders and node_modules. A folder with none is an error, and so is a link that leads out of the folder, or a file that isn't UTF-8. The other files are still checked.
+- A description with an unknown field, or one that contradicts itself, stops the run.
+- Blocks inside an HTML or MDX comment aren't read. Nor are inline code, `<pre>` elements and included files.
+- A code block or a comment that's never closed is a finding, and nothing after it is read. So are tab tags that don't pair up, though reading goes on.
+
+Commands
+- The tool is recognized at the start of a command, by any path, and after `sudo`, `env`, `time`, `nohup`, `exec` or `watch`. It isn't after `xargs`, `ssh` or `sh -c`.
+- A prompt only counts at the block's margin. A bare `#`, `%` or `>` isn't one.
+- A quote, substitution or here-document that's never closed hides the rest of its script. That's a finding if the hidden lines mention the tool. So is nesting more than 200 deep.
+- A space or a comment after a continuing backslash is a finding, and so is an indented `--option` line whose backslash is missing. The command is then checked as it was meant.
+- A finding about `--name=value` or `-abc` points to the start of that word. One about something missing points to the subcommand.
+- Options can't be abbreviated, and a subcommand's options have to come after it.
+- After an unknown option, a word that may be its value is only taken as an argument if a required one is missing, and surplus arguments aren't reported.
+- Where an option's real choices are in capitals, a word in capitals is only a placeholder if it begins with `YOUR_` or `MY_`, or is the option's own name.
+
+Resources
+- A wrong step still has its effect, and so does a command with a bad option. One with an unknown subcommand has none.
+- A placeholder is followed by its spelling. If the tutorial creates it nowhere, it's the reader's own, and using it isn't a finding.
+- An id that's captured from a command's output isn't known to be that command's resource. Deleting by it needs a `deletes` comment.
+- Loops, branches and functions are read once, in the order that they're written. A command that's followed by `||`, or is the condition of an `if` or a `while`, is never out of order.
+- A name is only the same resource if it's in the same containers. They're the first of each kind that the command names, or else the selected ones.
+- Deleting a resource that another still refers to, such as a machine's network, isn't a finding.
+
+Tabs
+- Labels are compared without regard to ASCII case. Groups with different `groupId`, `syncKey` or `group` attributes are independent.
+- A label that's repeated within a group, or in a group inside it, is a separate choice.
+- A step that goes wrong in the same way on several paths is reported once.

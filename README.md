@@ -1,3 +1,91 @@
 # doccheck
 
-Checks the command lines in Markdown tutorials against a description of the tool that they use.
+Checks the command lines in Markdown tutorials against a description of the tool that they use. It finds options that have gone stale, steps that use a resource which the reader never created or already deleted, and billable resources that are left behind. It runs nothing.
+
+Build it with `stet build`, which writes tmp/main. Then give it the description, and any files or folders:
+
+    $ tmp/main --tool examples/cloud.json examples
+    examples/web-server.md:14:11: cloud vm create has no option --szie; did you mean --size? [unknown-option]
+    examples/web-server.md:21:25: vm "web" is billable, and is never deleted (tabs: Windows) [left-behind]
+    examples/web-server.md:22:22: network "frontend" was never created (tabs: Windows) [never-created]
+    examples/web-server.md:23:18: --size can't be "tiny"; choose from small, medium, large [invalid-value]
+    examples/web-server.md:29:36: bucket "site" isn't created until line 31 [out-of-order]
+    examples/web-server.md:40:22: vm "web" was deleted on line 39 (tabs: Linux) [already-deleted]
+    6 findings; checked 9 commands in 1 tutorial
+
+It exits with 0 if there are no findings, 1 if there are, and 2 if something couldn't be read or written. Each file is a tutorial of its own. A column counts characters, and a tab is one.
+
+## Describing the tool
+
+The description is JSON. [examples/cloud.json](examples/cloud.json) is a fuller one.
+
+```json
+{
+  "name": "cloud",
+  "resources": { "bucket": { "billable": true } },
+  "options": [{ "name": "--help", "takes": "nothing", "means": "help" }],
+  "commands": {
+    "make": {
+      "arguments": [{ "name": "NAME", "required": true, "resource": "bucket", "action": "creates" }],
+      "options": [{ "name": "--tier", "aliases": ["-t"], "choices": ["hot", "cold"] }]
+    }
+  }
+}
+```
+
+A **command** can have `aliases`, `deprecated` (what to use instead), `options`, and either `arguments` or `commands` of its own, which inherit its options.
+
+A **kind of resource** can be `billable`, can be `inside` another kind, whose deletion deletes it too, and can list the names that are `existing` from the start.
+
+An **option or argument** has a `name`, and any of these:
+
+| Field | Meaning |
+|-|-|
+| `takes` | `one` value (the default), `many`, `nothing`, or an `optional` one that's joined with `=`. An argument takes one, or many if it's the last |
+| `required` | It has to be given |
+| `deprecated` | What to use instead |
+| `choices`, `integer` | What a value can be |
+| `separator` | A value is a list, such as `a,b` |
+| `resource` | A value names a resource of this kind |
+| `action` | The command `uses` it (the default), `creates` it, `deletes` it, `ensures` it (creates it unless it exists), or `selects` it as the container for later commands that name none. `assumes` and `keeps` are as in comments, below |
+| `prefix` | Only a value such as `bucket://NAME/path` names a resource |
+| `aliases`, `repeatable`, `conflicts` | An option's other spellings, whether it can be given twice, and the options that it can't go with |
+| `means` | With an option that means `help` or `dry_run`, a command changes no resources |
+
+## What's read as a command
+
+- **Scripts** are blocks labeled `sh`, `bash`, `zsh`, `ksh`, `shell`, `azurecli`, `powershell`, `pwsh` or with the tool's name. Comments and here-documents aren't commands.
+- **Sessions** are blocks labeled `console`, `terminal` or `shell-session`, scripts that have prompts, and unlabeled or indented blocks that begin with one. Only what follows a prompt (`$ `, `ann@host:~$ ` or `PS> `) is a command.
+- **Output** is every other block, any block or tab that's titled "Output", a block that's introduced by words such as "The output looks like this:", and the rest of a script after `# Output:`. Output that's pasted into a script with no prompt and no such mark can't be told from commands.
+- **Placeholders** are `<name>`, `{name}`, `{{ name }}`, `[NAME]`, `YOUR_NAME`, `...` and variables whose values aren't known. They're accepted as any value. A line with `[OPTIONS]` or `[--size SIZE]` is a synopsis, whose option names are checked but which isn't a step.
+- **Variables** that the tutorial assigns are replaced by their values.
+
+## Tabs
+
+It knows MkDocs's `=== "Label"`, Microsoft Learn's `# [Label](#tab/id)`, `<Tabs>` with `<TabItem>` or `<Tab>`, and Hugo's and GitBook's `tabs` and `tab`. They can nest. Every combination of tabs is a path, except that a reader who chose Linux over Windows in one group doesn't choose Windows over Linux in another. A finding names one choice of tabs that leads to it.
+
+## Comments
+
+Where the commands don't tell the whole story, a comment can. In MDX, write `{/* doccheck: … */}`.
+
+| Comment | Meaning |
+|-|-|
+| `<!-- doccheck: assumes vm web -->` | From here on the reader has it, as from an earlier tutorial, and needn't delete it |
+| `<!-- doccheck: keeps vm web -->` | It's left behind on purpose |
+| `<!-- doccheck: creates vm web in group demo -->` | The reader does this some other way, such as in a browser. So too for `uses` and `deletes` |
+| `<!-- doccheck: skip -->` | The next code block isn't read |
+
+## What's proved, and what's tested
+
+Proved:
+- The program starts no other program, uses no network, and only reads files.
+- A finding's place in the text is turned into the right line and column. That the place is the offending word's is only tested.
+- A step in a tab changes a resource for just the readers who open that tab, for any number of tabs and any choice among them.
+- A step is judged wrong for exactly those readers who lack what it uses or deletes, or already have what it creates. The leftovers of a resource are exactly the readers for whom it's still created.
+
+Only tested:
+- Reading Markdown, tabs and shell, telling commands from output, and checking options and values.
+- Working out which resource a command names, deleting a container's contents, and turning wrong steps and billable leftovers into findings. A plain model follows each reader through generated tutorials, and has to give the same findings.
+- That nothing is reported for a combination of tabs that no reader would choose.
+
+Paths aren't listed one by one, so a thousand tutorials with 40 groups of tabs each take about a second. The work can still double with each group if a single name depends on a dozen or more unrelated groups, or one resource is changed in that many unrelated nested ones.
