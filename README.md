@@ -79,8 +79,8 @@ Where the commands don't tell the whole story, a comment can. In MDX, write `{/*
 
 Proved:
 - The program starts no other program, uses no network, and only reads files.
-- A finding's place in the text is turned into the right line and column. That the place is the offending word's is only tested.
-- A step in a tab changes a resource for just the readers who open that tab, for any number of tabs and any choice among them.
+- A finding's place in the text is turned into the right line and column. Finding that place, and printing the line and column, are only tested.
+- A step changes a resource for just the readers who take it, whatever tabs they choose. Working out from the markup which readers those are is only tested.
 - A step is judged wrong for exactly those readers who lack what it uses or deletes, or already have what it creates. The leftovers of a resource are exactly the readers for whom it's still created.
 
 Only tested:
