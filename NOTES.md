@@ -6,6 +6,8 @@ SPEC.md is a short brief. These are the answers that the program gives where it'
 - **What are tutorials and descriptions written in?** Tutorials are Markdown, and the description of the tool is one JSON file.
 - **Are two groups of tabs independent?** Not if they share labels. A reader who chose Linux over Windows is never taken to choose Windows over Linux later. All other combinations are paths.
 - **What if a block could be either commands or output?** It's taken for output. So a `console` block or an unlabeled one that has no prompt isn't checked.
+- **Where does a sentence end?** At a full stop and a space. Also at `?` or `!`, or at any of the three before a closing bracket, quote or `**`, unless the next word begins in lower case.
+- **What else starts a paragraph?** What does so on the page: a deeper quote, a rule or a heading's underline, a table's row, a callout's mark (`:::`, `!!!`, `???`) and the end of a tab. A first line that's only a tag, such as `<Note>`, or `[!NOTE]`, isn't part of the paragraph below it. So a break that leaves such a mark at the start of a line isn't just wrapping, and nor is one inside a `doccheck:` comment.
 - **What does a tab that has only prose do, such as "Console"?** Nothing, unless a comment in it says what it creates or deletes.
 
 ## Rules that must always hold
@@ -16,6 +18,7 @@ SPEC.md is a short brief. These are the answers that the program gives where it'
 5. A step that needs a resource which the reader hasn't created, or has deleted, is reported.
 6. A billable resource that a reader still has at the end is reported.
 7. Every path through the tabs is checked, and nothing is reported for a path that no reader takes.
+8. Where the lines of a paragraph break never changes what is taken for a command.
 
 ## Other rules that a user would notice
 Files
@@ -25,6 +28,7 @@ Files
 - A code block or a comment that's never closed is a finding, and nothing after it is read. So are tab tags that don't pair up, though reading goes on.
 
 Commands
+- Comments, bullets, hard line breaks and extra spaces aren't among the words that introduce a block. Nor is the prose in an "Output" tab.
 - The tool is recognized at the start of a command, by any path, and after `sudo`, `env`, `time`, `nohup`, `exec` or `watch`. It isn't after `xargs`, `ssh` or `sh -c`.
 - A prompt only counts at the block's margin. A bare `#`, `%` or `>` isn't one.
 - A quote, substitution or here-document that's never closed hides the rest of its script. That's a finding if the hidden lines mention the tool. So is nesting more than 200 deep.

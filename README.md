@@ -57,6 +57,7 @@ An **option or argument** has a `name`, and any of these:
 - **Scripts** are blocks labeled `sh`, `bash`, `zsh`, `ksh`, `shell`, `azurecli`, `powershell`, `pwsh` or with the tool's name. Comments and here-documents aren't commands.
 - **Sessions** are blocks labeled `console`, `terminal` or `shell-session`, scripts that have prompts, and unlabeled or indented blocks that begin with one. Only what follows a prompt (`$ `, `ann@host:~$ ` or `PS> `) is a command.
 - **Output** is every other block, any block or tab that's titled "Output", a block that's introduced by words such as "The output looks like this:", and the rest of a script after `# Output:`. Output that's pasted into a script with no prompt and no such mark can't be told from commands.
+- **The words that introduce a block** are the last sentence of the paragraph before it, however that's wrapped. A blank line, a heading, a tab's mark or a new list item starts a new paragraph. A last sentence that's only a title, such as "Output:", announces output too.
 - **Placeholders** are `<name>`, `{name}`, `{{ name }}`, `[NAME]`, `YOUR_NAME`, `...` and variables whose values aren't known. They're accepted as any value. A line with `[OPTIONS]` or `[--size SIZE]` is a synopsis, whose option names are checked but which isn't a step.
 - **Variables** that the tutorial assigns are replaced by their values.
 
@@ -66,7 +67,7 @@ It knows MkDocs's `=== "Label"`, Microsoft Learn's `# [Label](#tab/id)`, `<Tabs>
 
 ## Comments
 
-Where the commands don't tell the whole story, a comment can. In MDX, write `{/* doccheck: … */}`.
+Where the commands don't tell the whole story, a comment can. Keep it on one line. In MDX, write `{/* doccheck: … */}`.
 
 | Comment | Meaning |
 |-|-|
@@ -84,7 +85,7 @@ Proved:
 - A step is judged wrong for exactly those readers who lack what it uses or deletes, or already have what it creates. The leftovers of a resource are exactly the readers for whom it's still created.
 
 Only tested:
-- Reading Markdown, tabs and shell, telling commands from output, and checking options and values.
+- Reading Markdown, tabs and shell, telling commands from output, and checking options and values. Generated paragraphs, wrapped at random in lists, quotes and tabs, have to be judged by their last sentence.
 - Working out which resource a command names, deleting a container's contents, and turning wrong steps and billable leftovers into findings. A plain model follows each reader through generated tutorials, and has to give the same findings.
 - That nothing is reported for a combination of tabs that no reader would choose.
 

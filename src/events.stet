@@ -5,6 +5,7 @@ import ./directives
 import ./findings { Finding }
 import ./listings
 import ./markdown { Block, Line, Part }
+import ./paragraphs { Paragraph }
 import ./shell
 import ./statements { Assignment }
 import ./tabs
@@ -20,11 +21,16 @@ pub data Run { values: List<Value>, is_step: Bool = true, may_fail: Bool = false
 pub data Reading { events: List<Event> = [], findings: List<Finding> = [], command_count: Size = 0 }
 
 pub fn read(tool: Tool, parts: [Part], layout: tabs.Layout) -> Reading {
-  var reading = Reading {}, lead_in: Str = "", skips_next_block = false
+  var reading = Reading {}, lead_in = Paragraph(), skips_next_block = false
   for index, part in parts {
-    if layout.is_output(index) { continue }
+    if layout.is_output(index) {
+      lead_in = Paragraph()
+      continue
+    }
+
+    if part.follows_blank or layout.changes_tab(index) { lead_in.end() }
     match part.content {
-      :prose(line) => lead_in = line.text
+      :prose(line) => lead_in.add(part, line.text)
       :comment(line) => match directives.parse(line, tool) {
         none => {}
         some(:skip) => skips_next_block = true
@@ -33,9 +39,9 @@ pub fn read(tool: Tool, parts: [Part], layout: tabs.Layout) -> Reading {
           reading.findings.push(Finding { at: line.at, code: :directive, message })
       }
       :code(block) => {
-        if not skips_next_block { reading.read_block(tool, index, block, lead_in) }
+        if not skips_next_block { reading.read_block(tool, index, block, lead_in.text()) }
         skips_next_block = false
-        lead_in = ""
+        lead_in = Paragraph()
       }
     }
   }

@@ -22,7 +22,7 @@ table language(name: Str) -> Language {
 // The commands of a block, whichever program they run, and the faults that hide some of `tool`'s.
 pub data Listing { commands: List<shell.Command> = [], findings: List<Finding> = [] }
 
-// `lead_in` is the line of prose just before the block, if there is one.
+// `lead_in` is the paragraph before the block, if there is one, with single spaces.
 pub fn read(block: Block, lead_in: Str, tool: Str) -> Listing {
   var listing = Listing {}
   info = block.info.lower_ascii()
@@ -161,10 +161,22 @@ const output_phrases = [
 
 // Whether the prose says that output comes next, and isn't telling the reader to run something.
 fn announces_output(lead_in: Str) -> Bool {
-  lower = lead_in.lower_ascii()
-  (whole, last) = lower.cut_last_text(". ")
-  sentence = last else whole
+  sentence = last_sentence(lead_in).lower_ascii()
   is_instruction = words_of(sentence).first() is some("run" | "enter" | "use" | "to")
-  is_output_title(lead_in)
+  is_output_title(sentence)
     or (not is_instruction and output_phrases.any(phrase => sentence.contains(phrase)))
+}
+
+const closing_marks = ascii_set("*_)\"'")
+
+// A sentence can also end as in "Ready?" or "**Run it.**", unless it goes on in lower case.
+fn last_sentence(text: Str) -> Str {
+  for at in reverse 1..text.size {
+    if text[at - 1] != ' ' { continue }
+    before = text[..at - 1]
+    may_end = before.trim_end_chars(closing_marks).bytes.last() is some('.' | '?' | '!')
+    if before.ends_with(".") or (may_end and text[at] is not 'a'..='z') { return text[at..] }
+  }
+
+  text
 }

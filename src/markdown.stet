@@ -11,9 +11,9 @@ pub data Block {
   lines: List<Line>,  // Without the block's own indentation and quote marks.
 }
 
-pub data Part { indent: Size, content: Content }
+pub data Part { indent: Size, quote_depth: Size, follows_blank: Bool, content: Content }
 
-// A line of prose is trimmed, and is never blank.
+// A line of prose is trimmed, is never blank, and doesn't begin with a comment.
 pub type Content = prose(Line) | comment(Line) | code(Block)
 
 pub const blanks = ascii_set(" \t")
@@ -71,7 +71,7 @@ fn split_lines(source: Str) -> List<Line> {
 }
 
 // Returns the size of the `- ` or `1. ` that begins a list item, or 0 if there's none.
-fn bullet_size(text: Str) -> Size {
+pub fn bullet_size(text: Str) -> Size {
   number = text.bytes.skip(0, digits)
   mark = text.get(number) else return 0
   is_mark = if number == 0 { mark is '-' | '*' | '+' } else { mark is '.' | ')' }
@@ -106,6 +106,9 @@ fn Fence.is_closed_by(self, line: Line) -> Bool {
 type Reader {
   lines: List<Line>,
   next: Size = 0,
+  quote_depth: Size = 0,        // Of the line that began what's being read.
+  follows_blank: Bool = false,  // There's been a blank line since the last part.
+  is_in_code: Bool = false,     // The last part left `inline code` open.
   parts: List<Part> = [],
   findings: List<Finding> = [],
 }
@@ -116,11 +119,14 @@ pub fn parse(source: Str) -> (List<Part>, List<Finding>) {
   while reader.next < reader.lines.size {
     (line, depth) = reader.lines[reader.next].unquoted(source.size)
     reader.next += 1
+    reader.quote_depth = depth
     if opening_fence(line) is some(fence) {
-      reader.read_fenced(fence, line.indent(), depth)
+      reader.read_fenced(fence, line.indent())
     } else if reader.starts_indented_session(line) {
       reader.read_indented(line)
-    } else if not line.text.is_blank() {
+    } else if line.text.is_blank() {
+      reader.follows_blank = true
+    } else {
       reader.read_prose(line)
     }
   }
@@ -128,21 +134,29 @@ pub fn parse(source: Str) -> (List<Part>, List<Finding>) {
   (reader.parts, reader.findings)
 }
 
-fn Reader.read_fenced(edit self, fence: Fence, indent: Size, quote_depth: Size) {
+fn Reader.add(edit self, indent: Size, take content: Content) {
+  from content
+
+  @parts.push(Part { indent, quote_depth: @quote_depth, follows_blank: @follows_blank, content })
+  @follows_blank = false
+  @is_in_code = false
+}
+
+fn Reader.read_fenced(edit self, fence: Fence, indent: Size) {
   from fence
 
   var lines = List<Line>()
   loop {
     // The rest of the document is probably prose, so none of it is taken for code.
     whole = @lines.get(@next) else return @never_closed(fence.at, "code block")
-    (line, depth) = whole.unquoted(quote_depth)
-    if depth < quote_depth { break }  // A block ends with the quote that it's in.
+    (line, depth) = whole.unquoted(@quote_depth)
+    if depth < @quote_depth { break }  // A block ends with the quote that it's in.
     @next += 1
     if fence.is_closed_by(line) { break }
     lines.push(line.dedented(fence.indent))
   }
 
-  @parts.push(Part { indent, content: :code(Block { at: fence.at, info: fence.info, lines }) })
+  @add(indent, :code(Block { at: fence.at, info: fence.info, lines }))
 }
 
 // Indentation alone may also mean a list or a tab, so it's only code if it begins with a prompt.
@@ -162,7 +176,7 @@ fn Reader.read_indented(edit self, first: Line) {
     @next += 1
   }
 
-  @parts.push(Part { indent, content: :code(Block { at: lines[0].at, info: "", lines }) })
+  @add(indent, :code(Block { at: lines[0].at, info: "", lines }))
 }
 
 fn Reader.never_closed(edit self, at: Size, what: Str) {
@@ -177,8 +191,8 @@ table Comment | opener: Str | closer: Str {
 }
 
 // Finds the first comment in a line that isn't inside `inline code`.
-fn find_comment(text: Str) -> (Size, Comment)? {
-  var is_in_code = false
+fn find_comment(text: Str, starts_in_code: Bool = false) -> (Size, Comment)? {
+  var is_in_code = starts_in_code
   for at, byte in text.bytes {
     if byte == '`' { is_in_code = not is_in_code }
     if is_in_code or byte is not ('<' | '{') { continue }
@@ -190,26 +204,47 @@ fn find_comment(text: Str) -> (Size, Comment)? {
   none
 }
 
+pub fn without_comments(text: Str) -> Text {
+  var kept = "", rest = text
+  while find_comment(rest) is some((start, kind))
+      and rest[start + kind.opener.size..].cut_text(kind.closer) is (_, some(after)) {
+    kept.add(rest[..start])
+    rest = after
+  }
+
+  kept + rest
+}
+
 // Only a comment that begins its line can go on to later ones, and hide the blocks there.
 fn Reader.read_prose(edit self, whole: Line) {
   from whole
 
   line = whole.trimmed()
   indent = whole.indent()
-  if find_comment(line.text) is not some((0, _)) {
-    @parts.push(Part { indent, content: :prose(line) })
-  }
 
-  var rest = line
-  while find_comment(rest.text) is some((start, kind)) {
+  // Inline code can be wrapped, but a blank line, a list item or a line's opening comment ends it.
+  var is_in_code = @is_in_code
+    and not @follows_blank
+    and bullet_size(line.text) == 0
+    and find_comment(line.text) is not some((0, _))
+  var rest = line, has_prose = false
+  loop {
+    comment = find_comment(rest.text, is_in_code)
+    if not has_prose and not rest.text.is_empty() and comment is not some((0, _)) {
+      @add(indent, :prose(rest))
+      has_prose = true
+    }
+
+    (start, kind) = comment else break
+    is_in_code = false
     opened_at = rest.at + start
     rest = rest.after(start + kind.opener.size)
     loop {
       (text, after) = rest.text.cut_text(kind.closer)
       if after is none and opened_at != line.at { return }
-      @parts.push(Part { indent, content: :comment(Line { at: rest.at, text }.trimmed()) })
+      @add(indent, :comment(Line { at: rest.at, text }.trimmed()))
       if after is not none {
-        rest = rest.after(text.size + kind.closer.size)
+        rest = rest.after(text.size + kind.closer.size).trimmed()
         break
       }
 
@@ -217,4 +252,6 @@ fn Reader.read_prose(edit self, whole: Line) {
       @next += 1
     }
   }
+
+  @is_in_code = is_in_code != (rest.text.count("`") % 2 == 1)
 }

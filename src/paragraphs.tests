@@ -108,14 +108,18 @@ fn wrapped(text: Str, breaks: [Bool], margin: Str) -> Text {
 
 test "the last sentence before a block decides, wherever it is and however it's wrapped" (
   boundary: Boundary,
-  setting: Setting,
   earlier: List<Earlier>,
   breaks: List<Bool>,
   is_spaced: Bool,
   is_crlf: Bool,
 ) {
   last = each(Sentence.all)
-  paragraph = earlier.map(sentence => "{sentence.text} ").join("") + last.text
+  setting = each(Setting.all)
+  var paragraph = earlier.map(sentence => "{sentence.text} ").join("") + last.text
+
+  // Outside the list or the quote, a line that began with "2) " would be a new list item.
+  if setting is :lazy_bullet | :lazy_quote { paragraph = paragraph.replace(" 2)", "~2)") }
+
   decoy = if last.hides_block { "Run it" } else { "The output will be long" }
   before = "{boundary.text}{setting.first}".replace("_", decoy)
   block =
@@ -124,4 +128,30 @@ test "the last sentence before a block decides, wherever it is and however it's 
   findings = findings_in(if is_crlf { source.replace("\n", "\r\n") } else { source })
   expect findings.count(finding => finding.contains("--wide"))
     == if last.hides_block { 0 } else { 1 }
+}
+
+test "a hard line break is a space" {
+  expect findings_in("Run it.{each("  ", "\\", "<br>", "<br />")}\nOutput:\n{stale}") == []
+}
+
+test "a sentence that goes on in lower case hasn't ended" {
+  expect findings_in("The output looks like this (ids, etc.)\non Linux:\n{stale}") == []
+}
+
+test "a comment between a paragraph and its block changes nothing" {
+  expect findings_in("Output:\n{each("", "\n")}<!-- a\nb -->\n\n{stale}") == []
+}
+
+test "a lead-in doesn't reach past a tab's mark" {
+  tab = each("=== \"Output\"\n    ```\n    ```\n", "<Tabs><Tab title=\"A\"></Tab></Tabs>\n")
+  expect findings_in("Output:\n{tab}{stale}").size == 1
+}
+
+test "a stray backtick hides no comment outside its paragraph" {
+  start = "Press `.\n{each("", "\nNo: ", "- No: ")}"
+  expect findings_in("{start}<!-- doccheck: skip -->\n{stale}") == []
+}
+
+test "a wrapped number isn't a list item in a quote in a list" {
+  expect findings_in("- > The output looks like this (see step\n  > 2) here:\n\n{stale}") == []
 }

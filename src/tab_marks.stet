@@ -33,7 +33,7 @@ pub fn find(source: Str, line: Line) -> List<(Size, Mark)> {
 
 const mkdocs_flags = ascii_set("!+")
 
-fn whole_line_mark(text: Str) -> Mark? {
+pub fn whole_line_mark(text: Str) -> Mark? {
   if text is "---" | "***" { return :rule }
   if text.starts_with("#") and text.cut_text("](#tab/") is (_, some(id)) {
     return :heading_tab(id.cut(')').0)
@@ -65,6 +65,19 @@ fn tag(text: Str) -> Mark? {
     "/tab" | "/tabitem" | "endtab" => :close_tab
     else => none
   }
+}
+
+// Returns the size of the tag that `text` begins with, whether or not it's a tab's.
+pub fn tag_size(text: Str) -> Size? {
+  opener = try tag_openers.first_where(each_opener => text.starts_with(each_opener))
+  closer = if opener == "<" { ">" } else if opener == "\{%" { "%}" } else { "}}" }
+  var is_quoted = false
+  for at, byte in text.bytes {
+    if byte == '"' { is_quoted = not is_quoted }
+    if not is_quoted and text.bytes[at..].starts_with(closer) { return at + closer.size }
+  }
+
+  none
 }
 
 fn label_in(attributes: Str) -> Str? {

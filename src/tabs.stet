@@ -23,6 +23,11 @@ pub fn Layout.is_output(self, part: Size) -> Bool {
   @part_tabs[part] is some(tab) and @tabs[tab].is_output
 }
 
+// Whether the part is in another tab than the one before it.
+pub fn Layout.changes_tab(self, part: Size) -> Bool {
+  part > 0 and @part_tabs[part] != @part_tabs[part - 1]
+}
+
 type Style = tags | indented(Size) | headings
 
 // Tabs and groups refer to each other by index. A group comes after the one that it's inside.

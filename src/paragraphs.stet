@@ -1,0 +1,90 @@
+// Gathers the paragraph before a code block, so that nothing later sees where its lines broke.
+import ./markdown { Line, Part }
+import ./tab_marks
+
+// The latest paragraph. It's still the latest after it ends, until another begins.
+pub type Paragraph {
+  lines: List<Str> = [],
+  is_open: Bool = false,
+  margin: Size = 0,  // The column where its text begins, inside any quote.
+  quote_depth: Size = 0,
+}
+
+pub fn Paragraph.new() -> Paragraph { Paragraph {} }
+
+pub fn Paragraph.end(edit self) { @is_open = false }
+
+// `line` is the prose of `part`.
+pub fn Paragraph.add(edit self, part: Part, line: Str) {
+  from line
+
+  if @is_continued_by(part, line) { return @lines.push(line) }
+
+  text = without_markers(line)
+  markers = line[..line.size - text.size]
+  (_, in_quote) = markers.cut_last('>')
+  self = Paragraph {
+    lines: [text],
+    is_open: not (stands_alone(line) or stands_alone(text) or is_wrapper(text)),
+    margin: if in_quote is some(rest) {
+      rest.trim_prefix(" ").size
+    } else {
+      part.indent + markers.size
+    },
+    quote_depth: part.quote_depth + markers.count(">"),
+  }
+}
+
+// Removes the bullets and quote marks that begin a line.
+fn without_markers(line: Str) -> Str {
+  var text = line
+  loop {
+    size = if text.starts_with(">") { 1 } else { markdown.bullet_size(text) }
+    if size == 0 { return text }
+    text = text[size..].trim_start()
+  }
+}
+
+// As in Markdown, a line can go on with a paragraph without repeating its indentation or its quote
+// marks, and a wrapped "2) " is only text unless it's the next item of a list.
+fn Paragraph.is_continued_by(self, part: Part, text: Str) -> Bool {
+  bullet = text[..markdown.bullet_size(text)].trim()
+  is_outside = part.indent < @margin or part.quote_depth < @quote_depth
+  is_item = bullet is "-" | "*" | "+" | "1." | "1)" or (not bullet.is_empty() and is_outside)
+  @is_open and not is_item and part.quote_depth <= @quote_depth and not stands_alone(text)
+}
+
+const rule_bytes = ascii_set("-=*_ ")
+const callouts = [":::", "!!! ", "??? ", "???+ "]
+
+// Whether the line is a heading or other markup that never shares a paragraph.
+fn stands_alone(text: Str) -> Bool {
+  is_heading = text.cut_in(markdown.blanks).0 is "#" | "##" | "###" | "####" | "#####" | "######"
+  is_rule = text.size >= 3 and text.bytes.all(byte => rule_bytes.has(byte))
+  is_row = text.starts_with("|") and text.ends_with("|")
+  is_callout = callouts.any(mark => text.starts_with(mark))
+  is_heading or is_rule or is_row or is_callout or tab_marks.whole_line_mark(text) is not none
+}
+
+// Whether a first line such as <Note> or [!NOTE] only wraps the paragraph that follows it.
+fn is_wrapper(text: Str) -> Bool {
+  tab_marks.tag_size(text) == text.size
+    or (text.starts_with("[!") and text.find(']') == text.size - 1)
+}
+
+const hard_breaks = ["\\ ", "<br>", "<br/>", "<br />"]
+
+// Returns its words with one space between them, and without its comments.
+pub fn Paragraph.text(self) -> Text {
+  var text = markdown.without_comments("{@lines.join(" ")} ")
+  for mark in hard_breaks { text = text.replace(mark, " ") }
+  after_tabs(text).words().list().join(" ")
+}
+
+// A tab's tag begins a paragraph even in the middle of a line, and may itself take several lines.
+fn after_tabs(text: Str) -> Str {
+  (at, _) = tab_marks.find(text, Line { at: 0, text }).last() else return text
+  tag = text[at..]
+  size = tab_marks.tag_size(tag) else return tag
+  if tag[size..].is_blank() { tag } else { tag[size..] }
+}
