@@ -66,3 +66,15 @@ test "nothing is checked without a good description" with scenarios {
     expect run_command(each("bad.md", "-t cloud.json")).exit_code == 2
   })
 }
+
+const unchecked = "not checked: the words before this block announce output"
+
+test "a command that the prose hides is named, and isn't a finding" with scenarios {
+  with_tool(() => {
+    lead_in = "Create the machine (the output will show its address):"
+    write_file("t.md", "{lead_in}\n\n{script("cloud vm create web --szie small")}")
+    expect run_command("-t cloud.json t.md") == CommandResult {
+      stderr: "t.md:4:1: {unchecked}\n0 findings; checked 0 commands in 1 tutorial\n",
+    }
+  })
+}
