@@ -78,3 +78,56 @@ test "a command that the prose hides is named, and isn't a finding" with scenari
     }
   })
 }
+
+// `column` is where the tool is first run with one of its subcommands.
+table Typed | runs: Int | column: Int? | text: Str {
+  plain     | 1         | 1            | "cloud login"
+  wrapped   | 1         | 10           | "A=é sudo cloud -o json instance list"
+  nested    | 2         | 1            | "cloud vm list -g $(cloud login)"
+  second    | 2         | 11           | "cloud -h; cloud vm list"
+  bare      | 1         | none         | "cloud --help"
+  unspelled | 1         | none         | "cloud <command> login"
+  mention   | 0         | none         | "echo cloud login"
+}
+
+// A writer can say that a block isn't commands. The prose can only suggest it.
+table Marking | before: Str                 | info: Str               | after: Str {
+  unmarked    | ""                          | "bash"                  | ""
+  labeled     | ""                          | "text"                  | ""
+  titled      | ""                          | "bash title=\"Output\"" | ""
+  skipped     | "<!-- doccheck: skip -->\n" | "bash"                  | ""
+  in_tab      | "# [Output](#tab/output)\n" | "bash"                  | "\n---\n"
+}
+
+type Sample { lines: List<Typed>, marking: Marking, is_announced: Bool, has_prompts: Bool }
+
+test "a block with a command is checked or named, unless the writer marked it" (
+  samples: List<Sample>,
+) with scenarios {
+  var source = "", notices = "", checked = 0
+  for sample in samples {
+    marking = sample.marking
+    source.add("{marking.before}{if sample.is_announced { "Output" } else { "Type" }}:\n")
+    source.add("```{marking.info}\n")
+    prompt = if sample.has_prompts { "$ " } else { "" }
+    var is_named = false
+    for line in sample.lines {
+      source.add("{prompt}{line.text}\n")
+      if marking is not :unmarked { continue }
+      if not sample.is_announced {
+        checked += line.runs
+      } else if not is_named and line.column is some(column) {
+        notices.add("t.md:{source.count("\n")}:{prompt.size + column}: {unchecked}\n")
+        is_named = true
+      }
+    }
+
+    source.add("```\n{marking.after}")
+  }
+
+  with_tool(() => {
+    write_file("t.md", source)
+    summary = "0 findings; checked {checked.with_noun("command", "commands")} in 1 tutorial\n"
+    expect run_command("-t cloud.json t.md") == CommandResult { stderr: notices + summary }
+  })
+}
