@@ -61,6 +61,12 @@ An **option or argument** has a `name`, and any of these:
 - **Placeholders** are `<name>`, `{name}`, `{{ name }}`, `[NAME]`, `YOUR_NAME`, `...` and variables whose values aren't known. They're accepted as any value. A line with `[OPTIONS]` or `[--size SIZE]` is a synopsis, whose option names are checked but which isn't a step.
 - **Variables** that the tutorial assigns are replaced by their values.
 
+Prose can mislead. After "Create the machine (the output will show its address):", a block of real commands is taken for output, and isn't checked. So when only the prose makes a block output, and the block runs the tool with one of its subcommands, a line on standard error points to the first such command:
+
+    t.md:4:1: not checked: the words before this block announce output
+
+It isn't a finding, and changes neither the counts nor the exit code. To have the block checked, reword the last sentence before it, or add one such as "Run this:". If it really is output, silence the line by labeling the block `text`, giving it `title="Output"`, or putting `<!-- doccheck: skip -->` before it.
+
 ## Tabs
 
 It knows MkDocs's `=== "Label"`, Microsoft Learn's `# [Label](#tab/id)`, `<Tabs>` with `<TabItem>` or `<Tab>`, and Hugo's and GitBook's `tabs` and `tab`. They can nest. Every combination of tabs is a path, except that a reader who chose Linux over Windows in one group doesn't choose Windows over Linux in another. A finding names one choice of tabs that leads to it.
@@ -85,7 +91,7 @@ Proved:
 - A step is judged wrong for exactly those readers who lack what it uses or deletes, or already have what it creates. The leftovers of a resource are exactly the readers for whom it's still created.
 
 Only tested:
-- Reading Markdown, tabs and shell, telling commands from output, and checking options and values. Generated paragraphs, wrapped at random in lists, quotes and tabs, have to be judged by their last sentence.
+- Reading Markdown, tabs and shell, telling commands from output, naming the blocks that the prose hides, and checking options and values. Generated paragraphs, wrapped at random in lists, quotes and tabs, have to be judged by their last sentence.
 - Working out which resource a command names, deleting a container's contents, and turning wrong steps and billable leftovers into findings. A plain model follows each reader through generated tutorials, and has to give the same findings.
 - That nothing is reported for a combination of tabs that no reader would choose.
 

@@ -12,8 +12,9 @@ import ./values
 import ./variables { Variables }
 import ./wording
 
-// The findings are in the order of the text.
-pub data Outcome { findings: List<Finding>, command_count: Size }
+// Both lists are in the order of the text. `unchecked` has an offset in each block that only the
+// prose kept from being checked.
+pub data Outcome { findings: List<Finding>, unchecked: List<Size>, command_count: Size }
 
 // What the events so far have done, on every path.
 type Checker {
@@ -36,7 +37,11 @@ pub fn check(tool: Tool, source: Str) -> Outcome {
 
   resource_findings = wording.findings_of(checker.ledger.problems(), source, layout.labels)
   all = markup_findings + layout.findings + reading.findings + checker.findings + resource_findings
-  Outcome { findings: all.sorted_by(finding => finding.at), command_count: reading.command_count }
+  Outcome {
+    findings: all.sorted_by(finding => finding.at),
+    unchecked: reading.unchecked,
+    command_count: reading.command_count,
+  }
 }
 
 fn Checker.apply(edit self, effect: Effect, route: [Preference]) {

@@ -18,7 +18,12 @@ pub type Effect = assign(Assignment) | forget(Text) | run(Run)
 
 pub data Run { values: List<Value>, is_step: Bool = true, may_fail: Bool = false }
 
-pub data Reading { events: List<Event> = [], findings: List<Finding> = [], command_count: Size = 0 }
+pub data Reading {
+  events: List<Event> = [],
+  findings: List<Finding> = [],
+  unchecked: List<Size> = [],  // For each block that only the prose hides, its first command.
+  command_count: Size = 0,
+}
 
 pub fn read(tool: Tool, parts: [Part], layout: tabs.Layout) -> Reading {
   var reading = Reading {}, lead_in = Paragraph(), skips_next_block = false
@@ -54,6 +59,7 @@ fn Reading.add(edit self, part: Size, take effect: Effect) { @events.push(Event 
 fn Reading.read_block(edit self, tool: Tool, part: Size, block: Block, lead_in: Str) {
   listing = listings.read(block, lead_in, tool.name)
   @findings.extend(listing.findings)
+  if first_with_subcommand(tool, listing.unchecked) is some(at) { @unchecked.push(at) }
   for command in listing.commands {
     match statements.classify(command, tool.name) {
       :run(run) => {
@@ -68,6 +74,17 @@ fn Reading.read_block(edit self, tool: Tool, part: Size, block: Block, lead_in: 
       :other => {}
     }
   }
+}
+
+// Returns where the text first runs the tool with a subcommand that it has, which output such as
+// "cloud is ready" doesn't.
+fn first_with_subcommand(tool: Tool, commands: [shell.Command]) -> Size? {
+  places = commands.filter_map(command => {
+    :run(run) = statements.classify(command, tool.name) else return none
+    if usage.check(tool, run.words).has_subcommand { run.words[0].at } else { none }
+  })
+
+  places.min()
 }
 
 // Drops the assignments that no checked value depends on. Something like PATH=$PATH:… in each of

@@ -20,16 +20,25 @@ table language(name: Str) -> Language {
 }
 
 // The commands of a block, whichever program they run, and the faults that hide some of `tool`'s.
-pub data Listing { commands: List<shell.Command> = [], findings: List<Finding> = [] }
+pub data Listing {
+  commands: List<shell.Command> = [],
+  findings: List<Finding> = [],
+  unchecked: List<shell.Command> = [],  // These would be commands, if the prose didn't say output.
+}
 
 // `lead_in` is the paragraph before the block, if there is one, with single spaces.
 pub fn read(block: Block, lead_in: Str, tool: Str) -> Listing {
+  listing = read_alone(block, tool)
+  if announces_output(lead_in) { Listing { unchecked: listing.commands } } else { listing }
+}
+
+fn read_alone(block: Block, tool: Str) -> Listing {
   var listing = Listing {}
   info = block.info.lower_ascii()
   name = words_of(info).first() else ""
   kind = if name == tool { Language.script(:posix) } else { language(name) }
   first = block.lines.first_where(line => not line.text.is_blank()) else return listing
-  if kind is :other or is_labeled_output(info) or announces_output(lead_in) { return listing }
+  if kind is :other or is_labeled_output(info) { return listing }
 
   // Output that suggests a command usually indents it, so a prompt only counts at the margin.
   margin = first.indent()

@@ -52,6 +52,7 @@ fn Session.check_file(edit self, path: Path, name: Str) {
   @command_count += outcome.command_count
   @finding_count += outcome.findings.size
   io.write_stdout(report.format(name, source, outcome.findings))
+  for notice in report.notices(name, source, outcome.unchecked) { io.print_error(notice) }
 }
 
 fn is_searched(folder: Str) -> Bool {

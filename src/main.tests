@@ -131,3 +131,18 @@ test "a block with a command is checked or named, unless the writer marked it" (
     expect run_command("-t cloud.json t.md") == CommandResult { stderr: notices + summary }
   })
 }
+
+test "a hidden block has no effect, and output that isn't a command gets no line" with scenarios {
+  with_tool(() => {
+    hidden = script("cloud is ready\nA=xml\ncloud vm create a\ncloud vm 'open")
+    write_file(
+      "t.md",
+      "Output:\n{hidden}Output:\n{script("cloud is ready")}{script("cloud login -o $A")}",
+    )
+    expect run_command("-t cloud.json t.md bad.md") == CommandResult {
+      exit_code: 1,
+      stdout: bad_finding,
+      stderr: "t.md:5:1: {unchecked}\n1 finding; checked 2 commands in 2 tutorials\n",
+    }
+  })
+}

@@ -10,12 +10,21 @@ pub fn format(file: Str, source: Str, findings: [Finding]) -> Text {
   positions = locate(source, findings.map(finding => finding.at))
   var report = ""
   for index, finding in findings {
-    position = positions[index]
-    line = "{file}:{position.line}:{position.column}: {finding.message} [{finding.code.label}]"
-    report.add("{printf.replace_control_chars(line)}\n")
+    line = line_at(file, positions[index], "{finding.message} [{finding.code.label}]")
+    report.add("{line}\n")
   }
 
   report
+}
+
+// Returns a line for each block that wasn't checked. `offsets` have to be in order.
+pub fn notices(file: Str, source: Str, offsets: [Size]) -> List<Text> {
+  message = "not checked: the words before this block announce output"
+  locate(source, offsets).map(position => line_at(file, position, message))
+}
+
+fn line_at(file: Str, position: Position, message: Str) -> Text {
+  printf.replace_control_chars("{file}:{position.line}:{position.column}: {message}")
 }
 
 // The line and the column that follow the text `before`.

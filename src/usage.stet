@@ -9,7 +9,7 @@ import ./typos
 pub data Value { parameter: Parameter, word: Word }
 
 // `is_step` is false if the command would leave the reader's resources as they are.
-pub data Call { values: List<Value>, is_step: Bool, findings: List<Finding> }
+pub data Call { values: List<Value>, is_step: Bool, has_subcommand: Bool, findings: List<Finding> }
 
 // A word that follows an unknown option is doubtful, because it may be that option's value.
 type Operand { word: Word, is_doubtful: Bool }
@@ -50,7 +50,8 @@ pub fn check(tool: Tool, words: [Word]) -> Call {
 
   is_step =
     is_understood and not parser.is_synopsis and parser.given.all(given => given.means is none)
-  Call { values: parser.values, is_step, findings: parser.findings }
+  has_subcommand = parser.name != tool.name
+  Call { values: parser.values, is_step, has_subcommand, findings: parser.findings }
 }
 
 fn Parser.report(edit self, at: Size, code: Code, take message: Text) {
