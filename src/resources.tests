@@ -79,3 +79,37 @@ test "the same name in two containers is two resources" {
     "group create g", "group create h", "vm create a -g g", "vm create a -g h", "group delete h",
   ]) == [`4:17: vm "a" in group "g" is billable, and is never deleted [left-behind]`]
 }
+
+test "nothing can be created in a selected group that was deleted" {
+  start = ["group create demo", "group use demo", "group delete demo"]
+  expect after(start + ["vm create web", "vm delete web"])
+    == [`5:17: group "demo" was deleted on line 4 [already-deleted]`]
+  expect after(start + ["group create demo", "vm create web", "vm delete web"]) == []
+}
+
+test "a selected group can be deleted in one tab" {
+  source = """
+    ```bash
+    cloud group create demo
+    cloud group use demo
+    ```
+
+    === "Keep"
+
+        Nothing to do.
+
+    === "Reset"
+
+        ```bash
+        cloud group delete demo
+        ```
+
+    ```bash
+    cloud vm create \\
+      web
+    cloud vm delete web
+    ```
+    """
+  expect findings_in(source)
+    == [`18:3: group "demo" was deleted on line 13 (tabs: Reset) [already-deleted]`]
+}
