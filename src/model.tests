@@ -90,6 +90,7 @@ fn write(moves: [Move]) -> Tutorial {
 type Account {
   variable: Text = "a",
   has_selected: Bool = false,
+  has_deleted_group: Bool = false,
   things: Map<Text, Int> = Map(),
   troubles: Set<(Int, Text)> = Set(),
 }
@@ -108,6 +109,7 @@ fn Account.run(edit self, command: Command, line: Int) {
   match command {
     :create_vm(name, is_in_group) => {
       vm = @find_vm(name, is_in_group, line)
+      if @has_selected and @has_deleted_group { @need(`group "g"`, line) }
       if @things.has(vm) { @troubles.add((line, "has {vm}")) }
       @things[vm] = line
     }
@@ -124,6 +126,7 @@ fn Account.run(edit self, command: Command, line: Int) {
     }
     :delete_group => {
       @need(`group "g"`, line)
+      @has_deleted_group = true
       @things.retain((thing, _) => not thing.ends_with(`group "g"`))
     }
   }

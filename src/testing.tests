@@ -6,8 +6,8 @@ import ./report
 pub const cloud_json: [u8] = embed "../examples/cloud.json"
 
 // Returns the lines of the report, without the file's name.
-pub fn findings_in(source: Str) -> List<Text> {
-  outcome = checker.check(description.parse(cloud_json), source)
+pub fn findings_in(source: Str, tool: [u8] = cloud_json) -> List<Text> {
+  outcome = checker.check(description.parse(tool), source)
   report.format("", source, outcome.findings).lines().map(line => copy line[1..])
 }
 
