@@ -19,6 +19,7 @@ SPEC.md is a short brief. These are the answers that the program gives where it'
 6. A billable resource that a reader still has at the end is reported.
 7. Every path through the tabs is checked, and nothing is reported for a path that no reader takes.
 8. Where the lines of a paragraph break never changes what is taken for a command.
+9. Creating something in a container that the reader has deleted is reported, whether the command names the container or it was selected.
 
 ## Other rules that a user would notice
 Files
@@ -45,6 +46,7 @@ Resources
 - An id that's captured from a command's output isn't known to be that command's resource. Deleting by it needs a `deletes` comment.
 - Loops, branches and functions are read once, in the order that they're written. A command that's followed by `||`, or is the condition of an `if` or a `while`, is never out of order.
 - A name is only the same resource if it's in the same containers. They're the first of each kind that the command names, or else the selected ones.
+- Creating or ensuring something in a selected container that's been deleted is reported at the new resource's name, once for each such container around it. A delete counts even if the container was never created. Otherwise one that was never created is reported only where it's selected, and a step that uses or deletes something in a selected container is judged by that thing alone.
 - Deleting a resource that another still refers to, such as a machine's network, isn't a finding.
 
 Tabs

@@ -47,7 +47,7 @@ An **option or argument** has a `name`, and any of these:
 | `choices`, `integer` | What a value can be |
 | `separator` | A value is a list, such as `a,b` |
 | `resource` | A value names a resource of this kind |
-| `action` | The command `uses` it (the default), `creates` it, `deletes` it, `ensures` it (creates it unless it exists), or `selects` it as the container for later commands that name none. `assumes` and `keeps` are as in comments, below |
+| `action` | The command `uses` it (the default), `creates` it, `deletes` it, `ensures` it (creates it unless it exists), or `selects` it as the container for later commands that name none. Creating something there after it's deleted is a finding. `assumes` and `keeps` are as in comments, below |
 | `prefix` | Only a value such as `bucket://NAME/path` names a resource |
 | `aliases`, `repeatable`, `conflicts` | An option's other spellings, whether it can be given twice, and the options that it can't go with |
 | `means` | With an option that means `help` or `dry_run`, a command changes no resources |
@@ -88,11 +88,11 @@ Proved:
 - The program starts no other program, uses no network, and only reads files.
 - A finding's place in the text is turned into the right line and column. Finding that place, and printing the line and column, are only tested.
 - A step changes a resource for just the readers who take it, whatever tabs they choose. Working out from the markup which readers those are is only tested.
-- A step is judged wrong for exactly those readers who lack what it uses or deletes, or already have what it creates. The leftovers of a resource are exactly the readers for whom it's still created.
+- A resource that a step names is judged wrong for exactly those readers who lack what it uses or deletes, or already have what it creates. A selected container counts as deleted for exactly those of the step's readers for whom it's recorded as deleted. The leftovers of a resource are exactly the readers for whom it's still created.
 
 Only tested:
 - Reading Markdown, tabs and shell, telling commands from output, naming the blocks that the prose hides, and checking options and values. Generated paragraphs, wrapped at random in lists, quotes and tabs, have to be judged by their last sentence.
-- Working out which resource a command names, deleting a container's contents, and turning wrong steps and billable leftovers into findings. A plain model follows each reader through generated tutorials, and has to give the same findings.
+- Working out which resource a command names, which selected containers it creates in, deleting a container's contents, and turning wrong steps and billable leftovers into findings. A plain model follows each reader through generated tutorials, and has to give the same findings.
 - That nothing is reported for a combination of tabs that no reader would choose.
 
 Paths aren't listed one by one, so a thousand tutorials with 40 groups of tabs each take about a second. The work can still double with each group if a single name depends on a dozen or more unrelated groups, or one resource is changed in that many unrelated nested ones.

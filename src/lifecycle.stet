@@ -65,6 +65,20 @@ pub fn take_step(
   wrong
 }
 
+// Returns the readers on `route` who have deleted the resource, by itself or with its container,
+// and haven't created it again.
+pub fn deletions(states: Varying<State>, route: [Preference]) -> List<Case<State>> {
+  claim every reader: Reader, state: State {
+    gives(result, reader, state)
+      == (is_on(reader, route)
+        and gives(states.cases, reader, state)
+        and not is_there(state)
+        and state is not :absent)
+  }
+
+  states.on(route).filter(case => case.value is :deleted(_) | :swept(_))
+}
+
 // Returns the readers who still have what a step created, and where that step is.
 pub fn leftovers(states: Varying<State>) -> List<Case<State>> {
   claim every reader: Reader, state: State {

@@ -45,6 +45,9 @@ pub fn steps(
             resource: Resource { name: Name { kind, text }, containers: placed.value },
             at: value.word.at,
             route: placed.route,
+            selected_kinds: placed.value
+              .map(name => name.kind)
+              .filter(outer => scope.naming(outer) is none),
             is_placeholder: is_placeholder(text, named.value.is_exact),
           })
         }
@@ -96,9 +99,14 @@ fn Scope.containers(self, kind: Str, route: [Preference]) -> List<Case<List<Name
   cases
 }
 
+// Returns the command's first value that's a resource of this kind.
+fn Scope.naming(self, kind: Str) -> read Value? {
+  @given.first_where(value => value.parameter.resource == kind)
+}
+
 // Returns the first resource of this kind that the command names, or else the selected one.
 fn Scope.name_of(self, kind: Str, route: [Preference]) -> List<Case<Text?>> {
-  if @given.first_where(value => value.parameter.resource == kind) is some(value) {
+  if @naming(kind) is some(value) {
     return @variables.expand(value.word, route).map(case => {
       name: Text? = names_in(value, case.value.text).first().map(text => copy text)
       Case { route: case.route, value: name }

@@ -8,11 +8,16 @@ pub data Name { kind: Text, text: Text }
 // Two resources are the same if they have the same name in the same containers, outermost first.
 pub data Resource { name: Name, containers: List<Name> = [] }
 
+fn Resource.container(self, depth: Size) -> Resource {
+  Resource { name: @containers[depth], containers: copy @containers[..depth] }
+}
+
 pub data Step {
   action: Action,
   resource: Resource,
   at: Size,
   route: Route,
+  selected_kinds: List<Text> = [],  // Of the containers that the command doesn't name.
   is_placeholder: Bool = false,
   may_fail: Bool = false,  // The script expects that it might, as in `delete x || true`.
 }
@@ -61,8 +66,8 @@ fn Ledger.open(edit self, resource: Resource) {
     states: routes.everywhere(if is_provided { State.provided } else { State.absent }),
   }
 
-  for depth, name in resource.containers {
-    container = Resource { name, containers: copy resource.containers[..depth] }
+  for depth in 0..resource.containers.size {
+    container = resource.container(depth)
     @open(container)
     if not is_provided { @histories[container].contents.push(resource) }
   }
@@ -70,6 +75,7 @@ fn Ledger.open(edit self, resource: Resource) {
 
 pub fn Ledger.record(edit self, step: Step) {
   @open(step.resource)
+  if step.action is :creates | :ensures and not step.may_fail { @need_selected(step) }
   edit history = @histories[step.resource]
   earlier_creations = history.creations.size
   wrong = lifecycle.take_step(edit history.states, step.action, step.at, step.route)
@@ -86,6 +92,23 @@ pub fn Ledger.record(edit self, step: Step) {
       state: case.value,
       earlier_creations,
     })
+  }
+}
+
+// A container that the command names is a step of its own. One that was selected and never created
+// was reported when it was selected.
+fn Ledger.need_selected(edit self, step: Step) {
+  for depth, name in step.resource.containers {
+    if not step.selected_kinds.has(name.kind) { continue }
+    container = step.resource.container(depth)
+    history = @histories[container]
+    for case in lifecycle.deletions(history.states, step.route) {
+      @missteps.push(Misstep {
+        step: Step { action: :uses, resource: container, at: step.at, route: case.route },
+        state: case.value,
+        earlier_creations: history.creations.size,
+      })
+    }
   }
 }
 
