@@ -1,4 +1,4 @@
-import ./testing { findings_in, script }
+import ./testing { findings_in, group, script }
 
 const stale = script("cloud vm list --wide")
 
@@ -40,6 +40,7 @@ table Sentence | hides_block: Bool | text: Str {
   numbers      | true              | "The output looks like this (as in step 2) for issue #7 too:"
   commented    | true              | "The output <!-- Ask Ann. Or Bo --> should be:"
   quoting      | true              | "With `a~<!--~doccheck:~skip~--> b` the output resembles this:"
+  tagged       | true              | "The output looks like `a b` in `<Tab title=\"C\">` here:"
   spaced       | true              | "Your output  will be long."
   instruction  | false             | "Run this to print the output like a table:"
   purpose      | false             | "To see the following output, type this:"
@@ -154,4 +155,13 @@ test "a stray backtick hides no comment outside its paragraph" {
 
 test "a wrapped number isn't a list item in a quote in a list" {
   expect findings_in("- > The output looks like this (see step\n  > 2) here:\n\n{stale}") == []
+}
+
+test "a tab's tag in inline code isn't one, wherever the code is wrapped" {
+  prose = "Put `a{each(" ", "\n")}b` in `<Tab title=\"Output\">`.\n"
+  expect findings_in(group([("A", prose + stale)])).size == 1
+}
+
+test "a stray backtick doesn't hide a tag that begins its line" {
+  expect findings_in(group([("A", "Press `.\n"), ("Output", stale)])) == []
 }
