@@ -88,11 +88,12 @@ Proved:
 - The program starts no other program, uses no network, and only reads files.
 - A finding's place in the text is turned into the right line and column. Finding that place, and printing the line and column, are only tested.
 - A step changes a resource for just the readers who take it, whatever tabs they choose. Working out from the markup which readers those are is only tested.
-- A resource that a step names is judged wrong for exactly those readers who lack what it uses or deletes, or already have what it creates. A selected container counts as deleted for exactly those of the step's readers for whom it's recorded as deleted. The leftovers of a resource are exactly the readers for whom it's still created.
+- A step is judged wrong about a resource that it names for exactly those readers who lack what it uses or deletes, or already have what it creates. The leftovers of a resource are exactly the readers for whom it's still created.
+- Looking up a selected container finds exactly those of a step's readers for whom it's still deleted. That each step which creates something looks up the right containers is only tested.
 
 Only tested:
 - Reading Markdown, tabs and shell, telling commands from output, naming the blocks that the prose hides, and checking options and values. Generated paragraphs, wrapped at random in lists, quotes and tabs, have to be judged by their last sentence.
-- Working out which resource a command names, which selected containers it creates in, deleting a container's contents, and turning wrong steps and billable leftovers into findings. A plain model follows each reader through generated tutorials, and has to give the same findings.
+- Working out which resource a command names, deleting a container's contents, and turning wrong steps and billable leftovers into findings. A plain model follows each reader through generated tutorials, and has to give the same findings.
 - That nothing is reported for a combination of tabs that no reader would choose.
 
 Paths aren't listed one by one, so a thousand tutorials with 40 groups of tabs each take about a second. The work can still double with each group if a single name depends on a dozen or more unrelated groups, or one resource is changed in that many unrelated nested ones.

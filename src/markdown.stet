@@ -11,7 +11,13 @@ pub data Block {
   lines: List<Line>,  // Without the block's own indentation and quote marks.
 }
 
-pub data Part { indent: Size, quote_depth: Size, follows_blank: Bool, content: Content }
+pub data Part {
+  indent: Size,
+  quote_depth: Size,
+  follows_blank: Bool,
+  starts_in_code: Bool,  // It's prose that goes on with the last line's `inline code`.
+  content: Content,
+}
 
 // A line of prose is trimmed, is never blank, and doesn't begin with a comment.
 pub type Content = prose(Line) | comment(Line) | code(Block)
@@ -134,10 +140,17 @@ pub fn parse(source: Str) -> (List<Part>, List<Finding>) {
   (reader.parts, reader.findings)
 }
 
-fn Reader.add(edit self, indent: Size, take content: Content) {
+fn Reader.add(edit self, indent: Size, take content: Content, starts_in_code: Bool = false) {
   from content
 
-  @parts.push(Part { indent, quote_depth: @quote_depth, follows_blank: @follows_blank, content })
+  @parts.push(Part {
+    indent,
+    quote_depth: @quote_depth,
+    follows_blank: @follows_blank,
+    starts_in_code,
+    content,
+  })
+
   @follows_blank = false
   @is_in_code = false
 }
@@ -231,7 +244,7 @@ fn Reader.read_prose(edit self, whole: Line) {
   loop {
     comment = find_comment(rest.text, is_in_code)
     if not has_prose and not rest.text.is_empty() and comment is not some((0, _)) {
-      @add(indent, :prose(rest))
+      @add(indent, :prose(rest), is_in_code)
       has_prose = true
     }
 

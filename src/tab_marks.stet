@@ -13,11 +13,12 @@ pub type Mark =
   | heading_tab(label: Str)
   | rule
 
-// Returns the marks in a line of `source`'s prose, each with its offset.
-pub fn find(source: Str, line: Line) -> List<(Size, Mark)> {
+// Returns the marks in a line of `source`'s prose, each with its offset. A tag that begins the line
+// always counts, since the backtick before it may have been a stray one.
+pub fn find(source: Str, line: Line, starts_in_code: Bool = false) -> List<(Size, Mark)> {
   if whole_line_mark(line.text) is some(mark) { return [(line.at, mark)] }
 
-  var marks = List<(Size, Mark)>(), is_in_code = false
+  var marks = List<(Size, Mark)>(), is_in_code = starts_in_code and tag(source[line.at..]) is none
   for index, byte in line.text.bytes {
     if byte == '`' { is_in_code = not is_in_code }
 

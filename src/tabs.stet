@@ -53,7 +53,7 @@ pub fn lay_out(source: Str, parts: [Part]) -> Layout {
   var reader = Reader {}, part_tabs = List<Size?>()
   for part in parts {
     marks: List<(Size, Mark)> = if part.content is :prose(line) {
-      tab_marks.find(source, line)
+      tab_marks.find(source, line, part.starts_in_code)
     } else {
       []
     }
