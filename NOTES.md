@@ -8,6 +8,7 @@ SPEC.md is a short brief. These are the answers that the program gives where it'
 - **What if a block could be either commands or output?** It's taken for output. So a `console` block or an unlabeled one that has no prompt isn't checked.
 - **Where does a sentence end?** At a full stop and a space. Also at `?` or `!`, or at any of the three before a closing bracket, quote or `**`, unless the next word begins in lower case.
 - **What else starts a paragraph?** What does so on the page: a deeper quote, a rule or a heading's underline, a table's row, a callout's mark (`:::`, `!!!`, `???`) and the end of a tab. A first line that's only a tag, such as `<Note>`, or `[!NOTE]`, isn't part of the paragraph below it. So a break that leaves such a mark at the start of a line isn't just wrapping, and nor is one inside a `doccheck:` comment.
+- **Does deleting a container delete what's `existing` in it?** No. Every container is taken to come with those names, so they can be used once it's created again. What the tutorial put inside them is deleted.
 - **What does a tab that has only prose do, such as "Console"?** Nothing, unless a comment in it says what it creates or deletes.
 
 ## Rules that must always hold
@@ -42,7 +43,9 @@ Commands
 
 Resources
 - A wrong step still has its effect, and so does a command with a bad option. One with an unknown subcommand has none.
-- A placeholder is followed by its spelling. If the tutorial creates it nowhere, it's the reader's own, and using it isn't a finding.
+- One command uses, then deletes, then creates, in whatever order its words come.
+- "Isn't created until" names the next creation on the reader's own path.
+- A placeholder is followed by its spelling. If the tutorial creates it nowhere, in any tab, it's the reader's own, and using it isn't a finding.
 - An id that's captured from a command's output isn't known to be that command's resource. Deleting by it needs a `deletes` comment.
 - Loops, branches and functions are read once, in the order that they're written. A command that's followed by `||`, or is the condition of an `if` or a `while`, is never out of order.
 - A name is only the same resource if it's in the same containers. They're the first of each kind that the command names, or else the selected ones.

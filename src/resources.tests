@@ -1,4 +1,4 @@
-import ./testing { findings_in, script }
+import ./testing { actions_json, findings_in, group, script }
 
 // Each command is on its own line, from line 2 on.
 fn after(commands: [Str]) -> List<Text> {
@@ -112,4 +112,40 @@ test "a selected group can be deleted in one tab" {
     """
   expect findings_in(source)
     == [`18:3: group "demo" was deleted on line 13 (tabs: Reset) [already-deleted]`]
+}
+
+test "a creation in a tab that the reader doesn't open isn't a later step" {
+  tabs = group([("A", script("cloud group use g")), ("B", script("cloud group create g"))])
+  expect findings_in(tabs) == [`4:17: group "g" was never created (tabs: A) [never-created]`]
+  expect findings_in(tabs + script("cloud group create g"))
+    == [`4:17: group "g" isn't created until line 14 (tabs: A) [out-of-order]`]
+}
+
+test "a placeholder that one tab creates isn't the reader's own in another" {
+  tabs = group([("A", script("cloud group create <name>")), ("B", "")])
+  expect findings_in(tabs + script("cloud group use <name>"))
+    == [`11:17: group "<name>" was never created (tabs: B) [never-created]`]
+}
+
+fn with_actions(commands: [Str]) -> List<Text> {
+  findings_in(script(commands.map(command => "t {command}").join("\n")), actions_json())
+}
+
+test "a command uses, then deletes, then creates, in whatever order it's written" {
+  replace_it = each(
+    "--creates-vm a --deletes-vm a --uses-vm a",
+    "--uses-vm a --deletes-vm a --creates-vm a",
+    "--ensures-vm a --deletes-vm a",
+  )
+  expect with_actions(["--creates-vm a", replace_it, "--deletes-vm a"]) == []
+}
+
+test "what exists from the start outlives its container, but what was put in it doesn't" {
+  expect with_actions([
+    "--creates-group g",
+    "--uses-group g --uses-vm default --creates-disk d",
+    "--deletes-group g",
+    "--creates-group g",
+    "--uses-group g --uses-vm default",
+  ]) == []
 }

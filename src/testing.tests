@@ -5,6 +5,22 @@ import ./report
 
 pub const cloud_json: [u8] = embed "../examples/cloud.json"
 
+// A tool with an option such as `--creates-vm NAME` for each action and kind, so that one command
+// can do anything to any resources.
+pub fn actions_json() -> Text {
+  options = ["group", "vm", "disk"].flat_map(kind => description.Action.all.map(action => {
+    effect = "\"resource\": \"{kind}\", \"action\": \"{action.name}\""
+    "\{\"name\": \"--{action.name}-{kind}\", \"repeatable\": true, {effect}}"
+  }))
+
+  """
+    \{"name": "t", "options": [{options.join(", ")}], "resources": \{
+      "group": \{},
+      "vm": \{"inside": "group", "billable": true, "existing": ["default"]},
+      "disk": \{"inside": "vm", "billable": true}}}
+    """
+}
+
 // Returns the lines of the report, without the file's name.
 pub fn findings_in(source: Str, tool: [u8] = cloud_json) -> List<Text> {
   outcome = checker.check(description.parse(tool), source)
