@@ -7,14 +7,15 @@ pub type State =
   | provided  // The reader has it anyway, so the tutorial needn't create or delete it.
   | created(at: Size)
   | deleted(at: Size)
-  | swept(at: Size)  // Its container was deleted.
+  // Its container was deleted, by which time steps on this many routes had named it.
+  | swept(at: Size, named_count: Size)
 
 pub table is_wrong(action: Action, state: State) -> Bool {
-  :ensures or :assumes or :keeps | _                                   => false
-  :creates                       | :provided or :created(_)            => true
-  :creates                       | _                                   => false
-  _                              | :absent or :deleted(_) or :swept(_) => true
-  _                              | _                                   => false
+  :ensures or :assumes or :keeps | _                                      => false
+  :creates                       | :provided or :created(_)               => true
+  :creates                       | _                                      => false
+  _                              | :absent or :deleted(_) or :swept(_, _) => true
+  _                              | _                                      => false
 }
 
 // Whether the reader has the resource.
@@ -76,7 +77,7 @@ pub fn deletions(states: Varying<State>, route: [Preference]) -> List<Case<State
         and state is not :absent)
   }
 
-  states.on(route).filter(case => case.value is :deleted(_) | :swept(_))
+  states.on(route).filter(case => case.value is :deleted(_) | :swept(_, _))
 }
 
 // Returns the readers who still have what a step created, and where that step is.

@@ -1,7 +1,7 @@
 // Follows the resources that one tutorial creates, uses and deletes.
 import ./description { Action, Tool }
 import ./lifecycle { State }
-import ./routes { Preference, Route, Varying }
+import ./routes { Case, Preference, Route, Varying }
 
 pub data Name { kind: Text, text: Text }
 
@@ -40,6 +40,18 @@ type History {
   creations: List<Step> = [],
   kept_by: List<Route> = [],
   contents: List<Resource> = [],  // At any depth.
+  named_by: Set<Route> = Set(),   // The routes of the steps that name it or something in it.
+}
+
+// A container only takes along what the reader has come across, and not what's only named in other
+// tabs. Telling those readers apart at each deletion would multiply the cases, so it's left until
+// there's something to report.
+fn History.as_seen(self, case: Case<State>) -> List<Case<State>> {
+  :swept(_, named_count) = case.value else return [case]
+  routes.split(case.route, @named_by.keys()[..named_count]).map(named => Case {
+    route: named.route,
+    value: if named.value { case.value } else { State.absent },
+  })
 }
 
 // A step that was wrong for some readers. Why is only known at the end, since a later step may
@@ -75,14 +87,23 @@ fn Ledger.open(edit self, resource: Resource) {
 
 pub fn Ledger.record(edit self, step: Step) {
   @open(step.resource)
+  for depth in 0..step.resource.containers.size {
+    @histories[step.resource.container(depth)].named_by.add(step.route)
+  }
+
   if step.action is :creates | :ensures and not step.may_fail { @need_selected(step) }
   edit history = @histories[step.resource]
+  history.named_by.add(step.route)
   earlier_creations = history.creations.size
   wrong = lifecycle.take_step(edit history.states, step.action, step.at, step.route)
+    .flat_map(case => history.as_seen(case))
   if step.action is :creates | :ensures { history.creations.push(step) }
   if step.action is :keeps { history.kept_by.push(step.route) }
   if step.action is :deletes {
-    for inner in copy history.contents { @histories[inner].states.set(step.route, :swept(step.at)) }
+    for resource in copy history.contents {
+      edit inner = @histories[resource]
+      inner.states.set(step.route, :swept(step.at, inner.named_by.size))
+    }
   }
 
   if step.may_fail { return }
@@ -102,7 +123,9 @@ fn Ledger.need_selected(edit self, step: Step) {
     if not step.selected_kinds.has(name.kind) { continue }
     container = step.resource.container(depth)
     history = @histories[container]
-    for case in lifecycle.deletions(history.states, step.route) {
+    deletions = lifecycle.deletions(history.states, step.route)
+    for case in deletions.flat_map(deletion => history.as_seen(deletion)) {
+      if case.value is :absent { continue }
       @missteps.push(Misstep {
         step: Step { action: :uses, resource: container, at: step.at, route: case.route },
         state: case.value,
@@ -136,7 +159,7 @@ fn Ledger.explain(self, misstep: Misstep) -> Problem? {
     :provided => :provided
     :created(at) => :created_earlier(at)
     :deleted(at) => :deleted(at)
-    :swept(at) => :swept(at)
+    :swept(at, _) => :swept(at)
     :absent => {
       // A placeholder that the tutorial creates nowhere stands for something of the reader's own.
       creations = @histories[step.resource].creations

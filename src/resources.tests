@@ -149,3 +149,23 @@ test "what exists from the start outlives its container, but what was put in it 
     "--uses-group g --uses-vm default",
   ]) == []
 }
+
+test "a container doesn't take along what only another tab names" {
+  start =
+    script("cloud group create g") + group([("A", script("cloud vm create a -g g")), ("B", "")])
+  expect findings_in(
+    start + script("cloud group delete g\ncloud group create g\ncloud vm start a -g g")
+  )
+    == [
+      `16:16: vm "a" in group "g" was never created (tabs: B) [never-created]`,
+      `16:16: vm "a" in group "g" was deleted with its container on line 14 (tabs: A) [already-deleted]`,
+    ]
+}
+
+test "deleting a container in many unrelated tabs doesn't multiply the paths" {
+  reset = script("cloud group delete g\ncloud group create g")
+  groups = List.filled_by(30, n => group([("a{n}", reset), ("b{n}", "")]))
+  start =
+    script("cloud group create g") + group([("A", script("cloud vm create a -g g")), ("B", "")])
+  expect findings_in(start + groups.join("") + reset + script("cloud vm start a -g g")).size == 2
+}

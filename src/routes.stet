@@ -220,3 +220,16 @@ pub fn Varying.on<T: Copy + Equal>(self, route: [Preference]) -> List<Case<T>> {
 
   found
 }
+
+// Says of the readers on `route` whether they're on any of `others`.
+pub fn split(route: [Preference], others: [Route]) -> List<Case<Bool>> {
+  var is_among = everywhere(false)
+  for other in others {
+    common = both(route, other) else continue
+
+    // A route that adds no reader would only multiply the cases.
+    if is_among.on(common).any(case => not case.value) { is_among.set(other, true) }
+  }
+
+  is_among.on(route)
+}
