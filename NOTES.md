@@ -56,4 +56,4 @@ Resources
 Tabs
 - Labels are compared without regard to ASCII case. Groups with different `groupId`, `syncKey` or `group` attributes are independent.
 - A label that's repeated within a group, or in a group inside it, is a separate choice.
-- A step that goes wrong in the same way on several paths is reported once.
+- A step that goes wrong in the same way on several paths is reported once. If it's out of order on one path, it needn't also be reported for a path that never creates what it needs.

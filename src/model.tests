@@ -1,54 +1,34 @@
 // Compares the checker with a plain model, which follows one reader at a time through a generated
 // tutorial. The model shares no code with the checker.
-import ./testing { findings_in }
+import random { Rng }
+import ./testing { actions_json, findings_in, pick }
 
-table Name | text: Str {
-  a        | "a"
-  b        | "b"
-  variable | "$VM"
+// Each kind is inside the one before it.
+type Kind = group | vm | disk
+
+// A command's effects come in the order of their turns.
+table Verb | turn: Int {
+  uses     | 0
+  selects  | 0
+  assumes  | 0
+  keeps    | 0
+  deletes  | 1
+  creates  | 2
+  ensures  | 2
 }
 
-type Command =
-  | create_vm(Name, is_in_group: Bool)
-  | start_vm(Name, is_in_group: Bool)
-  | delete_vm(Name, is_in_group: Bool)
-  | create_group
-  | delete_group
-  | select_group
-  | assign(Name)
+type Mention { verb: Verb, kind: Kind, name: Text, column: Int = 0 }
+type Effect = run(mentions: List<Mention>, may_fail: Bool) | assign(Text)
 
-// A group of tabs at the top has these labels, and one inside it has X and Y.
-table Menu | labels: Str {
-  two      | "AB"
-  reversed | "BA"
-  other    | "BC"
-  three    | "ABC"
-}
-
-type Move = run(Command) | open(Menu) | next_tab
+// A group of tabs at the top has one of these sets of labels, and one inside it has X and Y.
+const menus: List<Text> = ["AB", "BA", "BC", "ABC"]
 
 // A reader is an order of liking.
 const readers = ["ABC", "ACB", "BAC", "BCA", "CAB", "CBA"].flat_map(top => ["{top}XY", "{top}YX"])
 
 type OpenTab { labels: Text, index: Size }
-type Step { command: Command, line: Int, tabs: List<OpenTab> }
+type Step { effect: Effect, line: Int, tabs: List<OpenTab> }
 type Tutorial { lines: List<Text> = [], steps: List<Step> = [], open: List<OpenTab> = [] }
-
-fn Command.text(self) -> Text {
-  match self {
-    :create_vm(name, is_in_group) => "cloud vm create {name.text}{group_option(is_in_group)}"
-    :start_vm(name, is_in_group) => "cloud vm start {name.text}{group_option(is_in_group)}"
-    :delete_vm(name, is_in_group) => "cloud vm delete {name.text}{group_option(is_in_group)}"
-    :create_group => "cloud group create g"
-    :delete_group => "cloud group delete g"
-    :select_group => "cloud group use g"
-    :assign(name) => "VM={name.text}"
-  }
-}
-
-fn group_option(is_in_group: Bool) -> Str {
-  if is_in_group { " -g g" } else { "" }
-}
 
 fn Tutorial.begin_tab(edit self, take tab: OpenTab) {
   @lines.push("<Tab title=\"{Char(tab.labels[tab.index])}\">")
@@ -63,22 +43,71 @@ fn Tutorial.next_tab(edit self) {
   @begin_tab(OpenTab { ..tab, index: tab.index + 1 })
 }
 
-fn write(moves: [Move]) -> Tutorial {
-  var tutorial = Tutorial { lines: ["```sh", "VM=a", "```"] }
-  for move in moves {
-    match move {
-      :run(command) => {
-        tutorial.steps.push(Step { command, line: tutorial.lines.size + 2, tabs: tutorial.open })
-        tutorial.lines.append(["```sh", command.text(), "```"])
-      }
-      :open(menu) if tutorial.open.size < 2 => {
+fn Tutorial.add_step(edit self, line: Str, take effect: Effect) {
+  @lines.push(line)
+  @steps.push(Step { effect, line: @lines.size, tabs: @open })
+}
+
+fn Tutorial.add_script(edit self, line: Str, take effect: Effect) {
+  @lines.push("```sh")
+  @add_step(line, effect)
+  @lines.push("```")
+}
+
+fn Tutorial.add_command(edit self, take mentions: List<Mention>, may_fail: Bool) {
+  var line = "t"
+  for edit mention in mentions {
+    line.add(" --{mention.verb.name}-{mention.kind.name} ")
+    mention.column = line.size + 1
+    line.add(mention.name)
+  }
+
+  @add_script(if may_fail { "{line} || true" } else { line }, :run(mentions, may_fail))
+}
+
+// The mentions after the first are its containers.
+fn Tutorial.add_comment(edit self, take mentions: List<Mention>) {
+  verb = mentions[0].verb
+  var line = "<!-- doccheck:"
+  for index, edit mention in mentions {
+    line.add(" {if index == 0 { verb.name } else { "in" }} {mention.kind.name} ")
+    mention.verb = if index == 0 or verb is :assumes | :keeps { verb } else { :uses }
+    mention.column = line.size + 1
+    line.add(mention.name)
+  }
+
+  @add_step("{line} -->", :run(mentions, false))
+}
+
+// Only a vm named default exists from the start.
+const all_names: List<Text> = ["a", "b", "default", "<name>", "MY_NAME", "$V"]
+const verbs: List<Verb> = Verb.all + [Verb.creates, :creates, :deletes, :deletes, :uses, :selects]
+
+// Each tutorial has only a few names, so that its steps often meet.
+fn draw_tutorial(edit rng: Rng) -> Tutorial {
+  names = List.filled_by(rng.between(1, 3), _ => pick(edit rng, all_names))
+  var tutorial = Tutorial {}
+  for _ in 0..rng.between(1, 30) {
+    mentions = List.filled_by(pick(edit rng, [1, 1, 2, 3]), _ => Mention {
+      verb: pick(edit rng, verbs),
+      kind: pick(edit rng, Kind.all),
+      name: pick(edit rng, names),
+    })
+
+    first = mentions[0]
+    match rng.below(12) {
+      0 | 1 if tutorial.open.size < 2 => {
+        labels: Text = if tutorial.open.is_empty() { pick(edit rng, menus) } else { "XY" }
         tutorial.lines.push("<Tabs>")
-        tutorial.begin_tab(OpenTab {
-          labels: if tutorial.open.is_empty() { menu.labels } else { "XY" },
-          index: 0,
-        })
+        tutorial.begin_tab(OpenTab { labels, index: 0 })
       }
-      :open(_) | :next_tab => tutorial.next_tab()
+      0..=4 if not tutorial.open.is_empty() => tutorial.next_tab()
+      5 if first.name == "$V" => tutorial.add_script("read V", :assign("$V"))
+      5 => tutorial.add_script("V={first.name}", :assign(first.name))
+      6 => tutorial.add_comment(
+        [first] + mentions.filter(outer => Int(outer.kind) < Int(first.kind))
+      )
+      else => tutorial.add_command(mentions, may_fail: rng.chance(0.1))
     }
   }
 
@@ -86,95 +115,195 @@ fn write(moves: [Move]) -> Tutorial {
   tutorial
 }
 
-// What one reader has, each with the line that created it, and what has gone wrong for them.
+// A thing is named as in a finding, such as `vm "a" in group "g"`.
+type Trouble { place: Text, thing: Text, what: Text, code: Text }
+
+type Fate = missing | given | made(line: Int, column: Int) | gone(how: Text)
+
+// What has become of each thing that one reader has come across, and what has gone wrong for them.
 type Account {
-  variable: Text = "a",
-  has_selected: Bool = false,
-  has_deleted_group: Bool = false,
-  things: Map<Text, Int> = Map(),
-  troubles: Set<(Int, Text)> = Set(),
+  variable: Text = "$V",
+  selected: Map<Kind, Text> = Map(),
+  fates: Map<Text, Fate> = Map(),
+  ever_made: Set<Text> = Set(),
+  kept: Set<Text> = Set(),
+  troubles: List<Trouble> = [],
 }
 
-fn Account.need(edit self, thing: Str, line: Int) {
-  if not @things.has(thing) { @troubles.add((line, "lacks {thing}")) }
+fn is_existing(thing: Str) -> Bool { thing.starts_with(`vm "default"`) }
+
+// A thing that a step is about, or that it's in.
+type Level { thing: Text, is_selected: Bool }
+
+fn Account.name(self, mention: Mention) -> Text {
+  if mention.name == "$V" { @variable } else { mention.name }
 }
 
-fn Account.find_vm(edit self, name: Name, is_in_group: Bool, line: Int) -> Text {
-  if is_in_group { @need(`group "g"`, line) }
-  vm = "vm \"{if name is :variable { @variable[..] } else { name.text }}\""
-  if is_in_group or @has_selected { "{vm} in group \"g\"" } else { vm }
+// Returns the containers of what's mentioned, outermost first, and then the thing itself.
+fn Account.levels(self, mention: Mention, command: [Mention]) -> List<Level> {
+  var levels = List<Level>()
+  for kind in Kind.all[..=Int(mention.kind)] {
+    named: Mention? = if kind == mention.kind {
+      mention
+    } else {
+      command.first_where(other => other.kind == kind)
+    }
+
+    name: Text = if named is some(given) { @name(given) } else { @selected.get(kind) else continue }
+    around = if levels.last() is some(outer) { " in {outer.thing}" } else { "" }
+    levels.push(Level { thing: "{kind.name} \"{name}\"{around}", is_selected: named is none })
+  }
+
+  levels
 }
 
-fn Account.run(edit self, command: Command, line: Int) {
-  match command {
-    :create_vm(name, is_in_group) => {
-      vm = @find_vm(name, is_in_group, line)
-      if @has_selected and @has_deleted_group { @need(`group "g"`, line) }
-      if @things.has(vm) { @troubles.add((line, "has {vm}")) }
-      @things[vm] = line
+fn Account.run(edit self, command: [Mention], line: Int) {
+  in_turn = command.sorted_by(mention => mention.verb.turn)
+  for (mention, levels) in in_turn.map(mention => (mention, @levels(mention, command))) {
+    for level in levels {
+      _ = @fates.get_or_insert(
+        level.thing,
+        if is_existing(level.thing) { :given } else { :missing },
+      )
     }
-    :start_vm(name, is_in_group) | :delete_vm(name, is_in_group) => {
-      vm = @find_vm(name, is_in_group, line)
-      @need(vm, line)
-      if command is :delete_vm(_, _) { @things.swap_remove(vm) }
+
+    @judge(mention.verb, levels, "{line}:{mention.column}")
+    @change(mention, levels[levels.size - 1].thing, line)
+  }
+}
+
+fn Account.judge(edit self, verb: Verb, levels: [Level], place: Str) {
+  for level in levels {
+    if verb is :creates | :ensures and level.is_selected and @fates[level.thing] is :gone(how) {
+      @troubles.push(Trouble { place, thing: level.thing, what: how, code: "already-deleted" })
     }
-    :create_group => @things[`group "g"`] = line
-    :assign(name) => if name is not :variable { @variable = name.text }
-    :select_group => {
-      @need(`group "g"`, line)
-      @has_selected = true
+  }
+
+  thing = levels[levels.size - 1].thing
+  is_needed = verb is :uses | :selects | :deletes
+  complaint: (Text, Text) = match @fates[thing] {
+    :missing if is_needed => ("was never created", "never-created")
+    :gone(how) if is_needed => (how, "already-deleted")
+    :given if verb is :creates => ("already exists", "already-exists")
+    :made(line, _) if verb is :creates => ("was already created on line {line}", "already-exists")
+    else => return
+  }
+
+  @troubles.push(Trouble { place, thing, what: complaint.0, code: complaint.1 })
+}
+
+fn Account.change(edit self, mention: Mention, thing: Str, line: Int) {
+  match mention.verb {
+    :uses => {}
+    :selects => @selected[mention.kind] = @name(mention)
+    :assumes => @fates[thing] = :given
+    :keeps => @kept.add(thing)
+    :deletes => {
+      @fates[thing] = :gone("was deleted on line {line}")
+      for inner in @fates.keys() {
+        if inner.ends_with(" in {thing}") and not is_existing(inner) {
+          @fates[inner] = :gone("was deleted with its container on line {line}")
+        }
+      }
     }
-    :delete_group => {
-      @need(`group "g"`, line)
-      @has_deleted_group = true
-      @things.retain((thing, _) => not thing.ends_with(`group "g"`))
+    :creates | :ensures => {
+      @fates[thing] = :made(line, mention.column)
+      @ever_made.add(thing)
+      for edit trouble in @troubles {
+        if trouble.thing != thing or trouble.code != "never-created" { continue }
+        trouble.what = "isn't created until line {line}"
+        trouble.code = "out-of-order"
+      }
     }
   }
 }
 
-fn troubles_of(reader: Str, steps: [Step]) -> Set<(Int, Text)> {
+fn follow(reader: Str, steps: [Step]) -> Account {
   var account = Account {}
   for step in steps {
     is_seen = step.tabs.all(
       tab => reader.bytes.filter(label => tab.labels.has(label))[0] == tab.labels[tab.index]
     )
-    if is_seen { account.run(step.command, step.line) }
-  }
-
-  for thing, line in copy account.things {
-    if thing.starts_with("vm") { account.troubles.add((line, "pays for {thing}")) }
-  }
-
-  account.troubles
-}
-
-// Reads a line of the report in the model's words.
-fn trouble_in(finding: Str) -> (Int, Text) {
-  line = finding.cut(':').0.to_int() else panic("a finding begins with its line")
-  message = finding.cut(' ').1 else panic("a message follows the place")
-  kind = if finding.ends_with("[left-behind]") {
-    "pays for"
-  } else if finding.ends_with("[already-exists]") {
-    "has"
-  } else {
-    "lacks"
-  }
-
-  (line, "{kind} {message.cut_last('"').0}\"")
-}
-
-test "the findings are exactly what goes wrong for some reader" (moves: List<Move>) {
-  tutorial = write(moves)
-  var expected = Set<(Int, Text)>()
-  for reader in readers { expected.add_all(troubles_of(reader, tutorial.steps)) }
-  findings = findings_in(tutorial.lines.join("\n"))
-  expect Set.of(findings.map(finding => trouble_in(finding))) == expected
-
-  // The tabs that a finding names, favorite first, do lead to it.
-  for finding in findings {
-    named = (finding.cut_text("(tabs: ").1 else "").cut(')').0.replace(", ", "")
-    for reader in readers {
-      expect troubles_of(named + reader, tutorial.steps).has(trouble_in(finding))
+    if not is_seen { continue }
+    match step.effect {
+      :assign(name) => account.variable = name
+      :run(mentions, may_fail) => {
+        count = account.troubles.size
+        account.run(mentions, step.line)
+        if may_fail { account.troubles.truncate(count) }
+      }
     }
+  }
+
+  account
+}
+
+// `made_anywhere` is what any reader of the tutorial creates.
+fn Account.final_troubles(self, made_anywhere: Set<Text>) -> List<Trouble> {
+  var troubles = @troubles.filter(trouble => {
+    is_placeholder = trouble.thing.split('"').get(1) is some("<name>" | "MY_NAME" | "$V")
+    is_own = is_placeholder and not made_anywhere.has(trouble.thing)
+    not (is_own and trouble.code == "never-created")
+  })
+
+  for thing, fate in @fates {
+    is_free = thing.starts_with("group") or is_existing(thing)
+    if fate is :made(line, column) and not is_free and not @kept.has(thing) {
+      what = "is billable, and is never deleted"
+      troubles.push(Trouble { place: "{line}:{column}", thing, what, code: "left-behind" })
+    }
+  }
+
+  troubles
+}
+
+// Reads a line of the report, and returns it with the labels of the tabs that it names.
+fn read_finding(finding: Str) -> (Trouble, Text)? {
+  (place, rest) = finding.cut_text(": ")
+  (message, code) = (try rest).trim_suffix("]").cut_text(" [")
+  (sentence, tabs) = message.trim_suffix(")").cut_text(" (tabs: ")
+  (thing, what) = sentence.cut_last('"')
+  trouble = Trouble { place, thing: "{thing}\"", what: (try what).trim(), code: try code }
+  (trouble, (tabs else "").replace(", ", ""))
+}
+
+// Says how the findings differ from what goes wrong for the readers, if they do.
+fn disagreement(tutorial: Tutorial) -> Text? {
+  source = tutorial.lines.join("\n")
+  accounts = readers.map(reader => follow(reader, tutorial.steps))
+  made_anywhere = Set.of(accounts.flat_map(account => account.ever_made.keys()))
+
+  // Each finding is true, word for word, for every reader who favors the tabs that it names.
+  var reported = Set<(Text, Text, Text)>(), by_tabs = Map<Text, List<List<Trouble>>>()
+  for finding in findings_in(source, actions_json()) {
+    (trouble, tabs) = read_finding(finding) else panic("a finding about a resource: {finding}")
+    if not reported.add((trouble.place, trouble.thing, trouble.code)) { return "twice: {finding}" }
+    outcomes = by_tabs.get_or_insert_by(
+      tabs,
+      () => readers.map(
+        reader => follow(tabs + reader, tutorial.steps).final_troubles(made_anywhere)
+      ),
+    )
+    if not outcomes.all(troubles => troubles.has(trouble)) { return "false: {finding}" }
+  }
+
+  // Nothing is missed. A step that's too early in one tab needn't also be reported for another.
+  for trouble in accounts.flat_map(account => account.final_troubles(made_anywhere)) {
+    is_too_early = reported.has((trouble.place, trouble.thing, "out-of-order"))
+    is_reported = reported.has((trouble.place, trouble.thing, trouble.code))
+      or (trouble.code == "never-created" and is_too_early)
+    if not is_reported {
+      return "missed: {trouble.place}: {trouble.thing} {trouble.what}"
+    }
+  }
+
+  none
+}
+
+test "the findings are exactly what goes wrong for some reader" (seed: u64) {
+  var rng = random.new(seed)
+  for _ in 0..20 {
+    tutorial = draw_tutorial(edit rng)
+    expect disagreement(tutorial).map(how => "{how}\n{tutorial.lines.join("\n")}") == none
   }
 }

@@ -1,4 +1,5 @@
 // Helpers for tests that check a whole tutorial against the example's tool.
+import random { Rng }
 import ./checker
 import ./description
 import ./report
@@ -35,3 +36,5 @@ pub fn group(tabs: [(Str, Text)]) -> Text {
 
 // The commands begin on line 2.
 pub fn script(commands: Str) -> Text { "```bash\n{commands}\n```\n" }
+
+pub fn pick<T: Copy>(edit rng: Rng, items: [T]) -> T { items[rng.below(items.size)] }
