@@ -12,7 +12,8 @@ pub data Block {
 }
 
 pub data Part {
-  indent: Size,
+  first_line: Line,  // All of the line on which it begins.
+  indent: Size,      // Inside its quotes.
   quote_depth: Size,
   follows_blank: Bool,
   starts_in_code: Bool,  // It's prose that goes on with the last line's `inline code`.
@@ -66,6 +67,10 @@ fn Line.unquoted(self, limit: Size) -> (Line, Size) {
   (line, depth)
 }
 
+// Returns the part's indentation inside its first `depth` quotes, which is that of any deeper
+// quote.
+pub fn Part.indent_inside(self, depth: Size) -> Size { @first_line.unquoted(depth).0.indent() }
+
 fn split_lines(source: Str) -> List<Line> {
   var lines = List<Line>(), at: Size = 0
   for text in source.split('\n') {
@@ -112,7 +117,8 @@ fn Fence.is_closed_by(self, line: Line) -> Bool {
 type Reader {
   lines: List<Line>,
   next: Size = 0,
-  quote_depth: Size = 0,        // Of the line that began what's being read.
+  first: Size = 0,              // The line that began what's being read.
+  quote_depth: Size = 0,        // Of that line.
   follows_blank: Bool = false,  // There's been a blank line since the last part.
   is_in_code: Bool = false,     // The last part left `inline code` open.
   parts: List<Part> = [],
@@ -124,6 +130,7 @@ pub fn parse(source: Str) -> (List<Part>, List<Finding>) {
   var reader = Reader { lines: split_lines(source) }
   while reader.next < reader.lines.size {
     (line, depth) = reader.lines[reader.next].unquoted(source.size)
+    reader.first = reader.next
     reader.next += 1
     reader.quote_depth = depth
     if opening_fence(line) is some(fence) {
@@ -144,6 +151,7 @@ fn Reader.add(edit self, indent: Size, take content: Content, starts_in_code: Bo
   from content
 
   @parts.push(Part {
+    first_line: @lines[@first],
     indent,
     quote_depth: @quote_depth,
     follows_blank: @follows_blank,

@@ -26,39 +26,63 @@ const menus: List<Text> = ["AB", "BA", "BC", "ABC"]
 // A reader is an order of liking.
 const readers = ["ABC", "ACB", "BAC", "BCA", "CAB", "CBA"].flat_map(top => ["{top}XY", "{top}YX"])
 
-type OpenTab { labels: Text, index: Size }
+// The marks that begin and end a group and a tab, with _ for the label.
+table Style  | group: Str     | tab: Str              | tab_end: Str   | group_end: Str {
+  mintlify   | "<Tabs>"       | `<Tab title="_">`     | "</Tab>"       | "</Tabs>"
+  docusaurus | "<Tabs>"       | `<TabItem value="_">` | "</TabItem>"   | "</Tabs>"
+  hugo       | `{{< tabs >}}` | `{{% tab "_" %}}`     | `{{% /tab %}}` | `{{< /tabs >}}`
+  gitbook    | `{% tabs %}`   | `{% tab title="_" %}` | `{% endtab %}` | `{% endtabs %}`
+  mkdocs     | "Choose:"      | `=== "_"`             | ""             | ""
+  learn      | ""             | "# [Title](#tab/_)"   | ""             | "---"
+}
+
+type OpenTab { style: Style, labels: Text, index: Size = 0 }
 type Step { effect: Effect, line: Int, tabs: List<OpenTab> }
-type Tutorial { lines: List<Text> = [], steps: List<Step> = [], open: List<OpenTab> = [] }
+
+type Tutorial {
+  lines: List<Text> = [],
+  steps: List<Step> = [],
+  open: List<OpenTab> = [],
+  quote: Text = "",  // What the lines of the next step begin with.
+}
+
+fn Tutorial.margin(self) -> Text { "    ".repeat(@open.count(tab => tab.style is :mkdocs)) }
+
+fn Tutorial.add(edit self, line: Str) { @lines.push(@margin() + line) }
+
+// The column of what's added next to a step's line.
+fn Tutorial.column_after(self, line: Str) -> Int { @margin().size + @quote.size + line.size + 1 }
 
 fn Tutorial.begin_tab(edit self, take tab: OpenTab) {
-  @lines.push("<Tab title=\"{Char(tab.labels[tab.index])}\">")
+  if tab.index == 0 { @add(tab.style.group) }
+  @add(tab.style.tab.replace("_", "{Char(tab.labels[tab.index])}"))
   @open.push(tab)
 }
 
 // After a group's last tab, this closes the group.
 fn Tutorial.next_tab(edit self) {
   tab = @open.pop() else return
-  @lines.push("</Tab>")
-  if tab.index + 1 == tab.labels.size { return @lines.push("</Tabs>") }
+  @add(tab.style.tab_end)
+  if tab.index + 1 == tab.labels.size { return @add(tab.style.group_end) }
   @begin_tab(OpenTab { ..tab, index: tab.index + 1 })
 }
 
 fn Tutorial.add_step(edit self, line: Str, take effect: Effect) {
-  @lines.push(line)
+  @add(@quote + line)
   @steps.push(Step { effect, line: @lines.size, tabs: @open })
 }
 
 fn Tutorial.add_script(edit self, line: Str, take effect: Effect) {
-  @lines.push("```sh")
+  @add("{@quote}```sh")
   @add_step(line, effect)
-  @lines.push("```")
+  @add("{@quote}```")
 }
 
 fn Tutorial.add_command(edit self, take mentions: List<Mention>, may_fail: Bool) {
   var line = "t"
   for edit mention in mentions {
     line.add(" --{mention.verb.name}-{mention.kind.name} ")
-    mention.column = line.size + 1
+    mention.column = @column_after(line)
     line.add(mention.name)
   }
 
@@ -72,7 +96,7 @@ fn Tutorial.add_comment(edit self, take mentions: List<Mention>) {
   for index, edit mention in mentions {
     line.add(" {if index == 0 { verb.name } else { "in" }} {mention.kind.name} ")
     mention.verb = if index == 0 or verb is :assumes | :keeps { verb } else { :uses }
-    mention.column = line.size + 1
+    mention.column = @column_after(line)
     line.add(mention.name)
   }
 
@@ -95,11 +119,15 @@ fn draw_tutorial(edit rng: Rng) -> Tutorial {
     })
 
     first = mentions[0]
+    tutorial.quote = if rng.chance(0.1) { "> " } else { "" }
     match rng.below(12) {
       0 | 1 if tutorial.open.size < 2 => {
         labels: Text = if tutorial.open.is_empty() { pick(edit rng, menus) } else { "XY" }
-        tutorial.lines.push("<Tabs>")
-        tutorial.begin_tab(OpenTab { labels, index: 0 })
+
+        // Headings have no way to nest in each other.
+        styles =
+          Style.all.filter(style => style is not :learn or tutorial.open.last()?.style != style)
+        tutorial.begin_tab(OpenTab { style: pick(edit rng, styles), labels })
       }
       0..=4 if not tutorial.open.is_empty() => tutorial.next_tab()
       5 if first.name == "$V" => tutorial.add_script("read V", :assign("$V"))

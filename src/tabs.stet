@@ -28,7 +28,7 @@ pub fn Layout.changes_tab(self, part: Size) -> Bool {
   part > 0 and @part_tabs[part] != @part_tabs[part - 1]
 }
 
-type Style = tags | indented(Size) | headings
+type Style = tags | indented(margin: Size, quote_depth: Size) | headings
 
 // Tabs and groups refer to each other by index. A group comes after the one that it's inside.
 type Group {
@@ -58,8 +58,8 @@ pub fn lay_out(source: Str, parts: [Part]) -> Layout {
       []
     }
 
-    reader.close_indented(part.indent, marks.first()?.1 is some(:indented_tab(_, false)))
-    for (at, mark) in marks { reader.apply(at, mark, part.indent) }
+    reader.close_indented(part, marks.first()?.1 is some(:indented_tab(_, false)))
+    for (at, mark) in marks { reader.apply(at, mark, part) }
     part_tabs.push(reader.current_tab())
   }
 
@@ -86,14 +86,16 @@ fn Reader.current_tab(self) -> Size? {
   group.current else group.parent
 }
 
-fn Reader.close_indented(edit self, indent: Size, is_next_tab: Bool) {
-  while @style() is some(:indented(margin))
-      and (indent < margin or (indent == margin and not is_next_tab)) {
+fn Reader.close_indented(edit self, part: Part, is_next_tab: Bool) {
+  while @style() is some(:indented(margin, quote_depth)) {
+    indent = part.indent_inside(quote_depth)
+    is_sibling = is_next_tab and indent == margin and part.quote_depth == quote_depth
+    if indent > margin or is_sibling { return }
     _ = @open.pop()
   }
 }
 
-fn Reader.apply(edit self, at: Size, mark: Mark, indent: Size) {
+fn Reader.apply(edit self, at: Size, mark: Mark, part: Part) {
   style = @style()
   match mark {
     :open_group(link) => @open_group(at, :tags, link)
@@ -103,7 +105,8 @@ fn Reader.apply(edit self, at: Size, mark: Mark, indent: Size) {
     :close_group if style == :tags => _ = @open.pop()
     :open_tab(_) | :close_tab | :close_group => @report(at, "this isn't inside a group of tabs")
     :indented_tab(label, _) => {
-      if style != :indented(indent) { @open_group(at, :indented(indent), "") }
+      own_style: Style = :indented(part.indent, part.quote_depth)
+      if style != own_style { @open_group(at, own_style, "") }
       @open_tab(label)
     }
     :heading_tab(label) => {

@@ -59,3 +59,8 @@ test "tags that don't pair up are reported" {
   expect problems(each("a </Tabs>", `a <Tab title="A">`))
     == [(2, "this isn't inside a group of tabs")]
 }
+
+test "a quote doesn't end the indented tab that it's in" {
+  source = `=== "A"|    > @a|    > === "X"|    >     > @x|    > === "Y"|=== "B"|    @b|> @c`
+  expect paths(source.replace("|", "\n")) == ["a A", "x A X", "b B", "c"]
+}
