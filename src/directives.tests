@@ -41,3 +41,9 @@ test "a directive with a mistake is reported" {
   expect findings_in(comment(text)) == ["1:6: {message} [directive]"]
   expect findings_in("<!-- creates mv a -->") == []
 }
+
+test "a comment is in the tab that's around it, even if the tab is all on one line" {
+  first = `<Tab title="A">Click. <!-- doccheck: creates vm a --></Tab>`
+  expect findings_in("<Tabs>{first}<Tab title=\"B\"></Tab></Tabs>\n{script("cloud vm delete a")}")
+    == [`3:17: vm "a" was never created (tabs: B) [never-created]`]
+}

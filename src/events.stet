@@ -29,7 +29,7 @@ pub fn read(tool: Tool, parts: [Part], layout: tabs.Layout) -> Reading {
   var reading = Reading {}, lead_in = Paragraph(), skips_next_block = false
   for index, part in parts {
     if layout.is_output(index) {
-      lead_in = Paragraph()
+      if part.content is not :comment(_) { lead_in = Paragraph() }
       continue
     }
 

@@ -59,10 +59,15 @@ fn Tutorial.begin_tab(edit self, take tab: OpenTab) {
   @open.push(tab)
 }
 
-// After a group's last tab, this closes the group.
+// After a group's last tab, this closes the group. A tab that ends in prose is closed on that line.
 fn Tutorial.next_tab(edit self) {
   tab = @open.pop() else return
-  @add(tab.style.tab_end)
+  if edit @lines.last() is some(last) and last.contains(prose) {
+    last.add(tab.style.tab_end)
+  } else {
+    @add(tab.style.tab_end)
+  }
+
   if tab.index + 1 == tab.labels.size { return @add(tab.style.group_end) }
   @begin_tab(OpenTab { ..tab, index: tab.index + 1 })
 }
@@ -89,10 +94,12 @@ fn Tutorial.add_command(edit self, take mentions: List<Mention>, may_fail: Bool)
   @add_script(if may_fail { "{line} || true" } else { line }, :run(mentions, may_fail))
 }
 
+const prose = "Click it. <!-- </Tab></Tabs> --> "
+
 // The mentions after the first are its containers.
-fn Tutorial.add_comment(edit self, take mentions: List<Mention>) {
+fn Tutorial.add_comment(edit self, take mentions: List<Mention>, follows_prose: Bool) {
   verb = mentions[0].verb
-  var line = "<!-- doccheck:"
+  var line = "{if follows_prose { prose } else { "" }}<!-- doccheck:"
   for index, edit mention in mentions {
     line.add(" {if index == 0 { verb.name } else { "in" }} {mention.kind.name} ")
     mention.verb = if index == 0 or verb is :assumes | :keeps { verb } else { :uses }
@@ -133,7 +140,8 @@ fn draw_tutorial(edit rng: Rng) -> Tutorial {
       5 if first.name == "$V" => tutorial.add_script("read V", :assign("$V"))
       5 => tutorial.add_script("V={first.name}", :assign(first.name))
       6 => tutorial.add_comment(
-        [first] + mentions.filter(outer => Int(outer.kind) < Int(first.kind))
+        [first] + mentions.filter(outer => Int(outer.kind) < Int(first.kind)),
+        follows_prose: rng.chance(0.5),
       )
       else => tutorial.add_command(mentions, may_fail: rng.chance(0.1))
     }

@@ -11,6 +11,7 @@ pub type Layout {
   tabs: List<Tab>,
   tab_routes: List<Route>,
   part_tabs: List<Size?>,
+  tab_changes: List<Bool>,
 }
 
 // Returns the readers who see the part at this index.
@@ -23,10 +24,8 @@ pub fn Layout.is_output(self, part: Size) -> Bool {
   @part_tabs[part] is some(tab) and @tabs[tab].is_output
 }
 
-// Whether the part is in another tab than the one before it.
-pub fn Layout.changes_tab(self, part: Size) -> Bool {
-  part > 0 and @part_tabs[part] != @part_tabs[part - 1]
-}
+// Whether the part's line ends in another tab than the one before it.
+pub fn Layout.changes_tab(self, part: Size) -> Bool { @tab_changes[part] }
 
 type Style = tags | indented(margin: Size, quote_depth: Size) | headings
 
@@ -45,22 +44,24 @@ type Tab { group: Size, label: Text, is_output: Bool }
 type Reader {
   groups: List<Group> = [],
   tabs: List<Tab> = [],
-  open: List<Size> = [],  // The groups around the current part, outermost first.
+  open: List<Size> = [],             // The groups around the current part, outermost first.
+  passed: List<(Size, Size?)> = [],  // Where each mark so far is, and the tab just before it.
   findings: List<Finding> = [],
 }
 
 pub fn lay_out(source: Str, parts: [Part]) -> Layout {
-  var reader = Reader {}, part_tabs = List<Size?>()
-  for part in parts {
-    marks: List<(Size, Mark)> = if part.content is :prose(line) {
-      tab_marks.find(source, line, part.starts_in_code)
-    } else {
-      []
-    }
-
+  var reader = Reader {}, part_tabs = List<Size?>(), tab_changes = List<Bool>()
+  for index, part in parts {
+    previous = reader.current_tab()
+    marks = marks_in(source, part, parts[index + 1..])
     reader.close_indented(part, marks.first()?.1 is some(:indented_tab(_, false)))
     for (at, mark) in marks { reader.apply(at, mark, part) }
-    part_tabs.push(reader.current_tab())
+    tab_changes.push(reader.current_tab() != previous)
+
+    // A comment comes after the whole line of prose that it's in, and so after that line's marks.
+    part_tabs.push(
+      if part.content is :comment(line) { reader.tab_at(line.at) } else { reader.current_tab() }
+    )
   }
 
   for index in copy reader.open {
@@ -71,7 +72,30 @@ pub fn lay_out(source: Str, parts: [Part]) -> Layout {
   }
 
   (labels, tab_routes) = reader.find_routes()
-  Layout { labels, findings: reader.findings, tabs: reader.tabs, tab_routes, part_tabs }
+  Layout {
+    labels,
+    findings: reader.findings,
+    tabs: reader.tabs,
+    tab_routes,
+    part_tabs,
+    tab_changes,
+  }
+}
+
+// Leaves out the marks in the line's comments, which are the first of the `later` parts.
+fn marks_in(source: Str, part: Part, later: [Part]) -> List<(Size, Mark)> {
+  :prose(line) = part.content else return []
+  var marks = tab_marks.find(source, line, part.starts_in_code), next = 0
+  marks.retain(((at, _)) => {
+    while later.get(next)?.content is some(:comment(comment)) and comment.at <= at {
+      if at < comment.at + comment.text.size { return false }
+      next += 1
+    }
+
+    true
+  })
+
+  marks
 }
 
 fn Reader.report(edit self, at: Size, take message: Text) {
@@ -86,6 +110,11 @@ fn Reader.current_tab(self) -> Size? {
   group.current else group.parent
 }
 
+fn Reader.tab_at(self, offset: Size) -> Size? {
+  next_mark = @passed.partition_point(((at, _)) => at < offset)
+  if @passed.get(next_mark) is some((_, tab)) { tab } else { @current_tab() }
+}
+
 fn Reader.close_indented(edit self, part: Part, is_next_tab: Bool) {
   while @style() is some(:indented(margin, quote_depth)) {
     indent = part.indent_inside(quote_depth)
@@ -96,6 +125,7 @@ fn Reader.close_indented(edit self, part: Part, is_next_tab: Bool) {
 }
 
 fn Reader.apply(edit self, at: Size, mark: Mark, part: Part) {
+  @passed.push((at, @current_tab()))
   style = @style()
   match mark {
     :open_group(link) => @open_group(at, :tags, link)

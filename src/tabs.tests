@@ -64,3 +64,7 @@ test "a quote doesn't end the indented tab that it's in" {
   source = `=== "A"|    > @a|    > === "X"|    >     > @x|    > === "Y"|=== "B"|    @b|> @c`
   expect paths(source.replace("|", "\n")) == ["a A", "x A X", "b B", "c"]
 }
+
+test "a tag in a comment isn't a tab" {
+  expect problems(each("", "a ") + each("<!-- <Tabs> -->", `{/* b </Tab> */}`)) == []
+}
