@@ -32,6 +32,11 @@ test "skip hides only the next block" {
     == ["7:7: cloud has no option --y [unknown-option]"]
 }
 
+test "a block in a tab of output uses up a skip" {
+  expect findings_in(comment("skip") + group([("Output", script("a"))]) + script("cloud --y"))
+    == ["10:7: cloud has no option --y [unknown-option]"]
+}
+
 test "a directive with a mistake is reported" {
   (text, message) = each(
     ("creates mv a", "mv isn't among the resources"),

@@ -30,6 +30,7 @@ pub fn read(tool: Tool, parts: [Part], layout: tabs.Layout) -> Reading {
   for index, part in parts {
     if layout.is_output(index) {
       if part.content is not :comment(_) { lead_in = Paragraph() }
+      if part.content is :code(_) { skips_next_block = false }
       continue
     }
 
