@@ -1,3 +1,6 @@
+import random { Rng }
+import ./testing { pick }
+
 // Shows each line of prose that begins with @, with the tabs that lead to it.
 fn paths(source: Str) -> List<Text> {
   (parts, _) = markdown.parse(source)
@@ -67,4 +70,84 @@ test "a quote doesn't end the indented tab that it's in" {
 
 test "a tag in a comment isn't a tab" {
   expect problems(each("", "a ") + each("<!-- <Tabs> -->", `{/* b </Tab> */}`)) == []
+}
+
+// What a reader's liking is for: a label in lower case, within one link, and how many tabs around
+// it or before it in its group have that label too.
+type Choice { link: Text, label: Text, repeat: Int }
+
+// A tab is its choice, among those of its group.
+type Opened { choice: Choice, menu: List<Choice> }
+
+// `places` has the tabs around each line that's only an @.
+type Page { source: Text = "", places: List<List<Opened>> = [] }
+
+const links: List<Text> = ["", "", "", ` groupId="os"`, ` syncKey="shell"`, ` group="editor"`]
+const spellings: List<Text> = ["a", "A", "b", "B", "c"]
+
+fn Page.add_group(edit self, edit rng: Rng, around: [Opened]) {
+  link = pick(edit rng, links)
+  labels = List.filled_by(rng.between(1, 3), _ => pick(edit rng, spellings))
+  var menu = List<Choice>()
+  for label in labels.map(written => written.lower_ascii()) {
+    in_sight = around.flat_map(outer => outer.menu) + menu
+    menu.push(Choice {
+      link,
+      label,
+      repeat: in_sight.count(seen => seen.link == link and seen.label == label),
+    })
+  }
+
+  @source.add("<Tabs{link}>\n")
+  for index, label in labels {
+    inside = around + [Opened { choice: menu[index], menu }]
+    @source.add("<Tab title=\"{label}\">\n@\n")
+    @places.push(inside)
+    if around.size < 2 and rng.chance(0.25) { @add_group(edit rng, inside) }
+    @source.add("</Tab>\n")
+  }
+
+  @source.add("</Tabs>\n")
+}
+
+// Whether some order of liking opens all of the tabs, which it does unless they ask for a cycle.
+fn can_open(tabs: [Opened]) -> Bool {
+  var above = Set.of(
+    tabs.flat_map(
+      tab => tab.menu.filter(other => other != tab.choice).map(other => (tab.choice, other))
+    )
+  )
+  for tab in tabs {
+    for (high, middle) in above.keys() {
+      if middle != tab.choice { continue }
+      for (start, low) in above.keys() {
+        if start == middle { above.add((high, low)) }
+      }
+    }
+  }
+
+  above.all(((high, low)) => high != low)
+}
+
+test "two tabs are on one path unless their labels contradict each other" (seed: u64) {
+  var rng = random.new(seed), page = Page {}
+  for _ in 0..3 { page.add_group(edit rng, []) }
+  (parts, _) = markdown.parse(page.source)
+  layout = lay_out(page.source, parts)
+  var found = List<Route>()
+  for index, part in parts {
+    if part.content is :prose(line) and line.text == "@" { found.push(layout.route(index)) }
+  }
+
+  expect found.size == page.places.size
+  for i, first in page.places {
+    for j, second in page.places[..=i] {
+      expect (routes.both(found[i], found[j]) is not none) == can_open(first + second)
+    }
+  }
+}
+
+test "tabs with no label are alternatives, and link no groups" {
+  group = "<Tabs>\n<Tab default>\n@a\n</Tab><Tab open>\n@b\n</Tab></Tabs>\n"
+  expect paths(group + group) == ["a tab 1", "b tab 2", "a tab 3", "b tab 4"]
 }
