@@ -42,21 +42,37 @@ fn read_alone(block: Block, tool: Str) -> Listing {
 
   // Output that suggests a command usually indents it, so a prompt only counts at the margin.
   margin = first.indent()
-  if kind is :unlabeled and typed_text(first, margin) is none { return listing }
+  is_prompted = typed_text(first, margin) is not none
+  if kind is :unlabeled and not is_prompted { return listing }
 
-  if kind is :script(dialect) and block.lines.all(line => typed_text(line, margin) is none) {
-    lines = before_output(block.lines)
-    listing.add(shell.read_script(lines, dialect), lines, dialect, tool)
+  if kind is :script(dialect)
+      and not is_prompted
+      and read_script(block.lines, margin, dialect) is some((script, size)) {
+    listing.add(script, block.lines[..size], dialect, tool)
   } else {
-    is_powershell = kind is :script(:powershell)
-      or block.lines.any(line => prompts.is_powershell(line.text.trim()))
-    dialect = if is_powershell { Dialect.powershell } else { Dialect.posix }
-    for entry in entries(block.lines, margin) {
-      listing.add(entry.read(dialect), entry.lines, dialect, tool)
-    }
+    listing.add_session(
+      block.lines,
+      margin,
+      is_powershell: kind is :script(:powershell),
+      tool: tool,
+    )
   }
 
   listing
+}
+
+// Returns the script and how many lines it takes, or none if it turns out to be a session. The text
+// of a here-document is neither a prompt nor a mark of output.
+fn read_script(lines: [Line], margin: Size, dialect: Dialect) -> (shell.Script, Size)? {
+  whole = shell.read_script(lines, dialect)
+  text_rows = Set.of(whole.text_rows)
+  for row, line in lines {
+    if text_rows.has(row) { continue }
+    if typed_text(line, margin) is not none { return none }
+    if marks_output(lines[row..]) { return (shell.read_script(lines[..=row], dialect), row + 1) }
+  }
+
+  (whole, lines.size)
 }
 
 fn Listing.add(edit self, take script: shell.Script, lines: [Line], dialect: Dialect, tool: Str) {
@@ -88,21 +104,49 @@ fn typed_text(line: Line, margin: Size) -> Line? {
 
 // A typed line, and the lines that follow it up to the next prompt. The first `prompted` of them
 // all had a prompt of some kind.
-type Entry { lines: List<Line>, prompted: Size = 1 }
+type Entry { row: Size, size: Size = 1, prompted: Size = 1 }
 
-fn entries(lines: [Line], margin: Size) -> List<Entry> {
-  var found = List<Entry>()
-  for line in lines {
-    if typed_text(line, margin) is some(typed) {
-      found.push(Entry { lines: [typed] })
+// Returns the lines without their prompts, and the entries that they make.
+fn entries(lines: [Line], margin: Size) -> (List<Line>, List<Entry>) {
+  var bare = List<Line>(), found = List<Entry>()
+  for row, line in lines {
+    typed = typed_text(line, margin)
+    continued = after_second_prompt(line)
+    bare.push(typed else continued else line)
+    if typed is not none {
+      found.push(Entry { row })
     } else if edit found.last() is some(entry) {
-      continued = after_second_prompt(line)
-      if continued is not none and entry.prompted == entry.lines.size { entry.prompted += 1 }
-      entry.lines.push(continued else line)
+      if continued is not none and entry.prompted == entry.size { entry.prompted += 1 }
+      entry.size += 1
     }
   }
 
-  found
+  (bare, found)
+}
+
+fn Listing.add_session(edit self, lines: [Line], margin: Size, is_powershell: Bool, tool: Str) {
+  (bare, found) = entries(lines, margin)
+  var unread: Size = 0, are_documents_closed = true
+  for entry in found {
+    if entry.row < unread { continue }
+    has_its_prompt = prompts.is_powershell(lines[entry.row].text.trim())
+    dialect = if is_powershell or has_its_prompt { Dialect.powershell } else { Dialect.posix }
+    rest = bare[entry.row..]
+    var script = entry.read(rest[..entry.size], dialect)
+
+    // What looked like the next prompt may be a here-document's text. Once a search for an end mark
+    // has failed, the rest of the block isn't searched again.
+    if are_documents_closed and script.broken?.is_here_document == true {
+      longer = entry.read(rest, dialect)
+      are_documents_closed = longer.broken is none
+      if are_documents_closed and longer.text_rows.last() is some(last) {
+        unread = entry.row + last + 1
+        script = longer
+      }
+    }
+
+    @add(script, rest[..entry.size], dialect, tool)
+  }
 }
 
 // A shell prints `> ` before each line that continues a command, and PowerShell prints `>> `.
@@ -114,26 +158,20 @@ fn after_second_prompt(line: Line) -> Line? {
 
 // Output can begin with `> ` too, so those lines only start commands in the body of a loop or an
 // if.
-fn Entry.read(self, dialect: Dialect) -> shell.Script {
-  opens_body = @lines[0].text.words().last() is some("do" | "then" | "\{")
+fn Entry.read(self, lines: [Line], dialect: Dialect) -> shell.Script {
+  opens_body = lines[0].text.words().last() is some("do" | "then" | "\{")
   if opens_body {
-    shell.read_script(@lines[..@prompted], dialect)
+    shell.read_script(lines[..@prompted], dialect)
   } else {
-    shell.read_first(@lines, dialect)
+    shell.read_first(lines, dialect)
   }
 }
 
-// Cuts a script at a comment such as `# Output:`, unless the output is in comments too.
-fn before_output(lines: [Line]) -> [Line] {
-  for index in 1..lines.size {
-    heading = lines[index - 1].text.trim()
-    is_comment = lines[index].text.trim().starts_with("#")
-    if heading.starts_with("#") and is_output_title(heading) and not is_comment {
-      return lines[..index]
-    }
-  }
-
-  lines
+// Whether the lines begin with a comment such as `# Output:`, and the output isn't in comments too.
+fn marks_output(lines: [Line]) -> Bool {
+  [line, next, ..] = lines else return false
+  heading = line.text.trim()
+  heading.starts_with("#") and is_output_title(heading) and not next.text.trim().starts_with("#")
 }
 
 const decoration = ascii_set(" #*_:")

@@ -16,10 +16,14 @@ pub data Command {
 }
 
 // Commands are in the order that they'd run, so one in $(…) comes before the one that it's in.
-pub data Script { commands: List<Command>, broken: Broken? }
+pub data Script {
+  commands: List<Command>,
+  broken: Broken?,
+  text_rows: List<Size> = [],  // The lines of its here-documents, in order.
+}
 
 // Something is never closed, so the lines from `unread` on have no commands.
-pub data Broken { finding: Finding, unread: Size }
+pub data Broken { finding: Finding, unread: Size, is_here_document: Bool }
 
 pub fn Piece.text(self) -> Text {
   match self {
@@ -80,12 +84,15 @@ type Reader {
   rest: Line,  // What's left of the line at `row`.
   commands: List<Command> = [],
   here_documents: List<Word> = [],  // The end marks of those that start on the next line.
+  text_rows: List<Size> = [],
 }
 
 // What ends the commands that are being read.
 type Closer = line_end | parenthesis | backtick
 
 type Unclosed { at: Size, what: Text }
+
+const here_document = "here-document"
 
 fn read(lines: [Line], dialect: Dialect, is_script: Bool) -> Script {
   first = lines.first() else return Script { commands: [], broken: none }
@@ -105,13 +112,15 @@ fn read(lines: [Line], dialect: Dialect, is_script: Bool) -> Script {
         TooDeep(_) => Finding { at, code: :syntax, message: "this command is nested too deeply" }
       }
 
-      return Script { commands: reader.commands, broken: Broken { finding, unread } }
+      is_here_document = e is Unclosed(open) and open.what == here_document
+      broken = Broken { finding, unread, is_here_document }
+      return Script { commands: reader.commands, broken, text_rows: reader.text_rows }
     }
 
     if not is_script or not reader.next_line() { break }
   }
 
-  Script { commands: reader.commands, broken: none }
+  Script { commands: reader.commands, broken: none, text_rows: reader.text_rows }
 }
 
 fn Reader.next_line(edit self) -> Bool {
@@ -274,11 +283,13 @@ fn Reader.skip_redirection(edit self, closer: Closer) -> Bool {
 fn Reader.skip_here_documents(edit self) {
   for end_mark in replace(edit @here_documents, []) {
     mark = end_mark.text()
+    first_row = @row + 1
     loop {
-      if not @next_line() { fail Unclosed { at: end_mark.at, what: "here-document" } }
+      if not @next_line() { fail Unclosed { at: end_mark.at, what: here_document } }
       if @rest.text.trim() == mark { break }
     }
 
+    for row in first_row..=@row { @text_rows.push(row) }
     @skip(@rest.text.size)
   }
 }

@@ -1,0 +1,139 @@
+// Generated blocks that mix commands with text which only looks like commands: here-documents, and
+// output that follows a prompt's command or a comment. Just what's typed has to be checked.
+import random { Rng }
+import ./testing { findings_in, pick, script }
+
+// Any of these would be noticed if it were read as shell.
+const decoys: List<Text> = [
+  "cloud login --text",
+  "cloud vm create text",
+  "  --text",
+  "",
+  "It's done",
+  "say \"",
+  "a \\",
+  "$(cloud login --text)",
+  "cat <<OTHER",
+  "END;",
+  "THE END",
+  "ENDING",
+  "end",
+  "  $ cloud --text",
+  "# Output:",
+  "# cloud --text",
+]
+
+const prompted_decoys: List<Text> = [
+  "$ cloud --text",
+  "ann@host:~$ cloud --text",
+  "PS> cloud --text",
+]
+
+// Each line with a _ is a place for text.
+const documents: List<Text> = [
+  "cat <<END\n_\nEND",
+  "cat << 'END' > file\n_\nEND",
+  "cat<<\"END\">file\n_\nEND",
+  "cat <<\\END # a comment\n_\nEND",
+  "cat <<-END\n_\n\tEND",
+  "cloud login <<END --typed\n_\nEND",
+  "cat <<END | cloud login --typed\n_\nEND",
+  "cat <<END |\n_\nEND\ncloud login --typed",
+  "cloud login <<END \\\n  --typed\n_\nEND",
+  "cat <<FIRST <<END\n_\nEND\n_\nFIRST\n_\nEND",
+  "A=\"$(cat <<END\n_\nEND\n)\" cloud login --typed",
+]
+
+const output_marks: List<Text> = [
+  "# Output:",
+  "#output",
+  "  ## Example output",
+  "# **EXPECTED OUTPUT:**",
+  "# Sample output:",
+  "# Command output",
+]
+
+fn draw_text(edit rng: Rng, lines: [Text]) -> List<Text> {
+  List.filled_by(rng.below(4), _ => pick(edit rng, lines))
+}
+
+fn draw_command(edit rng: Rng) -> List<Text> {
+  if rng.chance(0.4) { return ["cloud login \\", "  --typed"] }
+  var lines = List<Text>()
+  for line in pick(edit rng, documents).lines() {
+    if line == "_" {
+      lines.append(draw_text(edit rng, decoys + prompted_decoys))
+    } else {
+      lines.push(line)
+    }
+  }
+
+  lines
+}
+
+fn expect_only_typed(info: Str, lines: [Text]) {
+  var expected = List<Text>()
+  for row, line in lines {
+    at = line.find_bytes("--typed") else continue
+    expected.push("{row + 2}:{at + 1}: cloud login has no option --typed [unknown-option]")
+  }
+
+  expect findings_in("```{info}\n{lines.join("\n")}\n```") == expected
+}
+
+test "a script's here-documents and marked output are never commands, and hide none" (seed: u64) {
+  var rng = random.new(seed)
+  for _ in 0..10 {
+    var lines = List<Text>()
+    for _ in 0..rng.below(4) {
+      lines.append(draw_command(edit rng))
+
+      // Output that's in comments doesn't end the script.
+      if rng.chance(0.2) {
+        lines.append([pick(edit rng, output_marks), "# cloud --text"])
+      }
+    }
+
+    if rng.chance(0.7) {
+      lines.append([pick(edit rng, output_marks), "cloud is ready"])
+      lines.append(draw_text(edit rng, decoys + prompted_decoys))
+    }
+
+    expect_only_typed(pick(edit rng, ["bash", "zsh", "azurecli", "cloud"]), lines)
+  }
+}
+
+test "a session's here-documents and output are never commands, and hide none" (seed: u64) {
+  var rng = random.new(seed)
+  for _ in 0..10 {
+    prompt = pick(edit rng, ["$ ", "ann@host:~$ "])
+    second_prompt = pick(edit rng, ["", "> "])
+    var lines = List<Text>()
+    for _ in 0..rng.below(4) {
+      for row, line in draw_command(edit rng) {
+        lines.push("{if row == 0 { prompt } else { second_prompt }}{line}")
+      }
+
+      lines.append(draw_text(edit rng, decoys))
+    }
+
+    expect_only_typed(pick(edit rng, ["console", "sh-session", "bash", ""]), lines)
+  }
+}
+
+test "a prompt in a here-document or in marked output isn't one" {
+  expect_only_typed("bash", ["cat <<END", "$ cloud --text", "END", "cloud login --typed"])
+  expect_only_typed("console", ["$ cat <<END", "$ cloud --text", "END", "$ cloud login --typed"])
+  expect_only_typed("bash", ["cloud login --typed", "# Output:", "Next, run:", "$ cloud --text"])
+}
+
+test "a comment in a here-document doesn't mark output" {
+  expect_only_typed("bash", ["cat <<END", "# Output:", "a", "END", "cloud login --typed"])
+}
+
+test "a session goes on after a here-document that's never closed" {
+  expect findings_in(script("$ cloud login <<END\n...\n$ cloud --x")) == [
+    "2:17: this here-document is never closed [syntax]",
+    "4:9: cloud has no option --x [unknown-option]",
+  ]
+}
