@@ -136,9 +136,9 @@ fn Listing.add_session(edit self, lines: [Line], margin: Size, is_powershell: Bo
 
     // What looked like the next prompt may be a here-document's text. Once a search for an end mark
     // has failed, the rest of the block isn't searched again.
-    if are_documents_closed and script.broken?.is_here_document == true {
+    if are_documents_closed and script.lacks_end_mark {
       longer = entry.read(rest, dialect)
-      are_documents_closed = longer.broken is none
+      are_documents_closed = longer.broken is none and not longer.lacks_end_mark
       if are_documents_closed and longer.text_rows.last() is some(last) {
         unread = entry.row + last + 1
         script = longer

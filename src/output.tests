@@ -35,6 +35,9 @@ const documents: List<Text> = [
   "cat << 'END' > file\n_\nEND",
   "cat<<\"END\">file\n_\nEND",
   "cat <<\\END # a comment\n_\nEND",
+  "cat 3<<END\n_\nEND",
+  "echo $((1 << n)) <<END\n_\nEND",
+  "cat <<END\n_\n    END\n_\nEND",
   "cat <<-END\n_\n\tEND",
   "cloud login <<END --typed\n_\nEND",
   "cat <<END | cloud login --typed\n_\nEND",
@@ -136,4 +139,31 @@ test "a session goes on after a here-document that's never closed" {
     "2:17: this here-document is never closed [syntax]",
     "4:9: cloud has no option --x [unknown-option]",
   ]
+}
+
+test "an indented end mark only counts if there's no better one" {
+  expect_only_typed("bash", ["cat <<END", "  END", "cloud --text", "END", "cloud login --typed"])
+  expect_only_typed("bash", ["cat <<END", "  cloud --text", "  END", "cloud login --typed"])
+  expect_only_typed("bash", ["  cat <<END", "  END", "cloud login --typed", "cat <<END", "END"])
+  expect_only_typed("console", ["$ cat <<END", "  END", "$ cloud login --typed"])
+  expect_only_typed("console", ["$ cat <<END", "  END", "$ cloud --text", "END"])
+}
+
+test "a PowerShell here-string is never commands, and hides none" (seed: u64) {
+  var rng = random.new(seed), lines = List<Text>()
+  for _ in 0..3 {
+    quote = pick(edit rng, ["'", "\""])
+    lines.push("{pick(edit rng, ["$a = ", "$a=", "cloud login -o ", ""])}@{quote}")
+    lines.append(draw_text(edit rng, decoys + prompted_decoys + ["a {quote}@", "`"]))
+    lines.push("{quote}@{pick(edit rng, ["", " | cloud login --typed"])}")
+    lines.push("cloud login --typed")
+  }
+
+  expect_only_typed("powershell", lines)
+}
+
+test "a here-string or a block comment that's never closed is reported" {
+  (opener, what) = each(("@'", "here-document"), ("<#", "comment"))
+  expect findings_in("```pwsh\n{opener}\ncloud --text\n```")
+    == ["2:1: this {what} is never closed [syntax]"]
 }

@@ -19,11 +19,12 @@ pub data Command {
 pub data Script {
   commands: List<Command>,
   broken: Broken?,
-  text_rows: List<Size> = [],  // The lines of its here-documents, in order.
+  text_rows: List<Size> = [],    // The lines of its here-documents, in order.
+  lacks_end_mark: Bool = false,  // One of them has no end mark, or only an indented one.
 }
 
 // Something is never closed, so the lines from `unread` on have no commands.
-pub data Broken { finding: Finding, unread: Size, is_here_document: Bool }
+pub data Broken { finding: Finding, unread: Size }
 
 pub fn Piece.text(self) -> Text {
   match self {
@@ -83,16 +84,19 @@ type Reader {
   row: Size = 0,
   rest: Line,  // What's left of the line at `row`.
   commands: List<Command> = [],
-  here_documents: List<Word> = [],  // The end marks of those that start on the next line.
+  here_documents: List<HereDocument> = [],  // Those that start on the next line.
+  // After one search for a better mark has failed, there are no more.
+  lacks_end_mark: Bool = false,
   text_rows: List<Size> = [],
 }
+
+// `margin` is how far its end mark may be indented, if there's a limit.
+type HereDocument { end_mark: Word, margin: Size? }
 
 // What ends the commands that are being read.
 type Closer = line_end | parenthesis | backtick
 
 type Unclosed { at: Size, what: Text }
-
-const here_document = "here-document"
 
 fn read(lines: [Line], dialect: Dialect, is_script: Bool) -> Script {
   first = lines.first() else return Script { commands: [], broken: none }
@@ -112,15 +116,17 @@ fn read(lines: [Line], dialect: Dialect, is_script: Bool) -> Script {
         TooDeep(_) => Finding { at, code: :syntax, message: "this command is nested too deeply" }
       }
 
-      is_here_document = e is Unclosed(open) and open.what == here_document
-      broken = Broken { finding, unread, is_here_document }
-      return Script { commands: reader.commands, broken, text_rows: reader.text_rows }
+      return reader.into_script(Broken { finding, unread })
     }
 
     if not is_script or not reader.next_line() { break }
   }
 
-  Script { commands: reader.commands, broken: none, text_rows: reader.text_rows }
+  reader.into_script(none)
+}
+
+fn Reader.into_script(take self, take broken: Broken?) -> Script {
+  Script { commands: @commands, broken, text_rows: @text_rows, lacks_end_mark: @lacks_end_mark }
 }
 
 fn Reader.next_line(edit self) -> Bool {
@@ -250,6 +256,7 @@ fn Reader.skip_block_comment(edit self) -> Bool {
 }
 
 fn Reader.skip_redirection(edit self, closer: Closer) -> Bool {
+  if @peek() is some('0'..='9') and @rest.text[1..].starts_with("<<") { @skip(1) }
   if @eat("<<") {
     if @eat("<") {
       @skip_blanks()
@@ -257,13 +264,13 @@ fn Reader.skip_redirection(edit self, closer: Closer) -> Bool {
       return true
     }
 
-    _ = @eat("-")
+    margin: Size? = if @eat("-") { none } else { @lines[@row].indent() }
     @skip_blanks()
     end_mark = @read_word(closer)
 
-    // $((1 << 2)) is a shift.
+    // 1 << 2 is a shift.
     if end_mark.text().get(0) is some(first) and not first.is_digit() {
-      @here_documents.push(end_mark)
+      @here_documents.push(HereDocument { end_mark, margin })
     }
 
     return true
@@ -281,17 +288,50 @@ fn Reader.skip_redirection(edit self, closer: Closer) -> Bool {
 }
 
 fn Reader.skip_here_documents(edit self) {
-  for end_mark in replace(edit @here_documents, []) {
-    mark = end_mark.text()
-    first_row = @row + 1
-    loop {
-      if not @next_line() { fail Unclosed { at: end_mark.at, what: here_document } }
-      if @rest.text.trim() == mark { break }
-    }
-
-    for row in first_row..=@row { @text_rows.push(row) }
+  for document in replace(edit @here_documents, []) {
+    end = @find_end(document) else fail @never_ends(document.end_mark.at)
+    @skip_text(end + 1)
     @skip(@rest.text.size)
   }
+}
+
+fn Reader.never_ends(edit self, at: Size) -> Unclosed {
+  @lacks_end_mark = true
+  Unclosed { at, what: "here-document" }
+}
+
+// Returns how many lines of text come before the end mark. A shell takes an indented mark for text,
+// but tutorials often indent theirs, so that's forgiven if there's no other.
+fn Reader.find_end(edit self, document: HereDocument) -> Int? {
+  mark = document.end_mark.text()
+  later = @lines[@row + 1..]
+  if not @lacks_end_mark and document.margin is some(margin) {
+    end = later.find_where(line => line.text.trim() == mark and line.indent() <= margin)
+    if end is not none { return end }
+    @lacks_end_mark = true
+  }
+
+  later.find_where(line => line.text.trim() == mark)
+}
+
+// Goes to the start of the last of the next `count` lines.
+fn Reader.skip_text(edit self, count: Int) {
+  for _ in 0..count {
+    if @next_line() { @text_rows.push(@row) }
+  }
+}
+
+// PowerShell's here-document is a word, from @' at the end of a line to '@ at the start of one.
+fn Reader.read_here_string(edit self, edit word: Word) {
+  opener = @rest.trimmed()
+  closer = "{opener.text[1..]}@"
+  end = @lines[@row + 1..].find_where(line => line.trimmed().text.starts_with(closer))
+    else fail @never_ends(opener.at)
+  text = @lines[@row + 1..][..end].map(line => line.text).join("\n")
+  word.pieces.push(:computed(text))
+  @skip_text(end + 1)
+  @skip_blanks()
+  @skip(closer.size)
 }
 
 const angles = ascii_set("<>")
@@ -340,6 +380,8 @@ fn Reader.read_word(edit self, closer: Closer) -> Word {
         @move_char_to(edit word)
       }
       '\'' | '"' => @read_quoted(edit word, byte)
+      '@' if @dialect is :powershell and @rest.text.trim_end() is "@'" | "@\"" =>
+        @read_here_string(edit word)
       '$' | '`' | '(' => @read_expansion(edit word)
       else => @move_char_to(edit word)
     }
@@ -379,7 +421,10 @@ fn Reader.read_expansion(edit self, edit word: Word) {
   start = @rest
   row = @row
   if @eat("$(") or @eat("(") {
+    is_arithmetic = @peek() == '('
+    document_count = @here_documents.size
     @read_commands(:parenthesis, start.at)
+    if is_arithmetic { @here_documents.truncate(document_count) }  // $((1 << n)) begins none.
   } else if @eat("`") {
     @read_commands(:backtick, start.at)
   } else if @eat("$\{") {
