@@ -28,7 +28,10 @@ pub fn is_synopsis(text: Str) -> Bool {
 
 const synopsis_marks = ascii_set("<>[]\{}.=| ")
 
-// Returns the options that are named in a word such as [--a=X | --b].
+// Returns the options that are named in a word such as [--a=X | --b]. A lone - and a negative
+// number are values.
 pub fn options_in(synopsis: Str) -> List<Str> {
-  synopsis.split_in(synopsis_marks).filter(part => part.starts_with("-") and part != "--")
+  synopsis.split_in(synopsis_marks).filter(part => {
+    part.starts_with("-") and part != "--" and part.get(1) is some(second) and not second.is_digit()
+  })
 }

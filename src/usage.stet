@@ -91,10 +91,11 @@ fn Parser.read_words(edit self) -> Bool {
     } else if placeholders.is_omission(word.text()) {
       @is_abridged = true
     } else if placeholders.is_synopsis(word.text()) {
-      @read_synopsis(word)
+      @is_synopsis = true
+      if takes_options { @read_synopsis(word) }
     } else if takes_options and has_blank_name(word) {
       @is_abridged = true
-      is_doubtful = true
+      is_doubtful = not word.text().has('=')
     } else if takes_options and (looks_like_option(word) or @find_option(word.text()) is not none) {
       is_doubtful = not @read_option(word) and not word.head().has('=')
     } else if @subcommands.is_empty() {
@@ -111,7 +112,6 @@ fn Parser.read_words(edit self) -> Bool {
 }
 
 fn Parser.read_synopsis(edit self, word: Word) {
-  @is_synopsis = true
   text = word.text()
   for spelling in placeholders.options_in(text) {
     if @find_option(spelling) is none { _ = @reject(word.at, spelling) }
@@ -205,7 +205,8 @@ fn Parser.give(edit self, option: read Parameter, spelling: Str, at: Size, take 
     if not @take_value(option) { return @report(at, :missing, "{spelling} needs a value") }
     while option.takes is :many
         and @words.get(@next) is some(word)
-        and not looks_like_option(word) {
+        and not looks_like_option(word)
+        and not placeholders.is_synopsis(word.text()) {
       if not @take_value(option) { break }
     }
   }

@@ -109,3 +109,15 @@ test "a synopsis has its options checked, and isn't a step" {
   expect not is_step(each("cloud vm delete NAME [flags]", "cloud vm delete NAME [-q]"))
   expect is_step(each("cloud vm delete [NAME]", "cloud vm create web ..."))
 }
+
+test "a synopsis isn't one more value, and has no options after -- or in its numbers" {
+  expect problems("cloud vm create NAME --tags TAG [--zone ZONE]")
+    == ["[--zone: cloud vm create has no option --zone"]
+  expect not is_step("cloud vm create NAME --tags TAG [OPTIONS]")
+  expect problems("cloud vm ssh NAME -- ls [-l]") == []
+  expect problems("cloud vm create NAME [--cpus -1] [--label -]") == []
+}
+
+test "an option that's left to fill in takes no value after its own" {
+  expect values("cloud vm delete a {each("--<option>=1", "--$FLAG=1")} b") == "NAME=a NAME=b"
+}
