@@ -153,7 +153,9 @@ fn Listing.add_session(edit self, lines: [Line], margin: Size, is_powershell: Bo
 fn after_second_prompt(line: Line) -> Line? {
   start = line.trimmed()
   (mark, _) = start.text.cut(' ')
-  if mark is ">" | ">>" { line.after(start.at - line.at + mark.size) } else { none }
+  if mark is not (">" | ">>") { return none }
+  rest = line.after(start.at - line.at + mark.size)
+  if rest.text.starts_with(" ") { rest.after(1) } else { rest }
 }
 
 // Output can begin with `> ` too, so those lines only start commands in the body of a loop or an

@@ -24,6 +24,10 @@ test "a session has commands only after its prompts" {
   expect commands("console", "  $ t a\n  t b\n  $ t c") == ["t a", "t c"]
 }
 
+test "a second prompt's space doesn't split a word that's continued" {
+  expect commands("console", "$ t a,\\\n> b \\\n> c") == ["t a,b c"]
+}
+
 test "the body of a loop in a session is commands" {
   expect commands("console", "$ for x in a; do\n> t a\n> done\nt b\n> t c")
     == ["for x in a", "do", "t a", "done"]
