@@ -18,6 +18,9 @@ test "the tool is found wherever it's run" {
   line = each(
     "cloud login --x",
     "A=1 sudo -u ann -E cloud login --x",
+    "sudo -n cloud login --x",
+    "env -u A watch -n 5 cloud login --x",
+    "time nohup exec cloud.exe login --x",
     "./bin/cloud login --x | jq --y",
     "if ! cloud login --x; then :; fi",
     "ID=\"$(cloud login --x)\"",

@@ -16,13 +16,18 @@ const conditions = ["if", "elif", "while", "until", "!"]
 const keywords = ["then", "else", "do", "\{"]
 const declarations = ["export", "local", "readonly", "declare"]
 const wrappers = ["sudo", "env", "time", "nohup", "exec", "watch"]
-const wrapper_options_with_values = ["-u", "-n"]
+
+table takes_value(wrapper: Str, option: Str) -> Bool {
+  "sudo" or "env" | "-u" => true
+  "watch"         | "-n" => true
+  _               | _    => false
+}
 
 pub fn classify(command: shell.Command, tool: Str) -> Statement {
   from command
 
   var assignments = List<Assignment>(), may_fail = command.has_fallback
-  var is_wrapped = false, is_value = false
+  var wrapper = "", is_value = false
   for index, word in command.words {
     text = word.text()
     if replace(edit is_value, false) or keywords.has(text) or declarations.has(text) { continue }
@@ -35,9 +40,9 @@ pub fn classify(command: shell.Command, tool: Str) -> Statement {
     } else if conditions.has(text) {
       may_fail = true
     } else if wrappers.has(text) {
-      is_wrapped = true
+      wrapper = text
     } else if text.starts_with("-") and index > 0 {
-      is_value = is_wrapped and wrapper_options_with_values.has(text)
+      is_value = takes_value(wrapper, text)
     } else {
       rest = command.words[index + 1..]
       return match text {
