@@ -18,14 +18,16 @@ pub type Route = List<Preference>
 
 // In the claims, a reader is a rank for each label. The lowest is liked best, and of two labels
 // with the same rank, the earlier.
-pub type Reader = List<Int>
+pub spec data Reader { ranks: List<Int> }
 
-pub spec fn likes_as_well(reader: [Int], a: Int, b: Int) -> Bool {
-  (rank_a, rank_b) = (reader.get(a) else 0, reader.get(b) else 0)
+pub spec fn rank(reader: Reader, label: Int) -> Int { reader.ranks.get(label) else 0 }
+
+pub spec fn likes_as_well(reader: Reader, a: Int, b: Int) -> Bool {
+  (rank_a, rank_b) = (rank(reader, a), rank(reader, b))
   rank_a < rank_b or (rank_a == rank_b and a <= b)
 }
 
-pub spec fn favorite(reader: [Int], labels: [Label]) -> Int {
+pub spec fn favorite(reader: Reader, labels: [Label]) -> Int {
   claim if labels.size > 0 {
     any label in labels { label == result }
   }
@@ -38,16 +40,62 @@ pub spec fn favorite(reader: [Int], labels: [Label]) -> Int {
   if likes_as_well(reader, labels[0], other) { labels[0] } else { other }
 }
 
-pub spec fn prefers(reader: [Int], preference: Preference) -> Bool {
+pub spec fn prefers(reader: Reader, preference: Preference) -> Bool {
   likes_as_well(reader, favorite(reader, preference.chosen), favorite(reader, preference.passed))
 }
 
-pub spec fn is_on(reader: [Int], route: [Preference]) -> Bool {
+pub spec fn is_on(reader: Reader, route: [Preference]) -> Bool {
   every preference in route { prefers(reader, preference) }
 }
 
+// Whether some reader takes the route.
+pub spec fn is_taken(route: [Preference]) -> Bool {
+  any reader: Reader { is_on(reader, route) }
+}
+
+// Returns a number that's larger than any of these, whatever their signs.
+spec fn bound(numbers: [Int]) -> Int {
+  claim result > 0 and every number in numbers { -result < number < result }
+
+  if numbers.size == 0 { 1 } else { max(numbers[0].abs() + 1, bound(numbers[1..])) }
+}
+
+// Returns a reader who likes these labels least, and in the same order as this reader does.
+spec fn demoted(reader: Reader, labels: [Label]) -> Reader {
+  claim every label: Label {
+    rank(result, label)
+      == if labels.has(label) { rank(reader, label) + bound(reader.ranks) } else { 0 }
+  }
+
+  ranks = range_list(0, bound(labels.map(label => Int(label))))
+    .map(index => if labels.any(label => label == index) {
+      rank(reader, index) + bound(reader.ranks)
+    } else {
+      0
+    })
+
+  Reader { ranks }
+}
+
+// A preference that chooses a label which none passes over is met by ranking such labels first.
+proof fn settle(reader: Reader, route: [Preference], passed: [Label]) {
+  require every preference in route {
+    every label in preference.passed { passed.has(label) }
+  }
+
+  require every preference in route {
+    if preference.chosen.all(label => passed.has(label)) { prefers(reader, preference) }
+  }
+
+  claim is_taken(route)
+
+  settled = demoted(reader, passed)
+  prove every preference in route { prefers(settled, preference) }
+  prove is_on(settled, route)
+}
+
 // If each chosen label is also passed over, the best of them contradicts some preference.
-proof fn deadlock(reader: [Int], route: [Preference], passed: [Label]) {
+proof fn deadlock(reader: Reader, route: [Preference], passed: [Label]) {
   require route.size > 0
   require every preference in route {
     every label in preference.chosen { passed.has(label) }
@@ -78,11 +126,15 @@ fn is_possible(route: [Preference]) -> Bool {
     if is_on(reader, route) { result }
   }
 
+  claim if result { is_taken(route) }
+
   var open = copy route
   while not open.is_empty() {
     invariant every reader: Reader {
       if is_on(reader, route) { is_on(reader, open) }
     }
+
+    invariant if is_taken(open) { is_taken(route) }
 
     all_passed = open.flat_map(preference => preference.passed)
     passed = Set.of(all_passed)
@@ -95,8 +147,16 @@ fn is_possible(route: [Preference]) -> Bool {
       return false
     }
 
+    prove every reader: Reader {
+      if is_on(reader, unsettled) { is_taken(open) }
+    } by {
+      settle(reader, open, all_passed)
+    }
+
     open = unsettled
   }
+
+  prove is_on(Reader { ranks: [] }, open)
 
   true
 }
@@ -107,6 +167,8 @@ pub fn both(first: [Preference], second: [Preference]) -> Route? {
     (result is some(route) and is_on(reader, route))
       == (is_on(reader, first) and is_on(reader, second))
   }
+
+  claim if result is some(route) { is_taken(route) }
 
   joined = first + second.filter(preference => not first.has(preference))
   if is_possible(joined) { joined } else { none }
@@ -157,7 +219,7 @@ pub fn example(route: [Preference]) -> List<Label> {
 
 pub data Case<T> { route: Route, value: T }
 
-pub spec fn gives<T: Copy + Equal>(cases: [Case<T>], reader: [Int], value: T) -> Bool {
+pub spec fn gives<T: Copy + Equal>(cases: [Case<T>], reader: Reader, value: T) -> Bool {
   any case in cases { is_on(reader, case.route) and case.value == value }
 }
 
@@ -166,6 +228,15 @@ pub type Varying<T> { pub readonly cases: List<Case<T>> }
   // No reader is forgotten.
   claim every reader: Reader {
     any case in @cases { is_on(reader, case.route) }
+  }
+
+  // No reader has two values.
+  claim every reader: Reader {
+    every a in @cases {
+      every b in @cases {
+        if is_on(reader, a.route) and is_on(reader, b.route) { identical(a.value, b.value) }
+      }
+    }
   }
 
 pub fn everywhere<T: Copy + Equal>(take value: T) -> Varying<T> {
@@ -195,8 +266,11 @@ pub fn Varying.on<T: Copy + Equal>(self, route: [Preference]) -> List<Case<T>> {
     gives(result, reader, value) == (is_on(reader, route) and gives(@cases, reader, value))
   }
 
+  claim every case in result { is_taken(case.route) }
+
   var found = List<Case<T>>()
   for index, case in @cases {
+    invariant every kept in found { is_taken(kept.route) and is_taken(route) }
     invariant every reader: Reader, value: T {
       gives(found, reader, value)
         == (is_on(reader, route) and gives(@cases[..index], reader, value))
@@ -223,8 +297,22 @@ pub fn Varying.on<T: Copy + Equal>(self, route: [Preference]) -> List<Case<T>> {
 
 // Says of the readers on `route` whether they're on any of `others`.
 pub fn split(route: [Preference], others: [Route]) -> List<Case<Bool>> {
+  claim every reader: Reader, value: Bool {
+    gives(result, reader, value)
+      == (is_on(reader, route) and value == any other in others { is_on(reader, other) })
+  }
+
+  claim every case in result { is_taken(case.route) }
+
   var is_among = everywhere(false)
-  for other in others {
+  for index, other in others {
+    invariant every reader: Reader, value: Bool {
+      if is_on(reader, route) {
+        gives(is_among.cases, reader, value)
+          == (value == any done in others[..index] { is_on(reader, done) })
+      }
+    }
+
     common = both(route, other) else continue
 
     // A route that adds no reader would only multiply the cases.
