@@ -1,6 +1,6 @@
 // The life of one resource, on every path at once. Each `at` is the offset of a step's word.
 import ./description { Action }
-import ./routes { Case, Preference, Reader, Varying, gives, is_on }
+import ./routes { Case, Preference, Reader, Varying, gives, is_on, is_taken }
 
 pub type State =
   | absent
@@ -19,7 +19,7 @@ pub table is_wrong(action: Action, state: State) -> Bool {
 }
 
 // Whether the reader has the resource.
-spec fn is_there(state: State) -> Bool { state is :provided | :created(_) }
+pub spec fn is_there(state: State) -> Bool { state is :provided | :created(_) }
 
 // Takes a step for the readers on `route`, and returns the states in which it's wrong. Even a wrong
 // step has its effect, so that later ones are judged as they will be once it's mended.
@@ -55,6 +55,8 @@ pub fn take_step(
     }
   }
 
+  claim every case in result { is_taken(case.route) }
+
   wrong = states.on(route).filter(case => is_wrong(action, case.value))
   match action {
     :creates | :ensures => states.set(route, :created(at))
@@ -77,6 +79,8 @@ pub fn deletions(states: Varying<State>, route: [Preference]) -> List<Case<State
         and state is not :absent)
   }
 
+  claim every case in result { is_taken(case.route) }
+
   states.on(route).filter(case => case.value is :deleted(_) | :swept(_, _))
 }
 
@@ -85,6 +89,8 @@ pub fn leftovers(states: Varying<State>) -> List<Case<State>> {
   claim every reader: Reader, state: State {
     gives(result, reader, state) == (gives(states.cases, reader, state) and state is :created(_))
   }
+
+  claim every case in result { is_taken(case.route) }
 
   states.on([]).filter(case => case.value is :created(_))
 }

@@ -33,6 +33,18 @@ pub fn steps(
   selections: Selections,
   route: [Preference],
 ) -> List<Step> {
+  // Nothing is changed before it's used, and what a command creates isn't then deleted by it.
+  claim every later in 0..result.size {
+    every earlier in 0..later {
+      (if result[later].action is :uses {
+        result[earlier].action is not (:deletes | :creates | :ensures)
+      })
+        and (if result[later].action is :deletes {
+          result[earlier].action is not (:creates | :ensures)
+        })
+    }
+  }
+
   scope = Scope { tool, given, variables, selections }
   var found = List<Step>()
   for value in given {

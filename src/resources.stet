@@ -1,7 +1,7 @@
 // Follows the resources that one tutorial creates, uses and deletes.
-import ./description { Action, Tool }
-import ./lifecycle { State }
-import ./routes { Case, Preference, Route, Varying }
+import ./description { Action, Kind, Tool }
+import ./lifecycle { State, is_there }
+import ./routes { Case, Preference, Reader, Route, Varying, gives, is_on, is_taken }
 
 pub data Name { kind: Text, text: Text }
 
@@ -47,6 +47,18 @@ type History {
 // tabs. Telling those readers apart at each deletion would multiply the cases, so it's left until
 // there's something to report.
 fn History.as_seen(self, case: Case<State>) -> List<Case<State>> {
+  claim if is_taken(case.route) {
+    every seen in result { is_taken(seen.route) }
+  }
+
+  claim every seen in result {
+    seen.value == case.value or (seen.value is :absent and case.value is :swept(_, _))
+  }
+
+  claim every reader: Reader {
+    (any seen in result { is_on(reader, seen.route) }) == is_on(reader, case.route)
+  }
+
   :swept(_, named_count) = case.value else return [case]
   routes.split(case.route, @named_by.keys()[..named_count]).map(named => Case {
     route: named.route,
@@ -63,6 +75,7 @@ pub type Ledger {
   histories: Map<Resource, History> = Map(),
   missteps: List<Misstep> = [],
 }
+  claim every misstep in @missteps { is_taken(misstep.step.route) }
 
 pub fn Ledger.new(tool: Tool) -> Ledger { Ledger { tool } }
 
@@ -135,25 +148,125 @@ fn Ledger.need_selected(edit self, step: Step) {
   }
 }
 
+// A placeholder that the tutorial creates nowhere stands for something of the reader's own.
+spec fn Ledger.is_excused(self, misstep: Misstep) -> Bool {
+  misstep.step.is_placeholder
+    and misstep.state is :absent
+    and @histories.get(misstep.step.resource) is some(history)
+    and history.creations.size == 0
+}
+
+// Whether the reader still has what the step at `at` created, and has to pay for it unawares.
+spec fn is_left(
+  kind: Kind,
+  resource: Resource,
+  history: History,
+  reader: Reader,
+  at: Size,
+) -> Bool {
+  kind.billable
+    and not kind.existing.has(resource.name.text)
+    and gives(history.states.cases, reader, :created(at))
+    and every route in history.kept_by { not is_on(reader, route) }
+}
+
+spec fn warns(problems: [Problem], resource: Resource, reader: Reader, at: Size) -> Bool {
+  any problem in problems {
+    problem.fault is :left_behind
+      and problem.resource == resource
+      and problem.at == at
+      and is_on(reader, problem.route)
+  }
+}
+
 // Call this at the end of the tutorial.
 pub fn Ledger.problems(self) -> List<Problem> {
+  // Nothing is reported for a path that no reader takes.
+  claim every problem in result { is_taken(problem.route) }
+
+  // No wrong step is dropped.
+  claim every misstep in @missteps {
+    @is_excused(misstep) or any problem in result {
+      problem.at == misstep.step.at
+        and problem.resource == misstep.step.resource
+        and problem.fault is not :left_behind
+    }
+  }
+
+  // No reader is left with a bill and no warning.
+  claim every resource, history in @histories {
+    every reader: Reader, at: Size {
+      if @tool.resources.get(resource.name.kind) is some(kind)
+          and is_left(kind, resource, history, reader, at) {
+        warns(result, resource, reader, at)
+      }
+    }
+  }
+
   var problems = @missteps.filter_map(misstep => @explain(misstep))
   for resource, history in @histories {
-    if not @tool.resources[resource.name.kind].billable or @is_provided(resource) { continue }
-
-    // This is put off until now, so that a tutorial can say what it keeps before creating it.
-    var states = copy history.states
-    for route in history.kept_by { states.set(route, :provided) }
-    for case in lifecycle.leftovers(states) {
-      :created(at) = case.value else panic("a leftover was created")
-      problems.push(Problem { at, resource, fault: :left_behind, route: case.route })
-    }
+    problems.append(history.left_behind(resource, @tool.resources[resource.name.kind]))
   }
 
   problems
 }
 
+fn History.left_behind(self, resource: Resource, kind: Kind) -> List<Problem> {
+  claim every problem in result { is_taken(problem.route) }
+  claim every reader: Reader, at: Size {
+    warns(result, resource, reader, at) == is_left(kind, resource, self, reader, at)
+  }
+
+  if not kind.billable or kind.existing.has(resource.name.text) { return [] }
+
+  // This is put off until now, so that a tutorial can say what it keeps before creating it.
+  var states = copy @states
+  for index, route in @kept_by {
+    invariant every reader: Reader, at: Size {
+      gives(states.cases, reader, :created(at))
+        == (gives(@states.cases, reader, :created(at))
+          and every kept in @kept_by[..index] { not is_on(reader, kept) })
+    }
+
+    states.set(route, :provided)
+  }
+
+  lifecycle.leftovers(states).map(case => {
+    :created(at) = case.value else panic("a leftover was created")
+    Problem { at, resource, fault: :left_behind, route: case.route }
+  })
+}
+
 fn Ledger.explain(self, misstep: Misstep) -> Problem? {
+  claim (result is none) == @is_excused(misstep)
+  claim if result is some(problem) {
+    problem.at == misstep.step.at
+      and problem.resource == misstep.step.resource
+      and problem.fault is not :left_behind
+      and (if is_taken(misstep.step.route) { is_taken(problem.route) })
+      and every reader: Reader {
+        if is_on(reader, problem.route) { is_on(reader, misstep.step.route) }
+      }
+  }
+
+  // A finding never points to a creation in a tab that its readers don't open.
+  claim if result is some(problem) and problem.fault is :created_later(at) {
+    any later in @later_creations(misstep) {
+      later.at == at and every reader: Reader {
+        if is_on(reader, problem.route) { is_on(reader, later.route) }
+      }
+    }
+  }
+
+  // Nor does it say "never" to a reader who goes on to create it.
+  claim if result is some(problem) and problem.fault is :never_created {
+    every later in @later_creations(misstep) {
+      every reader: Reader {
+        not (is_on(reader, problem.route) and is_on(reader, later.route))
+      }
+    }
+  }
+
   step = misstep.step
   fault: Fault = match misstep.state {
     :provided => :provided
@@ -161,7 +274,6 @@ fn Ledger.explain(self, misstep: Misstep) -> Problem? {
     :deleted(at) => :deleted(at)
     :swept(at, _) => :swept(at)
     :absent => {
-      // A placeholder that the tutorial creates nowhere stands for something of the reader's own.
       creations = @histories[step.resource].creations
       if step.is_placeholder and creations.is_empty() { return none }
       for later in creations[misstep.earlier_creations..] {
@@ -179,4 +291,9 @@ fn Ledger.explain(self, misstep: Misstep) -> Problem? {
   }
 
   Problem { at: step.at, resource: step.resource, fault, route: step.route }
+}
+
+spec fn Ledger.later_creations(self, misstep: Misstep) -> [Step] {
+  history = @histories.get(misstep.step.resource) else return []
+  history.creations[min(misstep.earlier_creations, history.creations.size)..]
 }
