@@ -83,8 +83,33 @@ fn Ledger.is_provided(self, resource: Resource) -> Bool {
   @tool.resources[resource.name.kind].existing.has(resource.name.text)
 }
 
+// Whether the resource is in this state for the reader, even if no step has named it yet.
+spec fn Ledger.is_in(self, reader: Reader, resource: Resource, state: State) -> Bool {
+  if @histories.get(resource) is some(history) { return gives(history.states.cases, reader, state) }
+  is_existing =
+    @tool.resources.get(resource.name.kind) is some(kind) and kind.existing.has(resource.name.text)
+  if is_existing { state is :provided } else { state is :absent }
+}
+
+spec fn blames(missteps: [Misstep], reader: Reader, resource: Resource, at: Size) -> Bool {
+  any misstep in missteps {
+    misstep.step.at == at
+      and misstep.step.resource == resource
+      and is_on(reader, misstep.step.route)
+  }
+}
+
 // Begins the history of a resource, and of its containers, if this is its first mention.
 fn Ledger.open(edit self, resource: Resource) {
+  claim @histories.has(resource)
+  claim every other: Resource {
+    if (old @histories).has(other) { @histories.has(other) }
+  }
+
+  claim every reader: Reader, other: Resource, state: State {
+    @is_in(reader, other, state) == (old self).is_in(reader, other, state)
+  }
+
   if @histories.has(resource) { return }
   is_provided = @is_provided(resource)
   @histories[resource] = History {
@@ -99,53 +124,143 @@ fn Ledger.open(edit self, resource: Resource) {
 }
 
 pub fn Ledger.record(edit self, step: Step) {
-  @open(step.resource)
-  for depth in 0..step.resource.containers.size {
-    @histories[step.resource.container(depth)].named_by.add(step.route)
-  }
-
-  if step.action is :creates | :ensures and not step.may_fail { @need_selected(step) }
-  edit history = @histories[step.resource]
-  history.named_by.add(step.route)
-  earlier_creations = history.creations.size
-  wrong = lifecycle.take_step(edit history.states, step.action, step.at, step.route)
-    .flat_map(case => history.as_seen(case))
-  if step.action is :creates | :ensures { history.creations.push(step) }
-  if step.action is :keeps { history.kept_by.push(step.route) }
-  if step.action is :deletes {
-    for resource in copy history.contents {
-      edit inner = @histories[resource]
-      inner.states.set(step.route, :swept(step.at, inner.named_by.size))
+  // A step that needs what a reader lacks is noted as wrong.
+  claim every reader: Reader, state: State {
+    if is_on(reader, step.route)
+        and step.action is :uses | :selects | :deletes
+        and not step.may_fail
+        and (old self).is_in(reader, step.resource, state)
+        and not is_there(state) {
+      blames(@missteps, reader, step.resource, step.at)
     }
   }
 
+  // So is one that creates something in a selected container which they've deleted.
+  claim every depth, name in step.resource.containers {
+    every reader: Reader, at: Size {
+      if step.action is :creates | :ensures
+          and not step.may_fail
+          and is_on(reader, step.route)
+          and step.selected_kinds.has(name.kind)
+          and (old self).is_in(reader, step.resource.container(depth), :deleted(at)) {
+        blames(@missteps, reader, step.resource.container(depth), step.at)
+      }
+    }
+  }
+
+  claim (old @missteps).is_prefix_of(@missteps)
+
+  // For a reader who doesn't take the step, nothing changes, not even what's in a container.
+  claim every reader: Reader, resource: Resource, state: State {
+    if not is_on(reader, step.route) {
+      @is_in(reader, resource, state) == (old self).is_in(reader, resource, state)
+    }
+  }
+
+  @note_mention(step)
+  if step.action is :creates | :ensures and not step.may_fail { @need_selected(step) }
+  edit history = @histories[step.resource]
+  earlier_creations = history.creations.size
+  wrong = history.take_step(step)
+  if step.action is :deletes { @sweep(step) }
   if step.may_fail { return }
-  for case in wrong {
-    @missteps.push(Misstep {
-      step: Step { ..step, route: case.route },
-      state: case.value,
-      earlier_creations,
-    })
+  @missteps.append(wrong.map(case => Misstep {
+    step: Step { ..step, route: case.route },
+    state: case.value,
+    earlier_creations,
+  }))
+}
+
+fn Ledger.note_mention(edit self, step: Step) {
+  claim every reader: Reader, resource: Resource, state: State {
+    @is_in(reader, resource, state) == (old self).is_in(reader, resource, state)
+  }
+
+  @open(step.resource)
+  @histories[step.resource].named_by.add(step.route)
+  for depth in 0..step.resource.containers.size {
+    @histories[step.resource.container(depth)].named_by.add(step.route)
+  }
+}
+
+// Returns the readers for whom the step is wrong.
+fn History.take_step(edit self, step: Step) -> List<Case<State>> {
+  claim every case in result { is_taken(case.route) }
+  claim every reader: Reader, state: State {
+    if is_on(reader, step.route)
+        and step.action is :uses | :selects | :deletes
+        and gives(old @states.cases, reader, state)
+        and not is_there(state) {
+      any case in result { is_on(reader, case.route) }
+    }
+  }
+
+  claim every reader: Reader, state: State {
+    is_on(reader, step.route)
+      or gives(@states.cases, reader, state) == gives(old @states.cases, reader, state)
+  }
+
+  if step.action is :creates | :ensures { @creations.push(step) }
+  if step.action is :keeps { @kept_by.push(step.route) }
+  wrong = lifecycle.take_step(edit @states, step.action, step.at, step.route)
+  wrong.flat_map(case => @as_seen(case))
+}
+
+// Deletes what's in the step's resource.
+fn Ledger.sweep(edit self, step: Step) {
+  claim every reader: Reader, resource: Resource, state: State {
+    is_on(reader, step.route)
+      or @is_in(reader, resource, state) == (old self).is_in(reader, resource, state)
+  }
+
+  for content in copy @histories[step.resource].contents {
+    edit inner = @histories[content]
+    inner.states.set(step.route, :swept(step.at, inner.named_by.size))
   }
 }
 
 // A container that the command names is a step of its own. One that was selected and never created
 // was reported when it was selected.
 fn Ledger.need_selected(edit self, step: Step) {
+  claim (old @missteps).is_prefix_of(@missteps)
+  claim every depth, name in step.resource.containers {
+    every reader: Reader, at: Size {
+      if is_on(reader, step.route)
+          and step.selected_kinds.has(name.kind)
+          and (old self).is_in(reader, step.resource.container(depth), :deleted(at)) {
+        blames(@missteps, reader, step.resource.container(depth), step.at)
+      }
+    }
+  }
+
   for depth, name in step.resource.containers {
     if not step.selected_kinds.has(name.kind) { continue }
     container = step.resource.container(depth)
-    history = @histories[container]
-    deletions = lifecycle.deletions(history.states, step.route)
-    for case in deletions.flat_map(deletion => history.as_seen(deletion)) {
-      if case.value is :absent { continue }
-      @missteps.push(Misstep {
-        step: Step { action: :uses, resource: container, at: step.at, route: case.route },
-        state: case.value,
-        earlier_creations: history.creations.size,
-      })
+    @missteps.append(@histories[container].uses_after_deletion(container, step))
+  }
+}
+
+// Returns a misstep for those of the step's readers who have deleted this history's resource.
+fn History.uses_after_deletion(self, resource: Resource, step: Step) -> List<Misstep> {
+  claim every misstep in result { is_taken(misstep.step.route) }
+  claim every reader: Reader, at: Size {
+    if is_on(reader, step.route) and gives(@states.cases, reader, :deleted(at)) {
+      blames(result, reader, resource, step.at)
     }
   }
+
+  cases = lifecycle.deletions(@states, step.route).flat_map(case => @as_seen(case))
+  prove every reader: Reader, at: Size {
+    if is_on(reader, step.route) and gives(@states.cases, reader, :deleted(at)) {
+      gives(cases, reader, :deleted(at))
+    }
+  }
+
+  cases.filter(case => case.value is not :absent).map(case => Misstep {
+    step: Step { action: :uses, resource, at: step.at, route: case.route },
+    state: case.value,
+    earlier_creations: @creations.size,
+  })
 }
 
 // A placeholder that the tutorial creates nowhere stands for something of the reader's own.
