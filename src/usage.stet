@@ -31,10 +31,82 @@ type Parser {
   values: List<Value> = [],
   findings: List<Finding> = [],
 }
+  // Every place that it holds is the start of one of the command's words.
+  claim is_at_word(@words, @name_at)
+  claim every operand in @operands { is_at_word(@words, operand.word.at) }
+  claim every value in @values { is_at_word(@words, value.word.at) }
+  claim every finding in @findings { is_at_word(@words, finding.at) }
+
+  claim every method { (old @findings).is_prefix_of(@findings) }
+
+// Whether the word is --name or --name=value, with nothing in its name left to fill in.
+spec fn is_long_option(word: Word) -> Bool {
+  word.pieces is [:literal(text)]
+    and text.starts_with("--")
+    and text.size > 2
+    and not has_marked_name(word)
+}
+
+fn has_marked_name(word: Word) -> Bool { placeholders.is_marked(word.head().cut('=').0) }
+
+spec fn spells(word: Word, option: Parameter) -> Bool {
+  name = word.head().cut('=').0
+  option.name == name or any alias in option.aliases { alias == name }
+}
+
+spec fn rejects(findings: [Finding], word: Word) -> Bool {
+  any finding in findings { finding.at == word.at and finding.code is :unknown_option }
+}
+
+spec fn unknown_count(findings: [Finding]) -> Int {
+  findings.count(finding => finding.code is :unknown_option)
+}
+
+// Whether any of these commands, or any below them, has the option.
+spec fn offers(commands: Map<Text, Command>, word: Word) -> Bool {
+  any _, command in commands {
+    (any option in command.options { spells(word, option) }) or offers(command.commands, word)
+  }
+}
+
+spec fn Parser.may_have(self, word: Word) -> Bool {
+  (any option in @options { spells(word, option) }) or offers(@subcommands, word)
+}
+
+// Whether the word at this index is an unquoted long option that comes before any --.
+spec fn is_option_at(words: [Word], index: Int) -> Bool {
+  words.get(index) is some(word)
+    and is_long_option(word)
+    and not word.starts_quoted
+    and every earlier in 0..index { words[earlier].text() != "--" }
+}
+
+spec fn Parser.accounts_for(self, index: Int) -> Bool {
+  not is_option_at(@words, index)
+    or rejects(@findings, @words[index])
+    or any option in @options { spells(@words[index], option) }
+}
+
+spec fn is_at_word(words: [Word], at: Size) -> Bool {
+  any word in words { word.at == at }
+}
 
 // `words` begins with the tool's name.
 pub fn check(tool: Tool, words: [Word]) -> Call {
   require not words.is_empty()
+
+  claim every finding in result.findings { is_at_word(words, finding.at) }
+  claim every value in result.values { is_at_word(words, value.word.at) }
+
+  // In a step, a long option that the tool has nowhere is always reported.
+  claim every index in 1..words.size {
+    if result.is_step
+        and is_option_at(words, index)
+        and not rejects(result.findings, words[index]) {
+      (any option in tool.options { spells(words[index], option) })
+        or offers(tool.commands, words[index])
+    }
+  }
 
   var parser = Parser {
     words,
@@ -55,6 +127,8 @@ pub fn check(tool: Tool, words: [Word]) -> Call {
 }
 
 fn Parser.report(edit self, at: Size, code: Code, take message: Text) {
+  proved require is_at_word(@words, at)
+
   @findings.push(Finding { at, code, message })
 }
 
@@ -82,8 +156,21 @@ fn has_blank_name(word: Word) -> Bool {
 
 // Returns false if it can't tell which command this is, and so what the other words mean.
 fn Parser.read_words(edit self) -> Bool {
+  // A long option is reported, unless it's the tool's or that of a subcommand that was entered.
+  claim if result {
+    every index in old @next..@words.size { @accounts_for(index) }
+  }
+
+  claim every word: Word {
+    if @may_have(word) { (old self).may_have(word) }
+  }
+
   var takes_options = true, is_doubtful = false
   while @words.get(@next) is some(word) {
+    invariant every index in old @next..@next { @accounts_for(index) }
+    invariant takes_options
+      or any index in 0..min(@next, @words.size) { @words[index].text() == "--" }
+
     @next += 1
     follows_unknown = replace(edit is_doubtful, false)
     if takes_options and word.text() == "--" {
@@ -112,6 +199,8 @@ fn Parser.read_words(edit self) -> Bool {
 }
 
 fn Parser.read_synopsis(edit self, word: Word) {
+  proved require is_at_word(@words, word.at)
+
   text = word.text()
   for spelling in placeholders.options_in(text) {
     if @find_option(spelling) is none { _ = @reject(word.at, spelling) }
@@ -120,6 +209,13 @@ fn Parser.read_synopsis(edit self, word: Word) {
 
 // Goes into the subcommand that `word` names, if there is one.
 fn Parser.enter(edit self, word: Word) -> Bool {
+  proved require is_at_word(@words, word.at)
+
+  claim (old @options).is_prefix_of(@options)
+  claim every other: Word {
+    if @may_have(other) { (old self).may_have(other) }
+  }
+
   spelling = word.text()
   subcommands = @subcommands
   for name, command in subcommands {
@@ -137,6 +233,8 @@ fn Parser.enter(edit self, word: Word) -> Bool {
 }
 
 fn Parser.report_if_deprecated(edit self, at: Size, name: Str, advice: Text?) {
+  proved require is_at_word(@words, at)
+
   if advice is some(text) { @report(at, :deprecated, "{name} is deprecated: {text}") }
 }
 
@@ -146,6 +244,18 @@ fn Parser.find_option(self, spelling: Str) -> Int? {
 
 // Reads --name, --name=value, or letters as in -qo json and -ojson. Returns false if it's unknown.
 fn Parser.read_option(edit self, word: Word) -> Bool {
+  proved require is_at_word(@words, word.at)
+
+  claim @next >= old @next and every index in old @next..@next { not is_option_at(@words, index) }
+
+  // A long option is accepted exactly if the command has it.
+  claim if is_long_option(word) {
+    result == any option in @options { spells(word, option) }
+  }
+
+  claim result or rejects(@findings, word)
+  claim if result { unknown_count(@findings) == unknown_count(old @findings) }
+
   (spelling, joined) = word.head().cut('=')
   is_whole_name = joined is not none or word.is_literal()
   if is_whole_name and @find_option(spelling) is some(index) {
@@ -175,6 +285,8 @@ fn Parser.read_option(edit self, word: Word) -> Bool {
 }
 
 fn Parser.reject(edit self, at: Size, spelling: Str) -> Bool {
+  proved require is_at_word(@words, at)
+
   guess = typos.nearest(spelling, @options.flat_map(option => option.spellings()))
   @report(at, :unknown_option, "{@name} has no option {spelling}{suggestion(guess)}")
   if guess is some(name) { @guessed.push(name) }
@@ -184,6 +296,14 @@ fn Parser.reject(edit self, at: Size, spelling: Str) -> Bool {
 
 fn Parser.give(edit self, option: read Parameter, spelling: Str, at: Size, take joined: Word?) {
   from option
+
+  proved require is_at_word(@words, at)
+  proved require if joined is some(word) { word.at == at }
+
+  claim unknown_count(@findings) == unknown_count(old @findings)
+
+  // No long option is swallowed as a value.
+  claim @next >= old @next and every index in old @next..@next { not is_option_at(@words, index) }
 
   @report_if_deprecated(at, spelling, option.deprecated)
   if @given.first_where(earlier => clash(earlier, option)) is some(earlier) {
