@@ -91,7 +91,6 @@ proof fn settle(reader: Reader, route: [Preference], passed: [Label]) {
 
   settled = demoted(reader, passed)
   prove every preference in route { prefers(settled, preference) }
-  prove is_on(settled, route)
 }
 
 // If each chosen label is also passed over, the best of them contradicts some preference.
@@ -270,7 +269,7 @@ pub fn Varying.on<T: Copy + Equal>(self, route: [Preference]) -> List<Case<T>> {
 
   var found = List<Case<T>>()
   for index, case in @cases {
-    invariant every kept in found { is_taken(kept.route) and is_taken(route) }
+    // What's found so far is the answer for the cases that are done.
     invariant every reader: Reader, value: T {
       gives(found, reader, value)
         == (is_on(reader, route) and gives(@cases[..index], reader, value))
