@@ -69,7 +69,9 @@ fn Line.unquoted(self, limit: Size) -> (Line, Size) {
 
 // Returns the part's indentation inside its first `depth` quotes, which is that of any deeper
 // quote.
-pub fn Part.indent_inside(self, depth: Size) -> Size { @first_line.unquoted(depth).0.indent() }
+pub fn Part.indent_inside(self, depth: Size) -> Size {
+  if depth >= @quote_depth { @indent } else { @first_line.unquoted(depth).0.indent() }
+}
 
 fn split_lines(source: Str) -> List<Line> {
   var lines = List<Line>(), at: Size = 0

@@ -40,8 +40,16 @@ type History {
   creations: List<Step> = [],
   kept_by: List<Route> = [],
   contents: List<Resource> = [],  // At any depth.
-  named_by: Set<Route> = Set(),   // The routes of the steps that name it or something in it.
+  named_by: List<Route> = [],     // The routes of the steps that name it or something in it.
 }
+
+fn History.note_route(edit self, route: [Preference]) {
+  if @named_by.last() != route { @named_by.push(route) }
+}
+
+// Each unrelated nested group can double the cases. Past this many, the step is still reported for
+// all of the readers, but as deleted with its container.
+const max_split = 50
 
 // A container only takes along what the reader has come across, and not what's only named in other
 // tabs. Telling those readers apart at each deletion would multiply the cases, so it's left until
@@ -60,7 +68,8 @@ fn History.as_seen(self, case: Case<State>) -> List<Case<State>> {
   }
 
   :swept(_, named_count) = case.value else return [case]
-  routes.split(case.route, @named_by.keys()[..named_count]).map(named => Case {
+  cases = routes.split(case.route, @named_by[..named_count], max_split) else return [case]
+  cases.map(named => Case {
     route: named.route,
     value: if named.value { case.value } else { State.absent },
   })
@@ -177,9 +186,9 @@ fn Ledger.note_mention(edit self, step: Step) {
   }
 
   @open(step.resource)
-  @histories[step.resource].named_by.add(step.route)
+  @histories[step.resource].note_route(step.route)
   for depth in 0..step.resource.containers.size {
-    @histories[step.resource.container(depth)].named_by.add(step.route)
+    @histories[step.resource.container(depth)].note_route(step.route)
   }
 }
 

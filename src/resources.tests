@@ -169,3 +169,13 @@ test "deleting a container in many unrelated tabs doesn't multiply the paths" {
     script("cloud group create g") + group([("A", script("cloud vm create a -g g")), ("B", "")])
   expect findings_in(start + groups.join("") + reset + script("cloud vm start a -g g")).size == 2
 }
+
+test "naming a container's contents in many nested tabs doesn't multiply the paths" {
+  use = script("cloud vm start <vm> -g <group>")
+  groups =
+    List.filled_by(30, n => group([("a{n}", group([("x{n}", use), ("y{n}", "")])), ("b{n}", "")]))
+  expect findings_in(groups.join("") + script("cloud group delete <group>") + use) == [
+    `455:16: vm "<vm>" in group "<group>" was deleted with its container on line 452 [already-deleted]`,
+    `455:24: group "<group>" was deleted on line 452 [already-deleted]`,
+  ]
+}

@@ -294,14 +294,19 @@ pub fn Varying.on<T: Copy + Equal>(self, route: [Preference]) -> List<Case<T>> {
   found
 }
 
-// Says of the readers on `route` whether they're on any of `others`.
-pub fn split(route: [Preference], others: [Route]) -> List<Case<Bool>> {
-  claim every reader: Reader, value: Bool {
-    gives(result, reader, value)
-      == (is_on(reader, route) and value == any other in others { is_on(reader, other) })
+// Says of the readers on `route` whether they're on any of `others`. Returns none if that would
+// take more than `max_cases`.
+pub fn split(route: [Preference], others: [Route], max_cases: Size) -> List<Case<Bool>>? {
+  claim if result is some(cases) {
+    every reader: Reader, value: Bool {
+      gives(cases, reader, value)
+        == (is_on(reader, route) and value == any other in others { is_on(reader, other) })
+    }
   }
 
-  claim every case in result { is_taken(case.route) }
+  claim if result is some(cases) {
+    every case in cases { is_taken(case.route) }
+  }
 
   var is_among = everywhere(false)
   for index, other in others {
@@ -316,6 +321,8 @@ pub fn split(route: [Preference], others: [Route]) -> List<Case<Bool>> {
 
     // A route that adds no reader would only multiply the cases.
     if is_among.on(common).any(case => not case.value) { is_among.set(other, true) }
+    if common == route { break }
+    if is_among.cases.size > max_cases { return none }
   }
 
   is_among.on(route)

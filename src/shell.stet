@@ -380,8 +380,10 @@ fn Reader.read_word(edit self, closer: Closer) -> Word {
         @move_char_to(edit word)
       }
       '\'' | '"' => @read_quoted(edit word, byte)
-      '@' if @dialect is :powershell and @rest.text.trim_end() is "@'" | "@\"" =>
-        @read_here_string(edit word)
+      '@'
+        if @dialect is :powershell
+          and @peek(1) is some('\'' | '"')
+          and @rest.text[2..].is_blank() => @read_here_string(edit word)
       '$' | '`' | '(' => @read_expansion(edit word)
       else => @move_char_to(edit word)
     }
