@@ -9,6 +9,7 @@ SPEC.md is a short brief. These are the answers that the program gives where it'
 - **Where does a sentence end?** At a full stop and a space. Also at `?` or `!`, or at any of the three before a closing bracket, quote or `**`, unless the next word begins in lower case.
 - **What else starts a paragraph?** What does so on the page: a deeper quote, a rule or a heading's underline, a table's row, a callout's mark (`:::`, `!!!`, `???`) and the end of a tab. A first line that's only a tag, such as `<Note>`, or `[!NOTE]`, isn't part of the paragraph below it. So a break that leaves such a mark at the start of a line isn't just wrapping, and nor is one inside a `doccheck:` comment.
 - **Does deleting a container delete what's `existing` in it?** No. Every container is taken to come with those names, so they can be used once it's created again. What the tutorial put inside them is deleted.
+- **Does ensuring something that's assumed make it the tutorial's to delete?** Yes. A step that ensures counts as the creation, even if the reader had the resource, so a billable one is then reported unless it's deleted or kept.
 - **What does a tab that has only prose do, such as "Console"?** Nothing, unless a comment in it says what it creates or deletes.
 
 ## Rules that must always hold
@@ -54,6 +55,7 @@ Resources
 - A name is only the same resource if it's in the same containers. They're the first of each kind that the command names, or else the selected ones.
 - Creating or ensuring something in a selected container that's been deleted is reported at the new resource's name, once for each such container around it. A delete counts even if the container was never created. Otherwise one that was never created is reported only where it's selected, and a step that uses or deletes something in a selected container is judged by that thing alone.
 - A container takes along what the reader's own path has named by then. Anything else in it was never created, for that reader. If telling those readers apart takes more than 50 cases, all are told that it went with its container.
+- An `existing` name is never left behind, even if the tutorial creates it again. Keeping a container doesn't keep what's in it.
 - Deleting a resource that another still refers to, such as a machine's network, isn't a finding.
 
 Tabs

@@ -35,7 +35,7 @@ The description is JSON. [examples/cloud.json](examples/cloud.json) is a fuller 
 
 A **command** can have `aliases`, `deprecated` (what to use instead), `options`, and either `arguments` or `commands` of its own, which inherit its options.
 
-A **kind of resource** can be `billable`, can be `inside` another kind, whose deletion deletes it too, and can list the names that are `existing` from the start.
+A **kind of resource** can be `billable`, can be `inside` another kind, whose deletion deletes it too, and can list the names that are `existing` from the start, which outlive their container.
 
 An **option or argument** has a `name`, and any of these:
 
@@ -84,16 +84,31 @@ Where the commands don't tell the whole story, a comment can. Keep it on one lin
 
 ## What's proved, and what's tested
 
-Proved:
-- The program starts no other program, uses no network, and only reads files.
-- A finding's place in the text is turned into the right line and column. Finding that place, and printing the line and column, are only tested.
-- A step changes a resource for just the readers who take it, whatever tabs they choose. Working out from the markup which readers those are is only tested.
-- A step is judged wrong about a resource that it names for exactly those readers who lack what it uses or deletes, or already have what it creates. The leftovers of a resource are exactly the readers for whom it's still created.
-- Looking up a selected container finds exactly those of a step's readers for whom it's still deleted. That each step which creates something looks up the right containers is only tested.
+Each proof is about one stage, for the calls that return. That the stages are joined up rightly, and that the program never panics, are only tested.
 
-Only tested:
-- Reading Markdown, tabs and shell, telling commands from output, naming the blocks that the prose hides, and checking options and values. Generated paragraphs, wrapped at random in lists, quotes and tabs, have to be judged by their last sentence.
-- Working out which resource a command names, deleting a container's contents, and turning wrong steps and billable leftovers into findings. A plain model follows each reader through generated tutorials, and has to give the same findings.
-- That nothing is reported for a combination of tabs that no reader would choose.
+| Proved | Where the proof stops |
+|-|-|
+| The program starts no other program, uses no network, and only reads files. | It covers the whole program. |
+| An unquoted `--option` that the tool has nowhere is reported, if it comes before any `--` in a command that's a step. | It leaves out short options, words that hold a variable or a substitution, names that are placeholders, synopses, help, dry runs and unknown subcommands. Telling what's a placeholder or a step is only tested. |
+| A long option that's read as one is accepted exactly if it's among the options in force. | Which options are in force at each word is only tested. So is that a correct command gets no other finding. |
+| A finding about a command's subcommands, options or arguments is at the start of one of its words, and a place in the text is turned into the right line and column. | That it's the right word, where each word starts, the places of findings about values and syntax, and printing are only tested. |
+| A step changes resources, and a container's contents, for just the readers who take it. | Working out from the markup which readers those are is only tested. |
+| One command uses, then deletes, then creates. | Which resources it names, through variables and selections, is only tested. |
+| A step that uses, selects or deletes what any of its readers lacks is reported. So is one that creates something in a selected container which they've deleted by name. The exceptions are a step that may fail, and a placeholder that no step creates. | Marking a step as a placeholder's, keeping the list of a resource's creations, working out its containers, and that deleting a container deletes its contents are only tested. |
+| A step is judged wrong about a resource that it names for exactly those readers who lack what it needs, or already have what it creates. | That a second creation is then reported, and that nothing else is, are only tested. |
+| "Isn't created until" names a creation that the finding's readers see, and "never created" means that they see no later one. | Which creations count as later is only tested. |
+| A billable resource that any reader has created and still has is reported, unless they keep it or it's `existing`. | Recording who keeps it is only tested. |
+| Each finding about a resource is for a path that some reader takes. | Naming that path's tabs is only tested, and so is the same rule for a variable's invalid value. |
+
+For resources, "reported" means that the problem is on the list that findings are made from. Wording them, and merging the same finding on several paths, are only tested.
+
+Reading Markdown, tabs and shell, and telling commands from output, have no proofs. Besides examples, there are these generated tests:
+- **Options** (src/options.tests). A command is written with known mistakes for a generated tool, and has to give exactly those findings.
+- **Places** (src/columns.tests). Those commands are spread over lines in scripts and sessions, POSIX and PowerShell, and each finding has to be at its word.
+- **Output** (src/output.tests). Here-documents, a session's output and what follows `# Output:` are filled with text that looks like commands. Just what's typed has to be checked.
+- **Prose** (src/paragraphs.tests). Paragraphs, wrapped at random in lists, quotes and tabs, have to be judged by their last sentence.
+- **Resources and tabs** (src/model.tests). A plain model follows each reader through tutorials with every style of tabs, nested containers, variables, placeholders and comments. Each finding has to be true, word for word, in the tabs that it names, and no wrong step or leftover may be missed.
+
+Checked at run time: findings are in order and inside the text when their lines are counted, and a path has a reader when its tabs are named.
 
 Paths aren't listed one by one, so a thousand tutorials with 40 groups of tabs each take about a second. The work can still double with each group if a single name depends on a dozen or more unrelated groups, or one resource is changed in that many unrelated nested ones.
