@@ -52,3 +52,8 @@ test "a comment is in the tab that's around it, even if the tab is all on one li
   expect findings_in("<Tabs>{first}<Tab title=\"B\"></Tab></Tabs>\n{script("cloud vm delete a")}")
     == [`3:17: vm "a" was never created (tabs: B) [never-created]`]
 }
+
+test "assuming something in a machine doesn't excuse the tutorial from deleting the machine" {
+  expect findings_in(script("cloud vm create a") + comment("assumes snapshot s in vm a"))
+    == [`2:17: vm "a" is billable, and is never deleted [left-behind]`]
+}
