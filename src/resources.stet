@@ -159,6 +159,19 @@ pub fn Ledger.record(edit self, step: Step) {
 
   claim (old @missteps).is_prefix_of(@missteps)
 
+  // What a reader creates is theirs to delete, and stays so after any step that deletes nothing.
+  claim every reader: Reader {
+    if is_on(reader, step.route) and step.action is :creates | :ensures {
+      @is_in(reader, step.resource, :created(step.at))
+    }
+  }
+
+  claim every reader: Reader, resource: Resource, at: Size {
+    if step.action is not :deletes and (old self).is_in(reader, resource, :created(at)) {
+      @is_in(reader, resource, :created(at)) or @is_in(reader, resource, :created(step.at))
+    }
+  }
+
   // For a reader who doesn't take the step, nothing changes, not even what's in a container.
   claim every reader: Reader, resource: Resource, state: State {
     if not is_on(reader, step.route) {
@@ -207,6 +220,18 @@ fn History.take_step(edit self, step: Step) -> List<Case<State>> {
   claim every reader: Reader, state: State {
     is_on(reader, step.route)
       or gives(@states.cases, reader, state) == gives(old @states.cases, reader, state)
+  }
+
+  claim every reader: Reader {
+    if is_on(reader, step.route) and step.action is :creates | :ensures {
+      gives(@states.cases, reader, :created(step.at))
+    }
+  }
+
+  claim every reader: Reader, at: Size {
+    if step.action is not :deletes and gives(old @states.cases, reader, :created(at)) {
+      gives(@states.cases, reader, :created(at)) or gives(@states.cases, reader, :created(step.at))
+    }
   }
 
   if step.action is :creates | :ensures { @creations.push(step) }
