@@ -77,7 +77,7 @@ Where the commands don't tell the whole story, a comment can. Keep it on one lin
 
 | Comment | Meaning |
 |-|-|
-| `<!-- doccheck: assumes vm web -->` | From here on the reader has it, as from an earlier tutorial, and needn't delete it |
+| `<!-- doccheck: assumes vm web -->` | From here on the reader has it, as from an earlier tutorial, and needn't delete it unless they created it in this one |
 | `<!-- doccheck: keeps vm web -->` | It's left behind on purpose |
 | `<!-- doccheck: creates vm web in group demo -->` | The reader does this some other way, such as in a browser. So too for `uses` and `deletes` |
 | `<!-- doccheck: skip -->` | The next code block isn't read |

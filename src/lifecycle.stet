@@ -51,7 +51,15 @@ pub fn take_step(
     if is_on(reader, route) and gives(states.cases, reader, state) {
       (if action is :creates | :ensures { state == :created(at) })
         and (if action is :deletes { state == :deleted(at) })
-        and (if action is :assumes { state == :provided })
+        and (if action is :assumes { is_there(state) })
+    }
+  }
+
+  // An assumption neither creates a resource nor takes back its creation.
+  claim every reader: Reader, earlier: Size {
+    if action is :assumes {
+      gives(states.cases, reader, :created(earlier))
+        == gives(old states.cases, reader, :created(earlier))
     }
   }
 
@@ -61,11 +69,56 @@ pub fn take_step(
   match action {
     :creates | :ensures => states.set(route, :created(at))
     :deletes => states.set(route, :deleted(at))
-    :assumes => states.set(route, :provided)
+    :assumes => provide(edit states, route)
     :uses | :selects | :keeps => {}
   }
 
   wrong
+}
+
+// Gives the resource to the readers on `route`. Those who created it still have to delete it.
+fn provide(edit states: Varying<State>, route: [Preference]) {
+  claim every reader: Reader, state: State {
+    if is_on(reader, route) and gives(states.cases, reader, state) { is_there(state) }
+  }
+
+  claim every reader: Reader, state: State {
+    if not is_on(reader, route) or state is :created(_) {
+      gives(states.cases, reader, state) == gives(old states.cases, reader, state)
+    }
+  }
+
+  created = states.on(route).filter(case => case.value is :created(_))
+  prove every reader: Reader, a: State, b: State {
+    if gives(created, reader, a) and gives(created, reader, b) { a == b }
+  }
+
+  states.set(route, :provided)
+  for index, case in created {
+    invariant every reader: Reader, state: State {
+      if is_on(reader, route) and gives(states.cases, reader, state) {
+        state is :provided or gives(created, reader, state)
+      }
+    }
+
+    invariant every reader: Reader, state: State {
+      if gives(created, reader, state)
+          and any done in created[..index] { is_on(reader, done.route) } {
+        gives(states.cases, reader, state)
+      }
+    }
+
+    invariant every reader: Reader, state: State {
+      is_on(reader, route)
+        or gives(states.cases, reader, state) == gives(old states.cases, reader, state)
+    }
+
+    prove every reader: Reader {
+      if is_on(reader, case.route) { gives(created, reader, case.value) }
+    }
+
+    states.set(case.route, case.value)
+  }
 }
 
 // Returns the readers on `route` who have deleted the resource, by itself or with its container,

@@ -232,7 +232,7 @@ fn Account.change(edit self, mention: Mention, thing: Str, line: Int) {
   match mention.verb {
     :uses => {}
     :selects => @selected[mention.kind] = @name(mention)
-    :assumes => @fates[thing] = :given
+    :assumes => if @fates[thing] is not :made(_, _) { @fates[thing] = :given }
     :keeps => @kept.add(thing)
     :deletes => {
       @fates[thing] = :gone("was deleted on line {line}")
