@@ -131,3 +131,8 @@ test "a tab of output is neither commands nor an alternative" {
   expect findings_in(group([("Command", create), ("Output", script("cloud is ready"))]) + delete)
     == []
 }
+
+test "a tab that's titled Output is output, whatever its id" {
+  tabs = "# [Command](#tab/a)\n{create}# [Sample output](#tab/b)\n{script("cloud is ready")}---\n"
+  expect findings_in(tabs + delete) == []
+}
