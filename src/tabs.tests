@@ -151,3 +151,31 @@ test "tabs with no label are alternatives, and link no groups" {
   group = "<Tabs>\n<Tab default>\n@a\n</Tab><Tab open>\n@b\n</Tab></Tabs>\n"
   expect paths(group + group) == ["a tab 1", "b tab 2", "a tab 3", "b tab 4"]
 }
+
+// The marks of a group and its tabs, with _ for a tab's title and ~ for its id.
+table Markup | group: Str     | tab: Str                        | tab_end: Str   | group_end: Str {
+  mkdocs     | ""             | `=== "_"`                       | ""             | ""
+  learn      | ""             | "### [_](#tab/~)"               | ""             | "---"
+  docusaurus | "<Tabs>"       | `<TabItem value="~" label="_">` | "</TabItem>"   | "</Tabs>"
+  mintlify   | "<Tabs>"       | `<Tab title='_' value='~'>`     | "</Tab>"       | "</Tabs>"
+  hugo       | `{{< tabs >}}` | `{{< tab "_" >}}`               | `{{< /tab >}}` | `{{< /tabs >}}`
+  gitbook    | `{% tabs %}`   | `{% tab title="_" %}`           | `{% endtab %}` | `{% endtabs %}`
+}
+
+// Each tab has one line of prose, which is an @ and its id.
+fn Markup.write(self, tabs: [(Str, Str)]) -> Text {
+  items = tabs.map(((title, id)) => {
+    "{@tab.replace("_", title).replace("~", id)}\n    @{id}\n{@tab_end}\n"
+  })
+
+  "{@group}\n{items.join("")}{@group_end}\nThen:\n"
+}
+
+test "in any markup, a tab is output if that's the title that a reader sees" {
+  (title, is_output) =
+    each(("Output", true), ("Sample output", true), ("Format the output", false), ("B", false))
+  source = each(Markup.all).write([("A", "a"), (title, "b")])
+  (parts, _) = markdown.parse(source)
+  last = parts.find_where(part => part.first_line.text.ends_with("@b")) else panic("it's written")
+  expect lay_out(source, parts).is_output(last) == is_output
+}
