@@ -1,16 +1,17 @@
 // Recognizes the marks that documentation sites put around tabs.
 import ./markdown { Line, blanks }
 
+// A tab's label links it to tabs in other groups. Its title is what a reader sees, and may differ.
 pub type Mark =
   // Tags, as in Docusaurus, Starlight, Mintlify, Hugo and GitBook.
   | open_group(link: Str)  // Groups with different links are independent, whatever their labels.
   | close_group
-  | open_tab(label: Str?)
+  | open_tab(label: Str?, title: Str)
   | close_tab
   // MkDocs: === "Label", with the content indented below it. ===! begins a new group.
   | indented_tab(label: Str, begins_group: Bool)
-  // Microsoft Learn: # [Label](#tab/id), with a rule after the last tab.
-  | heading_tab(label: Str)
+  // Microsoft Learn: # [Title](#tab/label), with a rule after the last tab.
+  | heading_tab(label: Str, title: Str)
   | rule
 
 // Returns the marks in a line of `source`'s prose, each with its offset. A tag that begins the line
@@ -36,8 +37,8 @@ const mkdocs_flags = ascii_set("!+")
 
 pub fn whole_line_mark(text: Str) -> Mark? {
   if text is "---" | "***" { return :rule }
-  if text.starts_with("#") and text.cut_text("](#tab/") is (_, some(id)) {
-    return :heading_tab(id.cut(')').0)
+  if text.starts_with("#") and text.cut_text("](#tab/") is (start, some(id)) {
+    return :heading_tab(id.cut(')').0, start.cut('[').1 else "")
   }
 
   rest = try text.strip_prefix("===")
@@ -62,7 +63,10 @@ fn tag(text: Str) -> Mark? {
       :open_group(attribute(attributes, ["groupId", "syncKey", "group"]) else "")
     "/tabs" | "/tabpane" | "endtabs" => :close_group
     // With no attributes, <Tab> is the key.
-    "tab" | "tabitem" if not attributes.is_blank() => :open_tab(label_in(attributes))
+    "tab" | "tabitem" if not attributes.is_blank() => :open_tab(
+      attribute(attributes, ["value"]) else title_in(attributes),
+      title_in(attributes) else "",
+    )
     "/tab" | "/tabitem" | "endtab" => :close_tab
     else => none
   }
@@ -81,9 +85,9 @@ pub fn tag_size(text: Str) -> Size? {
   none
 }
 
-fn label_in(attributes: Str) -> Str? {
+fn title_in(attributes: Str) -> Str? {
   quoted_start(attributes.trim_start())
-    else attribute(attributes, ["value", "label", "title", "name", "header", "tabName"])
+    else attribute(attributes, ["label", "title", "name", "header", "tabName"])
 }
 
 // Returns the value of the first of `names` that's there.

@@ -129,19 +129,19 @@ fn Reader.apply(edit self, at: Size, mark: Mark, part: Part) {
   style = @style()
   match mark {
     :open_group(link) => @open_group(at, :tags, link)
-    :open_tab(label) if style == :tags =>
-      @open_tab(if label is some(text) { text } else { "tab {@tabs.size + 1}" })
+    :open_tab(label, title) if style == :tags =>
+      @open_tab(if label is some(text) { text } else { "tab {@tabs.size + 1}" }, title)
     :close_tab if style == :tags => @groups[@open[@open.size - 1]].current = none
     :close_group if style == :tags => _ = @open.pop()
-    :open_tab(_) | :close_tab | :close_group => @report(at, "this isn't inside a group of tabs")
+    :open_tab(_, _) | :close_tab | :close_group => @report(at, "this isn't inside a group of tabs")
     :indented_tab(label, _) => {
       own_style: Style = :indented(part.indent, part.quote_depth)
       if style != own_style { @open_group(at, own_style, "") }
-      @open_tab(label)
+      @open_tab(label, label)
     }
-    :heading_tab(label) => {
+    :heading_tab(label, title) => {
       if style != :headings { @open_group(at, :headings, "") }
-      @open_tab(label)
+      @open_tab(label, title)
     }
     :rule => if style == :headings { _ = @open.pop() }
   }
@@ -153,10 +153,10 @@ fn Reader.open_group(edit self, at: Size, style: Style, link: Str) {
   @groups.push(Group { at, style, link, parent })
 }
 
-fn Reader.open_tab(edit self, take label: Text) {
+fn Reader.open_tab(edit self, take label: Text, title: Str) {
   group = @open[@open.size - 1]
   is_in_output = @groups[group].parent is some(parent) and @tabs[parent].is_output
-  is_output = is_in_output or listings.is_output_title(label)
+  is_output = is_in_output or listings.is_output_title(label) or listings.is_output_title(title)
   if not is_output { @groups[group].tabs.push(@tabs.size) }
   @groups[group].current = @tabs.size
   @tabs.push(Tab { group, label, is_output })
