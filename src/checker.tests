@@ -136,3 +136,17 @@ test "a tab that's titled Output is output, whatever its id" {
   tabs = "# [Command](#tab/a)\n{create}# [Sample output](#tab/b)\n{script("cloud is ready")}---\n"
   expect findings_in(tabs + delete) == []
 }
+
+test "tabs whose labels are all in the group's tag are alternatives" {
+  tabs = "<Tabs items=\{['A', 'B']}>\n<Tab>\n{create}</Tab>\n<Tab>\n</Tab>\n</Tabs>\n"
+  expect findings_in(tabs + delete) == [`11:17: vm "a" was never created (tabs: B) [never-created]`]
+}
+
+test "a label can have an angle bracket" {
+  start = group([("v > 2", create), ("v < 2", "")])
+  expect findings_in(start + group([("v < 2", ""), ("v > 2", delete)])) == []
+}
+
+test "a longer rule ends a group of headings too" {
+  expect findings_in("# [A](#tab/a)\n{create}# [B](#tab/b)\n{create}\n-----\n{delete}") == []
+}
