@@ -179,3 +179,30 @@ test "in any markup, a tab is output if that's the title that a reader sees" {
   last = parts.find_where(part => part.first_line.text.ends_with("@b")) else panic("it's written")
   expect lay_out(source, parts).is_output(last) == is_output
 }
+
+// Each pair is a group's tag, and the start of a tab's. A _ is the tab's label.
+const tag_spellings: List<(Text, Text)> = [
+  ("<Tabs>", `Tab title="_"`),
+  ("<Tabs>", `Tab title='_' hint="a > b"`),
+  ("<Tabs>", `Tab icon={<Icon size={2} />} title="_"`),
+  (`<Tabs onChange={x => x}>`, "TabItem\n  hint=\"it's <b>\"\n  value=\"_\"\n"),
+  (`<Tabs items={['_', "B"]}>`, "Tab"),
+  ("<Tabs\n  items=\{[\n    \"_\",\n    'B',\n  ]}\n>", "Tabs.Tab"),
+]
+
+test "tags give the same paths however they're spelled" {
+  label = each("A", "v > 2", "<A>", "50%", "a, b")
+  (group, tab) = each(tag_spellings)
+  end = "</{tab.words().first() else ""}>"
+  first = "<{tab}>\nPress <Tab>.\n@a\n{end}"
+  source = "{group}\n{first}\n<{tab.replace("_", "B")}>\n@b\n{end}\n</Tabs>\n@c".replace("_", label)
+  expect paths(source) == ["a {label}", "b B", "c"]
+  expect problems(source) == []
+}
+
+test "any rule ends a group of headings, and a heading's underline doesn't" {
+  rule = "{each("-", "*", "_")}{each("", " ")}".repeat(each(3..6))
+  start = "# [A](#tab/A)\n# [B](#tab/B)\n@b\n"
+  expect paths("{start}{each("\n", "```\n```\n")}{rule}\n@c") == ["b B", "c"]
+  expect paths("{start}-----\n@c") == ["b B", "c B"]
+}
