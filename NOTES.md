@@ -60,5 +60,7 @@ Resources
 
 Tabs
 - Labels are compared without regard to ASCII case. Groups with different `groupId`, `syncKey` or `group` attributes are independent.
+- A `<Tab>` with no attributes is a tab if it's directly in a group, and otherwise the key. A tab with no label takes one from its group's `items`.
+- Any rule ends a group of Microsoft Learn's tabs, apart from four or more dashes just below prose, which underline a heading.
 - A label that's repeated within a group, or in a group inside it, is a separate choice.
 - A step that goes wrong in the same way on several paths is reported once. If it's out of order on one path, it needn't also be reported for a path that never creates what it needs.

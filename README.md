@@ -69,7 +69,7 @@ It isn't a finding, and changes neither the counts nor the exit code. To have th
 
 ## Tabs
 
-It knows MkDocs's `=== "Label"`, Microsoft Learn's `# [Label](#tab/id)`, `<Tabs>` with `<TabItem>` or `<Tab>`, and Hugo's and GitBook's `tabs` and `tab`. They can nest. Every combination of tabs is a path, except that a reader who chose Linux over Windows in one group doesn't choose Windows over Linux in another. A finding names one choice of tabs that leads to it.
+It knows MkDocs's `=== "Label"`, Microsoft Learn's `# [Label](#tab/id)`, `<Tabs>` with `<TabItem>`, `<Tab>` or `<Tabs.Tab>`, and Hugo's and GitBook's `tabs` and `tab`. They can nest. Every combination of tabs is a path, except that a reader who chose Linux over Windows in one group doesn't choose Windows over Linux in another. A finding names one choice of tabs that leads to it.
 
 ## Comments
 

@@ -83,7 +83,9 @@ pub fn Paragraph.text(self) -> Text {
 
 // A tab's tag begins a paragraph even in the middle of a line, and may itself take several lines.
 fn after_tabs(text: Str) -> Str {
-  (at, _) = tab_marks.find(text, Line { at: 0, text }).last() else return text
+  marks = tab_marks.find(text, Line { at: 0, text })
+  (at, _) =
+    marks.last_where(((start, mark)) => start == 0 or mark is not :bare_tab) else return text
   tag = text[at..]
   size = tab_marks.tag_size(tag) else return tag
   if tag[size..].is_blank() { tag } else { tag[size..] }

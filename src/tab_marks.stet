@@ -3,10 +3,12 @@ import ./markdown { Line, blanks }
 
 // A tab's label links it to tabs in other groups. Its title is what a reader sees, and may differ.
 pub type Mark =
-  // Tags, as in Docusaurus, Starlight, Mintlify, Hugo and GitBook.
-  | open_group(link: Str)  // Groups with different links are independent, whatever their labels.
+  // Tags, as in Docusaurus, Starlight, Mintlify, Nextra, Hugo and GitBook. Groups with different
+  // links are independent, whatever their labels. `items` are the labels of tabs that have none.
+  | open_group(link: Str, items: List<Str>)
   | close_group
   | open_tab(label: Str?, title: Str)
+  | bare_tab  // With no attributes, <Tab> may be the key.
   | close_tab
   // MkDocs: === "Label", with the content indented below it. ===! begins a new group.
   | indented_tab(label: Str, begins_group: Bool)
@@ -36,7 +38,7 @@ pub fn find(source: Str, line: Line, starts_in_code: Bool = false) -> List<(Size
 const mkdocs_flags = ascii_set("!+")
 
 pub fn whole_line_mark(text: Str) -> Mark? {
-  if text is "---" | "***" { return :rule }
+  if is_rule(text) { return :rule }
   if text.starts_with("#") and text.cut_text("](#tab/") is (start, some(id)) {
     return :heading_tab(id.cut(')').0, start.cut('[').1 else "")
   }
@@ -47,29 +49,84 @@ pub fn whole_line_mark(text: Str) -> Mark? {
   :indented_tab(label, rest.cut('"').0.has('!'))
 }
 
-const tag_openers = ["\{\{<", "\{\{%", "\{%", "<"]
-const name_bytes = ascii_set_where(c => c is 'a'..='z' | 'A'..='Z' | '/' | '-' | '_')
-const angles = ascii_set("<>")
-const angles_and_percent = ascii_set("<>%")
+fn is_rule(text: Str) -> Bool {
+  text.get(0) is some('-' | '*' | '_')
+    and text.bytes.all(byte => byte == text[0] or byte == ' ')
+    and text.bytes.count(byte => byte != ' ') >= 3
+}
 
-fn tag(text: Str) -> Mark? {
+const tag_openers = ["\{\{<", "\{\{%", "\{%", "<"]
+const name_bytes = ascii_set_where(c => c is 'a'..='z' | 'A'..='Z' | '/' | '-' | '_' | '.')
+const quotes = ascii_set("\"'")
+
+type Tag = group | group_end | tab | tab_end
+
+table tag_named(name: Str) -> Tag? {
+  "tabs" or "tabpane"                => :group
+  "/tabs" or "/tabpane" or "endtabs" => :group_end
+  "tab" or "tabitem" or "tabs.tab"   => :tab
+  "/tab" or "/tabitem" or "/tabs.tab" or "endtab" => :tab_end
+  else                               => none
+}
+
+// Returns the tag that `text` begins with, and all that follows its name.
+fn tag_start(text: Str) -> (Tag, Str)? {
   opener = try tag_openers.first_where(each_opener => text.starts_with(each_opener))
   inner = if opener == "<" { text[1..] } else { text[opener.size..].trim_start_chars(blanks) }
   name = inner[..inner.bytes.skip(0, name_bytes)]
-  (attributes, _) =
-    inner[name.size..].cut_in(if opener.ends_with("%") { angles_and_percent } else { angles })
-  match name.lower_ascii() {
-    "tabs" | "tabpane" if not attributes.ends_with("/") =>
-      :open_group(attribute(attributes, ["groupId", "syncKey", "group"]) else "")
-    "/tabs" | "/tabpane" | "endtabs" => :close_group
-    // With no attributes, <Tab> is the key.
-    "tab" | "tabitem" if not attributes.is_blank() => :open_tab(
-      attribute(attributes, ["value"]) else title_in(attributes),
-      title_in(attributes) else "",
-    )
-    "/tab" | "/tabitem" | "endtab" => :close_tab
-    else => none
+  (try tag_named(name.lower_ascii()), inner[name.size..])
+}
+
+fn tag(text: Str) -> Mark? {
+  (kind, rest) = try tag_start(text)
+  attributes = attributes_in(rest)
+  match kind {
+    :group if attributes.ends_with("/") => none
+    :group => {
+      link = attribute(attributes, ["groupId", "syncKey", "group"]) else ""
+      :open_group(link, items_in(attributes))
+    }
+    :group_end => :close_group
+    :tab if attributes.is_blank() => :bare_tab
+    :tab => {
+      title = title_in(attributes)
+      :open_tab(attribute(attributes, ["value"]) else title, title else "")
+    }
+    :tab_end => :close_tab
   }
+}
+
+// Cuts what follows a tag's name at the tag's end, which isn't in a "value" or a {value}. One
+// that's never closed only reaches the next tab's tag, so that no text is searched twice.
+fn attributes_in(rest: Str) -> Str {
+  var quote: u8? = none, depth = 0
+  for at, byte in rest.bytes {
+    match byte {
+      '<' | '{' if tag_start(rest[at..]) is not none => return rest[..at]
+      _ if quote is not none => if quote == byte { quote = none }
+      '{' => depth += 1
+      _ if depth > 0 => if byte == '}' { depth -= 1 }
+      '"' | '\'' => quote = byte
+      '<' | '>' => return rest[..at]
+      '%' if rest.get(at + 1) == '}' => return rest[..at]
+      else => {}
+    }
+  }
+
+  rest
+}
+
+// Returns the labels in items={['npm', 'yarn']}.
+fn items_in(attributes: Str) -> List<Str> {
+  (_, some(list)) = attributes.cut_text("items=\{[") else return []
+  var items = List<Str>(), rest = list.cut_text("]}").0
+  while rest.bytes.find_in(quotes) is some(at)
+      and rest[at + 1..].bytes.find(rest[at]) is some(size) {
+    items.push(rest[at + 1..][..size])
+    rest = rest[at + size + 2..]
+  }
+
+  items
 }
 
 // Returns the size of the tag that `text` begins with, whether or not it's a tab's.

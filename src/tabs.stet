@@ -34,6 +34,7 @@ type Group {
   at: Size,
   style: Style,
   link: Text,
+  items: List<Text>,  // Labels for the tabs that are still to come, last first.
   parent: Size?,
   tabs: List<Size> = [],  // Only those that are alternatives.
   current: Size? = none,
@@ -53,7 +54,12 @@ pub fn lay_out(source: Str, parts: [Part]) -> Layout {
   var reader = Reader {}, part_tabs = List<Size?>(), tab_changes = List<Bool>()
   for index, part in parts {
     previous = reader.current_tab()
-    marks = marks_in(source, part, parts[index + 1..])
+    marks = if is_underline(part, parts[..index]) {
+      []
+    } else {
+      marks_in(source, part, parts[index + 1..])
+    }
+
     reader.close_indented(part, marks.first()?.1 is some(:indented_tab(_, false)))
     for (at, mark) in marks { reader.apply(at, mark, part) }
     tab_changes.push(reader.current_tab() != previous)
@@ -82,6 +88,14 @@ pub fn lay_out(source: Str, parts: [Part]) -> Layout {
   }
 }
 
+// Dashes just below prose make it a heading. Exactly three are still taken to end a group of tabs.
+fn is_underline(part: Part, earlier: [Part]) -> Bool {
+  part.content is :prose(line)
+    and line.text.starts_with("----")
+    and not part.follows_blank
+    and earlier.last()?.content is some(:prose(_))
+}
+
 // Leaves out the marks in the line's comments, which are the first of the `later` parts.
 fn marks_in(source: Str, part: Part, later: [Part]) -> List<(Size, Mark)> {
   :prose(line) = part.content else return []
@@ -103,6 +117,10 @@ fn Reader.report(edit self, at: Size, take message: Text) {
 }
 
 fn Reader.style(self) -> Style? { @groups[try @open.last()].style }
+
+fn Reader.is_between_tabs(self) -> Bool {
+  @open.last() is some(group) and @groups[group].current is none
+}
 
 // Between two tabs of a group, that's the tab that the group is in.
 fn Reader.current_tab(self) -> Size? {
@@ -128,33 +146,35 @@ fn Reader.apply(edit self, at: Size, mark: Mark, part: Part) {
   @passed.push((at, @current_tab()))
   style = @style()
   match mark {
-    :open_group(link) => @open_group(at, :tags, link)
-    :open_tab(label, title) if style == :tags =>
-      @open_tab(if label is some(text) { text } else { "tab {@tabs.size + 1}" }, title)
+    :open_group(link, items) => @open_group(at, :tags, link, items)
+    :open_tab(label, title) if style == :tags => @open_tab(label, title)
+    :bare_tab => if @is_between_tabs() { @open_tab(none, "") }
     :close_tab if style == :tags => @groups[@open[@open.size - 1]].current = none
     :close_group if style == :tags => _ = @open.pop()
     :open_tab(_, _) | :close_tab | :close_group => @report(at, "this isn't inside a group of tabs")
     :indented_tab(label, _) => {
       own_style: Style = :indented(part.indent, part.quote_depth)
-      if style != own_style { @open_group(at, own_style, "") }
+      if style != own_style { @open_group(at, own_style) }
       @open_tab(label, label)
     }
     :heading_tab(label, title) => {
-      if style != :headings { @open_group(at, :headings, "") }
+      if style != :headings { @open_group(at, :headings) }
       @open_tab(label, title)
     }
     :rule => if style == :headings { _ = @open.pop() }
   }
 }
 
-fn Reader.open_group(edit self, at: Size, style: Style, link: Str) {
+fn Reader.open_group(edit self, at: Size, style: Style, link: Str = "", items: [Str] = []) {
   parent = @current_tab()
   @open.push(@groups.size)
-  @groups.push(Group { at, style, link, parent })
+  @groups.push(Group { at, style, link, items: items.reversed().map(item => copy item), parent })
 }
 
-fn Reader.open_tab(edit self, take label: Text, title: Str) {
+fn Reader.open_tab(edit self, own_label: Str?, title: Str) {
   group = @open[@open.size - 1]
+  item = @groups[group].items.pop()
+  label: Text = if own_label is some(text) { text } else { item else "tab {@tabs.size + 1}" }
   is_in_output = @groups[group].parent is some(parent) and @tabs[parent].is_output
   is_output = is_in_output or listings.is_output_title(label) or listings.is_output_title(title)
   if not is_output { @groups[group].tabs.push(@tabs.size) }
