@@ -167,3 +167,8 @@ test "a here-string or a block comment that's never closed is reported" {
   expect findings_in("```pwsh\n{opener}\ncloud --text\n```")
     == ["2:1: this {what} is never closed [syntax]"]
 }
+
+test "a prompt in a quote or in a block comment isn't one" {
+  expect_only_typed("bash", ["echo \"Next:", "$ cloud --text", "\"", "cloud login --typed"])
+  expect_only_typed("pwsh", ["<#", ".EXAMPLE", "PS> cloud --text", "#>", "cloud login --typed"])
+}
