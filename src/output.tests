@@ -172,3 +172,26 @@ test "a prompt in a quote or in a block comment isn't one" {
   expect_only_typed("bash", ["echo \"Next:", "$ cloud --text", "\"", "cloud login --typed"])
   expect_only_typed("pwsh", ["<#", ".EXAMPLE", "PS> cloud --text", "#>", "cloud login --typed"])
 }
+
+// Each _ is some lines of text.
+const enclosures: List<(Text, Text)> = [
+  ("bash", "echo '_' && cloud login --typed"),
+  ("bash", "A=\"_\" cloud login --typed"),
+  ("bash", "echo \"$(echo '_')\""),
+  ("pwsh", "$a = '_'"),
+  ("pwsh", "Write-Host \"_\""),
+  ("pwsh", "<#_#>"),
+]
+
+test "no line in a script's quote or comment is a command, or hides one" (seed: u64) {
+  var rng = random.new(seed)
+  (info, enclosure) = each(enclosures)
+  inert = decoys.filter(line => not line.bytes.any(byte => byte is '\'' | '"' | '('))
+  text = draw_text(edit rng, inert + prompted_decoys + output_marks).join("\n")
+  block = enclosure.replace("_", "\n{text}\n") + "\ncloud login --typed"
+  expect_only_typed(info, block.lines().map(line => copy line))
+}
+
+test "a stray quote before a session's first prompt hides nothing" {
+  expect_only_typed("bash", ["Let's begin", "$ cloud login --typed"])
+}
