@@ -62,7 +62,7 @@ fn read_alone(block: Block, tool: Str) -> Listing {
 }
 
 // Returns the script and how many lines it takes, or none if it turns out to be a session. The text
-// of a here-document is neither a prompt nor a mark of output.
+// of a here-document, a quote or a comment is neither a prompt nor a mark of output.
 fn read_script(lines: [Line], margin: Size, dialect: Dialect) -> (shell.Script, Size)? {
   whole = shell.read_script(lines, dialect)
   text_rows = Set.of(whole.text_rows)

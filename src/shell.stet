@@ -19,8 +19,8 @@ pub data Command {
 pub data Script {
   commands: List<Command>,
   broken: Broken?,
-  text_rows: List<Size> = [],    // The lines of its here-documents, in order.
-  lacks_end_mark: Bool = false,  // One of them has no end mark, or only an indented one.
+  text_rows: List<Size> = [],    // The lines that begin in a here-document, a quote or a comment.
+  lacks_end_mark: Bool = false,  // A here-document has no end mark, or only an indented one.
 }
 
 // Something is never closed, so the lines from `unread` on have no commands.
@@ -245,9 +245,11 @@ fn Reader.continue_without_backslash(edit self, edit command: Command) -> Bool {
 fn Reader.skip_block_comment(edit self) -> Bool {
   at = @rest.at
   if @dialect is not :powershell or not @eat("<#") { return false }
+  first_row = @row
   loop {
     if @rest.text.find_bytes("#>") is some(end) {
       @skip(end + 2)
+      @note_text_after(first_row)
       return true
     }
 
@@ -316,9 +318,13 @@ fn Reader.find_end(edit self, document: HereDocument) -> Int? {
 
 // Goes to the start of the last of the next `count` lines.
 fn Reader.skip_text(edit self, count: Int) {
-  for _ in 0..count {
-    if @next_line() { @text_rows.push(@row) }
-  }
+  first_row = @row
+  for _ in 0..count { _ = @next_line() }
+  @note_text_after(first_row)
+}
+
+fn Reader.note_text_after(edit self, first_row: Size) {
+  for row in first_row + 1..=@row { @text_rows.push(row) }
 }
 
 // PowerShell's here-document is a word, from @' at the end of a line to '@ at the start of one.
@@ -394,13 +400,14 @@ fn Reader.read_word(edit self, closer: Closer) -> Word {
 
 fn Reader.read_quoted(edit self, edit word: Word, quote: u8) {
   opened_at = @rest.at
+  first_row = @row
   expands = quote == '"'
   @skip(1)
   loop {
     is_escape = expands and @peek() == @dialect.escape
     is_powershell_escape = @dialect is :powershell and @peek(1) is not none
     match @peek() {
-      some(byte) if byte == quote => return @skip(1)
+      some(byte) if byte == quote => break
       _ if is_escape and (@peek(1) is some('$' | '`' | '"' | '\\') or is_powershell_escape) => {
         @skip(1)
         @move_char_to(edit word)
@@ -416,6 +423,9 @@ fn Reader.read_quoted(edit self, edit word: Word, quote: u8) {
       }
     }
   }
+
+  @skip(1)
+  @note_text_after(first_row)
 }
 
 // Reads what begins with $, a backtick or a parenthesis.
