@@ -150,3 +150,14 @@ test "a label can have an angle bracket" {
 test "a longer rule ends a group of headings too" {
   expect findings_in("# [A](#tab/a)\n{create}# [B](#tab/b)\n{create}\n-----\n{delete}") == []
 }
+
+test "less common shell syntax isn't a mistake" {
+  line = each(
+    "cloud vm list `# All of them` \\\n  --quiet",
+    `cloud bucket copy $'it\'s' out`,
+    "cloud bucket copy <(date) out",
+    `cloud login -o "$@"`,
+    "cloud login 10>log",
+  )
+  expect findings_in(script(line)) == []
+}
