@@ -14,6 +14,8 @@ table Shell          | info: Str | escape: Str | prompt: Str    | second_prompt:
   powershell_session | "console" | "`"         | "PS C:\\Zoé> " | ">> "
 }
 
+fn Shell.is_posix(self) -> Bool { @escape == "\\" }
+
 const gaps: List<Text> = [
   " ",
   " ",
@@ -25,6 +27,14 @@ const gaps: List<Text> = [
   " 2>&1 ",
   " >'é\n€' ",
   " >\"$(\n date\n)\" ",
+]
+
+const posix_gaps: List<Text> = [
+  " `# it's so` ~\n  ",
+  " 10>log ",
+  " >| log ",
+  " < <(date) ",
+  ` >$'\'' `,
 ]
 
 const slipped_gaps: List<Text> = [" ^~ \n  ", " ^~ # é\n"]
@@ -41,7 +51,7 @@ const frames: List<Text> = [
 const margins: List<Text> = ["", "    ", "\t", "  > > "]
 
 // A word can be partly quoted, or broken by a continuation, and is still reported at its start.
-fn respelled(edit rng: Rng, word: Str) -> Text {
+fn respelled(edit rng: Rng, word: Str, shell: Shell) -> Text {
   if word.size < 2 or word.bytes.any(byte => byte is '<' | '[' | '$') { return word }
   start = word.first_chars(1)
   rest = word[start.size..]
@@ -49,6 +59,7 @@ fn respelled(edit rng: Rng, word: Str) -> Text {
     0 => "{start}'{rest}'"
     1 => "{start}\"{rest}\""
     2 => "{start}~\n{rest}"
+    3 if shell.is_posix() => "{start}$'{rest}'"
     else => word
   }
 }
@@ -60,7 +71,7 @@ fn lay_out(edit rng: Rng, words: [Word], shell: Shell) -> (Text, List<Code>) {
   var text = "{outside}{"^".repeat(words[0].mistakes.size)}{before[outside.size..]}{words[0].text}"
   var codes = copy words[0].mistakes
   for word in words[1..] {
-    spelling = respelled(edit rng, word.text)
+    spelling = respelled(edit rng, word.text, shell)
     is_long_option = spelling.starts_with("--") and spelling.get(2) is some('a'..='z')
     match rng.below(20) {
       0 => {
@@ -71,6 +82,7 @@ fn lay_out(edit rng: Rng, words: [Word], shell: Shell) -> (Text, List<Code>) {
         text.add("\n  ^")
         codes.push(:syntax)
       }
+      2 | 3 if shell.is_posix() => text.add(pick(edit rng, posix_gaps))
       else => text.add(pick(edit rng, gaps))
     }
 

@@ -39,3 +39,21 @@ test "each item of a list is checked" {
   expect items(parameter, word, "80,x").map(item => problem(parameter, item) is none)
     == [true, false]
 }
+
+test "whatever only a running shell knows is one word, and can be any value" {
+  value = each(
+    "$1",
+    "$@",
+    "$*",
+    "$#",
+    "$?",
+    "$$",
+    "$!",
+    `${#A}`,
+    "$((1 + 2))",
+    "`date`",
+    "<(date)",
+    ">(cat)",
+  )
+  expect problems("{each("--size", "--cpus", "--networks")} {value} -q") == []
+}
