@@ -24,7 +24,7 @@ pub data Part {
 pub type Content = prose(Line) | comment(Line) | code(Block)
 
 pub const blanks = ascii_set(" \t")
-const digits = ascii_set("0123456789")
+pub const digits = ascii_set("0123456789")
 
 pub fn Line.after(self, count: Int) -> Line { Line { at: @at + count, text: @text[count..] } }
 

@@ -1,6 +1,6 @@
 // Splits lines of shell into commands and words, as a shell would, and runs nothing.
 import ./findings { Finding }
-import ./markdown { Line, blanks }
+import ./markdown { Line, blanks, digits }
 
 pub type Piece =
   | literal(Text)
@@ -76,6 +76,7 @@ pub fn read_first(lines: [Line], dialect: Dialect = :posix) -> Script {
 
 pub const name_bytes = ascii_set_where(c => c is 'a'..='z' | 'A'..='Z' | '0'..='9' | '_')
 const redirection_bytes = ascii_set("<>&")
+const special_variables = ascii_set("@*#?$!")
 
 type Reader {
   lines: [Line],
@@ -167,7 +168,10 @@ fn Reader.read_commands(edit self, closer: Closer, opened_at: Size) {
   var command = Command {}, needs_more = false
   loop {
     @skip_blanks()
-    if @continue_line(edit command) or @skip_block_comment() { continue }
+    if @continue_line(edit command) or @skip_block_comment() or @skip_backtick_comment(closer) {
+      continue
+    }
+
     if @peek() is none | some('#') {
       if @continue_without_backslash(edit command) { continue }
       needs_more = needs_more and command.words.is_empty()
@@ -257,8 +261,22 @@ fn Reader.skip_block_comment(edit self) -> Bool {
   }
 }
 
+// `# …` comes to nothing, which makes it the way to comment on one line of a continued command.
+fn Reader.skip_backtick_comment(edit self, closer: Closer) -> Bool {
+  if @dialect is not :posix or closer is :backtick { return false }
+  comment = @rest.text.strip_prefix("`#") else return false
+  size = comment.find('`') else return false
+  @skip(size + 3)
+  true
+}
+
+// As in <(date), which is a word and not a redirection.
+fn Reader.is_at_process(self) -> Bool { @peek() is some('<' | '>') and @peek(1) == '(' }
+
 fn Reader.skip_redirection(edit self, closer: Closer) -> Bool {
-  if @peek() is some('0'..='9') and @rest.text[1..].starts_with("<<") { @skip(1) }
+  if @is_at_process() { return false }
+  descriptor = if @peek() == '&' { 1 } else { @rest.text.bytes.skip(0, digits) }
+  if @rest.text[descriptor..].starts_with("<<") { @skip(descriptor) }
   if @eat("<<") {
     if @eat("<") {
       @skip_blanks()
@@ -278,12 +296,12 @@ fn Reader.skip_redirection(edit self, closer: Closer) -> Bool {
     return true
   }
 
-  descriptor = if @peek() is some('0'..='9' | '&') { 1 } else { 0 }
   if @peek(descriptor) is not some('<' | '>') or bracketed_size(@rest.text[descriptor..]) > 0 {
     return false
   }
 
   @skip(@rest.text.bytes.skip(descriptor, redirection_bytes))
+  _ = @eat("|")
   @skip_blanks()
   _ = @read_word(closer)
   true
@@ -376,6 +394,7 @@ fn Reader.read_word(edit self, closer: Closer) -> Word {
     bracketed = bracketed_size(@rest.text)
     match byte {
       _ if bracketed > 0 => @move_to(edit word, bracketed)
+      _ if @is_at_process() => @read_expansion(edit word)
       ' ' | '\t' | ';' | '&' | '|' | ')' | '<' | '>' => break
       '`' if closer is :backtick => break
       _ if byte == @dialect.escape => {
@@ -385,7 +404,11 @@ fn Reader.read_word(edit self, closer: Closer) -> Word {
         @skip(1)
         @move_char_to(edit word)
       }
-      '\'' | '"' => @read_quoted(edit word, byte)
+      '\'' | '"' => @read_quoted(edit word, byte, has_escapes: byte == '"')
+      '$' if @dialect is :posix and @peek(1) == '\'' => {
+        @skip(1)
+        @read_quoted(edit word, '\'', has_escapes: true)
+      }
       '@'
         if @dialect is :powershell
           and @peek(1) is some('\'' | '"')
@@ -398,17 +421,18 @@ fn Reader.read_word(edit self, closer: Closer) -> Word {
   word
 }
 
-fn Reader.read_quoted(edit self, edit word: Word, quote: u8) {
+fn Reader.read_quoted(edit self, edit word: Word, quote: u8, has_escapes: Bool) {
   opened_at = @rest.at
   first_row = @row
   expands = quote == '"'
   @skip(1)
   loop {
-    is_escape = expands and @peek() == @dialect.escape
-    is_powershell_escape = @dialect is :powershell and @peek(1) is not none
+    is_escape = has_escapes and @peek() == @dialect.escape
+    can_be_escaped = @peek(1) is some(next)
+      and (next == quote or next is '$' | '`' | '\\' or @dialect is :powershell)
     match @peek() {
       some(byte) if byte == quote => break
-      _ if is_escape and (@peek(1) is some('$' | '`' | '"' | '\\') or is_powershell_escape) => {
+      _ if is_escape and can_be_escaped => {
         @skip(1)
         @move_char_to(edit word)
       }
@@ -432,7 +456,7 @@ fn Reader.read_quoted(edit self, edit word: Word, quote: u8) {
 fn Reader.read_expansion(edit self, edit word: Word) {
   start = @rest
   row = @row
-  if @eat("$(") or @eat("(") {
+  if @eat("$(") or @eat("(") or @eat("<(") or @eat(">(") {
     is_arithmetic = @peek() == '('
     document_count = @here_documents.size
     @read_commands(:parenthesis, start.at)
@@ -448,7 +472,8 @@ fn Reader.read_expansion(edit self, edit word: Word) {
   } else {
     @skip(1)
     if @dialect is :powershell { _ = @eat("env:") or @eat("Env:") }
-    name = @rest.text[..@rest.text.bytes.skip(0, name_bytes)]
+    is_special = @peek() is some(byte) and special_variables.has(byte)
+    name = @rest.text[..if is_special { 1 } else { @rest.text.bytes.skip(0, name_bytes) }]
     @skip(name.size)
     if name.is_empty() { return word.add("$") }
     if name != "RANDOM" { return word.pieces.push(:variable(name)) }
