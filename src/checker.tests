@@ -161,3 +161,15 @@ test "less common shell syntax isn't a mistake" {
   )
   expect findings_in(script(line)) == []
 }
+
+test "a command in braces or after a wrapper's value is checked" {
+  (info, start, end) = each(
+    ("pwsh", "if ($a) \{ ", " }"),
+    ("bash", "cleanup() \{ ", "; }"),
+    ("bash", "sudo --user ann ", ""),
+  )
+  expect findings_in("```{info}\n{start}cloud --x{end}\n```")
+    == ["2:{start.size + 7}: cloud has no option --x [unknown-option]"]
+}
+
+test "an array isn't a command" { expect findings_in(script("PACKAGES=(cloud curl jq)")) == [] }
