@@ -1,0 +1,78 @@
+// Puts generated commands in each place where a shell would run them, and in some where it
+// wouldn't.
+import random
+import ./options { Word, codes_in, draw_command }
+
+// A _ stands for the command.
+const posix_frames: List<Text> = [
+  "f() \{ _; }",
+  "f()\{ _; }",
+  "t () \{\n  _\n}",
+  "function f \{ _; }",
+  "function t() \{ _; }",
+  "true && \{\n  _\n}",
+  "for a in b\ndo\n  _\ndone",
+  "for a in \\\n  b; do # Each one.\n  echo done\n  _\ndone",
+  "if true; then\n  while false; do :; done\nelse\n  _\nfi",
+  "case $a in\n  b) _ ;;\nesac",
+  "A=(t --z $(_))",
+  "sudo --user ann --group staff _",
+  "sudo -iu t -H _",
+  "sudo -uann _",
+  "/usr/bin/env -C t --unset A B=1 _",
+  "watch --interval 5 -d _",
+  "/usr/bin/time -f %e _",
+  "exec -a name _",
+]
+
+const powershell_frames: List<Text> = [
+  "if ($a) \{ _ }",
+  "if($a)\{ echo }else\{ _ }",
+  "foreach ($a in $b) \{\n  _ }",
+  "try \{\n  if ($a) \{ echo }\n  _\n} catch \{}",
+  "1..3 | ForEach-Object \{ _ } | Out-Null",
+  "$a = if ($b) \{ _ }",
+  "[string]$a = _",
+  "$a.b = _",
+  "$a += _",
+  ".\\bin\\_",
+  "& _",
+]
+
+// Expects just the mistakes that the words are marked with, when they take the place of the _.
+fn expect_mistakes(tool: Str, words: [Word], source: Str) {
+  (before, some(after)) = source.cut('_') else panic("each frame has a place")
+  var text: Text = before, expected = List<Text>()
+  for word in words {
+    place = "{before.count("\n") + 1}:{(text.cut_last('\n').1 else text).char_count() + 1}"
+    expected.append(word.mistakes.map(code => "{place}: {code.label}"))
+    text.add("{word.text} ")
+  }
+
+  text.add(after)
+  expect [text] + codes_in(text, tool) == [text] + expected.sorted()
+}
+
+test "a command has the same findings wherever a script runs it" (seed: u64) {
+  var rng = random.new(seed)
+  (tool, words) = draw_command(edit rng)
+  for frame in posix_frames { expect_mistakes(tool, words, "```sh\n{frame}\n```") }
+  for frame in powershell_frames { expect_mistakes(tool, words, "```pwsh\n{frame}\n```") }
+}
+
+test "words that a shell wouldn't run have no findings" (seed: u64) {
+  var rng = random.new(seed)
+  (tool, words) = draw_command(edit rng)
+  unmarked = words.map(word => Word { text: word.text })
+  for block in [
+    "sh\nA=(_)",
+    "sh\ndeclare -a A+=(\n  a\n  _\n)",
+    "sh\necho \{ _ }",
+    "sh\nsudo -u t echo _",
+    "pwsh\n$a = @\{ _ }",
+    "pwsh\necho '\{' _",
+    "pwsh\n$a.b = 't' + _",
+  ] {
+    expect_mistakes(tool, unmarked, "```{block}\n```")
+  }
+}
