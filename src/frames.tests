@@ -25,6 +25,8 @@ const posix_frames: List<Text> = [
   "exec -a name _",
 ]
 
+const path = ".\\bin\\"  // It's part of the tool's word.
+
 const powershell_frames: List<Text> = [
   "if ($a) \{ _ }",
   "if($a)\{ echo }else\{ _ }",
@@ -35,7 +37,7 @@ const powershell_frames: List<Text> = [
   "[string]$a = _",
   "$a.b = _",
   "$a += _",
-  ".\\bin\\_",
+  "{path}_",
   "& _",
 ]
 
@@ -44,7 +46,8 @@ fn expect_mistakes(tool: Str, words: [Word], source: Str) {
   (before, some(after)) = source.cut('_') else panic("each frame has a place")
   var text: Text = before, expected = List<Text>()
   for word in words {
-    place = "{before.count("\n") + 1}:{(text.cut_last('\n').1 else text).char_count() + 1}"
+    line = (text.cut_last('\n').1 else text).trim_suffix(path)
+    place = "{before.count("\n") + 1}:{line.char_count() + 1}"
     expected.append(word.mistakes.map(code => "{place}: {code.label}"))
     text.add("{word.text} ")
   }

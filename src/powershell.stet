@@ -3,11 +3,12 @@
 import ./shell { Command, Piece, Word }
 
 // `$name = "value"` becomes `name="value"`, and `$name = program …` becomes a run of the program
-// and then `name=$(program …)`. Any other command is returned as it is.
+// and then `name=$(program …)`. A command that assigns nothing is returned as it is.
 pub fn rewrite(take command: Command) -> List<Command> {
-  first = command.words[0]
+  words = without_type(command.words)
+  first = words[0]
   [:variable(name), ..] = first.pieces else return [command]
-  right = right_side(command.words) else return [command]
+  right = right_side(words) else return [without_target(command)]
   [start, ..] = right else return [command]
 
   target: List<Piece> = [:literal("{name}=")]
@@ -21,6 +22,22 @@ pub fn rewrite(take command: Command) -> List<Command> {
     Command { ..command, words: right },
     Command { words: [Word { at: first.at, pieces: target + [result] }] },
   ]
+}
+
+// Drops the type from `[string]$name`.
+fn without_type(take words: List<Word>) -> List<Word> {
+  if words[0].pieces is [:literal(head), :variable(_), ..] and head.starts_with("[") {
+    _ = words[0].pieces.remove(0)
+  }
+
+  words
+}
+
+// What's assigned to something like `$vm.id` isn't followed, but the program is still run.
+fn without_target(take command: Command) -> Command {
+  [_, operator, program, ..] = command.words else return command
+  if operator.text() is not ("=" | "+=") or program.starts_quoted { return command }
+  Command { ..command, words: copy command.words[2..] }
 }
 
 // Returns the words after the = that follows the first word's variable, with or without spaces.

@@ -50,6 +50,14 @@ pub fn Word.without_head(self, count: Size) -> Word {
   Word { at: @at, pieces: start + @pieces[1..] }
 }
 
+// As in `{`, `else{` or `f(){`, but not the `@{` of a PowerShell table.
+pub fn Word.opens_braces(self) -> Bool {
+  text = @text()
+  not @starts_quoted and text.ends_with("\{") and not text.ends_with("@\{")
+}
+
+fn Word.closes_braces(self) -> Bool { not @starts_quoted and @head().starts_with("}") }
+
 fn Word.add(edit self, text: Str) {
   if edit @pieces.last() is some(:literal(last)) {
     last.add(text)
@@ -95,7 +103,7 @@ type Reader {
 type HereDocument { end_mark: Word, margin: Size? }
 
 // What ends the commands that are being read.
-type Closer = line_end | parenthesis | backtick
+type Closer = line_end | parenthesis | array_end | backtick
 
 type Unclosed { at: Size, what: Text }
 
@@ -186,7 +194,7 @@ fn Reader.read_commands(edit self, closer: Closer, opened_at: Size) {
       }
     }
 
-    if (closer is :parenthesis and @eat(")")) or (closer is :backtick and @eat("`")) {
+    if (closer is :parenthesis | :array_end and @eat(")")) or (closer is :backtick and @eat("`")) {
       return @finish(edit command)
     }
 
@@ -198,7 +206,11 @@ fn Reader.read_commands(edit self, closer: Closer, opened_at: Size) {
       @finish(edit command)
     } else {
       word = @read_word(closer)
-      command.words.push(word)
+      if @dialect is :powershell and (word.opens_braces() or word.closes_braces()) {
+        @finish(edit command)
+      } else if closer is not :array_end {
+        command.words.push(word)
+      }
     }
   }
 }
@@ -459,7 +471,11 @@ fn Reader.read_expansion(edit self, edit word: Word) {
   if @eat("$(") or @eat("(") or @eat("<(") or @eat(">(") {
     is_arithmetic = @peek() == '('
     document_count = @here_documents.size
-    @read_commands(:parenthesis, start.at)
+    is_array = @dialect is :posix
+      and start.text.starts_with("(")
+      and word.pieces is [:literal(head)]
+      and head.ends_with("=")
+    @read_commands(if is_array { :array_end } else { :parenthesis }, start.at)
     if is_arithmetic { @here_documents.truncate(document_count) }  // $((1 << n)) begins none.
   } else if @eat("`") {
     @read_commands(:backtick, start.at)

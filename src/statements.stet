@@ -15,36 +15,45 @@ pub data Assignment { name: Text, value: Word }
 const conditions = ["if", "elif", "while", "until", "!"]
 const keywords = ["then", "else", "do", "\{"]
 const declarations = ["export", "local", "readonly", "declare"]
-const wrappers = ["sudo", "env", "time", "nohup", "exec", "watch"]
 
-table takes_value(wrapper: Str, option: Str) -> Bool {
-  "sudo" or "env" | "-u" => true
-  "watch"         | "-n" => true
-  _               | _    => false
+// A program that runs the rest of its words, and those of its options that take a value.
+table Wrapper | letters: Str | long_options: Str {
+  sudo        | "CDgpu"      | "--chdir --close-from --group --prompt --user"
+  env         | "Cu"         | "--chdir --unset"
+  time        | "fo"         | "--format --output"
+  nohup       | ""           | ""
+  exec        | "a"          | ""
+  watch       | "n"          | "--interval"
+}
+
+fn Wrapper.takes_next_word(self, option: Str) -> Bool {
+  if option.starts_with("--") { return @long_options.words().has(option) }
+  option.bytes.find_where(letter => @letters.bytes.has(letter)) == option.size - 1
 }
 
 pub fn classify(command: shell.Command, tool: Str) -> Statement {
   from command
 
   var assignments = List<Assignment>(), may_fail = command.has_fallback
-  var wrapper = "", is_value = false
-  for index, word in command.words {
+  var wrapper: Wrapper? = none, is_value = false
+  words = without_function_name(command.words)
+  for index, word in words {
     text = word.text()
     if replace(edit is_value, false) or keywords.has(text) or declarations.has(text) { continue }
 
     if assignment(word) is some(found) {
       assignments.push(found)
-    } else if is_named(text, tool) {
+    } else if program_name(text) == tool {
       // Assignments before a program are for that program alone.
-      return :run(Run { words: command.words[index..], may_fail })
+      return :run(Run { words: words[index..], may_fail })
     } else if conditions.has(text) {
       may_fail = true
-    } else if wrappers.has(text) {
-      wrapper = text
+    } else if Wrapper.from_name(program_name(text)) is some(named) {
+      wrapper = named
     } else if text.starts_with("-") and index > 0 {
-      is_value = takes_value(wrapper, text)
+      is_value = wrapper is some(outer) and outer.takes_next_word(text)
     } else {
-      rest = command.words[index + 1..]
+      rest = words[index + 1..]
       return match text {
         "for" => :forget(rest.first_items(1).map(name => name.text()))
         "read" | "unset" => :forget(rest.map(name => name.text()))
@@ -56,9 +65,20 @@ pub fn classify(command: shell.Command, tool: Str) -> Statement {
   :assign(assignments)
 }
 
-fn is_named(program: Str, tool: Str) -> Bool {
-  (whole, file) = program.cut_last('/')
-  (file else whole).trim_suffix(".exe") == tool
+// The first command of a function can be on the line of its `f() {` or `function f {`.
+fn without_function_name(words: [Word]) -> [Word] {
+  brace = words.first_items(4).find_where(word => word.opens_braces()) else return words
+  heading = words[..=brace].map(word => word.text())
+  if heading[0] == "function" or heading.join("").ends_with("()\{") {
+    words[brace + 1..]
+  } else {
+    words
+  }
+}
+
+fn program_name(path: Str) -> Str {
+  start = (path.bytes.find_last_where(byte => byte is '/' | '\\') else -1) + 1
+  path[start..].trim_suffix(".exe")
 }
 
 fn assignment(word: Word) -> Assignment? {
