@@ -73,3 +73,14 @@ test "whatever a session prints, only what was typed is read" (output: List<Text
   printed = output.map(text => "t {text.replace("\n", "\nt ")}\n").join("")
   expect commands(each("console", "bash", ""), "$ t a\n{printed}$ t b") == ["t a", "t b"]
 }
+
+test "a session's loop is read to its end, however it's broken into lines" {
+  expect commands("console", "$ for x in a\n> do\n> t a\n> done").has("t a")
+  expect commands("console", "$ for x in a; do\n  t a\ndone").has("t a")
+  expect commands("console", "$ echo what to do\n> t a") == ["echo what to do"]
+}
+
+test "a redirection on a continued line isn't a second prompt" {
+  expect commands("console", "$ t a \\\n    {each(">", ">>")} out") == ["t a"]
+  expect commands("console", "$ t a \\\n  > --b") == ["t a --b"]
+}
