@@ -23,6 +23,8 @@ const posix_frames: List<Text> = [
   "watch --interval 5 -d _",
   "/usr/bin/time -f %e _",
   "exec -a name _",
+  "_ \\\n  > out \\\n  >> log",
+  "_; echo if for \{ do",
 ]
 
 const path = ".\\bin\\"  // It's part of the tool's word.
@@ -39,6 +41,8 @@ const powershell_frames: List<Text> = [
   "$a += _",
   "{path}_",
   "& _",
+  "_ `\n  > out",
+  "if ($a) \{\n  $b = @\{ c = 1 }\n  _\n}",
 ]
 
 // Expects just the mistakes that the words are marked with, when they take the place of the _.
@@ -77,5 +81,18 @@ test "words that a shell wouldn't run have no findings" (seed: u64) {
     "pwsh\n$a.b = 't' + _",
   ] {
     expect_mistakes(tool, unmarked, "```{block}\n```")
+  }
+}
+
+test "a command has the same findings wherever a session runs it, and output has none" (seed: u64) {
+  var rng = random.new(seed)
+  (tool, words) = draw_command(edit rng)
+  (prompt, second_prompt, frames) =
+    each(("$ ", "> ", posix_frames), ("PS> ", ">> ", powershell_frames))
+  margin = each("", second_prompt)
+  for frame in frames {
+    typed = frame.replace("\n", "\n{margin}")
+    output = "{second_prompt}t --text\nt --text"
+    expect_mistakes(tool, words, "```console\n{prompt}{typed}\n{output}\n```")
   }
 }

@@ -84,3 +84,8 @@ test "a redirection on a continued line isn't a second prompt" {
   expect commands("console", "$ t a \\\n    {each(">", ">>")} out") == ["t a"]
   expect commands("console", "$ t a \\\n  > --b") == ["t a --b"]
 }
+
+test "a session's loop that's never closed ends with its second prompts" {
+  expect commands("console", "$ for x in a; do\n> t a\nt b") == ["for x in a", "do", "t a"]
+  expect commands("console", "$ if t \\\n  a; then\nt b") == ["if t a", "then"]
+}
