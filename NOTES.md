@@ -35,6 +35,7 @@ Commands
 - A "not checked" line points to the start of the tool's word, path and all, in the command that comes first in the text. A tool that has no subcommands never gets one. A heading counts as prose, so a block under "## Output" can.
 - The tool is recognized at the start of a command, by any path, and after `sudo`, `env`, `time`, `nohup`, `exec` or `watch`. It isn't after any other, such as `timeout`, `xargs`, `ssh`, `trap` or `sh -c`. A command in braces needs a space after the `{`, or it's a placeholder.
 - A prompt only counts at the block's margin. A bare `#`, `%` or `>` isn't one. Nor is a line in a here-document, in a script's quote or block comment, or after its `# Output:`. What follows a `PS>` prompt is read as PowerShell.
+- In a session, a loop, an `if` or braces are read to their end, with or without second prompts. If they're never closed, only the lines with second prompts are. An indented `> file` that continues a line is a redirection, but `> --option` is a prompt.
 - `# Output:` doesn't end a script if it's in a here-document or a quote, or if the next line is a comment too, since the output is then taken to be in comments.
 - A quote, substitution or here-document that's never closed hides the rest of its script. That's a finding if the hidden lines mention the tool. So is nesting more than 200 deep.
 - A here-document's end mark that's indented further than its `<<` line only counts if no other follows. Once one has counted, or was missing, the rest of the block is taken to be written that way. PowerShell's `@'` and `@"` begin here-documents too.

@@ -111,7 +111,12 @@ fn entries(lines: [Line], margin: Size) -> (List<Line>, List<Entry>) {
   var bare = List<Line>(), found = List<Entry>()
   for row, line in lines {
     typed = typed_text(line, margin)
-    continued = after_second_prompt(line)
+    continued = if is_redirection(line, lines[..row], margin) {
+      none
+    } else {
+      after_second_prompt(line)
+    }
+
     bare.push(typed else continued else line)
     if typed is not none {
       found.push(Entry { row })
@@ -149,6 +154,15 @@ fn Listing.add_session(edit self, lines: [Line], margin: Size, is_powershell: Bo
   }
 }
 
+// Whether the line is an indented `> file` that continues the one before it.
+fn is_redirection(line: Line, earlier: [Line], margin: Size) -> Bool {
+  line.indent() > margin
+    and earlier.last() is some(last)
+    and last.text.trim_end().bytes.last() is some('\\' | '`')
+    and after_second_prompt(line) is some(rest)
+    and not rest.text.trim_start().starts_with("-")
+}
+
 // A shell prints `> ` before each line that continues a command, and PowerShell prints `>> `.
 fn after_second_prompt(line: Line) -> Line? {
   start = line.trimmed()
@@ -158,11 +172,11 @@ fn after_second_prompt(line: Line) -> Line? {
   if rest.text.starts_with(" ") { rest.after(1) } else { rest }
 }
 
-// Output can begin with `> ` too, so those lines only start commands in the body of a loop or an
-// if.
+// A loop that's never closed can't be told from its output, so it ends with its second prompts.
 fn Entry.read(self, lines: [Line], dialect: Dialect) -> shell.Script {
-  opens_body = lines[0].text.words().last() is some("do" | "then" | "\{")
-  if opens_body {
+  script = shell.read_first_block(lines, dialect)
+  if not script.is_in_block { return script }
+  if @prompted > 1 {
     shell.read_script(lines[..@prompted], dialect)
   } else {
     shell.read_first(lines, dialect)

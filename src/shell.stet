@@ -21,6 +21,7 @@ pub data Script {
   broken: Broken?,
   text_rows: List<Size> = [],    // The lines that begin in a here-document, a quote or a comment.
   lacks_end_mark: Bool = false,  // A here-document has no end mark, or only an indented one.
+  is_in_block: Bool = false,     // It ends inside a loop, an if or braces.
 }
 
 // Something is never closed, so the lines from `unread` on have no commands.
@@ -50,11 +51,8 @@ pub fn Word.without_head(self, count: Size) -> Word {
   Word { at: @at, pieces: start + @pieces[1..] }
 }
 
-// As in `{`, `else{` or `f(){`, but not the `@{` of a PowerShell table.
-pub fn Word.opens_braces(self) -> Bool {
-  text = @text()
-  not @starts_quoted and text.ends_with("\{") and not text.ends_with("@\{")
-}
+// As in `{`, `else{` or `f(){`.
+fn Word.opens_braces(self) -> Bool { not @starts_quoted and @text().ends_with("\{") }
 
 fn Word.closes_braces(self) -> Bool { not @starts_quoted and @head().starts_with("}") }
 
@@ -74,13 +72,20 @@ pub table Dialect | escape: u8 {
 
 // Reads every line as a command.
 pub fn read_script(lines: [Line], dialect: Dialect = :posix) -> Script {
-  read(lines, dialect, is_script: true)
+  read(lines, dialect, :all)
 }
 
 // Reads the first line and those that continue it. The rest may be output, and isn't looked at.
 pub fn read_first(lines: [Line], dialect: Dialect = :posix) -> Script {
-  read(lines, dialect, is_script: false)
+  read(lines, dialect, :first_line)
 }
+
+// Does the same, but goes on to the end of a loop, an if or braces that the first line opens.
+pub fn read_first_block(lines: [Line], dialect: Dialect) -> Script {
+  read(lines, dialect, :first_block)
+}
+
+type Extent = all | first_line | first_block
 
 pub const name_bytes = ascii_set_where(c => c is 'a'..='z' | 'A'..='Z' | '0'..='9' | '_')
 const redirection_bytes = ascii_set("<>&")
@@ -89,7 +94,7 @@ const special_variables = ascii_set("@*#?$!")
 type Reader {
   lines: [Line],
   dialect: Dialect,
-  is_script: Bool,
+  extent: Extent,
   row: Size = 0,
   rest: Line,  // What's left of the line at `row`.
   commands: List<Command> = [],
@@ -97,6 +102,7 @@ type Reader {
   // After one search for a better mark has failed, there are no more.
   lacks_end_mark: Bool = false,
   text_rows: List<Size> = [],
+  open_blocks: Int = 0,
 }
 
 // `margin` is how far its end mark may be indented, if there's a limit.
@@ -107,9 +113,9 @@ type Closer = line_end | parenthesis | array_end | backtick
 
 type Unclosed { at: Size, what: Text }
 
-fn read(lines: [Line], dialect: Dialect, is_script: Bool) -> Script {
+fn read(lines: [Line], dialect: Dialect, extent: Extent) -> Script {
   first = lines.first() else return Script { commands: [], broken: none }
-  var reader = Reader { lines, dialect, is_script, rest: first }
+  var reader = Reader { lines, dialect, extent, rest: first }
   loop {
     unread = reader.row
     complete = reader.commands.size
@@ -128,14 +134,21 @@ fn read(lines: [Line], dialect: Dialect, is_script: Bool) -> Script {
       return reader.into_script(Broken { finding, unread })
     }
 
-    if not is_script or not reader.next_line() { break }
+    goes_on = extent is :all or (extent is :first_block and reader.open_blocks > 0)
+    if not goes_on or not reader.next_line() { break }
   }
 
   reader.into_script(none)
 }
 
 fn Reader.into_script(take self, take broken: Broken?) -> Script {
-  Script { commands: @commands, broken, text_rows: @text_rows, lacks_end_mark: @lacks_end_mark }
+  Script {
+    commands: @commands,
+    broken,
+    text_rows: @text_rows,
+    lacks_end_mark: @lacks_end_mark,
+    is_in_block: @open_blocks > 0,
+  }
 }
 
 fn Reader.next_line(edit self) -> Bool {
@@ -167,7 +180,36 @@ fn Reader.move_char_to(edit self, edit word: Word) {
 
 fn Reader.finish(edit self, edit command: Command) {
   done = replace(edit command, Command {})
+  if @dialect is :posix { @open_blocks += blocks_opened(done.words) }
   if not done.words.is_empty() { @commands.push(done) }
+}
+
+// It's negative if the words close one. A keyword only counts where a command could begin.
+fn blocks_opened(words: [Word]) -> Int {
+  body = without_function_name(words)
+  var count = if body.size < words.size { 1 } else { 0 }
+  for word in body {
+    match word.head() {
+      "if" | "while" | "until" | "\{" => count += 1
+      "then" | "elif" | "else" | "do" | "!" | "time" => {}
+      "for" | "case" | "select" => return count + 1
+      "fi" | "done" | "esac" | "}" => return count - 1
+      else => break
+    }
+  }
+
+  count
+}
+
+// The first command of a function can be on the line of its `f() {` or `function f {`.
+pub fn without_function_name(words: [Word]) -> [Word] {
+  brace = words.first_items(4).find_where(word => word.opens_braces()) else return words
+  heading = words[..=brace].map(word => word.text())
+  if heading[0] == "function" or heading.join("").ends_with("()\{") {
+    words[brace + 1..]
+  } else {
+    words
+  }
 }
 
 fn Reader.read_commands(edit self, closer: Closer, opened_at: Size) {
@@ -206,12 +248,21 @@ fn Reader.read_commands(edit self, closer: Closer, opened_at: Size) {
       @finish(edit command)
     } else {
       word = @read_word(closer)
-      if @dialect is :powershell and (word.opens_braces() or word.closes_braces()) {
-        @finish(edit command)
-      } else if closer is not :array_end {
-        command.words.push(word)
-      }
+      if closer is not :array_end { @add_word(edit command, word) }
     }
+  }
+}
+
+// In PowerShell, a brace separates commands wherever it is, unless it begins a table.
+fn Reader.add_word(edit self, edit command: Command, take word: Word) {
+  opens = @dialect is :powershell and word.opens_braces()
+  closes = @dialect is :powershell and word.closes_braces()
+  if opens { @open_blocks += 1 }
+  if closes { @open_blocks -= 1 }
+  if closes or (opens and not word.text().ends_with("@\{")) {
+    @finish(edit command)
+  } else {
+    command.words.push(word)
   }
 }
 
@@ -250,7 +301,7 @@ fn Reader.continue_without_backslash(edit self, edit command: Command) -> Bool {
   next = @lines.get(@row + 1) else return false
   start = next.trimmed()
   is_option = start.text.starts_with("--") and start.text.get(2) is some('a'..='z')
-  is_open = @is_script and not command.words.is_empty() and @here_documents.is_empty()
+  is_open = @extent is :all and not command.words.is_empty() and @here_documents.is_empty()
   if not (is_open and is_option and next.indent() > 0) { return false }
 
   message = "this is cut off from its command, because the line before isn't continued"

@@ -36,7 +36,7 @@ pub fn classify(command: shell.Command, tool: Str) -> Statement {
 
   var assignments = List<Assignment>(), may_fail = command.has_fallback
   var wrapper: Wrapper? = none, is_value = false
-  words = without_function_name(command.words)
+  words = shell.without_function_name(command.words)
   for index, word in words {
     text = word.text()
     if replace(edit is_value, false) or keywords.has(text) or declarations.has(text) { continue }
@@ -63,17 +63,6 @@ pub fn classify(command: shell.Command, tool: Str) -> Statement {
   }
 
   :assign(assignments)
-}
-
-// The first command of a function can be on the line of its `f() {` or `function f {`.
-fn without_function_name(words: [Word]) -> [Word] {
-  brace = words.first_items(4).find_where(word => word.opens_braces()) else return words
-  heading = words[..=brace].map(word => word.text())
-  if heading[0] == "function" or heading.join("").ends_with("()\{") {
-    words[brace + 1..]
-  } else {
-    words
-  }
 }
 
 fn program_name(path: Str) -> Str {
