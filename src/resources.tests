@@ -179,3 +179,9 @@ test "naming a container's contents in many nested tabs doesn't multiply the pat
     `455:24: group "<group>" was deleted on line 452 [already-deleted]`,
   ]
 }
+
+test "a pipeline that looks for a resource before creating it isn't out of order" {
+  expect findings_in(
+    script("cloud vm start a | grep -q up || cloud vm create a\ncloud vm delete a")
+  ) == []
+}
