@@ -2,6 +2,7 @@
 // wouldn't.
 import random
 import ./options { Word, codes_in, draw_command }
+import ./testing { findings_in }
 
 // A _ stands for the command.
 const posix_frames: List<Text> = [
@@ -95,4 +96,42 @@ test "a command has the same findings wherever a session runs it, and output has
     output = "{second_prompt}t --text\nt --text"
     expect_mistakes(tool, words, "```console\n{prompt}{typed}\n{output}\n```")
   }
+}
+
+fn count_for_missing_machine(block: Str) -> Int {
+  findings_in("```{block.replace("_", "cloud vm start a")}\n```").size
+}
+
+test "a step may fail anywhere in what a script tests, and nowhere else" {
+  step = each("_", "_ | grep a", "echo a |\n  _", "A=$(_)", "[ -n \"$(_)\" ]")
+  for frame in [
+    "_ || :",
+    "if _; then :; fi",
+    "if : && _; then :; fi",
+    "until _ &&\n:; do :; done",
+    "if :; then :; elif ! _; then :; fi",
+    "f() \{ if _; then :; fi; }",
+  ] {
+    expect count_for_missing_machine("sh\n{frame.replace("_", step)}") == 0
+  }
+
+  for frame in [
+    "_",
+    ": || _",
+    "_; : || :",
+    "_\n: || :",
+    "_ && : || :",
+    "if :; then _; fi",
+    "while :\ndo _\ndone",
+    "echo if && _",
+    "! : && _",
+  ] {
+    expect count_for_missing_machine("sh\n{frame.replace("_", step)}") == 1
+  }
+}
+
+test "a step may fail in PowerShell's conditions, and not in their blocks" {
+  keyword = each("if ", "if", "while ", "if ($a) \{ } elseif ")
+  expect count_for_missing_machine("pwsh\n{keyword}(-not (_)) \{ }") == 0
+  expect count_for_missing_machine("pwsh\n{keyword}($a) \{ _ }") == 1
 }
