@@ -52,7 +52,7 @@ Resources
 - "Isn't created until" names the next creation on the reader's own path.
 - A placeholder is followed by its spelling. If the tutorial creates it nowhere, in any tab, it's the reader's own, and using it isn't a finding.
 - An id that's captured from a command's output isn't known to be that command's resource. Deleting by it needs a `deletes` comment.
-- Loops, branches and functions are read once, in the order that they're written. A command that's followed by `||`, or is the condition of an `if` or a `while`, is never out of order.
+- Loops, branches and functions are read once, in the order that they're written. A command is never out of order if it follows `!`, or is anywhere in a pipeline that's followed by `||` or in the condition of an `if` or a `while`.
 - A name is only the same resource if it's in the same containers. They're the first of each kind that the command names, or else the selected ones.
 - Creating or ensuring something in a selected container that's been deleted is reported at the new resource's name, once for each such container around it. A delete counts even if the container was never created. Otherwise one that was never created is reported only where it's selected, and a step that uses or deletes something in a selected container is judged by that thing alone.
 - A container takes along what the reader's own path has named by then. Anything else in it was never created, for that reader. If telling those readers apart takes more than 50 cases, all are told that it went with its container.

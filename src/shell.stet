@@ -11,8 +11,8 @@ pub data Word { at: Size, pieces: List<Piece>, starts_quoted: Bool = false }
 
 pub data Command {
   words: List<Word> = [],
-  slips: List<Finding> = [],   // Mistakes in how its lines are continued.
-  has_fallback: Bool = false,  // It's followed by ||.
+  slips: List<Finding> = [],  // Mistakes in how its lines are continued.
+  is_tested: Bool = false,    // It's part of a condition, or of a pipeline that's followed by ||.
 }
 
 // Commands are in the order that they'd run, so one in $(…) comes before the one that it's in.
@@ -178,10 +178,47 @@ fn Reader.move_char_to(edit self, edit word: Word) {
   @move_to(edit word, @rest.text.first_chars(1).size)
 }
 
-fn Reader.finish(edit self, edit command: Command) {
+// What follows a command: |, &&, ||, or anything else.
+type Joint = pipe | and_then | or_else | end
+
+// `first` is the index of its first command, counting those in substitutions.
+type Pipeline { first: Size, is_condition: Bool = false }
+
+fn Reader.read_joint(edit self) -> Joint {
+  if @eat("||") { return :or_else }
+  if @eat("&&") { return :and_then }
+  if @eat("|&") or @eat("|") { return :pipe }
+  @skip(1)
+  :end
+}
+
+fn Reader.finish(edit self, edit command: Command, edit pipeline: Pipeline, joint: Joint = :end) {
   done = replace(edit command, Command {})
   if @dialect is :posix { @open_blocks += blocks_opened(done.words) }
+  if begins_condition(done.words) { pipeline.is_condition = true }
   if not done.words.is_empty() { @commands.push(done) }
+  if joint is :pipe { return }
+
+  if pipeline.is_condition or joint is :or_else {
+    for edit tested in @commands[pipeline.first..] { tested.is_tested = true }
+  }
+
+  pipeline = Pipeline {
+    first: @commands.size,
+    is_condition: pipeline.is_condition and joint is not :end,
+  }
+}
+
+// The words that a command can follow.
+pub const keywords = ["if", "elif", "while", "until", "then", "else", "do", "!", "\{"]
+
+fn begins_condition(words: [Word]) -> Bool {
+  for word in without_function_name(words) {
+    if word.head() is "if" | "elif" | "elseif" | "while" | "until" { return true }
+    if not keywords.has(word.head()) { break }
+  }
+
+  false
 }
 
 // It's negative if the words close one. A keyword only counts where a command could begin.
@@ -191,10 +228,9 @@ fn blocks_opened(words: [Word]) -> Int {
   for word in body {
     match word.head() {
       "if" | "while" | "until" | "\{" => count += 1
-      "then" | "elif" | "else" | "do" | "!" | "time" => {}
       "for" | "case" | "select" => return count + 1
       "fi" | "done" | "esac" | "}" => return count - 1
-      else => break
+      other => if other != "time" and not keywords.has(other) { break }
     }
   }
 
@@ -215,7 +251,7 @@ pub fn without_function_name(words: [Word]) -> [Word] {
 fn Reader.read_commands(edit self, closer: Closer, opened_at: Size) {
   max_depth 200  // Deeper input is reported, and can't overflow the stack.
 
-  var command = Command {}, needs_more = false
+  var command = Command {}, pipeline = Pipeline { first: @commands.size }, needs_more = false
   loop {
     @skip_blanks()
     if @continue_line(edit command) or @skip_block_comment() or @skip_backtick_comment(closer) {
@@ -224,8 +260,7 @@ fn Reader.read_commands(edit self, closer: Closer, opened_at: Size) {
 
     if @peek() is none | some('#') {
       if @continue_without_backslash(edit command) { continue }
-      needs_more = needs_more and command.words.is_empty()
-      @finish(edit command)
+      if not needs_more { @finish(edit command, edit pipeline) }
       @skip_here_documents()
       if closer is :line_end and not needs_more { return }
       if @next_line() { continue }
@@ -237,33 +272,33 @@ fn Reader.read_commands(edit self, closer: Closer, opened_at: Size) {
     }
 
     if (closer is :parenthesis | :array_end and @eat(")")) or (closer is :backtick and @eat("`")) {
-      return @finish(edit command)
+      return @finish(edit command, edit pipeline)
     }
 
     if @skip_redirection(closer) { continue }
     if @peek() is some(';' | '&' | '|' | ')') {
-      command.has_fallback = @eat("||")
-      needs_more = command.has_fallback or @eat("&&") or @eat("|")
-      if not needs_more { @skip(1) }
-      @finish(edit command)
+      joint = @read_joint()
+      needs_more = joint is not :end
+      @finish(edit command, edit pipeline, joint)
     } else {
       word = @read_word(closer)
-      if closer is not :array_end { @add_word(edit command, word) }
+      if @pass_brace(word) {
+        @finish(edit command, edit pipeline)
+      } else if closer is not :array_end {
+        command.words.push(word)
+      }
+
+      needs_more = false
     }
   }
 }
 
-// In PowerShell, a brace separates commands wherever it is, unless it begins a table.
-fn Reader.add_word(edit self, edit command: Command, take word: Word) {
-  opens = @dialect is :powershell and word.opens_braces()
-  closes = @dialect is :powershell and word.closes_braces()
-  if opens { @open_blocks += 1 }
-  if closes { @open_blocks -= 1 }
-  if closes or (opens and not word.text().ends_with("@\{")) {
-    @finish(edit command)
-  } else {
-    command.words.push(word)
-  }
+// Counts a PowerShell brace, and returns whether it separates commands, as all but a table's @{ do.
+fn Reader.pass_brace(edit self, word: Word) -> Bool {
+  if @dialect is not :powershell { return false }
+  if word.opens_braces() { @open_blocks += 1 }
+  if word.closes_braces() { @open_blocks -= 1 }
+  word.closes_braces() or (word.opens_braces() and not word.text().ends_with("@\{"))
 }
 
 // Goes on to the next line if this one has only an escape left. A shell wouldn't do so if there

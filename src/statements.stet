@@ -12,8 +12,6 @@ pub data Run { words: [Word], may_fail: Bool }
 
 pub data Assignment { name: Text, value: Word }
 
-const conditions = ["if", "elif", "while", "until", "!"]
-const keywords = ["then", "else", "do", "\{"]
 const declarations = ["export", "local", "readonly", "declare"]
 
 // A program that runs the rest of its words, and those of its options that take a value.
@@ -34,20 +32,21 @@ fn Wrapper.takes_next_word(self, option: Str) -> Bool {
 pub fn classify(command: shell.Command, tool: Str) -> Statement {
   from command
 
-  var assignments = List<Assignment>(), may_fail = command.has_fallback
+  var assignments = List<Assignment>()
   var wrapper: Wrapper? = none, is_value = false
   words = shell.without_function_name(command.words)
   for index, word in words {
     text = word.text()
-    if replace(edit is_value, false) or keywords.has(text) or declarations.has(text) { continue }
+    if replace(edit is_value, false) or shell.keywords.has(text) or declarations.has(text) {
+      continue
+    }
 
     if assignment(word) is some(found) {
       assignments.push(found)
     } else if program_name(text) == tool {
       // Assignments before a program are for that program alone.
+      may_fail = command.is_tested or words[..index].any(earlier => earlier.text() == "!")
       return :run(Run { words: words[index..], may_fail })
-    } else if conditions.has(text) {
-      may_fail = true
     } else if Wrapper.from_name(program_name(text)) is some(named) {
       wrapper = named
     } else if text.starts_with("-") and index > 0 {
