@@ -121,3 +121,10 @@ test "a synopsis isn't one more value, and has no options after -- or in its num
 test "an option that's left to fill in takes no value after its own" {
   expect values("cloud vm delete a {each("--<option>=1", "--$FLAG=1")} b") == "NAME=a NAME=b"
 }
+
+test "a placeholder can have an apostrophe, and a synopsis can have choices" {
+  expect problems("cloud vm start <name (optional)> --x")
+    == ["--x: cloud vm start has no option --x"]
+  expect problems("cloud vm create NAME [--size (small|large)]") == []
+  expect problems("cloud vm start <your vm's name>") == []
+}
