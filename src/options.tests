@@ -114,7 +114,20 @@ type Writer {
   is_synopsis: Bool = false,
 }
 
-const placeholders: List<Text> = ["<a value>", "$UNSET", "YOUR_VALUE"]
+const placeholders: List<Text> = ["<a value>", "<the vm's id (if any)>", "$UNSET", "YOUR_VALUE"]
+
+// A _ stands for an option.
+const synopses: List<Text> = [
+  "[_]",
+  "[_=X]",
+  "[-v | _ -1]",
+  "[-v, _]",
+  "[ _ X ]",
+  "[_ (a|b)]",
+  `[_ "A B"]`,
+  "[_ X [X ...]]",
+  "[-v [_ X]]",
+]
 
 const values: List<Text> =
   placeholders + ["7", "7", "red", "-1", "-", "née", "7,red", "x,1.5", "a=b"]
@@ -222,13 +235,17 @@ fn Writer.add_options(edit self, edit rng: Rng) {
       3 => {
         is_known = @is_careful or rng.chance(0.5)
         name = if is_known { option.name } else { "--{@draw_unknown(edit rng)}" }
-        form = pick(edit rng, ["[_]", "[_=X]", "[-v | _ -1]"])
+        form = pick(edit rng, synopses)
         @add(form.replace("_", name), if is_known { [] } else { [:unknown_option] })
         @is_synopsis = true
       }
       4 => {
         @add(pick(edit rng, ["...", "--<option>=7"]))
         @is_abridged = true
+      }
+      5 if rng.chance(0.3) => {
+        @add(pick(edit rng, ["[OPTIONS]", "[global flags...]"]))
+        @is_synopsis = true
       }
       else => @add_option(edit rng, option)
     }
