@@ -1,7 +1,7 @@
 // Recognizes the text that a writer leaves for the reader to fill in.
 
 const brackets = ascii_set("<>[]\{}")
-const brackets_and_dots = ascii_set("<>[]\{}.")
+const synopsis_edges = ascii_set("<>[]\{}. ")
 
 // Whether it has <name>, [name], {name} or an ellipsis anywhere in it.
 pub fn is_marked(text: Str) -> Bool {
@@ -21,12 +21,13 @@ pub fn is_omission(text: Str) -> Bool { text is "..." | "…" | "[...]" | "$@" |
 // Whether the word is like [--size SIZE] or [OPTIONS]. A line that has one shows how a command is
 // used, and isn't a step for the reader to take.
 pub fn is_synopsis(text: Str) -> Bool {
-  inner = text.trim_chars(brackets_and_dots).lower_ascii()
+  inner = text.trim_chars(synopsis_edges).lower_ascii()
   is_bracketed = text.get(0) is some(first) and brackets.has(first)
-  is_bracketed and (inner.starts_with("-") or inner is "option" | "options" | "flags" | "args")
+  is_options = inner is "option" | "args" or inner.words().last() is some("options" | "flags")
+  is_bracketed and (inner.starts_with("-") or is_options)
 }
 
-const synopsis_marks = ascii_set("<>[]\{}.=| ")
+const synopsis_marks = ascii_set("<>[]\{}(),.=| ")
 
 // Returns the options that are named in a word such as [--a=X | --b]. A lone - and a negative
 // number are values.

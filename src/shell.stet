@@ -464,6 +464,7 @@ const braces = ascii_set("\{}")
 // with, or 0. It's kept in one word, whatever a shell would make of it. `<in >out` and `[ -f x ]`
 // aren't placeholders, as their spaces show.
 fn bracketed_size(text: Str) -> Size {
+  if text.starts_with("[-") or text.starts_with("[ --") { return synopsis_size(text) }
   if text.strip_prefix("\{\{") is some(inner) {
     end = inner.bytes.find_in_or_end(braces)
     return if inner[end..].starts_with("}}") { end + 4 } else { 0 }
@@ -477,13 +478,44 @@ fn bracketed_size(text: Str) -> Size {
   }
 
   (inner, _) = text[1..].cut_in(set)
-  is_plain = not inner.bytes.any(b => b is '"' | '\'' | '$' | '`' | '(' | ';')
   is_tight = not inner.is_empty() and inner == inner.trim()
-  if is_plain and is_tight and text[1 + inner.size..].starts_with(closer) {
+  if is_tight and text[1 + inner.size..].starts_with(closer) and is_prose(inner) {
     inner.size + 2
   } else {
     0
   }
+}
+
+// Prose can have an apostrophe inside a word, or an aside, but none of a shell's other marks.
+fn is_prose(text: Str) -> Bool {
+  for at, byte in text.bytes {
+    before = text.get(at - 1) else '<'
+    is_apostrophe = before.is_letter() and text.get(at + 1) is some('a'..='z' | 'S')
+    match byte {
+      '"' | '$' | '`' | ';' => return false
+      '\'' if not is_apostrophe => return false
+      '(' if not (before == ' ' or before.is_letter()) => return false
+      else => {}
+    }
+  }
+
+  true
+}
+
+// This keeps a line of unclosed brackets from being searched once for each of them.
+const max_synopsis_depth = 20
+
+// A synopsis such as [--tags "TAG" [TAG ...]] goes on to its matching bracket.
+fn synopsis_size(text: Str) -> Size {
+  var depth = 0
+  for at, byte in text.bytes {
+    if byte == '[' { depth += 1 }
+    if byte == ']' { depth -= 1 }
+    if depth == 0 { return at + 1 }
+    if depth > max_synopsis_depth { break }
+  }
+
+  0
 }
 
 fn Reader.read_word(edit self, closer: Closer) -> Word {
