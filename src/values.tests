@@ -57,3 +57,7 @@ test "whatever only a running shell knows is one word, and can be any value" {
   )
   expect problems("{each("--size", "--cpus", "--networks")} {value} -q") == []
 }
+
+test "a comma in a substitution or a placeholder doesn't separate names" {
+  expect problems("--networks {each(`"$(ls | paste -sd, -)"`, "<one,two,three>")}") == []
+}
