@@ -61,3 +61,23 @@ test "whatever only a running shell knows is one word, and can be any value" {
 test "a comma in a substitution or a placeholder doesn't separate names" {
   expect problems("--networks {each(`"$(ls | paste -sd, -)"`, "<one,two,three>")}") == []
 }
+
+test "an unknown name stays whole in a list, a variable or a path, and hides no other name" {
+  name = each(
+    "$U",
+    "$(a b,c,d e/f)",
+    "`a b,c,d e/f`",
+    `${U:-a b,c,d/e}`,
+    "<a b,c,d e/f>",
+    `{{ a b,c,d/e }}`,
+    "$(a $(b) c,d,e)",
+  )
+  commands = each(
+    "cloud network create _ --range r\ncloud vm create a --networks default,_,x\ncloud vm delete a",
+    "cloud vm create _\nALL=\"_\tx\"\ncloud vm delete $ALL",
+    "cloud bucket create _\ncloud bucket delete _\ncloud bucket copy bucket://_/a b",
+  )
+  findings = findings_in(script(commands.replace("_", name)))
+  complaint = if commands.contains("bucket") { "\"{name}\" was deleted" } else { "\"x\" was never" }
+  expect findings is [finding] and finding.contains(complaint)
+}
