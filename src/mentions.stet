@@ -88,7 +88,7 @@ fn names_in(value: Value, text: Str) -> List<Str> {
 
   values.items(value.parameter, value.word, text).filter_map(item => {
     name = if value.parameter.prefix is some(prefix) {
-      (try item.strip_prefix(prefix)).cut('/').0
+      placeholders.split(try item.strip_prefix(prefix), ["/"])[0]
     } else {
       item
     }

@@ -36,3 +36,36 @@ pub fn options_in(synopsis: Str) -> List<Str> {
     part.starts_with("-") and part != "--" and part.get(1) is some(second) and not second.is_digit()
   })
 }
+
+table closer(opener: u8) -> u8? {
+  '<'  => '>'
+  '['  => ']'
+  '{'  => '}'
+  '('  => ')'
+  '`'  => '`'
+  else => none
+}
+
+// Splits a value at each of the separators, apart from those inside a <placeholder> or a
+// $(substitution).
+pub fn split(text: Str, separators: [Str]) -> List<Str> {
+  from text
+
+  var items = List<Str>(), start: Size = 0, closers = List<u8>()
+  for at, byte in text.bytes {
+    if at < start { continue }
+    if closers.is_empty()
+        and separators.first_where(each_one => text.bytes[at..].starts_with(each_one))
+          is some(separator) {
+      items.push(text[start..at])
+      start = at + separator.size
+    } else if closers.last() == byte {
+      _ = closers.pop()
+    } else if closer(byte) is some(expected) {
+      closers.push(expected)
+    }
+  }
+
+  items.push(text[start..])
+  items
+}

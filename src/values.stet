@@ -8,10 +8,15 @@ import ./typos
 pub fn items(parameter: Parameter, word: Word, value: Str) -> List<Str> {
   from value
 
-  is_split =
-    not word.starts_quoted and word.pieces is [:variable(_)] and not placeholders.is_marked(value)
-  if parameter.takes is :many and is_split and not value.has('$') { return value.words().list() }
-  if parameter.separator is some(separator) { value.split_text(separator) } else { [value] }
+  if parameter.takes is :many and not word.starts_quoted and word.pieces is [:variable(_)] {
+    return placeholders.split(value, [" ", "\t", "\n"]).filter(item => not item.is_empty())
+  }
+
+  if parameter.separator is some(separator) {
+    placeholders.split(value, [separator])
+  } else {
+    [value]
+  }
 }
 
 // Says what's wrong with one item of a value, if anything is.
