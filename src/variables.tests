@@ -61,3 +61,9 @@ test "a variable that nothing checked depends on costs nothing, however it varie
   groups = List.filled_by(40, n => group([("a{n}", script("PATH=$PATH:{n}")), ("b{n}", "")]))
   expect findings_in(groups.join("") + script("cloud vm ssh $VM -- echo $PATH")) == []
 }
+
+test "a variable is followed when it's added to, or spelled in another case in PowerShell" {
+  expect findings_in(script("VM=a\nVM+=-1\ncloud vm create $VM\ncloud vm delete a-1")) == []
+  expect findings_in("```pwsh\n$vmName = 'a'\ncloud vm create a\ncloud vm delete $VMName\n```")
+    == []
+}
