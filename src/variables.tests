@@ -67,3 +67,25 @@ test "a variable is followed when it's added to, or spelled in another case in P
   expect findings_in("```pwsh\n$vmName = 'a'\ncloud vm create a\ncloud vm delete $VMName\n```")
     == []
 }
+
+// Each gives the word in the last column the value a-1.
+const spellings: List<(Text, Text, Text)> = [
+  ("sh", "V=a; V+=-1", "$V"),
+  ("sh", `V=a W=1; export V+="-$W"`, `${V}`),
+  ("sh", "export W V=a-1 X", "$V"),
+  ("sh", "V=a-1; export V cloud X", "$V"),
+  ("sh", "typeset -r V=a-1", "$V"),
+  ("sh", "V=a-1; v=b", "$V"),
+  ("pwsh", "$v = 'a'; $v += '-1'", "$v"),
+  ("pwsh", "$v=''; $v+='a-1'", "$v"),
+  ("pwsh", "$vm = 'b'; $VM = 'a-1'", "$vm"),
+  ("pwsh", "$w = 'a'; $v = \"$W-1\"", "$V"),
+  ("pwsh", "[string]$v = 'a'", `"$($v)-1"`),
+  ("pwsh", "$ENV:V = 'a'", `"${env:V}-1"`),
+]
+
+test "a variable has the value that its shell would give it" {
+  (info, assignments, word) = each(spellings)
+  expect findings_in("```{info}\n{assignments}\ncloud vm start {word}\n```")
+    == [`3:16: vm "a-1" was never created [never-created]`]
+}
