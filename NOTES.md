@@ -44,6 +44,7 @@ Commands
 - Options can't be abbreviated, and a subcommand's options have to come after it. `...` stands for options and arguments, and not for a subcommand.
 - An option that needs a value takes the next word, unless that's unquoted and either begins with `--` or is exactly another option. One that takes many stops at any option, or at a synopsis such as `[--size SIZE]`. Nothing after `--` is an option.
 - After an unknown option, a word that may be its value is only taken as an argument if a required one is missing, and surplus arguments aren't reported.
+- A variable that's assigned in PowerShell can then be spelled in any case, and `$env:NAME` is `$NAME`.
 - A list isn't split inside brackets or backticks.
 - Where an option's real choices are in capitals, a word in capitals is only a placeholder if it begins with `YOUR_` or `MY_`, or is the option's own name.
 

@@ -46,7 +46,7 @@ pub fn check(tool: Tool, source: Str) -> Outcome {
 
 fn Checker.apply(edit self, effect: Effect, route: [Preference]) {
   match effect {
-    :assign(assignment) => @variables.assign(assignment.name, assignment.value, route)
+    :assign(assignment) => @variables.assign(assignment, route)
     :forget(name) => @variables.forget(name, route)
     :run(run) => {
       for value in run.values { @check_value(value, route) }

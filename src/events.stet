@@ -96,7 +96,7 @@ pub fn without_idle_assignments(take events: List<Event>) -> List<Event> {
     match event.effect {
       :run(run) => for value in run.values { needed.extend(variables_in(value.word)) }
       :assign(assignment) => {
-        if not needed.has(assignment.name) { continue }
+        if not needed.has(assignment.name.lower_ascii()) { continue }
         needed.extend(variables_in(assignment.value))
       }
       :forget(_) => {}
@@ -109,6 +109,7 @@ pub fn without_idle_assignments(take events: List<Event>) -> List<Event> {
   kept
 }
 
+// They're in lower case, since PowerShell ignores it.
 fn variables_in(word: shell.Word) -> List<Text> {
-  word.pieces.filter_map(piece => if piece is :variable(name) { copy name } else { none })
+  word.pieces.filter_map(piece => if piece is :variable(name) { name.lower_ascii() } else { none })
 }

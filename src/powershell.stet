@@ -8,20 +8,18 @@ pub fn rewrite(take command: Command) -> List<Command> {
   words = without_type(command.words)
   first = words[0]
   [:variable(name), ..] = first.pieces else return [command]
-  right = right_side(words) else return [without_target(command)]
+  (operator, right) = right_side(words) else return [without_target(command)]
   [start, ..] = right else return [command]
 
-  target: List<Piece> = [:literal("{name}=")]
   is_value = right.size == 1 and (start.starts_quoted or not start.is_literal())
-  if is_value {
-    return [Command { words: [Word { at: first.at, pieces: target + start.pieces }] }]
+  target: List<Piece> = [:literal("{name}{operator}")]
+  value: List<Piece> = if is_value { start.pieces } else { [:computed("${name}")] }
+  assignment = Command {
+    words: [Word { at: first.at, pieces: target + value }],
+    ignores_case: true,
   }
 
-  result: Piece = :computed("${name}")
-  [
-    Command { ..command, words: right },
-    Command { words: [Word { at: first.at, pieces: target + [result] }] },
-  ]
+  if is_value { [assignment] } else { [Command { ..command, words: right }, assignment] }
 }
 
 // Drops the type from `[string]$name`.
@@ -40,15 +38,17 @@ fn without_target(take command: Command) -> Command {
   Command { ..command, words: copy command.words[2..] }
 }
 
-// Returns the words after the = that follows the first word's variable, with or without spaces.
-fn right_side(words: [Word]) -> List<Word>? {
+// Returns the = or += that follows the first word's variable, with or without spaces, and the
+// words after it.
+fn right_side(words: [Word]) -> (Text, List<Word>)? {
   var rest = copy words
   _ = rest[0].pieces.remove(0)
   if rest[0].pieces.is_empty() { _ = rest.remove(0) }
-  if not (try rest.first()).head().starts_with("=") { return none }
+  operator = if (try rest.first()).head().starts_with("+") { "+=" } else { "=" }
+  if not rest[0].head().starts_with(operator) { return none }
 
   // Whether the value was quoted is lost here, so it's taken to be if nothing follows it.
-  rest[0] = Word { ..rest[0].without_head(1), starts_quoted: rest.size == 1 }
-  if rest[0].pieces.is_empty() { _ = rest.remove(0) }
-  rest
+  rest[0] = Word { ..rest[0].without_head(operator.size), starts_quoted: rest.size == 1 }
+  if rest[0].pieces.is_empty() and words.size > 1 { _ = rest.remove(0) }
+  (operator, rest)
 }

@@ -11,8 +11,9 @@ pub data Word { at: Size, pieces: List<Piece>, starts_quoted: Bool = false }
 
 pub data Command {
   words: List<Word> = [],
-  slips: List<Finding> = [],  // Mistakes in how its lines are continued.
-  is_tested: Bool = false,    // It's part of a condition, or of a pipeline that's followed by ||.
+  slips: List<Finding> = [],   // Mistakes in how its lines are continued.
+  is_tested: Bool = false,     // It's part of a condition, or of a pipeline that's followed by ||.
+  ignores_case: Bool = false,  // In the name of the variable that it assigns.
 }
 
 // Commands are in the order that they'd run, so one in $(…) comes before the one that it's in.
@@ -87,9 +88,13 @@ pub fn read_first_block(lines: [Line], dialect: Dialect) -> Script {
 
 type Extent = all | first_line | first_block
 
-pub const name_bytes = ascii_set_where(c => c is 'a'..='z' | 'A'..='Z' | '0'..='9' | '_')
+const name_bytes = ascii_set_where(c => c is 'a'..='z' | 'A'..='Z' | '0'..='9' | '_')
 const redirection_bytes = ascii_set("<>&")
 const special_variables = ascii_set("@*#?$!")
+
+pub fn is_name(text: Str) -> Bool {
+  not text.is_empty() and text.bytes.all(b => name_bytes.has(b))
+}
 
 type Reader {
   lines: [Line],
@@ -586,6 +591,11 @@ fn Reader.read_quoted(edit self, edit word: Word, quote: u8, has_escapes: Bool) 
 fn Reader.read_expansion(edit self, edit word: Word) {
   start = @rest
   row = @row
+  if @dialect is :powershell and wrapped_variable(start.text) is some(name) {
+    @skip("$($)".size + name.size)
+    return word.pieces.push(:variable(name))
+  }
+
   if @eat("$(") or @eat("(") or @eat("<(") or @eat(">(") {
     is_arithmetic = @peek() == '('
     document_count = @here_documents.size
@@ -601,11 +611,12 @@ fn Reader.read_expansion(edit self, edit word: Word) {
     (inner, after) = @rest.text.cut('}')
     if after is none { fail Unclosed { at: start.at, what: "brace" } }
     @skip(inner.size + 1)
-    if inner.bytes.all(b => name_bytes.has(b)) { return word.pieces.push(:variable(inner)) }
+    name = inner[@scope_size(inner)..]
+    if is_name(name) { return word.pieces.push(:variable(name)) }
     if inner.starts_with("\{") { _ = @eat("}") }
   } else {
     @skip(1)
-    if @dialect is :powershell { _ = @eat("env:") or @eat("Env:") }
+    @skip(@scope_size(@rest.text))
     is_special = @peek() is some(byte) and special_variables.has(byte)
     name = @rest.text[..if is_special { 1 } else { @rest.text.bytes.skip(0, name_bytes) }]
     @skip(name.size)
@@ -615,4 +626,16 @@ fn Reader.read_expansion(edit self, edit word: Word) {
 
   written: Text = if row == @row { start.text[..@rest.at - start.at] } else { "{start.text}…" }
   word.pieces.push(:computed(written))
+}
+
+// Returns the name in PowerShell's $($name).
+fn wrapped_variable(text: Str) -> Str? {
+  rest = try text.strip_prefix("$($")
+  size = rest.bytes.skip(0, name_bytes)
+  if size > 0 and rest.get(size) == ')' { rest[..size] } else { none }
+}
+
+// PowerShell's $env:NAME is taken for $NAME.
+fn Reader.scope_size(self, name: Str) -> Size {
+  if @dialect is :powershell and name.starts_with_no_case_ascii("env:") { 4 } else { 0 }
 }

@@ -10,9 +10,9 @@ pub type Statement =
 // A run of the tool. `words` begins with its name. It may fail if the script tests whether it did.
 pub data Run { words: [Word], may_fail: Bool }
 
-pub data Assignment { name: Text, value: Word }
+pub data Assignment { name: Text, value: Word, ignores_case: Bool }
 
-const declarations = ["export", "local", "readonly", "declare"]
+const declarations = ["export", "local", "readonly", "declare", "typeset"]
 
 // A program that runs the rest of its words, and those of its options that take a value.
 table Wrapper | letters: Str | long_options: Str {
@@ -37,11 +37,11 @@ pub fn classify(command: shell.Command, tool: Str) -> Statement {
   words = shell.without_function_name(command.words)
   for index, word in words {
     text = word.text()
-    if replace(edit is_value, false) or shell.keywords.has(text) or declarations.has(text) {
-      continue
-    }
+    if replace(edit is_value, false) or shell.keywords.has(text) { continue }
 
-    if assignment(word) is some(found) {
+    if declarations.has(text) {
+      return :assign(words[index..].filter_map(later => assignment(later, command.ignores_case)))
+    } else if assignment(word, command.ignores_case) is some(found) {
       assignments.push(found)
     } else if program_name(text) == tool {
       // Assignments before a program are for that program alone.
@@ -69,8 +69,11 @@ fn program_name(path: Str) -> Str {
   path[start..].trim_suffix(".exe")
 }
 
-fn assignment(word: Word) -> Assignment? {
-  (name, some(_)) = word.head().cut('=') else return none
-  if name.is_empty() or not name.bytes.all(b => shell.name_bytes.has(b)) { return none }
-  Assignment { name, value: word.without_head(name.size + 1) }
+fn assignment(word: Word, ignores_case: Bool) -> Assignment? {
+  (target, some(_)) = word.head().cut('=') else return none
+  name = target.trim_suffix("+")
+  if not shell.is_name(name) { return none }
+  var value = word.without_head(target.size + 1)
+  if name != target { value.pieces.insert(0, :variable(name)) }
+  Assignment { name, value, ignores_case }
 }

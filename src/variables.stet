@@ -1,6 +1,7 @@
 // The values that shell variables have, on every path at once.
 import ./routes { Case, Preference, Varying }
 import ./shell { Piece, Word }
+import ./statements { Assignment }
 
 // Where a part isn't known, `text` has what was written for it, such as $USER, and isn't exact.
 pub data Expansion { text: Text, is_exact: Bool }
@@ -8,11 +9,17 @@ pub data Expansion { text: Text, is_exact: Bool }
 pub type Variables {
   values: Map<Text, Varying<Expansion>> = Map(),
   computations: Map<Text, Int> = Map(),  // How often each has been assigned.
+  caseless: Map<Text, Text> = Map(),     // The names that PowerShell assigned, by their lower case.
 }
 
 pub fn Variables.new() -> Variables { Variables {} }
 
 fn unknown(name: Str) -> Expansion { Expansion { text: "${name}", is_exact: false } }
+
+// Returns the spelling under which the variable's value is kept.
+fn Variables.spelling(self, name: Str) -> Text {
+  if @values.has(name) { name } else { @caseless.get(name.lower_ascii()) else name }
+}
 
 // Returns what the word comes to for the readers on `route`.
 pub fn Variables.expand(self, word: Word, route: [Preference]) -> List<Case<Expansion>> {
@@ -33,7 +40,10 @@ pub fn Variables.expand(self, word: Word, route: [Preference]) -> List<Case<Expa
 }
 
 fn Variables.expand_piece(self, piece: Piece, route: [Preference]) -> List<Case<Expansion>> {
-  if piece is :variable(name) and @values.get(name) is some(varying) { return varying.on(route) }
+  if piece is :variable(name) and @values.get(@spelling(name)) is some(varying) {
+    return varying.on(route)
+  }
+
   [
     Case {
       route: copy route,
@@ -47,7 +57,11 @@ pub fn Variables.forget(edit self, name: Str, route: [Preference]) {
   if edit @values.get(name) is some(varying) { varying.set(route, unknown(name)) }
 }
 
-pub fn Variables.assign(edit self, name: Str, take word: Word, route: [Preference]) {
+pub fn Variables.assign(edit self, assignment: Assignment, route: [Preference]) {
+  name: Text = if assignment.ignores_case { @spelling(assignment.name) } else { assignment.name }
+  if assignment.ignores_case { @caseless[name.lower_ascii()] = name }
+
+  var word = copy assignment.value
   for edit piece in word.pieces {
     // $RANDOM gives another name each time, so the second is told apart as $RANDOM#2.
     if edit piece is :computed(written) {
