@@ -72,3 +72,13 @@ test "every line is where it says that it is" (fragments: List<Fragment>) {
     for line in lines { expect source[line.at..].starts_with(line.text) }
   }
 }
+
+test "a block is found after two bullets, and a session in a quote" {
+  expect blocks("1. - ```sh\n     x\n     ```\n\n```sh\ny\n```") == ["sh: x", "sh: y"]
+  expect blocks("> Run:\n>\n>     $ x \\\n>       y") == [": $ x \\|  y"]
+}
+
+test "a comment can follow a bullet, and isn't one between double backticks" {
+  expect blocks("- <!--\n  ```sh\n  x\n  ```\n  -->") == []
+  expect comments("Write ``<!-- a -->``.") == []
+}
