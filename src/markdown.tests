@@ -82,3 +82,32 @@ test "a comment can follow a bullet, and isn't one between double backticks" {
   expect blocks("- <!--\n  ```sh\n  x\n  ```\n  -->") == []
   expect comments("Write ``<!-- a -->``.") == []
 }
+
+// What its first line begins with, and what the others do.
+table Container | first: Str | rest: Str {
+  bullet        | "- "       | "  "
+  number        | "10. "     | "    "
+  quote         | "> "       | "> "
+}
+
+test "blocks are the same in any lists and quotes, and hide nothing after them" (
+  containers: List<Container>,
+) {
+  (content, block) = each(
+    ("```sh\nx\n  y\n```", "sh: x|  y"),
+    ("a\n\n    $ x\n      y\nb", ": $ x|  y"),
+    ("a\n\n## b\n    $ x\nc", ": $ x"),
+    ("<!--\n```sh\nx\n```\n-->\n~~~sh\ny\n~~~", "sh: y"),
+  )
+  first = containers.map(container => container.first).join("")
+  rest = containers.map(container => container.rest).join("")
+  expect blocks("{first}{content.replace("\n", "\n{rest}")}\n\n```sh\nz\n```") == [block, "sh: z"]
+}
+
+test "inline code ends at as many backticks as began it" {
+  size = each(1..4)
+  marks = "`".repeat(size)
+  inner = "`".repeat(each(0, size - 1, size + 1))
+  code = "{marks} a {inner}{each(" ", "\n")}b <!-- c --> {marks}"
+  expect comments("Write {code} <!-- d -->") == ["d"]
+}
