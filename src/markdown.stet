@@ -16,12 +16,24 @@ pub data Part {
   indent: Size,      // Inside its quotes.
   quote_depth: Size,
   follows_blank: Bool,
-  starts_in_code: Bool,  // It's prose that goes on with the last line's `inline code`.
+  code_span: CodeSpan,  // For prose, the `inline code` that the last line left open.
   content: Content,
 }
 
 // A line of prose is trimmed, is never blank, and doesn't begin with a comment.
 pub type Content = prose(Line) | comment(Line) | code(Block)
+
+// Follows `inline code` through prose. It ends at a run of as many backticks as began it.
+pub data CodeSpan { backticks: Size = 0 }
+
+pub fn CodeSpan.is_open(self) -> Bool { @backticks > 0 }
+
+// Call this for each byte of the text in turn.
+pub fn CodeSpan.pass(edit self, text: Str, at: Size) {
+  if text[at] != '`' or text.get(at - 1) == '`' { return }
+  run = text[at..].bytes.skip(0, "`")
+  if not @is_open() { @backticks = run } else if run == @backticks { @backticks = 0 }
+}
 
 pub const blanks = ascii_set(" \t")
 pub const digits = ascii_set("0123456789")
@@ -92,12 +104,29 @@ pub fn bullet_size(text: Str) -> Size {
   if is_mark and end > number + 1 { end } else { 0 }
 }
 
-type Fence { at: Size, marks: Str, info: Str, indent: Size }
+// Returns what follows the bullets that begin a line and any quote marks among them, with its
+// column inside those quotes, and how many of them there are.
+fn Line.without_markers(self) -> (Line, Size, Size) {
+  var rest = @trimmed(), column = @indent(), quote_depth: Size = 0
+  loop {
+    bullet = bullet_size(rest.text)
+    if bullet == 0 { return (rest, column, quote_depth) }
+    (inside, depth) = rest.after(bullet).unquoted(rest.text.size)
+    column = if depth > 0 { inside.indent() } else { column + bullet }
+    quote_depth += depth
+    rest = inside.trimmed()
+  }
+}
+
+pub fn is_heading(text: Str) -> Bool {
+  text.cut_in(blanks).0 is "#" | "##" | "###" | "####" | "#####" | "######"
+}
+
+// `quote_depth` only counts the quotes that begin after a bullet on its line.
+type Fence { at: Size, marks: Str, info: Str, indent: Size, quote_depth: Size }
 
 fn opening_fence(line: Line) -> Fence? {
-  item = line.trimmed()
-  bullet = bullet_size(item.text)
-  rest = item.after(bullet)
+  (rest, indent, quote_depth) = line.without_markers()
   info = match try rest.text.get(0) {
     '`' => rest.text.trim_start_chars("`")
     '~' => rest.text.trim_start_chars("~")
@@ -108,7 +137,7 @@ fn opening_fence(line: Line) -> Fence? {
   is_inline_code = marks.starts_with("`") and info.has('`')
   if marks.size < 3 or is_inline_code { return none }
 
-  Fence { at: rest.at, marks, info: info.trim(), indent: line.indent() + bullet }
+  Fence { at: rest.at, marks, info: info.trim(), indent, quote_depth }
 }
 
 fn Fence.is_closed_by(self, line: Line) -> Bool {
@@ -119,10 +148,10 @@ fn Fence.is_closed_by(self, line: Line) -> Bool {
 type Reader {
   lines: List<Line>,
   next: Size = 0,
-  first: Size = 0,              // The line that began what's being read.
-  quote_depth: Size = 0,        // Of that line.
-  follows_blank: Bool = false,  // There's been a blank line since the last part.
-  is_in_code: Bool = false,     // The last part left `inline code` open.
+  first: Size = 0,                    // The line that began what's being read.
+  quote_depth: Size = 0,              // Of that line.
+  follows_blank: Bool = false,        // There's been a blank line since the last part.
+  code_span: CodeSpan = CodeSpan {},  // As the last part left it.
   parts: List<Part> = [],
   findings: List<Finding> = [],
 }
@@ -149,7 +178,7 @@ pub fn parse(source: Str) -> (List<Part>, List<Finding>) {
   (reader.parts, reader.findings)
 }
 
-fn Reader.add(edit self, indent: Size, take content: Content, starts_in_code: Bool = false) {
+fn Reader.add(edit self, indent: Size, take content: Content, code_span: CodeSpan = CodeSpan {}) {
   from content
 
   @parts.push(Part {
@@ -157,23 +186,24 @@ fn Reader.add(edit self, indent: Size, take content: Content, starts_in_code: Bo
     indent,
     quote_depth: @quote_depth,
     follows_blank: @follows_blank,
-    starts_in_code,
+    code_span,
     content,
   })
 
   @follows_blank = false
-  @is_in_code = false
+  @code_span = CodeSpan {}
 }
 
 fn Reader.read_fenced(edit self, fence: Fence, indent: Size) {
   from fence
 
+  quote_depth = @quote_depth + fence.quote_depth
   var lines = List<Line>()
   loop {
     // The rest of the document is probably prose, so none of it is taken for code.
     whole = @lines.get(@next) else return @never_closed(fence.at, "code block")
-    (line, depth) = whole.unquoted(@quote_depth)
-    if depth < @quote_depth { break }  // A block ends with the quote that it's in.
+    (line, depth) = whole.unquoted(quote_depth)
+    if depth < quote_depth { break }  // A block ends with the quote that it's in.
     @next += 1
     if fence.is_closed_by(line) { break }
     lines.push(line.dedented(fence.indent))
@@ -184,8 +214,9 @@ fn Reader.read_fenced(edit self, fence: Fence, indent: Size) {
 
 // Indentation alone may also mean a list or a tab, so it's only code if it begins with a prompt.
 fn Reader.starts_indented_session(self, line: Line) -> Bool {
-  follows_blank = @next == 1 or @lines[@next - 2].text.is_blank()
-  follows_blank and line.indent() >= 4 and prompts.size(line.trimmed().text) is not none
+  if line.indent() < 4 or prompts.size(line.trimmed().text) is none { return false }
+  previous = (@lines.get(@first - 1) else return true).unquoted(@quote_depth).0.text.trim()
+  previous.is_empty() or is_heading(previous)
 }
 
 fn Reader.read_indented(edit self, first: Line) {
@@ -193,8 +224,10 @@ fn Reader.read_indented(edit self, first: Line) {
 
   indent = first.indent()
   var lines: List<Line> = [first.dedented(indent)]
-  while @lines.get(@next) is some(line) and (line.text.is_blank() or line.indent() >= indent) {
-    if opening_fence(line) is not none { break }
+  while @lines.get(@next) is some(whole) {
+    (line, depth) = whole.unquoted(@quote_depth)
+    is_inside = depth == @quote_depth and (line.text.is_blank() or line.indent() >= indent)
+    if not is_inside or opening_fence(line) is not none { break }
     lines.push(line.dedented(indent))
     @next += 1
   }
@@ -214,11 +247,11 @@ table Comment | opener: Str | closer: Str {
 }
 
 // Finds the first comment in a line that isn't inside `inline code`.
-fn find_comment(text: Str, starts_in_code: Bool = false) -> (Size, Comment)? {
-  var is_in_code = starts_in_code
+fn find_comment(text: Str, start: CodeSpan = CodeSpan {}) -> (Size, Comment)? {
+  var code_span = start
   for at, byte in text.bytes {
-    if byte == '`' { is_in_code = not is_in_code }
-    if is_in_code or byte is not ('<' | '{') { continue }
+    code_span.pass(text, at)
+    if code_span.is_open() or byte is not ('<' | '{') { continue }
     for kind in Comment.all {
       if text[at..].starts_with(kind.opener) { return (at, kind) }
     }
@@ -244,27 +277,28 @@ fn Reader.read_prose(edit self, whole: Line) {
 
   line = whole.trimmed()
   indent = whole.indent()
+  text_at = line.without_markers().0.at
 
   // Inline code can be wrapped, but a blank line, a list item or a line's opening comment ends it.
-  var is_in_code = @is_in_code
-    and not @follows_blank
+  is_wrapped = not @follows_blank
     and bullet_size(line.text) == 0
     and find_comment(line.text) is not some((0, _))
+  var code_span = if is_wrapped { @code_span } else { CodeSpan {} }
   var rest = line, has_prose = false
   loop {
-    comment = find_comment(rest.text, is_in_code)
+    comment = find_comment(rest.text, code_span)
     if not has_prose and not rest.text.is_empty() and comment is not some((0, _)) {
-      @add(indent, :prose(rest), is_in_code)
+      @add(indent, :prose(rest), code_span)
       has_prose = true
     }
 
     (start, kind) = comment else break
-    is_in_code = false
+    code_span = CodeSpan {}
     opened_at = rest.at + start
     rest = rest.after(start + kind.opener.size)
     loop {
       (text, after) = rest.text.cut_text(kind.closer)
-      if after is none and opened_at != line.at { return }
+      if after is none and opened_at != text_at { return }
       @add(indent, :comment(Line { at: rest.at, text }.trimmed()))
       if after is not none {
         rest = rest.after(text.size + kind.closer.size).trimmed()
@@ -276,5 +310,6 @@ fn Reader.read_prose(edit self, whole: Line) {
     }
   }
 
-  @is_in_code = is_in_code != (rest.text.count("`") % 2 == 1)
+  for at in 0..rest.text.size { code_span.pass(rest.text, at) }
+  @code_span = code_span
 }

@@ -59,7 +59,7 @@ const callouts = [":::", "!!! ", "??? ", "???+ "]
 
 // Whether the line is a heading or other markup that never shares a paragraph.
 fn stands_alone(text: Str) -> Bool {
-  is_heading = text.cut_in(markdown.blanks).0 is "#" | "##" | "###" | "####" | "#####" | "######"
+  is_heading = markdown.is_heading(text)
   is_rule = text.size >= 3 and text.bytes.all(byte => rule_bytes.has(byte))
   is_row = text.starts_with("|") and text.ends_with("|")
   is_callout = callouts.any(mark => text.starts_with(mark))

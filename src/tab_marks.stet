@@ -1,5 +1,5 @@
 // Recognizes the marks that documentation sites put around tabs.
-import ./markdown { Line, blanks }
+import ./markdown { CodeSpan, Line, blanks }
 
 // A tab's label links it to tabs in other groups. Its title is what a reader sees, and may differ.
 pub type Mark =
@@ -18,15 +18,18 @@ pub type Mark =
 
 // Returns the marks in a line of `source`'s prose, each with its offset. A tag that begins the line
 // always counts, since the backtick before it may have been a stray one.
-pub fn find(source: Str, line: Line, starts_in_code: Bool = false) -> List<(Size, Mark)> {
+pub fn find(source: Str, line: Line, start: CodeSpan = CodeSpan {}) -> List<(Size, Mark)> {
   if whole_line_mark(line.text) is some(mark) { return [(line.at, mark)] }
 
-  var marks = List<(Size, Mark)>(), is_in_code = starts_in_code and tag(source[line.at..]) is none
+  var marks = List<(Size, Mark)>()
+  var code_span = if tag(source[line.at..]) is none | some(:bare_tab) { start } else { CodeSpan {} }
   for index, byte in line.text.bytes {
-    if byte == '`' { is_in_code = not is_in_code }
+    code_span.pass(line.text, index)
 
     // A tag's attributes may go on to later lines, so it's read from the source.
-    if not is_in_code and byte is '<' | '{' and tag(source[line.at + index..]) is some(mark) {
+    if not code_span.is_open()
+        and byte is '<' | '{'
+        and tag(source[line.at + index..]) is some(mark) {
       is_repeat = index > 0 and line.text[index - 1] == '{'  // {{< has matched already.
       if not is_repeat { marks.push((line.at + index, mark)) }
     }

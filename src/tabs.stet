@@ -99,7 +99,7 @@ fn is_underline(part: Part, earlier: [Part]) -> Bool {
 // Leaves out the marks in the line's comments, which are the first of the `later` parts.
 fn marks_in(source: Str, part: Part, later: [Part]) -> List<(Size, Mark)> {
   :prose(line) = part.content else return []
-  var marks = tab_marks.find(source, line, part.starts_in_code), next = 0
+  var marks = tab_marks.find(source, line, part.code_span), next = 0
   marks.retain(((at, _)) => {
     while later.get(next)?.content is some(:comment(comment)) and comment.at <= at {
       if at < comment.at + comment.text.size { return false }

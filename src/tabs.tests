@@ -53,7 +53,8 @@ test "labels link groups, unless the groups say otherwise" {
 }
 
 test "marks in code and in prose aren't tabs" {
-  source = "Press <Tab>, or write `<Tabs>` or `` ` <Tabs>``.\n```\n<Tabs>\n=== \"A\"\n```\nTitle\n===\n@a"
+  source =
+    "Press <Tab>, or write `<Tabs>` or `` ` <Tabs>``.\n```\n<Tabs>\n=== \"A\"\n```\nTitle\n===\n@a"
   expect paths(source) == ["a"] and problems(source) == []
 }
 
