@@ -165,3 +165,7 @@ test "a tab's tag in inline code isn't one, wherever the code is wrapped" {
 test "a stray backtick doesn't hide a tag that begins its line" {
   expect findings_in(group([("A", "Press `.\n"), ("Output", stale)])) == []
 }
+
+test "a block that's folded under the title Output is output" {
+  expect findings_in("<details><summary>Output</summary>\n\n{script("cloud is ready")}") == []
+}
