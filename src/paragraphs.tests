@@ -169,3 +169,27 @@ test "a stray backtick doesn't hide a tag that begins its line" {
 test "a block that's folded under the title Output is output" {
   expect findings_in("<details><summary>Output</summary>\n\n{script("cloud is ready")}") == []
 }
+
+test "the words before a block count as a reader sees them, in any markup" {
+  (words, hides_block) = each(
+    ("Output", true),
+    ("Sample output:", true),
+    ("The output looks like this", true),
+    ("Choose the output", false),
+    ("Run this for output like a table", false),
+    ("Set `--output` like this", false),
+  )
+  emphasis = each("~", "**~**", "_~_", "<b>~</b>", "<em>~</em>")
+  wrapper = each(
+    "~",
+    "~\n=====",
+    "~\n---",
+    "<p class=\"a\">~</p>",
+    "<details open>\n<summary>~</summary>",
+    `??? example "~"`,
+    ":::note[~]",
+    "::: tip ~",
+  )
+  marked = words.words().map(word => emphasis.replace("~", word)).join(" ")
+  expect findings_in("{wrapper.replace("~", marked)}\n\n{stale}").is_empty() == hides_block
+}
