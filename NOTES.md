@@ -31,7 +31,7 @@ Files
 - A code block or a comment that's never closed is a finding, and nothing after it is read. So are tab tags that don't pair up, though reading goes on.
 
 Commands
-- Comments, bullets, hard line breaks and extra spaces aren't among the words that introduce a block. Nor is the prose in an "Output" tab.
+- Comments, bullets, emphasis, formatting tags such as `<summary>`, a callout's mark, a heading's underline, hard line breaks and extra spaces aren't among the words that introduce a block. Nor is the prose in an "Output" tab.
 - A "not checked" line points to the start of the tool's word, path and all, in the command that comes first in the text. A tool that has no subcommands never gets one. A heading counts as prose, so a block under "## Output" can.
 - The tool is recognized at the start of a command, by any path, and after `sudo`, `env`, `time`, `nohup`, `exec` or `watch`. It isn't after any other, such as `timeout`, `xargs`, `ssh`, `trap` or `sh -c`. A command in braces needs a space after the `{`, or it's a placeholder.
 - A prompt only counts at the block's margin. A bare `#`, `%` or `>` isn't one. Nor is a line in a here-document, in a script's quote or block comment, or after its `# Output:`. What follows a `PS>` prompt is read as PowerShell.

@@ -222,9 +222,12 @@ const output_phrases = [
   "output will",
 ]
 
+const emphasis = ascii_set("*_")
+
 // Whether the prose says that output comes next, and isn't telling the reader to run something.
 fn announces_output(lead_in: Str) -> Bool {
-  sentence = last_sentence(lead_in).lower_ascii()
+  words = last_sentence(lead_in).words().map(word => word.trim_chars(emphasis))
+  sentence = words.join(" ").lower_ascii()
   is_instruction = words_of(sentence).first() is some("run" | "enter" | "use" | "to")
   is_output_title(sentence)
     or (not is_instruction and output_phrases.any(phrase => sentence.contains(phrase)))

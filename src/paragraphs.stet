@@ -18,6 +18,7 @@ pub fn Paragraph.end(edit self) { @is_open = false }
 pub fn Paragraph.add(edit self, part: Part, line: Str) {
   from line
 
+  if @is_open and is_underline(line) { return @end() }
   if @is_continued_by(part, line) { return @lines.push(line) }
 
   text = without_markers(line)
@@ -57,6 +58,11 @@ fn Paragraph.is_continued_by(self, part: Part, text: Str) -> Bool {
 const rule_bytes = ascii_set("-=*_ ")
 const callouts = [":::", "!!! ", "??? ", "???+ "]
 
+// It makes a heading of the paragraph above it.
+fn is_underline(text: Str) -> Bool {
+  text.size >= 3 and text[0] is '=' | '-' and text.bytes.all(byte => byte == text[0])
+}
+
 // Whether the line is a heading or other markup that never shares a paragraph.
 fn stands_alone(text: Str) -> Bool {
   is_heading = markdown.is_heading(text)
@@ -74,11 +80,40 @@ fn is_wrapper(text: Str) -> Bool {
 
 const hard_breaks = ["\\ ", "<br>", "<br/>", "<br />"]
 
-// Returns its words with one space between them, and without its comments.
+// Returns its words with one space between them, and without its comments or formatting tags.
 pub fn Paragraph.text(self) -> Text {
   var text = markdown.without_comments("{@lines.join(" ")} ")
   for mark in hard_breaks { text = text.replace(mark, " ") }
-  after_tabs(text).words().list().join(" ")
+  without_formatting(callout_title(text) else after_tabs(text)).words().list().join(" ")
+}
+
+const callout_marks = ascii_set(":!?+ ")
+const title_marks = ascii_set(" \"[]")
+
+// Returns the title in `!!! note "Title"` or `:::note[Title]`.
+fn callout_title(text: Str) -> Str? {
+  if not callouts.any(mark => text.starts_with(mark)) { return none }
+  (kind, rest) = text.trim_start_chars(callout_marks).cut_in(title_marks)
+  title = (rest else "").trim_chars(title_marks)
+  if title.is_empty() { kind } else { title }
+}
+
+const formatting_tags = ["b", "details", "em", "i", "p", "strong", "summary"]
+
+fn without_formatting(text: Str) -> Text {
+  var kept = ""
+  for index, piece in text.split('<') {
+    (tag, after) = piece.cut('>')
+    if index == 0 {
+      kept.add(piece)
+    } else if after is some(rest) and formatting_tags.has(tag.trim_prefix("/").cut(' ').0) {
+      kept.add(rest)
+    } else {
+      kept.add("<{piece}")
+    }
+  }
+
+  kept
 }
 
 // A tab's tag begins a paragraph even in the middle of a line, and may itself take several lines.
