@@ -128,3 +128,9 @@ test "a placeholder can have an apostrophe, and a synopsis can have choices" {
   expect problems("cloud vm create NAME [--size (small|large)]") == []
   expect problems("cloud vm start <your vm's name>") == []
 }
+
+test "an ellipsis can stand for a subcommand" {
+  expect problems("cloud vm ... --size small") == []
+  expect problems("cloud vm ... --range r") == ["--range: cloud vm has no option --range"]
+  expect problems("cloud ... vm --size small create a") == ["--size: cloud vm has no option --size"]
+}
