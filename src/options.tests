@@ -371,3 +371,22 @@ test "the findings are exactly the mistakes that were made, for any tool" (seed:
     expect [line] + codes_in(script(line), tool) == [line] + expected.sorted()
   }
 }
+
+test "a correct command has no findings when ... stands for some subcommands" (seed: u64) {
+  var rng = random.new(seed)
+  for _ in 0..20 {
+    (tool, words) = draw_command(edit rng)
+    if words.any(word => not word.mistakes.is_empty()) { continue }
+    texts = words.map(word => word.text)
+    subcommands = List.filled_by(texts.size, index => index).filter(index => {
+      texts[index].starts_with("sub") or texts[index].starts_with("alias")
+    })
+
+    for index, first in subcommands {
+      for last in subcommands[index..] {
+        line = "{texts[..first].join(" ")} ... {texts[last + 1..].join(" ")}"
+        expect [line] + codes_in(script(line), tool) == [line]
+      }
+    }
+  }
+}
