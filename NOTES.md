@@ -41,7 +41,7 @@ Commands
 - A here-document's end mark that's indented further than its `<<` line only counts if no other follows. Once one has counted, or was missing, the rest of the block is taken to be written that way. PowerShell's `@'` and `@"` begin here-documents too.
 - A space or a comment after a continuing backslash is a finding, and so is an indented `--option` line whose backslash is missing. The command is then checked as it was meant.
 - A finding about `--name=value` or `-abc` points to the start of that word. One about something missing points to the subcommand.
-- Options can't be abbreviated, and a subcommand's options have to come after it. `...` stands for options and arguments, and not for a subcommand.
+- Options can't be abbreviated, and a subcommand's options have to come after it. `...` can stand for options, arguments or subcommands. Where a subcommand is due, checking stops at an option of one further down, or at any word that may be an argument.
 - An option that needs a value takes the next word, unless that's unquoted and either begins with `--` or is exactly another option. One that takes many stops at any option, or at a synopsis such as `[--size SIZE]`. Nothing after `--` is an option.
 - After an unknown option, a word that may be its value is only taken as an argument if a required one is missing, and surplus arguments aren't reported.
 - A variable that's assigned in PowerShell can then be spelled in any case, and `$env:NAME` is `$NAME`.

@@ -112,6 +112,9 @@ type Writer {
   appetite: Appetite = :full,
   is_abridged: Bool = false,
   is_synopsis: Bool = false,
+  below: List<Parameter> = [],  // The options of the subcommands that could still come.
+  has_gap: Bool = false,        // An ellipsis may stand for one of those.
+  unplaced: Size? = none,       // The first word that needs it to.
 }
 
 const placeholders: List<Text> = ["<a value>", "<the vm's id (if any)>", "$UNSET", "YOUR_VALUE"]
@@ -212,6 +215,13 @@ fn Writer.draw_unknown(self, edit rng: Rng) -> Text {
   )
 }
 
+// Call this after adding a word that names the option.
+fn Writer.note_if_unplaced(edit self, name: Str) {
+  if @has_gap and @unplaced is none and @below.any(option => option.name == name) {
+    @unplaced = @words.size - 1
+  }
+}
+
 fn Writer.add_unknown(edit self, edit rng: Rng) {
   name = @draw_unknown(edit rng)
   letter = name.first_chars(1)
@@ -220,11 +230,13 @@ fn Writer.add_unknown(edit self, edit rng: Rng) {
   spelling = pick(edit rng, ["--{name}", "-{letter}", "-v{letter}", typo])
   if spelling == typo { @misspelled.push(meant) }
   if rng.chance(0.3) {
-    return @add("{spelling}={@draw_value(edit rng)}", [:unknown_option])
+    @add("{spelling}={@draw_value(edit rng)}", [:unknown_option])
+  } else {
+    @add(spelling, [:unknown_option])
+    @appetite = :unknown
   }
 
-  @add(spelling, [:unknown_option])
-  @appetite = :unknown
+  if spelling != typo { @note_if_unplaced("--{name}") }
 }
 
 fn Writer.add_options(edit self, edit rng: Rng) {
@@ -237,10 +249,13 @@ fn Writer.add_options(edit self, edit rng: Rng) {
         name = if is_known { option.name } else { "--{@draw_unknown(edit rng)}" }
         form = pick(edit rng, synopses)
         @add(form.replace("_", name), if is_known { [] } else { [:unknown_option] })
+        @note_if_unplaced(name)
         @is_synopsis = true
       }
       4 => {
-        @add(pick(edit rng, ["...", "--<option>=7"]))
+        omission = pick(edit rng, ["...", "--<option>=7"])
+        @add(omission)
+        if omission == "..." { @has_gap = true }
         @is_abridged = true
       }
       5 if rng.chance(0.3) => {
@@ -311,9 +326,10 @@ fn draw_words(edit rng: Rng, design: Design) -> List<Word> {
     if level > 0 {
       if writer.appetite is :unknown and rng.chance(0.5) { writer.add("value") }
 
-      // Nothing can be said of the words after an unknown subcommand.
+      // Nothing can be said of the words after an unknown subcommand. After a gap, it may be an
+      // argument.
       if writer.appetite is not :unknown and not writer.is_careful and rng.chance(0.05) {
-        writer.add("sub{level + 1}", [:unknown_command])
+        writer.add("sub{level + 1}", if writer.has_gap { [] } else { [:unknown_command] })
         writer.add("--zinc")
         writer.take_no_step()
         return writer.words
@@ -324,8 +340,18 @@ fn draw_words(edit rng: Rng, design: Design) -> List<Word> {
       last = writer.words.size - 1
     }
 
+    later = design.levels[level + 1..]
+    writer.below = if later.is_empty() { [] } else { later.join([]) + design.elsewhere }
+    writer.has_gap = false
     writer.options.extend(options)
     writer.add_options(edit rng)
+
+    // Nor can anything be said from the first word that needs a subcommand which was left out.
+    if writer.unplaced is some(first) {
+      for edit word in writer.words[first..] { word.mistakes.clear() }
+      writer.take_no_step()
+      return writer.words
+    }
   }
 
   operand_count = if writer.is_careful { design.arguments.size } else { rng.below(4) }
@@ -376,15 +402,19 @@ test "a correct command has no findings when ... stands for some subcommands" (s
   var rng = random.new(seed)
   for _ in 0..20 {
     (tool, words) = draw_command(edit rng)
-    if words.any(word => not word.mistakes.is_empty()) { continue }
+
+    // An ellipsis that's there already may hide a mistake.
+    if words.any(word => not word.mistakes.is_empty() or word.text == "...") { continue }
     texts = words.map(word => word.text)
     subcommands = List.filled_by(texts.size, index => index).filter(index => {
       texts[index].starts_with("sub") or texts[index].starts_with("alias")
     })
 
     for index, first in subcommands {
+      var abridged = copy texts
       for last in subcommands[index..] {
-        line = "{texts[..first].join(" ")} ... {texts[last + 1..].join(" ")}"
+        abridged[last] = if last == first { "..." } else { "" }
+        line = abridged.join(" ")
         expect [line] + codes_in(script(line), tool) == [line]
       }
     }

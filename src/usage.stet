@@ -25,7 +25,8 @@ type Parser {
   given: List<read Parameter> = [],
   guessed: List<Text> = [],  // The options that were probably meant by unknown ones.
   has_unknown_option: Bool = false,
-  is_abridged: Bool = false,  // Something stands for words that may supply what's required.
+  is_abridged: Bool = false,          // Something stands for words that may supply what's required.
+  may_lack_subcommand: Bool = false,  // There's been such an omission since the last subcommand.
   is_synopsis: Bool = false,
   operands: List<Operand> = [],
   values: List<Value> = [],
@@ -177,6 +178,9 @@ fn Parser.read_words(edit self) -> Bool {
       takes_options = false
     } else if placeholders.is_omission(word.text()) {
       @is_abridged = true
+      @may_lack_subcommand = true
+    } else if @may_lack_subcommand and @is_option_below(word.text()) {
+      return false
     } else if placeholders.is_synopsis(word.text()) {
       @is_synopsis = true
       if takes_options { @read_synopsis(word) }
@@ -188,7 +192,7 @@ fn Parser.read_words(edit self) -> Bool {
     } else if @subcommands.is_empty() {
       @operands.push(Operand { word, is_doubtful: follows_unknown })
     } else if not @enter(word) and not follows_unknown {
-      if is_placeholder(word) { return false }
+      if is_placeholder(word) or @may_lack_subcommand { return false }
       guess = typos.nearest(word.text(), @subcommands.keys())
       @report(word.at, :unknown_command, "{@name} has no command {word.text()}{suggestion(guess)}")
       return false
@@ -196,6 +200,30 @@ fn Parser.read_words(edit self) -> Bool {
   }
 
   true
+}
+
+// Whether the word has an option of a subcommand that hasn't been entered.
+fn Parser.is_option_below(self, word: Str) -> Bool {
+  placeholders.options_in(word).any(spelling => any_has_option(@subcommands, spelling))
+    or (@unknown_letter(word) is some(short) and any_has_option(@subcommands, short))
+}
+
+// Returns the first option in a run such as -qx that isn't in force, unless a value begins first.
+fn Parser.unknown_letter(self, word: Str) -> Text? {
+  for letter in (try word.strip_prefix("-")).chars {
+    short = "-{letter}"
+    index = @find_option(short) else return short
+    if @options[index].takes is not :nothing { break }
+  }
+
+  none
+}
+
+fn any_has_option(commands: Map<Text, Command>, spelling: Str) -> Bool {
+  commands.any((_, command) => {
+    command.options.any(option => option.is_spelled(spelling))
+      or any_has_option(command.commands, spelling)
+  })
 }
 
 fn Parser.read_synopsis(edit self, word: Word) {
@@ -222,6 +250,7 @@ fn Parser.enter(edit self, word: Word) -> Bool {
     if name != spelling and not command.aliases.has(spelling) { continue }
     @name.add(" {spelling}")
     @name_at = word.at
+    @may_lack_subcommand = false
     @subcommands = command.commands
     @arguments = command.arguments
     for option in command.options { @options.push(option) }
