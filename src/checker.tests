@@ -173,3 +173,13 @@ test "a command in braces or after a wrapper's value is checked" {
 }
 
 test "an array isn't a command" { expect findings_in(script("PACKAGES=(cloud curl jq)")) == [] }
+
+test "a tool is known by its name in a label or a hidden line, however it's spelled" {
+  name = each("cloud", "Cloud", "cloud.sh", "my-cloud_2", "nuagé", "c++")
+  tool = "\{\"name\": \"{name}\"}"
+  expect findings_in("```{name}{each("", " title=a")}\n{name} --x\n```", tool)
+    == ["2:{name.char_count() + 2}: {name} has no option --x [unknown-option]"]
+  expect findings_in(script("echo 'a\n./{name} --x"), tool)
+    == ["2:6: this quote is never closed [syntax]"]
+  expect findings_in(script("echo 'a\nother --x"), tool) == []
+}
