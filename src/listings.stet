@@ -36,7 +36,8 @@ fn read_alone(block: Block, tool: Str) -> Listing {
   var listing = Listing {}
   info = block.info.lower_ascii()
   name = words_of(info).first() else ""
-  kind = if name == tool { Language.script(:posix) } else { language(name) }
+  names_tool = [name, info.cut(' ').0].any(label => label.equals_no_case_ascii(tool))
+  kind = if names_tool { Language.script(:posix) } else { language(name) }
   first = block.lines.first_where(line => not line.text.is_blank()) else return listing
   if kind is :other or is_labeled_output(info) { return listing }
 
@@ -77,7 +78,7 @@ fn read_script(lines: [Line], margin: Size, dialect: Dialect) -> (shell.Script, 
 
 fn Listing.add(edit self, take script: shell.Script, lines: [Line], dialect: Dialect, tool: Str) {
   if script.broken is some(broken)
-      and lines[broken.unread..].any(line => words_of(line.text).has(tool)) {
+      and lines[broken.unread..].any(line => mentions(line.text, tool)) {
     @findings.push(broken.finding)
   }
 
@@ -93,6 +94,11 @@ const punctuation = ascii_set_where(c => c is not ('a'..='z' | 'A'..='Z' | '0'..
 
 fn words_of(text: Str) -> List<Str> {
   text.split_in(punctuation).filter(word => not word.is_empty())
+}
+
+fn mentions(text: Str, tool: Str) -> Bool {
+  words = words_of(text)
+  text.contains(tool) and words_of(tool).all(part => words.has(part))
 }
 
 // Returns what follows the line's prompt, or none if it has none.
