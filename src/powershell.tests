@@ -30,3 +30,7 @@ test "a session has PowerShell's prompts" {
 test "a block comment isn't commands" {
   expect in_powershell("<#\ncloud --x isn't run\n#> cloud login") == []
 }
+
+test "a block's closing brace isn't part of the word before it" {
+  expect in_powershell("if ($a) \{ cloud login {each("-q", "-o 'id'", "-o \{format}")}}") == []
+}

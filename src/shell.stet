@@ -532,6 +532,7 @@ fn Reader.read_word(edit self, closer: Closer) -> Word {
       _ if @is_at_process() => @read_expansion(edit word)
       ' ' | '\t' | ';' | '&' | '|' | ')' | '<' | '>' => break
       '`' if closer is :backtick => break
+      '}' if @dialect is :powershell and @open_blocks > 0 and @rest.at > word.at => break
       _ if byte == @dialect.escape => {
         // A word goes on across a proper continuation. Any other is left to be reported.
         if @rest.text.size == 1 and @next_line() { continue }
