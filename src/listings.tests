@@ -89,3 +89,11 @@ test "a session's loop that's never closed ends with its second prompts" {
   expect commands("console", "$ for x in a; do\n> t a\nt b") == ["for x in a", "do", "t a"]
   expect commands("console", "$ if t \\\n  a; then\nt b") == ["if t a", "then"]
 }
+
+test "a block's title says the same with or without quotes" {
+  (title, is_output) =
+    each(("Output", true), ("output.sh", false), ("bin/output", false), ("a.output", false))
+  info = each("bash title=_", `bash title="_"`, "bash _", "bash:_", `{.bash ._}`, "bash [_]")
+    .replace("_", title)
+  expect commands(info, "t a").is_empty() == is_output
+}
