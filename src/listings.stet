@@ -208,10 +208,11 @@ pub fn is_output_title(text: Str) -> Bool {
 }
 
 const quotes = ascii_set("\"'")
+const label_marks = ascii_set(" \t,:=()[]\{}")
 
 // As in `bash output` or `bash title="Output"`, but not `bash title="Format the output"`.
 fn is_labeled_output(info: Str) -> Bool {
-  words_of(info.cut_in(quotes).0).has("output")
+  info.cut_in(quotes).0.split_in(label_marks).any(word => word is "output" | ".output")
     or info.split_in(quotes).any(part => is_output_title(part))
 }
 
