@@ -148,7 +148,7 @@ fn Listing.add_session(edit self, lines: [Line], margin: Size, is_powershell: Bo
     // What looked like the next prompt may be a here-document's text. Once a search for an end mark
     // has failed, the rest of the block isn't searched again.
     if are_documents_closed and script.lacks_end_mark {
-      longer = entry.read(rest, dialect)
+      longer = shell.read_first(rest, dialect)
       are_documents_closed = longer.broken is none and not longer.lacks_end_mark
       if are_documents_closed and longer.text_rows.last() is some(last) {
         unread = entry.row + last + 1

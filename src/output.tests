@@ -195,3 +195,13 @@ test "no line in a script's quote or comment is a command, or hides one" (seed: 
 test "a stray quote before a session's first prompt hides nothing" {
   expect_only_typed("bash", ["Let's begin", "$ cloud login --typed"])
 }
+
+test "the search for a here-document's end doesn't read later prompts twice" {
+  expect_only_typed("console", [
+    "$ if cat <<END; then",
+    "$ cloud --text",
+    "END",
+    "$ cloud login --typed",
+    "$ fi",
+  ])
+}
