@@ -89,3 +89,9 @@ test "a variable has the value that its shell would give it" {
   expect findings_in("```{info}\n{assignments}\ncloud vm start {word}\n```")
     == [`3:16: vm "a-1" was never created [never-created]`]
 }
+
+test "a variable's value is only judged for the readers who have it and use it" {
+  bad = group([("A", script("F=xml")), ("B", script("F=id"))])
+  (using, other, count) = each(("A", "B", 1), ("B", "A", 0), ("C", "D", 1))
+  expect findings_in(bad + group([(using, script("cloud login -o $F")), (other, "")])).size == count
+}
