@@ -54,12 +54,12 @@ An **option or argument** has a `name`, and any of these:
 
 ## What's read as a command
 
-- **Scripts** are blocks labeled `sh`, `bash`, `zsh`, `ksh`, `shell`, `azurecli`, `powershell`, `pwsh` or with the tool's name. Comments and here-documents aren't commands.
+- **Scripts** are blocks labeled `sh`, `bash`, `zsh`, `ksh`, `shell`, `azurecli`, `powershell`, `pwsh` or with the tool's name. Comments, arrays and here-documents aren't commands.
 - **Sessions** are blocks labeled `console`, `terminal` or `shell-session`, scripts that have prompts, and unlabeled or indented blocks that begin with one. Only what follows a prompt (`$ `, `ann@host:~$ ` or `PS> `) is a command.
 - **Output** is every other block, any block or tab that's titled "Output", a block that's introduced by words such as "The output looks like this:", and the rest of a script after `# Output:`. Output that's pasted into a script with no prompt and no such mark can't be told from commands.
 - **The words that introduce a block** are the last sentence of the paragraph before it, however that's wrapped. A blank line, a heading, a tab's mark or a new list item starts a new paragraph. A last sentence that's only a title, such as "Output:", announces output too.
 - **Placeholders** are `<name>`, `{name}`, `{{ name }}`, `[NAME]`, `YOUR_NAME`, `...` and variables whose values aren't known. They're accepted as any value. A line with `[OPTIONS]` or `[--size SIZE]` is a synopsis, whose option names are checked but which isn't a step.
-- **Variables** that the tutorial assigns are replaced by their values.
+- **Variables** that the tutorial assigns are replaced in the values of options and arguments. One that holds options, a subcommand or the tool's name isn't looked into.
 
 Prose can mislead. After "Create the machine (the output will show its address):", a block of real commands is taken for output, and isn't checked. So when only the prose makes a block output, and the block runs the tool with one of its subcommands, a line on standard error points to the first such command:
 
@@ -69,7 +69,7 @@ It isn't a finding, and changes neither the counts nor the exit code. To have th
 
 ## Tabs
 
-It knows MkDocs's `=== "Label"`, Microsoft Learn's `# [Label](#tab/id)`, `<Tabs>` with `<TabItem>`, `<Tab>` or `<Tabs.Tab>`, and Hugo's and GitBook's `tabs` and `tab`. They can nest. Every combination of tabs is a path, except that a reader who chose Linux over Windows in one group doesn't choose Windows over Linux in another. A finding names one choice of tabs that leads to it.
+It knows MkDocs's `=== "Label"`, Microsoft Learn's `# [Label](#tab/id)`, `<Tabs>` with `<TabItem>`, `<Tab>` or `<Tabs.Tab>`, and Hugo's and GitBook's `tabs` and `tab`. They can nest. Every combination of tabs is a path, except that a reader who chose Linux over Windows in one group doesn't choose Windows over Linux in another. A finding about a resource names one choice of tabs that leads to it.
 
 ## Comments
 
@@ -89,7 +89,7 @@ Each proof is about one stage, for the calls that return. That the stages are jo
 | Proved | Where the proof stops |
 |-|-|
 | The program starts no other program, uses no network, and only reads files. | It covers the whole program. |
-| An unquoted `--option` that the tool has nowhere is reported, if it comes before any `--` in a command that's a step. | It leaves out short options, words that hold a variable or a substitution, names that are placeholders, synopses, help, dry runs and unknown subcommands. Telling what's a placeholder or a step is only tested. |
+| An unquoted `--option` that the tool has nowhere is reported, if it comes before any `--` in a command that's a step. | It leaves out short options, words that hold a variable or a substitution, names that are placeholders, synopses, help, dry runs, and subcommands that are unknown or left out. Telling what's a placeholder or a step is only tested. |
 | A long option that's read as one is accepted exactly if it's among the options in force. | Which options are in force at each word is only tested. So is that a correct command gets no other finding. |
 | A finding about a command's subcommands, options or arguments is at the start of one of its words, and a place in the text is turned into the right line and column. | That it's the right word, where each word starts, the places of findings about values and syntax, and printing are only tested. |
 | A step changes resources, and a container's contents, for just the readers who take it. | Working out from the markup which readers those are is only tested. |
@@ -97,7 +97,7 @@ Each proof is about one stage, for the calls that return. That the stages are jo
 | A step that uses, selects or deletes what any of its readers lacks is reported. So is one that creates something in a selected container which they've deleted by name. The exceptions are a step that may fail, and a placeholder that no step creates. | Marking a step as a placeholder's, keeping the list of a resource's creations, working out its containers, and that deleting a container deletes its contents are only tested. |
 | A step is judged wrong about a resource that it names for exactly those readers who lack what it needs, or already have what it creates. | That a second creation is then reported, and that nothing else is, are only tested. |
 | "Isn't created until" names a creation that the finding's readers see, and "never created" means that they see no later one. | Which creations count as later is only tested. |
-| A billable resource that any reader has created and still has is reported, unless they keep it or it's `existing`. | Recording who keeps it is only tested. |
+| A billable resource that any reader has created and still has is reported, unless they keep it or it's `existing`. Only a step that deletes something can take it off their bill. | Recording who keeps it is only tested. So is that a deletion takes along nothing but its own contents. |
 | Each finding about a resource is for a path that some reader takes. | Naming that path's tabs is only tested, and so is the same rule for a variable's invalid value. |
 
 For resources, "reported" means that the problem is on the list that findings are made from. Wording them, and merging the same finding on several paths, are only tested.
@@ -105,10 +105,11 @@ For resources, "reported" means that the problem is on the list that findings ar
 Reading Markdown, tabs and shell, and telling commands from output, have no proofs. Besides examples, there are these generated tests:
 - **Options** (src/options.tests). A command is written with known mistakes for a generated tool, and has to give exactly those findings.
 - **Places** (src/columns.tests). Those commands are spread over lines in scripts and sessions, POSIX and PowerShell, and each finding has to be at its word.
-- **Output** (src/output.tests). Here-documents, a session's output and what follows `# Output:` are filled with text that looks like commands. Just what's typed has to be checked.
+- **Surroundings** (src/frames.tests). They're also put in loops, functions and wrappers, where they have to give the same findings, and in arrays, where they have to give none.
+- **Output** (src/output.tests). Here-documents, quotes, a session's output and what follows `# Output:` are filled with text that looks like commands. Just what's typed has to be checked.
 - **Prose** (src/paragraphs.tests). Paragraphs, wrapped at random in lists, quotes and tabs, have to be judged by their last sentence.
 - **Resources and tabs** (src/model.tests). A plain model follows each reader through tutorials with every style of tabs, nested containers, variables, placeholders and comments. Each finding has to be true, word for word, in the tabs that it names, and no wrong step or leftover may be missed.
 
 Checked at run time: findings are in order and inside the text when their lines are counted, and a path has a reader when its tabs are named.
 
-Paths aren't listed one by one, so a thousand tutorials with 40 groups of tabs each take about a second. The work can still double with each group if a single name depends on a dozen or more unrelated groups, or one resource is changed in that many unrelated nested ones.
+Paths aren't listed one by one, so a thousand tutorials with 40 groups of tabs each take about a second. Two kinds of tutorial are still slow. If a single name is built up in many unrelated groups, each makes the work about four times as long, and ten take a second. If one resource is changed in many unrelated nested groups, each doubles it, and sixteen take three seconds.
