@@ -101,6 +101,7 @@ fn provide(edit states: Varying<State>, route: [Preference]) {
       }
     }
 
+    // The readers of the cases so far have their creations back.
     invariant every reader: Reader, state: State {
       if gives(created, reader, state)
           and any done in created[..index] { is_on(reader, done.route) } {
