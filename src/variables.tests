@@ -1,3 +1,5 @@
+import ./checker
+import ./description
 import ./testing { findings_in, group, script }
 
 test "a name can be spelled with a variable in one place, and in full in another" {
@@ -94,4 +96,51 @@ test "a variable's value is only judged for the readers who have it and use it" 
   bad = group([("A", script("F=xml")), ("B", script("F=id"))])
   (using, other, count) = each(("A", "B", 1), ("B", "A", 0), ("C", "D", 1))
   expect findings_in(bad + group([(using, script("cloud login -o $F")), (other, "")])).size == count
+}
+
+fn command_count(source: Str) -> Int {
+  checker.check(description.parse(testing.cloud_json), source).command_count
+}
+
+test "options in a variable are checked, and count in what a command does" {
+  source = script("""
+    FLAGS="--szie small"
+    OPTS=--quiet
+    TRY="$OPTS --dry-run"
+    cloud $OPTS vm create web $FLAGS
+    cloud vm delete web $\{TRY}
+    cloud vm delete web
+    """)
+  expect findings_in(source)
+    == ["5:27: cloud vm create has no option --szie; did you mean --size? [unknown-option]"]
+  expect command_count(source) == 3
+}
+
+test "each reader has their own options in a variable" {
+  source = """
+    === "Linux"
+
+        ```bash
+        WHERE="--group demo"
+        ```
+
+    === "Mac"
+
+        ```bash
+        WHERE="--group test"
+        ```
+
+    Then run:
+
+    ```bash
+    cloud group create demo
+    cloud vm create web $WHERE
+    cloud group delete demo
+    ```
+    """
+  expect findings_in(source) == [
+    `17:17: vm "web" in group "test" is billable, and is never deleted (tabs: Mac) [left-behind]`,
+    `17:21: group "test" was never created (tabs: Mac) [never-created]`,
+  ]
+  expect command_count(source) == 3
 }
