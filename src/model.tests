@@ -17,8 +17,16 @@ table Verb | turn: Int {
   ensures  | 2
 }
 
-type Mention { verb: Verb, kind: Kind, name: Text, column: Int = 0 }
-type Effect = run(mentions: List<Mention>, may_fail: Bool) | assign(Text)
+// One that's held in the variable O has the name that it had when O was assigned.
+type Mention { verb: Verb, kind: Kind, name: Text, column: Int = 0, is_held: Bool = false }
+
+// `held_column` is where a command has $O, which is after its other mentions.
+type Effect =
+  | run(mentions: List<Mention>, may_fail: Bool, held_column: Int?)
+  | assign(Text)
+  | hold(List<Mention>)
+
+fn Mention.option(self) -> Text { "--{@verb.name}-{@kind.name}" }
 
 // A group of tabs at the top has one of these sets of labels, and one inside it has X and Y.
 const menus: List<Text> = ["AB", "BA", "BC", "ABC"]
@@ -83,15 +91,22 @@ fn Tutorial.add_script(edit self, line: Str, take effect: Effect) {
   @add("{@quote}```")
 }
 
-fn Tutorial.add_command(edit self, take mentions: List<Mention>, may_fail: Bool) {
+fn Tutorial.add_command(edit self, take mentions: List<Mention>, may_fail: Bool, has_held: Bool) {
   var line = "t"
   for edit mention in mentions {
-    line.add(" --{mention.verb.name}-{mention.kind.name} ")
+    line.add(" {mention.option()} ")
     mention.column = @column_after(line)
     line.add(mention.name)
   }
 
-  @add_script(if may_fail { "{line} || true" } else { line }, :run(mentions, may_fail))
+  held_column: Int? = if has_held { @column_after("{line} ") } else { none }
+  if has_held { line.add(" $O") }
+  @add_script(if may_fail { "{line} || true" } else { line }, :run(mentions, may_fail, held_column))
+}
+
+fn Tutorial.add_options(edit self, take mentions: List<Mention>) {
+  options = mentions.map(mention => "{mention.option()} {mention.name}")
+  @add_script("O=\"{options.join(" ")}\"", :hold(mentions))
 }
 
 const prose = "Click it. <!-- </Tab></Tabs> --> "
@@ -107,7 +122,7 @@ fn Tutorial.add_comment(edit self, take mentions: List<Mention>, follows_prose: 
     line.add(mention.name)
   }
 
-  @add_step("{line} -->", :run(mentions, false))
+  @add_step("{line} -->", :run(mentions, false, none))
 }
 
 // Only a vm named default exists from the start.
@@ -127,7 +142,7 @@ fn draw_tutorial(edit rng: Rng) -> Tutorial {
 
     first = mentions[0]
     tutorial.quote = if rng.chance(0.1) { "> " } else { "" }
-    match rng.below(12) {
+    match rng.below(14) {
       0 | 1 if tutorial.open.size < 2 => {
         labels: Text = if tutorial.open.is_empty() { pick(edit rng, menus) } else { "XY" }
 
@@ -143,7 +158,8 @@ fn draw_tutorial(edit rng: Rng) -> Tutorial {
         [first] + mentions.filter(outer => Int(outer.kind) < Int(first.kind)),
         follows_prose: rng.chance(0.5),
       )
-      else => tutorial.add_command(mentions, may_fail: rng.chance(0.1))
+      7 => tutorial.add_options(if rng.chance(0.2) { [] } else { mentions })
+      else => tutorial.add_command(mentions, may_fail: rng.chance(0.1), has_held: rng.chance(0.3))
     }
   }
 
@@ -159,6 +175,7 @@ type Fate = missing | given | made(line: Int, column: Int) | gone(how: Text)
 // What has become of each thing that one reader has come across, and what has gone wrong for them.
 type Account {
   variable: Text = "$V",
+  held: List<Mention> = [],
   selected: Map<Kind, Text> = Map(),
   fates: Map<Text, Fate> = Map(),
   ever_made: Set<Text> = Set(),
@@ -172,7 +189,7 @@ fn is_existing(thing: Str) -> Bool { thing.starts_with(`vm "default"`) }
 type Level { thing: Text, is_selected: Bool }
 
 fn Account.name(self, mention: Mention) -> Text {
-  if mention.name == "$V" { @variable } else { mention.name }
+  if mention.name == "$V" and not mention.is_held { @variable } else { mention.name }
 }
 
 // Returns the containers of what's mentioned, outermost first, and then the thing itself.
@@ -263,9 +280,12 @@ fn follow(reader: Str, steps: [Step]) -> Account {
     if not is_seen { continue }
     match step.effect {
       :assign(name) => account.variable = name
-      :run(mentions, may_fail) => {
+      :hold(mentions) => account.held =
+        mentions.map(mention => Mention { ..mention, name: account.name(mention), is_held: true })
+      :run(mentions, may_fail, held_column) => {
         count = account.troubles.size
-        account.run(mentions, step.line)
+        held = account.held.filter_map(mention => Mention { ..mention, column: try held_column })
+        account.run(mentions + held, step.line)
         if may_fail { account.troubles.truncate(count) }
       }
     }
