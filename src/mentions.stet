@@ -50,8 +50,9 @@ pub fn steps(
   for value in given {
     kind = value.parameter.resource else continue
     for named in variables.expand(value.word, route) {
+      spelling = named.value.text()
       for placed in scope.containers(kind, named.route) {
-        for text in names_in(value, named.value.text) {
+        for text in names_in(value, spelling) {
           found.push(Step {
             action: value.parameter.action,
             resource: Resource { name: Name { kind, text }, containers: placed.value },
@@ -60,7 +61,7 @@ pub fn steps(
             selected_kinds: placed.value
               .map(name => name.kind)
               .filter(outer => scope.naming(outer) is none),
-            is_placeholder: is_placeholder(text, named.value.is_exact),
+            is_placeholder: is_placeholder(text, named.value.is_literal()),
           })
         }
       }
@@ -120,7 +121,8 @@ fn Scope.naming(self, kind: Str) -> read Value? {
 fn Scope.name_of(self, kind: Str, route: [Preference]) -> List<Case<Text?>> {
   if @naming(kind) is some(value) {
     return @variables.expand(value.word, route).map(case => {
-      name: Text? = names_in(value, case.value.text).first().map(text => copy text)
+      spelling = case.value.text()
+      name: Text? = names_in(value, spelling).first().map(text => copy text)
       Case { route: case.route, value: name }
     })
   }

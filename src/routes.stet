@@ -294,6 +294,15 @@ pub fn Varying.on<T: Copy + Equal>(self, route: [Preference]) -> List<Case<T>> {
   found
 }
 
+// `cases` divide up the readers on `route`. If they all have one value, this makes them one case.
+pub fn joined<T: Copy + Equal>(take cases: List<Case<T>>, route: [Preference]) -> List<Case<T>> {
+  if cases.first() is some(first) and cases.all(case => case.value == first.value) {
+    return [Case { route: copy route, value: first.value }]
+  }
+
+  cases
+}
+
 // Says of the readers on `route` whether they're on any of `others`. Returns none if that would
 // take more than `max_cases`.
 pub fn split(route: [Preference], others: [Route], max_cases: Size) -> List<Case<Bool>>? {

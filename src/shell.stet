@@ -7,13 +7,19 @@ pub type Piece =
   | variable(Text)
   | computed(Text)  // Only known when it runs, like $(date). It holds what was written.
 
-pub data Word { at: Size, pieces: List<Piece>, starts_quoted: Bool = false }
+pub data Word {
+  at: Size,
+  pieces: List<Piece>,
+  starts_quoted: Bool = false,
+  is_empty_variable: Bool = false,  // It's known to be one, so a shell would drop it.
+}
 
 pub data Command {
   words: List<Word> = [],
   slips: List<Finding> = [],   // Mistakes in how its lines are continued.
   is_tested: Bool = false,     // It's part of a condition, or of a pipeline that's followed by ||.
   ignores_case: Bool = false,  // In the name of the variable that it assigns.
+  dialect: Dialect = :posix,
 }
 
 // Commands are in the order that they'd run, so one in $(…) comes before the one that it's in.
@@ -63,6 +69,38 @@ fn Word.add(edit self, text: Str) {
   } else {
     @pieces.push(:literal(text))
   }
+}
+
+pub fn Word.push(edit self, piece: Piece) {
+  if piece is :literal(text) { @add(text) } else { @pieces.push(piece) }
+}
+
+// Splits a variable's value at its blanks. Placeholders and unknown parts stay whole, and every
+// word has the place of this one.
+pub fn Word.split(self) -> List<Word> {
+  // A letter stands for each unknown part, so that its spelling can't end a placeholder.
+  outline = @pieces.map(piece => if piece is :literal(text) { copy text } else { "x" }).join("")
+  var words: List<Word> = [Word { at: @at, pieces: [] }], at: Size = 0, placeholder_end: Size = 0
+  for piece in @pieces {
+    :literal(text) = piece else {
+      words[words.size - 1].push(piece)
+      at += 1
+      continue
+    }
+
+    for char in text.chars {
+      if at >= placeholder_end { placeholder_end = at + bracketed_size(outline[at..]) }
+      if at >= placeholder_end and outline[at].is_space() {
+        words.push(Word { at: @at, pieces: [] })
+      } else {
+        words[words.size - 1].add("{char}")
+      }
+
+      at += char.utf8_size()
+    }
+  }
+
+  words.filter(word => not word.pieces.is_empty())
 }
 
 // The escape also continues a line.
@@ -201,7 +239,7 @@ fn Reader.finish(edit self, edit command: Command, edit pipeline: Pipeline, join
   done = replace(edit command, Command {})
   if @dialect is :posix { @open_blocks += blocks_opened(done.words) }
   if begins_condition(done.words) { pipeline.is_condition = true }
-  if not done.words.is_empty() { @commands.push(done) }
+  if not done.words.is_empty() { @commands.push(Command { ..done, dialect: @dialect }) }
   if joint is :pipe { return }
 
   if pipeline.is_condition or joint is :or_else {

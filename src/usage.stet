@@ -9,7 +9,13 @@ import ./typos
 pub data Value { parameter: Parameter, word: Word }
 
 // `is_step` is false if the command would leave the reader's resources as they are.
-pub data Call { values: List<Value>, is_step: Bool, has_subcommand: Bool, findings: List<Finding> }
+pub data Call {
+  values: List<Value>,
+  is_step: Bool,
+  has_subcommand: Bool,
+  leaf_at: Size?,  // The word after which no subcommand is due, if it gets that far.
+  findings: List<Finding>,
+}
 
 // A word that follows an unknown option is doubtful, because it may be that option's value.
 type Operand { word: Word, is_doubtful: Bool }
@@ -124,7 +130,8 @@ pub fn check(tool: Tool, words: [Word]) -> Call {
   is_step =
     is_understood and not parser.is_synopsis and parser.given.all(given => given.means is none)
   has_subcommand = parser.name != tool.name
-  Call { values: parser.values, is_step, has_subcommand, findings: parser.findings }
+  leaf_at: Size? = if parser.subcommands.is_empty() { parser.name_at } else { none }
+  Call { values: parser.values, is_step, has_subcommand, leaf_at, findings: parser.findings }
 }
 
 fn Parser.report(edit self, at: Size, code: Code, take message: Text) {
@@ -191,6 +198,8 @@ fn Parser.read_words(edit self) -> Bool {
       is_doubtful = not @read_option(word) and not word.head().has('=')
     } else if @subcommands.is_empty() {
       @operands.push(Operand { word, is_doubtful: follows_unknown })
+    } else if word.is_empty_variable {
+      is_doubtful = follows_unknown
     } else if not @enter(word) and not follows_unknown {
       if is_placeholder(word) or @may_lack_subcommand { return false }
       guess = typos.nearest(word.text(), @subcommands.keys())

@@ -3,8 +3,9 @@ import ./routes { Case, Preference, Varying }
 import ./shell { Piece, Word }
 import ./statements { Assignment }
 
-// Where a part isn't known, `text` has what was written for it, such as $USER, and isn't exact.
-pub data Expansion { text: Text, is_exact: Bool }
+// A part that isn't known is computed, and has what was written for it, such as $USER. So a later
+// assignment to USER doesn't change it.
+type Expansion = List<Piece>
 
 pub type Variables {
   values: Map<Text, Varying<Expansion>> = Map(),
@@ -14,7 +15,7 @@ pub type Variables {
 
 pub fn Variables.new() -> Variables { Variables {} }
 
-fn unknown(name: Str) -> Expansion { Expansion { text: "${name}", is_exact: false } }
+fn unknown(name: Str) -> Expansion { [:computed("${name}")] }
 
 // Returns the spelling under which the variable's value is kept.
 fn Variables.spelling(self, name: Str) -> Text {
@@ -22,17 +23,15 @@ fn Variables.spelling(self, name: Str) -> Text {
 }
 
 // Returns what the word comes to for the readers on `route`.
-pub fn Variables.expand(self, word: Word, route: [Preference]) -> List<Case<Expansion>> {
-  var cases: List<Case<Expansion>> = [
-    Case { route: copy route, value: Expansion { text: "", is_exact: true } },
+pub fn Variables.expand(self, word: Word, route: [Preference]) -> List<Case<Word>> {
+  var cases: List<Case<Word>> = [
+    Case { route: copy route, value: Word { at: word.at, pieces: [] } },
   ]
   for piece in word.pieces {
-    cases = cases.flat_map(start => @expand_piece(piece, start.route).map(end => Case {
-      route: end.route,
-      value: Expansion {
-        text: start.value.text + end.value.text,
-        is_exact: start.value.is_exact and end.value.is_exact,
-      },
+    cases = cases.flat_map(start => @expand_piece(piece, start.route).map(end => {
+      var value = start.value
+      for part in end.value { value.push(part) }
+      Case { route: end.route, value }
     }))
   }
 
@@ -40,16 +39,10 @@ pub fn Variables.expand(self, word: Word, route: [Preference]) -> List<Case<Expa
 }
 
 fn Variables.expand_piece(self, piece: Piece, route: [Preference]) -> List<Case<Expansion>> {
-  if piece is :variable(name) and @values.get(@spelling(name)) is some(varying) {
-    return varying.on(route)
-  }
-
-  [
-    Case {
-      route: copy route,
-      value: Expansion { text: piece.text(), is_exact: piece is :literal(_) },
-    },
-  ]
+  :variable(name) = piece else return [Case { route: copy route, value: [piece] }]
+  varying =
+    @values.get(@spelling(name)) else return [Case { route: copy route, value: unknown(name) }]
+  varying.on(route)
 }
 
 // The variable gets a value that only the reader knows, as from `read`.
@@ -72,5 +65,5 @@ pub fn Variables.assign(edit self, assignment: Assignment, route: [Preference]) 
 
   cases = @expand(word, route)
   edit varying = @values.get_or_insert(name, routes.everywhere(unknown(name)))
-  for case in cases { varying.set(case.route, case.value) }
+  for case in cases { varying.set(case.route, case.value.pieces) }
 }

@@ -144,3 +144,43 @@ test "each reader has their own options in a variable" {
   ]
   expect command_count(source) == 3
 }
+
+test "a placeholder among a variable's options stays whole, and an unknown part is one" {
+  value = each("<your size>", `{{ size }}`, "$SIZE", "$(pick a size)", `${SIZE:-a b}`, "<a $B c>")
+  expect findings_in(script("F=\"--size {value} --x\"\ncloud vm create a $F\ncloud vm delete a"))
+    == ["3:19: cloud vm create has no option --x [unknown-option]"]
+}
+
+test "only an unquoted variable whose first word is an option is split" {
+  block = each(
+    `sh|F="--x y"|cloud login "$F"`,
+    `sh|F="y --x"|cloud login $F`,
+    `sh|F="$G --x"|cloud login $F`,
+    `sh|F="-q --x"|cloud bucket copy a b$F`,
+    `sh|F=(--x y)|cloud login $F ${F[@]} "${F[@]}"`,
+    `pwsh|$F = "--x y"|cloud login $F`,
+    `console|PS> $F = "--x y"|PS> $a = cloud login $F`,
+  )
+  expect findings_in("```{block.replace("|", "\n")}\n```") == []
+}
+
+test "an empty variable is only dropped where a subcommand is due" {
+  expect findings_in(script("E=\ncloud $E vm $E list --x\ncloud vm $E")) == [
+    "3:21: cloud vm list has no option --x [unknown-option]",
+    "4:7: cloud vm needs a subcommand [missing]",
+  ]
+  expect findings_in(script("E=\ncloud \"$E\" vm list --x\ncloud vm start $E")) == []
+}
+
+test "options in a variable don't make an unchecked one cost anything" {
+  (start, command) = each(("", "cloud $Q vm ssh $VM"), ("ALL=", "cloud vm ssh $VM $Q"))
+  groups = List.filled_by(40, n => group([("a{n}", script("ALL=$ALL:{n}")), ("b{n}", "")]))
+  source = script("Q=-q {start}") + groups.join("") + script("{command} -- echo $ALL")
+  expect findings_in(source) == []
+}
+
+test "options that make no difference to a resource don't put their tabs in its finding" {
+  tabs = group([("A", script("F='--size small'")), ("B", script("F='-q --size large'"))])
+  expect findings_in(tabs + script("cloud vm create a $F"))
+    == [`14:17: vm "a" is billable, and is never deleted [left-behind]`]
+}

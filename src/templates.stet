@@ -1,0 +1,87 @@
+// Reads a command whose variables may hold options, or nothing, once for each reader's values.
+import ./description { Tool }
+import ./routes { Case, Preference }
+import ./shell { Word }
+import ./statements { Assignment }
+import ./usage { Call }
+import ./variables { Variables }
+
+// What the variables may have been given so far, on any path. Working out values can be slow, and
+// this tells which are worth it. The names are in lower case, since PowerShell ignores it.
+pub type Prospects { with_options: Set<Text> = Set(), empty: Set<Text> = Set() }
+
+pub fn Prospects.new() -> Prospects { Prospects {} }
+
+pub fn Prospects.note(edit self, assignment: Assignment) {
+  name = assignment.name.lower_ascii()
+  for piece in assignment.value.pieces {
+    match piece {
+      :literal(text) => {
+        if text.trim_start().starts_with("-") { @with_options.add(name) }
+        if not text.is_blank() { return }
+      }
+      :variable(other) => {
+        if @with_options.has(other.lower_ascii()) { @with_options.add(name) }
+        if not @empty.has(other.lower_ascii()) { return }
+      }
+      :computed(_) => return
+    }
+  }
+
+  @empty.add(name)
+}
+
+// Returns the indexes of the words that some reader may have to replace. `call` is what the command
+// is as it's written.
+pub fn Prospects.slots(self, words: [Word], call: Call) -> List<Size> {
+  var slots = List<Size>()
+  for index, word in words {
+    [:variable(name)] = word.pieces else continue
+    if word.starts_quoted { continue }
+
+    // The words before the first slot are the same for every reader.
+    first_slot = words[slots.first() else index]
+    may_need_subcommand = not (call.leaf_at is some(at) and at < first_slot.at)
+    if @with_options.has(name.lower_ascii())
+        or (may_need_subcommand and @empty.has(name.lower_ascii())) {
+      slots.push(index)
+    }
+  }
+
+  slots
+}
+
+// `words` begins with the tool's name, and `slots` are indexes in it.
+pub data Template { words: List<Word>, slots: List<Size> }
+
+// Returns what the command is for the readers on `route`.
+pub fn Template.calls(
+  self,
+  tool: Tool,
+  variables: Variables,
+  route: [Preference],
+) -> List<Case<Call>> {
+  var cases: List<Case<List<Word>>> = [Case { route: copy route, value: [] }]
+  for index, word in @words {
+    if @slots.has(index) {
+      cases = cases.flat_map(start => fillings(word, variables, start.route)
+        .map(end => Case { route: end.route, value: start.value + end.value }))
+    } else {
+      for edit case in cases { case.value.push(word) }
+    }
+  }
+
+  cases.map(case => Case { route: case.route, value: usage.check(tool, case.value) })
+}
+
+// Returns the words that are read in the place of a variable.
+fn fillings(slot: Word, variables: Variables, route: [Preference]) -> List<Case<List<Word>>> {
+  cases = variables.expand(slot, route).map(case => {
+    words = case.value.split()
+    holds_options = words.first() is some(first) and first.head().starts_with("-")
+    kept: List<Word> = [Word { ..slot, is_empty_variable: words.is_empty() }]
+    Case { route: case.route, value: if holds_options { words } else { kept } }
+  })
+
+  routes.joined(cases, route)
+}
