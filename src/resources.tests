@@ -185,3 +185,18 @@ test "a pipeline that looks for a resource before creating it isn't out of order
     script("cloud vm start a | grep -q up || cloud vm create a\ncloud vm delete a")
   ) == []
 }
+
+test "a step has to succeed if the script stops when it fails" {
+  source = script("""
+    cloud vm start a || exit 1
+    cloud vm start b || \{ echo failed; exit 1; }
+    cloud vm start c || exit 0
+    cloud vm start d || true
+    cloud vm start e || cloud vm start f || exit
+    """)
+  expect findings_in(source) == [
+    `2:16: vm "a" was never created [never-created]`,
+    `3:16: vm "b" was never created [never-created]`,
+    `6:36: vm "f" was never created [never-created]`,
+  ]
+}
