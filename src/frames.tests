@@ -111,6 +111,11 @@ test "a step may fail anywhere in what a script tests, and nowhere else" {
     "until _ &&\n:; do :; done",
     "if :; then :; elif ! _; then :; fi",
     "f() \{ if _; then :; fi; }",
+    "if _ || exit 1; then :; fi",
+    "B=$(_ || :) || exit 1",
+    "B=$(_ || exit 1) || :",
+    "_ || :; exit 1",
+    "_ || \{ exit 1",
   ] {
     expect count_for_missing_machine("sh\n{frame.replace("_", step)}") == 0
   }
@@ -125,6 +130,11 @@ test "a step may fail anywhere in what a script tests, and nowhere else" {
     "while :\ndo _\ndone",
     "echo if && _",
     "! : && _",
+    "_ || exit 1",
+    "(_ || exit 1)",
+    "f() \{ _ || return 1; }",
+    "_ || \{ echo && exit 1; }",
+    "_ || \{ echo; exit 1 }",
   ] {
     expect count_for_missing_machine("sh\n{frame.replace("_", step)}") == 1
   }
