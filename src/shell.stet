@@ -17,10 +17,12 @@ pub data Word {
 pub data Command {
   words: List<Word> = [],
   slips: List<Finding> = [],   // Mistakes in how its lines are continued.
-  is_tested: Bool = false,     // It's part of a condition, or of a pipeline that's followed by ||.
+  excuses: Int = 0,            // How many conditions and fallbacks cope with its failure.
   ignores_case: Bool = false,  // In the name of the variable that it assigns.
   dialect: Dialect = :posix,
 }
+
+pub fn Command.is_tested(self) -> Bool { @excuses > 0 }
 
 // Commands are in the order that they'd run, so one in $(…) comes before the one that it's in.
 pub data Script {
@@ -146,7 +148,12 @@ type Reader {
   lacks_end_mark: Bool = false,
   text_rows: List<Size> = [],
   open_blocks: Int = 0,
+  fallbacks: List<Fallback> = [],  // Those that are being read, outermost first.
 }
+
+// What follows a ||. It excuses the commands from `first` up to `end`, unless it turns out to end
+// by giving up. `open_blocks` is how many were open at the ||.
+type Fallback { first: Size, end: Size, open_blocks: Int, gives_up: Bool = false }
 
 // `margin` is how far its end mark may be indented, if there's a limit.
 type HereDocument { end_mark: Word, margin: Size? }
@@ -239,17 +246,68 @@ fn Reader.finish(edit self, edit command: Command, edit pipeline: Pipeline, join
   done = replace(edit command, Command {})
   if @dialect is :posix { @open_blocks += blocks_opened(done.words) }
   if begins_condition(done.words) { pipeline.is_condition = true }
-  if not done.words.is_empty() { @commands.push(Command { ..done, dialect: @dialect }) }
+  if not done.words.is_empty() {
+    @add_to_fallback(done.words)
+    @commands.push(Command { ..done, dialect: @dialect })
+  }
+
   if joint is :pipe { return }
 
-  if pipeline.is_condition or joint is :or_else {
-    for edit tested in @commands[pipeline.first..] { tested.is_tested = true }
+  if pipeline.is_condition { @excuse(pipeline) }
+  if joint is :or_else {
+    @excuse(pipeline)
+    @fallbacks.push(Fallback {
+      first: pipeline.first,
+      end: @commands.size,
+      open_blocks: @open_blocks,
+    })
   }
 
   pipeline = Pipeline {
     first: @commands.size,
     is_condition: pipeline.is_condition and joint is not :end,
   }
+}
+
+fn Reader.excuse(edit self, pipeline: Pipeline) {
+  for edit command in @commands[pipeline.first..] { command.excuses += 1 }
+}
+
+fn Reader.add_to_fallback(edit self, words: [Word]) {
+  edit fallback = @fallbacks.last() else return
+  depth = @open_blocks - fallback.open_blocks
+  if not words[0].closes_braces() {
+    // zsh needs no ; before the closing brace.
+    is_closed = depth > 0 and words[words.size - 1].closes_braces()
+    if is_closed { @open_blocks -= 1 }
+    own_words = if is_closed { words[..words.size - 1] } else { words }
+    fallback.gives_up = depth <= 1 and gives_up(own_words, @dialect)
+  }
+
+  @end_fallbacks()
+}
+
+// A fallback ends with its first command, or with the block that this opens.
+fn Reader.end_fallbacks(edit self) {
+  while @fallbacks.last() is some(fallback) and @open_blocks <= fallback.open_blocks {
+    if fallback.gives_up {
+      for edit command in @commands[fallback.first..fallback.end] { command.excuses -= 1 }
+    }
+
+    _ = @fallbacks.pop()
+  }
+}
+
+const code_edges = ascii_set(" ()")
+
+// Whether the command ends the script or the function, and doesn't call that a success.
+fn gives_up(words: [Word], dialect: Dialect) -> Bool {
+  start = words.find_where(word => word.head() != "\{") else return false
+  name = words[start].head()
+  line = words[start..].map(word => word.text()).join(" ")
+  keyword: Text = if dialect is :powershell { name.lower_ascii() } else { name }
+  keyword == "throw"
+    or (keyword is "exit" | "return" and line[name.size..].trim_chars(code_edges).to_int() != 0)
 }
 
 // The words that a command can follow.
@@ -325,23 +383,38 @@ fn Reader.read_commands(edit self, closer: Closer, opened_at: Size) {
       @finish(edit command, edit pipeline, joint)
     } else {
       word = @read_word(closer)
-      if @pass_brace(word) {
+      if @is_separating_brace(word) {
         @finish(edit command, edit pipeline)
       } else if closer is not :array_end {
         command.words.push(word)
       }
 
+      @count_brace(word)
       needs_more = false
     }
   }
 }
 
-// Counts a PowerShell brace, and returns whether it separates commands, as all but a table's @{ do.
-fn Reader.pass_brace(edit self, word: Word) -> Bool {
+// In PowerShell, every brace but a table's @{ separates commands.
+fn Reader.is_separating_brace(self, word: Word) -> Bool {
   if @dialect is not :powershell { return false }
-  if word.opens_braces() { @open_blocks += 1 }
-  if word.closes_braces() { @open_blocks -= 1 }
   word.closes_braces() or (word.opens_braces() and not word.text().ends_with("@\{"))
+}
+
+fn Reader.count_brace(edit self, word: Word) {
+  if @dialect is not :powershell { return }
+  if word.opens_braces() { @open_blocks += 1 }
+  if word.closes_braces() {
+    @open_blocks -= 1
+    @end_fallbacks()
+  }
+}
+
+// The commands in a substitution are no part of a fallback that's being read around it.
+fn Reader.read_nested(edit self, closer: Closer, opened_at: Size) {
+  outer = replace(edit @fallbacks, [])
+  @read_commands(closer, opened_at)
+  @fallbacks = outer
 }
 
 // Goes on to the next line if this one has only an escape left. A shell wouldn't do so if there
@@ -642,10 +715,10 @@ fn Reader.read_expansion(edit self, edit word: Word) {
       and start.text.starts_with("(")
       and word.pieces is [:literal(head)]
       and head.ends_with("=")
-    @read_commands(if is_array { :array_end } else { :parenthesis }, start.at)
+    @read_nested(if is_array { :array_end } else { :parenthesis }, start.at)
     if is_arithmetic { @here_documents.truncate(document_count) }  // $((1 << n)) begins none.
   } else if @eat("`") {
-    @read_commands(:backtick, start.at)
+    @read_nested(:backtick, start.at)
   } else if @eat("$\{") {
     (inner, after) = @rest.text.cut('}')
     if after is none { fail Unclosed { at: start.at, what: "brace" } }

@@ -45,7 +45,7 @@ test "a continuation that wouldn't work is reported, and read as it was meant" {
 test "operators separate commands, and redirections aren't words" {
   expect commands("a;b&&c|d&e||\n f") == ["a", "b", "c", "d", "e", "f"]
   expect commands("a >x 2>&1 b <in >>out &>/dev/null c <<<text") == ["a,b,c"]
-  expect read_script(lines_of("a || b")).commands.map(c => c.is_tested) == [true, false]
+  expect read_script(lines_of("a || b")).commands.map(c => c.is_tested()) == [true, false]
 }
 
 test "a here-document isn't commands" {

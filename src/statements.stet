@@ -45,7 +45,7 @@ pub fn classify(command: shell.Command, tool: Str) -> Statement {
       assignments.push(found)
     } else if program_name(text) == tool {
       // Assignments before a program are for that program alone.
-      may_fail = command.is_tested or words[..index].any(earlier => earlier.text() == "!")
+      may_fail = command.is_tested() or words[..index].any(earlier => earlier.text() == "!")
       return :run(Run { words: words[index..], may_fail })
     } else if Wrapper.from_name(program_name(text)) is some(named) {
       wrapper = named
