@@ -1,7 +1,7 @@
 // Generated blocks that mix commands with text which only looks like commands: here-documents, and
 // output that follows a prompt's command or a comment. Just what's typed has to be checked.
 import random { Rng }
-import ./testing { findings_in, pick, script }
+import ./testing { command_count, findings_in, pick, script }
 
 // Any of these would be noticed if it were read as shell.
 const decoys: List<Text> = [
@@ -204,4 +204,34 @@ test "the search for a here-document's end doesn't read later prompts twice" {
     "$ cloud login --typed",
     "$ fi",
   ])
+}
+
+test "an environment's, a shell version's and zsh's prompts are known" {
+  source = """
+    ```bash
+    (venv) $ cloud vm list --wide
+    cloud is ready
+    ```
+
+    ```console
+    bash-5.1$ cloud vm create web
+    cloud is ready
+    ```
+
+    ```zsh
+    % cloud vm delete web
+    cloud is ready
+    % cloud vm start web
+    ```
+
+    ```console
+    $ cloud vm list
+    % cloud is ready
+    ```
+    """
+  expect findings_in(source) == [
+    "2:24: cloud vm list has no option --wide [unknown-option]",
+    `14:18: vm "web" was deleted on line 12 [already-deleted]`,
+  ]
+  expect command_count(source) == 5
 }

@@ -28,6 +28,10 @@ pub fn findings_in(source: Str, tool: [u8] = cloud_json) -> List<Text> {
   report.format("", source, outcome.findings).lines().map(line => copy line[1..])
 }
 
+pub fn command_count(source: Str) -> Int {
+  checker.check(description.parse(cloud_json), source).command_count
+}
+
 // Returns a group of tabs, from their labels and contents. Each tag is on a line of its own.
 pub fn group(tabs: [(Str, Text)]) -> Text {
   items = tabs.map(((label, content)) => "<Tab title=\"{label}\">\n{content}</Tab>\n")

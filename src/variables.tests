@@ -1,6 +1,4 @@
-import ./checker
-import ./description
-import ./testing { findings_in, group, script }
+import ./testing { command_count, findings_in, group, script }
 
 test "a name can be spelled with a variable in one place, and in full in another" {
   assignment = each("APP=web", `export X=w APP="${X}eb"`, "APP=a; declare -x APP='web'")
@@ -96,10 +94,6 @@ test "a variable's value is only judged for the readers who have it and use it" 
   bad = group([("A", script("F=xml")), ("B", script("F=id"))])
   (using, other, count) = each(("A", "B", 1), ("B", "A", 0), ("C", "D", 1))
   expect findings_in(bad + group([(using, script("cloud login -o $F")), (other, "")])).size == count
-}
-
-fn command_count(source: Str) -> Int {
-  checker.check(description.parse(testing.cloud_json), source).command_count
 }
 
 test "options in a variable are checked, and count in what a command does" {
