@@ -27,6 +27,9 @@ const prompted_decoys: List<Text> = [
   "$ cloud --text",
   "ann@host:~$ cloud --text",
   "PS> cloud --text",
+  "bash-5.1$ cloud --text",
+  "(venv) $ cloud --text",
+  "% cloud --text",
 ]
 
 // Each line with a _ is a place for text.
@@ -75,13 +78,17 @@ fn draw_command(edit rng: Rng) -> List<Text> {
 }
 
 fn expect_only_typed(info: Str, lines: [Text]) {
+  expect_only_typed_in("```{info}\n{lines.join("\n")}\n```")
+}
+
+fn expect_only_typed_in(source: Str) {
   var expected = List<Text>()
-  for row, line in lines {
+  for row, line in source.lines() {
     at = line.find_bytes("--typed") else continue
-    expected.push("{row + 2}:{at + 1}: cloud login has no option --typed [unknown-option]")
+    expected.push("{row + 1}:{at + 1}: cloud login has no option --typed [unknown-option]")
   }
 
-  expect findings_in("```{info}\n{lines.join("\n")}\n```") == expected
+  expect findings_in(source) == expected
 }
 
 test "a script's here-documents and marked output are never commands, and hide none" (seed: u64) {
@@ -121,6 +128,42 @@ test "a session's here-documents and output are never commands, and hide none" (
     }
 
     expect_only_typed(pick(edit rng, ["console", "sh-session", "bash", ""]), lines)
+  }
+}
+
+const posix_prompts: List<Text> = [
+  "$ ", "ann@host:~$ ", "[root@host ~]# ", "bash-5.1$ ", "bash-2.05b# ", "sh-4.2# ", "sh-10$ ",
+  "% ",
+]
+
+const environments: List<Text> = ["", "", "(venv) ", "(.py-3.12) ", "(café) "]
+
+// Output can begin like this.
+const false_prompts: List<Text> = [
+  "", "# ", "%", "50% ", "  % ", "bash$ ", "bash-$ ", "bash-5.1 ", "bash-5.1$", "crash-5.1$ ",
+  "bash-5 costs 1$ ", "(venv) ", "(venv) # ", "(venv)$ ", "(venv)  $ ", "() $ ", "(or try) $ ",
+  "(a) (b) $ ", "  (venv) $ ",
+]
+
+test "with any prompt, just what's typed is checked" (seed: u64) {
+  var rng = random.new(seed)
+  for prompt in posix_prompts + ["PS> ", "PS C:\\> "] {
+    starts = if prompt == "% " { false_prompts } else { false_prompts + ["% ", "(venv) % "] }
+    var lines = List<Text>.filled(rng.below(2), "")
+    for _ in 0..rng.between(1, 3) {
+      typed: List<Text> = if prompt.starts_with("PS") {
+        ["cloud login `", "  --typed"]
+      } else {
+        draw_command(edit rng)
+      }
+
+      lines.push(pick(edit rng, environments) + prompt + typed[0])
+      lines.extend(typed[1..])
+      lines.append(draw_text(edit rng, starts).map(start => "{start}cloud --text"))
+    }
+
+    expect_only_typed(pick(edit rng, ["console", "bash", "zsh", ""]), lines)
+    expect_only_typed_in("Run:\n\n    {lines.join("\n    ")}")
   }
 }
 
@@ -234,4 +277,8 @@ test "an environment's, a shell version's and zsh's prompts are known" {
     `14:18: vm "web" was deleted on line 12 [already-deleted]`,
   ]
   expect command_count(source) == 5
+}
+
+test "a later % doesn't make a script a session" {
+  expect_only_typed("bash", ["cloud login --typed", each("% cloud --text", "(a) % cloud --text")])
 }
