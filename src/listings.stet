@@ -41,8 +41,7 @@ fn read_alone(block: Block, tool: Str) -> Listing {
   first = block.lines.first_where(line => not line.text.is_blank()) else return listing
   if kind is :other or is_labeled_output(info) { return listing }
 
-  // Output that suggests a command usually indents it, so a prompt only counts at the margin.
-  margin = first.indent()
+  margin = Margin(first)
   is_prompted = typed_text(first, margin) is not none
   if kind is :unlabeled and not is_prompted { return listing }
 
@@ -64,7 +63,7 @@ fn read_alone(block: Block, tool: Str) -> Listing {
 
 // Returns the script and how many lines it takes, or none if it turns out to be a session. The text
 // of a here-document, a quote or a comment is neither a prompt nor a mark of output.
-fn read_script(lines: [Line], margin: Size, dialect: Dialect) -> (shell.Script, Size)? {
+fn read_script(lines: [Line], margin: Margin, dialect: Dialect) -> (shell.Script, Size)? {
   whole = shell.read_script(lines, dialect)
   text_rows = Set.of(whole.text_rows)
   for row, line in lines {
@@ -101,11 +100,20 @@ fn mentions(text: Str, tool: Str) -> Bool {
   text.contains(tool) and words_of(tool).all(part => words.has(part))
 }
 
+// What a block's first line says about its prompts. Output that suggests a command usually indents
+// it, so a prompt only counts at the margin. A % only counts if that line has one.
+type Margin { indent: Size, has_percent: Bool }
+
+fn Margin.new(first: Line) -> Margin {
+  Margin { indent: first.indent(), has_percent: prompts.find(first.text.trim())?.kind == :percent }
+}
+
 // Returns what follows the line's prompt, or none if it has none.
-fn typed_text(line: Line, margin: Size) -> Line? {
-  if line.indent() > margin { return none }
+fn typed_text(line: Line, margin: Margin) -> Line? {
+  if line.indent() > margin.indent { return none }
   start = line.after(line.text.bytes.skip(0, markdown.blanks))
-  start.after(try prompts.size(start.text))
+  prompt = try prompts.find(start.text)
+  if prompt.kind is :percent and not margin.has_percent { none } else { start.after(prompt.size) }
 }
 
 // A typed line, and the lines that follow it up to the next prompt. The first `prompted` of them
@@ -113,7 +121,7 @@ fn typed_text(line: Line, margin: Size) -> Line? {
 type Entry { row: Size, size: Size = 1, prompted: Size = 1 }
 
 // Returns the lines without their prompts, and the entries that they make.
-fn entries(lines: [Line], margin: Size) -> (List<Line>, List<Entry>) {
+fn entries(lines: [Line], margin: Margin) -> (List<Line>, List<Entry>) {
   var bare = List<Line>(), found = List<Entry>()
   for row, line in lines {
     typed = typed_text(line, margin)
@@ -135,12 +143,12 @@ fn entries(lines: [Line], margin: Size) -> (List<Line>, List<Entry>) {
   (bare, found)
 }
 
-fn Listing.add_session(edit self, lines: [Line], margin: Size, is_powershell: Bool, tool: Str) {
+fn Listing.add_session(edit self, lines: [Line], margin: Margin, is_powershell: Bool, tool: Str) {
   (bare, found) = entries(lines, margin)
   var unread: Size = 0, are_documents_closed = true
   for entry in found {
     if entry.row < unread { continue }
-    has_its_prompt = prompts.is_powershell(lines[entry.row].text.trim())
+    has_its_prompt = prompts.find(lines[entry.row].text.trim())?.kind == :powershell
     dialect = if is_powershell or has_its_prompt { Dialect.powershell } else { Dialect.posix }
     rest = bare[entry.row..]
     var script = entry.read(rest[..entry.size], dialect)
@@ -161,8 +169,8 @@ fn Listing.add_session(edit self, lines: [Line], margin: Size, is_powershell: Bo
 }
 
 // Whether the line is an indented `> file` that continues the one before it.
-fn is_redirection(line: Line, earlier: [Line], margin: Size) -> Bool {
-  line.indent() > margin
+fn is_redirection(line: Line, earlier: [Line], margin: Margin) -> Bool {
+  line.indent() > margin.indent
     and earlier.last() is some(last)
     and last.text.trim_end().bytes.last() is some('\\' | '`')
     and after_second_prompt(line) is some(rest)

@@ -214,7 +214,7 @@ fn Reader.read_fenced(edit self, fence: Fence, indent: Size) {
 
 // Indentation alone may also mean a list or a tab, so it's only code if it begins with a prompt.
 fn Reader.starts_indented_session(self, line: Line) -> Bool {
-  if line.indent() < 4 or prompts.size(line.trimmed().text) is none { return false }
+  if line.indent() < 4 or prompts.find(line.trimmed().text) is none { return false }
   previous = (@lines.get(@first - 1) else return true).unquoted(@quote_depth).0.text.trim()
   previous.is_empty() or is_heading(previous)
 }

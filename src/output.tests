@@ -85,7 +85,8 @@ fn expect_only_typed_in(source: Str) {
   var expected = List<Text>()
   for row, line in source.lines() {
     at = line.find_bytes("--typed") else continue
-    expected.push("{row + 1}:{at + 1}: cloud login has no option --typed [unknown-option]")
+    column = line[..at].char_count() + 1
+    expected.push("{row + 1}:{column}: cloud login has no option --typed [unknown-option]")
   }
 
   expect findings_in(source) == expected
