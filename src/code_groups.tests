@@ -64,6 +64,8 @@ const infos: List<Text> = [
   "sh _",
   `sh  _ subtitle="a [b] c" lines=[1] wrap`,
   `sh _ {1, 2}`,
+  `sh {1} _ title=""`,
+  `{.sh title="_"}`,
 ]
 
 const steps: List<Text> = [
@@ -165,5 +167,7 @@ test "a code group's marks have to pair up, and a callout's needn't" {
   expect findings_in(each("<CodeGroup>\n:::", "::: code-group", "::: code-group\n::: tip\n:::"))
     == ["1:1: this group of tabs is never closed [markup]"]
   expect findings_in("</CodeGroup>") == ["1:1: this isn't inside a group of tabs [markup]"]
-  expect findings_in(each(":::", "::: code-groups", "<CodeGroup />", "<CodeGroupItem>")) == []
+  expect findings_in(
+    each(":::", "::: code-groups", "<CodeGroup />", "<CodeGroupItem>", `{% codegroup %}`)
+  ) == []
 }

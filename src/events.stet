@@ -57,7 +57,10 @@ pub fn read(tool: Tool, parts: [Part], layout: tabs.Layout) -> Reading {
           reading.findings.push(Finding { at: line.at, code: :directive, message })
       }
       :code(block) => {
-        if not skips_next_block { reading.read_block(tool, index, block, lead_in.text()) }
+        if not skips_next_block {
+          reading.read_block(tool, index, block, lead_in.text(), layout.is_own_tab(index))
+        }
+
         skips_next_block = false
         lead_in = Paragraph()
       }
@@ -69,8 +72,8 @@ pub fn read(tool: Tool, parts: [Part], layout: tabs.Layout) -> Reading {
 
 fn Reading.add(edit self, part: Size, take effect: Effect) { @events.push(Event { part, effect }) }
 
-fn Reading.read_block(edit self, tool: Tool, part: Size, block: Block, lead_in: Str) {
-  listing = listings.read(block, lead_in, tool.name)
+fn Reading.read_block(edit self, tool: Tool, part: Size, block: Block, lead_in: Str, is_tab: Bool) {
+  listing = listings.read(block, lead_in, tool.name, is_tab)
   @findings.extend(listing.findings)
   if first_with_subcommand(tool, listing.unchecked) is some(at) { @unchecked.push(at) }
   for command in listing.commands {

@@ -1,4 +1,5 @@
 // Tells the commands in a code block from sample output. When in doubt, it's output.
+import ./code_groups
 import ./findings { Finding }
 import ./markdown { Block, Line }
 import ./powershell
@@ -26,15 +27,16 @@ pub data Listing {
   unchecked: List<shell.Command> = [],  // These would be commands, if the prose didn't say output.
 }
 
-// `lead_in` is the paragraph before the block, if there is one, with single spaces.
-pub fn read(block: Block, lead_in: Str, tool: Str) -> Listing {
-  listing = read_alone(block, tool)
+// `lead_in` is the paragraph before the block, if there is one, with single spaces. If the block is
+// a tab, its label has been judged as a tab's, so one such as [Format the output] doesn't hide it.
+pub fn read(block: Block, lead_in: Str, tool: Str, is_tab: Bool = false) -> Listing {
+  info: Text = if is_tab { code_groups.split_label(block.info).info } else { block.info }
+  listing = read_alone(block, info.lower_ascii(), tool)
   if announces_output(lead_in) { Listing { unchecked: listing.commands } } else { listing }
 }
 
-fn read_alone(block: Block, tool: Str) -> Listing {
+fn read_alone(block: Block, info: Str, tool: Str) -> Listing {
   var listing = Listing {}
-  info = block.info.lower_ascii()
   name = words_of(info).first() else ""
   names_tool = [name, info.cut(' ').0].any(label => label.equals_no_case_ascii(tool))
   kind = if names_tool { Language.script(:posix) } else { language(name) }

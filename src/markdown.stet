@@ -106,7 +106,7 @@ pub fn bullet_size(text: Str) -> Size {
 
 // Returns what follows the bullets that begin a line and any quote marks among them, with its
 // column inside those quotes, and how many of them there are.
-fn Line.without_markers(self) -> (Line, Size, Size) {
+pub fn Line.without_markers(self) -> (Line, Size, Size) {
   var rest = @trimmed(), column = @indent(), quote_depth: Size = 0
   loop {
     bullet = bullet_size(rest.text)

@@ -15,6 +15,12 @@ pub type Mark =
   // Microsoft Learn: # [Title](#tab/label), with a rule after the last tab.
   | heading_tab(label: Str, title: Str)
   | rule
+  // <CodeGroup>, in which each code block is a tab.
+  | open_code_group(link: Str)
+  | close_code_group
+  // VitePress: ::: code-group is the same. A bare ::: ends it, or a callout such as ::: tip.
+  | open_container(is_code_group: Bool)
+  | close_container
 
 // Returns the marks in a line of `source`'s prose, each with its offset. A tag that begins the line
 // always counts, since the backtick before it may have been a stray one.
@@ -22,6 +28,9 @@ pub fn find(source: Str, line: Line, start: CodeSpan = CodeSpan {}) -> List<(Siz
   if whole_line_mark(line.text) is some(mark) { return [(line.at, mark)] }
 
   var marks = List<(Size, Mark)>()
+  content = line.without_markers().0
+  if container_mark(content.text) is some(mark) { marks.push((content.at, mark)) }
+
   var code_span = if tag(source[line.at..]) is none | some(:bare_tab) { start } else { CodeSpan {} }
   for index, byte in line.text.bytes {
     code_span.pass(line.text, index)
@@ -52,6 +61,12 @@ pub fn whole_line_mark(text: Str) -> Mark? {
   :indented_tab(label, rest.cut('"').0.has('!'))
 }
 
+fn container_mark(text: Str) -> Mark? {
+  rest = markdown.without_comments((try text.strip_prefix(":::")).trim_start_chars(":"))
+  name = rest.words().first() else return :close_container
+  if rest.ends_with(":::") { none } else { :open_container(name == "code-group") }
+}
+
 fn is_rule(text: Str) -> Bool {
   text.get(0) is some('-' | '*' | '_')
     and text.bytes.all(byte => byte == text[0] or byte == ' ')
@@ -62,13 +77,15 @@ const tag_openers = ["\{\{<", "\{\{%", "\{%", "<"]
 const name_bytes = ascii_set_where(c => c is 'a'..='z' | 'A'..='Z' | '/' | '-' | '_' | '.')
 const quotes = ascii_set("\"'")
 
-type Tag = group | group_end | tab | tab_end
+type Tag = group | group_end | tab | tab_end | code_group | code_group_end
 
 table tag_named(name: Str) -> Tag? {
   "tabs" or "tabpane"                => :group
   "/tabs" or "/tabpane" or "endtabs" => :group_end
   "tab" or "tabitem" or "tabs.tab"   => :tab
   "/tab" or "/tabitem" or "/tabs.tab" or "endtab" => :tab_end
+  "codegroup"                        => :code_group
+  "/codegroup"                       => :code_group_end
   else                               => none
 }
 
@@ -77,19 +94,20 @@ fn tag_start(text: Str) -> (Tag, Str)? {
   opener = try tag_openers.first_where(each_opener => text.starts_with(each_opener))
   inner = if opener == "<" { text[1..] } else { text[opener.size..].trim_start_chars(blanks) }
   name = inner[..inner.bytes.skip(0, name_bytes)]
-  (try tag_named(name.lower_ascii()), inner[name.size..])
+  kind = try tag_named(name.lower_ascii())
+  if kind is :code_group | :code_group_end and opener != "<" { return none }
+  (kind, inner[name.size..])
 }
 
 fn tag(text: Str) -> Mark? {
   (kind, rest) = try tag_start(text)
   attributes = attributes_in(rest)
   match kind {
-    :group if attributes.ends_with("/") => none
-    :group => {
-      link = attribute(attributes, ["groupId", "syncKey", "group"]) else ""
-      :open_group(link, items_in(attributes))
-    }
+    :group | :code_group if attributes.ends_with("/") => none
+    :group => :open_group(link_in(attributes), items_in(attributes))
     :group_end => :close_group
+    :code_group => :open_code_group(link_in(attributes))
+    :code_group_end => :close_code_group
     :tab if attributes.is_blank() => :bare_tab
     :tab => {
       title = title_in(attributes)
@@ -117,6 +135,10 @@ fn attributes_in(rest: Str) -> Str {
   }
 
   rest
+}
+
+fn link_in(attributes: Str) -> Str {
+  attribute(attributes, ["groupId", "syncKey", "group"]) else ""
 }
 
 // Returns the labels in items={['npm', 'yarn']}.
@@ -166,7 +188,7 @@ fn attribute(attributes: Str, names: [Str]) -> Str? {
   none
 }
 
-fn quoted_start(text: Str) -> Str? {
+pub fn quoted_start(text: Str) -> Str? {
   if text.starts_with("'") {
     text[1..].cut('\'').0
   } else {

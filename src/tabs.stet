@@ -1,4 +1,5 @@
 // Works out which readers see each part of a tutorial.
+import ./code_groups
 import ./findings { Finding }
 import ./listings
 import ./markdown { Part }
@@ -24,10 +25,15 @@ pub fn Layout.is_output(self, part: Size) -> Bool {
   @part_tabs[part] is some(tab) and @tabs[tab].is_output
 }
 
+// Whether the block at this index is a tab of a code group.
+pub fn Layout.is_own_tab(self, part: Size) -> Bool {
+  @part_tabs[part] is some(tab) and @tabs[tab].block == part
+}
+
 // Whether the part's line ends in another tab than the one before it.
 pub fn Layout.changes_tab(self, part: Size) -> Bool { @tab_changes[part] }
 
-type Style = tags | indented(margin: Size, quote_depth: Size) | headings
+type Style = tags | indented(margin: Size, quote_depth: Size) | headings | code_tag | code_container
 
 // Tabs and groups refer to each other by index. A group comes after the one that it's inside.
 type Group {
@@ -38,22 +44,28 @@ type Group {
   parent: Size?,
   tabs: List<Size> = [],  // Only those that are alternatives.
   current: Size? = none,
+  blocks: List<Size> = [],  // All of a code group's tabs.
+  open_callouts: Int = 0,
 }
 
-type Tab { group: Size, label: Text, is_output: Bool }
+// In a code group, `block` is the index of the tab's part.
+type Tab { group: Size, label: Text, is_output: Bool, block: Size? }
+
+// In a code group, which tab something is in depends on whether another block follows.
+type Place = in_tab(Size?) | in_code_group(group: Size, earlier_blocks: Size)
 
 type Reader {
   groups: List<Group> = [],
   tabs: List<Tab> = [],
   open: List<Size> = [],             // The groups around the current part, outermost first.
-  passed: List<(Size, Size?)> = [],  // Where each mark so far is, and the tab just before it.
+  passed: List<(Size, Place)> = [],  // Where each mark so far is, and the place just before it.
   findings: List<Finding> = [],
 }
 
 pub fn lay_out(source: Str, parts: [Part]) -> Layout {
-  var reader = Reader {}, part_tabs = List<Size?>(), tab_changes = List<Bool>()
+  var reader = Reader {}, places = List<Place>(), tab_changes = List<Bool>()
   for index, part in parts {
-    previous = reader.current_tab()
+    previous = reader.place()
     marks = if is_underline(part, parts[..index]) {
       []
     } else {
@@ -62,17 +74,22 @@ pub fn lay_out(source: Str, parts: [Part]) -> Layout {
 
     reader.close_indented(part, marks.first()?.1 is some(:indented_tab(_, false)))
     for (at, mark) in marks { reader.apply(at, mark, part) }
-    tab_changes.push(reader.current_tab() != previous)
+    tab_changes.push(reader.place() != previous)
 
     // A comment comes after the whole line of prose that it's in, and so after that line's marks.
-    part_tabs.push(
-      if part.content is :comment(line) { reader.tab_at(line.at) } else { reader.current_tab() }
+    places.push(
+      if part.content is :comment(line) { reader.place_at(line.at) } else { reader.place() }
     )
+
+    if part.content is :code(block) and reader.place() is :in_code_group(group, _) {
+      tab = reader.add_tab(group, code_groups.split_label(block.info).label, block: index)
+      reader.groups[group].blocks.push(tab)
+    }
   }
 
   for index in copy reader.open {
     group = reader.groups[index]
-    if group.style is :tags {
+    if group.style is :tags | :code_tag | :code_container {
       reader.report(group.at, "this group of tabs is never closed")
     }
   }
@@ -83,7 +100,7 @@ pub fn lay_out(source: Str, parts: [Part]) -> Layout {
     findings: reader.findings,
     tabs: reader.tabs,
     tab_routes,
-    part_tabs,
+    part_tabs: places.map(place => reader.tab_of(place)),
     tab_changes,
   }
 }
@@ -128,9 +145,28 @@ fn Reader.current_tab(self) -> Size? {
   group.current else group.parent
 }
 
-fn Reader.tab_at(self, offset: Size) -> Size? {
+fn Reader.place(self) -> Place {
+  if @open.last() is some(group) and @groups[group].style is :code_tag | :code_container {
+    return :in_code_group(group, @groups[group].blocks.size)
+  }
+
+  :in_tab(@current_tab())
+}
+
+fn Reader.place_at(self, offset: Size) -> Place {
   next_mark = @passed.partition_point(((at, _)) => at < offset)
-  if @passed.get(next_mark) is some((_, tab)) { tab } else { @current_tab() }
+  if @passed.get(next_mark) is some((_, place)) { place } else { @place() }
+}
+
+// Call this once every part has been read.
+fn Reader.tab_of(self, place: Place) -> Size? {
+  match place {
+    :in_tab(tab) => tab
+    :in_code_group(index, earlier_blocks) => {
+      group = @groups[index]
+      group.blocks.get(earlier_blocks) else group.blocks.last() else group.parent
+    }
+  }
 }
 
 fn Reader.close_indented(edit self, part: Part, is_next_tab: Bool) {
@@ -143,15 +179,17 @@ fn Reader.close_indented(edit self, part: Part, is_next_tab: Bool) {
 }
 
 fn Reader.apply(edit self, at: Size, mark: Mark, part: Part) {
-  @passed.push((at, @current_tab()))
+  @passed.push((at, @place()))
   style = @style()
   match mark {
     :open_group(link, items) => @open_group(at, :tags, link, items)
     :open_tab(label, title) if style == :tags => @open_tab(label, title)
-    :bare_tab => if @is_between_tabs() { @open_tab(none, "") }
+    :bare_tab => if style == :tags and @is_between_tabs() { @open_tab(none, "") }
     :close_tab if style == :tags => @groups[@open[@open.size - 1]].current = none
     :close_group if style == :tags => _ = @open.pop()
-    :open_tab(_, _) | :close_tab | :close_group => @report(at, "this isn't inside a group of tabs")
+    :close_code_group if style == :code_tag => _ = @open.pop()
+    :open_tab(_, _) | :close_tab | :close_group | :close_code_group =>
+      @report(at, "this isn't inside a group of tabs")
     :indented_tab(label, _) => {
       own_style: Style = :indented(part.indent, part.quote_depth)
       if style != own_style { @open_group(at, own_style) }
@@ -162,6 +200,13 @@ fn Reader.apply(edit self, at: Size, mark: Mark, part: Part) {
       @open_tab(label, title)
     }
     :rule => if style == :headings { _ = @open.pop() }
+    :open_code_group(link) => @open_group(at, :code_tag, link)
+    :open_container(true) => @open_group(at, :code_container)
+    :open_container(false) | :close_container => if style == :code_container {
+      edit group = @groups[@open[@open.size - 1]]
+      group.open_callouts += if mark is :close_container { -1 } else { 1 }
+      if group.open_callouts < 0 { _ = @open.pop() }
+    }
   }
 }
 
@@ -171,15 +216,25 @@ fn Reader.open_group(edit self, at: Size, style: Style, link: Str = "", items: [
   @groups.push(Group { at, style, link, items: items.reversed().map(item => copy item), parent })
 }
 
-fn Reader.open_tab(edit self, own_label: Str?, title: Str) {
+fn Reader.open_tab(edit self, label: Str?, title: Str) {
   group = @open[@open.size - 1]
+  @groups[group].current = @add_tab(group, label, title)
+}
+
+fn Reader.add_tab(
+  edit self,
+  group: Size,
+  own_label: Str?,
+  title: Str = "",
+  block: Size? = none,
+) -> Size {
   item = @groups[group].items.pop()
   label: Text = if own_label is some(text) { text } else { item else "tab {@tabs.size + 1}" }
   is_in_output = @groups[group].parent is some(parent) and @tabs[parent].is_output
   is_output = is_in_output or listings.is_output_title(label) or listings.is_output_title(title)
   if not is_output { @groups[group].tabs.push(@tabs.size) }
-  @groups[group].current = @tabs.size
-  @tabs.push(Tab { group, label, is_output })
+  @tabs.push(Tab { group, label, is_output, block })
+  @tabs.size - 1
 }
 
 // Numbers the labels, and returns their texts and each tab's route. A label that's repeated in a
