@@ -200,3 +200,7 @@ test "a step has to succeed if the script stops when it fails" {
     `6:36: vm "f" was never created [never-created]`,
   ]
 }
+
+test "a step after ! may fail" {
+  expect findings_in(script("cloud vm create web\ncloud vm delete web\n! cloud vm start web")) == []
+}

@@ -1,5 +1,5 @@
 import random { Rng }
-import ./testing { pick }
+import ./testing { findings_in, pick, script }
 
 // Shows each line of prose that begins with @, with the tabs that lead to it.
 fn paths(source: Str) -> List<Text> {
@@ -206,4 +206,13 @@ test "any rule ends a group of headings, and a heading's underline doesn't" {
   start = "# [A](#tab/A)\n# [B](#tab/B)\n@b\n"
   expect paths("{start}{each("\n", "```\n```\n")}{rule}\n@c") == ["b B", "c"]
   expect paths("{start}-----\n@c") == ["b B", "c B"]
+}
+
+test "a tabpane is a group of tabs" {
+  tabs = ["Linux", "Mac"].map(label => {
+    "\{\{% tab header=\"{label}\" %}}\n{script("cloud vm create web")}\{\{% /tab %}}\n"
+  })
+
+  pane = "\{\{< tabpane text=true >}}\n{tabs.join("")}\{\{< /tabpane >}}\n\n"
+  expect findings_in(pane + script("cloud vm delete web")) == []
 }

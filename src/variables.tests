@@ -178,3 +178,13 @@ test "options that make no difference to a resource don't put their tabs in its 
   expect findings_in(tabs + script("cloud vm create a $F"))
     == [`14:17: vm "a" is billable, and is never deleted [left-behind]`]
 }
+
+test "unset forgets a value" {
+  source = script("""
+    SIZE=tiny
+    unset SIZE
+    cloud vm create web --size "$\{SIZE}"
+    cloud vm delete web
+    """)
+  expect findings_in(source) == []
+}
