@@ -62,16 +62,38 @@ pub fn Template.calls(
   route: [Preference],
 ) -> List<Case<Call>> {
   var cases: List<Case<List<Word>>> = [Case { route: copy route, value: [] }]
+  slots = Set.of(@slots)
   for index, word in @words {
-    if @slots.has(index) {
-      cases = cases.flat_map(start => fillings(word, variables, start.route)
-        .map(end => Case { route: end.route, value: start.value + end.value }))
+    if slots.has(index) {
+      cases = with_slot(cases, word, variables)
     } else {
       for edit case in cases { case.value.push(word) }
     }
   }
 
   cases.map(case => Case { route: case.route, value: usage.check(tool, case.value) })
+}
+
+// The words so far are only copied where readers part, so a long command takes linear time.
+fn with_slot(
+  take cases: List<Case<List<Word>>>,
+  slot: Word,
+  variables: Variables,
+) -> List<Case<List<Word>>> {
+  var longer = List<Case<List<Word>>>()
+  for start in take cases {
+    var ends = fillings(slot, variables, start.route)
+    last = ends.pop() else continue
+    for end in ends {
+      longer.push(Case { route: end.route, value: start.value + end.value })
+    }
+
+    var words = take start.value
+    words.extend(last.value)
+    longer.push(Case { route: last.route, value: words })
+  }
+
+  longer
 }
 
 // Returns the words that are read in the place of a variable.

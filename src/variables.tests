@@ -188,3 +188,8 @@ test "unset forgets a value" {
     """)
   expect findings_in(source) == []
 }
+
+test "a command can have any number of variables that hold options" {
+  source = script("F='--label a'\ncloud vm create a{" $F".repeat(30_000)}\ncloud vm delete a")
+  expect findings_in(source) == []
+}
