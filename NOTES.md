@@ -1,34 +1,25 @@
 # Notes
 
 ## Open questions about the spec
-SPEC.md is a short brief. These are the answers that the program gives where it's silent.
+These are the answers that the program gives where SPEC.md and the owner are silent.
 
-- **What are tutorials and descriptions written in?** Tutorials are Markdown, and the description of the tool is one JSON file.
-- **Are two groups of tabs independent?** Not if they share labels. A reader who chose Linux over Windows is never taken to choose Windows over Linux later. All other combinations are paths.
-- **What if a block could be either commands or output?** It's taken for output. So a `console` block or an unlabeled one that has no prompt isn't checked.
-- **Where does a sentence end?** At a full stop and a space. Also at `?` or `!`, or at any of the three before a closing bracket, quote or `**`, unless the next word begins in lower case.
-- **What else starts a paragraph?** What does so on the page: a deeper quote, a rule, the line after a heading's underline, a table's row, a callout's mark (`:::`, `!!!`, `???`) and the end of a tab. A first line that's only a tag, such as `<Note>`, or `[!NOTE]`, isn't part of the paragraph below it. So a break that leaves such a mark at the start of a line isn't just wrapping, and nor is one inside a `doccheck:` comment.
-- **Does deleting a container delete what's `existing` in it?** No. Every container is taken to come with those names, so they can be used once it's created again. What the tutorial put inside them is deleted.
-- **Does ensuring something that's assumed make it the tutorial's to delete?** Yes. A step that ensures counts as the creation, even if the reader had the resource, so a billable one is then reported unless it's deleted or kept.
-- **Does assuming something that the reader created excuse them from deleting it?** No, and nor does assuming something inside it. `keeps` does.
-- **Should a variable that holds options be looked into?** It isn't. After `FLAGS="--szie small"`, `cloud vm list $FLAGS` has no finding, and `cloud $FLAGS vm create a` isn't a step. PowerShell's `@params` is an ordinary word. Expanding them would catch more, but a finding would point to the variable and not to the option.
-- **Should loops and functions be followed as they'd run?** They're read once, where they're written. So `for n in a b; do cloud vm delete $n; done` doesn't delete `a`, two loops that create `$n` clash, and a clean-up function at the top is out of order. A loop over plain words could be unrolled.
-- **Does `|| exit 1` mean that a step may fail?** Yes, as any `||` does, so a missing resource isn't reported there. It could be taken to mean that the step has to succeed.
-- **Is what follows `# Output:` and another comment more output, or more commands?** Commands, since the output is taken to be in the comments. After a blank line it's output, even if comments come next. Always ending the script there would silently skip real commands.
-- **Which other prompts, phrases and tabs should be known?** Only those in README.md are. After `(venv) $ `, `% ` or `bash-5.1$ ` a command isn't checked, and in a `bash` block its output is. "You should see:" doesn't announce output. `<CodeGroup>`, MyST's tabs and the like are read as steps in a row, and Microsoft Learn's `#tab/linux/cli` is one label that isn't linked to `cli`.
-- **Should a tutorial with too many paths be given up on?** It isn't, so the slow kinds that README.md names can hang a run, and repeating `A=$A$A` can use up memory. A limit would leave part of such a tutorial unchecked.
-- **What does a tab that has only prose do, such as "Console"?** Nothing, unless a comment in it says what it creates or deletes.
+- **In a code group, is a block whose label only has the word "output" output?** No. `[JSON output]` is checked, as a tab with that title is in any other markup. Only a title such as "Output" or "Sample output" makes it output. Outside a code group, that word still marks a block as output unless it's in quotes.
+- **Does `A || { B || exit 1; }` excuse A?** Yes, as `A || B || exit 1` does, although `exit` is last in the braces. So do `|| (exit 1)`, `|| $(throw "…")` and a function that exits, such as `|| die`.
+- **Should a block that the prose hides have its variables looked into?** It doesn't, so `cloud $FLAGS vm list` there gets no "not checked" line.
 
 ## Rules that must always hold
 1. No example is ever run, and no file is changed.
 2. Sample output is never taken for a command.
-3. Every finding points to the line and column where I wrote the word, even in a continued command.
+3. Every finding points to the line and column where I wrote the word, even in a continued command. For a word that a variable holds, that's the variable's `$` in the command.
 4. An option that the tool doesn't have is reported, and a correct command isn't.
 5. A step that needs a resource which the reader hasn't created, or has deleted, is reported.
 6. A billable resource that a reader still has at the end is reported.
 7. Every path through the tabs is checked, and nothing is reported for a path that no reader takes.
 8. Where the lines of a paragraph break never changes what is taken for a command.
 9. Creating something in a container that the reader has deleted is reported, whether the command names the container or it was selected.
+10. Options give the same findings and steps in a variable as written out, apart from where the findings point.
+11. Whichever known prompt a session uses, just the same commands are checked, and its output never is.
+12. A code group gives the same paths as the same tabs written any other way.
 
 ## Other rules that a user would notice
 Files
@@ -38,12 +29,16 @@ Files
 - A code block or a comment that's never closed is a finding, and nothing after it is read. So are tab tags that don't pair up, though reading goes on.
 
 Commands
+- A block that could be either commands or output is taken for output. So a `console` block or an unlabeled one that has no prompt isn't checked.
+- A sentence ends at a full stop and a space. It also ends at `?` or `!`, or at any of the three before a closing bracket, quote or `**`, unless the next word begins in lower case. "You should see:" doesn't announce output.
+- A paragraph also starts where one does on the page: at a deeper quote, a rule, the line after a heading's underline, a table's row, a callout's mark (`:::`, `!!!`, `???`) and the end of a tab. A first line that's only a tag, such as `<Note>`, or `[!NOTE]`, isn't part of the paragraph below it. So a break that leaves such a mark at the start of a line isn't just wrapping, and nor is one inside a `doccheck:` comment.
 - Comments, bullets, emphasis, formatting tags such as `<summary>`, a callout's mark, a heading's underline, hard line breaks and extra spaces aren't among the words that introduce a block. Nor is the prose in an "Output" tab.
 - A "not checked" line points to the start of the tool's word, path and all, in the command that comes first in the text. A tool that has no subcommands never gets one. A heading counts as prose, so a block under "## Output" can.
 - The tool is recognized at the start of a command, by any path, and after `sudo`, `env`, `time`, `nohup`, `exec` or `watch`. It isn't after any other, such as `timeout`, `xargs`, `ssh`, `trap` or `sh -c`. A command in braces needs a space after the `{`, or it's a placeholder.
-- A prompt only counts at the block's margin. A bare `#`, `%` or `>` isn't one. Nor is a line in a here-document, in a script's quote or block comment, or after its `# Output:`. What follows a `PS>` prompt is read as PowerShell.
+- A prompt only counts at the block's margin. A bare `#` or `>` isn't one. Nor is a line in a here-document, in a script's quote or block comment, or after its `# Output:`. What follows a `PS>` prompt is read as PowerShell.
+- A block that begins with `(venv) % ` has `% ` prompts too. An environment's name has no blanks. `ann@mac ~ % ` and `-bash-4.2$ ` aren't prompts.
 - In a session, a loop, an `if` or braces are read to their end, with or without second prompts. If they're never closed, only the lines with second prompts are. An indented `> file` that continues a line is a redirection, but `> --option` is a prompt.
-- `# Output:` doesn't end a script if it's in a here-document or a quote, or if the next line is a comment too, since the output is then taken to be in comments.
+- `# Output:` doesn't end a script if it's in a here-document or a quote, or if the next line is a comment too, since the output is then taken to be in comments. After a blank line the rest is output, even if comments come next.
 - A quote, substitution or here-document that's never closed hides the rest of its script. That's a finding if the hidden lines mention the tool. So is nesting more than 200 deep.
 - A here-document's end mark that's indented further than its `<<` line only counts if no other follows. Once one has counted, or was missing, the rest of the block is taken to be written that way. PowerShell's `@'` and `@"` begin here-documents too.
 - A space or a comment after a continuing backslash is a finding, and so is an indented `--option` line whose backslash is missing. The command is then checked as it was meant. A cut-off line that isn't indented, or begins with a short option, isn't noticed.
@@ -51,7 +46,8 @@ Commands
 - Options can't be abbreviated, and a subcommand's options have to come after it. `...` can stand for options, arguments or subcommands. Where a subcommand is due, checking stops at an option of one further down, or at any word that may be an argument.
 - An option that needs a value takes the next word, unless that's unquoted and either begins with `--` or is exactly another option. One that takes many stops at any option, or at a synopsis such as `[--size SIZE]`. Nothing after `--` is an option.
 - After an unknown option, a word that may be its value is only taken as an argument if a required one is missing, and surplus arguments aren't reported.
-- A variable that's assigned in PowerShell can then be spelled in any case, and `$env:NAME` is `$NAME`.
+- A variable that's assigned in PowerShell can then be spelled in any case, and `$env:NAME` is `$NAME`. `@params` is an ordinary word.
+- Quotes inside a variable's options are ordinary characters, as in a shell. A mistake in its options that's made twice is reported twice, but the same finding about a resource only once.
 - A list isn't split inside brackets or backticks.
 - Where an option's real choices are in capitals, a word in capitals is only a placeholder if it begins with `YOUR_` or `MY_`, or is the option's own name.
 
@@ -61,7 +57,10 @@ Resources
 - "Isn't created until" names the next creation on the reader's own path.
 - A placeholder is followed by its spelling. If the tutorial creates it nowhere, in any tab, it's the reader's own, and using it isn't a finding.
 - An id that's captured from a command's output isn't known to be that command's resource. Deleting by it needs a `deletes` comment.
-- Loops, branches and functions are read once, in the order that they're written. A command is never out of order if it follows `!`, or is anywhere in a pipeline that's followed by `||` or in the condition of an `if` or a `while`.
+- Loops, branches and functions are read once, in the order that they're written. So `for n in a b; do cloud vm delete $n; done` doesn't delete `a`, two loops that create `$n` clash, and a clean-up function at the top is out of order.
+- A condition or a `||` counts for every step in its pipeline, and in their substitutions. An exit code in a variable is taken to be a failure.
+- A step that ensures an assumed resource makes it the tutorial's to delete. Assuming something that the reader created, or something inside it, doesn't excuse them from deleting it.
+- Every container comes with the `existing` names, so they can be used once it's created again. What the tutorial put inside them is deleted with it.
 - A name is only the same resource if it's in the same containers. They're the first of each kind that the command names, or else the selected ones.
 - Creating or ensuring something in a selected container that's been deleted is reported at the new resource's name, once for each such container around it. A delete counts even if the container was never created. Otherwise one that was never created is reported only where it's selected, and a step that uses or deletes something in a selected container is judged by that thing alone.
 - A container takes along what the reader's own path has named by then. Anything else in it was never created, for that reader. If telling those readers apart takes more than 50 cases, all are told that it went with its container.
@@ -69,8 +68,11 @@ Resources
 - Deleting a resource that another still refers to, such as a machine's network, isn't a finding.
 
 Tabs
-- Labels are compared without regard to ASCII case. Groups with different `groupId`, `syncKey` or `group` attributes are independent.
+- Labels are compared without regard to ASCII case. Groups with different `groupId`, `syncKey` or `group` attributes are independent. Microsoft Learn's `#tab/linux/cli` is one label, which isn't linked to `cli`.
+- A tab that has only prose, such as "Console", does nothing unless a comment in it says what it creates or deletes.
 - A `<Tab>` with no attributes is a tab if it's directly in a group, and otherwise the key. A tab with no label takes one from its group's `items`.
 - Any rule ends a group of Microsoft Learn's tabs, apart from four or more dashes just below prose, which underline a heading.
+- In a code group, a title needn't be quoted, and highlighted lines such as `{1,3}` aren't part of a label. A block with no label and no language links to no other. One that's skipped or isn't shell is still a tab.
+- A code group's marks can have three or more colons, with or without a space before `code-group`. A callout inside it needs its own `:::`. A `:::` that closes nothing isn't a finding.
 - A label that's repeated within a group, or in a group inside it, is a separate choice.
 - A step that goes wrong in the same way on several paths is reported once. If it's out of order on one path, it needn't also be reported for a path that never creates what it needs.

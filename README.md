@@ -55,11 +55,13 @@ An **option or argument** has a `name`, and any of these:
 ## What's read as a command
 
 - **Scripts** are blocks labeled `sh`, `bash`, `zsh`, `ksh`, `shell`, `azurecli`, `powershell`, `pwsh` or with the tool's name. Comments, arrays and here-documents aren't commands.
-- **Sessions** are blocks labeled `console`, `terminal` or `shell-session`, scripts that have prompts, and unlabeled or indented blocks that begin with one. Only what follows a prompt (`$ `, `ann@host:~$ ` or `PS> `) is a command.
+- **Sessions** are blocks labeled `console`, `terminal` or `shell-session`, scripts that have prompts, and unlabeled or indented blocks that begin with one. Only what follows a prompt is a command.
+- **Prompts** are `$ `, `ann@host:~$ `, `bash-5.1$ `, `sh-4.2# ` and `PS> `, and `% ` in a block that begins with it. Any of them can follow one name in parentheses, as in `(venv) $ `.
 - **Output** is every other block, any block or tab that's titled "Output", a block that's introduced by words such as "The output looks like this:", and the rest of a script after `# Output:`. Output that's pasted into a script with no prompt and no such mark can't be told from commands.
 - **The words that introduce a block** are the last sentence of the paragraph before it, however that's wrapped. A blank line, a heading, a tab's mark or a new list item starts a new paragraph. A last sentence that's only a title, such as "Output:", announces output too.
 - **Placeholders** are `<name>`, `{name}`, `{{ name }}`, `[NAME]`, `YOUR_NAME`, `...` and variables whose values aren't known. They're accepted as any value. A line with `[OPTIONS]` or `[--size SIZE]` is a synopsis, whose option names are checked but which isn't a step.
-- **Variables** that the tutorial assigns are replaced in the values of options and arguments. One that holds options, a subcommand or the tool's name isn't looked into.
+- **Variables** that the tutorial assigns are replaced in the values of options and arguments. Outside PowerShell, an unquoted `$FLAGS` whose first word begins with `-` is split at blanks and read in its place, with each reader's own value. Findings about those words point to the `$`. An empty variable where a subcommand is due is no word. An array, or a variable that holds a subcommand or the tool's name, isn't looked into.
+- **A step may fail,** and so isn't out of order, after `!`, in the condition of an `if` or a `while`, or before `||`. But it has to succeed if the `||` is followed by `exit`, `return` or `throw`, alone or last in braces, other than `exit 0` and `return 0`.
 
 Prose can mislead. After "Create the machine (the output will show its address):", a block of real commands is taken for output, and isn't checked. So when only the prose makes a block output, and the block runs the tool with one of its subcommands, a line on standard error points to the first such command:
 
@@ -69,7 +71,9 @@ It isn't a finding, and changes neither the counts nor the exit code. To have th
 
 ## Tabs
 
-It knows MkDocs's `=== "Label"`, Microsoft Learn's `# [Label](#tab/id)`, `<Tabs>` with `<TabItem>`, `<Tab>` or `<Tabs.Tab>`, and Hugo's and GitBook's `tabs` and `tab`. They can nest. Every combination of tabs is a path, except that a reader who chose Linux over Windows in one group doesn't choose Windows over Linux in another. A finding about a resource names one choice of tabs that leads to it.
+It knows MkDocs's `=== "Label"`, Microsoft Learn's `# [Label](#tab/id)`, `<Tabs>` with `<TabItem>`, `<Tab>` or `<Tabs.Tab>`, Hugo's and GitBook's `tabs` or `tabpane` with `tab`, and code groups. Any other kind of tabs, such as MyST's, is read as steps in a row. Tabs can nest. Every combination of tabs is a path, except that a reader who chose Linux over Windows in one group doesn't choose Windows over Linux in another. A finding about a resource names one choice of tabs that leads to it.
+
+Between `<CodeGroup>` and `</CodeGroup>`, or `::: code-group` and `:::`, each code block is a tab. Its label is its `title="…"`, else its `[Label]`, else the words after its language and before any `name=value`, else its language. A comment belongs to the next block's tab, or to the last's if none follows.
 
 ## Comments
 
@@ -102,14 +106,17 @@ Each proof is about one stage, for the calls that return. That the stages are jo
 
 For resources, "reported" means that the problem is on the list that findings are made from. Wording them, and merging the same finding on several paths, are only tested.
 
-Reading Markdown, tabs and shell, and telling commands from output, have no proofs. Besides examples, there are these generated tests:
+Reading Markdown, tabs and shell, putting a variable's options in its place, telling which steps may fail, and telling commands from output have no proofs. Besides examples, there are these generated tests:
 - **Options** (src/options.tests). A command is written with known mistakes for a generated tool, and has to give exactly those findings.
+- **Options in variables** (src/templates.tests). Some of those commands' words are moved into variables that differ between tabs, and have to give the same findings.
 - **Places** (src/columns.tests). Those commands are spread over lines in scripts and sessions, POSIX and PowerShell, and each finding has to be at its word.
 - **Surroundings** (src/frames.tests). They're also put in loops, functions and wrappers, where they have to give the same findings, and in arrays, where they have to give none.
-- **Output** (src/output.tests). Here-documents, quotes, a session's output and what follows `# Output:` are filled with text that looks like commands. Just what's typed has to be checked.
+- **Fallbacks** (src/fallbacks.tests). In chains of `||`, a step has to be reported unless its fallback lets the reader carry on.
+- **Output** (src/output.tests). Here-documents, quotes, a session's output and what follows `# Output:` are filled with text that looks like commands. Just what's typed has to be checked, with each kind of prompt.
 - **Prose** (src/paragraphs.tests). Paragraphs, wrapped at random in lists, quotes and tabs, have to be judged by their last sentence.
-- **Resources and tabs** (src/model.tests). A plain model follows each reader through tutorials with every style of tabs, nested containers, variables, placeholders and comments. Each finding has to be true, word for word, in the tabs that it names, and no wrong step or leftover may be missed.
+- **Code groups** (src/code_groups.tests). A tutorial has to give the same findings with code groups as with `<Tabs>`.
+- **Resources and tabs** (src/model.tests). A plain model follows each reader through tutorials with every other style of tabs, nested containers, variables, placeholders and comments. Each finding has to be true, word for word, in the tabs that it names, and no wrong step or leftover may be missed.
 
 Checked at run time: findings are in order and inside the text when their lines are counted, and a path has a reader when its tabs are named.
 
-Paths aren't listed one by one, so a thousand tutorials with 40 groups of tabs each take about a second. Two kinds of tutorial are still slow. If a single name is built up in many unrelated groups, each makes the work about four times as long, and ten take a second. If one resource is changed in many unrelated nested groups, each doubles it, and sixteen take three seconds.
+Paths aren't listed one by one, so a thousand tutorials with 40 groups of tabs each take about a second. Three kinds of tutorial are still slow. If a single name or list of options is built up in many unrelated groups, each makes the work about four times as long, and ten take one to three seconds. If one command has many variables whose options differ in unrelated groups, each doubles it, and fourteen take a second. If one resource is changed in many unrelated nested groups, each doubles it, and sixteen take three seconds. The work has no limit, so such a tutorial can hang a run, and repeating `A=$A$A` can use up memory.
