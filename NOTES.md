@@ -3,9 +3,10 @@
 ## Open questions about the spec
 These are the answers that the program gives where SPEC.md and the owner are silent.
 
-- **In a code group, is a block whose label only has the word "output" output?** No. `[JSON output]` is checked, as a tab with that title is in any other markup. Only a title such as "Output" or "Sample output" makes it output. Outside a code group, that word still marks a block as output unless it's in quotes.
-- **Does `A || { B || exit 1; }` excuse A?** Yes, as `A || B || exit 1` does, although `exit` is last in the braces. So do `|| (exit 1)`, `|| $(throw "…")` and a function that exits, such as `|| die`.
-- **Should a block that the prose hides have its variables looked into?** It doesn't, so `cloud $FLAGS vm list` there gets no "not checked" line.
+- **Do `exit 0`, `return 0` and `continue` skip what follows them?** No. A branch that ends in one goes by the other rules, and reading goes on after it. Otherwise `if [ -f done ]; then exit 0; fi`, which is taken, would hide the rest of its script.
+- **What if "each reader takes one" and "go the same way" clash?** The statement that runs first wins. After a `case` with `a`, `b` and `c`, the reader of `c` takes nothing in one with just `a` and `b`. In the other order, nobody takes `c`.
+- **Can two conditions of one statement both hold?** Not two patterns of a `case`, or tests that one word equals different things. After `if A … elif B`, a reader who took A can take B where it's an alternative of another statement, but doesn't take a lone `if B` before that.
+- **Is a list followed if a variable in it is assigned, but not known?** Yes for `web-$RANDOM`, or if the variable is quoted. An unquoted one that holds `$(ls)` may be any number of words, so the body is read once.
 
 ## Rules that must always hold
 1. No example is ever run, and no file is changed.
@@ -20,6 +21,9 @@ These are the answers that the program gives where SPEC.md and the owner are sil
 10. Options give the same findings and steps in a variable as written out, apart from where the findings point.
 11. Whichever known prompt a session uses, just the same commands are checked, and its output never is.
 12. A code group gives the same paths as the same tabs written any other way.
+13. A script gives the same findings about resources as its steps written out in the order that they run, apart from places and repeats.
+14. Every command's options are checked, whether it runs once, often or never.
+15. Every mix of tabs and alternatives that a reader can take is checked, and no finding about a resource comes from any other.
 
 ## Other rules that a user would notice
 Files
@@ -33,8 +37,8 @@ Commands
 - A sentence ends at a full stop and a space. It also ends at `?` or `!`, or at any of the three before a closing bracket, quote or `**`, unless the next word begins in lower case. "You should see:" doesn't announce output.
 - A paragraph also starts where one does on the page: at a deeper quote, a rule, the line after a heading's underline, a table's row, a callout's mark (`:::`, `!!!`, `???`) and the end of a tab. A first line that's only a tag, such as `<Note>`, or `[!NOTE]`, isn't part of the paragraph below it. So a break that leaves such a mark at the start of a line isn't just wrapping, and nor is one inside a `doccheck:` comment.
 - Comments, bullets, emphasis, formatting tags such as `<summary>`, a callout's mark, a heading's underline, hard line breaks and extra spaces aren't among the words that introduce a block. Nor is the prose in an "Output" tab.
-- A "not checked" line points to the start of the tool's word, path and all, in the command that comes first in the text. A tool that has no subcommands never gets one. A heading counts as prose, so a block under "## Output" can.
-- The tool is recognized at the start of a command, by any path, and after `sudo`, `env`, `time`, `nohup`, `exec` or `watch`. It isn't after any other, such as `timeout`, `xargs`, `ssh`, `trap` or `sh -c`. A command in braces needs a space after the `{`, or it's a placeholder.
+- A "not checked" line points to the start of the tool's word, path and all, in the command that comes first in the text. A tool that has no subcommands never gets one. A heading counts as prose, so a block under "## Output" can. A hidden block's variables and traps aren't looked into, so `cloud $FLAGS vm list` there gets none.
+- The tool is recognized at the start of a command, by any path, and after `sudo`, `env`, `time`, `nohup`, `exec` or `watch`. It isn't after any other, such as `timeout`, `xargs`, `ssh` or `sh -c`. A command in braces needs a space after the `{`, or it's a placeholder.
 - A prompt only counts at the block's margin. A bare `#` or `>` isn't one. Nor is a line in a here-document, in a script's quote or block comment, or after its `# Output:`. What follows a `PS>` prompt is read as PowerShell.
 - A block that begins with `(venv) % ` has `% ` prompts too. An environment's name has no blanks. `ann@mac ~ % ` and `-bash-4.2$ ` aren't prompts.
 - In a session, a loop, an `if` or braces are read to their end, with or without second prompts. If they're never closed, only the lines with second prompts are. An indented `> file` that continues a line is a redirection, but `> --option` is a prompt.
@@ -51,14 +55,27 @@ Commands
 - A list isn't split inside brackets or backticks.
 - Where an option's real choices are in capitals, a word in capitals is only a placeholder if it begins with `YOUR_` or `MY_`, or is the option's own name.
 
+Scripts
+- A loop, a branch or a function that isn't closed in its block is read in a row.
+- A range can count down, have leading zeros or be part of a word, as in `node-{01..03}`. `seq` can have one number or two, which can be variables. Letters, steps, `{a,b}`, wildcards and variables that were never assigned are "anything else".
+- A loop's variable keeps its last word afterward. `break 2` belongs to both loops.
+- A call's unquoted variables are split at blanks, and `A=b f` assigns A for that call. `$1` to `$9` are unknown from a `"$@"` on, and after `shift` or `set --`. `sudo f` isn't a call.
+- A trap's block is the one that's running when it's set. In double quotes, its variables have the values that they had then.
+- `read` and a loop that's read once give a variable a value, so its default isn't used. After `unset` it is. A command inside a default isn't read.
+- A branch doesn't end in an `exit` that follows `||`, or a test and `&&`, or that's inside a subshell, a loop or another branch.
+- A test is `[ … ]`, `[[ … ]]` or `test`, and `[[ … ]]` can have a pattern. A pattern with `?` or `[…]` isn't decided. A value in capitals is a placeholder, but a word in capitals that a variable is compared with isn't.
+- `read` and `local A=b` assign a variable, as far as alternatives go. Defining a function, setting a trap, a loop's own variable, `unset` and a call that isn't followed don't count.
+- Conditions are written the same if they only differ in spacing, quotes or a variable's braces. A pattern's condition includes the word after `case`. A lone `if` goes the same way even if it comes first, but the line that's named is in the first statement where it's an alternative. Lines are named in rising order.
+- A command that never runs is checked with the values that variables have where it's written, reading the unused code around it in a row.
+- Runs of a command give the same finding if only the tabs and branches that they'd name differ.
+
 Resources
 - A wrong step still has its effect, and so does a command with a bad option. One with an unknown subcommand has none.
 - One command uses, then deletes, then creates, in whatever order its words come.
 - "Isn't created until" names the next creation on the reader's own path.
 - A placeholder is followed by its spelling. If the tutorial creates it nowhere, in any tab, it's the reader's own, and using it isn't a finding.
 - An id that's captured from a command's output isn't known to be that command's resource. Deleting by it needs a `deletes` comment.
-- Loops, branches and functions are read once, in the order that they're written. So `for n in a b; do cloud vm delete $n; done` doesn't delete `a`, two loops that create `$n` clash, and a clean-up function at the top is out of order.
-- A condition or a `||` counts for every step in its pipeline, and in their substitutions. An exit code in a variable is taken to be a failure.
+- A condition or a `||` counts for every step in its pipeline, and in their substitutions. An exit code in a variable is taken to be a failure. `A || { B || exit 1; }` excuses A, and so do `|| (exit 1)`, `|| $(throw "…")` and a function that exits, such as `|| die`.
 - A step that ensures an assumed resource makes it the tutorial's to delete. Assuming something that the reader created, or something inside it, doesn't excuse them from deleting it.
 - Every container comes with the `existing` names, so they can be used once it's created again. What the tutorial put inside them is deleted with it.
 - A name is only the same resource if it's in the same containers. They're the first of each kind that the command names, or else the selected ones.
@@ -73,6 +90,7 @@ Tabs
 - A `<Tab>` with no attributes is a tab if it's directly in a group, and otherwise the key. A tab with no label takes one from its group's `items`.
 - Any rule ends a group of Microsoft Learn's tabs, apart from four or more dashes just below prose, which underline a heading.
 - In a code group, a title needn't be quoted, and highlighted lines such as `{1,3}` aren't part of a label. A block with no label and no language links to no other. One that's skipped or isn't shell is still a tab.
+- In a code group, only a label such as "Output" or "Sample output" makes a block output, so `[JSON output]` is checked. Outside one, the word "output" marks a block unless it's in quotes.
 - A code group's marks can have three or more colons, with or without a space before `code-group`. A callout inside it needs its own `:::`. A `:::` that closes nothing isn't a finding.
 - A label that's repeated within a group, or in a group inside it, is a separate choice.
 - A step that goes wrong in the same way on several paths is reported once. If it's out of order on one path, it needn't also be reported for a path that never creates what it needs.
