@@ -1,12 +1,16 @@
 // Checks one tutorial, from its text to its findings.
 import ./description { Tool }
-import ./events { Effect, Run, Unfilled }
-import ./findings { Finding }
+import ./events { Event, Execution }
+import ./findings { Finding, Tally }
 import ./markdown
 import ./mentions { Selections }
+import ./program { Program, Run }
+import ./reading
 import ./resources { Ledger }
 import ./routes { Case, Preference }
+import ./runner
 import ./tabs
+import ./templates { Template }
 import ./usage
 import ./values
 import ./variables { Variables }
@@ -19,61 +23,66 @@ pub data Outcome { findings: List<Finding>, unchecked: List<Size>, command_count
 // What the events so far have done, on every path.
 type Checker {
   tool: read Tool,
+  program: read Program,
   ledger: Ledger,
   variables: Variables = Variables(),
   selections: Selections = Selections(),
-  findings: List<Finding> = [],
+  tally: Tally = Tally(),
 }
 
 pub fn check(tool: Tool, source: Str) -> Outcome {
   (parts, markup_findings) = markdown.parse(source)
   layout = tabs.lay_out(source, parts)
-  reading = events.read(tool, parts, layout)
+  written = reading.read(tool, parts, layout)
+  all_events = events.with_inputs(tool, written.program, runner.events_of(written.program, layout))
 
-  var checker = Checker { tool, ledger: Ledger(tool) }
-  all_events = events.with_inputs(tool, take reading.events, layout)
-  for event in events.without_idle_assignments(all_events) {
-    checker.apply(event.effect, layout.route(event.part))
-  }
+  var checker = Checker { tool, program: written.program, ledger: Ledger(tool) }
+  for event in events.without_idle_assignments(written.program, all_events) { checker.apply(event) }
 
   resource_findings = wording.findings_of(checker.ledger.problems(), source, layout.labels)
-  all = markup_findings + layout.findings + reading.findings + checker.findings + resource_findings
+  all = markup_findings
+    + layout.findings
+    + written.findings
+    + checker.tally.findings
+    + resource_findings
   Outcome {
     findings: all.sorted_by(finding => finding.at),
-    unchecked: reading.unchecked,
-    command_count: reading.command_count,
+    unchecked: written.unchecked,
+    command_count: written.command_count,
   }
 }
 
-fn Checker.apply(edit self, effect: Effect, route: [Preference]) {
-  match effect {
-    :assign(assignment) => @variables.assign(assignment, route)
-    :forget(name) => @variables.forget(name, route)
-    :run(run) => {
-      for value in run.values { @findings.append(@check_value(value, route)) }
-      if run.is_step { @follow(run, route) }
+fn Checker.apply(edit self, event: Event) {
+  match event.effect {
+    :change(change) => @variables.apply(change, event.readers)
+    :run(execution) => for route in event.readers.value {
+      if execution.slots.is_empty() { @run(execution, route) } else { @fill(execution, route) }
     }
-    :fill(unfilled) => @fill(unfilled, route)
   }
 }
 
-fn Checker.fill(edit self, unfilled: Unfilled, route: [Preference]) {
-  var by_path = List<List<Finding>>(), runs = List<Case<Run>>()
-  for case in unfilled.template.calls(@tool, @variables, route) {
-    var run = Run(case.value, unfilled.may_fail)
-    by_path.push(
+fn Checker.run(edit self, execution: Execution, route: [Preference]) {
+  command = @program.commands[execution.command]
+  @tally.add_run(
+    command.findings + command.run.values.flat_map(value => @check_value(value, route))
+  )
+  @follow(command.run, execution, route)
+}
+
+fn Checker.fill(edit self, execution: Execution, route: [Preference]) {
+  template = Template { words: @program.commands[execution.command].words, slots: execution.slots }
+  var runs = List<Case<Run>>()
+  for case in template.calls(@tool, @variables, route) {
+    var run = Run(case.value)
+    @tally.add_run(
       case.value.findings + run.values.flat_map(value => @check_value(value, case.route))
     )
     run.values.retain(value => value.parameter.resource is not none)
     runs.push(Case { route: case.route, value: run })
   }
 
-  @findings.append(findings.merged(by_path))
-
   // Options that make no difference to resources don't put their tabs in a message.
-  for case in routes.joined(runs, route) {
-    if case.value.is_step { @follow(case.value, case.route) }
-  }
+  for case in routes.joined(runs, route) { @follow(case.value, execution, case.route) }
 }
 
 fn Checker.check_value(self, value: usage.Value, route: [Preference]) -> List<Finding> {
@@ -88,9 +97,10 @@ fn Checker.check_value(self, value: usage.Value, route: [Preference]) -> List<Fi
   messages.map(message => Finding { at: value.word.at, code: :invalid_value, message })
 }
 
-fn Checker.follow(edit self, run: Run, route: [Preference]) {
+fn Checker.follow(edit self, run: Run, execution: Execution, route: [Preference]) {
+  if not run.is_step { return }
   for step in mentions.steps(@tool, run.values, @variables, @selections, route) {
     if step.action is :selects { @selections.select(step.resource.name, step.route) }
-    @ledger.record(resources.Step { ..step, may_fail: run.may_fail })
+    @ledger.record(resources.Step { ..step, may_fail: execution.may_fail })
   }
 }

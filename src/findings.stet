@@ -22,16 +22,16 @@ pub table Code    | label: Str {
 // a joined copy of the lines, so a finding needs no mapping back.
 pub data Finding { at: Size, code: Code, message: Text }
 
-// Puts together one command's findings on several paths. Each is given as often as on any one path.
-pub fn merged(by_path: [List<Finding>]) -> List<Finding> {
-  var seen = Set<(Finding, Int)>(), all = List<Finding>()
-  for path in by_path {
-    var counts = Map<Finding, Int>()
-    for finding in path {
-      counts.increment(finding)
-      if seen.add((finding, counts[finding])) { all.push(finding) }
-    }
-  }
+// Puts together the findings of commands that run often, or on several paths. Each is given as
+// often as in any one run.
+pub type Tally { pub readonly findings: List<Finding> = [], seen: Set<(Finding, Int)> = Set() }
 
-  all
+pub fn Tally.new() -> Tally { Tally {} }
+
+pub fn Tally.add_run(edit self, findings: [Finding]) {
+  var counts = Map<Finding, Int>()
+  for finding in findings {
+    counts.increment(finding)
+    if @seen.add((finding, counts[finding])) { @findings.push(finding) }
+  }
 }

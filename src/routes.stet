@@ -16,6 +16,9 @@ pub data Preference { chosen: Labels, passed: Labels }
 // The readers who have all of these preferences. With none, that's everyone.
 pub type Route = List<Preference>
 
+// The readers on any of these routes. Nobody is on two of them.
+pub type Readers = List<Route>
+
 // In the claims, a reader is a rank for each label. The lowest is liked best, and of two labels
 // with the same rank, the earlier.
 pub spec data Reader { ranks: List<Int> }

@@ -31,17 +31,19 @@ pub fn Prospects.note(edit self, assignment: Assignment) {
   @empty.add(name)
 }
 
-// Returns the indexes of the words that some reader may have to replace. `call` is what the command
-// is as it's written.
-pub fn Prospects.slots(self, words: [Word], call: Call) -> List<Size> {
+pub fn may_be_slot(word: Word) -> Bool { word.pieces is [:variable(_)] and not word.starts_quoted }
+
+// Returns the indexes of the words that some reader may have to replace. `leaf_at` is that of the
+// command as it's written.
+pub fn Prospects.slots(self, words: [Word], leaf_at: Size?) -> List<Size> {
   var slots = List<Size>()
   for index, word in words {
+    if not may_be_slot(word) { continue }
     [:variable(name)] = word.pieces else continue
-    if word.starts_quoted { continue }
 
     // The words before the first slot are the same for every reader.
     first_slot = words[slots.first() else index]
-    may_need_subcommand = not (call.leaf_at is some(at) and at < first_slot.at)
+    may_need_subcommand = not (leaf_at is some(at) and at < first_slot.at)
     if @with_options.has(name.lower_ascii())
         or (may_need_subcommand and @empty.has(name.lower_ascii())) {
       slots.push(index)
@@ -52,7 +54,7 @@ pub fn Prospects.slots(self, words: [Word], call: Call) -> List<Size> {
 }
 
 // `words` begins with the tool's name, and `slots` are indexes in it.
-pub data Template { words: List<Word>, slots: List<Size> }
+pub data Template { words: [Word], slots: [Size] }
 
 // Returns what the command is for the readers on `route`.
 pub fn Template.calls(

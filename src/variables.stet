@@ -1,5 +1,5 @@
 // The values that shell variables have, on every path at once.
-import ./routes { Case, Preference, Varying }
+import ./routes { Case, Preference, Route, Varying }
 import ./shell { Piece, Word }
 import ./statements { Assignment }
 
@@ -45,12 +45,20 @@ fn Variables.expand_piece(self, piece: Piece, route: [Preference]) -> List<Case<
   varying.on(route)
 }
 
-// The variable gets a value that only the reader knows, as from `read`.
-pub fn Variables.forget(edit self, name: Str, route: [Preference]) {
-  if edit @values.get(name) is some(varying) { varying.set(route, unknown(name)) }
+pub type Change =
+  | assign(Assignment)
+  | forget(Text)  // The variable gets a value that only the reader knows, as from `read`.
+
+pub fn Variables.apply(edit self, change: Change, readers: [Route]) {
+  match change {
+    :assign(assignment) => @assign(assignment, readers)
+    :forget(name) => if edit @values.get(name) is some(varying) {
+      for route in readers { varying.set(route, unknown(name)) }
+    }
+  }
 }
 
-pub fn Variables.assign(edit self, assignment: Assignment, route: [Preference]) {
+fn Variables.assign(edit self, assignment: Assignment, readers: [Route]) {
   name: Text = if assignment.ignores_case { @spelling(assignment.name) } else { assignment.name }
   if assignment.ignores_case { @caseless[name.lower_ascii()] = name }
 
@@ -63,7 +71,7 @@ pub fn Variables.assign(edit self, assignment: Assignment, route: [Preference]) 
     }
   }
 
-  cases = @expand(word, route)
+  cases = readers.flat_map(route => @expand(word, route))
   edit varying = @values.get_or_insert(name, routes.everywhere(unknown(name)))
   for case in cases { varying.set(case.route, case.value.pieces) }
 }

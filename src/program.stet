@@ -1,0 +1,49 @@
+// A tutorial's commands as they're written. The runner works out the order in which they run.
+import ./findings { Finding }
+import ./shell { Word }
+import ./statements { Assignment }
+import ./usage { Call, Value }
+
+pub data Program {
+  blocks: List<Block> = [],
+  nodes: List<Node> = [],
+  commands: List<Invocation> = [],
+}
+
+// The nodes from `start` up to `end`.
+pub data Span { start: Size, end: Size }
+
+// A code block or a comment. `part` is its index in the document.
+pub data Block { part: Size, nodes: Span }
+
+pub type Node = run(command: Size) | assign(Assignment) | forget(Text)
+
+// What's left to do of a command once its options have been read.
+pub data Run { values: List<Value>, is_step: Bool = true }
+
+pub fn Run.new(take call: Call) -> Run {
+  var values = take call.values
+  values.retain(value => value.parameter.describes_value())
+  Run { values, is_step: call.is_step }
+}
+
+// A run of the tool, read as it's written. Its `words` are only kept if a variable among them could
+// hold options.
+pub data Invocation {
+  run: Run,
+  findings: List<Finding> = [],
+  may_fail: Bool = false,
+  words: List<Word> = [],
+  leaf_at: Size? = none,
+}
+
+pub fn Program.add_command(edit self, take command: Invocation) {
+  @nodes.push(:run(@commands.size))
+  @commands.push(command)
+}
+
+// The block has the nodes that were added since the last one.
+pub fn Program.end_block(edit self, part: Size) {
+  start = @blocks.last()?.nodes.end else 0
+  @blocks.push(Block { part, nodes: Span { start, end: @nodes.size } })
+}
