@@ -79,6 +79,4 @@ fn find_idle(program: Program, events: [Event], slots_only: Bool) -> List<Bool> 
 }
 
 // They're in lower case, since PowerShell ignores it.
-fn variables_in(word: shell.Word) -> List<Text> {
-  word.pieces.filter_map(piece => if piece is :variable(name) { name.lower_ascii() } else { none })
-}
+fn variables_in(word: shell.Word) -> List<Text> { word.variables().map(name => name.lower_ascii()) }

@@ -8,6 +8,7 @@ pub data Program {
   blocks: List<Block> = [],
   nodes: List<Node> = [],
   commands: List<Invocation> = [],
+  defaulted: Set<Text> = Set(),  // The variables that may be in a ${name:-fallback}.
 }
 
 // The nodes from `start` up to `end`.
@@ -16,7 +17,11 @@ pub data Span { start: Size, end: Size }
 // A code block or a comment. `part` is its index in the document.
 pub data Block { part: Size, nodes: Span }
 
-pub type Node = run(command: Size) | assign(Assignment) | forget(Text)
+pub type Node =
+  | run(command: Size)
+  | assign(Assignment)
+  | ask(Text)  // The variable gets a value that only the reader knows.
+  | unset(Text)
 
 // What's left to do of a command once its options have been read.
 pub data Run { values: List<Value>, is_step: Bool = true }
@@ -40,6 +45,12 @@ pub data Invocation {
 pub fn Program.add_command(edit self, take command: Invocation) {
   @nodes.push(:run(@commands.size))
   @commands.push(command)
+}
+
+pub fn Program.note_defaults(edit self, word: Word) {
+  for piece in word.pieces {
+    if piece is :defaulted(_) { @defaulted.extend(piece.variables()) }
+  }
 }
 
 // The block has the nodes that were added since the last one.

@@ -35,6 +35,7 @@ pub fn read(tool: Tool, parts: [Part], layout: tabs.Layout) -> Reading {
         none => {}
         some(:skip) => skips_next_block = true
         some(:step(values)) => {
+          for value in values { reading.program.note_defaults(value.word) }
           reading.program.add_command(Invocation { run: Run { values } })
           reading.program.end_block(index)
         }

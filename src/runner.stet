@@ -2,6 +2,8 @@
 import ./events { Effect, Event, Execution }
 import ./program { Node, Program }
 import ./routes { Readers }
+import ./shell { Word }
+import ./statements { Assignment }
 import ./tabs { Layout }
 import ./templates { Prospects }
 import ./variables { Change }
@@ -25,8 +27,16 @@ fn Runner.follow(edit self, node: Node, context: Context) {
   match node {
     :run(command) => @run(command, context)
     :assign(assignment) => @change(:assign(assignment), context)
-    :forget(name) => @change(:forget(name), context)
+    :ask(name) => @change(@asking(name), context)
+    :unset(name) => @change(:forget(name), context)
   }
+}
+
+// Only a default tells a value that the reader gave from none at all. Elsewhere, keeping those two
+// apart would split readers whose commands are the same.
+fn Runner.asking(self, name: Str) -> Change {
+  if not @program.defaulted.has(name) { return :forget(name) }
+  :assign(Assignment { name, value: Word { at: 0, pieces: [:input(name)] } })
 }
 
 fn Runner.add(edit self, take effect: Effect, context: Context) {

@@ -6,6 +6,11 @@ pub type Piece =
   | literal(Text)
   | variable(Text)
   | computed(Text)  // Only known when it runs, like $(date). It holds what was written.
+  | defaulted(Default)
+  | input(Text)  // Whatever the reader gave this variable. It's only found in a variable's value.
+
+// As in ${name:-fallback}.
+pub data Default { name: Text, fallback: List<Piece>, written: Text }
 
 pub data Word {
   at: Size,
@@ -39,13 +44,29 @@ pub data Broken { finding: Finding, unread: Size }
 pub fn Piece.text(self) -> Text {
   match self {
     :literal(text) | :computed(text) => text
-    :variable(name) => "${name}"
+    :variable(name) | :input(name) => "${name}"
+    :defaulted(default) => default.written
+  }
+}
+
+pub fn Piece.is_variable(self) -> Bool { self is :variable(_) | :defaulted(_) }
+
+// Returns the names of the variables that the piece's value may come from.
+pub fn Piece.variables(self) -> List<Text> {
+  match self {
+    :variable(name) => [name]
+    :defaulted(default) => [default.name] + default.fallback.flat_map(piece => piece.variables())
+    :literal(_) | :computed(_) | :input(_) => []
   }
 }
 
 pub fn Word.text(self) -> Text { @pieces.map(piece => piece.text()).join("") }
 
 pub fn Word.is_literal(self) -> Bool { @pieces.all(piece => piece is :literal(_)) }
+
+pub fn Word.is_variable(self) -> Bool { @pieces is [piece] and piece.is_variable() }
+
+pub fn Word.variables(self) -> List<Text> { @pieces.flat_map(piece => piece.variables()) }
 
 // Returns the literal text that the word begins with.
 pub fn Word.head(self) -> Str {
@@ -580,7 +601,8 @@ const braces = ascii_set("\{}")
 // with, or 0. It's kept in one word, whatever a shell would make of it. `<in >out` and `[ -f x ]`
 // aren't placeholders, as their spaces show.
 fn bracketed_size(text: Str) -> Size {
-  if text.starts_with("[-") or text.starts_with("[ --") { return synopsis_size(text) }
+  // A synopsis such as [--tags "TAG" [TAG ...]] goes on to its matching bracket.
+  if text.starts_with("[-") or text.starts_with("[ --") { return matched_size(text, '[', ']') }
   if text.strip_prefix("\{\{") is some(inner) {
     end = inner.bytes.find_in_or_end(braces)
     return if inner[end..].starts_with("}}") { end + 4 } else { 0 }
@@ -619,16 +641,16 @@ fn is_prose(text: Str) -> Bool {
 }
 
 // This keeps a line of unclosed brackets from being searched once for each of them.
-const max_synopsis_depth = 20
+const max_bracket_depth = 20
 
-// A synopsis such as [--tags "TAG" [TAG ...]] goes on to its matching bracket.
-fn synopsis_size(text: Str) -> Size {
+// Returns the size of the brackets that `text` begins with, or 0 if they aren't closed.
+fn matched_size(text: Str, opener: u8, closer: u8) -> Size {
   var depth = 0
   for at, byte in text.bytes {
-    if byte == '[' { depth += 1 }
-    if byte == ']' { depth -= 1 }
+    if byte == opener { depth += 1 }
+    if byte == closer { depth -= 1 }
     if depth == 0 { return at + 1 }
-    if depth > max_synopsis_depth { break }
+    if depth > max_bracket_depth { break }
   }
 
   0
@@ -686,7 +708,7 @@ fn Reader.read_quoted(edit self, edit word: Word, quote: u8, has_escapes: Bool) 
       _ if is_escape and @peek(1) is none => {
         if not @next_line() { fail Unclosed { at: opened_at, what: "quote" } }
       }
-      some('$' | '`') if expands => @read_expansion(edit word)
+      some('$' | '`') if expands => @read_expansion(edit word, is_quoted: true)
       some(_) => @move_char_to(edit word)
       none => {
         if not @next_line() { fail Unclosed { at: opened_at, what: "quote" } }
@@ -700,7 +722,12 @@ fn Reader.read_quoted(edit self, edit word: Word, quote: u8, has_escapes: Bool) 
 }
 
 // Reads what begins with $, a backtick or a parenthesis.
-fn Reader.read_expansion(edit self, edit word: Word) {
+fn Reader.read_expansion(edit self, edit word: Word, is_quoted: Bool = false) {
+  if @dialect is :posix and default_at(@rest, is_quoted) is some(default) {
+    @skip(default.written.size)
+    return word.pieces.push(:defaulted(default))
+  }
+
   start = @rest
   row = @row
   if @dialect is :powershell and wrapped_variable(start.text) is some(name) {
@@ -738,6 +765,41 @@ fn Reader.read_expansion(edit self, edit word: Word) {
 
   written: Text = if row == @row { start.text[..@rest.at - start.at] } else { "{start.text}…" }
   word.pieces.push(:computed(written))
+}
+
+// Returns the ${name:-fallback} that `line` begins with. A command in the fallback isn't kept.
+fn default_at(line: Line, is_quoted: Bool) -> Default? {
+  inner = try line.text.strip_prefix("$\{")
+  name = inner[..inner.bytes.skip(0, name_bytes)]
+  if name.is_empty() or not inner[name.size..].starts_with(":-") { return none }
+  size = 1 + matched_size(line.text[1..], '{', '}')
+  if size == 1 { return none }
+
+  rest = Line { at: line.at, text: line.text[..size - 1] }.after("$\{:-".size + name.size)
+  lines = [rest]
+  var reader = Reader { lines, dialect: :posix, extent: :first_line, rest }
+  fallback = reader.read_fallback(is_quoted) catch _ { return none }
+  Default { name, fallback, written: line.text[..size] }
+}
+
+fn Reader.read_fallback(edit self, is_quoted: Bool) -> List<Piece> {
+  var word = Word { at: @rest.at, pieces: [] }
+  while @peek() is some(byte) {
+    bracketed = bracketed_size(@rest.text)
+    match byte {
+      _ if bracketed > 0 => @move_to(edit word, bracketed)
+      '"' => @read_quoted(edit word, byte, has_escapes: true)
+      '\'' if not is_quoted => @read_quoted(edit word, byte, has_escapes: false)
+      '$' | '`' => @read_expansion(edit word, is_quoted)
+      '\\' if @peek(1) is some(next) and (not is_quoted or next is '$' | '`' | '\\' | '"') => {
+        @skip(1)
+        @move_char_to(edit word)
+      }
+      else => @move_char_to(edit word)
+    }
+  }
+
+  word.pieces
 }
 
 // Returns the name in PowerShell's $($name).

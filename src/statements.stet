@@ -4,13 +4,14 @@ import ./shell { Word }
 pub type Statement =
   | run(Run)
   | assign(List<Assignment>)
-  | forget(List<Text>)  // These variables get values that only the reader knows.
+  | ask(List<Text>)  // These variables get values that only the reader knows.
+  | unset(List<Text>)
   | other
 
 // A run of the tool. `words` begins with its name. It may fail if the script tests whether it did.
 pub data Run { words: [Word], may_fail: Bool }
 
-pub data Assignment { name: Text, value: Word, ignores_case: Bool }
+pub data Assignment { name: Text, value: Word, ignores_case: Bool = false }
 
 const declarations = ["export", "local", "readonly", "declare", "typeset"]
 
@@ -54,8 +55,9 @@ pub fn classify(command: shell.Command, tool: Str) -> Statement {
     } else {
       rest = words[index + 1..]
       return match text {
-        "for" => :forget(rest.first_items(1).map(name => name.text()))
-        "read" | "unset" => :forget(rest.map(name => name.text()))
+        "for" => :ask(rest.first_items(1).map(name => name.text()))
+        "read" => :ask(rest.map(name => name.text()).filter(name => shell.is_name(name)))
+        "unset" => :unset(rest.map(name => name.text()))
         else => :other
       }
     }

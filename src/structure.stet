@@ -19,12 +19,14 @@ pub fn add(edit into: Program, tool: Tool, listing: Listing) -> List<Finding> {
 }
 
 fn Builder.add_statement(edit self, command: Command) {
+  for word in command.words { @program.note_defaults(word) }
   match statements.classify(command, @tool.name) {
     :run(run) => @add_run(run, command)
     :assign(assignments) => for assignment in assignments {
       @program.nodes.push(:assign(assignment))
     }
-    :forget(names) => for name in names { @program.nodes.push(:forget(name)) }
+    :ask(names) => for name in names { @program.nodes.push(:ask(name)) }
+    :unset(names) => for name in names { @program.nodes.push(:unset(name)) }
     :other => {}
   }
 }

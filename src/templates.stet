@@ -1,7 +1,7 @@
 // Reads a command whose variables may hold options, or nothing, once for each reader's values.
 import ./description { Tool }
 import ./routes { Case, Preference }
-import ./shell { Word }
+import ./shell { Piece, Word }
 import ./statements { Assignment }
 import ./usage { Call }
 import ./variables { Variables }
@@ -12,26 +12,48 @@ pub type Prospects { with_options: Set<Text> = Set(), empty: Set<Text> = Set() }
 
 pub fn Prospects.new() -> Prospects { Prospects {} }
 
-pub fn Prospects.note(edit self, assignment: Assignment) {
-  name = assignment.name.lower_ascii()
-  for piece in assignment.value.pieces {
-    match piece {
-      :literal(text) => {
-        if text.trim_start().starts_with("-") { @with_options.add(name) }
-        if not text.is_blank() { return }
-      }
-      :variable(other) => {
-        if @with_options.has(other.lower_ascii()) { @with_options.add(name) }
-        if not @empty.has(other.lower_ascii()) { return }
-      }
-      :computed(_) => return
-    }
+type Prospect { has_options: Bool, is_empty: Bool }
+
+fn Prospects.of(self, pieces: [Piece]) -> Prospect {
+  var has_options = false
+  for piece in pieces {
+    own = @of_piece(piece)
+    if own.has_options { has_options = true }
+    if not own.is_empty { return Prospect { has_options, is_empty: false } }
   }
 
-  @empty.add(name)
+  Prospect { has_options, is_empty: true }
 }
 
-pub fn may_be_slot(word: Word) -> Bool { word.pieces is [:variable(_)] and not word.starts_quoted }
+fn Prospects.of_piece(self, piece: Piece) -> Prospect {
+  match piece {
+    :literal(text) => Prospect {
+      has_options: text.trim_start().starts_with("-"),
+      is_empty: text.is_blank(),
+    }
+    :variable(name) => @of_variable(name.lower_ascii())
+    :defaulted(default) => {
+      (own, other) = (@of_variable(default.name.lower_ascii()), @of(default.fallback))
+      Prospect {
+        has_options: own.has_options or other.has_options,
+        is_empty: own.is_empty or other.is_empty,
+      }
+    }
+    :computed(_) | :input(_) => Prospect { has_options: false, is_empty: false }
+  }
+}
+
+fn Prospects.of_variable(self, name: Str) -> Prospect {
+  Prospect { has_options: @with_options.has(name), is_empty: @empty.has(name) }
+}
+
+pub fn Prospects.note(edit self, assignment: Assignment) {
+  prospect = @of(assignment.value.pieces)
+  if prospect.has_options { @with_options.add(assignment.name.lower_ascii()) }
+  if prospect.is_empty { @empty.add(assignment.name.lower_ascii()) }
+}
+
+pub fn may_be_slot(word: Word) -> Bool { word.is_variable() and not word.starts_quoted }
 
 // Returns the indexes of the words that some reader may have to replace. `leaf_at` is that of the
 // command as it's written.
@@ -39,15 +61,12 @@ pub fn Prospects.slots(self, words: [Word], leaf_at: Size?) -> List<Size> {
   var slots = List<Size>()
   for index, word in words {
     if not may_be_slot(word) { continue }
-    [:variable(name)] = word.pieces else continue
 
     // The words before the first slot are the same for every reader.
     first_slot = words[slots.first() else index]
     may_need_subcommand = not (leaf_at is some(at) and at < first_slot.at)
-    if @with_options.has(name.lower_ascii())
-        or (may_need_subcommand and @empty.has(name.lower_ascii())) {
-      slots.push(index)
-    }
+    prospect = @of(word.pieces)
+    if prospect.has_options or (may_need_subcommand and prospect.is_empty) { slots.push(index) }
   }
 
   slots

@@ -8,7 +8,7 @@ import ./typos
 pub fn items(parameter: Parameter, word: Word, value: Str) -> List<Str> {
   from value
 
-  if parameter.takes is :many and not word.starts_quoted and word.pieces is [:variable(_)] {
+  if parameter.takes is :many and not word.starts_quoted and word.is_variable() {
     return placeholders.split(value, [" ", "\t", "\n"]).filter(item => not item.is_empty())
   }
 

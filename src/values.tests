@@ -67,7 +67,7 @@ test "an unknown name stays whole in a list, a variable or a path, and hides no 
     "$U",
     "$(a b,c,d e/f)",
     "`a b,c,d e/f`",
-    `${U:-a b,c,d/e}`,
+    `${U:+a b,c,d/e}`,
     "<a b,c,d e/f>",
     `{{ a b,c,d/e }}`,
     "$(a $(b) c,d,e)",

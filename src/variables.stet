@@ -1,6 +1,6 @@
 // The values that shell variables have, on every path at once.
 import ./routes { Case, Preference, Route, Varying }
-import ./shell { Piece, Word }
+import ./shell { Default, Piece, Word }
 import ./statements { Assignment }
 
 // A part that isn't known is computed, and has what was written for it, such as $USER. So a later
@@ -39,7 +39,29 @@ pub fn Variables.expand(self, word: Word, route: [Preference]) -> List<Case<Word
 }
 
 fn Variables.expand_piece(self, piece: Piece, route: [Preference]) -> List<Case<Expansion>> {
-  :variable(name) = piece else return [Case { route: copy route, value: [piece] }]
+  match piece {
+    :variable(name) => @value_of(name, route)
+    :defaulted(default) => @value_or_default(default, route)
+    :literal(_) | :computed(_) | :input(_) => [Case { route: copy route, value: [piece] }]
+  }
+}
+
+fn Variables.value_or_default(
+  self,
+  default: Default,
+  route: [Preference],
+) -> List<Case<Expansion>> {
+  cases = @value_of(default.name, route).flat_map(case => {
+    is_empty = case.value.all(piece => piece.text().is_empty())
+    if not is_empty and case.value != unknown(default.name) { return [case] }
+    @expand(Word { at: 0, pieces: copy default.fallback }, case.route)
+      .map(other => Case { route: other.route, value: other.value.pieces })
+  })
+
+  routes.joined(cases, route)
+}
+
+fn Variables.value_of(self, name: Str, route: [Preference]) -> List<Case<Expansion>> {
   varying =
     @values.get(@spelling(name)) else return [Case { route: copy route, value: unknown(name) }]
   varying.on(route)
@@ -47,7 +69,7 @@ fn Variables.expand_piece(self, piece: Piece, route: [Preference]) -> List<Case<
 
 pub type Change =
   | assign(Assignment)
-  | forget(Text)  // The variable gets a value that only the reader knows, as from `read`.
+  | forget(Text)  // The variable is as if the tutorial had never assigned it.
 
 pub fn Variables.apply(edit self, change: Change, readers: [Route]) {
   match change {

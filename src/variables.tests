@@ -140,7 +140,7 @@ test "each reader has their own options in a variable" {
 }
 
 test "a placeholder among a variable's options stays whole, and an unknown part is one" {
-  value = each("<your size>", `{{ size }}`, "$SIZE", "$(pick a size)", `${SIZE:-a b}`, "<a $B c>")
+  value = each("<your size>", `{{ size }}`, "$SIZE", "$(pick a size)", `${SIZE:+a b}`, "<a $B c>")
   expect findings_in(script("F=\"--size {value} --x\"\ncloud vm create a $F\ncloud vm delete a"))
     == ["3:19: cloud vm create has no option --x [unknown-option]"]
 }
@@ -192,4 +192,43 @@ test "unset forgets a value" {
 test "a command can have any number of variables that hold options" {
   source = script("F='--label a'\ncloud vm create a{" $F".repeat(30_000)}\ncloud vm delete a")
   expect findings_in(source) == []
+}
+
+test "a default is used unless the path has given the variable a value" {
+  (before, word, name) = each(
+    ("", `${VM:-web}`, "web"),
+    ("VM=db", `${VM:-web}`, "db"),
+    ("VM=", `"${VM:-web}-1"`, "web-1"),
+    ("VM=db; unset VM", `${VM:-web}`, "web"),
+    ("read VM", `${VM:-web}`, "$VM"),
+    ("VM=$(pick)", `${VM:-web}`, "$(pick)"),
+    (`VM="${VM:-web}"`, `${VM:-db}`, "web"),
+    ("B=b", `${A:-$B-${C:-'c'}}`, "b-c"),
+    ("", `"${A:-"a" 'b'}"`, "a 'b'"),
+    ("", `${A:-<vm>}${B:-{vm}}${C:-}`, "<vm>\{vm}"),
+    ("", `${VM:=web}`, `${VM:=web}`),
+  )
+  expect findings_in(script("{before}\ncloud vm create {word}"))
+    == ["3:17: vm \"{name}\" is billable, and is never deleted [left-behind]"]
+}
+
+test "each reader has their own value or the default" {
+  tabs = group([("A", script("VM=db")), ("B", "")])
+  expect findings_in(tabs + script(`cloud vm create ${VM:-web}; cloud vm delete db`)) == [
+    `11:17: vm "web" is billable, and is never deleted (tabs: B) [left-behind]`,
+    `11:45: vm "db" was never created (tabs: B) [never-created]`,
+  ]
+}
+
+test "a default is checked as a variable's value is" {
+  expect findings_in(script(`cloud login -o ${F:-xml} ${OPTS:--q --x}`)) == [
+    `2:16: --output can't be "xml"; choose from json, table, id [invalid-value]`,
+    "2:26: cloud login has no option --x [unknown-option]",
+  ]
+  expect findings_in(script(`cloud vm create a; cloud vm create b; cloud vm delete ${ALL:-a b}`))
+    == []
+}
+
+test "PowerShell has no defaults" {
+  expect findings_in("```pwsh\ncloud login -o $\{F:-xml}\n```") == []
 }
