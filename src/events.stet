@@ -71,6 +71,10 @@ fn find_idle(program: Program, events: [Event], slots_only: Bool) -> List<Bool> 
         is_idle[index] = not needed.has(assignment.name.lower_ascii())
         if not is_idle[index] { needed.extend(variables_in(assignment.value)) }
       }
+      :change(:bind(names, words)) => {
+        is_idle[index] = not names.any(name => needed.has(name.lower_ascii()))
+        if not is_idle[index] { needed.extend(words.flat_map(variables_in)) }
+      }
       :change(:forget(_)) => {}
     }
   }

@@ -1,5 +1,6 @@
 // A tutorial's commands as they're written. The runner works out the order in which they run.
 import ./findings { Finding }
+import ./loops { Item }
 import ./shell { Word }
 import ./statements { Assignment }
 import ./usage { Call, Value }
@@ -22,6 +23,11 @@ pub type Node =
   | assign(Assignment)
   | ask(Text)  // The variable gets a value that only the reader knows.
   | unset(Text)
+  | repeat(Loop)
+
+// A `for` loop whose list may be known. Like every node that has others inside it, it comes just
+// before them.
+pub data Loop { variable: Text, items: List<Item>, body: Span }
 
 // What's left to do of a command once its options have been read.
 pub data Run { values: List<Value>, is_step: Bool = true }
@@ -57,4 +63,33 @@ pub fn Program.note_defaults(edit self, word: Word) {
 pub fn Program.end_block(edit self, part: Size) {
   start = @blocks.last()?.nodes.end else 0
   @blocks.push(Block { part, nodes: Span { start, end: @nodes.size } })
+}
+
+// Returns the variables that can decide what runs, in lower case since PowerShell ignores it.
+// Working out any others' values could be slow, and isn't needed to follow the program.
+pub fn Program.deciding_variables(self) -> Set<Text> {
+  var waiting = @nodes.flat_map(node => node.deciding_variables()), found = Set<Text>()
+  if waiting.is_empty() { return found }
+
+  var sources = Map<Text, List<Text>>()
+  for node in @nodes {
+    if node is :assign(assignment) {
+      sources.get_or_insert(assignment.name.lower_ascii(), []).append(assignment.value.variables())
+    }
+  }
+
+  while waiting.pop() is some(name) {
+    if found.add(name.lower_ascii()) and sources.get(name.lower_ascii()) is some(more) {
+      waiting.extend(more)
+    }
+  }
+
+  found
+}
+
+fn Node.deciding_variables(self) -> List<Text> {
+  match self {
+    :repeat(repeat) => repeat.items.flat_map(item => item.variables())
+    else => []
+  }
 }

@@ -306,6 +306,12 @@ pub fn joined<T: Copy + Equal>(take cases: List<Case<T>>, route: [Preference]) -
   cases
 }
 
+// Returns those of the readers on `route` whose value passes the test. `cases` divide them up.
+pub fn having<T>(cases: [Case<T>], route: [Preference], passes: fn(T) -> Bool) -> Readers {
+  if cases.all(case => passes(case.value)) { return [copy route] }
+  cases.filter_map(case => if passes(case.value) { copy case.route } else { none })
+}
+
 // Says of the readers on `route` whether they're on any of `others`. Returns none if that would
 // take more than `max_cases`.
 pub fn split(route: [Preference], others: [Route], max_cases: Size) -> List<Case<Bool>>? {

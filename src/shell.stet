@@ -16,7 +16,9 @@ pub data Word {
   at: Size,
   pieces: List<Piece>,
   starts_quoted: Bool = false,
-  is_empty_variable: Bool = false,  // It's known to be one, so a shell would drop it.
+  is_empty_variable: Bool = false,   // It's known to be one, so a shell would drop it.
+  has_bare_expansion: Bool = false,  // A variable or a substitution is outside its quotes.
+  has_bare_mark: Bool = false,       // So is a wildcard or a bracket.
 }
 
 pub data Command {
@@ -25,6 +27,8 @@ pub data Command {
   excuses: Int = 0,            // How many conditions and fallbacks cope with its failure.
   ignores_case: Bool = false,  // In the name of the variable that it assigns.
   dialect: Dialect = :posix,
+  // How many of the commands just before it are in its words. Not for PowerShell.
+  nested: Size = 0,
 }
 
 pub fn Command.is_tested(self) -> Bool { @excuses > 0 }
@@ -252,8 +256,9 @@ fn Reader.move_char_to(edit self, edit word: Word) {
 // What follows a command: |, &&, ||, or anything else.
 type Joint = pipe | and_then | or_else | end
 
-// `first` is the index of its first command, counting those in substitutions.
-type Pipeline { first: Size, is_condition: Bool = false }
+// `first` is the index of its first command, counting those in substitutions, and `latest` is the
+// same for the command that's being read.
+type Pipeline { first: Size, latest: Size, is_condition: Bool = false }
 
 fn Reader.read_joint(edit self) -> Joint {
   if @eat("||") { return :or_else }
@@ -269,9 +274,11 @@ fn Reader.finish(edit self, edit command: Command, edit pipeline: Pipeline, join
   if begins_condition(done.words) { pipeline.is_condition = true }
   if not done.words.is_empty() {
     @add_to_fallback(done.words)
-    @commands.push(Command { ..done, dialect: @dialect })
+    nested: Size = if @dialect is :posix { @commands.size - pipeline.latest } else { 0 }
+    @commands.push(Command { ..done, dialect: @dialect, nested })
   }
 
+  pipeline.latest = @commands.size
   if joint is :pipe { return }
 
   if pipeline.is_condition { @excuse(pipeline) }
@@ -286,6 +293,7 @@ fn Reader.finish(edit self, edit command: Command, edit pipeline: Pipeline, join
 
   pipeline = Pipeline {
     first: @commands.size,
+    latest: @commands.size,
     is_condition: pipeline.is_condition and joint is not :end,
   }
 }
@@ -373,7 +381,8 @@ pub fn without_function_name(words: [Word]) -> [Word] {
 fn Reader.read_commands(edit self, closer: Closer, opened_at: Size) {
   max_depth 200  // Deeper input is reported, and can't overflow the stack.
 
-  var command = Command {}, pipeline = Pipeline { first: @commands.size }, needs_more = false
+  var command = Command {}, pipeline = Pipeline { first: @commands.size, latest: @commands.size }
+  var needs_more = false
   loop {
     @skip_blanks()
     if @continue_line(edit command) or @skip_block_comment() or @skip_backtick_comment(closer) {
@@ -660,6 +669,7 @@ fn Reader.read_word(edit self, closer: Closer) -> Word {
   var word = Word { at: @rest.at, pieces: [], starts_quoted: @peek() is some('"' | '\'') }
   while @peek() is some(byte) {
     bracketed = bracketed_size(@rest.text)
+    if byte is '*' | '?' | '[' | '{' { word.has_bare_mark = true }
     match byte {
       _ if bracketed > 0 => @move_to(edit word, bracketed)
       _ if @is_at_process() => @read_expansion(edit word)
@@ -682,7 +692,10 @@ fn Reader.read_word(edit self, closer: Closer) -> Word {
         if @dialect is :powershell
           and @peek(1) is some('\'' | '"')
           and @rest.text[2..].is_blank() => @read_here_string(edit word)
-      '$' | '`' | '(' => @read_expansion(edit word)
+      '$' | '`' | '(' => {
+        word.has_bare_expansion = true
+        @read_expansion(edit word)
+      }
       else => @move_char_to(edit word)
     }
   }

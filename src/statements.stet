@@ -30,12 +30,13 @@ fn Wrapper.takes_next_word(self, option: Str) -> Bool {
   option.bytes.find_where(letter => @letters.bytes.has(letter)) == option.size - 1
 }
 
-pub fn classify(command: shell.Command, tool: Str) -> Statement {
+// The words before `start` have been read as keywords.
+pub fn classify(command: shell.Command, tool: Str, start: Size = 0) -> Statement {
   from command
 
   var assignments = List<Assignment>()
   var wrapper: Wrapper? = none, is_value = false
-  words = shell.without_function_name(command.words)
+  words = shell.without_function_name(command.words[start..])
   for index, word in words {
     text = word.text()
     if replace(edit is_value, false) or shell.keywords.has(text) { continue }
@@ -46,8 +47,7 @@ pub fn classify(command: shell.Command, tool: Str) -> Statement {
       assignments.push(found)
     } else if program_name(text) == tool {
       // Assignments before a program are for that program alone.
-      may_fail = command.is_tested() or words[..index].any(earlier => earlier.text() == "!")
-      return :run(Run { words: words[index..], may_fail })
+      return :run(Run { words: words[index..], may_fail: may_fail(command, words.size - index) })
     } else if Wrapper.from_name(program_name(text)) is some(named) {
       wrapper = named
     } else if text.starts_with("-") and index > 0 {
@@ -55,7 +55,6 @@ pub fn classify(command: shell.Command, tool: Str) -> Statement {
     } else {
       rest = words[index + 1..]
       return match text {
-        "for" => :ask(rest.first_items(1).map(name => name.text()))
         "read" => :ask(rest.map(name => name.text()).filter(name => shell.is_name(name)))
         "unset" => :unset(rest.map(name => name.text()))
         else => :other
@@ -64,6 +63,12 @@ pub fn classify(command: shell.Command, tool: Str) -> Statement {
   }
 
   :assign(assignments)
+}
+
+// `own_count` is how many words the program has, with its name.
+fn may_fail(command: shell.Command, own_count: Size) -> Bool {
+  before = command.words[..command.words.size - own_count]
+  command.is_tested() or before.any(word => word.text() == "!")
 }
 
 fn program_name(path: Str) -> Str {

@@ -2,25 +2,135 @@
 import ./description { Tool }
 import ./findings { Finding }
 import ./listings { Listing }
-import ./program { Invocation, Program, Run }
-import ./shell { Command }
+import ./loops { Item }
+import ./program { Invocation, Loop, Program, Run, Span }
+import ./shell { Command, Word }
 import ./statements
 import ./templates
 import ./usage
 
-type Builder { tool: read Tool, program: Program, slips: List<Finding> = [] }
+type Builder {
+  tool: read Tool,
+  program: Program,
+  slips: List<Finding> = [],
+  open: List<Open> = [],  // Outermost first.
+  floor: Size = 0,        // So many of those are outside the substitution that's being read.
+}
+
+// Something that hasn't been closed yet. If it never is, its commands are read in a row.
+type Open { start: Size, form: Form }
+
+// A loop has a list unless it's to be read once.
+type Form = repeat(List<Item>?)
 
 // Returns the mistakes in how the tool's commands are continued.
 pub fn add(edit into: Program, tool: Tool, listing: Listing) -> List<Finding> {
   var builder = Builder { tool, program: replace(edit into, Program {}) }
-  for command in listing.commands { builder.add_statement(command) }
+  builder.add_commands(listing.commands)
   into = take builder.program
   builder.slips
 }
 
-fn Builder.add_statement(edit self, command: Command) {
+// Nothing that's opened in these commands can be closed outside them, or the other way around.
+fn Builder.add_commands(edit self, commands: [Command]) {
+  outer_floor = replace(edit @floor, @open.size)
+  for index in outermost(commands) { @add_command(commands[..=index]) }
+  @open.truncate(@floor)
+  @floor = outer_floor
+}
+
+// Returns the indexes of the commands that aren't in another's words.
+fn outermost(commands: [Command]) -> List<Size> {
+  var indexes = List<Size>(), end = commands.size
+  while end > 0 {
+    indexes.push(end - 1)
+    end -= 1 + commands[end - 1].nested
+  }
+
+  indexes.reverse()
+  indexes
+}
+
+// Returns the word's text, if a shell could take it for a keyword. `for((…))` is `for`.
+fn keyword(word: Word) -> Str {
+  if word.starts_quoted { return "" }
+  if word.pieces is [_] | [_, :computed(_)] { word.head() } else { "" }
+}
+
+// Adds the last of the commands. Its keywords come before the substitutions in its other words.
+fn Builder.add_command(edit self, commands: [Command]) {
+  command = commands[commands.size - 1]
+  nested = commands[..commands.size - 1].last_items(command.nested)
   for word in command.words { @program.note_defaults(word) }
-  match statements.classify(command, @tool.name) {
+  if command.dialect is :powershell { return @add_statement(command, 0) }
+
+  var next = command.words.size - shell.without_function_name(command.words).size
+  while command.words.get(next) is some(word) {
+    match keyword(word) {
+      "for" | "select" => {
+        @add_commands(nested)
+        return @open_loop(command.words[next..])
+      }
+      "while" | "until" => @begin(:repeat(none))
+      "done" => @close_loop()
+      "break" => {
+        @note_break(command.words[next + 1..])
+        break
+      }
+      "time" => if command.words.get(next + 1)?.head().starts_with("-") == true { break }
+      other => if not shell.keywords.has(other) { break }
+    }
+
+    next += 1
+  }
+
+  @add_commands(nested)
+  @add_statement(command, next)
+}
+
+fn Builder.begin(edit self, take form: Form) {
+  @open.push(Open { start: @program.nodes.size, form })
+}
+
+// Ends the innermost of what's open that passes the test, and gives up on any others inside it.
+fn Builder.end(edit self, is_wanted: fn(Form) -> Bool) -> Open? {
+  index = try @open[@floor..].find_last_where(open => is_wanted(open.form))
+  @open.truncate(@floor + index + 1)
+  @open.pop()
+}
+
+// The nodes that have been added after this one.
+fn Builder.span_after(self, node: Size) -> Span {
+  Span { start: node + 1, end: @program.nodes.size }
+}
+
+fn Builder.open_loop(edit self, words: [Word]) {
+  if words[0].head() != "for" or words.size < 2 { return @begin(:repeat(none)) }
+  has_list = words.get(2) is some(word) and word.text() == "in"
+  @begin(:repeat(if has_list { loops.parse(words[3..]) } else { none }))
+  @program.nodes.push(:ask(words[1].text()))
+}
+
+fn Builder.close_loop(edit self) {
+  open = @end(form => form is :repeat(_)) else return
+  :repeat(some(items)) = open.form else return
+  :ask(variable) = @program.nodes[open.start] else panic("a loop with a list has a variable")
+  @program.nodes[open.start] = :repeat(Loop { variable, items, body: @span_after(open.start) })
+}
+
+fn Builder.note_break(edit self, arguments: [Word]) {
+  var count = arguments.first()?.text().to_int() else 1
+  for index in reverse @floor..@open.size {
+    if count <= 0 { return }
+    if @open[index].form is :repeat(_) {
+      @open[index].form = :repeat(none)
+      count -= 1
+    }
+  }
+}
+
+fn Builder.add_statement(edit self, command: Command, start: Size) {
+  match statements.classify(command, @tool.name, start) {
     :run(run) => @add_run(run, command)
     :assign(assignments) => for assignment in assignments {
       @program.nodes.push(:assign(assignment))

@@ -2,9 +2,8 @@
 import ./description { Tool }
 import ./routes { Case, Preference }
 import ./shell { Piece, Word }
-import ./statements { Assignment }
 import ./usage { Call }
-import ./variables { Variables }
+import ./variables { Change, Variables }
 
 // What the variables may have been given so far, on any path. Working out values can be slow, and
 // this tells which are worth it. The names are in lower case, since PowerShell ignores it.
@@ -47,10 +46,20 @@ fn Prospects.of_variable(self, name: Str) -> Prospect {
   Prospect { has_options: @with_options.has(name), is_empty: @empty.has(name) }
 }
 
-pub fn Prospects.note(edit self, assignment: Assignment) {
-  prospect = @of(assignment.value.pieces)
-  if prospect.has_options { @with_options.add(assignment.name.lower_ascii()) }
-  if prospect.is_empty { @empty.add(assignment.name.lower_ascii()) }
+pub fn Prospects.note(edit self, change: Change) {
+  match change {
+    :assign(assignment) => @add(assignment.name, @of(assignment.value.pieces))
+    :bind(names, words) => {
+      has_options = words.any(word => word.has_bare_expansion or @of(word.pieces).has_options)
+      for name in names { @add(name, Prospect { has_options, is_empty: true }) }
+    }
+    :forget(_) => {}
+  }
+}
+
+fn Prospects.add(edit self, name: Str, prospect: Prospect) {
+  if prospect.has_options { @with_options.add(name.lower_ascii()) }
+  if prospect.is_empty { @empty.add(name.lower_ascii()) }
 }
 
 pub fn may_be_slot(word: Word) -> Bool { word.is_variable() and not word.starts_quoted }

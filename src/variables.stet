@@ -38,6 +38,21 @@ pub fn Variables.expand(self, word: Word, route: [Preference]) -> List<Case<Word
   cases
 }
 
+// Does the same, and splits the value at its blanks if a shell would.
+pub fn Variables.fields(self, word: Word, route: [Preference]) -> List<Case<List<Word>>> {
+  @expand(word, route).map(case => {
+    fields: List<Word> = if word.has_bare_expansion { case.value.split() } else { [case.value] }
+    Case { route: case.route, value: fields }
+  })
+}
+
+// Whether `value`, which came from `written`, has one of its variables that wasn't assigned.
+pub fn lacks_value(value: Word, written: Word) -> Bool {
+  written.variables().any(name => value.pieces.any(piece => {
+    piece is not :literal(_) and piece.text() == "${name}"
+  }))
+}
+
 fn Variables.expand_piece(self, piece: Piece, route: [Preference]) -> List<Case<Expansion>> {
   match piece {
     :variable(name) => @value_of(name, route)
@@ -69,11 +84,13 @@ fn Variables.value_of(self, name: Str, route: [Preference]) -> List<Case<Expansi
 
 pub type Change =
   | assign(Assignment)
+  | bind(names: List<Text>, words: List<Word>)  // Each name gets the next of the words' fields.
   | forget(Text)  // The variable is as if the tutorial had never assigned it.
 
 pub fn Variables.apply(edit self, change: Change, readers: [Route]) {
   match change {
     :assign(assignment) => @assign(assignment, readers)
+    :bind(names, words) => for route in readers { @bind(names, words, route) }
     :forget(name) => if edit @values.get(name) is some(varying) {
       for route in readers { varying.set(route, unknown(name)) }
     }
@@ -94,6 +111,35 @@ fn Variables.assign(edit self, assignment: Assignment, readers: [Route]) {
   }
 
   cases = readers.flat_map(route => @expand(word, route))
-  edit varying = @values.get_or_insert(name, routes.everywhere(unknown(name)))
-  for case in cases { varying.set(case.route, case.value.pieces) }
+  for case in cases { @set(name, case.route, case.value.pieces) }
+}
+
+fn Variables.set(edit self, name: Str, route: [Preference], take value: Expansion) {
+  @values.get_or_insert_by(name, () => routes.everywhere(unknown(name))).set(route, value)
+}
+
+// A name only depends on the earlier words through how many fields they have. So one word that
+// differs between tabs doesn't put those tabs in findings about the others.
+fn Variables.bind(edit self, names: [Text], words: [Word], route: [Preference]) {
+  var bound = List<(Size, Case<Expansion>)>()
+  var counts: List<Case<Size>> = [Case { route: copy route, value: 0 }]
+  for word in words {
+    var longer = List<Case<Size>>()
+    for start in counts {
+      for case in @fields(word, start.route) {
+        fields = case.value.first_items(names.size - start.value)
+        for index, field in fields {
+          bound.push(
+            (start.value + index, Case { route: copy case.route, value: copy field.pieces })
+          )
+        }
+
+        longer.push(Case { route: case.route, value: start.value + fields.size })
+      }
+    }
+
+    counts = routes.joined(longer, route)
+  }
+
+  for (index, case) in bound { @set(names[index], case.route, case.value) }
 }

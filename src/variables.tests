@@ -25,7 +25,7 @@ test "some assignments don't give a known value" {
   line = each(
     "F=xml cloud login",
     "F=xml; read -r F",
-    "F=xml; for F in a b; do :; done",
+    "F=xml; for F in *; do :; done",
     "F=$(pick)",
     "F=<format>",
   )
