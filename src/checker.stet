@@ -28,6 +28,7 @@ type Checker {
   variables: Variables = Variables(),
   selections: Selections = Selections(),
   tally: Tally = Tally(),
+  turn: Size = 0,  // How many events there have been.
 }
 
 pub fn check(tool: Tool, source: Str) -> Outcome {
@@ -53,6 +54,7 @@ pub fn check(tool: Tool, source: Str) -> Outcome {
 }
 
 fn Checker.apply(edit self, event: Event) {
+  @turn += 1
   match event.effect {
     :change(change) => @variables.apply(change, event.readers)
     :run(execution) => for route in event.readers.value {
@@ -101,6 +103,6 @@ fn Checker.follow(edit self, run: Run, execution: Execution, route: [Preference]
   if not run.is_step { return }
   for step in mentions.steps(@tool, run.values, @variables, @selections, route) {
     if step.action is :selects { @selections.select(step.resource.name, step.route) }
-    @ledger.record(resources.Step { ..step, may_fail: execution.may_fail })
+    @ledger.record(resources.Step { ..step, may_fail: execution.may_fail, turn: @turn })
   }
 }

@@ -152,3 +152,24 @@ test "PowerShell's loops are read once" {
   expect findings_in("```pwsh\nforeach ($n in 1, 2) \{ cloud vm create a }\ncloud vm delete a\n```")
     == []
 }
+
+test "a word gets each of its different findings once" {
+  source = script("""
+    cloud vm create web
+    for n in 1 2 3; do
+      cloud vm create web
+      cloud vm start db
+    done
+    cloud vm delete web
+    """)
+  expect findings_in(source) == [
+    `4:19: vm "web" was already created on line 2 [already-exists]`,
+    `4:19: vm "web" was already created on line 4 [already-exists]`,
+    `5:18: vm "db" was never created [never-created]`,
+  ]
+}
+
+test "a step is too early if an earlier line creates what it needs on a later turn" {
+  expect findings_in(script("for n in 1 2; do\ncloud group create g$n\ncloud group use g2\ndone"))
+    == [`4:17: group "g2" isn't created until line 3 [out-of-order]`]
+}

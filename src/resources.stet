@@ -20,6 +20,7 @@ pub data Step {
   selected_kinds: List<Text> = [],  // Of the containers that the command doesn't name.
   is_placeholder: Bool = false,
   may_fail: Bool = false,  // The script expects that it might, as in `delete x || true`.
+  turn: Size = 0,          // Tells one run of a command from the next.
 }
 
 // Each Size is where the other step is.
@@ -33,7 +34,7 @@ pub type Fault =
   | left_behind
 
 // `route` is the readers who run into it.
-pub data Problem { at: Size, resource: Resource, fault: Fault, route: Route }
+pub data Problem { at: Size, resource: Resource, fault: Fault, route: Route, turn: Size = 0 }
 
 type History {
   states: Varying<State>,
@@ -291,7 +292,7 @@ fn History.uses_after_deletion(self, resource: Resource, step: Step) -> List<Mis
   }
 
   cases.filter(case => case.value is not :absent).map(case => Misstep {
-    step: Step { action: :uses, resource, at: step.at, route: case.route },
+    step: Step { action: :uses, resource, at: step.at, route: case.route, turn: step.turn },
     state: case.value,
     earlier_creations: @creations.size,
   })
@@ -432,6 +433,7 @@ fn Ledger.explain(self, misstep: Misstep) -> Problem? {
           resource: step.resource,
           fault: :created_later(later.at),
           route,
+          turn: step.turn,
         }
       }
 
@@ -439,7 +441,7 @@ fn Ledger.explain(self, misstep: Misstep) -> Problem? {
     }
   }
 
-  Problem { at: step.at, resource: step.resource, fault, route: step.route }
+  Problem { at: step.at, resource: step.resource, fault, route: step.route, turn: step.turn }
 }
 
 spec fn Ledger.later_creations(self, misstep: Misstep) -> [Step] {

@@ -5,13 +5,17 @@ import ./resources { Fault, Problem, Resource }
 import ./routes { Preference }
 
 // A step that goes wrong in the same way on several paths is reported once, with the first of them.
+// A command that runs often is that many steps, but says nothing twice.
 pub fn findings_of(problems: [Problem], source: Str, labels: [Text]) -> List<Finding> {
   lines = scan.LineIndex.new(source)
-  var seen = Set<(Size, Resource, Code)>(), findings = List<Finding>()
+  var seen = Set<(Size, Size, Resource, Code)>(), said = Set<(Size, Text)>()
+  var findings = List<Finding>()
   for problem in problems {
     (code, what) = describe(problem.fault, lines)
-    if not seen.add((problem.at, problem.resource, code)) { continue }
-    message = "{full_name(problem.resource)} {what}{path(problem.route, labels)}"
+    if not seen.add((problem.turn, problem.at, problem.resource, code)) { continue }
+    sentence = "{full_name(problem.resource)} {what}"
+    if not said.add((problem.at, sentence)) { continue }
+    message = sentence + path(problem.route, labels)
     findings.push(Finding { at: problem.at, code, message })
   }
 
