@@ -100,7 +100,7 @@ fn Checker.check_value(self, value: usage.Value, route: [Preference]) -> List<Fi
 }
 
 fn Checker.follow(edit self, run: Run, execution: Execution, route: [Preference]) {
-  if not run.is_step { return }
+  if not run.is_step or execution.is_trial { return }
   for step in mentions.steps(@tool, run.values, @variables, @selections, route) {
     if step.action is :selects { @selections.select(step.resource.name, step.route) }
     @ledger.record(resources.Step { ..step, may_fail: execution.may_fail, turn: @turn })

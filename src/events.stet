@@ -3,6 +3,7 @@ import ./description { Tool }
 import ./program { Program, Run }
 import ./routes { Readers }
 import ./shell
+import ./statements { positionals }
 import ./templates { Template }
 import ./variables { Change, Variables }
 
@@ -11,8 +12,15 @@ pub data Event { readers: Frozen<Readers>, effect: Effect }
 pub type Effect = change(Change) | run(Execution)
 
 // One run of one of the program's commands. If it has `slots`, it can't be checked until their
-// values are known, and `inputs` are the variables that its checked values turn out to have.
-pub data Execution { command: Size, may_fail: Bool, slots: List<Size>, inputs: List<Text> = [] }
+// values are known, and `inputs` are the variables that its checked values turn out to have. A
+// trial only checks a command that never runs.
+pub data Execution {
+  command: Size,
+  may_fail: Bool,
+  is_trial: Bool,
+  slots: List<Size>,
+  inputs: List<Text> = [],
+}
 
 // Which of a template's words are checked values is only known once it's filled. So this fills each
 // one, following just the assignments that its slots need.
@@ -57,6 +65,7 @@ pub fn without_idle_assignments(program: Program, take events: List<Event>) -> L
 // Says of each event whether it's an assignment that nothing later depends on.
 fn find_idle(program: Program, events: [Event], slots_only: Bool) -> List<Bool> {
   var needed = Set<Text>(), is_idle = List.filled(events.size, false)
+  var needed_outside = List<List<Text>>()
   for index, event in reverse events {
     match event.effect {
       :run(execution) => {
@@ -75,6 +84,13 @@ fn find_idle(program: Program, events: [Event], slots_only: Bool) -> List<Bool> 
         is_idle[index] = not names.any(name => needed.has(name.lower_ascii()))
         if not is_idle[index] { needed.extend(words.flat_map(variables_in)) }
       }
+      // One function's $1 has nothing to do with another's.
+      :change(:restore(names, _)) => {
+        own = names.filter(name => positionals.has(name) and needed.has(name))
+        for name in own { _ = needed.swap_remove(name) }
+        needed_outside.push(own)
+      }
+      :change(:save(_)) => needed.extend(needed_outside.pop() else panic("it's restored later"))
       :change(:forget(_)) => {}
     }
   }

@@ -110,7 +110,7 @@ test "a step may fail anywhere in what a script tests, and nowhere else" {
     "if : && _; then :; fi",
     "until _ &&\n:; do :; done",
     "if :; then :; elif ! _; then :; fi",
-    "f() \{ if _; then :; fi; }",
+    "f() \{ if _; then :; fi; }; f",
     "if _ || exit 1; then :; fi",
     "B=$(_ || :) || exit 1",
     "B=$(_ || exit 1) || :",
@@ -132,7 +132,7 @@ test "a step may fail anywhere in what a script tests, and nowhere else" {
     "! : && _",
     "_ || exit 1",
     "(_ || exit 1)",
-    "f() \{ _ || return 1; }",
+    "f() \{ _ || return 1; }; f",
     "_ || \{ echo && exit 1; }",
     "_ || \{ echo; exit 1 }",
   ] {

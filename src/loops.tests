@@ -1,12 +1,4 @@
-import ./testing { command_count, findings_in, group, script }
-
-// Returns the machines that the commands leave behind, in the order of their findings.
-fn left_by(commands: Str) -> List<Text> {
-  findings_in(script(commands)).map(finding => {
-    expect finding.ends_with("[left-behind]")
-    copy (finding.split('"').get(1) else "")
-  })
-}
+import ./testing { command_count, findings_in, group, left_by, script }
 
 fn created_for(list: Str) -> Text {
   before = `AB="a b" E= N=2 R=r$RANDOM LS=$(ls) G='*.txt'; read IN`

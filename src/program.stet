@@ -2,13 +2,14 @@
 import ./findings { Finding }
 import ./loops { Item }
 import ./shell { Word }
-import ./statements { Assignment }
-import ./usage { Call, Value }
+import ./statements { Assignment, Call, positionals }
+import ./usage { Value }
 
 pub data Program {
   blocks: List<Block> = [],
   nodes: List<Node> = [],
   commands: List<Invocation> = [],
+  functions: Set<Text> = Set(),  // The names that are defined anywhere.
   defaulted: Set<Text> = Set(),  // The variables that may be in a ${name:-fallback}.
 }
 
@@ -23,16 +24,23 @@ pub type Node =
   | assign(Assignment)
   | ask(Text)  // The variable gets a value that only the reader knows.
   | unset(Text)
+  | localize(name: Text, is_emptied: Bool)
+  | shift(Size)
   | repeat(Loop)
+  | define(Function)
+  | call(Call)
+  | nothing  // It holds the place of something that's never closed.
 
 // A `for` loop whose list may be known. Like every node that has others inside it, it comes just
 // before them.
 pub data Loop { variable: Text, items: List<Item>, body: Span }
 
+pub data Function { name: Text, body: Span }
+
 // What's left to do of a command once its options have been read.
 pub data Run { values: List<Value>, is_step: Bool = true }
 
-pub fn Run.new(take call: Call) -> Run {
+pub fn Run.new(take call: usage.Call) -> Run {
   var values = take call.values
   values.retain(value => value.parameter.describes_value())
   Run { values, is_step: call.is_step }
@@ -71,10 +79,16 @@ pub fn Program.deciding_variables(self) -> Set<Text> {
   var waiting = @nodes.flat_map(node => node.deciding_variables()), found = Set<Text>()
   if waiting.is_empty() { return found }
 
-  var sources = Map<Text, List<Text>>()
+  // Any word of a call may end up in any of $1 to $9, so they all come from "@".
+  var sources = Map<Text, List<Text>>.of(positionals, name => (name, ["@"]))
   for node in @nodes {
     if node is :assign(assignment) {
       sources.get_or_insert(assignment.name.lower_ascii(), []).append(assignment.value.variables())
+    } else if node is :call(call) {
+      sources.get_or_insert("@", []).append(call.words.flat_map(word => word.variables()))
+      for name in call.names[..call.names.size - positionals.size] {
+        sources.get_or_insert(name.lower_ascii(), []).push("@")
+      }
     }
   }
 
@@ -85,6 +99,16 @@ pub fn Program.deciding_variables(self) -> Set<Text> {
   }
 
   found
+}
+
+// Returns the variable that the node changes.
+pub fn Node.target(self) -> Text? {
+  match self {
+    :assign(assignment) => assignment.name
+    :ask(name) | :unset(name) | :localize(name, true) => name
+    :repeat(repeat) => repeat.variable
+    else => none
+  }
 }
 
 fn Node.deciding_variables(self) -> List<Text> {

@@ -204,6 +204,13 @@ fn without(route: [Preference], other: [Preference]) -> List<Route> {
   pieces
 }
 
+// Returns those of `readers` who aren't among the `others`.
+pub fn except(readers: [Route], others: [Route]) -> Readers {
+  var rest = copy readers
+  for other in others { rest = rest.flat_map(route => without(route, other)) }
+  rest
+}
+
 // Returns labels that put a reader on the route, favorite first. Somebody has to be on it.
 pub fn example(route: [Preference]) -> List<Label> {
   var open = copy route, labels = List<Label>()

@@ -1,10 +1,10 @@
 // Follows a program as a shell would, for every reader at once, and lists what happens in order.
 import ./events { Effect, Event, Execution }
 import ./loops { Listed }
-import ./program { Loop, Node, Program, Span }
-import ./routes { Case, Readers, Route }
+import ./program { Function, Loop, Node, Program, Span }
+import ./routes { Case, Readers, Route, Varying }
 import ./shell { Word }
-import ./statements { Assignment }
+import ./statements { Assignment, Call }
 import ./tabs { Layout }
 import ./templates { Prospects }
 import ./variables { Change, Variables }
@@ -15,27 +15,55 @@ type Runner {
   variables: Variables = Variables(),  // Just the deciding ones.
   prospects: Prospects = Prospects(),
   events: List<Event> = [],
+  definitions: Map<Text, Varying<Span?>> = Map(),
+  running: Set<Text> = Set(),
+  frames: List<Frame> = [],  // Those of the running functions, outermost first.
+  is_tried: List<Bool>,      // For each node.
   // What's still to do, last first. Keeping it here lets a script nest to any depth.
   agenda: List<(Task, Context)> = [],
 }
 
-type Task = follow(Span) | change(Change)
+type Task = follow(Span) | change(Change) | enter(function: Text) | leave(function: Text)
+
+// The variables that a running function has made local, and for whom.
+type Frame { locals: List<(Text, Frozen<Readers>)> = [] }
 
 // Who is running some nodes.
-type Context { readers: Frozen<Readers> }
+type Context { readers: Frozen<Readers>, may_fail: Bool = false }
 
 fn Context.only(self, take readers: Readers) -> Context {
   Context { ..self, readers: Frozen.of(readers) }
 }
 
 pub fn events_of(program: Program, layout: Layout) -> List<Event> {
-  var runner = Runner { program, deciding: program.deciding_variables() }
+  var runner = Runner {
+    program,
+    deciding: program.deciding_variables(),
+    is_tried: List.filled(program.nodes.size, false),
+  }
+
   for block in program.blocks {
     context = Context { readers: Frozen.of([copy layout.route(block.part)]) }
     runner.finish([(:follow(block.nodes), context)])
   }
 
-  runner.events
+  without_needless_trials(take runner.events, program.commands.size)
+}
+
+fn without_needless_trials(take events: List<Event>, command_count: Size) -> List<Event> {
+  var has_run = List.filled(command_count, false)
+  for event in events {
+    if event.effect is :run(execution) and not execution.is_trial {
+      has_run[execution.command] = true
+    }
+  }
+
+  events.retain(
+    event => not (event.effect is :run(execution)
+      and execution.is_trial
+      and has_run[execution.command])
+  )
+  events
 }
 
 // Does the tasks in order, and all that they lead to.
@@ -45,6 +73,8 @@ fn Runner.finish(edit self, take tasks: List<(Task, Context)>) {
     match take task {
       :follow(span) => @follow(span, context)
       :change(change) => @change(change, context)
+      :enter(function) => @enter(function)
+      :leave(function) => @leave(function, context)
     }
   }
 }
@@ -69,6 +99,19 @@ fn Runner.follow(edit self, span: Span, context: Context) {
         @resume_at(repeat.body.end, span, context)
         return @repeat(repeat, context)
       }
+      :define(function) => {
+        @define(function, context)
+        return @resume_at(function.body.end, span, context)
+      }
+      :call(call) => if @definitions.has(call.function) {
+        @resume_at(index + 1, span, context)
+        return @call(call, context)
+      }
+      :localize(name, is_emptied) => @localize(name, is_emptied, context)
+      :shift(count) => if not @frames.is_empty() {
+        @change(:bind(statements.positionals, copy statements.positional_words()[count..]), context)
+      }
+      :nothing => {}
     }
   }
 }
@@ -88,10 +131,11 @@ fn Runner.add(edit self, take effect: Effect, context: Context) {
   @events.push(Event { readers: context.readers, effect })
 }
 
-fn Runner.run(edit self, command: Size, context: Context) {
+fn Runner.run(edit self, command: Size, context: Context, is_trial: Bool = false) {
   written = @program.commands[command]
   slots = @prospects.slots(written.words, written.leaf_at)
-  @add(:run(Execution { command, slots, may_fail: written.may_fail }), context)
+  may_fail = written.may_fail or context.may_fail
+  @add(:run(Execution { command, slots, may_fail, is_trial }), context)
 }
 
 fn Runner.change(edit self, take change: Change, context: Context) {
@@ -105,7 +149,7 @@ fn Runner.is_deciding(self, change: Change) -> Bool {
   match change {
     :assign(assignment) => @deciding.has(assignment.name.lower_ascii())
     :bind(names, _) => names.any(name => @deciding.has(name.lower_ascii()))
-    :forget(_) => true
+    :forget(_) | :save(_) | :restore(_, _) => true
   }
 }
 
@@ -123,6 +167,7 @@ fn Runner.repeat(edit self, repeat: Loop, context: Context) {
     by_route.push((route, cases))
   }
 
+  if longest == 0 { @try_out(repeat.body, context) }
   var tasks = List<(Task, Context)>()
   for turn in 0..longest {
     var readers = Readers()
@@ -158,4 +203,87 @@ fn Runner.turns(edit self, name: Str, list: Listed?, context: Context) -> List<C
   }
 
   values.map(value => Change.assign(Assignment { name, value }))
+}
+
+fn Runner.define(edit self, function: Function, context: Context) {
+  @try_out(function.body, context)
+  edit bodies = @definitions.get_or_insert(function.name, routes.everywhere<Span?>(none))
+  for route in context.readers.value { bodies.set(route, function.body) }
+}
+
+// Returns the bodies that a call leads to, and who runs each.
+fn Runner.bodies(self, function: Str, readers: [Route]) -> Map<Span, Readers> {
+  bodies = @definitions.get(function) else return Map()
+  if @running.has(function) { Map() } else { by_span(bodies, readers) }
+}
+
+fn by_span(spans: Varying<Span?>, readers: [Route]) -> Map<Span, Readers> {
+  var found = Map<Span, Readers>()
+  for case in readers.flat_map(route => spans.on(route)) {
+    if case.value is some(span) { found.get_or_insert(span, []).push(case.route) }
+  }
+
+  found
+}
+
+fn Runner.call(edit self, call: Call, context: Context) {
+  var tasks = List<(Task, Context)>()
+  for body, readers in @bodies(call.function, context.readers) {
+    inner = Context {
+      readers: Frozen.of(copy readers),
+      may_fail: context.may_fail or call.may_fail,
+    }
+
+    steps: List<Task> = [
+      :change(:save(copy call.names)),
+      :change(:bind(copy call.names, copy call.words)),
+      :enter(call.function),
+      :follow(body),
+      :leave(call.function),
+      :change(:restore(copy call.names, [])),
+    ]
+    for task in take steps { tasks.push((task, inner)) }
+  }
+
+  @plan(tasks)
+}
+
+fn Runner.enter(edit self, function: Str) {
+  @running.add(function)
+  @frames.push(Frame {})
+}
+
+fn Runner.leave(edit self, function: Str, context: Context) {
+  _ = @running.swap_remove(function)
+  frame = @frames.pop() else panic("the function was entered")
+  for _, (name, readers) in reverse frame.locals {
+    @change(:restore([name], routes.except(context.readers, readers)), context)
+  }
+}
+
+fn Runner.localize(edit self, name: Str, is_emptied: Bool, context: Context) {
+  edit frame = @frames.last() else return
+  frame.locals.push((name, context.readers))
+  @change(:save([name]), context)
+  if is_emptied { @change(:bind([name], []), context) }
+}
+
+// Checks nodes that may never run, in a row and with the values that variables have here. It leaves
+// those as they were.
+fn Runner.try_out(edit self, span: Span, context: Context) {
+  if span.start == span.end or @is_tried[span.start] { return }
+  written = @program
+  names = Set.of(written.nodes[span.start..span.end].filter_map(node => node.target())).keys()
+  @change(:save(names), context)
+  for index in span.start..span.end {
+    @is_tried[index] = true
+    match written.nodes[index] {
+      :run(command) => @run(command, context, is_trial: true)
+      :assign(assignment) => @change(:assign(Assignment { ..assignment, is_trial: true }), context)
+      :unset(name) => @change(:forget(name), context)
+      other => if other.target() is some(name) { @change(@asking(name), context) }
+    }
+  }
+
+  @change(:restore(names, []), context)
 }

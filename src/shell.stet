@@ -26,6 +26,7 @@ pub data Command {
   slips: List<Finding> = [],   // Mistakes in how its lines are continued.
   excuses: Int = 0,            // How many conditions and fallbacks cope with its failure.
   ignores_case: Bool = false,  // In the name of the variable that it assigns.
+  closes_block: Bool = false,  // Its last word is a closing brace.
   dialect: Dialect = :posix,
   // How many of the commands just before it are in its words. Not for PowerShell.
   nested: Size = 0,
@@ -173,6 +174,7 @@ type Reader {
   lacks_end_mark: Bool = false,
   text_rows: List<Size> = [],
   open_blocks: Int = 0,
+  awaits_body: Bool = false,       // The last command was only a function's name.
   fallbacks: List<Fallback> = [],  // Those that are being read, outermost first.
 }
 
@@ -209,7 +211,7 @@ fn read(lines: [Line], dialect: Dialect, extent: Extent) -> Script {
       return reader.into_script(Broken { finding, unread })
     }
 
-    goes_on = extent is :all or (extent is :first_block and reader.open_blocks > 0)
+    goes_on = extent is :all or (extent is :first_block and reader.is_in_block())
     if not goes_on or not reader.next_line() { break }
   }
 
@@ -217,14 +219,17 @@ fn read(lines: [Line], dialect: Dialect, extent: Extent) -> Script {
 }
 
 fn Reader.into_script(take self, take broken: Broken?) -> Script {
+  is_in_block = @is_in_block()
   Script {
     commands: @commands,
     broken,
     text_rows: @text_rows,
     lacks_end_mark: @lacks_end_mark,
-    is_in_block: @open_blocks > 0,
+    is_in_block,
   }
 }
+
+fn Reader.is_in_block(self) -> Bool { @open_blocks > 0 or @awaits_body }
 
 fn Reader.next_line(edit self) -> Bool {
   @rest = @lines.get(@row + 1) else return false
@@ -273,9 +278,13 @@ fn Reader.finish(edit self, edit command: Command, edit pipeline: Pipeline, join
   if @dialect is :posix { @open_blocks += blocks_opened(done.words) }
   if begins_condition(done.words) { pipeline.is_condition = true }
   if not done.words.is_empty() {
-    @add_to_fallback(done.words)
+    @awaits_body = @dialect is :posix
+      and heading(done.words) is some(found)
+      and found.size == done.words.size
+      and not found.has_brace
+    closes_block = @add_to_fallback(done.words)
     nested: Size = if @dialect is :posix { @commands.size - pipeline.latest } else { 0 }
-    @commands.push(Command { ..done, dialect: @dialect, nested })
+    @commands.push(Command { ..done, dialect: @dialect, nested, closes_block })
   }
 
   pipeline.latest = @commands.size
@@ -302,18 +311,19 @@ fn Reader.excuse(edit self, pipeline: Pipeline) {
   for edit command in @commands[pipeline.first..] { command.excuses += 1 }
 }
 
-fn Reader.add_to_fallback(edit self, words: [Word]) {
-  edit fallback = @fallbacks.last() else return
+// Returns whether the last word closes the fallback's braces. zsh needs no ; before that.
+fn Reader.add_to_fallback(edit self, words: [Word]) -> Bool {
+  edit fallback = @fallbacks.last() else return false
   depth = @open_blocks - fallback.open_blocks
+  is_closed = depth > 0 and not words[0].closes_braces() and words[words.size - 1].closes_braces()
   if not words[0].closes_braces() {
-    // zsh needs no ; before the closing brace.
-    is_closed = depth > 0 and words[words.size - 1].closes_braces()
     if is_closed { @open_blocks -= 1 }
     own_words = if is_closed { words[..words.size - 1] } else { words }
     fallback.gives_up = depth <= 1 and gives_up(own_words, @dialect)
   }
 
   @end_fallbacks()
+  is_closed
 }
 
 // A fallback ends with its first command, or with the block that this opens.
@@ -376,6 +386,29 @@ pub fn without_function_name(words: [Word]) -> [Word] {
   } else {
     words
   }
+}
+
+// The first `size` words of a function's definition, and whether they include its opening brace.
+pub data Heading { name: Text, size: Size, has_brace: Bool }
+
+// Reads `f()`, `function f` or `function f()`, however they're spaced.
+pub fn heading(words: [Word]) -> Heading? {
+  has_keyword = words.first()?.pieces is some([:literal("function")])
+  start: Size = if has_keyword { 1 } else { 0 }
+  name = (try words.get(start)).head().trim_suffix("\{")
+  has_parentheses = words[start..].first_items(2).any(word => word.pieces.has(:computed("()")))
+  if not (has_keyword or has_parentheses) or name.is_empty() or name.has('=') { return none }
+
+  var text = "", found: Heading? = none
+  for index, word in words[start..].first_items(3) {
+    text.add(word.text())
+    rest = text[name.size..]
+    if rest is "()" | "()\{" or (has_keyword and rest is "" | "\{") {
+      found = Heading { name, size: start + index + 1, has_brace: rest.ends_with("\{") }
+    }
+  }
+
+  found
 }
 
 fn Reader.read_commands(edit self, closer: Closer, opened_at: Size) {
@@ -769,7 +802,8 @@ fn Reader.read_expansion(edit self, edit word: Word, is_quoted: Bool = false) {
   } else {
     @skip(1)
     @skip(@scope_size(@rest.text))
-    is_special = @peek() is some(byte) and special_variables.has(byte)
+    is_special = @peek() is some(byte)
+      and (special_variables.has(byte) or (byte.is_digit() and @dialect is :posix))
     name = @rest.text[..if is_special { 1 } else { @rest.text.bytes.skip(0, name_bytes) }]
     @skip(name.size)
     if name.is_empty() { return word.add("$") }

@@ -6,12 +6,20 @@ pub type Statement =
   | assign(List<Assignment>)
   | ask(List<Text>)  // These variables get values that only the reader knows.
   | unset(List<Text>)
+  | localize(List<Word>)  // The words after `local`.
+  | shift(Size)
   | other
 
 // A run of the tool. `words` begins with its name. It may fail if the script tests whether it did.
 pub data Run { words: [Word], may_fail: Bool }
 
-pub data Assignment { name: Text, value: Word, ignores_case: Bool = false }
+// With `is_trial`, it's in code that's being checked without being run.
+pub data Assignment { name: Text, value: Word, ignores_case: Bool = false, is_trial: Bool = false }
+
+// A command that may be a function's. The variables in `names` get the `words`, for that call.
+pub data Call { function: Text, names: List<Text>, words: List<Word>, may_fail: Bool }
+
+pub const positionals: List<Text> = ["1", "2", "3", "4", "5", "6", "7", "8", "9"]
 
 const declarations = ["export", "local", "readonly", "declare", "typeset"]
 
@@ -41,7 +49,9 @@ pub fn classify(command: shell.Command, tool: Str, start: Size = 0) -> Statement
     text = word.text()
     if replace(edit is_value, false) or shell.keywords.has(text) { continue }
 
-    if declarations.has(text) {
+    if text == "local" and command.dialect is :posix {
+      return :localize(copy words[index + 1..])
+    } else if declarations.has(text) {
       return :assign(words[index..].filter_map(later => assignment(later, command.ignores_case)))
     } else if assignment(word, command.ignores_case) is some(found) {
       assignments.push(found)
@@ -57,12 +67,51 @@ pub fn classify(command: shell.Command, tool: Str, start: Size = 0) -> Statement
       return match text {
         "read" => :ask(rest.map(name => name.text()).filter(name => shell.is_name(name)))
         "unset" => :unset(rest.map(name => name.text()))
+        "set" if rest.any(option => option.text() == "--") => :unset(positionals)
+        "shift" => {
+          count = if rest.first() is some(number) { number.text().to_int() else -1 } else { 1 }
+          if 0 <= count < positionals.size { :shift(count) } else { :unset(positionals) }
+        }
         else => :other
       }
     }
   }
 
   :assign(assignments)
+}
+
+// Returns the index of the word that would name a function, if the command were a call.
+pub fn function_index(command: shell.Command, start: Size) -> Size? {
+  start + try command.words[start..].find_where(word => assignment(word) is none)
+}
+
+pub fn call(command: shell.Command, start: Size, function_index: Size) -> Call {
+  settings = command.words[start..function_index].filter_map(word => assignment(word))
+  given = command.words[function_index + 1..]
+  var words = settings.map(setting => copy setting.value)
+  for index, word in given {
+    text = word.text()
+    if text == "$@" and index == given.size - 1 {
+      words.append(positional_words())
+    } else if text == "$@" or text.contains("[@]") {
+      // It's any number of words, so the rest aren't known.
+      words.append(positionals.map(_ => Word { at: word.at, pieces: [:computed(text)] }))
+    } else {
+      words.push(word)
+    }
+  }
+
+  Call {
+    function: command.words[function_index].text(),
+    names: settings.map(setting => copy setting.name) + positionals,
+    words,
+    may_fail: may_fail(command, given.size + 1),
+  }
+}
+
+// Returns "$1" to "$9".
+pub fn positional_words() -> List<Word> {
+  positionals.map(name => Word { at: 0, pieces: [:variable(name)] })
 }
 
 // `own_count` is how many words the program has, with its name.
@@ -76,7 +125,7 @@ fn program_name(path: Str) -> Str {
   path[start..].trim_suffix(".exe")
 }
 
-fn assignment(word: Word, ignores_case: Bool) -> Assignment? {
+pub fn assignment(word: Word, ignores_case: Bool = false) -> Assignment? {
   (target, some(_)) = word.head().cut('=') else return none
   name = target.trim_suffix("+")
   if not shell.is_name(name) { return none }

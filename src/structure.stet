@@ -3,9 +3,9 @@ import ./description { Tool }
 import ./findings { Finding }
 import ./listings { Listing }
 import ./loops { Item }
-import ./program { Invocation, Loop, Program, Run, Span }
+import ./program { Function, Invocation, Loop, Program, Run, Span }
 import ./shell { Command, Word }
-import ./statements
+import ./statements { Call, Statement }
 import ./templates
 import ./usage
 
@@ -13,15 +13,16 @@ type Builder {
   tool: read Tool,
   program: Program,
   slips: List<Finding> = [],
-  open: List<Open> = [],  // Outermost first.
-  floor: Size = 0,        // So many of those are outside the substitution that's being read.
+  function: Text? = none,  // The one whose body comes next.
+  open: List<Open> = [],   // Outermost first.
+  floor: Size = 0,         // So many of those are outside the substitution that's being read.
 }
 
 // Something that hasn't been closed yet. If it never is, its commands are read in a row.
 type Open { start: Size, form: Form }
 
 // A loop has a list unless it's to be read once.
-type Form = repeat(List<Item>?)
+type Form = repeat(List<Item>?) | braces | function(Text)
 
 // Returns the mistakes in how the tool's commands are continued.
 pub fn add(edit into: Program, tool: Tool, listing: Listing) -> List<Finding> {
@@ -64,9 +65,25 @@ fn Builder.add_command(edit self, commands: [Command]) {
   for word in command.words { @program.note_defaults(word) }
   if command.dialect is :powershell { return @add_statement(command, 0) }
 
-  var next = command.words.size - shell.without_function_name(command.words).size
+  var next: Size = 0
   while command.words.get(next) is some(word) {
+    if shell.heading(command.words[next..]) is some(heading) {
+      @function = heading.name
+      if heading.has_brace { @open_braces() }
+      next += heading.size
+      continue
+    }
+
+    if @function is not none and word.text().starts_with("(") {
+      @open_braces()
+      @add_commands(nested)
+      return @close_braces()
+    }
+
+    if keyword(word) != "\{" { @function = none }
     match keyword(word) {
+      "\{" => @open_braces()
+      "}" => @close_braces()
       "for" | "select" => {
         @add_commands(nested)
         return @open_loop(command.words[next..])
@@ -86,6 +103,7 @@ fn Builder.add_command(edit self, commands: [Command]) {
 
   @add_commands(nested)
   @add_statement(command, next)
+  if command.closes_block { @close_braces() }
 }
 
 fn Builder.begin(edit self, take form: Form) {
@@ -118,10 +136,24 @@ fn Builder.close_loop(edit self) {
   @program.nodes[open.start] = :repeat(Loop { variable, items, body: @span_after(open.start) })
 }
 
+fn Builder.open_braces(edit self) {
+  name = @function.take() else return @begin(:braces)
+  @program.functions.add(name)
+  @begin(:function(name))
+  @program.nodes.push(:nothing)
+}
+
+fn Builder.close_braces(edit self) {
+  open = @end(form => form is :braces | :function(_)) else return
+  if open.form is :function(name) {
+    @program.nodes[open.start] = :define(Function { name, body: @span_after(open.start) })
+  }
+}
+
 fn Builder.note_break(edit self, arguments: [Word]) {
   var count = arguments.first()?.text().to_int() else 1
   for index in reverse @floor..@open.size {
-    if count <= 0 { return }
+    if count <= 0 or @open[index].form is :function(_) { return }
     if @open[index].form is :repeat(_) {
       @open[index].form = :repeat(none)
       count -= 1
@@ -130,14 +162,37 @@ fn Builder.note_break(edit self, arguments: [Word]) {
 }
 
 fn Builder.add_statement(edit self, command: Command, start: Size) {
-  match statements.classify(command, @tool.name, start) {
+  statement = statements.classify(command, @tool.name, start)
+  if @call(command, start, statement) is some(call) { return @program.nodes.push(:call(call)) }
+  match statement {
     :run(run) => @add_run(run, command)
     :assign(assignments) => for assignment in assignments {
       @program.nodes.push(:assign(assignment))
     }
     :ask(names) => for name in names { @program.nodes.push(:ask(name)) }
     :unset(names) => for name in names { @program.nodes.push(:unset(name)) }
+    :localize(words) => for word in words { @add_local(word) }
+    :shift(count) => @program.nodes.push(:shift(count))
     :other => {}
+  }
+}
+
+// Inside a function or a loop, a command may call a function that's only defined further down.
+fn Builder.call(self, command: Command, start: Size, statement: Statement) -> Call? {
+  if command.dialect is :powershell or statement is :run(_) { return none }
+  if @open.is_empty() and @program.functions.is_empty() { return none }
+  index = try statements.function_index(command, start)
+  may_be_call = @program.functions.has(command.words[index].text())
+    or (statement is :other and not @open.is_empty())
+  if may_be_call { statements.call(command, start, index) } else { none }
+}
+
+fn Builder.add_local(edit self, word: Word) {
+  if statements.assignment(word) is some(assignment) {
+    @program.nodes.push(:localize(assignment.name, is_emptied: false))
+    @program.nodes.push(:assign(assignment))
+  } else if shell.is_name(word.text()) {
+    @program.nodes.push(:localize(word.text(), is_emptied: true))
   }
 }
 

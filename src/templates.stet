@@ -53,7 +53,7 @@ pub fn Prospects.note(edit self, change: Change) {
       has_options = words.any(word => word.has_bare_expansion or @of(word.pieces).has_options)
       for name in names { @add(name, Prospect { has_options, is_empty: true }) }
     }
-    :forget(_) => {}
+    :forget(_) | :save(_) | :restore(_, _) => {}
   }
 }
 

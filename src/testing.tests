@@ -41,4 +41,15 @@ pub fn group(tabs: [(Str, Text)]) -> Text {
 // The commands begin on line 2.
 pub fn script(commands: Str) -> Text { "```bash\n{commands}\n```\n" }
 
+// Returns the machines that a script leaves behind. Any other finding is returned whole.
+pub fn left_by(commands: Str) -> List<Text> {
+  findings_in(script(commands)).map(finding => {
+    if finding.ends_with("[left-behind]") {
+      copy (finding.split('"').get(1) else "")
+    } else {
+      finding
+    }
+  })
+}
+
 pub fn pick<T: Copy>(edit rng: Rng, items: [T]) -> T { items[rng.below(items.size)] }

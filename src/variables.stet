@@ -1,5 +1,5 @@
 // The values that shell variables have, on every path at once.
-import ./routes { Case, Preference, Route, Varying }
+import ./routes { Case, Preference, Readers, Route, Varying }
 import ./shell { Default, Piece, Word }
 import ./statements { Assignment }
 
@@ -11,6 +11,7 @@ pub type Variables {
   values: Map<Text, Varying<Expansion>> = Map(),
   computations: Map<Text, Int> = Map(),  // How often each has been assigned.
   caseless: Map<Text, Text> = Map(),     // The names that PowerShell assigned, by their lower case.
+  saved: List<Varying<Expansion>?> = [],
 }
 
 pub fn Variables.new() -> Variables { Variables {} }
@@ -84,13 +85,21 @@ fn Variables.value_of(self, name: Str, route: [Preference]) -> List<Case<Expansi
 
 pub type Change =
   | assign(Assignment)
-  | bind(names: List<Text>, words: List<Word>)  // Each name gets the next of the words' fields.
+  // Each name gets the next of the words' fields, or is empty.
+  | bind(names: List<Text>, words: List<Word>)
+  | save(List<Text>)
+  // Brings back the values that were saved last, apart from those of the readers in `kept_by`.
+  | restore(names: List<Text>, kept_by: Readers)
   | forget(Text)  // The variable is as if the tutorial had never assigned it.
 
 pub fn Variables.apply(edit self, change: Change, readers: [Route]) {
   match change {
     :assign(assignment) => @assign(assignment, readers)
     :bind(names, words) => for route in readers { @bind(names, words, route) }
+    :save(names) => for name in names {
+      @saved.push(@values.get(name).map(varying => copy varying))
+    }
+    :restore(names, kept_by) => for _, name in reverse names { @restore(name, kept_by) }
     :forget(name) => if edit @values.get(name) is some(varying) {
       for route in readers { varying.set(route, unknown(name)) }
     }
@@ -104,7 +113,7 @@ fn Variables.assign(edit self, assignment: Assignment, readers: [Route]) {
   var word = copy assignment.value
   for edit piece in word.pieces {
     // $RANDOM gives another name each time, so the second is told apart as $RANDOM#2.
-    if edit piece is :computed(written) {
+    if edit piece is :computed(written) and not assignment.is_trial {
       @computations.increment(written)
       if @computations[written] > 1 { written.add("#{@computations[written]}") }
     }
@@ -112,6 +121,16 @@ fn Variables.assign(edit self, assignment: Assignment, readers: [Route]) {
 
   cases = readers.flat_map(route => @expand(word, route))
   for case in cases { @set(name, case.route, case.value.pieces) }
+}
+
+fn Variables.restore(edit self, name: Str, kept_by: [Route]) {
+  kept = kept_by.flat_map(route => @value_of(name, route))
+  match take (@saved.pop() else panic("it was saved first")) {
+    some(varying) => @values[name] = varying
+    none => _ = @values.swap_remove(name)
+  }
+
+  for case in kept { @set(name, case.route, case.value) }
 }
 
 fn Variables.set(edit self, name: Str, route: [Preference], take value: Expansion) {
@@ -126,6 +145,11 @@ fn Variables.bind(edit self, names: [Text], words: [Word], route: [Preference]) 
   for word in words {
     var longer = List<Case<Size>>()
     for start in counts {
+      if start.value == names.size {
+        longer.push(start)
+        continue
+      }
+
       for case in @fields(word, start.route) {
         fields = case.value.first_items(names.size - start.value)
         for index, field in fields {
@@ -139,6 +163,10 @@ fn Variables.bind(edit self, names: [Text], words: [Word], route: [Preference]) 
     }
 
     counts = routes.joined(longer, route)
+  }
+
+  for case in counts {
+    for name in names[case.value..] { @set(name, case.route, []) }
   }
 
   for (index, case) in bound { @set(names[index], case.route, case.value) }
