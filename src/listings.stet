@@ -97,7 +97,7 @@ fn words_of(text: Str) -> List<Str> {
   text.split_in(punctuation).filter(word => not word.is_empty())
 }
 
-fn mentions(text: Str, tool: Str) -> Bool {
+pub fn mentions(text: Str, tool: Str) -> Bool {
   words = words_of(text)
   text.contains(tool) and words_of(tool).all(part => words.has(part))
 }

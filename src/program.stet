@@ -17,7 +17,7 @@ pub data Program {
 pub data Span { start: Size, end: Size }
 
 // A code block or a comment. `part` is its index in the document.
-pub data Block { part: Size, nodes: Span }
+pub data Block { part: Size, nodes: Span, has_shebang: Bool }
 
 pub type Node =
   | run(command: Size)
@@ -29,6 +29,7 @@ pub type Node =
   | repeat(Loop)
   | define(Function)
   | call(Call)
+  | trap(Trap)
   | nothing  // It holds the place of something that's never closed.
 
 // A `for` loop whose list may be known. Like every node that has others inside it, it comes just
@@ -36,6 +37,9 @@ pub type Node =
 pub data Loop { variable: Text, items: List<Item>, body: Span }
 
 pub data Function { name: Text, body: Span }
+
+// The `copies` are made when it's set, and come before its body.
+pub data Trap { copies: Span, body: Span, is_on_exit: Bool }
 
 // What's left to do of a command once its options have been read.
 pub data Run { values: List<Value>, is_step: Bool = true }
@@ -68,9 +72,9 @@ pub fn Program.note_defaults(edit self, word: Word) {
 }
 
 // The block has the nodes that were added since the last one.
-pub fn Program.end_block(edit self, part: Size) {
+pub fn Program.end_block(edit self, part: Size, has_shebang: Bool = false) {
   start = @blocks.last()?.nodes.end else 0
-  @blocks.push(Block { part, nodes: Span { start, end: @nodes.size } })
+  @blocks.push(Block { part, nodes: Span { start, end: @nodes.size }, has_shebang })
 }
 
 // Returns the variables that can decide what runs, in lower case since PowerShell ignores it.

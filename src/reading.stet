@@ -62,7 +62,11 @@ fn Reading.read_block(edit self, tool: Tool, part: Size, block: Block, lead_in: 
   if first_with_subcommand(tool, listing.unchecked) is some(at) { @unchecked.push(at) }
   earlier_count = @program.commands.size
   @findings.append(structure.add(edit @program, tool, listing))
-  @program.end_block(part)
+  first = block.lines.first_where(line => not line.text.is_blank())
+  @program.end_block(
+    part,
+    has_shebang: first is some(line) and line.trimmed().text.starts_with("#!"),
+  )
   @command_count += @program.commands.size - earlier_count
 }
 

@@ -1,7 +1,7 @@
 // Follows a program as a shell would, for every reader at once, and lists what happens in order.
 import ./events { Effect, Event, Execution }
 import ./loops { Listed }
-import ./program { Function, Loop, Node, Program, Span }
+import ./program { Function, Loop, Node, Program, Span, Trap }
 import ./routes { Case, Readers, Route, Varying }
 import ./shell { Word }
 import ./statements { Assignment, Call }
@@ -18,12 +18,20 @@ type Runner {
   definitions: Map<Text, Varying<Span?>> = Map(),
   running: Set<Text> = Set(),
   frames: List<Frame> = [],  // Those of the running functions, outermost first.
-  is_tried: List<Bool>,      // For each node.
+  // The body of the trap that waits for the tutorial's end, and for that of a block with #!.
+  last_trap: Varying<Span?> = no_spans(),
+  block_trap: Varying<Span?>? = none,
+  is_tried: List<Bool>,  // For each node.
   // What's still to do, last first. Keeping it here lets a script nest to any depth.
   agenda: List<(Task, Context)> = [],
 }
 
-type Task = follow(Span) | change(Change) | enter(function: Text) | leave(function: Text)
+type Task =
+  | follow(Span)
+  | change(Change)
+  | enter(function: Text)
+  | leave(function: Text)
+  | try_out(Span)
 
 // The variables that a running function has made local, and for whom.
 type Frame { locals: List<(Text, Frozen<Readers>)> = [] }
@@ -44,9 +52,12 @@ pub fn events_of(program: Program, layout: Layout) -> List<Event> {
 
   for block in program.blocks {
     context = Context { readers: Frozen.of([copy layout.route(block.part)]) }
+    runner.block_trap = if block.has_shebang { no_spans() } else { none }
     runner.finish([(:follow(block.nodes), context)])
+    if copy runner.block_trap is some(bodies) { runner.run_traps(bodies, context) }
   }
 
+  runner.run_traps(copy runner.last_trap, Context { readers: Frozen.of([[]]) })
   without_needless_trials(take runner.events, program.commands.size)
 }
 
@@ -73,6 +84,7 @@ fn Runner.finish(edit self, take tasks: List<(Task, Context)>) {
     match take task {
       :follow(span) => @follow(span, context)
       :change(change) => @change(change, context)
+      :try_out(span) => @try_out(span, context)
       :enter(function) => @enter(function)
       :leave(function) => @leave(function, context)
     }
@@ -106,6 +118,10 @@ fn Runner.follow(edit self, span: Span, context: Context) {
       :call(call) => if @definitions.has(call.function) {
         @resume_at(index + 1, span, context)
         return @call(call, context)
+      }
+      :trap(trap) => {
+        @resume_at(trap.body.end, span, context)
+        return @set_trap(trap, context)
       }
       :localize(name, is_emptied) => @localize(name, is_emptied, context)
       :shift(count) => if not @frames.is_empty() {
@@ -207,7 +223,7 @@ fn Runner.turns(edit self, name: Str, list: Listed?, context: Context) -> List<C
 
 fn Runner.define(edit self, function: Function, context: Context) {
   @try_out(function.body, context)
-  edit bodies = @definitions.get_or_insert(function.name, routes.everywhere<Span?>(none))
+  edit bodies = @definitions.get_or_insert(function.name, no_spans())
   for route in context.readers.value { bodies.set(route, function.body) }
 }
 
@@ -216,6 +232,8 @@ fn Runner.bodies(self, function: Str, readers: [Route]) -> Map<Span, Readers> {
   bodies = @definitions.get(function) else return Map()
   if @running.has(function) { Map() } else { by_span(bodies, readers) }
 }
+
+fn no_spans() -> Varying<Span?> { routes.everywhere<Span?>(none) }
 
 fn by_span(spans: Varying<Span?>, readers: [Route]) -> Map<Span, Readers> {
   var found = Map<Span, Readers>()
@@ -266,6 +284,26 @@ fn Runner.localize(edit self, name: Str, is_emptied: Bool, context: Context) {
   frame.locals.push((name, context.readers))
   @change(:save([name]), context)
   if is_emptied { @change(:bind([name], []), context) }
+}
+
+fn Runner.set_trap(edit self, trap: Trap, context: Context) {
+  @plan([(:follow(trap.copies), context), (:try_out(trap.body), context)])
+  if not trap.is_on_exit { return }
+  for route in context.readers.value {
+    if edit @block_trap is some(bodies) {
+      bodies.set(route, trap.body)
+      if @last_trap.on(route).any(case => case.value is not none) { @last_trap.set(route, none) }
+    } else {
+      @last_trap.set(route, trap.body)
+    }
+  }
+}
+
+fn Runner.run_traps(edit self, bodies: Varying<Span?>, context: Context) {
+  @finish(
+    by_span(bodies, context.readers)
+      .map((body, readers) => (Task.follow(body), context.only(readers)))
+  )
 }
 
 // Checks nodes that may never run, in a row and with the values that variables have here. It leaves

@@ -19,6 +19,7 @@ pub data Word {
   is_empty_variable: Bool = false,   // It's known to be one, so a shell would drop it.
   has_bare_expansion: Bool = false,  // A variable or a substitution is outside its quotes.
   has_bare_mark: Bool = false,       // So is a wildcard or a bracket.
+  places: List<Place>? = none,       // After `trap`, where each character is written.
 }
 
 pub data Command {
@@ -31,6 +32,9 @@ pub data Command {
   // How many of the commands just before it are in its words. Not for PowerShell.
   nested: Size = 0,
 }
+
+// The text from `offset` on in one of a word's pieces is written at `at`.
+pub data Place { piece: Size, offset: Size, at: Size }
 
 pub fn Command.is_tested(self) -> Bool { @excuses > 0 }
 
@@ -46,10 +50,13 @@ pub data Script {
 // Something is never closed, so the lines from `unread` on have no commands.
 pub data Broken { finding: Finding, unread: Size }
 
+// What follows this in a variable's name isn't shown. It sets a copy apart from the original.
+pub const name_end: u8 = '\n'
+
 pub fn Piece.text(self) -> Text {
   match self {
     :literal(text) | :computed(text) => text
-    :variable(name) | :input(name) => "${name}"
+    :variable(name) | :input(name) => "${name.cut(name_end).0}"
     :defaulted(default) => default.written
   }
 }
@@ -97,6 +104,18 @@ fn Word.add(edit self, text: Str) {
   } else {
     @pieces.push(:literal(text))
   }
+}
+
+// What's added next is written at `at`.
+fn Word.note_place(edit self, at: Size) {
+  edit places = @places else return
+  places.push(
+    if @pieces.last() is some(:literal(text)) {
+      Place { piece: @pieces.size - 1, offset: text.size, at }
+    } else {
+      Place { piece: @pieces.size, offset: 0, at }
+    }
+  )
 }
 
 pub fn Word.push(edit self, piece: Piece) {
@@ -445,7 +464,7 @@ fn Reader.read_commands(edit self, closer: Closer, opened_at: Size) {
       needs_more = joint is not :end
       @finish(edit command, edit pipeline, joint)
     } else {
-      word = @read_word(closer)
+      word = @read_word(closer, needs_places: @dialect is :posix and ends_with_trap(command.words))
       if @is_separating_brace(word) {
         @finish(edit command, edit pipeline)
       } else if closer is not :array_end {
@@ -456,6 +475,11 @@ fn Reader.read_commands(edit self, closer: Closer, opened_at: Size) {
       needs_more = false
     }
   }
+}
+
+fn ends_with_trap(words: [Word]) -> Bool {
+  last = words.last() else return false
+  last.head() == "trap" or (last.head() == "--" and words.get(words.size - 2)?.head() == "trap")
 }
 
 // In PowerShell, every brace but a table's @{ separates commands.
@@ -698,10 +722,12 @@ fn matched_size(text: Str, opener: u8, closer: u8) -> Size {
   0
 }
 
-fn Reader.read_word(edit self, closer: Closer) -> Word {
+fn Reader.read_word(edit self, closer: Closer, needs_places: Bool = false) -> Word {
   var word = Word { at: @rest.at, pieces: [], starts_quoted: @peek() is some('"' | '\'') }
+  if needs_places { word.places = [] }
   while @peek() is some(byte) {
     bracketed = bracketed_size(@rest.text)
+    word.note_place(@rest.at)
     if byte is '*' | '?' | '[' | '{' { word.has_bare_mark = true }
     match byte {
       _ if bracketed > 0 => @move_to(edit word, bracketed)
@@ -742,6 +768,7 @@ fn Reader.read_quoted(edit self, edit word: Word, quote: u8, has_escapes: Bool) 
   expands = quote == '"'
   @skip(1)
   loop {
+    word.note_place(@rest.at)
     is_escape = has_escapes and @peek() == @dialect.escape
     can_be_escaped = @peek(1) is some(next)
       and (next == quote or next is '$' | '`' | '\\' or @dialect is :powershell)

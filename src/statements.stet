@@ -8,6 +8,7 @@ pub type Statement =
   | unset(List<Text>)
   | localize(List<Word>)  // The words after `local`.
   | shift(Size)
+  | trap(action: Word, is_on_exit: Bool)
   | other
 
 // A run of the tool. `words` begins with its name. It may fail if the script tests whether it did.
@@ -68,6 +69,7 @@ pub fn classify(command: shell.Command, tool: Str, start: Size = 0) -> Statement
         "read" => :ask(rest.map(name => name.text()).filter(name => shell.is_name(name)))
         "unset" => :unset(rest.map(name => name.text()))
         "set" if rest.any(option => option.text() == "--") => :unset(positionals)
+        "trap" if command.dialect is :posix => trap(rest)
         "shift" => {
           count = if rest.first() is some(number) { number.text().to_int() else -1 } else { 1 }
           if 0 <= count < positionals.size { :shift(count) } else { :unset(positionals) }
@@ -78,6 +80,15 @@ pub fn classify(command: shell.Command, tool: Str, start: Size = 0) -> Statement
   }
 
   :assign(assignments)
+}
+
+// A trap that's canceled is replaced by one that does nothing.
+fn trap(arguments: [Word]) -> Statement {
+  words = if arguments.first()?.text() == "--" { arguments[1..] } else { arguments }
+  action = words.first() else return :other
+  if action.text() is "-p" | "-l" { return :other }
+  is_on_exit = words.any(word => word.text() == "EXIT")
+  :trap(if words.size == 1 { Word { at: action.at, pieces: [] } } else { action }, is_on_exit)
 }
 
 // Returns the index of the word that would name a function, if the command were a call.

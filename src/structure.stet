@@ -3,16 +3,17 @@ import ./description { Tool }
 import ./findings { Finding }
 import ./listings { Listing }
 import ./loops { Item }
-import ./program { Function, Invocation, Loop, Program, Run, Span }
+import ./program { Function, Invocation, Loop, Program, Run, Span, Trap }
 import ./shell { Command, Word }
 import ./statements { Call, Statement }
 import ./templates
+import ./traps
 import ./usage
 
 type Builder {
   tool: read Tool,
   program: Program,
-  slips: List<Finding> = [],
+  findings: List<Finding> = [],
   function: Text? = none,  // The one whose body comes next.
   open: List<Open> = [],   // Outermost first.
   floor: Size = 0,         // So many of those are outside the substitution that's being read.
@@ -22,14 +23,14 @@ type Builder {
 type Open { start: Size, form: Form }
 
 // A loop has a list unless it's to be read once.
-type Form = repeat(List<Item>?) | braces | function(Text)
+type Form = repeat(List<Item>?) | braces | function(Text) | trap
 
-// Returns the mistakes in how the tool's commands are continued.
+// Returns the mistakes in syntax that affect the tool's commands.
 pub fn add(edit into: Program, tool: Tool, listing: Listing) -> List<Finding> {
   var builder = Builder { tool, program: replace(edit into, Program {}) }
   builder.add_commands(listing.commands)
   into = take builder.program
-  builder.slips
+  builder.findings
 }
 
 // Nothing that's opened in these commands can be closed outside them, or the other way around.
@@ -173,6 +174,7 @@ fn Builder.add_statement(edit self, command: Command, start: Size) {
     :unset(names) => for name in names { @program.nodes.push(:unset(name)) }
     :localize(words) => for word in words { @add_local(word) }
     :shift(count) => @program.nodes.push(:shift(count))
+    :trap(action, is_on_exit) => @add_trap(traps.read(action, @tool.name), is_on_exit)
     :other => {}
   }
 }
@@ -187,6 +189,19 @@ fn Builder.call(self, command: Command, start: Size, statement: Statement) -> Ca
   if may_be_call { statements.call(command, start, index) } else { none }
 }
 
+fn Builder.add_trap(edit self, action: traps.Action, is_on_exit: Bool) {
+  if action.broken is some(finding) { @findings.push(finding) }
+  start = @program.nodes.size
+  @begin(:trap)
+  @program.nodes.push(:nothing)
+  for assignment in action.copies { @program.nodes.push(:assign(assignment)) }
+  copies = @span_after(start)
+  @add_commands(action.commands)
+  _ = @open.pop()
+  body = Span { start: copies.end, end: @program.nodes.size }
+  @program.nodes[start] = :trap(Trap { copies, body, is_on_exit })
+}
+
 fn Builder.add_local(edit self, word: Word) {
   if statements.assignment(word) is some(assignment) {
     @program.nodes.push(:localize(assignment.name, is_emptied: false))
@@ -197,7 +212,7 @@ fn Builder.add_local(edit self, word: Word) {
 }
 
 fn Builder.add_run(edit self, run: statements.Run, command: Command) {
-  @slips.extend(command.slips)
+  @findings.extend(command.slips)
   var call = usage.check(@tool, run.words)
   may_have_slots = command.dialect is :posix and run.words.any(templates.may_be_slot)
   @program.add_command(Invocation {

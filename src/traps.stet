@@ -1,0 +1,132 @@
+// Reads the commands in a trap's quotes. Their text is put together from the word's pieces, so
+// this is the one stage whose offsets have to be mapped back to the tutorial's.
+import ./findings { Finding }
+import ./listings
+import ./markdown { Line }
+import ./shell { Command, Default, Piece, Place, Word }
+import ./statements { Assignment }
+
+// A shell fills in the variables in double quotes when the trap is set. So `copies` set their
+// values aside, and the commands use those.
+pub data Action { copies: List<Assignment>, commands: List<Command>, broken: Finding? }
+
+// In the text, a piece that isn't literal is its index between two of these.
+const fence: u8 = 0
+
+type Source {
+  pieces: List<Piece> = [],
+  places: List<(Size, Size)> = [],  // Offsets in the text, and the same ones in the tutorial.
+}
+
+pub fn read(word: Word, tool: Str) -> Action {
+  var text = "", starts = List<Size>(), source = Source {}, copies = List<Assignment>()
+  for index, piece in word.pieces {
+    starts.push(text.size)
+    text.add(if piece is :literal(own) { copy own } else { "{Char(fence)}{index}{Char(fence)}" })
+    if piece.is_variable() {
+      name = "{piece.text()[1..]}{Char(shell.name_end)}{word.at}"
+      copies.push(Assignment { name, value: Word { at: word.at, pieces: [piece] } })
+      source.pieces.push(:variable(name))
+    } else {
+      source.pieces.push(piece)
+    }
+  }
+
+  starts.push(text.size)
+  places = word.places else []
+  source.places =
+    [(0, word.at)] + places.map(place => (starts[place.piece] + place.offset, place.at))
+  lines = lines_of(text)
+  script = shell.read_script(lines)
+  broken: Finding? = if script.broken is some(found)
+      and lines[found.unread..].any(line => listings.mentions(line.text, tool)) {
+    source.finding(found.finding)
+  } else {
+    none
+  }
+
+  Action { copies, commands: script.commands.map(command => source.command(command)), broken }
+}
+
+fn lines_of(text: Str) -> List<Line> {
+  var lines = List<Line>(), at: Size = 0
+  for line in text.split('\n') {
+    lines.push(Line { at, text: line })
+    at += line.size + 1
+  }
+
+  lines
+}
+
+fn Source.offset(self, in_text: Size) -> Size {
+  (start, at) = @places[@places.partition_point(((start, _)) => start <= in_text) - 1]
+  at + (in_text - start)
+}
+
+fn Source.finding(self, finding: Finding) -> Finding {
+  Finding { ..finding, at: @offset(finding.at) }
+}
+
+fn Source.command(self, command: Command) -> Command {
+  Command {
+    ..command,
+    words: command.words.map(word => @word(word)),
+    slips: command.slips.map(slip => @finding(slip)),
+  }
+}
+
+fn Source.word(self, word: Word) -> Word {
+  // A trap that a trap sets never runs. Its text has to keep its size, so the fences become unknown
+  // variables.
+  if word.places is some(places) {
+    return Word {
+      ..word,
+      at: @offset(word.at),
+      pieces: word.pieces.map(piece => if piece is :literal(text) {
+        :literal(text.replace("{Char(fence)}", "$"))
+      } else {
+        piece
+      }),
+      places: places.map(place => Place { ..place, at: @offset(place.at) }),
+    }
+  }
+
+  is_filled = word.pieces.any(piece => piece is :literal(text) and text.has(fence))
+  Word {
+    ..word,
+    at: @offset(word.at),
+    pieces: @filled(word.pieces),
+    has_bare_expansion: word.has_bare_expansion or (is_filled and not word.starts_quoted),
+  }
+}
+
+// Puts the trap's own pieces back.
+fn Source.filled(self, pieces: [Piece]) -> List<Piece> {
+  pieces.flat_map(piece => match piece {
+    :literal(text) => @pieces_in(text)
+    :computed(text) => [Piece.computed(@shown(text))]
+    :defaulted(default) => [
+      Piece.defaulted(Default {
+        name: default.name,
+        fallback: @filled(default.fallback),
+        written: @shown(default.written),
+      }),
+    ]
+    :variable(_) | :input(_) => [piece]
+  })
+}
+
+fn Source.pieces_in(self, text: Str) -> List<Piece> {
+  var word = Word { at: 0, pieces: [] }
+  for index, part in text.split(fence).list() {
+    if index % 2 == 1 and @pieces.get(part.to_int() else -1) is some(piece) {
+      word.push(piece)
+    } else if not part.is_empty() {
+      word.push(:literal(part))
+    }
+  }
+
+  word.pieces
+}
+
+fn Source.shown(self, text: Str) -> Text { @pieces_in(text).map(piece => piece.text()).join("") }
