@@ -1,4 +1,5 @@
 // A tutorial's commands as they're written. The runner works out the order in which they run.
+import ./comparisons { Comparison }
 import ./findings { Finding }
 import ./loops { Item }
 import ./shell { Word }
@@ -30,6 +31,7 @@ pub type Node =
   | define(Function)
   | call(Call)
   | trap(Trap)
+  | branch(List<Branch>)
   | nothing  // It holds the place of something that's never closed.
 
 // A `for` loop whose list may be known. Like every node that has others inside it, it comes just
@@ -37,6 +39,16 @@ pub type Node =
 pub data Loop { variable: Text, items: List<Item>, body: Span }
 
 pub data Function { name: Text, body: Span }
+
+// One branch of an `if` or a `case`. `at` is its `if`, `elif`, `else` or pattern, and `heading` has
+// the commands of its condition.
+pub data Branch {
+  at: Size,
+  heading: Span,
+  body: Span,
+  comparison: Comparison? = none,
+  gives_up: Bool = false,  // It ends in an exit or a return that isn't a success.
+}
 
 // The `copies` are made when it's set, and come before its body.
 pub data Trap { copies: Span, body: Span, is_on_exit: Bool }
@@ -117,6 +129,7 @@ pub fn Node.target(self) -> Text? {
 
 fn Node.deciding_variables(self) -> List<Text> {
   match self {
+    :branch(branches) => branches.flat_map(branch => branch.comparison?.variables() else [])
     :repeat(repeat) => repeat.items.flat_map(item => item.variables())
     else => []
   }

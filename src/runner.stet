@@ -1,7 +1,8 @@
 // Follows a program as a shell would, for every reader at once, and lists what happens in order.
+import ./branches
 import ./events { Effect, Event, Execution }
 import ./loops { Listed }
-import ./program { Function, Loop, Node, Program, Span, Trap }
+import ./program { Branch, Function, Loop, Node, Program, Span, Trap }
 import ./routes { Case, Readers, Route, Varying }
 import ./shell { Word }
 import ./statements { Assignment, Call }
@@ -119,6 +120,10 @@ fn Runner.follow(edit self, span: Span, context: Context) {
         @resume_at(index + 1, span, context)
         return @call(call, context)
       }
+      :branch(all) => {
+        @resume_at(all[all.size - 1].body.end, span, context)
+        return @branch(all, context)
+      }
       :trap(trap) => {
         @resume_at(trap.body.end, span, context)
         return @set_trap(trap, context)
@@ -219,6 +224,32 @@ fn Runner.turns(edit self, name: Str, list: Listed?, context: Context) -> List<C
   }
 
   values.map(value => Change.assign(Assignment { name, value }))
+}
+
+fn Runner.branch(edit self, all: [Branch], context: Context) {
+  ways = context.readers.map(route => branches.ways(all, @variables, route))
+  var tasks = List<(Task, Context)>()
+  for index, branch in all {
+    var reaching = Readers(), taking = Readers()
+    for number, route in context.readers.value {
+      reaching.append(routes.having(ways[number], route, way => index < way.reached))
+      taking.append(routes.having(ways[number], route, way => way.taken.has(index)))
+    }
+
+    tasks.push(following(branch.heading, reaching, context))
+    tasks.push(following(branch.body, taking, context))
+  }
+
+  @plan(tasks)
+}
+
+// Returns the task of running the nodes for these readers, or of checking them if there are none.
+fn following(span: Span, take readers: Readers, context: Context) -> (Task, Context) {
+  if readers.is_empty() {
+    (:try_out(span), context)
+  } else {
+    (:follow(span), context.only(readers))
+  }
 }
 
 fn Runner.define(edit self, function: Function, context: Context) {

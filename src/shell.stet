@@ -28,6 +28,8 @@ pub data Command {
   excuses: Int = 0,            // How many conditions and fallbacks cope with its failure.
   ignores_case: Bool = false,  // In the name of the variable that it assigns.
   closes_block: Bool = false,  // Its last word is a closing brace.
+  joint: Joint = :end,
+  ends_arm: Bool = false,  // A ;; follows it, perhaps on a later line.
   dialect: Dialect = :posix,
   // How many of the commands just before it are in its words. Not for PowerShell.
   nested: Size = 0,
@@ -277,8 +279,10 @@ fn Reader.move_char_to(edit self, edit word: Word) {
   @move_to(edit word, @rest.text.first_chars(1).size)
 }
 
-// What follows a command: |, &&, ||, or anything else.
-type Joint = pipe | and_then | or_else | end
+// What follows a command: |, &&, ||, a pattern's ), ;; or anything else.
+pub type Joint = pipe | and_then | or_else | pattern_end | arm_end | end
+
+fn Joint.needs_more(self) -> Bool { self is :pipe | :and_then | :or_else }
 
 // `first` is the index of its first command, counting those in substitutions, and `latest` is the
 // same for the command that's being read.
@@ -288,6 +292,8 @@ fn Reader.read_joint(edit self) -> Joint {
   if @eat("||") { return :or_else }
   if @eat("&&") { return :and_then }
   if @eat("|&") or @eat("|") { return :pipe }
+  if @eat(")") { return :pattern_end }
+  if @eat(";;&") or @eat(";;") or @eat(";&") { return :arm_end }
   @skip(1)
   :end
 }
@@ -303,9 +309,10 @@ fn Reader.finish(edit self, edit command: Command, edit pipeline: Pipeline, join
       and not found.has_brace
     closes_block = @add_to_fallback(done.words)
     nested: Size = if @dialect is :posix { @commands.size - pipeline.latest } else { 0 }
-    @commands.push(Command { ..done, dialect: @dialect, nested, closes_block })
+    @commands.push(Command { ..done, dialect: @dialect, nested, closes_block, joint })
   }
 
+  if joint is :arm_end and edit @commands.last() is some(last) { last.ends_arm = true }
   pipeline.latest = @commands.size
   if joint is :pipe { return }
 
@@ -322,7 +329,7 @@ fn Reader.finish(edit self, edit command: Command, edit pipeline: Pipeline, join
   pipeline = Pipeline {
     first: @commands.size,
     latest: @commands.size,
-    is_condition: pipeline.is_condition and joint is not :end,
+    is_condition: pipeline.is_condition and joint.needs_more(),
   }
 }
 
@@ -359,7 +366,7 @@ fn Reader.end_fallbacks(edit self) {
 const code_edges = ascii_set(" ()")
 
 // Whether the command ends the script or the function, and doesn't call that a success.
-fn gives_up(words: [Word], dialect: Dialect) -> Bool {
+pub fn gives_up(words: [Word], dialect: Dialect) -> Bool {
   start = words.find_where(word => word.head() != "\{") else return false
   name = words[start].head()
   line = words[start..].map(word => word.text()).join(" ")
@@ -434,7 +441,7 @@ fn Reader.read_commands(edit self, closer: Closer, opened_at: Size) {
   max_depth 200  // Deeper input is reported, and can't overflow the stack.
 
   var command = Command {}, pipeline = Pipeline { first: @commands.size, latest: @commands.size }
-  var needs_more = false
+  var needs_more = false, open_cases = 0
   loop {
     @skip_blanks()
     if @continue_line(edit command) or @skip_block_comment() or @skip_backtick_comment(closer) {
@@ -454,14 +461,16 @@ fn Reader.read_commands(edit self, closer: Closer, opened_at: Size) {
       }
     }
 
-    if (closer is :parenthesis | :array_end and @eat(")")) or (closer is :backtick and @eat("`")) {
+    // Inside a `case`, a parenthesis ends a pattern.
+    if (closer is :parenthesis | :array_end and open_cases <= 0 and @eat(")"))
+        or (closer is :backtick and @eat("`")) {
       return @finish(edit command, edit pipeline)
     }
 
     if @skip_redirection(closer) { continue }
     if @peek() is some(';' | '&' | '|' | ')') {
       joint = @read_joint()
-      needs_more = joint is not :end
+      needs_more = joint.needs_more()
       @finish(edit command, edit pipeline, joint)
     } else {
       word = @read_word(closer, needs_places: @dialect is :posix and ends_with_trap(command.words))
@@ -469,12 +478,25 @@ fn Reader.read_commands(edit self, closer: Closer, opened_at: Size) {
         @finish(edit command, edit pipeline)
       } else if closer is not :array_end {
         command.words.push(word)
+        if closer is :parenthesis and @dialect is :posix {
+          open_cases += cases_opened(command.words)
+        }
       }
 
       @count_brace(word)
       needs_more = false
     }
   }
+}
+
+// Says whether the last of the words opens or closes a `case`.
+fn cases_opened(words: [Word]) -> Int {
+  if words is [only] and only.head() == "esac" { return -1 }
+  [first, _, last] = words.last_items(3) else return 0
+  is_opened = first.head() == "case"
+    and last.head() == "in"
+    and words[..words.size - 3].all(word => keywords.has(word.head()))
+  if is_opened { 1 } else { 0 }
 }
 
 fn ends_with_trap(words: [Word]) -> Bool {

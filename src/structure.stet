@@ -1,10 +1,13 @@
 // Turns the commands of a code block into a program's nodes.
+part structure_branches
+
+import ./comparisons { Comparison }
 import ./description { Tool }
 import ./findings { Finding }
 import ./listings { Listing }
 import ./loops { Item }
-import ./program { Function, Invocation, Loop, Program, Run, Span, Trap }
-import ./shell { Command, Word }
+import ./program { Branch, Function, Invocation, Loop, Program, Run, Span, Trap }
+import ./shell { Command, Joint, Word }
 import ./statements { Call, Statement }
 import ./templates
 import ./traps
@@ -15,6 +18,7 @@ type Builder {
   program: Program,
   findings: List<Finding> = [],
   function: Text? = none,  // The one whose body comes next.
+  gives_up: Bool = false,  // The last command is sure to exit or return with a failure.
   open: List<Open> = [],   // Outermost first.
   floor: Size = 0,         // So many of those are outside the substitution that's being read.
 }
@@ -23,7 +27,12 @@ type Builder {
 type Open { start: Size, form: Form }
 
 // A loop has a list unless it's to be read once.
-type Form = repeat(List<Item>?) | braces | function(Text) | trap
+type Form =
+  | repeat(List<Item>?)
+  | braces(is_conditional: Bool)
+  | function(Text)
+  | trap
+  | branching(Branching)
 
 // Returns the mistakes in syntax that affect the tool's commands.
 pub fn add(edit into: Program, tool: Tool, listing: Listing) -> List<Finding> {
@@ -35,10 +44,14 @@ pub fn add(edit into: Program, tool: Tool, listing: Listing) -> List<Finding> {
 
 // Nothing that's opened in these commands can be closed outside them, or the other way around.
 fn Builder.add_commands(edit self, commands: [Command]) {
-  outer_floor = replace(edit @floor, @open.size)
+  if commands.is_empty() { return }
+  (outer_floor, gives_up, function) =
+    (replace(edit @floor, @open.size), @gives_up, @function.take())
   for index in outermost(commands) { @add_command(commands[..=index]) }
   @open.truncate(@floor)
   @floor = outer_floor
+  @gives_up = gives_up
+  @function = function
 }
 
 // Returns the indexes of the commands that aren't in another's words.
@@ -59,63 +72,133 @@ fn keyword(word: Word) -> Str {
   if word.pieces is [_] | [_, :computed(_)] { word.head() } else { "" }
 }
 
+// What's left to read of a command. `nested` has the commands in those words.
+type Rest { words: [Word], nested: [Command] }
+
+// Returns the commands that are in the first `count` words, and what follows them.
+fn Rest.split(self, count: Size) -> ([Command], Rest) {
+  after = @words.get(count)?.at else Int.max_value()
+  size = @nested.partition_point(command => command.words[0].at < after)
+  (@nested[..size], Rest { words: @words[count..], nested: @nested[size..] })
+}
+
 // Adds the last of the commands. Its keywords come before the substitutions in its other words.
 fn Builder.add_command(edit self, commands: [Command]) {
   command = commands[commands.size - 1]
-  nested = commands[..commands.size - 1].last_items(command.nested)
   for word in command.words { @program.note_defaults(word) }
   if command.dialect is :powershell { return @add_statement(command, 0) }
 
-  var next: Size = 0
-  while command.words.get(next) is some(word) {
-    if shell.heading(command.words[next..]) is some(heading) {
-      @function = heading.name
-      if heading.has_brace { @open_braces() }
-      next += heading.size
-      continue
-    }
-
-    if @function is not none and word.text().starts_with("(") {
-      @open_braces()
-      @add_commands(nested)
-      return @close_braces()
-    }
-
-    if keyword(word) != "\{" { @function = none }
-    match keyword(word) {
-      "\{" => @open_braces()
-      "}" => @close_braces()
-      "for" | "select" => {
-        @add_commands(nested)
-        return @open_loop(command.words[next..])
-      }
-      "while" | "until" => @begin(:repeat(none))
-      "done" => @close_loop()
-      "break" => {
-        @note_break(command.words[next + 1..])
-        break
-      }
-      "time" => if command.words.get(next + 1)?.head().starts_with("-") == true { break }
-      other => if not shell.keywords.has(other) { break }
-    }
-
-    next += 1
+  earlier = commands[..commands.size - 1 - command.nested]
+  var rest = Rest { words: command.words, nested: commands[earlier.size..commands.size - 1] }
+  while not rest.words.is_empty() {
+    rest = @read_keyword(rest, command.joint, earlier) else break
   }
 
-  @add_commands(nested)
-  @add_statement(command, next)
+  @add_commands(rest.nested)
+  if rest.words.first() is some(word) {
+    name = keyword(word)
+    if name == "break" { @note_break(rest.words[1..]) }
+    @add_statement(command, command.words.size - rest.words.size)
+    @gives_up =
+      name is "exit" | "return" and not is_guarded(earlier) and shell.gives_up(rest.words, :posix)
+  }
+
   if command.closes_block { @close_braces() }
+  if command.ends_arm { @end_arm() }
+}
+
+// Whether what follows these commands only runs in some cases, as in `[ -f x ] && exit 1`.
+fn is_guarded(earlier: [Command]) -> Bool {
+  command = earlier.last() else return false
+  command.joint is :or_else | :pipe
+    or (command.joint is :and_then
+      and command.words.any(word => word.text() is "]" | "]]" | "test"))
+}
+
+// Reads the keyword, pattern or heading that the words begin with, if they do.
+fn Builder.read_keyword(edit self, rest: Rest, joint: Joint, earlier: [Command]) -> Rest? {
+  from rest
+
+  words = rest.words
+  word = words[0]
+  is_in_parentheses = word.pieces is [:computed(text)] and text.starts_with("(")
+  if @awaits_pattern() and keyword(word) != "esac" {
+    if is_in_parentheses {
+      (inside, after) = rest.split(1)
+      @read_patterns(inside.flat_map(pattern => pattern.words), is_last: true)
+      return after
+    } else if words.size == 1 and joint is :pipe | :pattern_end {
+      after = @skip(rest, 1)
+      @read_patterns(words, is_last: joint is :pattern_end)
+      return after
+    }
+  }
+
+  if shell.heading(words) is some(heading) {
+    @function = heading.name
+    if heading.has_brace { @open_braces() }
+    return @skip(rest, heading.size)
+  }
+
+  if @function is not none and is_in_parentheses {
+    @open_braces()
+    after = @skip(rest, 1)
+    @close_braces()
+    return after
+  }
+
+  if keyword(word) != "\{" { @function = none }
+  match keyword(word) {
+    "for" | "select" => {
+      after = @skip(rest, words.size)
+      @open_loop(words)
+      return after
+    }
+    "case" => {
+      after = @skip(rest, min(3, words.size))
+      @open_case(words)
+      return after
+    }
+    "while" | "until" => @begin(:repeat(none))
+    "done" => @close_loop()
+    "\{" => @open_braces(is_guarded(earlier))
+    "}" => @close_braces()
+    "if" => @open_if(word.at, earlier.size)
+    "then" => @read_then(earlier)
+    "elif" => @read_else(word.at, :condition(earlier.size))
+    "else" => @read_else(word.at, :body)
+    "fi" => @close_branching(is_case: false)
+    "esac" => @close_branching(is_case: true)
+    "time" => if words.get(1)?.head().starts_with("-") == true { return none }
+    "do" | "!" => {}
+    else => return none
+  }
+
+  @skip(rest, 1)
+}
+
+// Adds the commands that are in the first `count` words, and returns what follows.
+fn Builder.skip(edit self, rest: Rest, count: Size) -> Rest {
+  from rest
+
+  (inside, after) = rest.split(count)
+  @add_commands(inside)
+  after
 }
 
 fn Builder.begin(edit self, take form: Form) {
   @open.push(Open { start: @program.nodes.size, form })
 }
 
-// Ends the innermost of what's open that passes the test, and gives up on any others inside it.
-fn Builder.end(edit self, is_wanted: fn(Form) -> Bool) -> Open? {
-  index = try @open[@floor..].find_last_where(open => is_wanted(open.form))
+// Gives up on whatever is open inside the innermost form that passes the test, if there is one.
+fn Builder.return_to(edit self, is_wanted: fn(Form) -> Bool) -> Bool {
+  index = @open[@floor..].find_last_where(open => is_wanted(open.form)) else return false
   @open.truncate(@floor + index + 1)
-  @open.pop()
+  true
+}
+
+fn Builder.end(edit self, is_wanted: fn(Form) -> Bool) -> Open? {
+  if @return_to(is_wanted) { @open.pop() } else { none }
 }
 
 // The nodes that have been added after this one.
@@ -131,21 +214,23 @@ fn Builder.open_loop(edit self, words: [Word]) {
 }
 
 fn Builder.close_loop(edit self) {
+  @gives_up = false
   open = @end(form => form is :repeat(_)) else return
   :repeat(some(items)) = open.form else return
   :ask(variable) = @program.nodes[open.start] else panic("a loop with a list has a variable")
   @program.nodes[open.start] = :repeat(Loop { variable, items, body: @span_after(open.start) })
 }
 
-fn Builder.open_braces(edit self) {
-  name = @function.take() else return @begin(:braces)
+fn Builder.open_braces(edit self, is_conditional: Bool = false) {
+  name = @function.take() else return @begin(:braces(is_conditional))
   @program.functions.add(name)
   @begin(:function(name))
   @program.nodes.push(:nothing)
 }
 
 fn Builder.close_braces(edit self) {
-  open = @end(form => form is :braces | :function(_)) else return
+  open = @end(form => form is :braces(_) | :function(_)) else return
+  if open.form is not :braces(false) { @gives_up = false }
   if open.form is :function(name) {
     @program.nodes[open.start] = :define(Function { name, body: @span_after(open.start) })
   }

@@ -1,0 +1,164 @@
+import ./testing { command_count, findings_in, group, left_by, script }
+
+// A word such as +a creates that machine.
+fn made_by(commands: Str) -> Text { left_by(commands.replace("+", "cloud vm create ")).join("") }
+
+test "a case or a comparison is decided for each reader" {
+  source = """
+    === "Linux"
+
+        ```sh
+        OS=linux
+        ```
+
+    === "Mac"
+
+        ```sh
+        OS=darwin22
+        ```
+
+    ```sh
+    case $OS in
+      linux|bsd) cloud vm create a ;;
+      darwin*) cloud vm create b ;;
+      *) cloud vm create c ;;
+    esac
+    if [ "$OS" = linux ]; then cloud vm delete a; fi
+    ```
+    """
+  expect findings_in(source)
+    == [`16:28: vm "b" is billable, and is never deleted (tabs: Mac) [left-behind]`]
+  expect command_count(source) == 4
+}
+
+// Returns y if the condition holds, n if it doesn't, and both if it isn't decided.
+fn verdict(condition: Str) -> Text {
+  start = "A=ab E= P=<name> C=MY_NAME U=$(pick) G='a*'"
+  made_by("{start}\nif {condition}; then +y; fi\nif {condition}; then :; else +n; fi")
+}
+
+test "only a single comparison of known values is decided" {
+  expect verdict(
+    each(
+      `[ "$A" = ab ]`,
+      `[ ab == $A ]`,
+      `test ${A}c != ab`,
+      `[[ $A == a* ]]`,
+      `[[ $A = $G ]]`,
+      `[ "$E" = "" ]`,
+      `[ "${X:-ab}" = "$A" ]`,
+      `[ "$A" != PROD ]`,
+    )
+  ) == "y"
+  expect verdict(each(`[ "$A" != ab ]`, `[ "$A" = a* ]`, `[[ $A == "a*" ]]`, `[ "$E" = a ]`)) == "n"
+  expect verdict(
+    each(
+      `[ "$X" = a ]`,
+      `[ $P = a ]`,
+      `[ $C = a ]`,
+      `[ $U = a ]`,
+      `[ $A = <name> ]`,
+      `[ MY_OS = a ]`,
+      `[ -n "$A" ]`,
+      `[ $A = ab ] && x`,
+      `[ $A = ab -o $A = c ]`,
+      `! [ $A = ab ]`,
+      `[[ $A == a? ]]`,
+      `[[ $A =~ ab ]]`,
+      `[ 1 -eq 1 ]`,
+    )
+  ) == "yn"
+}
+
+test "the first branch that's known to fit is taken, however the statement is laid out" {
+  statement = each(
+    "if [ $A = a ]; then +x; elif [ $A = b ]; then +y; elif [ b = b ]; then +z; else +w; fi",
+    "if [ $A = a ]\nthen\n+x\nelse\nif [ $A = b ]; then B=$(+y); fi\nfi",
+    "case $A in a) +x;; c|b) +y;; b) +z;; *) +w;; esac",
+    "case \"$A\" in\n  --a | -a)\n    +x\n    ;;\n  '*') ;;\n  *)\n    +y\nesac",
+    "case $A in (a) +x;; (b|c) B=$(+y);; (*) +z;; esac",
+    "case $A in cloud) +x;; b) case 1 in 2) +z;; 1) +y;; esac;; *) +w;; esac",
+    "B=$(case $A in a) +x;; b) +y;; esac)",
+    "case $A in b) +y;; [a-z]) +x;; esac",
+    "f() \{ case $1 in a) +x;; b) +y;; esac; }; f $A",
+    "for n in a $A; do if [ $n != a ]; then +y; fi; done",
+  )
+  expect made_by("A=b\n{statement}") == "y"
+  typed = statement.replace("+", "cloud vm create ").replace("\n", "\n> ")
+  expect findings_in("```console\n$ A=b\n$ {typed}\n$ cloud vm delete y\n```") == []
+}
+
+test "a branch that ends by giving up never runs" {
+  (end, runs) = each(
+    ("exit 1", false),
+    ("exit", false),
+    ("return $code", false),
+    ("echo no && exit 2", false),
+    ("\{ echo; exit 1; } >&2", false),
+    ("exit 0", true),
+    ("return 0", true),
+    ("exit 1; echo", true),
+    ("x || exit 1", true),
+    ("x || \{ echo; exit 1; }", true),
+    ("[ -f x ] && exit 1", true),
+    ("(exit 1)", true),
+    ("if y; then exit 1; fi", true),
+    ("for n in 1; do exit 1; done", true),
+    ("f() \{ exit 1; }", true),
+    ("throw", true),
+  )
+  frame = each(
+    "if x; then _; fi",
+    "if [ a = a ]; then _; fi",
+    "if x; then :; else _; fi",
+    "case $X in a) _;; esac",
+    "if cloud login; then _; fi",
+  )
+  expect made_by(frame.replace("_", "+a; {end}")) == (if runs { "a" } else { "" })
+}
+
+test "a branch that never runs is checked, and assigns nothing" {
+  frame = each(
+    "if [ a = b ]; then\n_\nfi",
+    "if x; then\n_; exit 1\nfi",
+    "if [ a = a ]; then :; elif\n_; then :; fi",
+  )
+  source =
+    script("F=id\n{frame.replace("_", "F=xml; cloud vm create a -o $F --x")}\ncloud login -o $F")
+  expect findings_in(source) == [
+    `4:29: --output can't be "xml"; choose from json, table, id [invalid-value]`,
+    "4:32: cloud vm create has no option --x [unknown-option]",
+  ]
+  expect command_count(source) == 2
+}
+
+test "a value is only judged for the readers who take its branch" {
+  tabs = group([("A", script("F=xml")), ("B", script("F=id"))])
+  expect findings_in(tabs + script("if [ $F != xml ]; then cloud login -o $F; fi")) == []
+}
+
+test "a statement that isn't closed properly is read in a row" {
+  expect made_by(
+    each(
+      "if [ a = b ]; then +x; else +y",
+      "if [ a = b ]; +x; else +y; fi",
+      "case a in b) +x;; c) +y;;",
+    )
+  ) == "xy"
+}
+
+test "a command between a case's arms is still checked" {
+  expect made_by("case a in\n+x\na) ;;\n+y\nb) +z;;\nesac") == "x"
+  expect left_by("case a in\ncloud --x\na) ;;\ncloud --x\nb) ;;\ncloud --x\nesac").size == 3
+}
+
+test "a local variable in a branch is only local for its readers" {
+  tabs = group([("A", script("T=a")), ("B", script("T=b"))])
+  expect findings_in(
+    tabs + script("f() \{ if [ $T = a ]; then local V; fi; V=y; }\nV=x; f; cloud vm create $V")
+  )
+    == [
+      `15:25: vm "x" is billable, and is never deleted (tabs: A) [left-behind]`,
+      `15:25: vm "y" is billable, and is never deleted (tabs: B) [left-behind]`,
+    ]
+}
