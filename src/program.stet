@@ -117,6 +117,17 @@ pub fn Program.deciding_variables(self) -> Set<Text> {
   found
 }
 
+// If the node has others inside it, returns the index of the one that follows them.
+pub fn Node.end(self) -> Size? {
+  match self {
+    :repeat(repeat) => repeat.body.end
+    :define(function) => function.body.end
+    :trap(trap) => trap.body.end
+    :branch(branches) => branches[branches.size - 1].body.end
+    else => none
+  }
+}
+
 // Returns the variable that the node changes.
 pub fn Node.target(self) -> Text? {
   match self {

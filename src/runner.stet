@@ -1,8 +1,9 @@
 // Follows a program as a shell would, for every reader at once, and lists what happens in order.
 import ./branches
 import ./events { Effect, Event, Execution }
+import ./functions { Functions, by_span, no_spans }
 import ./loops { Listed }
-import ./program { Branch, Function, Loop, Node, Program, Span, Trap }
+import ./program { Branch, Loop, Program, Span, Trap }
 import ./routes { Case, Readers, Route, Varying }
 import ./shell { Word }
 import ./statements { Assignment, Call }
@@ -16,8 +17,7 @@ type Runner {
   variables: Variables = Variables(),  // Just the deciding ones.
   prospects: Prospects = Prospects(),
   events: List<Event> = [],
-  definitions: Map<Text, Varying<Span?>> = Map(),
-  running: Set<Text> = Set(),
+  functions: Functions = Functions(),
   frames: List<Frame> = [],  // Those of the running functions, outermost first.
   // The body of the trap that waits for the tutorial's end, and for that of a block with #!.
   last_trap: Varying<Span?> = no_spans(),
@@ -103,42 +103,34 @@ fn Runner.plan(edit self, take tasks: List<(Task, Context)>) {
 fn Runner.follow(edit self, span: Span, context: Context) {
   written = @program
   for index in span.start..span.end {
-    match written.nodes[index] {
+    node = written.nodes[index]
+    is_pause = node.end() is not none or node is :call(_)
+    if is_pause {
+      @agenda.push((:follow(Span { ..span, start: node.end() else index + 1 }), context))
+    }
+
+    match node {
       :run(command) => @run(command, context)
       :assign(assignment) => @change(:assign(assignment), context)
       :ask(name) => @change(@asking(name), context)
       :unset(name) => @change(:forget(name), context)
-      :repeat(repeat) => {
-        @resume_at(repeat.body.end, span, context)
-        return @repeat(repeat, context)
-      }
-      :define(function) => {
-        @define(function, context)
-        return @resume_at(function.body.end, span, context)
-      }
-      :call(call) => if @definitions.has(call.function) {
-        @resume_at(index + 1, span, context)
-        return @call(call, context)
-      }
-      :branch(all) => {
-        @resume_at(all[all.size - 1].body.end, span, context)
-        return @branch(all, context)
-      }
-      :trap(trap) => {
-        @resume_at(trap.body.end, span, context)
-        return @set_trap(trap, context)
-      }
       :localize(name, is_emptied) => @localize(name, is_emptied, context)
       :shift(count) => if not @frames.is_empty() {
         @change(:bind(statements.positionals, copy statements.positional_words()[count..]), context)
       }
+      :repeat(repeat) => @repeat(repeat, context)
+      :define(function) => {
+        @try_out(function.body, context)
+        @functions.define(function, context.readers)
+      }
+      :call(call) => @call(call, context)
+      :trap(trap) => @set_trap(trap, context)
+      :branch(all) => @branch(all, context)
       :nothing => {}
     }
-  }
-}
 
-fn Runner.resume_at(edit self, start: Size, span: Span, context: Context) {
-  @agenda.push((:follow(Span { ..span, start }), context))
+    if is_pause { return }
+  }
 }
 
 // Only a default tells a value that the reader gave from none at all. Elsewhere, keeping those two
@@ -252,32 +244,9 @@ fn following(span: Span, take readers: Readers, context: Context) -> (Task, Cont
   }
 }
 
-fn Runner.define(edit self, function: Function, context: Context) {
-  @try_out(function.body, context)
-  edit bodies = @definitions.get_or_insert(function.name, no_spans())
-  for route in context.readers.value { bodies.set(route, function.body) }
-}
-
-// Returns the bodies that a call leads to, and who runs each.
-fn Runner.bodies(self, function: Str, readers: [Route]) -> Map<Span, Readers> {
-  bodies = @definitions.get(function) else return Map()
-  if @running.has(function) { Map() } else { by_span(bodies, readers) }
-}
-
-fn no_spans() -> Varying<Span?> { routes.everywhere<Span?>(none) }
-
-fn by_span(spans: Varying<Span?>, readers: [Route]) -> Map<Span, Readers> {
-  var found = Map<Span, Readers>()
-  for case in readers.flat_map(route => spans.on(route)) {
-    if case.value is some(span) { found.get_or_insert(span, []).push(case.route) }
-  }
-
-  found
-}
-
 fn Runner.call(edit self, call: Call, context: Context) {
   var tasks = List<(Task, Context)>()
-  for body, readers in @bodies(call.function, context.readers) {
+  for body, readers in @functions.bodies(call.function, context.readers) {
     inner = Context {
       readers: Frozen.of(copy readers),
       may_fail: context.may_fail or call.may_fail,
@@ -298,12 +267,12 @@ fn Runner.call(edit self, call: Call, context: Context) {
 }
 
 fn Runner.enter(edit self, function: Str) {
-  @running.add(function)
+  @functions.enter(function)
   @frames.push(Frame {})
 }
 
 fn Runner.leave(edit self, function: Str, context: Context) {
-  _ = @running.swap_remove(function)
+  @functions.leave(function)
   frame = @frames.pop() else panic("the function was entered")
   for _, (name, readers) in reverse frame.locals {
     @change(:restore([name], routes.except(context.readers, readers)), context)
