@@ -35,12 +35,14 @@ pub fn check(tool: Tool, source: Str) -> Outcome {
   (parts, markup_findings) = markdown.parse(source)
   layout = tabs.lay_out(source, parts)
   written = reading.read(tool, parts, layout)
-  all_events = events.with_inputs(tool, written.program, runner.events_of(written.program, layout))
+  trace = runner.trace(written.program, layout)
+  all_events = events.with_inputs(tool, written.program, take trace.events)
 
   var checker = Checker { tool, program: written.program, ledger: Ledger(tool) }
   for event in events.without_idle_assignments(written.program, all_events) { checker.apply(event) }
 
-  resource_findings = wording.findings_of(checker.ledger.problems(), source, layout.labels)
+  resource_findings =
+    wording.findings_of(checker.ledger.problems(), source, layout.labels, trace.places)
   all = markup_findings
     + layout.findings
     + written.findings

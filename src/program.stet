@@ -34,9 +34,9 @@ pub type Node =
   | branch(List<Branch>)
   | nothing  // It holds the place of something that's never closed.
 
-// A `for` loop whose list may be known. Like every node that has others inside it, it comes just
-// before them.
-pub data Loop { variable: Text, items: List<Item>, body: Span }
+// A `for` loop. It has no items if every reader's is read once. Like every node that has others
+// inside it, it comes just before them.
+pub data Loop { variable: Text, items: List<Item>?, body: Span }
 
 pub data Function { name: Text, body: Span }
 
@@ -46,6 +46,7 @@ pub data Branch {
   at: Size,
   heading: Span,
   body: Span,
+  condition: Text? = none,  // As it's written. An `else` or a * has none.
   comparison: Comparison? = none,
   gives_up: Bool = false,  // It ends in an exit or a return that isn't a success.
 }
@@ -141,7 +142,7 @@ pub fn Node.target(self) -> Text? {
 fn Node.deciding_variables(self) -> List<Text> {
   match self {
     :branch(branches) => branches.flat_map(branch => branch.comparison?.variables() else [])
-    :repeat(repeat) => repeat.items.flat_map(item => item.variables())
+    :repeat(repeat) => (repeat.items else []).flat_map(item => item.variables())
     else => []
   }
 }

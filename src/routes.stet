@@ -352,3 +352,19 @@ pub fn split(route: [Preference], others: [Route], max_cases: Size) -> List<Case
 
   is_among.on(route)
 }
+
+// Does the same, however many cases it takes.
+pub fn divided(route: [Preference], others: [Route]) -> List<Case<Bool>> {
+  split(route, others, Size.max_items()) else panic("no list is longer than that")
+}
+
+// Divides the readers on `route` by their favorite among the `count` labels from `first` on.
+pub fn by_favorite(route: [Preference], first: Label, count: Size) -> List<Case<Label>> {
+  require count >= 2
+
+  menu = List.filled_by(count, index => Label(first + index))
+  menu.filter_map(label => {
+    passed = Labels(menu.filter(other => other != label))
+    Case { route: try both(route, [Preference { chosen: [label], passed }]), value: label }
+  })
+}

@@ -1,5 +1,6 @@
 // Follows a program as a shell would, for every reader at once, and lists what happens in order.
-import ./branches
+import ./branches { Statement }
+import ./choices { Choices }
 import ./events { Effect, Event, Execution }
 import ./functions { Functions, by_span, no_spans }
 import ./loops { Listed }
@@ -13,6 +14,7 @@ import ./variables { Change, Variables }
 
 type Runner {
   program: read Program,
+  choices: Choices,
   deciding: Set<Text>,
   variables: Variables = Variables(),  // Just the deciding ones.
   prospects: Prospects = Prospects(),
@@ -44,22 +46,38 @@ fn Context.only(self, take readers: Readers) -> Context {
   Context { ..self, readers: Frozen.of(readers) }
 }
 
-pub fn events_of(program: Program, layout: Layout) -> List<Event> {
-  var runner = Runner {
-    program,
-    deciding: program.deciding_variables(),
-    is_tried: List.filled(program.nodes.size, false),
-  }
+// `places` says where the alternative is written for each label that follows those of the tabs.
+pub data Trace { events: List<Event>, places: List<Size> }
 
-  for block in program.blocks {
+// A branch goes the same way as an alternative that may only come later. So the program is followed
+// again until that turns up no new alternatives, which is once for most and twice for the rest.
+pub fn trace(program: Program, layout: Layout) -> Trace {
+  var choices = Choices(layout.labels.size)
+  loop {
+    known_count = choices.menu_count()
+    is_tried = List.filled(program.nodes.size, false)
+    var runner = Runner { program, choices, deciding: program.deciding_variables(), is_tried }
+    runner.follow_blocks(layout)
+    choices = take runner.choices
+    if choices.menu_count() == known_count {
+      events = without_needless_trials(take runner.events, program.commands.size)
+      return Trace { events, places: choices.label_places() }
+    }
+
+    choices.start_again()
+  }
+}
+
+fn Runner.follow_blocks(edit self, layout: Layout) {
+  written = @program
+  for block in written.blocks {
     context = Context { readers: Frozen.of([copy layout.route(block.part)]) }
-    runner.block_trap = if block.has_shebang { no_spans() } else { none }
-    runner.finish([(:follow(block.nodes), context)])
-    if copy runner.block_trap is some(bodies) { runner.run_traps(bodies, context) }
+    @block_trap = if block.has_shebang { no_spans() } else { none }
+    @finish([(:follow(block.nodes), context)])
+    if copy @block_trap is some(bodies) { @run_traps(bodies, context) }
   }
 
-  runner.run_traps(copy runner.last_trap, Context { readers: Frozen.of([[]]) })
-  without_needless_trials(take runner.events, program.commands.size)
+  @run_traps(copy @last_trap, Context { readers: Frozen.of([[]]) })
 }
 
 fn without_needless_trials(take events: List<Event>, command_count: Size) -> List<Event> {
@@ -171,7 +189,13 @@ fn Runner.repeat(edit self, repeat: Loop, context: Context) {
   var by_route = List<(Route, List<Case<List<Change>>>)>(), longest = 0
   for route in context.readers.value {
     var cases = List<Case<List<Change>>>()
-    for case in loops.lists(repeat.items, @variables, route) {
+    lists: List<Case<Listed?>> = if repeat.items is some(items) {
+      loops.lists(items, @variables, route)
+    } else {
+      [Case { route, value: none }]
+    }
+
+    for case in lists {
       turns = @turns(repeat.variable, case.value, context.only([copy case.route]))
       longest = max(longest, turns.size)
       cases.push(Case { route: case.route, value: turns })
@@ -219,7 +243,14 @@ fn Runner.turns(edit self, name: Str, list: Listed?, context: Context) -> List<C
 }
 
 fn Runner.branch(edit self, all: [Branch], context: Context) {
-  ways = context.readers.map(route => branches.ways(all, @variables, route))
+  statement = Statement {
+    branches: all,
+    nodes: @program.nodes,
+    variables: @variables,
+    functions: @functions,
+  }
+
+  ways = context.readers.map(route => statement.ways(edit @choices, route))
   var tasks = List<(Task, Context)>()
   for index, branch in all {
     var reaching = Readers(), taking = Readers()

@@ -28,6 +28,7 @@ pub data Command {
   excuses: Int = 0,            // How many conditions and fallbacks cope with its failure.
   ignores_case: Bool = false,  // In the name of the variable that it assigns.
   closes_block: Bool = false,  // Its last word is a closing brace.
+  redirections: Text = "",     // As they're written.
   joint: Joint = :end,
   ends_arm: Bool = false,  // A ;; follows it, perhaps on a later line.
   dialect: Dialect = :posix,
@@ -467,7 +468,12 @@ fn Reader.read_commands(edit self, closer: Closer, opened_at: Size) {
       return @finish(edit command, edit pipeline)
     }
 
-    if @skip_redirection(closer) { continue }
+    before = @rest
+    if @skip_redirection(closer) {
+      command.redirections.add(before.text.first_bytes(@rest.at - before.at))
+      continue
+    }
+
     if @peek() is some(';' | '&' | '|' | ')') {
       joint = @read_joint()
       needs_more = joint.needs_more()

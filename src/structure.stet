@@ -5,7 +5,7 @@ import ./comparisons { Comparison }
 import ./description { Tool }
 import ./findings { Finding }
 import ./listings { Listing }
-import ./loops { Item }
+import ./loops
 import ./program { Branch, Function, Invocation, Loop, Program, Run, Span, Trap }
 import ./shell { Command, Joint, Word }
 import ./statements { Call, Statement }
@@ -26,9 +26,9 @@ type Builder {
 // Something that hasn't been closed yet. If it never is, its commands are read in a row.
 type Open { start: Size, form: Form }
 
-// A loop has a list unless it's to be read once.
+// Only a `for` with a variable becomes a Loop.
 type Form =
-  | repeat(List<Item>?)
+  | repeat(Loop?)
   | braces(is_conditional: Bool)
   | function(Text)
   | trap
@@ -209,16 +209,17 @@ fn Builder.span_after(self, node: Size) -> Span {
 fn Builder.open_loop(edit self, words: [Word]) {
   if words[0].head() != "for" or words.size < 2 { return @begin(:repeat(none)) }
   has_list = words.get(2) is some(word) and word.text() == "in"
-  @begin(:repeat(if has_list { loops.parse(words[3..]) } else { none }))
-  @program.nodes.push(:ask(words[1].text()))
+  items = if has_list { loops.parse(words[3..]) } else { none }
+  @begin(:repeat(Loop { variable: words[1].text(), items, body: Span { start: 0, end: 0 } }))
+  @program.nodes.push(:ask(words[1].text()))  // This stays if the loop is never closed.
 }
 
 fn Builder.close_loop(edit self) {
   @gives_up = false
   open = @end(form => form is :repeat(_)) else return
-  :repeat(some(items)) = open.form else return
-  :ask(variable) = @program.nodes[open.start] else panic("a loop with a list has a variable")
-  @program.nodes[open.start] = :repeat(Loop { variable, items, body: @span_after(open.start) })
+  if open.form is :repeat(some(repeat)) {
+    @program.nodes[open.start] = :repeat(Loop { ..repeat, body: @span_after(open.start) })
+  }
 }
 
 fn Builder.open_braces(edit self, is_conditional: Bool = false) {
@@ -240,8 +241,8 @@ fn Builder.note_break(edit self, arguments: [Word]) {
   var count = arguments.first()?.text().to_int() else 1
   for index in reverse @floor..@open.size {
     if count <= 0 or @open[index].form is :function(_) { return }
-    if @open[index].form is :repeat(_) {
-      @open[index].form = :repeat(none)
+    if edit @open[index].form is :repeat(repeat) {
+      if edit repeat is some(own) { own.items = none }
       count -= 1
     }
   }

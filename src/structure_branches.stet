@@ -50,11 +50,27 @@ fn Builder.read_then(edit self, commands: [Command]) {
   edit branch = branching.branches[branching.branches.size - 1]
   branch.heading.end = node
   branch.body = Span { start: node, end: node }
+  branch.condition = "if {spelling(commands[first..], branch.at)}"
   if commands[first..] is [only] {
     branch.comparison = comparisons.parse(only.words.filter(word => word.at > branch.at))
   }
 
   branching.phase = :body
+}
+
+// Returns what's written after the keyword at `start`, without its spacing and quotes.
+fn spelling(commands: [Command], start: Size) -> Text {
+  var parts = List<Text>()
+  for command in commands {
+    for word in command.words {
+      if word.at == start and word.pieces.size > 1 { parts.push(word.text()[word.head().size..]) }
+      if word.at > start { parts.push(word.text()) }
+    }
+
+    parts.push(command.redirections.words().list().join("") + command.joint.name)
+  }
+
+  parts.join(" ")
 }
 
 // Reads an `elif` or an `else`, after which the statement is in the `next` phase.
@@ -115,10 +131,10 @@ fn Builder.read_patterns(edit self, words: [Word], is_last: Bool) {
   // Whatever is written between two arms, such as `...`, is taken to be part of the condition.
   branch.heading.start = branching.branches.last()?.body.end else first_node
   if not patterns.any(pattern => pattern.has_bare_mark and pattern.text() == "*") {
-    branch.comparison = Comparison {
-      subject: branching.subject else panic("it's a case"),
-      others: patterns,
-    }
+    subject = branching.subject else panic("a case has a word")
+    branch.condition =
+      "case {subject.text()} in {patterns.map(pattern => pattern.text()).join("|")}"
+    branch.comparison = Comparison { subject, others: patterns }
   }
 
   branching.branches.push(branch)

@@ -4,9 +4,15 @@ import ./findings { Code, Finding }
 import ./resources { Fault, Problem, Resource }
 import ./routes { Preference }
 
+// `labels` are those of the tabs, and `places` are where the alternatives for the rest are written.
 // A step that goes wrong in the same way on several paths is reported once, with the first of them.
 // A command that runs often is that many steps, but says nothing twice.
-pub fn findings_of(problems: [Problem], source: Str, labels: [Text]) -> List<Finding> {
+pub fn findings_of(
+  problems: [Problem],
+  source: Str,
+  labels: [Text],
+  places: [Size],
+) -> List<Finding> {
   lines = scan.LineIndex.new(source)
   var seen = Set<(Size, Size, Resource, Code)>(), said = Set<(Size, Text)>()
   var findings = List<Finding>()
@@ -15,17 +21,29 @@ pub fn findings_of(problems: [Problem], source: Str, labels: [Text]) -> List<Fin
     if not seen.add((problem.turn, problem.at, problem.resource, code)) { continue }
     sentence = "{full_name(problem.resource)} {what}"
     if not said.add((problem.at, sentence)) { continue }
-    message = sentence + path(problem.route, labels)
+    message = sentence + path(problem.route, labels, places, lines)
     findings.push(Finding { at: problem.at, code, message })
   }
 
   findings
 }
 
-// Names tabs that a writer can open to see the problem.
-fn path(route: [Preference], labels: [Text]) -> Text {
+// Names tabs that a writer can open, and branches that they can take, to see the problem.
+fn path(route: [Preference], labels: [Text], places: [Size], lines: scan.LineIndex) -> Text {
   if route.is_empty() { return "" }
-  " (tabs: {routes.example(route).map(label => labels[label]).join(", ")})"
+  example = routes.example(route)
+  tabs = example.filter_map(label => labels.get(label))
+  var numbers =
+    example.filter_map(label => lines.line_at(try places.get(label - labels.size))).sorted()
+  numbers.dedup()
+
+  var parts = List<Text>()
+  if not tabs.is_empty() { parts.push("tabs: {tabs.join(", ")}") }
+  if not numbers.is_empty() {
+    parts.push("branches: {numbers.map(number => "line {number}").join(", ")}")
+  }
+
+  " ({parts.join("; ")})"
 }
 
 fn full_name(resource: Resource) -> Text {

@@ -1,0 +1,151 @@
+// Has each reader take one of a statement's alternatives, and go the same way wherever the same
+// condition comes up.
+//
+// Alternatives are labels, as tabs are. Most statements share their conditions only with exact
+// repeats, and there a reader simply takes their favorite. Where conditions come in different
+// company, each reader's outcomes are recorded, and they choose among what's still open to them.
+import ./routes { Case, Label, Preference, Varying }
+
+// Alternatives with the same name are the same. `at` is its `if`, `elif`, `else` or pattern.
+pub data Alternative { name: Text, at: Size }
+
+// A statement's alternatives. If it's exclusive, no two of their conditions can hold at once.
+pub data Menu { alternatives: List<Alternative>, has_else: Bool, is_exclusive: Bool }
+
+fn Menu.names(self) -> List<Text> { @alternatives.map(alternative => copy alternative.name) }
+
+// Two menus with the same shape are repeats.
+fn Menu.shape(self) -> List<Text> {
+  if @is_exclusive { @names().sorted() } else { @names() }
+}
+
+pub type Choices {
+  first_label: Label,
+  labeled: List<Text> = [],  // The alternative that each label from that one on stands for.
+  first_labels: Map<List<Text>, Label> = Map(),  // For each set that's been chosen from, sorted.
+  places: Map<Text, Size> = Map(),  // Where each alternative is first written.
+  shapes: Set<List<Text>> = Set(),
+  menus: List<Menu> = [],  // One of each shape.
+  menus_with: Map<Text, List<Size>> = Map(),
+  outcomes: Map<Text, Varying<Bool?>> = Map(),
+}
+
+pub fn Choices.new(first_label: Label) -> Choices { Choices { first_label } }
+
+pub fn Choices.menu_count(self) -> Size { @menus.size }
+
+// Forgets which way readers went, but not which alternatives there are.
+pub fn Choices.start_again(edit self) { @outcomes = Map() }
+
+// Returns where the alternative for each label is first written.
+pub fn Choices.label_places(self) -> List<Size> { @labeled.map(name => @places[name]) }
+
+fn Choices.learn(edit self, menu: Menu) {
+  is_new = @shapes.add(menu.shape())
+  for alternative in menu.alternatives {
+    edit place = @places.get_or_insert(alternative.name, alternative.at)
+    place = min(place, alternative.at)
+    if is_new {
+      @menus_with.get_or_insert(alternative.name, []).push(@menus.size)
+    }
+  }
+
+  if is_new { @menus.push(menu) }
+}
+
+fn Choices.has_only_repeats(self, menu: Menu) -> Bool {
+  menu.alternatives.all(alternative => @menus_with[alternative.name].size == 1)
+}
+
+// Returns the name of the alternative that each reader takes. They take none only if they've
+// already found every condition false.
+pub fn Choices.choose(edit self, menu: Menu, route: [Preference]) -> List<Case<Text?>> {
+  @learn(menu)
+  if @has_only_repeats(menu) { return @favorites(menu.names(), route) }
+
+  var chosen = List<Case<Text?>>()
+  for open in @still_open(menu, route) { chosen.append(@favorites(open.value, open.route)) }
+  for case in chosen {
+    for alternative in menu.alternatives {
+      is_chosen = case.value == alternative.name
+      @record(alternative.name, case.route, is_chosen)
+      if is_chosen and not menu.is_exclusive { break }
+    }
+  }
+
+  chosen
+}
+
+fn Choices.favorites(edit self, names: [Text], route: [Preference]) -> List<Case<Text?>> {
+  if names.size < 2 {
+    return [Case { route: copy route, value: names.first().map(name => copy name) }]
+  }
+
+  unused = @first_label + @labeled.size
+  first = @first_labels.get_or_insert(names.sorted(), unused)
+  if first == unused { @labeled.extend(names) }
+  routes.by_favorite(route, first, names.size).map(case => {
+    name: Text? = @labeled[case.value - @first_label]
+    Case { route: case.route, value: name }
+  })
+}
+
+// Returns the alternatives that each reader can take, given the way that they've gone so far.
+fn Choices.still_open(self, menu: Menu, route: [Preference]) -> List<Case<List<Text>>> {
+  var settled = List<Case<List<Text>>>()
+  var unsettled: List<Case<List<Text>>> = [Case { route: copy route, value: [] }]
+  for name in menu.names()[..menu.alternatives.size - Int(menu.has_else)] {
+    for earlier in replace(edit unsettled, []) {
+      for outcome in @outcome(name, earlier.route) {
+        names: List<Text> = match outcome.value {
+          some(false) => earlier.value
+          some(true) if menu.is_exclusive => [name]
+          else => earlier.value + [name]
+        }
+
+        case = Case { route: outcome.route, value: names }
+        if outcome.value == true { settled.push(case) } else { unsettled.push(case) }
+      }
+    }
+  }
+
+  if menu.has_else {
+    for edit case in unsettled {
+      case.value.push(menu.alternatives[menu.alternatives.size - 1].name)
+    }
+  }
+
+  settled + unsettled
+}
+
+fn Choices.outcome(self, name: Str, route: [Preference]) -> List<Case<Bool?>> {
+  outcomes = @outcomes.get(name) else return [Case { route: copy route, value: none }]
+  outcomes.on(route)
+}
+
+// An outcome that a reader already has stays as it is.
+fn Choices.record(edit self, name: Str, route: [Preference], holds: Bool) {
+  edit outcomes = @outcomes.get_or_insert(name, routes.everywhere<Bool?>(none))
+  for case in outcomes.on(route) {
+    if case.value is none { outcomes.set(case.route, holds) }
+  }
+}
+
+// Says whether a condition holds where its branch isn't an alternative. It gives none unless it's
+// an alternative's somewhere else, and then readers who haven't chosen there yet do so now.
+pub fn Choices.verdicts(edit self, name: Str, route: [Preference]) -> List<Case<Bool?>> {
+  numbers = @menus_with.get(name) else return [Case { route: copy route, value: none }]
+  menu = copy @menus[numbers[0]]
+  if @has_only_repeats(menu) {
+    takers = routes.having(@favorites(menu.names(), route), route, chosen => chosen == name)
+    return routes.divided(route, takers)
+      .map(case => Case { route: case.route, value: some(case.value) })
+  }
+
+  for case in @outcome(name, route) {
+    if case.value is none { _ = @choose(menu, case.route) }
+  }
+
+  @record(name, route, false)
+  @outcome(name, route)
+}
