@@ -83,10 +83,11 @@ fn Listing.add(edit self, take script: shell.Script, lines: [Line], dialect: Dia
     @findings.push(broken.finding)
   }
 
-  for command in take script.commands {
-    match dialect {
-      :posix => @commands.push(command)
-      :powershell => @commands.append(powershell.rewrite(command))
+  match dialect {
+    :posix if @commands.is_empty() => @commands = take script.commands
+    :posix => @commands.append(take script.commands)
+    :powershell => for command in take script.commands {
+      @commands.append(powershell.rewrite(command))
     }
   }
 }

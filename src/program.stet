@@ -79,9 +79,7 @@ pub fn Program.add_command(edit self, take command: Invocation) {
 }
 
 pub fn Program.note_defaults(edit self, word: Word) {
-  for piece in word.pieces {
-    if piece is :defaulted(_) { @defaulted.extend(piece.variables()) }
-  }
+  if word.pieces.any(piece => piece is :defaulted(_)) { @defaulted.extend(word.variables()) }
 }
 
 // The block has the nodes that were added since the last one.

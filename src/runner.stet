@@ -256,7 +256,7 @@ fn Runner.branch(edit self, all: [Branch], context: Context) {
     var reaching = Readers(), taking = Readers()
     for number, route in context.readers.value {
       reaching.append(routes.having(ways[number], route, way => index < way.reached))
-      taking.append(routes.having(ways[number], route, way => way.taken.has(index)))
+      taking.append(routes.having(ways[number], route, way => way.taken.has(Size(index))))
     }
 
     tasks.push(following(branch.heading, reaching, context))

@@ -6,7 +6,7 @@ pub type Piece =
   | literal(Text)
   | variable(Text)
   | computed(Text)  // Only known when it runs, like $(date). It holds what was written.
-  | defaulted(Default)
+  | defaulted(Frozen<Default>)  // It's kept apart, so that the common pieces stay small.
   | input(Text)  // Whatever the reader gave this variable. It's only found in a variable's value.
 
 // As in ${name:-fallback}.
@@ -19,7 +19,7 @@ pub data Word {
   is_empty_variable: Bool = false,   // It's known to be one, so a shell would drop it.
   has_bare_expansion: Bool = false,  // A variable or a substitution is outside its quotes.
   has_bare_mark: Bool = false,       // So is a wildcard or a bracket.
-  places: List<Place>? = none,       // After `trap`, where each character is written.
+  places: Box<List<Place>>? = none,  // After `trap`, where each character is written.
 }
 
 pub data Command {
@@ -66,22 +66,31 @@ pub fn Piece.text(self) -> Text {
 
 pub fn Piece.is_variable(self) -> Bool { self is :variable(_) | :defaulted(_) }
 
-// Returns the names of the variables that the piece's value may come from.
-pub fn Piece.variables(self) -> List<Text> {
+// Adds the names of the variables that the piece's value may come from.
+fn Piece.add_variables(self, edit names: List<Text>) {
   match self {
-    :variable(name) => [name]
-    :defaulted(default) => [default.name] + default.fallback.flat_map(piece => piece.variables())
-    :literal(_) | :computed(_) | :input(_) => []
+    :variable(name) => names.push(name)
+    :defaulted(default) => {
+      names.push(default.name)
+      for piece in default.fallback { piece.add_variables(edit names) }
+    }
+    :literal(_) | :computed(_) | :input(_) => {}
   }
 }
 
-pub fn Word.text(self) -> Text { @pieces.map(piece => piece.text()).join("") }
+pub fn Word.text(self) -> Text {
+  if @pieces is [only] { only.text() } else { @pieces.map(piece => piece.text()).join("") }
+}
 
 pub fn Word.is_literal(self) -> Bool { @pieces.all(piece => piece is :literal(_)) }
 
 pub fn Word.is_variable(self) -> Bool { @pieces is [piece] and piece.is_variable() }
 
-pub fn Word.variables(self) -> List<Text> { @pieces.flat_map(piece => piece.variables()) }
+pub fn Word.variables(self) -> List<Text> {
+  var names = List<Text>()
+  for piece in @pieces { piece.add_variables(edit names) }
+  names
+}
 
 // Returns the literal text that the word begins with.
 pub fn Word.head(self) -> Str {
@@ -752,7 +761,7 @@ fn matched_size(text: Str, opener: u8, closer: u8) -> Size {
 
 fn Reader.read_word(edit self, closer: Closer, needs_places: Bool = false) -> Word {
   var word = Word { at: @rest.at, pieces: [], starts_quoted: @peek() is some('"' | '\'') }
-  if needs_places { word.places = [] }
+  if needs_places { word.places = Box.of([]) }
   while @peek() is some(byte) {
     bracketed = bracketed_size(@rest.text)
     word.note_place(@rest.at)
@@ -826,7 +835,7 @@ fn Reader.read_quoted(edit self, edit word: Word, quote: u8, has_escapes: Bool) 
 fn Reader.read_expansion(edit self, edit word: Word, is_quoted: Bool = false) {
   if @dialect is :posix and default_at(@rest, is_quoted) is some(default) {
     @skip(default.written.size)
-    return word.pieces.push(:defaulted(default))
+    return word.pieces.push(:defaulted(Frozen.of(default)))
   }
 
   start = @rest

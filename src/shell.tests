@@ -62,7 +62,7 @@ test "substitutions are commands too, and run first" {
     :variable("B"),
     :literal("$C"),
     :computed(`${D:+1}`),
-    :defaulted(Default { name: "E", fallback: [:literal("1")], written: `${E:-1}` }),
+    :defaulted(Frozen.of(Default { name: "E", fallback: [:literal("1")], written: `${E:-1}` })),
     :computed("$RANDOM"),
   ]
 }

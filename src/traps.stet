@@ -33,7 +33,7 @@ pub fn read(word: Word, tool: Str) -> Action {
   }
 
   starts.push(text.size)
-  places = word.places else []
+  places = word.places?.value else []
   source.places =
     [(0, word.at)] + places.map(place => (starts[place.piece] + place.offset, place.at))
   lines = lines_of(text)
@@ -87,7 +87,7 @@ fn Source.word(self, word: Word) -> Word {
       } else {
         piece
       }),
-      places: places.map(place => Place { ..place, at: @offset(place.at) }),
+      places: Box.of(places.map(place => Place { ..place, at: @offset(place.at) })),
     }
   }
 
@@ -106,11 +106,11 @@ fn Source.filled(self, pieces: [Piece]) -> List<Piece> {
     :literal(text) => @pieces_in(text)
     :computed(text) => [Piece.computed(@shown(text))]
     :defaulted(default) => [
-      Piece.defaulted(Default {
+      Piece.defaulted(Frozen.of(Default {
         name: default.name,
         fallback: @filled(default.fallback),
         written: @shown(default.written),
-      }),
+      })),
     ]
     :variable(_) | :input(_) => [piece]
   })

@@ -25,6 +25,10 @@ fn Variables.spelling(self, name: Str) -> Text {
 
 // Returns what the word comes to for the readers on `route`.
 pub fn Variables.expand(self, word: Word, route: [Preference]) -> List<Case<Word>> {
+  if word.pieces is [:literal(_)] {
+    return [Case { route: copy route, value: Word { at: word.at, pieces: word.pieces } }]
+  }
+
   var cases: List<Case<Word>> = [
     Case { route: copy route, value: Word { at: word.at, pieces: [] } },
   ]
