@@ -26,6 +26,7 @@ pub type Choices {
   places: Map<Text, Size> = Map(),  // Where each alternative is first written.
   shapes: Set<List<Text>> = Set(),
   menus: List<Menu> = [],  // One of each shape.
+  met: Set<List<Text>> = Set(),
   menus_with: Map<Text, List<Size>> = Map(),
   outcomes: Map<Text, Varying<Bool?>> = Map(),
 }
@@ -34,8 +35,18 @@ pub fn Choices.new(first_label: Label) -> Choices { Choices { first_label } }
 
 pub fn Choices.menu_count(self) -> Size { @menus.size }
 
-// Forgets which way readers went, but not which alternatives there are.
-pub fn Choices.start_again(edit self) { @outcomes = Map() }
+// Whether some menu that it knows hasn't come up since it last started.
+pub fn Choices.has_unmet(self) -> Bool { @met.size < @menus.size }
+
+// Forgets which way readers went, but not which menus there are.
+pub fn Choices.restarted(self, keeps_unmet: Bool) -> Choices {
+  var fresh = Choices(@first_label)
+  for menu in @menus {
+    if keeps_unmet or @met.has(menu.shape()) { fresh.learn(menu) }
+  }
+
+  fresh
+}
 
 // Returns where the alternative for each label is first written.
 pub fn Choices.label_places(self) -> List<Size> { @labeled.map(name => @places[name]) }
@@ -61,6 +72,11 @@ fn Choices.has_only_repeats(self, menu: Menu) -> Bool {
 // already found every condition false.
 pub fn Choices.choose(edit self, menu: Menu, route: [Preference]) -> List<Case<Text?>> {
   @learn(menu)
+  @met.add(menu.shape())
+  @pick(menu, route)
+}
+
+fn Choices.pick(edit self, menu: Menu, route: [Preference]) -> List<Case<Text?>> {
   if @has_only_repeats(menu) { return @favorites(menu.names(), route) }
 
   var chosen = List<Case<Text?>>()
@@ -143,7 +159,7 @@ pub fn Choices.verdicts(edit self, name: Str, route: [Preference]) -> List<Case<
   }
 
   for case in @outcome(name, route) {
-    if case.value is none { _ = @choose(menu, case.route) }
+    if case.value is none { _ = @pick(menu, case.route) }
   }
 
   @record(name, route, false)

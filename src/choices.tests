@@ -86,6 +86,7 @@ test "any other branch is taken" {
     "echo",
     "h",
     "k() \{ f; }",
+    "k() \{ k() \{ f; }; k; }; k",
     "trap f INT",
     "f; exit 1",
     "if y; then f; exit; fi",
@@ -137,6 +138,11 @@ test "a lone branch goes the same way as an alternative, even if it comes first"
     == ["a left-behind branches: line 2"]
   expect outcome("if x; then +a; elif y; then +b; fi; if y; then ~b; fi; if x; then ~a; fi") == []
   expect outcome("if x; then +a; fi; ~a; f() \{ if x; then +b; else +c; fi; }") == []
+}
+
+test "a statement that no reader gets to has no alternatives" {
+  unreachable = "if x; then if x; then :; else if y; then A=1; else A=2; fi; fi; fi"
+  expect outcome("{unreachable}; if x; then A=1; else A=2; fi; if y; then +a; fi; ~a") == []
 }
 
 test "an alternative is named in the first statement that has it" {

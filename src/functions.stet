@@ -38,6 +38,17 @@ fn Deed.is_done_by(self, node: Node) -> Bool {
   node is :run(_) or (self is :running_or_assigning and node is :assign(_) | :ask(_))
 }
 
+// Looks through nodes in order, and through what they call, without running them.
+type Search {
+  functions: read Functions,
+  agenda: List<Lead>,  // Last first.
+  entered: Set<Text> = Set(),
+  defined: Map<Text, Span> = Map(),      // By the nodes so far.
+  searched: Set<(Span, Route)> = Set(),  // The bodies that have had their turn since those changed.
+}
+
+type Lead = nodes(Span, Route) | enter(Text) | leave(Text)
+
 // Says of the readers on `route` whether the span has a node that does this, directly or by a call.
 pub fn Functions.does(
   self,
@@ -46,35 +57,58 @@ pub fn Functions.does(
   span: Span,
   route: [Preference],
 ) -> List<Case<Bool>> {
-  var waiting: List<(Span, Route)> = [(span, copy route)], seen = Set<(Span, Route)>()
-  var doers = List<Route>(), defined_inside = Map<Text, Span>()
-  while waiting.pop() is some((own, readers)) {
-    if own.start == own.end or not seen.add((own, readers)) { continue }
-    node = nodes[own.start]
-    if deed.is_done_by(node) {
-      if readers == route { return [Case { route: readers, value: true }] }
-      doers.push(readers)
-      continue
-    }
-
-    waiting.push((Span { ..own, start: node.end() else own.start + 1 }, readers))
-    match node {
-      :define(function) => defined_inside[function.name] = function.body
-      :call(call) => if defined_inside.get(call.function) is some(body) {
-        waiting.push((body, readers))
-      } else {
-        for body, callers in @bodies(call.function, [copy readers]) {
-          for caller in callers { waiting.push((body, copy caller)) }
+  var search = Search { functions: self, agenda: [:nodes(span, copy route)] }, doers = List<Route>()
+  while search.agenda.pop() is some(lead) {
+    match take lead {
+      :enter(name) => search.entered.add(name)
+      :leave(name) => {
+        _ = search.entered.swap_remove(name)
+        if search.defined.has(name) { search.searched.clear() }
+      }
+      :nodes(own, readers) => if own.start < own.end {
+        node = nodes[own.start]
+        if not deed.is_done_by(node) {
+          search.agenda.push(:nodes(Span { ..own, start: node.end() else own.start + 1 }, readers))
+          search.look_inside(node, readers)
+        } else if readers == route {
+          return [Case { route: readers, value: true }]
+        } else {
+          doers.push(readers)
         }
       }
-      :repeat(repeat) => waiting.push((repeat.body, readers))
-      :branch(branches) => for branch in branches {
-        waiting.push((branch.heading, readers))
-        if not branch.gives_up { waiting.push((branch.body, readers)) }
-      }
-      else => {}
     }
   }
 
   routes.divided(route, doers)
+}
+
+fn Search.look_inside(edit self, node: Node, route: [Preference]) {
+  match node {
+    :define(function) => {
+      @defined[function.name] = function.body
+      @searched.clear()
+    }
+    :call(call) => @follow_call(call.function, route)
+    :repeat(repeat) => @agenda.push(:nodes(repeat.body, copy route))
+    :branch(branches) => for _, branch in reverse branches {
+      if not branch.gives_up { @agenda.push(:nodes(branch.body, copy route)) }
+      @agenda.push(:nodes(branch.heading, copy route))
+    }
+    else => {}
+  }
+}
+
+fn Search.follow_call(edit self, name: Str, route: [Preference]) {
+  if @entered.has(name) or @functions.running.has(name) { return }
+  var bodies = @functions.bodies(name, [copy route])
+  if @defined.get(name) is some(body) { bodies = Map.of_pairs([(body, [copy route])]) }
+
+  @agenda.push(:leave(name))
+  for body, callers in bodies {
+    for caller in callers {
+      if @searched.add((body, caller)) { @agenda.push(:nodes(body, copy caller)) }
+    }
+  }
+
+  @agenda.push(:enter(name))
 }

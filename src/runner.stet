@@ -50,21 +50,24 @@ fn Context.only(self, take readers: Readers) -> Context {
 pub data Trace { events: List<Event>, places: List<Size> }
 
 // A branch goes the same way as an alternative that may only come later. So the program is followed
-// again until that turns up no new alternatives, which is once for most and twice for the rest.
+// again until that turns up no new alternatives, which is usually twice if it has any. An earlier
+// try may have found some where no reader can get to, and those are dropped once.
 pub fn trace(program: Program, layout: Layout) -> Trace {
-  var choices = Choices(layout.labels.size)
+  var choices = Choices(layout.labels.size), may_drop = true
   loop {
     known_count = choices.menu_count()
     is_tried = List.filled(program.nodes.size, false)
     var runner = Runner { program, choices, deciding: program.deciding_variables(), is_tried }
     runner.follow_blocks(layout)
-    choices = take runner.choices
-    if choices.menu_count() == known_count {
+    if runner.choices.menu_count() > known_count {
+      choices = runner.choices.restarted(keeps_unmet: true)
+    } else if may_drop and runner.choices.has_unmet() {
+      choices = runner.choices.restarted(keeps_unmet: false)
+      may_drop = false
+    } else {
       events = without_needless_trials(take runner.events, program.commands.size)
-      return Trace { events, places: choices.label_places() }
+      return Trace { events, places: runner.choices.label_places() }
     }
-
-    choices.start_again()
   }
 }
 
