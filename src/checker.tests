@@ -1,3 +1,4 @@
+import random
 import ./testing { findings_in, group, script }
 
 test "a finding points into a continued command, in a quote in a list" {
@@ -124,6 +125,74 @@ test "any mix of markup is checked, and each finding is at a character" (picks: 
   source = "{each("", "```sh\ncloud vm create ", "```pwsh\n$A")}{body}\n```"
   for finding in check(description.parse(testing.cloud_json), source).findings {
     expect source.is_boundary(finding.at) and not source[finding.at].is_space()
+  }
+}
+
+const script_fragments = [
+  "\n",
+  "; ",
+  " ",
+  ";;",
+  " || ",
+  " && ",
+  " | ",
+  "if ",
+  "; then ",
+  "; elif ",
+  "; else ",
+  "; fi",
+  "[ $1 = a ]",
+  "case $A in ",
+  "a) ",
+  "(*) ",
+  "; esac",
+  "for A in ",
+  "\{1..2}",
+  "$(seq $A)",
+  "; do ",
+  "; done",
+  "while ",
+  "break",
+  "f() ",
+  "function f ",
+  "\{ ",
+  "; }",
+  "f ",
+  "local A",
+  "shift",
+  "\"$@\"",
+  "trap ",
+  " EXIT",
+  "exit 1",
+  "'",
+  "\"",
+  "\\",
+  "(",
+  ")",
+  "$(",
+  "$\{A:-",
+  "}",
+  "$A",
+  "A=",
+  "é",
+  "\u{0}0\u{0}",
+  " >é",
+  "cloud vm create ",
+  "cloud --x",
+  "\n$ ",
+  "\n```\n```sh\n",
+]
+
+test "any mix of a script's forms is checked, and each finding is at a character" (seed: u64) {
+  var rng = random.new(seed)
+  tool = description.parse(testing.cloud_json)
+  for _ in 0..100 {
+    body =
+      List.filled_by(rng.between(1, 40), _ => testing.pick(edit rng, script_fragments)).join("")
+    source = "```sh\n{testing.pick(edit rng, ["", "$ ", "trap \"", "f() \{ "])}{body}\n```"
+    for finding in check(tool, source).findings {
+      expect source.is_boundary(finding.at) and not source[finding.at].is_space()
+    }
   }
 }
 

@@ -362,9 +362,47 @@ pub fn divided(route: [Preference], others: [Route]) -> List<Case<Bool>> {
 pub fn by_favorite(route: [Preference], first: Label, count: Size) -> List<Case<Label>> {
   require count >= 2
 
+  // Every reader takes one of them, and nobody takes two.
+  claim every reader: Reader {
+    is_on(reader, route) == any case in result { is_on(reader, case.route) }
+  }
+
+  claim every reader: Reader, a: Label, b: Label {
+    if gives(result, reader, a) and gives(result, reader, b) { a == b }
+  }
+
+  claim every case in result { is_taken(case.route) and first <= case.value < first + count }
+
   menu = List.filled_by(count, index => Label(first + index))
-  menu.filter_map(label => {
-    passed = Labels(menu.filter(other => other != label))
-    Case { route: try both(route, [Preference { chosen: [label], passed }]), value: label }
-  })
+  var cases = List<Case<Label>>()
+  for index, label in menu {
+    invariant every case in cases { is_taken(case.route) and first <= case.value < first + count }
+    invariant every case in cases {
+      every reader: Reader {
+        is_on(reader, case.route) == (is_on(reader, route) and favorite(reader, menu) == case.value)
+      }
+    }
+
+    invariant every reader: Reader {
+      if is_on(reader, route) and menu[..index].any(done => done == favorite(reader, menu)) {
+        any case in cases { is_on(reader, case.route) }
+      }
+    }
+
+    if both(route, [favoring(menu, index)]) is some(common) {
+      cases.push(Case { route: common, value: label })
+    }
+  }
+
+  cases
+}
+
+fn favoring(menu: [Label], index: Size) -> Preference {
+  require index < menu.size
+
+  claim every reader: Reader {
+    prefers(reader, result) == (favorite(reader, menu) == menu[index])
+  }
+
+  Preference { chosen: [menu[index]], passed: Labels(menu.filter(other => other != menu[index])) }
 }
