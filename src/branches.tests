@@ -149,7 +149,7 @@ test "a statement that isn't closed properly is read in a row" {
 
 test "a command between a case's arms is still checked" {
   expect made_by("case a in\n+x\na) ;;\n+y\nb) +z;;\nesac") == "x"
-  expect left_by("case a in\ncloud --x\na) ;;\ncloud --x\nb) ;;\ncloud --x\nesac").size == 3
+  expect left_by("case a in\ncloud --x\na) ;;\ncloud --x\nb) ;;\n(cloud --x)\nesac").size == 3
 }
 
 test "a local variable in a branch is only local for its readers" {

@@ -191,3 +191,11 @@ test "unrelated statements don't multiply the paths" {
     List.filled_by(40, n => "if a{n}; then V=a; elif b{n}; then ~x; +x; else P=$P:{n}; fi")
   expect outcome("+x\n{statements.join("\n")}\n~x") == []
 }
+
+test "a local variable in an alternative doesn't multiply the paths" {
+  calls = List.filled_by(
+    40,
+    n => "f{n}() \{ if a{n}; then local V=1; else W=1; fi; }; if b{n}; then f{n}; else W=2; fi",
+  )
+  expect outcome(calls.join("\n")) == []
+}

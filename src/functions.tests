@@ -52,6 +52,10 @@ test "a function can be defined in any of the usual ways, in a script or a sessi
   expect findings_in(session) == [] and command_count(session) == 2
 }
 
+test "what a session prints after a function's name isn't its body" {
+  expect findings_in("```console\n$ {each("f()", "function f")}\ncloud is ready\n```") == []
+}
+
 test "a function's variables are the call's words" {
   (commands, names) = each(
     (`f() { make "$1-$2-$9_x"; }; f a; f 1 2 3 4 5 6 7 8 9 10`, "a--_x|1-2-9_x"),

@@ -260,7 +260,10 @@ fn Reader.into_script(take self, take broken: Broken?) -> Script {
   }
 }
 
-fn Reader.is_in_block(self) -> Bool { @open_blocks > 0 or @awaits_body }
+fn Reader.is_in_block(self) -> Bool {
+  @open_blocks > 0
+    or (@awaits_body and @lines.get(@row + 1)?.trimmed().text.get(0) is some('{' | '('))
+}
 
 fn Reader.next_line(edit self) -> Bool {
   @rest = @lines.get(@row + 1) else return false

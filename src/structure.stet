@@ -123,12 +123,12 @@ fn Builder.read_keyword(edit self, rest: Rest, joint: Joint, earlier: [Command])
   word = words[0]
   is_in_parentheses = word.pieces is [:computed(text)] and text.starts_with("(")
   if @awaits_pattern() and keyword(word) != "esac" {
-    if is_in_parentheses {
-      (inside, after) = rest.split(1)
+    (inside, after) = rest.split(1)
+    if is_in_parentheses and inside.all(pattern => pattern.words.size == 1) {
       @read_patterns(inside.flat_map(pattern => pattern.words), is_last: true)
       return after
     } else if words.size == 1 and joint is :pipe | :pattern_end {
-      after = @skip(rest, 1)
+      @add_commands(inside)
       @read_patterns(words, is_last: joint is :pattern_end)
       return after
     }

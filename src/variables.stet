@@ -134,7 +134,10 @@ fn Variables.restore(edit self, name: Str, kept_by: [Route]) {
     none => _ = @values.swap_remove(name)
   }
 
-  for case in kept { @set(name, case.route, case.value) }
+  // Setting a value that's the same would only multiply the cases.
+  for case in kept {
+    if @value_of(name, case.route) != [case] { @set(name, case.route, case.value) }
+  }
 }
 
 fn Variables.set(edit self, name: Str, route: [Preference], take value: Expansion) {
