@@ -61,7 +61,7 @@ Scripts
 - A loop's variable keeps its last word afterward. `break 2` belongs to both loops.
 - A call's unquoted variables are split at blanks, and `A=b f` assigns A for that call. `$1` to `$9` are unknown from a `"$@"` on, and after `shift` or `set --`. `sudo f` isn't a call.
 - A trap's block is the one that's running when it's set. In double quotes, its variables have the values that they had then.
-- `read` and a loop that's read once give a variable a value, so its default isn't used. After `unset` it is. A command inside a default isn't read.
+- `read` and a loop that's read once give a variable a value, so its default isn't used. After `unset` it is. A command inside a default runs for the readers who use that default.
 - A branch doesn't end in an `exit` that follows `||`, or a test and `&&`, or that's inside a subshell, a loop or another branch.
 - A test is `[ … ]`, `[[ … ]]` or `test`, and `[[ … ]]` can have a pattern. A pattern with `?` or `[…]` isn't decided. A value in capitals is a placeholder, but a word in capitals that a variable is compared with isn't.
 - `read` and `local A=b` assign a variable, as far as alternatives go. Defining a function, setting a trap, a loop's own variable, `unset` and a call that isn't followed don't count.

@@ -10,6 +10,7 @@ pub data Comparison {
   others: List<Word>,
   has_patterns: Bool = true,
   is_negated: Bool = false,
+  is_by_spelling: Bool = false,  // So even values that aren't known are compared.
 }
 
 // Reads [ A = B ], [[ A = B ]] or test A = B, with =, == or !=.
@@ -64,6 +65,7 @@ table either(a: Bool?, b: Bool?) -> Bool? {
 
 // `other` is what `written` came to.
 fn Comparison.matches(self, subject: Word, written: Word, other: Word) -> Bool? {
+  if @is_by_spelling { return subject.text() == other.text() }
   if is_unknown(subject, @subject, written) or is_unknown(other, written, @subject) { return none }
   (text, pattern) = (subject.text(), other.text())
   is_pattern = @has_patterns and (written.has_bare_mark or written.has_bare_expansion)

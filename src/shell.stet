@@ -30,6 +30,8 @@ pub data Command {
   closes_block: Bool = false,  // Its last word is a closing brace.
   redirections: Text = "",     // As they're written.
   joint: Joint = :end,
+  // It stands for a default that has the nested commands, which only run if its word is empty.
+  is_default: Bool = false,
   ends_arm: Bool = false,  // A ;; follows it, perhaps on a later line.
   dialect: Dialect = :posix,
   // How many of the commands just before it are in its words. Not for PowerShell.
@@ -836,7 +838,8 @@ fn Reader.read_quoted(edit self, edit word: Word, quote: u8, has_escapes: Bool) 
 
 // Reads what begins with $, a backtick or a parenthesis.
 fn Reader.read_expansion(edit self, edit word: Word, is_quoted: Bool = false) {
-  if @dialect is :posix and default_at(@rest, is_quoted) is some(default) {
+  if @dialect is :posix and default_at(@rest, is_quoted) is some((default, commands)) {
+    if not commands.is_empty() { @add_default_commands(default.name, commands) }
     @skip(default.written.size)
     return word.pieces.push(:defaulted(Frozen.of(default)))
   }
@@ -881,8 +884,8 @@ fn Reader.read_expansion(edit self, edit word: Word, is_quoted: Bool = false) {
   word.pieces.push(:computed(written))
 }
 
-// Returns the ${name:-fallback} that `line` begins with. A command in the fallback isn't kept.
-fn default_at(line: Line, is_quoted: Bool) -> Default? {
+// Returns the ${name:-fallback} that `line` begins with, and the commands in its fallback.
+fn default_at(line: Line, is_quoted: Bool) -> (Default, List<Command>)? {
   inner = try line.text.strip_prefix("$\{")
   name = inner[..inner.bytes.skip(0, name_bytes)]
   if name.is_empty() or not inner[name.size..].starts_with(":-") { return none }
@@ -893,7 +896,14 @@ fn default_at(line: Line, is_quoted: Bool) -> Default? {
   lines = [rest]
   var reader = Reader { lines, dialect: :posix, extent: :first_line, rest }
   fallback = reader.read_fallback(is_quoted) catch _ { return none }
-  Default { name, fallback, written: line.text[..size] }
+  (Default { name, fallback, written: line.text[..size] }, reader.commands)
+}
+
+fn Reader.add_default_commands(edit self, name: Str, commands: [Command]) {
+  bare = Default { name, fallback: [], written: "$\{{name}:-}" }
+  word = Word { at: @rest.at, pieces: [:defaulted(Frozen.of(bare))] }
+  @commands.extend(commands)
+  @commands.push(Command { words: [word], nested: commands.size, is_default: true })
 }
 
 fn Reader.read_fallback(edit self, is_quoted: Bool) -> List<Piece> {

@@ -90,6 +90,7 @@ fn Builder.add_command(edit self, commands: [Command]) {
 
   earlier = commands[..commands.size - 1 - command.nested]
   var rest = Rest { words: command.words, nested: commands[earlier.size..commands.size - 1] }
+  if command.is_default { return @add_default(command.words[0], rest.nested) }
   while not rest.words.is_empty() {
     rest = @read_keyword(rest, command.joint, earlier) else break
   }

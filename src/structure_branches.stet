@@ -146,3 +146,19 @@ fn Builder.end_arm(edit self) {
   edit branching = @branching(is_case: true) else return
   if branching.end_body(node, gives_up) { branching.phase = :patterns([]) }
 }
+
+// The commands in a default are a branch, which is always decided.
+fn Builder.add_default(edit self, word: Word, commands: [Command]) {
+  start = @program.nodes.size
+  @program.nodes.push(:nothing)
+  @add_commands(commands)
+  empty = Word { at: word.at, pieces: [] }
+  @program.nodes[start] = :branch([
+    Branch {
+      ..branch_at(word.at, start + 1),
+      body: @span_after(start),
+      condition: word.text(),
+      comparison: Comparison { subject: word, others: [empty], is_by_spelling: true },
+    },
+  ])
+}

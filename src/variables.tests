@@ -232,3 +232,10 @@ test "a default is checked as a variable's value is" {
 test "PowerShell has no defaults" {
   expect findings_in("```pwsh\ncloud login -o $\{F:-xml}\n```") == []
 }
+
+test "a command in a default is checked, and runs if the default is used" {
+  (before, left) = each(("", 1), ("ID=", 1), ("ID=a", 0), ("ID=$(pick)", 0), ("read ID", 0))
+  source = script("{before}\necho \"$\{ID:-$(cloud vm create web --x)}\"")
+  expect findings_in(source).last() == "3:35: cloud vm create has no option --x [unknown-option]"
+  expect findings_in(source).size == 1 + left and command_count(source) == 1
+}
