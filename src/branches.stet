@@ -128,6 +128,7 @@ fn Statement.with_choices(self, start: Case<Way>, edit choices: Choices) -> List
 }
 
 fn Statement.with_busy(self, start: Case<Way>) -> List<Case<Way>> {
+  if start.value.taken.size < 2 { return [start] }
   var cases: List<Case<Way>> = [start], seen = Set<Text?>()
   for index in start.value.taken {
     branch = @branches[index]
@@ -163,11 +164,12 @@ fn Statement.menu(self, way: Way) -> Menu {
   }
 
   subject = open[0].comparison?.subject.text()
-  is_exclusive = open.all(
-    branch => branch.comparison is some(own)
-      and not own.is_negated
-      and own.subject.text() == subject
-  )
+  is_exclusive = open.size > 1
+    and open.all(
+      branch => branch.comparison is some(own)
+        and not own.is_negated
+        and own.subject.text() == subject
+    )
   Menu { alternatives, has_else, is_exclusive }
 }
 

@@ -42,7 +42,7 @@ pub fn check(tool: Tool, source: Str) -> Outcome {
   for event in events.without_idle_assignments(written.program, all_events) { checker.apply(event) }
 
   resource_findings =
-    wording.findings_of(checker.ledger.problems(), source, layout.labels, trace.places)
+    wording.findings_of(checker.ledger.problems(), source, layout.labels, trace.choices)
   all = markup_findings
     + layout.findings
     + written.findings

@@ -199,3 +199,23 @@ test "a local variable in an alternative doesn't multiply the paths" {
   )
   expect outcome(calls.join("\n")) == []
 }
+
+test "a finding only names the alternatives that it needs, where statements share a condition" {
+  (pair, triple) =
+    ("if x; then A=1\nelse _; fi\n", "if x; then A=1\nelif y; then ?\nelse A=3; fi\n")
+  expect outcome(pair.replace("_", "A=2") + triple.replace("?", "+a"))
+    == ["a left-behind branches: line 5"]
+  expect outcome(triple.replace("?", "A=2") + pair.replace("_", "+a"))
+    == ["a left-behind branches: line 6"]
+}
+
+test "statements that share conditions don't multiply the paths" {
+  (first, second) = each(("a#", "b"), ("a", "b#"), ("a#", "a%"))
+  statements = List.filled_by(40, n => {
+    "if {first}; then +v#; elif {second}; then +v#; else +v#; fi; ~v#"
+      .replace("#", "{n}")
+      .replace("%", "{n + 1}")
+  })
+
+  expect outcome(statements.join("\n")) == []
+}

@@ -46,8 +46,7 @@ fn Context.only(self, take readers: Readers) -> Context {
   Context { ..self, readers: Frozen.of(readers) }
 }
 
-// `places` says where the alternative is written for each label that follows those of the tabs.
-pub data Trace { events: List<Event>, places: List<Size> }
+pub data Trace { events: List<Event>, choices: Choices }
 
 // A branch goes the same way as an alternative that may only come later. So the program is followed
 // again until that turns up no new alternatives, which is usually twice if it has any. An earlier
@@ -66,7 +65,7 @@ pub fn trace(program: Program, layout: Layout) -> Trace {
       may_drop = false
     } else {
       events = without_needless_trials(take runner.events, program.commands.size)
-      return Trace { events, places: runner.choices.label_places() }
+      return Trace { events, choices: runner.choices }
     }
   }
 }

@@ -1,17 +1,17 @@
 // Turns problems with resources into findings.
 import scan
+import ./choices { Choices }
 import ./findings { Code, Finding }
 import ./resources { Fault, Problem, Resource }
 import ./routes { Preference }
 
-// `labels` are those of the tabs, and `places` are where the alternatives for the rest are written.
 // A step that goes wrong in the same way on several paths is reported once, with the first of them.
 // A command that runs often is that many steps, but says nothing twice.
 pub fn findings_of(
   problems: [Problem],
   source: Str,
   labels: [Text],
-  places: [Size],
+  choices: Choices,
 ) -> List<Finding> {
   lines = scan.LineIndex.new(source)
   var seen = Set<(Size, Size, Resource, Code)>(), said = Set<(Size, Text)>()
@@ -21,7 +21,7 @@ pub fn findings_of(
     if not seen.add((problem.turn, problem.at, problem.resource, code)) { continue }
     sentence = "{full_name(problem.resource)} {what}"
     if not said.add((problem.at, sentence)) { continue }
-    message = sentence + path(problem.route, labels, places, lines)
+    message = sentence + path(problem.route, labels, choices, lines)
     findings.push(Finding { at: problem.at, code, message })
   }
 
@@ -29,12 +29,11 @@ pub fn findings_of(
 }
 
 // Names tabs that a writer can open, and branches that they can take, to see the problem.
-fn path(route: [Preference], labels: [Text], places: [Size], lines: scan.LineIndex) -> Text {
+fn path(route: [Preference], labels: [Text], choices: Choices, lines: scan.LineIndex) -> Text {
   if route.is_empty() { return "" }
   example = routes.example(route)
   tabs = example.filter_map(label => labels.get(label))
-  var numbers =
-    example.filter_map(label => lines.line_at(try places.get(label - labels.size))).sorted()
+  var numbers = choices.places_of(example).map(at => lines.line_at(at)).sorted()
   numbers.dedup()
 
   var parts = List<Text>()
