@@ -80,6 +80,7 @@ test "the first branch that's known to fit is taken, however the statement is la
     "case $A in cloud) +x;; b) case 1 in 2) +z;; 1) +y;; esac;; *) +w;; esac",
     "B=$(case $A in a) +x;; b) +y;; esac)",
     "case $A in b) +y;; [a-z]) +x;; esac",
+    "case $A in\ndone) +x;;\nb) +y;;\nesac",
     "f() \{ case $1 in a) +x;; b) +y;; esac; }; f $A",
     "for n in a $A; do if [ $n != a ]; then +y; fi; done",
   )

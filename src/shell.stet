@@ -315,7 +315,8 @@ fn Reader.read_joint(edit self) -> Joint {
 
 fn Reader.finish(edit self, edit command: Command, edit pipeline: Pipeline, joint: Joint = :end) {
   done = replace(edit command, Command {})
-  if @dialect is :posix { @open_blocks += blocks_opened(done.words) }
+  is_pattern = joint is :pattern_end and done.words.size == 1
+  if @dialect is :posix and not is_pattern { @open_blocks += blocks_opened(done.words) }
   if begins_condition(done.words) { pipeline.is_condition = true }
   if not done.words.is_empty() {
     @awaits_body = @dialect is :posix
