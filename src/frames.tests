@@ -6,11 +6,11 @@ import ./testing { findings_in }
 
 // A _ stands for the command.
 const posix_frames: List<Text> = [
-  "f() \{ _; }",
-  "f()\{ _; }",
-  "t () \{\n  _\n}",
-  "function f \{ _; }",
-  "function t() \{ _; }",
+  "f() \{ _; }; f",
+  "f()\{ _; }; f",
+  "f () \{\n  _\n}; f",
+  "function f \{ _; }; f",
+  "function f() \{ _; }; f",
   "true && \{\n  _\n}",
   "for a in b\ndo\n  _\ndone",
   "for a in \\\n  b; do # Each one.\n  echo done\n  _\ndone",
@@ -26,6 +26,18 @@ const posix_frames: List<Text> = [
   "exec -a name _",
   "_ \\\n  > out \\\n  >> log",
   "_; echo if for \{ do",
+]
+
+// The command never runs, so it's no step. A function with the tool's name can't be called.
+const idle_frames: List<Text> = [
+  "f() \{ _; }",
+  "f()\{ _; }",
+  "t () \{\n  _\n}",
+  "function f \{ _; }",
+  "function t() \{ _; }",
+  "for a in; do _; done",
+  "if a; then _; exit 1; fi",
+  "case a in\n  b) _ ;;\nesac",
 ]
 
 const path = ".\\bin\\"  // It's part of the tool's word.
@@ -66,6 +78,28 @@ test "a command has the same findings wherever a script runs it" (seed: u64) {
   (tool, words) = draw_command(edit rng)
   for frame in posix_frames { expect_mistakes(tool, words, "```sh\n{frame}\n```") }
   for frame in powershell_frames { expect_mistakes(tool, words, "```pwsh\n{frame}\n```") }
+}
+
+test "a command that never runs has the same findings, apart from those about resources" (
+  seed: u64,
+) {
+  var rng = random.new(seed)
+  (tool, words) = draw_command(edit rng)
+  checked = words.map(word => Word {
+    ..word,
+    mistakes: word.mistakes.filter(code => code is not :never_created),
+  })
+
+  for frame in idle_frames {
+    expect_mistakes(tool, checked, "```sh\n{frame}\n```")
+    for margin in ["", "> "] {
+      expect_mistakes(
+        tool,
+        checked,
+        "```console\n$ {frame.replace("\n", "\n{margin}")}\n> t --text\nt --text\n```",
+      )
+    }
+  }
 }
 
 test "words that a shell wouldn't run have no findings" (seed: u64) {
