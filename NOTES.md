@@ -5,7 +5,7 @@ These are the answers that the program gives where SPEC.md and the owner are sil
 
 - **Do `exit 0`, `return 0` and `continue` skip what follows them?** No. A branch that ends in one goes by the other rules, and reading goes on after it. Otherwise `if [ -f done ]; then exit 0; fi`, which is taken, would hide the rest of its script.
 - **What if "each reader takes one" and "go the same way" clash?** The statement that runs first wins. After a `case` with `a`, `b` and `c`, the reader of `c` takes nothing in one with just `a` and `b`. In the other order, nobody takes `c`.
-- **Can two conditions of one statement both hold?** Not two patterns of a `case`, or tests that one word equals different things. After `if A … elif B`, a reader who took A can take B where it's an alternative of another statement, but doesn't take a lone `if B` before that.
+- **Can two conditions of one statement both hold?** Not two patterns of a `case`, or tests that one word equals different things. After `if A … elif B`, a reader who took A doesn't take a lone `if B`, unless B is also an alternative in a statement with another mix of conditions.
 - **Is a list followed if a variable in it is assigned, but not known?** Yes for `web-$RANDOM`, or if the variable is quoted. An unquoted one that holds `$(ls)` may be any number of words, so the body is read once.
 
 ## Rules that must always hold
@@ -59,13 +59,13 @@ Scripts
 - A loop, a branch or a function that isn't closed in its block is read in a row.
 - A range can count down, have leading zeros or be part of a word, as in `node-{01..03}`. `seq` can have one number or two, which can be variables. Letters, steps, `{a,b}`, wildcards and variables that were never assigned are "anything else".
 - A loop's variable keeps its last word afterward. `break 2` belongs to both loops.
-- A call's unquoted variables are split at blanks, and `A=b f` assigns A for that call. `$1` to `$9` are unknown from a `"$@"` on, and after `shift` or `set --`. `sudo f` isn't a call.
-- A trap's block is the one that's running when it's set. In double quotes, its variables have the values that they had then.
+- A call's unquoted variables are split at blanks, and `A=b f` assigns A for that call. A `"$@"` at its end passes on the caller's words. `$1` to `$9` are unknown from any other `"$@"` or array on, and after `set --` or a `shift` by an unknown count. `sudo f` isn't a call.
+- A trap that's set while one is running never runs. A trap's block is the one that's running when it's set. In double quotes, its variables have the values that they had then.
 - `read` and a loop that's read once give a variable a value, so its default isn't used. After `unset` it is. A command inside a default runs for the readers who use that default.
 - A branch doesn't end in an `exit` that follows `||`, or a test and `&&`, or that's inside a subshell, a loop or another branch.
 - A test is `[ … ]`, `[[ … ]]` or `test`, and `[[ … ]]` can have a pattern. A pattern with `?` or `[…]` isn't decided. A value in capitals is a placeholder, but a word in capitals that a variable is compared with isn't.
 - `read` and `local A=b` assign a variable, as far as alternatives go. Defining a function, setting a trap, a loop's own variable, `unset` and a call that isn't followed don't count.
-- Conditions are written the same if they only differ in spacing, quotes or a variable's braces. A pattern's condition includes the word after `case`. A lone `if` goes the same way even if it comes first, but the line that's named is in the first statement where it's an alternative. Lines are named in rising order.
+- Conditions are written the same if they only differ in spacing, quotes or a variable's braces. A pattern's condition includes the word after `case`. A lone `if` goes the same way even if it comes first, but the line that's named is in the first statement where it's an alternative. Lines are named once each, in rising order. A statement that no reader gets to has no alternatives.
 - A command that never runs is checked with the values that variables have where it's written, reading the unused code around it in a row.
 - Runs of a command give the same finding if only the tabs and branches that they'd name differ.
 

@@ -69,6 +69,33 @@ Prose can mislead. After "Create the machine (the output will show its address):
 
 It isn't a finding, and changes neither the counts nor the exit code. To have the block checked, reword the last sentence before it, or add one such as "Run this:". If it really is output, silence the line by labeling the block `text`, giving it `title="Output"`, or putting `<!-- doccheck: skip -->` before it.
 
+## How scripts are followed
+
+Scripts and sessions are followed in the order that they run, for each reader. PowerShell is read once, from top to bottom.
+
+- **Loops.** `for n in a b` runs its body once for each word. The list can hold placeholders, `{1..3}`, `$(seq 1 3)` and assigned variables, which are split at blanks unless they're quoted. The body is read once if the list has anything else or over 100 words, if it has its own `break`, or in any other kind of loop.
+- **Functions.** A function's steps happen at each call, even in a later block, with the last definition on the reader's path. `$1` to `$9` are the call's words, or empty, and `shift` moves them. `local` variables end with the call. If a call may fail, so may its steps. A function with the tool's name is still the tool.
+- **Traps.** `trap cleanup EXIT`, or the same with commands in quotes, runs at the end of its block if that begins with `#!`, and otherwise at the tutorial's end. A later trap on `EXIT` replaces one that's still waiting, and `trap - EXIT` cancels it.
+- **Defaults.** `${VM:-web}` is `$VM` if the reader's path has given that a nonempty value, and otherwise `web`.
+
+The branches of `if` and `case` go by the first rule that fits:
+1. A branch that ends in `exit` or `return`, other than `exit 0` or `return 0`, never runs.
+2. A `case`, or a test that's just one `=`, `==` or `!=`, is decided for each reader whose values are known and aren't placeholders. Patterns can have `|` and `*`.
+3. An `if` whose condition runs the tool is read in a row.
+4. Where two or more branches run the tool or assign a variable, directly or by a call, those are alternatives, and each reader takes one. Their conditions, where written the same, go the same way throughout the tutorial.
+5. Any other branch is taken.
+
+A finding points to the word as it's written in the body or the trap's quotes, and so do the lines that it names. "Until" and "already" go by the order of running. However often a command runs, it counts once, and each of its different findings is given once. A command that never runs is counted and checked where it's written, but is no step. A finding about a resource names its alternatives, each by the line of its `if`, `elif`, `else` or pattern in the first statement that has it, as in `(tabs: Linux; branches: line 4, line 9)`.
+
+These still aren't followed:
+- `continue`, `exit` and `return` don't skip what comes after them, and nor do `set -e`, `&&` and `||`.
+- Traps without the word `EXIT`, even `trap cleanup 0`, never run.
+- A call to a function that's already running, a call through a variable or `"$@"`, `unset -f`, and a function whose body isn't in braces or parentheses.
+- `"$@"` anywhere but at the end of a call, `$#`, `${10}`, arrays, arithmetic, `getopts`, and other expansions such as `${VM-web}` and `${VM:=web}`.
+- `source`, `eval` and `sh -c`.
+- A variable that's assigned in a subshell or a pipeline, or by `declare` in a function, keeps its value afterward.
+- Patterns with `?` or `[…]` aren't decided, and `;&` is read as `;;`. Conditions that are written differently are unrelated, even `[ -n "$A" ]` and `[ -z "$A" ]`.
+
 ## Tabs
 
 It knows MkDocs's `=== "Label"`, Microsoft Learn's `# [Label](#tab/id)`, `<Tabs>` with `<TabItem>`, `<Tab>` or `<Tabs.Tab>`, Hugo's and GitBook's `tabs` or `tabpane` with `tab`, and code groups. Any other kind of tabs, such as MyST's, is read as steps in a row. Tabs can nest. Every combination of tabs is a path, except that a reader who chose Linux over Windows in one group doesn't choose Windows over Linux in another. A finding about a resource names one choice of tabs that leads to it.
@@ -102,11 +129,12 @@ Each proof is about one stage, for the calls that return. That the stages are jo
 | A step is judged wrong about a resource that it names for exactly those readers who lack what it needs, or already have what it creates. | That a second creation is then reported, and that nothing else is, are only tested. |
 | "Isn't created until" names a creation that the finding's readers see, and "never created" means that they see no later one. | Which creations count as later is only tested. |
 | A billable resource that any reader has created and still has is reported, unless they keep it or it's `existing`. Only a step that deletes something can take it off their bill. | Recording who keeps it is only tested. So is that a deletion takes along nothing but its own contents. |
-| Each finding about a resource is for a path that some reader takes. | Naming that path's tabs is only tested, and so is the same rule for a variable's invalid value. |
+| Dividing readers by their favorite of some alternatives gives each of them exactly one. | Which branches are alternatives, which are still open to a reader where statements share conditions, and that a condition goes the same way everywhere are only tested. |
+| Each finding about a resource is for a path that some reader takes. | Naming that path's tabs and branches is only tested, and so is the same rule for a variable's invalid value. |
 
-For resources, "reported" means that the problem is on the list that findings are made from. Wording them, and merging the same finding on several paths, are only tested.
+For resources, "reported" means that the problem is on the list that findings are made from. Wording them, and merging the same finding on several paths or runs, are only tested.
 
-Reading Markdown, tabs and shell, putting a variable's options in its place, telling which steps may fail, and telling commands from output have no proofs. Besides examples, there are these generated tests:
+Reading Markdown, tabs and shell, following loops, functions, traps, defaults and branches, putting a variable's options in its place, telling which steps may fail, and telling commands from output have no proofs. Besides examples, there are these generated tests:
 - **Options** (src/options.tests). A command is written with known mistakes for a generated tool, and has to give exactly those findings.
 - **Options in variables** (src/templates.tests). Some of those commands' words are moved into variables that differ between tabs, and have to give the same findings.
 - **Places** (src/columns.tests). Those commands are spread over lines in scripts and sessions, POSIX and PowerShell, and each finding has to be at its word.
@@ -116,7 +144,8 @@ Reading Markdown, tabs and shell, putting a variable's options in its place, tel
 - **Prose** (src/paragraphs.tests). Paragraphs, wrapped at random in lists, quotes and tabs, have to be judged by their last sentence.
 - **Code groups** (src/code_groups.tests). A tutorial has to give the same findings with code groups as with `<Tabs>`.
 - **Resources and tabs** (src/model.tests). A plain model follows each reader through tutorials with every other style of tabs, nested containers, variables, placeholders and comments. Each finding has to be true, word for word, in the tabs that it names, and no wrong step or leftover may be missed.
+- **Scripts** (src/runner.tests). A plain shell takes each reader through nested loops, functions, traps, defaults, branches and tabs, and writes out their steps. Each finding has to be one that those steps get on the path that it names, and none may be missed. Every command has to be counted once, and have its bad option reported once.
 
 Checked at run time: findings are in order and inside the text when their lines are counted, and a path has a reader when its tabs are named.
 
-Paths aren't listed one by one, so a thousand tutorials with 40 groups of tabs each take about a second. Three kinds of tutorial are still slow. If a single name or list of options is built up in many unrelated groups, each makes the work about four times as long, and ten take one to three seconds. If one command has many variables whose options differ in unrelated groups, each doubles it, and fourteen take a second. If one resource is changed in many unrelated nested groups, each doubles it, and sixteen take three seconds. The work has no limit, so such a tutorial can hang a run, and repeating `A=$A$A` can use up memory.
+Paths aren't listed one by one, so a thousand tutorials with 40 groups of tabs each take about a second. Three kinds of tutorial are still slow. If a single name or list of options is built up in many unrelated groups, each makes the work about four times as long, and ten take one to three seconds. If one command has many variables whose options differ in unrelated groups, each doubles it, and fourteen take a second. If one resource is changed in many unrelated nested groups, each doubles it, and sixteen take three seconds. Alternatives count as groups of tabs in all three, and a variable that's changed in many nested groups, even a loop's, is as slow as a resource. So is a long chain of statements that each share a condition with the next and have no `else`. Every turn and call is followed, so three nested loops of 100 words take about seven seconds and a gigabyte. The work has no limit, so such a tutorial can hang a run, and repeating `A=$A$A` can use up memory.
