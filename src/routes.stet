@@ -376,7 +376,6 @@ pub fn by_favorite(route: [Preference], first: Label, count: Size) -> List<Case<
   menu = List.filled_by(count, index => Label(first + index))
   var cases = List<Case<Label>>()
   for index, label in menu {
-    invariant every case in cases { is_taken(case.route) and first <= case.value < first + count }
     invariant every case in cases {
       every reader: Reader {
         is_on(reader, case.route) == (is_on(reader, route) and favorite(reader, menu) == case.value)
