@@ -138,7 +138,7 @@ Reading Markdown, tabs and shell, following loops, functions, traps, defaults an
 - **Options** (src/options.tests). A command is written with known mistakes for a generated tool, and has to give exactly those findings.
 - **Options in variables** (src/templates.tests). Some of those commands' words are moved into variables that differ between tabs, and have to give the same findings.
 - **Places** (src/columns.tests). Those commands are spread over lines in scripts and sessions, POSIX and PowerShell, and each finding has to be at its word.
-- **Surroundings** (src/frames.tests). They're also put in loops, functions and wrappers, where they have to give the same findings, and in arrays, where they have to give none.
+- **Surroundings** (src/frames.tests). They're also put in loops, functions and wrappers, where they have to give the same findings, in code that never runs, where only those about resources go, and in arrays, where they have to give none.
 - **Fallbacks** (src/fallbacks.tests). In chains of `||`, a step has to be reported unless its fallback lets the reader carry on.
 - **Output** (src/output.tests). Here-documents, quotes, a session's output and what follows `# Output:` are filled with text that looks like commands. Just what's typed has to be checked, with each kind of prompt.
 - **Prose** (src/paragraphs.tests). Paragraphs, wrapped at random in lists, quotes and tabs, have to be judged by their last sentence.
