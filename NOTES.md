@@ -3,10 +3,10 @@
 ## Open questions about the spec
 These are the answers that the program gives where SPEC.md and the owner are silent.
 
-- **Do `exit 0`, `return 0` and `continue` skip what follows them?** No. A branch that ends in one goes by the other rules, and reading goes on after it. Otherwise `if [ -f done ]; then exit 0; fi`, which is taken, would hide the rest of its script.
-- **What if "each reader takes one" and "go the same way" clash?** The statement that runs first wins. After a `case` with `a`, `b` and `c`, the reader of `c` takes nothing in one with just `a` and `b`. In the other order, nobody takes `c`.
-- **Can two conditions of one statement both hold?** Not two patterns of a `case`, or tests that one word equals different things. After `if A … elif B`, a reader who took A doesn't take a lone `if B`, unless B is also an alternative in a statement with another mix of conditions.
-- **Is a list followed if a variable in it is assigned, but not known?** Yes for `web-$RANDOM`, or if the variable is quoted. An unquoted one that holds `$(ls)` may be any number of words, so the body is read once.
+- **Does an id stand for a later resource with the same name?** No, only for the one that its step made. Once that's deleted and the name is created again, a step by the old id is reported as already deleted, and leaves the new one alone.
+- **Is a loop followed if its list has an unquoted id?** Yes, an id is one word. Otherwise `for id in $A $B; do cloud vm delete $id; done` would leave both behind.
+- **Do comments follow ids?** `uses` and `deletes` do, and so does any comment's `in group $G`. The ticket doesn't list keeping or assuming, so `keeps vm $ID` needs the name instead.
+- **What about a `deletes` comment that was added for a deletion by id?** It's now a second deletion, and is reported until it's removed.
 
 ## Rules that must always hold
 1. No example is ever run, and no file is changed.
@@ -24,6 +24,8 @@ These are the answers that the program gives where SPEC.md and the owner are sil
 13. A script gives the same findings about resources as its steps written out in the order that they run, apart from places and repeats.
 14. Every command's options are checked, whether it runs once, often or never.
 15. Every mix of tabs and alternatives that a reader can take is checked, and no finding about a resource comes from any other.
+16. A resource that's deleted by its captured id isn't reported as left behind.
+17. Following ids changes neither the answers nor the speed of a tutorial that captures none.
 
 ## Other rules that a user would notice
 Files
@@ -58,14 +60,18 @@ Commands
 Scripts
 - A loop, a branch or a function that isn't closed in its block is read in a row.
 - A range can count down, have leading zeros or be part of a word, as in `node-{01..03}`. `seq` can have one number or two, which can be variables. Letters, steps, `{a,b}`, wildcards and variables that were never assigned are "anything else".
+- A list is followed if a variable in it is assigned but not known, so long as it's quoted or like `web-$RANDOM`. An unquoted one that holds `$(ls)` may be any number of words, so the body is read once.
 - A loop's variable keeps its last word afterward. `break 2` belongs to both loops.
 - A call's unquoted variables are split at blanks, and `A=b f` assigns A for that call. A `"$@"` at its end passes on the caller's words. `$1` to `$9` are unknown from any other `"$@"` or array on, and after `set --` or a `shift` by an unknown count. `sudo f` isn't a call.
 - A trap that's set while one is running never runs. A trap's block is the one that's running when it's set. In double quotes, its variables have the values that they had then.
 - `read` and a loop that's read once give a variable a value, so its default isn't used. After `unset` it is. A command inside a default runs for the readers who use that default.
 - A branch doesn't end in an `exit` that follows `||`, or a test and `&&`, or that's inside a subshell, a loop or another branch.
+- A branch that ends in `exit 0`, `return 0` or `continue` goes by the other rules, and reading goes on after it.
 - A test is `[ … ]`, `[[ … ]]` or `test`, and `[[ … ]]` can have a pattern. A pattern with `?` or `[…]` isn't decided. A value in capitals is a placeholder, but a word in capitals that a variable is compared with isn't.
 - `read` and `local A=b` assign a variable, as far as alternatives go. Defining a function, setting a trap, a loop's own variable, `unset` and a call that isn't followed don't count.
 - Conditions are written the same if they only differ in spacing, quotes or a variable's braces. A pattern's condition includes the word after `case`. A lone `if` goes the same way even if it comes first, but the line that's named is in the first statement where it's an alternative. Lines are named once each, in rising order. A statement that no reader gets to has no alternatives.
+- Where "each reader takes one" and "go the same way" clash, the statement that runs first wins. After a `case` with `a`, `b` and `c`, the reader of `c` takes nothing in one with just `a` and `b`. In the other order, nobody takes `c`.
+- Two patterns of a `case` can't both hold, and nor can tests that one word equals different things. After `if A … elif B`, a reader who took A doesn't take a lone `if B`, unless B is also an alternative in a statement with another mix of conditions.
 - A command that never runs is checked with the values that variables have where it's written, reading the unused code around it in a row.
 - Runs of a command give the same finding if only the tabs and branches that they'd name differ.
 
@@ -74,7 +80,6 @@ Resources
 - One command uses, then deletes, then creates, in whatever order its words come.
 - "Isn't created until" names the next creation on the reader's own path.
 - A placeholder is followed by its spelling. If the tutorial creates it nowhere, in any tab, it's the reader's own, and using it isn't a finding.
-- An id that's captured from a command's output isn't known to be that command's resource. Deleting by it needs a `deletes` comment.
 - A condition or a `||` counts for every step in its pipeline, and in their substitutions. An exit code in a variable is taken to be a failure. `A || { B || exit 1; }` excuses A, and so do `|| (exit 1)`, `|| $(throw "…")` and a function that exits, such as `|| die`.
 - A step that ensures an assumed resource makes it the tutorial's to delete. Assuming something that the reader created, or something inside it, doesn't excuse them from deleting it.
 - Every container comes with the `existing` names, so they can be used once it's created again. What the tutorial put inside them is deleted with it.
@@ -83,6 +88,14 @@ Resources
 - A container takes along what the reader's own path has named by then. Anything else in it was never created, for that reader. If telling those readers apart takes more than 50 cases, all are told that it went with its container.
 - An `existing` name is never left behind, even if the tutorial creates it again. Keeping a container doesn't keep what's in it.
 - Deleting a resource that another still refers to, such as a machine's network, isn't a finding.
+
+Captured ids
+- `readonly`, `declare` and `typeset` capture as `export` does. A step can also be piped into, and can have substitutions in its own words. A pipeline that runs the tool twice captures nothing.
+- Whether a step makes exactly one resource is decided for each reader, with their own variables. Naming the same one twice is one.
+- An id's own containers win over any that the command names or that are selected. Those that it names are still steps of their own.
+- A container that's selected by its id brings its own containers, but only for what's inside it.
+- An id that names a container can't create it, so there `creates` and `ensures` only use it.
+- Creating something in a container that's named by its id and has been deleted is reported once, at the id, even if the containers around that went too. If it's an `existing` name, those are reported as if they were selected.
 
 Tabs
 - Labels are compared without regard to ASCII case. Groups with different `groupId`, `syncKey` or `group` attributes are independent. Microsoft Learn's `#tab/linux/cli` is one label, which isn't linked to `cli`.
