@@ -2,13 +2,16 @@
 import ./description { Tool }
 import ./events { Event, Execution }
 import ./findings { Finding, Tally }
+import ./ids { Ids }
 import ./markdown
-import ./mentions { Selections }
+import ./mentions { Scope, Selections }
 import ./program { Program, Run }
 import ./reading
 import ./resources { Ledger }
-import ./routes { Case, Preference }
+import ./routes { Case, Preference, Route }
 import ./runner
+import ./shell { Output }
+import ./statements { Assignment }
 import ./tabs
 import ./templates { Template }
 import ./usage
@@ -27,6 +30,7 @@ type Checker {
   ledger: Ledger,
   variables: Variables = Variables(),
   selections: Selections = Selections(),
+  ids: Ids = Ids(),
   tally: Tally = Tally(),
   turn: Size = 0,  // How many events there have been.
 }
@@ -58,11 +62,21 @@ pub fn check(tool: Tool, source: Str) -> Outcome {
 fn Checker.apply(edit self, event: Event) {
   @turn += 1
   match event.effect {
+    :change(:assign(assignment)) if assignment.value.output() is some(output) =>
+      @capture(assignment, output, event.readers)
     :change(change) => @variables.apply(change, event.readers)
-    :run(execution) => for route in event.readers.value {
-      if execution.slots.is_empty() { @run(execution, route) } else { @fill(execution, route) }
+    :run(execution) => {
+      if @program.commands[execution.command].is_captured { @ids.begin_run(execution.command) }
+      for route in event.readers.value {
+        if execution.slots.is_empty() { @run(execution, route) } else { @fill(execution, route) }
+      }
     }
   }
+}
+
+fn Checker.capture(edit self, assignment: Assignment, output: Output, readers: [Route]) {
+  id: Size? = if assignment.is_trial { none } else { @ids.capture(output.command) }
+  @variables.apply(:assign(assignment.with_output(Output { ..output, id })), readers)
 }
 
 fn Checker.run(edit self, execution: Execution, route: [Preference]) {
@@ -103,7 +117,18 @@ fn Checker.check_value(self, value: usage.Value, route: [Preference]) -> List<Fi
 
 fn Checker.follow(edit self, run: Run, execution: Execution, route: [Preference]) {
   if not run.is_step or execution.is_trial { return }
-  for step in mentions.steps(@tool, run.values, @variables, @selections, route) {
+  command = @program.commands[execution.command]
+  scope = Scope {
+    tool: @tool,
+    given: run.values,
+    variables: @variables,
+    selections: @selections,
+    ids: @ids,
+    follows_ids: command.follows_ids,
+  }
+
+  for step in scope.steps(route) {
+    if command.is_captured { @ids.note(execution.command, step) }
     if step.action is :selects { @selections.select(step.resource.name, step.route) }
     @ledger.record(resources.Step { ..step, may_fail: execution.may_fail, turn: @turn })
   }

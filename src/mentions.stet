@@ -1,8 +1,10 @@
 // Works out which resources a command names, and what it does to them.
 import ./description { Action, Tool }
+import ./ids { Ids }
 import ./placeholders
 import ./resources { Name, Resource, Step }
 import ./routes { Case, Preference, Varying }
+import ./shell { Word }
 import ./usage { Value }
 import ./values
 import ./variables { Variables }
@@ -17,22 +19,21 @@ pub fn Selections.select(edit self, name: Name, route: [Preference]) {
 }
 
 // All that the names in one command depend on.
-type Scope {
+pub data Scope {
   tool: read Tool,
   given: [Value],
   variables: read Variables,
   selections: read Selections,
+  ids: read Ids,
+  follows_ids: Bool,
 }
+
+// How a value names a resource.
+type Reference = name(Text) | id(Resource)
 
 // Returns the steps in the order that they take effect. A name that differs from path to path makes
 // a step for each.
-pub fn steps(
-  tool: Tool,
-  given: [Value],
-  variables: Variables,
-  selections: Selections,
-  route: [Preference],
-) -> List<Step> {
+pub fn Scope.steps(self, route: [Preference]) -> List<Step> {
   // Nothing is changed before it's used, and what a command creates isn't then deleted by it.
   claim every later in 0..result.size {
     every earlier in 0..later {
@@ -45,30 +46,97 @@ pub fn steps(
     }
   }
 
-  scope = Scope { tool, given, variables, selections }
   var found = List<Step>()
-  for value in given {
+  for value in @given {
     kind = value.parameter.resource else continue
-    for named in variables.expand(value.word, route) {
-      spelling = named.value.text()
-      for placed in scope.containers(kind, named.route) {
-        for text in names_in(value, spelling) {
-          found.push(Step {
-            action: value.parameter.action,
-            resource: Resource { name: Name { kind, text }, containers: placed.value },
-            at: value.word.at,
-            route: placed.route,
-            selected_kinds: placed.value
-              .map(name => name.kind)
-              .filter(outer => scope.naming(outer) is none),
-            is_placeholder: is_placeholder(text, named.value.is_literal()),
-          })
-        }
-      }
+    words = @variables.expand(value.word, route)
+    if @has_id(words) and value.parameter.action is :uses | :selects | :deletes {
+      @add_with_ids(edit found, value, kind, words, route)
+      continue
+    }
+
+    for word in words {
+      spelling = word.value.text()
+      names = names_in(value, spelling)
+      @add_named(edit found, value, kind, names, word.value.is_literal(), word.route)
     }
   }
 
   found.sorted_by(step => phase(step.action))
+}
+
+fn Scope.add_named(
+  self,
+  edit found: List<Step>,
+  value: Value,
+  kind: Str,
+  names: [Str],
+  is_value_exact: Bool,
+  route: [Preference],
+) {
+  for placed in @containers(kind, route) {
+    for text in names {
+      found.push(Step {
+        action: value.parameter.action,
+        resource: Resource { name: Name { kind, text }, containers: placed.value },
+        at: value.word.at,
+        route: placed.route,
+        selected_kinds: placed.value.map(name => name.kind).filter(outer => @naming(outer) is none),
+        is_placeholder: is_placeholder(text, is_value_exact),
+      })
+    }
+  }
+}
+
+fn Scope.has_id(self, words: [Case<Word>]) -> Bool {
+  @follows_ids and words.any(word => word.value.pieces.any(piece => piece is :output(_)))
+}
+
+// `words` are what the value comes to for the readers on `route`.
+fn Scope.add_with_ids(
+  self,
+  edit found: List<Step>,
+  value: Value,
+  kind: Str,
+  words: [Case<Word>],
+  route: [Preference],
+) {
+  by_word = words.map(word => @references(value, kind, word))
+  var cases = by_word.flat_map(names => names.flat_map(name => name))
+
+  // Tabs that each capture an id of the same resource make no difference.
+  if by_word.all(names => names.size == 1) { cases = routes.joined(cases, route) }
+  for case in cases {
+    match case.value {
+      :name(text) => @add_named(edit found, value, kind, [text], false, case.route)
+      :id(resource) => found.push(Step {
+        action: value.parameter.action,
+        resource,
+        at: value.word.at,
+        route: case.route,
+      })
+    }
+  }
+}
+
+// For each name in what the value came to, returns what it is to each of the word's readers.
+fn Scope.references(
+  self,
+  value: Value,
+  kind: Str,
+  word: Case<Word>,
+) -> List<List<Case<Reference>>> {
+  spelling = word.value.text()
+  id = word.value.output()?.id
+    else return names_in(value, spelling)
+      .map(text => List.filled(1, Case { route: copy word.route, value: Reference.name(text) }))
+
+  cases = @ids.referents_of(id, kind, word.route).map(case => Case {
+    route: case.route,
+    value: if case.value is some(resource) { Reference.id(resource) } else { :name(spelling) },
+  })
+
+  [cases]
 }
 
 // In bucket://logs/$FILE, the name is known although the whole value isn't.

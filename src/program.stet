@@ -71,6 +71,8 @@ pub data Invocation {
   may_fail: Bool = false,
   words: List<Word> = [],
   leaf_at: Size? = none,
+  is_captured: Bool = false,  // A variable is assigned its output.
+  follows_ids: Bool = true,
 }
 
 pub fn Program.add_command(edit self, take command: Invocation) {

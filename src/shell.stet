@@ -8,6 +8,10 @@ pub type Piece =
   | computed(Text)  // Only known when it runs, like $(date). It holds what was written.
   | defaulted(Frozen<Default>)  // It's kept apart, so that the common pieces stay small.
   | input(Text)  // Whatever the reader gave this variable. It's only found in a variable's value.
+  | output(Frozen<Output>)  // A substitution that's all of an assignment's value, and has one step.
+
+// What one of the program's commands printed. In a variable's value, it always has an id's number.
+pub data Output { written: Text, command: Size, id: Size? = none }
 
 // As in ${name:-fallback}.
 pub data Default { name: Text, fallback: List<Piece>, written: Text }
@@ -63,6 +67,7 @@ pub fn Piece.text(self) -> Text {
     :literal(text) | :computed(text) => text
     :variable(name) | :input(name) => "${name.cut(name_end).0}"
     :defaulted(default) => default.written
+    :output(output) => output.written
   }
 }
 
@@ -76,7 +81,7 @@ fn Piece.add_variables(self, edit names: List<Text>) {
       names.push(default.name)
       for piece in default.fallback { piece.add_variables(edit names) }
     }
-    :literal(_) | :computed(_) | :input(_) => {}
+    :literal(_) | :computed(_) | :input(_) | :output(_) => {}
   }
 }
 
@@ -87,6 +92,10 @@ pub fn Word.text(self) -> Text {
 pub fn Word.is_literal(self) -> Bool { @pieces.all(piece => piece is :literal(_)) }
 
 pub fn Word.is_variable(self) -> Bool { @pieces is [piece] and piece.is_variable() }
+
+pub fn Word.output(self) -> read Output? {
+  if @pieces is [:output(output)] { output.value } else { none }
+}
 
 pub fn Word.variables(self) -> List<Text> {
   var names = List<Text>()

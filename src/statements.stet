@@ -1,5 +1,5 @@
 // Works out what a shell command is for, as far as the checker cares.
-import ./shell { Word }
+import ./shell { Output, Word }
 
 pub type Statement =
   | run(Run)
@@ -16,6 +16,10 @@ pub data Run { words: [Word], may_fail: Bool }
 
 // With `is_trial`, it's in code that's being checked without being run.
 pub data Assignment { name: Text, value: Word, ignores_case: Bool = false, is_trial: Bool = false }
+
+pub fn Assignment.with_output(self, take output: Output) -> Assignment {
+  Assignment { ..self, value: Word { at: @value.at, pieces: [:output(Frozen.of(output))] } }
+}
 
 // A command that may be a function's. The variables in `names` get the `words`, for that call.
 pub data Call { function: Text, names: List<Text>, words: List<Word>, may_fail: Bool }

@@ -1,5 +1,5 @@
 // Turns the commands of a code block into a program's nodes.
-part structure_branches
+part structure_branches, structure_captures
 
 import ./comparisons { Comparison }
 import ./description { Tool }
@@ -7,8 +7,8 @@ import ./findings { Finding }
 import ./listings { Listing }
 import ./loops
 import ./program { Branch, Function, Invocation, Loop, Program, Run, Span, Trap }
-import ./shell { Command, Joint, Word }
-import ./statements { Call, Statement }
+import ./shell { Command, Joint, Output, Word }
+import ./statements { Assignment, Call, Statement }
 import ./templates
 import ./traps
 import ./usage
@@ -21,6 +21,8 @@ type Builder {
   gives_up: Bool = false,  // The last command is sure to exit or return with a failure.
   open: List<Open> = [],   // Outermost first.
   floor: Size = 0,         // So many of those are outside the substitution that's being read.
+  // The indexes of the block's commands in the program, by the offsets of their first words.
+  indexes: Map<Size, Size> = Map(),
 }
 
 // Something that hasn't been closed yet. If it never is, its commands are read in a row.
@@ -86,7 +88,7 @@ fn Rest.split(self, count: Size) -> ([Command], Rest) {
 fn Builder.add_command(edit self, commands: [Command]) {
   command = commands[commands.size - 1]
   for word in command.words { @program.note_defaults(word) }
-  if command.dialect is :powershell { return @add_statement(command, 0) }
+  if command.dialect is :powershell { return @add_statement(command, 0, []) }
 
   earlier = commands[..commands.size - 1 - command.nested]
   var rest = Rest { words: command.words, nested: commands[earlier.size..commands.size - 1] }
@@ -99,7 +101,7 @@ fn Builder.add_command(edit self, commands: [Command]) {
   if rest.words.first() is some(word) {
     name = keyword(word)
     if name == "break" { @note_break(rest.words[1..]) }
-    @add_statement(command, command.words.size - rest.words.size)
+    @add_statement(command, command.words.size - rest.words.size, rest.nested)
     @gives_up =
       name is "exit" | "return" and not is_guarded(earlier) and shell.gives_up(rest.words, :posix)
   }
@@ -249,17 +251,17 @@ fn Builder.note_break(edit self, arguments: [Word]) {
   }
 }
 
-fn Builder.add_statement(edit self, command: Command, start: Size) {
+// `nested` has the commands in its words from `start` on, which have been added.
+fn Builder.add_statement(edit self, command: Command, start: Size, nested: [Command]) {
+  rest = Rest { words: command.words[start..], nested }
   statement = statements.classify(command, @tool.name, start)
   if @call(command, start, statement) is some(call) { return @program.nodes.push(:call(call)) }
   match statement {
     :run(run) => @add_run(run, command)
-    :assign(assignments) => for assignment in assignments {
-      @program.nodes.push(:assign(assignment))
-    }
+    :assign(assignments) => for assignment in assignments { @add_assignment(assignment, rest) }
     :ask(names) => for name in names { @program.nodes.push(:ask(name)) }
     :unset(names) => for name in names { @program.nodes.push(:unset(name)) }
-    :localize(words) => for word in words { @add_local(word) }
+    :localize(words) => for word in words { @add_local(word, rest) }
     :shift(count) => @program.nodes.push(:shift(count))
     :trap(action, is_on_exit) => @add_trap(traps.read(action, @tool.name), is_on_exit)
     :other => {}
@@ -289,10 +291,10 @@ fn Builder.add_trap(edit self, action: traps.Action, is_on_exit: Bool) {
   @program.nodes[start] = :trap(Trap { copies, body, is_on_exit })
 }
 
-fn Builder.add_local(edit self, word: Word) {
+fn Builder.add_local(edit self, word: Word, rest: Rest) {
   if statements.assignment(word) is some(assignment) {
     @program.nodes.push(:localize(assignment.name, is_emptied: false))
-    @program.nodes.push(:assign(assignment))
+    @add_assignment(assignment, rest)
   } else if shell.is_name(word.text()) {
     @program.nodes.push(:localize(word.text(), is_emptied: true))
   }
@@ -302,11 +304,13 @@ fn Builder.add_run(edit self, run: statements.Run, command: Command) {
   @findings.extend(command.slips)
   var call = usage.check(@tool, run.words)
   may_have_slots = command.dialect is :posix and run.words.any(templates.may_be_slot)
+  @indexes[command.words[0].at] = @program.commands.size
   @program.add_command(Invocation {
     findings: replace(edit call.findings, []),
     may_fail: run.may_fail,
     words: if may_have_slots { copy run.words } else { [] },
     leaf_at: call.leaf_at,
+    follows_ids: command.dialect is :posix,
     run: Run(call),
   })
 }

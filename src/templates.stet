@@ -38,7 +38,7 @@ fn Prospects.of_piece(self, piece: Piece) -> Prospect {
         is_empty: own.is_empty or other.is_empty,
       }
     }
-    :computed(_) | :input(_) => Prospect { has_options: false, is_empty: false }
+    :computed(_) | :input(_) | :output(_) => Prospect { has_options: false, is_empty: false }
   }
 }
 

@@ -112,7 +112,7 @@ fn Source.filled(self, pieces: [Piece]) -> List<Piece> {
         written: @shown(default.written),
       })),
     ]
-    :variable(_) | :input(_) => [piece]
+    :variable(_) | :input(_) | :output(_) => [piece]
   })
 }
 

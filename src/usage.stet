@@ -426,7 +426,7 @@ fn Parser.drop_doubtful_operands(edit self) {
 fn Parser.drop_spare_variables(edit self) {
   for index in reverse 0..@operands.size {
     if argument_at(@arguments, @operands.size - 1) is not none { return }
-    if @operands[index].word.pieces is [:variable(_) | :computed(_) | :defaulted(_) | :input(_)] {
+    if @operands[index].word.pieces is [piece] and piece is not :literal(_) {
       _ = @operands.remove(index)
       @is_abridged = true
     }

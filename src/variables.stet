@@ -1,6 +1,6 @@
 // The values that shell variables have, on every path at once.
 import ./routes { Case, Preference, Readers, Route, Varying }
-import ./shell { Default, Piece, Word }
+import ./shell { Default, Output, Piece, Word }
 import ./statements { Assignment }
 
 // A part that isn't known is computed, and has what was written for it, such as $USER. So a later
@@ -62,7 +62,9 @@ fn Variables.expand_piece(self, piece: Piece, route: [Preference]) -> List<Case<
   match piece {
     :variable(name) => @value_of(name, route)
     :defaulted(default) => @value_or_default(default, route)
-    :literal(_) | :computed(_) | :input(_) => [Case { route: copy route, value: [piece] }]
+    :literal(_) | :computed(_) | :input(_) | :output(_) => [
+      Case { route: copy route, value: [piece] },
+    ]
   }
 }
 
@@ -116,15 +118,23 @@ fn Variables.assign(edit self, assignment: Assignment, readers: [Route]) {
 
   var word = copy assignment.value
   for edit piece in word.pieces {
-    // $RANDOM gives another name each time, so the second is told apart as $RANDOM#2.
-    if edit piece is :computed(written) and not assignment.is_trial {
-      @computations.increment(written)
-      if @computations[written] > 1 { written.add("#{@computations[written]}") }
+    if piece is not (:computed(_) | :output(_)) { continue }
+    written = if assignment.is_trial { piece.text() } else { @numbered(piece.text()) }
+    piece = if piece is :output(output) and output.id is not none {
+      :output(Frozen.of(Output { ..output.value, written }))
+    } else {
+      :computed(written)
     }
   }
 
   cases = readers.flat_map(route => @expand(word, route))
   for case in cases { @set(name, case.route, case.value.pieces) }
+}
+
+// $RANDOM gives another name each time, so the second is told apart as $RANDOM#2.
+fn Variables.numbered(edit self, take written: Text) -> Text {
+  @computations.increment(written)
+  if @computations[written] > 1 { "{written}#{@computations[written]}" } else { written }
 }
 
 fn Variables.restore(edit self, name: Str, kept_by: [Route]) {

@@ -1,0 +1,186 @@
+import ./testing { actions_json, command_count, findings_in, group, left_by, script }
+
+fn findings_of(commands: Str) -> List<Text> { findings_in(script(commands)) }
+
+// For the tool that can do anything in one command.
+fn actions(commands: Str) -> List<Text> { findings_in(script(commands), actions_json()) }
+
+test "a resource that's deleted by its id isn't left behind" {
+  source = script("ID=$(cloud vm create web)\ncloud vm start $ID")
+    + "\nClean up:\n\n"
+    + script(`cloud vm delete "$ID"`)
+  expect findings_in(source) == []
+  expect command_count(source) == 3
+}
+
+test "using the id of what was deleted by name is reported" {
+  expect findings_of("""
+    export ID="$(cloud vm create web --size small | jq -r .id)"
+    cloud vm delete web
+    cloud vm start "$ID"
+    """)
+    == [`4:16: vm "web" was deleted on line 3 [already-deleted]`]
+}
+
+test "an id can come from backticks, and be copied" {
+  source = """
+    ```console
+    $ A=`cloud vm create web`
+    $ B=$(cloud vm create db)
+    $ OLD=$A
+    $ cloud vm delete $\{OLD}
+    Deleted.
+    $ cloud vm start web
+    ```
+    """
+  expect findings_in(source) == [
+    `3:23: vm "db" is billable, and is never deleted [left-behind]`,
+    `7:18: vm "web" was deleted on line 5 [already-deleted]`,
+  ]
+}
+
+test "an id needs no container, and a finding gives the resource's own" {
+  expect findings_of("""
+    cloud group create demo
+    ID=$(cloud vm create web --group demo)
+    cloud vm delete $ID
+    cloud vm start $ID
+    """)
+    == [`5:16: vm "web" in group "demo" was deleted on line 4 [already-deleted]`]
+}
+
+test "each call captures its own id" {
+  expect findings_of("""
+    #!/bin/bash
+    try() \{
+      local id=$(cloud vm create "$1")
+      cloud vm start "$id"
+      cloud vm delete "$id"
+    }
+    for n in a b; do try $n; done
+    """)
+    == []
+  expect left_by(`for n in a b; do ID=$(cloud vm create $n); done; cloud vm delete $ID`) == ["a"]
+}
+
+test "a listing and a dry run print no id" {
+  expect findings_of("""
+    cloud vm create web
+    A=$(cloud vm list)
+    B=$(cloud vm create web --dry-run)
+    cloud vm delete $A
+    cloud vm delete $B
+    """)
+    == [`2:17: vm "web" is billable, and is never deleted [left-behind]`]
+}
+
+test "PowerShell neither captures nor follows an id" {
+  expect findings_in("```powershell\n$id = $(cloud vm create web)\ncloud vm delete $id\n```\n")
+    == [`2:25: vm "web" is billable, and is never deleted [left-behind]`]
+  expect findings_in(script("id=$(cloud vm create web)") + "```pwsh\ncloud vm delete $id\n```\n")
+    == [`2:22: vm "web" is billable, and is never deleted [left-behind]`]
+}
+
+test "these capture an id" {
+  capture = each(
+    "ID=$(cloud vm create web)",
+    "ID=\"`cloud vm create web`\"",
+    "readonly ID=$( sudo cloud vm create web 2>&1 | tee log | jq -r .id )",
+    "ID=$(yes | cloud vm create web)",
+    "ID=$(\n  cloud vm create web \\\n    --size small |\n  jq -r .id\n)",
+    "ID=$(cloud vm create web --label $(cloud vm list))",
+    "ID=$(cloud vm create web || true)",
+    "ID=$(cloud vm create web) || exit 1",
+    "if ! ID=$(cloud vm create web); then exit 1; fi",
+    "A=$(cloud vm list) ID=$(cloud vm create web) B=$(date)",
+    "N=web; ID=$(cloud vm create $N); N=db",
+    "F='--size small'; ID=$(cloud vm create web $F)",
+    "F=-q; ID=$(cloud $F vm create web)",
+    "ID=$(cloud vm create web-$RANDOM)",
+    "ID=$(cloud vm create <name>)",
+  )
+  expect left_by("{capture}\ncloud vm delete $ID") == []
+}
+
+test "these don't" {
+  capture = each(
+    "ID=x$(cloud vm create web)",
+    "ID=$(cloud vm create web)$(date)",
+    "ID+=$(cloud vm create web)",
+    "ID=($(cloud vm create web))",
+    "ID=<(cloud vm create web)",
+    "ID=$\{ID:-$(cloud vm create web)}",
+    "ID=$(cloud vm create web) make",
+    "ID=$(cloud vm create web; echo done)",
+    "ID=$(cloud vm create web && cloud vm start web)",
+    "ID=$(cloud vm create web | cloud vm list)",
+    "ID=$(cloud vm create web || echo none)",
+    "ID=$(echo $(cloud vm create web))",
+    "A=$(cloud vm create web) ID=$(date)",
+    "cloud vm create web; ID=$()",
+    "cloud vm create web; ID=$(cloud vm start web)",
+    "cloud vm create web; F=--dry-run; ID=$(cloud vm create web $F)",
+    "f() \{ cloud vm create web; }; ID=$(f)",
+    "ID=$(cloud vm create web); read ID",
+    "f() \{ local ID=$(cloud vm create web); }; f",
+    "cloud vm create web; f() \{ ID=$(cloud vm create web); }",
+    "for F in -q --dry-run; do ID=$(cloud vm create web $F); done",
+  )
+  expect left_by("{capture}\ncloud vm delete $ID") == ["web"]
+}
+
+test "the step has to make exactly one resource" {
+  expect actions("ID=$(t --ensures-vm a --ensures-vm a)\nt --deletes-vm $ID") == []
+  expect actions("ID=$(t --ensures-group g --creates-vm a)\nt --deletes-vm $ID")
+    == [`2:39: vm "a" in group "g" is billable, and is never deleted [left-behind]`]
+}
+
+test "an id is passed on as any value is" {
+  expect left_by(
+    "ID=$(cloud vm create web)\n" + each(
+      `f() { cloud vm delete "$1"; }; f $ID`,
+      `trap "cloud vm delete $ID" EXIT; ID=other`,
+      `trap 'cloud vm delete $ID' EXIT`,
+      `cloud vm delete ${OTHER:-$ID}`,
+      `for vm in "$ID"; do cloud vm delete $vm; done`,
+      `F="-q $ID"; cloud vm delete $F`,
+    )
+  ) == []
+  expect findings_in(script("ID=$(cloud vm create web)") + "<!-- doccheck: deletes vm $ID -->")
+    == []
+}
+
+test "anywhere else, an id is unknown" {
+  expect left_by(
+    "ID=$(cloud vm create web)\n" + each(
+      "cloud vm delete $ID-old",
+      "cloud bucket delete $ID",
+      "cloud vm list --output $ID",
+      "cloud vm delete $(cloud vm list)",
+    )
+  ) == ["web"]
+  expect left_by("ID=$(cloud vm create web)\ncloud vm create $ID")
+    == ["web", "$(cloud vm create web)"]
+  expect left_by("ID=$(cloud vm create web)\ncloud vm delete '$ID'")
+    == ["web", `3:17: vm "$ID" was never created [never-created]`]
+}
+
+test "each reader has their own id" {
+  tabs = group([
+    ("A", script("ID=$(cloud vm create a)")),
+    ("B", script("cloud vm create b; ID=$(cloud vm list)")),
+  ])
+  expect findings_in(tabs + script("cloud vm delete $ID"))
+    == [`9:17: vm "b" is billable, and is never deleted (tabs: B) [left-behind]`]
+
+  flags = group([("A", script("F=-q")), ("B", script("cloud vm create a; F=--dry-run"))])
+  expect findings_in(flags + script("ID=$(cloud vm create a $F)\ncloud vm delete $ID"))
+    == [`9:17: vm "a" is billable, and is never deleted (tabs: B) [left-behind]`]
+}
+
+test "tabs that capture ids of the same resource aren't named" {
+  tabs =
+    group([("A", script("ID=$(cloud vm create a)")), ("B", script("ID=$(cloud vm create a -q)"))])
+  expect findings_in(tabs + script("cloud vm delete a\ncloud vm start $ID"))
+    == [`15:16: vm "a" was deleted on line 14 [already-deleted]`]
+}
