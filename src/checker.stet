@@ -127,9 +127,10 @@ fn Checker.follow(edit self, run: Run, execution: Execution, route: [Preference]
     follows_ids: command.follows_ids,
   }
 
-  for step in scope.steps(route) {
+  for mention in scope.steps(route) {
+    step = mention.step
     if command.is_captured { @ids.note(execution.command, step) }
-    if step.action is :selects { @selections.select(step.resource.name, step.route) }
+    if step.action is :selects { @selections.select(mention) }
     @ledger.record(resources.Step { ..step, may_fail: execution.may_fail, turn: @turn })
   }
 }

@@ -184,3 +184,72 @@ test "tabs that capture ids of the same resource aren't named" {
   expect findings_in(tabs + script("cloud vm delete a\ncloud vm start $ID"))
     == [`15:16: vm "a" was deleted on line 14 [already-deleted]`]
 }
+
+test "an id names a container" {
+  expect findings_of("""
+    G=$(cloud group create demo)
+    cloud vm create web --group "$G"
+    cloud vm start web --group demo
+    cloud group delete $G
+    """)
+    == []
+  expect findings_of("""
+    G=$(cloud group create demo)
+    F="--group=$G"
+    V=$(cloud vm create web $F)
+    cloud vm snapshot $V nightly
+    """)
+    == [
+      `4:21: vm "web" in group "demo" is billable, and is never deleted [left-behind]`,
+      `5:22: snapshot "nightly" in vm "web" in group "demo" is billable, and is never deleted [left-behind]`,
+    ]
+}
+
+test "an id's own containers win" {
+  expect findings_of("""
+    cloud group create a; cloud group create b; cloud group use a
+    ID=$(cloud vm create web)
+    cloud group use b
+    cloud vm snapshot $ID s
+    cloud vm delete $ID --group c
+    """)
+    == [`6:29: group "c" was never created [never-created]`]
+}
+
+const in_group = "t --creates-group g\nV=$(t --uses-group g --creates-vm v)\n"
+
+test "a container that's selected by its id brings its own" {
+  expect actions(in_group + "t --selects-vm $V\nt --creates-disk d\nt --deletes-group g") == []
+  expect actions(in_group + "t --selects-vm $V\nt --deletes-group g\nt --creates-disk d") == [
+    `6:18: group "g" was deleted on line 5 [already-deleted]`,
+    `6:18: vm "v" in group "g" was deleted with its container on line 5 [already-deleted]`,
+    `6:18: disk "d" in vm "v" in group "g" is billable, and is never deleted [left-behind]`,
+  ]
+}
+
+test "creating something in a deleted container is reported, if an id names that" {
+  verb = each("uses", "ensures")
+  source =
+    in_group + "t --deletes-group g\nt --creates-disk d --{verb}-vm $V\nt --deletes-group g || true"
+  expect actions(source) == [
+    "5:{26 + verb.size}: vm \"v\" in group \"g\" was deleted with its container on line 4 [already-deleted]",
+  ]
+}
+
+test "that's so even if the id's resource outlives the container" {
+  expect actions("""
+    t --creates-group g
+    V=$(t --uses-group g --ensures-vm default)
+    t --deletes-group g
+    t --uses-vm $V --creates-disk d
+    t --uses-vm $V --deletes-disk d
+    """)
+    == [`5:31: group "g" was deleted on line 4 [already-deleted]`]
+}
+
+test "a comment keeps a resource by its name, in a container that an id can name" {
+  source = script("G=$(cloud group create demo)\nID=$(cloud vm create web -g $G)")
+  expect findings_in(source + "<!-- doccheck: keeps vm web in group $G -->") == []
+  expect findings_in(source + "<!-- doccheck: keeps vm $ID -->")
+    == [`3:22: vm "web" in group "demo" is billable, and is never deleted [left-behind]`]
+}

@@ -9,13 +9,19 @@ import ./usage { Value }
 import ./values
 import ./variables { Variables }
 
+// How a value names a resource.
+type Reference = name(Text) | id(Resource)
+
 // For each kind of container, the one that's meant when a command names none.
-pub type Selections { by_kind: Map<Text, Varying<Text?>> = Map() }
+pub type Selections { by_kind: Map<Text, Varying<Reference?>> = Map() }
 
 pub fn Selections.new() -> Selections { Selections {} }
 
-pub fn Selections.select(edit self, name: Name, route: [Preference]) {
-  @by_kind.get_or_insert(name.kind, routes.everywhere<Text?>(none)).set(route, name.text)
+pub fn Selections.select(edit self, mention: Mention) {
+  resource = mention.step.resource
+  reference: Reference = if mention.is_by_id { :id(resource) } else { :name(resource.name.text) }
+  edit selected = @by_kind.get_or_insert(resource.name.kind, routes.everywhere<Reference?>(none))
+  selected.set(mention.step.route, reference)
 }
 
 // All that the names in one command depend on.
@@ -28,29 +34,29 @@ pub data Scope {
   follows_ids: Bool,
 }
 
-// How a value names a resource.
-type Reference = name(Text) | id(Resource)
+pub data Mention { step: Step, is_by_id: Bool = false }
 
 // Returns the steps in the order that they take effect. A name that differs from path to path makes
 // a step for each.
-pub fn Scope.steps(self, route: [Preference]) -> List<Step> {
+pub fn Scope.steps(self, route: [Preference]) -> List<Mention> {
   // Nothing is changed before it's used, and what a command creates isn't then deleted by it.
   claim every later in 0..result.size {
     every earlier in 0..later {
-      (if result[later].action is :uses {
-        result[earlier].action is not (:deletes | :creates | :ensures)
+      (if result[later].step.action is :uses {
+        result[earlier].step.action is not (:deletes | :creates | :ensures)
       })
-        and (if result[later].action is :deletes {
-          result[earlier].action is not (:creates | :ensures)
+        and (if result[later].step.action is :deletes {
+          result[earlier].step.action is not (:creates | :ensures)
         })
     }
   }
 
-  var found = List<Step>()
-  for value in @given {
+  var found = List<Mention>()
+  for index, value in @given {
     kind = value.parameter.resource else continue
     words = @variables.expand(value.word, route)
-    if @has_id(words) and value.parameter.action is :uses | :selects | :deletes {
+    if @has_id(words)
+        and (value.parameter.action is :uses | :selects | :deletes or @is_container(index, kind)) {
       @add_with_ids(edit found, value, kind, words, route)
       continue
     }
@@ -62,28 +68,30 @@ pub fn Scope.steps(self, route: [Preference]) -> List<Step> {
     }
   }
 
-  found.sorted_by(step => phase(step.action))
+  found.sorted_by(mention => phase(mention.step.action))
 }
 
 fn Scope.add_named(
   self,
-  edit found: List<Step>,
+  edit found: List<Mention>,
   value: Value,
   kind: Str,
   names: [Str],
   is_value_exact: Bool,
   route: [Preference],
 ) {
-  for placed in @containers(kind, route) {
+  for placed in @placements(kind, route) {
     for text in names {
-      found.push(Step {
+      step = Step {
         action: value.parameter.action,
-        resource: Resource { name: Name { kind, text }, containers: placed.value },
+        resource: Resource { name: Name { kind, text }, containers: placed.value.names },
         at: value.word.at,
         route: placed.route,
-        selected_kinds: placed.value.map(name => name.kind).filter(outer => @naming(outer) is none),
+        selected_kinds: placed.value.selected_kinds,
         is_placeholder: is_placeholder(text, is_value_exact),
-      })
+      }
+
+      found.push(Mention { step })
     }
   }
 }
@@ -92,10 +100,18 @@ fn Scope.has_id(self, words: [Case<Word>]) -> Bool {
   @follows_ids and words.any(word => word.value.pieces.any(piece => piece is :output(_)))
 }
 
+// Whether the value at this index names the container of another of the command's resources.
+fn Scope.is_container(self, index: Int, kind: Str) -> Bool {
+  @naming(kind) == index
+    and @given.any(
+      other => other.parameter.resource is some(inner) and @tool.containers_of(inner).has(kind)
+    )
+}
+
 // `words` are what the value comes to for the readers on `route`.
 fn Scope.add_with_ids(
   self,
-  edit found: List<Step>,
+  edit found: List<Mention>,
   value: Value,
   kind: Str,
   words: [Case<Word>],
@@ -106,14 +122,20 @@ fn Scope.add_with_ids(
 
   // Tabs that each capture an id of the same resource make no difference.
   if by_word.all(names => names.size == 1) { cases = routes.joined(cases, route) }
+
+  // An id can't make its resource again, so a command that would needs it to be there.
+  action = if value.parameter.action is :creates | :ensures {
+    Action.uses
+  } else {
+    value.parameter.action
+  }
+
   for case in cases {
     match case.value {
       :name(text) => @add_named(edit found, value, kind, [text], false, case.route)
-      :id(resource) => found.push(Step {
-        action: value.parameter.action,
-        resource,
-        at: value.word.at,
-        route: case.route,
+      :id(resource) => found.push(Mention {
+        step: Step { action, resource, at: value.word.at, route: case.route },
+        is_by_id: true,
       })
     }
   }
@@ -166,35 +188,75 @@ fn names_in(value: Value, text: Str) -> List<Str> {
   })
 }
 
-// Returns the containers that the command's resources of this kind are in, outermost first.
-fn Scope.containers(self, kind: Str, route: [Preference]) -> List<Case<List<Name>>> {
-  var cases: List<Case<List<Name>>> = [Case { route: copy route, value: [] }]
+// The containers of some resources, outermost first, and the kinds of those that no step of the
+// command stands for.
+type Placement { names: List<Name> = [], selected_kinds: List<Text> = [] }
+
+// Returns where the command's resources of this kind are.
+fn Scope.placements(self, kind: Str, route: [Preference]) -> List<Case<Placement>> {
+  var cases: List<Case<Placement>> = [Case { route: copy route, value: Placement {} }]
+  var has_id = false
   for container in @tool.containers_of(kind) {
-    cases = cases.flat_map(outer => @name_of(container, outer.route).map(inner => {
-      var names = outer.value
-      if inner.value is some(text) { names.push(Name { kind: container, text }) }
-      Case { route: inner.route, value: names }
+    cases = cases.flat_map(outer => @first_reference(container, outer.route).map(inner => {
+      if inner.value is some(:id(_)) { has_id = true }
+      Case { route: inner.route, value: @inside(outer.value, container, inner.value) }
     }))
   }
 
-  cases
+  if has_id { routes.joined(cases, route) } else { cases }
 }
 
-// Returns the command's first value that's a resource of this kind.
-fn Scope.naming(self, kind: Str) -> read Value? {
-  @given.first_where(value => value.parameter.resource == kind)
+// Adds a container of this kind. An id has containers of its own, which replace the outer ones.
+fn Scope.inside(self, take outer: Placement, kind: Str, container: Reference?) -> Placement {
+  is_selected = @naming(kind) is none
+  var placement = outer
+  match container {
+    none => return placement
+    some(:name(text)) => placement.names.push(Name { kind, text })
+    some(:id(resource)) => {
+      // The id's own step is wrong if they've been deleted, unless it outlives them.
+      is_unchecked = is_selected or @tool.resources[kind].existing.has(resource.name.text)
+      placement = Placement {
+        names: resource.containers + [resource.name],
+        selected_kinds: if is_unchecked { resource.containers.map(name => name.kind) } else { [] },
+      }
+    }
+  }
+
+  if is_selected { placement.selected_kinds.push(kind) }
+  placement
+}
+
+// Returns the index of the command's first value that's a resource of this kind.
+fn Scope.naming(self, kind: Str) -> Int? {
+  @given.find_where(value => value.parameter.resource == kind)
 }
 
 // Returns the first resource of this kind that the command names, or else the selected one.
-fn Scope.name_of(self, kind: Str, route: [Preference]) -> List<Case<Text?>> {
-  if @naming(kind) is some(value) {
-    return @variables.expand(value.word, route).map(case => {
-      spelling = case.value.text()
-      name: Text? = names_in(value, spelling).first().map(text => copy text)
-      Case { route: case.route, value: name }
+fn Scope.first_reference(self, kind: Str, route: [Preference]) -> List<Case<Reference?>> {
+  index = @naming(kind) else {
+    selected = @selections.by_kind.get(kind) else return [Case { route: copy route, value: none }]
+    return selected.on(route)
+  }
+
+  value = @given[index]
+  words = @variables.expand(value.word, route)
+  if not @has_id(words) {
+    return words.map(word => {
+      spelling = word.value.text()
+      first: Reference? = names_in(value, spelling).first().map(text => Reference.name(text))
+      Case { route: word.route, value: first }
     })
   }
 
-  selected = @selections.by_kind.get(kind) else return [Case { route: copy route, value: none }]
-  selected.on(route)
+  var cases = List<Case<Reference?>>()
+  for word in words {
+    if @references(value, kind, word).first() is some(first) {
+      for case in first { cases.push(Case { route: case.route, value: case.value }) }
+    } else {
+      cases.push(Case { route: word.route, value: none })
+    }
+  }
+
+  routes.joined(cases, route)
 }
