@@ -253,3 +253,46 @@ test "a comment keeps a resource by its name, in a container that an id can name
   expect findings_in(source + "<!-- doccheck: keeps vm $ID -->")
     == [`3:22: vm "web" in group "demo" is billable, and is never deleted [left-behind]`]
 }
+
+test "an id can be one of a list" {
+  both = "A=$(cloud vm create a \\\n  -q)\nB=$(cloud vm create b)\ncloud vm create c\n"
+  expect left_by(both + "ALL=\"$A c $B\"\ncloud vm delete $ALL") == []
+  expect left_by(both + "ALL=\"$A c $B\"\ncloud vm delete \"$ALL\"") == ["a", "b", "c"]
+  expect left_by(both + "cloud vm delete $A$B c") == ["a", "b"]
+  expect findings_of("""
+    N=$(cloud network create net --range 10.0.0.0/8)
+    cloud network delete net
+    cloud vm create web --networks default,$N,$N-2,other
+    cloud vm delete web
+    """)
+    == [
+      `4:32: network "net" was deleted on line 3 [already-deleted]`,
+      `4:32: network "other" was never created [never-created]`,
+    ]
+}
+
+test "an id can follow a prefix" {
+  expect findings_of("""
+    B=$(cloud bucket create site | sed s/a/b/)
+    cloud bucket delete $B
+    cloud bucket copy $B bucket://$B/index.html
+    cloud bucket copy bucket://$B-old bucket://other/$B
+    """)
+    == [
+      `4:22: bucket "site" was deleted on line 3 [already-deleted]`,
+      `5:35: bucket "other" was never created [never-created]`,
+    ]
+}
+
+test "a step that makes a list of resources prints no id" {
+  tool = """
+    \{"name": "t", "resources": \{"vm": \{"billable": true}}, "options": [
+      \{"name": "--make", "takes": "many", "resource": "vm", "action": "creates"},
+      \{"name": "--drop", "resource": "vm", "action": "deletes"}]}
+    """
+  tabs = group([("A", script("N=a")), ("B", script("N='a b'"))])
+  expect findings_in(tabs + script("ID=$(t --make $N)\nt --drop $ID"), tool) == [
+    `14:15: vm "a" is billable, and is never deleted (tabs: B) [left-behind]`,
+    `14:15: vm "b" is billable, and is never deleted (tabs: B) [left-behind]`,
+  ]
+}

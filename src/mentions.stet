@@ -118,28 +118,36 @@ fn Scope.add_with_ids(
   route: [Preference],
 ) {
   by_word = words.map(word => @references(value, kind, word))
-  var cases = by_word.flat_map(names => names.flat_map(name => name))
 
   // Tabs that each capture an id of the same resource make no difference.
-  if by_word.all(names => names.size == 1) { cases = routes.joined(cases, route) }
-
-  // An id can't make its resource again, so a command that would needs it to be there.
-  action = if value.parameter.action is :creates | :ensures {
-    Action.uses
-  } else {
-    value.parameter.action
+  if by_word.all(names => names.size == 1)
+      and routes.joined(by_word.flat_map(names => names[0]), route) is [only]
+      and only.value is some(:id(resource)) {
+    return found.push(by_id(value, resource, route))
   }
 
-  for case in cases {
-    match case.value {
-      :name(text) => @add_named(edit found, value, kind, [text], false, case.route)
-      :id(resource) => found.push(Mention {
-        step: Step { action, resource, at: value.word.at, route: case.route },
-        is_by_id: true,
-      })
+  for index, word in words {
+    for case in by_word[index].flat_map(name => name) {
+      match case.value {
+        some(:name(text)) =>
+          @add_named(edit found, value, kind, [text], word.value.is_literal(), case.route)
+        some(:id(resource)) => found.push(by_id(value, resource, case.route))
+        none => {}
+      }
     }
   }
 }
+
+// An id can't make its resource again, so a command that would needs it to be there.
+fn by_id(value: Value, resource: Resource, route: [Preference]) -> Mention {
+  own = value.parameter.action
+  action = if own is :creates | :ensures { Action.uses } else { own }
+  Mention { step: Step { action, resource, at: value.word.at, route: copy route }, is_by_id: true }
+}
+
+// An id is spelled as its step was. So while a value is divided into names, each id is the index of
+// its piece between two of these.
+const fence: u8 = 0
 
 // For each name in what the value came to, returns what it is to each of the word's readers.
 fn Scope.references(
@@ -147,18 +155,36 @@ fn Scope.references(
   value: Value,
   kind: Str,
   word: Case<Word>,
-) -> List<List<Case<Reference>>> {
-  spelling = word.value.text()
-  id = word.value.output()?.id
-    else return names_in(value, spelling)
-      .map(text => List.filled(1, Case { route: copy word.route, value: Reference.name(text) }))
+) -> List<List<Case<Reference?>>> {
+  var text = ""
+  for index, piece in word.value.pieces {
+    text.add(if piece is :output(_) { "{Char(fence)}{index}{Char(fence)}" } else { piece.text() })
+  }
 
-  cases = @ids.referents_of(id, kind, word.route).map(case => Case {
-    route: case.route,
-    value: if case.value is some(resource) { Reference.id(resource) } else { :name(spelling) },
+  names_in(value, text).map(fenced => {
+    name = unfenced(fenced, word.value)
+    spelling = name.text()
+    by_name: Reference? = if placeholders.has_ellipsis(spelling) { none } else { :name(spelling) }
+    id = name.output()?.id else return [Case { route: copy word.route, value: by_name }]
+    @ids.referents_of(id, kind, word.route).map(case => Case {
+      route: case.route,
+      value: case.value.map(resource => Reference.id(resource)) else by_name,
+    })
   })
+}
 
-  [cases]
+// Puts the word's own pieces back in a part of its text.
+fn unfenced(text: Str, word: Word) -> Word {
+  var name = Word { at: word.at, pieces: [] }
+  for index, part in text.split(fence).list() {
+    if index % 2 == 1 and word.pieces.get(part.to_int() else -1) is some(piece) {
+      name.push(piece)
+    } else if not part.is_empty() {
+      name.push(:literal(part))
+    }
+  }
+
+  name
 }
 
 // In bucket://logs/$FILE, the name is known although the whole value isn't.
@@ -249,14 +275,9 @@ fn Scope.first_reference(self, kind: Str, route: [Preference]) -> List<Case<Refe
     })
   }
 
-  var cases = List<Case<Reference?>>()
-  for word in words {
-    if @references(value, kind, word).first() is some(first) {
-      for case in first { cases.push(Case { route: case.route, value: case.value }) }
-    } else {
-      cases.push(Case { route: word.route, value: none })
-    }
-  }
+  cases = words.flat_map(word => {
+    @references(value, kind, word).first() else [Case { route: copy word.route, value: none }]
+  })
 
   routes.joined(cases, route)
 }
