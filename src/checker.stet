@@ -128,9 +128,14 @@ fn Checker.follow(edit self, run: Run, execution: Execution, route: [Preference]
   }
 
   for mention in scope.steps(route) {
-    step = mention.step
+    step = resources.Step { ..mention.step, may_fail: execution.may_fail, turn: @turn }
     if command.is_captured { @ids.note(execution.command, step) }
     if step.action is :selects { @selections.select(mention) }
-    @ledger.record(resources.Step { ..step, may_fail: execution.may_fail, turn: @turn })
+    if mention.ending is some(ending) {
+      @ledger.record_too_late(step, ending)
+    } else {
+      @ids.retire(step, @ledger)
+      @ledger.record(step)
+    }
   }
 }

@@ -296,3 +296,38 @@ test "a step that makes a list of resources prints no id" {
     `14:15: vm "b" is billable, and is never deleted (tabs: B) [left-behind]`,
   ]
 }
+
+test "an id doesn't stand for a later resource with the same name" {
+  again = "OLD=$(cloud vm create web)\ncloud vm delete web\nNEW=$(cloud vm create web)\n"
+  expect findings_of(again + "cloud vm delete $NEW") == []
+  expect findings_of(again + "cloud vm delete $OLD || true\ncloud vm delete $NEW") == []
+  expect findings_of(again + "cloud vm delete $OLD") == [
+    `4:23: vm "web" is billable, and is never deleted [left-behind]`,
+    `5:17: vm "web" was deleted on line 3 [already-deleted]`,
+  ]
+  expect findings_of("for n in 1 2; do ID=$(cloud vm create web); cloud vm delete $ID; done") == []
+}
+
+test "nor for one in a later container" {
+  expect findings_of("""
+    G=$(cloud group create g); V=$(cloud vm create web -g g)
+    cloud group delete g
+    cloud group create g
+    cloud vm create web -g $G
+    cloud vm start $V
+    cloud group delete g
+    """)
+    == [
+      `5:24: group "g" was deleted on line 3 [already-deleted]`,
+      `6:16: vm "web" in group "g" was deleted with its container on line 3 [already-deleted]`,
+    ]
+}
+
+test "an id is only out of date for the readers who have replaced its resource" {
+  tabs = group([
+    ("A", script("cloud group create g")),
+    ("B", script("cloud group delete g; cloud group create g")),
+  ])
+  expect findings_in(script("G=$(cloud group create g)") + tabs + script("cloud group use $G"))
+    == [`17:17: group "g" was deleted on line 12 (tabs: B) [already-deleted]`]
+}

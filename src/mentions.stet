@@ -1,6 +1,7 @@
 // Works out which resources a command names, and what it does to them.
 import ./description { Action, Tool }
-import ./ids { Ids }
+import ./ids { Ids, Referent }
+import ./lifecycle { State }
 import ./placeholders
 import ./resources { Name, Resource, Step }
 import ./routes { Case, Preference, Varying }
@@ -10,7 +11,7 @@ import ./values
 import ./variables { Variables }
 
 // How a value names a resource.
-type Reference = name(Text) | id(Resource)
+type Reference = name(Text) | id(Referent)
 
 // For each kind of container, the one that's meant when a command names none.
 pub type Selections { by_kind: Map<Text, Varying<Reference?>> = Map() }
@@ -19,7 +20,12 @@ pub fn Selections.new() -> Selections { Selections {} }
 
 pub fn Selections.select(edit self, mention: Mention) {
   resource = mention.step.resource
-  reference: Reference = if mention.is_by_id { :id(resource) } else { :name(resource.name.text) }
+  reference: Reference = if mention.is_by_id {
+    :id(Referent { resource })
+  } else {
+    :name(resource.name.text)
+  }
+
   edit selected = @by_kind.get_or_insert(resource.name.kind, routes.everywhere<Reference?>(none))
   selected.set(mention.step.route, reference)
 }
@@ -34,7 +40,8 @@ pub data Scope {
   follows_ids: Bool,
 }
 
-pub data Mention { step: Step, is_by_id: Bool = false }
+// With an `ending`, the step is by the id of a resource that went that way, and has been replaced.
+pub data Mention { step: Step, is_by_id: Bool = false, ending: State? = none }
 
 // Returns the steps in the order that they take effect. A name that differs from path to path makes
 // a step for each.
@@ -122,8 +129,8 @@ fn Scope.add_with_ids(
   // Tabs that each capture an id of the same resource make no difference.
   if by_word.all(names => names.size == 1)
       and routes.joined(by_word.flat_map(names => names[0]), route) is [only]
-      and only.value is some(:id(resource)) {
-    return found.push(by_id(value, resource, route))
+      and only.value is some(:id(referent)) {
+    return found.push(by_id(value, referent, route))
   }
 
   for index, word in words {
@@ -131,7 +138,7 @@ fn Scope.add_with_ids(
       match case.value {
         some(:name(text)) =>
           @add_named(edit found, value, kind, [text], word.value.is_literal(), case.route)
-        some(:id(resource)) => found.push(by_id(value, resource, case.route))
+        some(:id(referent)) => found.push(by_id(value, referent, case.route))
         none => {}
       }
     }
@@ -139,10 +146,11 @@ fn Scope.add_with_ids(
 }
 
 // An id can't make its resource again, so a command that would needs it to be there.
-fn by_id(value: Value, resource: Resource, route: [Preference]) -> Mention {
+fn by_id(value: Value, referent: Referent, route: [Preference]) -> Mention {
   own = value.parameter.action
   action = if own is :creates | :ensures { Action.uses } else { own }
-  Mention { step: Step { action, resource, at: value.word.at, route: copy route }, is_by_id: true }
+  step = Step { action, resource: referent.resource, at: value.word.at, route: copy route }
+  Mention { step, is_by_id: true, ending: referent.ending }
 }
 
 // An id is spelled as its step was. So while a value is divided into names, each id is the index of
@@ -168,7 +176,7 @@ fn Scope.references(
     id = name.output()?.id else return [Case { route: copy word.route, value: by_name }]
     @ids.referents_of(id, kind, word.route).map(case => Case {
       route: case.route,
-      value: case.value.map(resource => Reference.id(resource)) else by_name,
+      value: case.value.map(referent => Reference.id(referent)) else by_name,
     })
   })
 }
@@ -239,7 +247,7 @@ fn Scope.inside(self, take outer: Placement, kind: Str, container: Reference?) -
   match container {
     none => return placement
     some(:name(text)) => placement.names.push(Name { kind, text })
-    some(:id(resource)) => {
+    some(:id(Referent { resource, .. })) => {
       // The id's own step is wrong if they've been deleted, unless it outlives them.
       is_unchecked = is_selected or @tool.resources[kind].existing.has(resource.name.text)
       placement = Placement {

@@ -194,6 +194,19 @@ pub fn Ledger.record(edit self, step: Step) {
   }))
 }
 
+// Records a step whose resource is gone, although a newer one has its name. That one is left alone.
+pub fn Ledger.record_too_late(edit self, step: Step, ending: State) {
+  if step.may_fail or not lifecycle.is_wrong(step.action, ending) { return }
+  route = routes.both(step.route, []) else return
+  @missteps.push(Misstep { step: Step { ..step, route }, state: ending, earlier_creations: 0 })
+}
+
+// Returns the readers on `route` who have deleted the resource, and haven't created it again.
+pub fn Ledger.deletions(self, resource: Resource, route: [Preference]) -> List<Case<State>> {
+  history = @histories.get(resource) else return []
+  lifecycle.deletions(history.states, route)
+}
+
 fn Ledger.note_mention(edit self, step: Step) {
   claim every reader: Reader, resource: Resource, state: State {
     @is_in(reader, resource, state) == (old self).is_in(reader, resource, state)
