@@ -92,6 +92,7 @@ Resources
 Captured ids
 - `readonly`, `declare` and `typeset` capture as `export` does. A step can also be piped into, and can have substitutions in its own words. A pipeline that runs the tool twice captures nothing.
 - Whether a step makes exactly one resource is decided for each reader, with their own variables. Naming the same one twice is one.
+- In a loop's list, a step's output is one word if that step prints an id for any reader, in any of its runs.
 - An id's own containers win over any that the command names or that are selected. Those that it names are still steps of their own.
 - A container that's selected by its id brings its own containers, but only for what's inside it.
 - An id that names a container can't create it, so there `creates` and `ensures` only use it.

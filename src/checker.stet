@@ -1,4 +1,5 @@
 // Checks one tutorial, from its text to its findings.
+import ./choices { Choices }
 import ./description { Tool }
 import ./events { Event, Execution }
 import ./findings { Finding, Tally }
@@ -39,14 +40,8 @@ pub fn check(tool: Tool, source: Str) -> Outcome {
   (parts, markup_findings) = markdown.parse(source)
   layout = tabs.lay_out(source, parts)
   written = reading.read(tool, parts, layout)
-  trace = runner.trace(written.program, layout)
-  all_events = events.with_inputs(tool, written.program, take trace.events)
-
-  var checker = Checker { tool, program: written.program, ledger: Ledger(tool) }
-  for event in events.without_idle_assignments(written.program, all_events) { checker.apply(event) }
-
-  resource_findings =
-    wording.findings_of(checker.ledger.problems(), source, layout.labels, trace.choices)
+  (checker, choices) = follow_program(tool, written.program, layout)
+  resource_findings = wording.findings_of(checker.ledger.problems(), source, layout.labels, choices)
   all = markup_findings
     + layout.findings
     + written.findings
@@ -59,6 +54,25 @@ pub fn check(tool: Tool, source: Str) -> Outcome {
   }
 }
 
+// An id is one word in a loop's list, where other output may be any number. Which commands print
+// ids is only known once they've been checked, so if that may matter, the program is followed
+// again.
+fn follow_program(tool: Tool, program: Program, layout: tabs.Layout) -> (Checker, Choices) {
+  from tool, program
+
+  var id_commands = Set<Size>()
+  loop {
+    trace = runner.trace(program, layout, id_commands)
+    all_events = events.with_inputs(tool, program, take trace.events)
+    var checker = Checker { tool, program, ledger: Ledger(tool) }
+    for event in events.without_idle_assignments(program, all_events) { checker.apply(event) }
+
+    learned = trace.doubted.filter(command => checker.ids.is_printed_by(command))
+    if learned.is_empty() { return (checker, trace.choices) }
+    id_commands.add_all(learned)
+  }
+}
+
 fn Checker.apply(edit self, event: Event) {
   @turn += 1
   match event.effect {
@@ -66,16 +80,17 @@ fn Checker.apply(edit self, event: Event) {
       @capture(assignment, output, event.readers)
     :change(change) => @variables.apply(change, event.readers)
     :run(execution) => {
-      if @program.commands[execution.command].is_captured { @ids.begin_run(execution.command) }
       for route in event.readers.value {
         if execution.slots.is_empty() { @run(execution, route) } else { @fill(execution, route) }
       }
+
+      if @program.commands[execution.command].is_captured { @ids.end_run(execution.command) }
     }
   }
 }
 
 fn Checker.capture(edit self, assignment: Assignment, output: Output, readers: [Route]) {
-  id: Size? = if assignment.is_trial { none } else { @ids.capture(output.command) }
+  id: Size? = if assignment.is_trial { none } else { @ids.latest(output.command) }
   @variables.apply(:assign(assignment.with_output(Output { ..output, id })), readers)
 }
 
@@ -129,7 +144,7 @@ fn Checker.follow(edit self, run: Run, execution: Execution, route: [Preference]
 
   for mention in scope.steps(route) {
     step = resources.Step { ..mention.step, may_fail: execution.may_fail, turn: @turn }
-    if command.is_captured { @ids.note(execution.command, step) }
+    if command.is_captured { @ids.note(step) }
     if step.action is :selects { @selections.select(mention) }
     if mention.ending is some(ending) {
       @ledger.record_too_late(step, ending)

@@ -12,42 +12,45 @@ type Made = nothing | one(Resource) | several
 pub data Referent { resource: Resource, ending: State? = none }
 
 pub type Ids {
-  made: Map<Size, Varying<Made>> = Map(),     // By the latest run of each command that's captured.
+  made: Varying<Made> = routes.everywhere(Made.nothing),  // By the command that's running.
+  // The commands that have ever printed an id, each with the one from its latest run.
+  printed: Map<Size, Size?> = Map(),
   referents: List<Varying<Referent?>> = [],   // By the id's number.
   current: Map<Resource, Set<Size>> = Map(),  // The ids that have no ending for some reader.
 }
 
 pub fn Ids.new() -> Ids { Ids {} }
 
-pub fn Ids.begin_run(edit self, command: Size) { _ = @made.swap_remove(command) }
-
-// Call this with each step of a command that's captured.
-pub fn Ids.note(edit self, command: Size, step: Step) {
+// Call this with each step of a command that's captured, and then end its run.
+pub fn Ids.note(edit self, step: Step) {
   if step.action is not (:creates | :ensures) { return }
-  edit made = @made.get_or_insert(command, routes.everywhere(Made.nothing))
-  for case in made.on(step.route) {
+  for case in @made.on(step.route) {
     match case.value {
-      :nothing => made.set(case.route, :one(step.resource))
-      :one(earlier) => if earlier != step.resource { made.set(case.route, :several) }
+      :nothing => @made.set(case.route, :one(step.resource))
+      :one(earlier) => if earlier != step.resource { @made.set(case.route, :several) }
       :several => {}
     }
   }
 }
 
-// Returns a number for what the command has just printed, if that's an id for any reader.
-pub fn Ids.capture(edit self, command: Size) -> Size? {
-  var referents = routes.everywhere<Referent?>(none), is_id = false
-  for case in (try @made.get(command)).on([]) {
+pub fn Ids.end_run(edit self, command: Size) {
+  if edit @printed.get(command) is some(latest) { latest = none }
+  id = @referents.size
+  var referents = routes.everywhere<Referent?>(none)
+  for case in replace(edit @made, routes.everywhere(Made.nothing)).cases {
     :one(resource) = case.value else continue
     referents.set(case.route, Referent { resource })
-    @current.get_or_insert(resource, Set()).add(@referents.size)
-    is_id = true
+    @current.get_or_insert(resource, Set()).add(id)
+    @printed[command] = id
   }
 
-  if not is_id { return none }
-  @referents.push(referents)
-  @referents.size - 1
+  if @latest(command) == id { @referents.push(referents) }
 }
+
+// Returns the number of what the command last printed, if that's an id for any reader.
+pub fn Ids.latest(self, command: Size) -> Size? { try @printed.get(command) }
+
+pub fn Ids.is_printed_by(self, command: Size) -> Bool { @printed.has(command) }
 
 // Returns what the id stands for, or none for the readers for whom it's no id of this kind.
 pub fn Ids.referents_of(self, id: Size, kind: Str, route: [Preference]) -> List<Case<Referent?>> {

@@ -331,3 +331,20 @@ test "an id is only out of date for the readers who have replaced its resource" 
   expect findings_in(script("G=$(cloud group create g)") + tabs + script("cloud group use $G"))
     == [`17:17: group "g" was deleted on line 12 (tabs: B) [already-deleted]`]
 }
+
+test "an id is one word in a loop's list" {
+  both = "A=$(cloud vm create a)\nB=$(cloud vm create b)\n"
+  expect left_by(both + "for id in $A $B; do cloud vm delete $id; done") == []
+  expect left_by(both + "f() \{ for id in $1 $2; do cloud vm delete $id; done; }; f $B") == ["a"]
+  expect left_by("""
+    ALL=
+    for n in a b c; do ID=$(cloud vm create $n); ALL="$ALL $ID"; done
+    for id in $ALL; do cloud vm delete $id; done
+    """)
+    == []
+}
+
+test "other output still has its loop read once" {
+  capture = each("A=$(cloud vm list)", "F=--dry-run; A=$(cloud vm create a $F)")
+  expect left_by("{capture}\nfor n in $A b; do cloud vm create x-$n; done") == ["x-$n"]
+}

@@ -159,6 +159,7 @@ fn Item.lists(self, variables: Variables, route: [Preference]) -> List<Case<List
 fn is_one_word(field: Word, written: Word) -> Bool {
   if variables.lacks_value(field, written) { return false }
   not written.has_bare_expansion
+    or field.output() is not none
     or (field.pieces.any(piece => piece is :literal(_)) and not has_wildcard(field))
 }
 

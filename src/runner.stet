@@ -6,7 +6,7 @@ import ./functions { Functions, by_span, no_spans }
 import ./loops { Listed }
 import ./program { Branch, Loop, Program, Span, Trap }
 import ./routes { Case, Readers, Route, Varying }
-import ./shell { Word }
+import ./shell { Output, Word }
 import ./statements { Assignment, Call }
 import ./tabs { Layout }
 import ./templates { Prospects }
@@ -16,6 +16,8 @@ type Runner {
   program: read Program,
   choices: Choices,
   deciding: Set<Text>,
+  id_commands: read Set<Size>,
+  doubted: Set<Size> = Set(),
   variables: Variables = Variables(),  // Just the deciding ones.
   prospects: Prospects = Prospects(),
   events: List<Event> = [],
@@ -46,17 +48,26 @@ fn Context.only(self, take readers: Readers) -> Context {
   Context { ..self, readers: Frozen.of(readers) }
 }
 
-pub data Trace { events: List<Event>, choices: Choices }
+// The `doubted` commands' output may decide what runs, and wasn't taken for an id.
+pub data Trace { events: List<Event>, choices: Choices, doubted: Set<Size> }
 
 // A branch goes the same way as an alternative that may only come later. So the program is followed
 // again until that turns up no new alternatives, which is usually twice if it has any. An earlier
 // try may have found some where no reader can get to, and those are dropped once.
-pub fn trace(program: Program, layout: Layout) -> Trace {
+// `id_commands` are those that are known to print an id.
+pub fn trace(program: Program, layout: Layout, id_commands: Set<Size>) -> Trace {
   var choices = Choices(layout.labels.size), may_drop = true
   loop {
     known_count = choices.menu_count()
     is_tried = List.filled(program.nodes.size, false)
-    var runner = Runner { program, choices, deciding: program.deciding_variables(), is_tried }
+    var runner = Runner {
+      program,
+      choices,
+      deciding: program.deciding_variables(),
+      id_commands,
+      is_tried,
+    }
+
     runner.follow_blocks(layout)
     if runner.choices.menu_count() > known_count {
       choices = runner.choices.restarted(keeps_unmet: true)
@@ -65,7 +76,7 @@ pub fn trace(program: Program, layout: Layout) -> Trace {
       may_drop = false
     } else {
       events = without_needless_trials(take runner.events, program.commands.size)
-      return Trace { events, choices: runner.choices }
+      return Trace { events, choices: runner.choices, doubted: runner.doubted }
     }
   }
 }
@@ -173,8 +184,21 @@ fn Runner.run(edit self, command: Size, context: Context, is_trial: Bool = false
 
 fn Runner.change(edit self, take change: Change, context: Context) {
   @prospects.note(change)
-  if @is_deciding(change) { @variables.apply(change, context.readers) }
+  if @is_deciding(change) { @decide_by(change, context.readers) }
   @add(:change(change), context)
+}
+
+fn Runner.decide_by(edit self, change: Change, readers: [Route]) {
+  if change is :assign(assignment) and assignment.value.output() is some(output) {
+    // Which id it is makes no difference to what runs.
+    if @id_commands.has(output.command) {
+      return @variables.apply(:assign(assignment.with_output(Output { ..output, id: 0 })), readers)
+    }
+
+    @doubted.add(output.command)
+  }
+
+  @variables.apply(change, readers)
 }
 
 fn Runner.is_deciding(self, change: Change) -> Bool {
