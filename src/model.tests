@@ -17,12 +17,23 @@ table Verb | turn: Int {
   ensures  | 2
 }
 
-// One that's held in the variable O has the name that it had when O was assigned.
-type Mention { verb: Verb, kind: Kind, name: Text, column: Int = 0, is_held: Bool = false }
+// `things` are its containers and then itself, and `life` is how many had that name before it.
+type Id { kind: Kind, things: List<Text>, life: Int }
 
-// `held_column` is where a command has $O, which is after its other mentions.
+// One that's held in the variable O has the name and the id that it had when O was assigned.
+type Mention {
+  verb: Verb,
+  kind: Kind,
+  name: Text,
+  column: Int = 0,
+  is_held: Bool = false,
+  id: Id? = none,
+}
+
+// `held_column` is where a command has $O, which is after its other mentions. If it's
+// captured in the variable I, `output` is how that's written.
 type Effect =
-  | run(mentions: List<Mention>, may_fail: Bool, held_column: Int?)
+  | run(mentions: List<Mention>, may_fail: Bool, held_column: Int?, output: Text?)
   | assign(Text)
   | hold(List<Mention>)
 
@@ -91,8 +102,14 @@ fn Tutorial.add_script(edit self, line: Str, take effect: Effect) {
   @add("{@quote}```")
 }
 
-fn Tutorial.add_command(edit self, take mentions: List<Mention>, may_fail: Bool, has_held: Bool) {
-  var line = "t"
+fn Tutorial.add_command(
+  edit self,
+  take mentions: List<Mention>,
+  may_fail: Bool,
+  has_held: Bool,
+  is_captured: Bool = false,
+) {
+  var line: Text = if is_captured { "I=$(t" } else { "t" }
   for edit mention in mentions {
     line.add(" {mention.option()} ")
     mention.column = @column_after(line)
@@ -101,7 +118,12 @@ fn Tutorial.add_command(edit self, take mentions: List<Mention>, may_fail: Bool,
 
   held_column: Int? = if has_held { @column_after("{line} ") } else { none }
   if has_held { line.add(" $O") }
-  @add_script(if may_fail { "{line} || true" } else { line }, :run(mentions, may_fail, held_column))
+  if is_captured { line.add(" | jq .id{@lines.size})") }
+  output: Text? = if is_captured { copy line[2..] } else { none }
+  @add_script(
+    if may_fail { "{line} || true" } else { line },
+    :run(mentions, may_fail, held_column, output),
+  )
 }
 
 fn Tutorial.add_options(edit self, take mentions: List<Mention>) {
@@ -122,7 +144,7 @@ fn Tutorial.add_comment(edit self, take mentions: List<Mention>, follows_prose: 
     line.add(mention.name)
   }
 
-  @add_step("{line} -->", :run(mentions, false, none))
+  @add_step("{line} -->", :run(mentions, false, none, none))
 }
 
 // Only a vm named default exists from the start.
@@ -130,8 +152,9 @@ const all_names: List<Text> = ["a", "b", "default", "<name>", "MY_NAME", "$V"]
 const verbs: List<Verb> = Verb.all + [Verb.creates, :creates, :deletes, :deletes, :uses, :selects]
 
 // Each tutorial has only a few names, so that its steps often meet.
-fn draw_tutorial(edit rng: Rng) -> Tutorial {
-  names = List.filled_by(rng.between(1, 3), _ => pick(edit rng, all_names))
+fn draw_tutorial(edit rng: Rng, has_ids: Bool) -> Tutorial {
+  var names = List.filled_by(rng.between(1, 3), _ => pick(edit rng, all_names))
+  if has_ids { names.push("$I") }
   var tutorial = Tutorial {}
   for _ in 0..rng.between(1, 30) {
     mentions = List.filled_by(pick(edit rng, [1, 1, 2, 3]), _ => Mention {
@@ -153,12 +176,19 @@ fn draw_tutorial(edit rng: Rng) -> Tutorial {
       }
       0..=4 if not tutorial.open.is_empty() => tutorial.next_tab()
       5 if first.name == "$V" => tutorial.add_script("read V", :assign("$V"))
-      5 => tutorial.add_script("V={first.name}", :assign(first.name))
+      5 if first.name != "$I" => tutorial.add_script("V={first.name}", :assign(first.name))
       6 => tutorial.add_comment(
         [first] + mentions.filter(outer => Int(outer.kind) < Int(first.kind)),
         follows_prose: rng.chance(0.5),
       )
       7 => tutorial.add_options(if rng.chance(0.2) { [] } else { mentions })
+      8 | 9 if has_ids => tutorial.add_command(
+        [Mention { ..first, verb: pick(edit rng, [Verb.creates, :ensures]), name: names[0] }]
+          + mentions[1..],
+        may_fail: rng.chance(0.1),
+        has_held: rng.chance(0.3),
+        is_captured: true,
+      )
       else => tutorial.add_command(mentions, may_fail: rng.chance(0.1), has_held: rng.chance(0.3))
     }
   }
@@ -175,9 +205,12 @@ type Fate = missing | given | made(line: Int, column: Int) | gone(how: Text)
 // What has become of each thing that one reader has come across, and what has gone wrong for them.
 type Account {
   variable: Text = "$V",
+  output: Text = "$I",
+  id: Id? = none,
   held: List<Mention> = [],
-  selected: Map<Kind, Text> = Map(),
+  selected: Map<Kind, Mention> = Map(),
   fates: Map<Text, Fate> = Map(),
+  endings: Map<Text, List<Text>> = Map(),  // How each went that has been replaced.
   ever_made: Set<Text> = Set(),
   kept: Set<Text> = Set(),
   troubles: List<Trouble> = [],
@@ -188,8 +221,29 @@ fn is_existing(thing: Str) -> Bool { thing.starts_with(`vm "default"`) }
 // A thing that a step is about, or that it's in.
 type Level { thing: Text, is_selected: Bool }
 
-fn Account.name(self, mention: Mention) -> Text {
-  if mention.name == "$V" and not mention.is_held { @variable } else { mention.name }
+fn Account.filled(self, mention: Mention) -> Mention {
+  if mention.is_held { return mention }
+  match mention.name {
+    "$V" => Mention { ..mention, name: @variable }
+    "$I" => Mention {
+      ..mention,
+      name: @output,
+      id: if @id?.kind == mention.kind { @id } else { none },
+    }
+    else => mention
+  }
+}
+
+// An id counts where it's used, selected or deleted, or names a container.
+fn with_ids_that_count(take command: List<Mention>) -> List<Mention> {
+  kinds = command.map(mention => mention.kind)
+  for index, edit mention in command {
+    is_container =
+      kinds.find(mention.kind) == index and kinds.any(kind => Int(kind) > Int(mention.kind))
+    if mention.verb is not (:uses | :selects | :deletes) and not is_container { mention.id = none }
+  }
+
+  command
 }
 
 // Returns the containers of what's mentioned, outermost first, and then the thing itself.
@@ -202,16 +256,37 @@ fn Account.levels(self, mention: Mention, command: [Mention]) -> List<Level> {
       command.first_where(other => other.kind == kind)
     }
 
-    name: Text = if named is some(given) { @name(given) } else { @selected.get(kind) else continue }
-    around = if levels.last() is some(outer) { " in {outer.thing}" } else { "" }
-    levels.push(Level { thing: "{kind.name} \"{name}\"{around}", is_selected: named is none })
+    given = named else @selected.get(kind) else continue
+    if given.id is some(id) {
+      levels = id.things.map(thing => Level {
+        thing,
+        is_selected: named is none
+          or (is_existing(id.things[id.things.size - 1]) and not is_existing(thing)),
+      })
+    } else {
+      around = if levels.last() is some(outer) { " in {outer.thing}" } else { "" }
+      levels.push(Level {
+        thing: "{kind.name} \"{given.name}\"{around}",
+        is_selected: named is none,
+      })
+    }
   }
 
   levels
 }
 
-fn Account.run(edit self, command: [Mention], line: Int) {
-  in_turn = command.sorted_by(mention => mention.verb.turn)
+// Returns the id that the command prints.
+fn Account.run(edit self, written: [Mention], line: Int) -> Id? {
+  command = with_ids_that_count(written.map(mention => @filled(mention)))
+  in_turn = command
+    .map(mention => if mention.id is not none and mention.verb is :creates | :ensures {
+      Mention { ..mention, verb: :uses }
+    } else {
+      mention
+    })
+    .sorted_by(mention => mention.verb.turn)
+
+  var made = Map<Text, Id>()
   for (mention, levels) in in_turn.map(mention => (mention, @levels(mention, command))) {
     for level in levels {
       _ = @fates.get_or_insert(
@@ -220,9 +295,25 @@ fn Account.run(edit self, command: [Mention], line: Int) {
       )
     }
 
-    @judge(mention.verb, levels, "{line}:{mention.column}")
-    @change(mention, levels[levels.size - 1].thing, line)
+    (thing, place) = (levels[levels.size - 1].thing, "{line}:{mention.column}")
+    if mention.verb is :selects { @selected[mention.kind] = mention }
+    if mention.id is some(id) and @endings.get(thing)?.get(id.life) is some(how) {
+      if mention.verb is :uses | :selects | :deletes {
+        @troubles.push(Trouble { place, thing, what: how, code: "already-deleted" })
+      }
+
+      continue
+    }
+
+    @judge(mention.verb, levels, place)
+    @change(mention, thing, line)
+    if mention.verb is :creates | :ensures {
+      things = levels.map(level => copy level.thing)
+      made[thing] = Id { kind: mention.kind, things, life: @endings.get(thing)?.size else 0 }
+    }
   }
+
+  if made.values() is [only] { only } else { none }
 }
 
 fn Account.judge(edit self, verb: Verb, levels: [Level], place: Str) {
@@ -247,8 +338,7 @@ fn Account.judge(edit self, verb: Verb, levels: [Level], place: Str) {
 
 fn Account.change(edit self, mention: Mention, thing: Str, line: Int) {
   match mention.verb {
-    :uses => {}
-    :selects => @selected[mention.kind] = @name(mention)
+    :uses | :selects => {}
     :assumes => if @fates[thing] is not :made(_, _) { @fates[thing] = :given }
     :keeps => @kept.add(thing)
     :deletes => {
@@ -260,6 +350,7 @@ fn Account.change(edit self, mention: Mention, thing: Str, line: Int) {
       }
     }
     :creates | :ensures => {
+      if @fates[thing] is :gone(how) { @endings.get_or_insert(thing, []).push(how) }
       @fates[thing] = :made(line, mention.column)
       @ever_made.add(thing)
       for edit trouble in @troubles {
@@ -280,12 +371,17 @@ fn follow(reader: Str, steps: [Step]) -> Account {
     if not is_seen { continue }
     match step.effect {
       :assign(name) => account.variable = name
-      :hold(mentions) => account.held =
-        mentions.map(mention => Mention { ..mention, name: account.name(mention), is_held: true })
-      :run(mentions, may_fail, held_column) => {
+      :hold(mentions) =>
+        account.held = mentions.map(mention => Mention { ..account.filled(mention), is_held: true })
+      :run(mentions, may_fail, held_column, output) => {
         count = account.troubles.size
         held = account.held.filter_map(mention => Mention { ..mention, column: try held_column })
-        account.run(mentions + held, step.line)
+        id = account.run(mentions + held, step.line)
+        if output is some(written) {
+          account.output = written
+          account.id = id
+        }
+
         if may_fail { account.troubles.truncate(count) }
       }
     }
@@ -297,7 +393,8 @@ fn follow(reader: Str, steps: [Step]) -> Account {
 // `made_anywhere` is what any reader of the tutorial creates.
 fn Account.final_troubles(self, made_anywhere: Set<Text>) -> List<Trouble> {
   var troubles = @troubles.filter(trouble => {
-    is_placeholder = trouble.thing.split('"').get(1) is some("<name>" | "MY_NAME" | "$V")
+    is_placeholder = trouble.thing.split('"').get(1) is some(name)
+      and (name is "<name>" | "MY_NAME" or name.starts_with("$"))
     is_own = is_placeholder and not made_anywhere.has(trouble.thing)
     not (is_own and trouble.code == "never-created")
   })
@@ -359,7 +456,15 @@ fn disagreement(tutorial: Tutorial) -> Text? {
 test "the findings are exactly what goes wrong for some reader" (seed: u64) {
   var rng = random.new(seed)
   for _ in 0..20 {
-    tutorial = draw_tutorial(edit rng)
+    tutorial = draw_tutorial(edit rng, has_ids: false)
+    expect disagreement(tutorial).map(how => "{how}\n{tutorial.lines.join("\n")}") == none
+  }
+}
+
+test "that's so with captured ids too" (seed: u64) {
+  var rng = random.new(seed)
+  for _ in 0..20 {
+    tutorial = draw_tutorial(edit rng, has_ids: true)
     expect disagreement(tutorial).map(how => "{how}\n{tutorial.lines.join("\n")}") == none
   }
 }

@@ -7,7 +7,8 @@ import ./testing { command_count, findings_in, pick, script }
 type Form =
   | step(line: Int, verb: Text, word: Text, may_fail: Bool)
   | assign(name: Text, value: Text, is_local: Bool)
-  | repeat(list: List<Text>, body: List<Form>)  // Its variable is V.
+  | capture(line: Int, word: Text, is_local: Bool)  // It creates a machine, and I gets its id.
+  | repeat(list: List<Text>, body: List<Form>)      // Its variable is V.
   | define(name: Text, body: List<Form>)
   | call(name: Text, words: List<Text>, may_fail: Bool)
   | trap(body: List<Form>, is_on_exit: Bool)
@@ -23,6 +24,7 @@ type Listing { tab: Text?, has_shebang: Bool, body: List<Form> }
 
 type Writer {
   rng: Rng,
+  has_ids: Bool,
   lines: List<Text> = [],
   step_lines: List<Int> = [],
   meanings: Map<Int, List<Text>> = Map(),  // What's true of the readers who take the arm on a line.
@@ -39,11 +41,25 @@ fn Writer.word(edit self, setting: Setting) -> Text {
 }
 
 fn Writer.step(edit self, setting: Setting) -> Form {
-  (verb, word) = (pick(edit @rng, ["create", "delete", "start "]), @word(setting))
+  verb = pick(edit @rng, ["create", "delete", "start "])
+  word: Text = if @has_ids and verb != "create" and @rng.chance(0.6) {
+    "$I"
+  } else {
+    @word(setting)
+  }
+
   may_fail = @rng.chance(0.1)
   @add("cloud vm {verb} \"{word}\" --x=1{if may_fail { " || true" } else { "" }}")
   @step_lines.push(@lines.size)
   :step(@lines.size, verb, word, may_fail)
+}
+
+fn Writer.capture(edit self, setting: Setting) -> Form {
+  (word, is_local) = (@word(setting), setting.is_in_function and @rng.chance(0.5))
+  @add("{if is_local { "local " } else { "" }}I=$(")
+  @add("cloud vm create \"{word}\" --x=1)")
+  @step_lines.push(@lines.size)
+  :capture(@lines.size, word, is_local)
 }
 
 fn Writer.body(edit self, outer: Setting) -> List<Form> {
@@ -94,6 +110,7 @@ fn Writer.form(edit self, setting: Setting) -> Form {
     }
     11 | 12 => @lone_or_pair(setting)
     13 => @full_menu(setting)
+    4 if @has_ids => @capture(setting)
     else => @step(setting)
   }
 }
@@ -220,7 +237,7 @@ type Shell {
   reader: List<Text>,
   linked: Set<Text>,
   met: Set<Text> = Set(),  // Those that are for this one.
-  variables: Map<Text, Text> = Map.of_pairs([("V", "a"), ("W", "b")]),
+  variables: Map<Text, Text> = Map.of_pairs([("V", "a"), ("W", "b"), ("I", "$I")]),
   functions: Map<Text, List<Form>> = Map(),
   running: List<Text> = [],
   hidden: Map<Text, Text> = Map(),  // The values that the running function's locals hide.
@@ -249,6 +266,16 @@ fn Shell.run(edit self, forms: [Form], may_fail: Bool = false) {
       :assign(name, value, is_local) => {
         if is_local { _ = @hidden.get_or_insert(name, @variables[name]) }
         @variables[name] = @value(value)
+      }
+      :capture(line, word, is_local) => {
+        if is_local { _ = @hidden.get_or_insert("I", @variables["I"]) }
+
+        // Written out, each id has a variable of its own.
+        @variables["I"] = "$I{@steps.size}"
+        @steps.push((line - 1, "I{@steps.size}=$("))
+        @steps.push(
+          (line, "cloud vm create \"{@value(word)}\"){if may_fail { " || true" } else { "" }}")
+        )
       }
       :repeat(list, body) => for value in @values(list) {
         @variables["V"] = value
@@ -281,7 +308,7 @@ fn Shell.call(edit self, name: Str, words: [Text], may_fail: Bool) {
 fn is_busy(forms: [Form], edit functions: Map<Text, List<Form>>, running: [Text]) -> Bool {
   for form in forms {
     does_something = match form {
-      :step(_, _, _, _) | :assign(_, _, _) => true
+      :step(_, _, _, _) | :assign(_, _, _) | :capture(_, _, _) => true
       :repeat(_, body) => is_busy(body, edit functions, running)
       :define(name, body) => {
         functions[name] = body
@@ -445,7 +472,16 @@ fn disagreement(writer: Writer, listings: [Listing]) -> Text? {
 test "a script has the findings of each reader's steps written out" (seed: u64) {
   var rng = random.new(seed)
   for _ in 0..5 {
-    var writer = Writer { rng: random.new(u64(rng.below(1 << 60))) }
+    var writer = Writer { rng: random.new(u64(rng.below(1 << 60))), has_ids: false }
+    listings = writer.tutorial()
+    expect disagreement(writer, listings).map(how => "{how}\n{writer.lines.join("\n")}") == none
+  }
+}
+
+test "so does one that captures ids" (seed: u64) {
+  var rng = random.new(seed)
+  for _ in 0..5 {
+    var writer = Writer { rng: random.new(u64(rng.below(1 << 60))), has_ids: true }
     listings = writer.tutorial()
     expect disagreement(writer, listings).map(how => "{how}\n{writer.lines.join("\n")}") == none
   }
