@@ -173,6 +173,13 @@ pub fn Ledger.record(edit self, step: Step) {
     }
   }
 
+  // What they delete is off their bill.
+  claim every reader: Reader, at: Size {
+    if is_on(reader, step.route) and step.action is :deletes {
+      not @is_in(reader, step.resource, :created(at))
+    }
+  }
+
   // For a reader who doesn't take the step, nothing changes, not even what's in a container.
   claim every reader: Reader, resource: Resource, state: State {
     if not is_on(reader, step.route) {
@@ -196,6 +203,20 @@ pub fn Ledger.record(edit self, step: Step) {
 
 // Records a step whose resource is gone, although a newer one has its name. That one is left alone.
 pub fn Ledger.record_too_late(edit self, step: Step, ending: State) {
+  claim every reader: Reader {
+    if is_on(reader, step.route)
+        and step.action is :uses | :selects | :deletes
+        and not step.may_fail
+        and not is_there(ending) {
+      blames(@missteps, reader, step.resource, step.at)
+    }
+  }
+
+  claim (old @missteps).is_prefix_of(@missteps)
+  claim every reader: Reader, resource: Resource, state: State {
+    @is_in(reader, resource, state) == (old self).is_in(reader, resource, state)
+  }
+
   if step.may_fail or not lifecycle.is_wrong(step.action, ending) { return }
   route = routes.both(step.route, []) else return
   @missteps.push(Misstep { step: Step { ..step, route }, state: ending, earlier_creations: 0 })
@@ -248,6 +269,12 @@ fn History.take_step(edit self, step: Step) -> List<Case<State>> {
     }
   }
 
+  claim every reader: Reader, at: Size {
+    if is_on(reader, step.route) and step.action is :deletes {
+      not gives(@states.cases, reader, :created(at))
+    }
+  }
+
   if step.action is :creates | :ensures { @creations.push(step) }
   if step.action is :keeps { @kept_by.push(step.route) }
   wrong = lifecycle.take_step(edit @states, step.action, step.at, step.route)
@@ -259,6 +286,10 @@ fn Ledger.sweep(edit self, step: Step) {
   claim every reader: Reader, resource: Resource, state: State {
     is_on(reader, step.route)
       or @is_in(reader, resource, state) == (old self).is_in(reader, resource, state)
+  }
+
+  claim every reader: Reader, resource: Resource, at: Size {
+    if @is_in(reader, resource, :created(at)) { (old self).is_in(reader, resource, :created(at)) }
   }
 
   for content in copy @histories[step.resource].contents {
@@ -366,6 +397,11 @@ pub fn Ledger.problems(self) -> List<Problem> {
     }
   }
 
+  // Nor is one warned of what they don't have.
+  claim every reader: Reader, resource: Resource, at: Size {
+    if warns(result, resource, reader, at) { @is_in(reader, resource, :created(at)) }
+  }
+
   var problems = @missteps.filter_map(misstep => @explain(misstep))
   for resource, history in @histories {
     problems.append(history.left_behind(resource, @tool.resources[resource.name.kind]))
@@ -375,7 +411,7 @@ pub fn Ledger.problems(self) -> List<Problem> {
 }
 
 fn History.left_behind(self, resource: Resource, kind: Kind) -> List<Problem> {
-  claim every problem in result { is_taken(problem.route) }
+  claim every problem in result { is_taken(problem.route) and problem.resource == resource }
   claim every reader: Reader, at: Size {
     warns(result, resource, reader, at) == is_left(kind, resource, self, reader, at)
   }
