@@ -96,6 +96,23 @@ These still aren't followed:
 - A variable that's assigned in a subshell or a pipeline, or by `declare` in a function, keeps its value afterward.
 - Patterns with `?` or `[…]` aren't decided, and `;&` is read as `;;`. Conditions that are written differently are unrelated, even `[ -n "$A" ]` and `[ -z "$A" ]`.
 
+## Captured ids
+
+    ID=$(cloud vm create web | jq -r .id)
+    cloud vm delete "$ID"
+
+A variable captures an id when its whole value is one `$(…)` or backticks, quoted or not, holding one step that creates or ensures exactly one resource. The step may be in a pipeline, or be followed by `|| true` or `|| exit`, and `export` or `local` may come first. `B=$ID` copies the id, and so does passing it to a function or looping over it.
+
+Where a command names a resource of that kind by the id alone, it acts on that resource, and needn't name its container. That goes for using, selecting and deleting it, and for naming it as a container, as in `--group $G`. The id can be one item of a list, or follow a `prefix`. Findings point to the word, and give the resource's own name and containers. No `deletes` comment is needed, and one that's still there is reported as a second deletion.
+
+The limits:
+- An id stands for the resource that its step made. If that's deleted and its name is created again, a step by the old id is reported, and leaves the new one alone.
+- Any other output is unknown. That covers a listing, a dry run, a step that makes several resources, a substitution with other commands after `;` or `&&`, and a function's, as in `$(make_vm web)`.
+- Only an assignment captures. `f "$(…)"`, `ID=$(…) f`, `${ID:-$(…)}`, `ALL="$ALL $(…)"` and `… | read ID` don't.
+- Pipes, redirections and the tool's output format aren't looked into, so `| jq -r .address` gives an id too.
+- Anywhere else an id is an unknown value: as part of a name such as `$ID-disk`, for another kind of resource, as the name of what's created, kept or assumed, and in a comparison.
+- PowerShell neither captures ids nor follows them.
+
 ## Tabs
 
 It knows MkDocs's `=== "Label"`, Microsoft Learn's `# [Label](#tab/id)`, `<Tabs>` with `<TabItem>`, `<Tab>` or `<Tabs.Tab>`, Hugo's and GitBook's `tabs` or `tabpane` with `tab`, and code groups. Any other kind of tabs, such as MyST's, is read as steps in a row. Tabs can nest. Every combination of tabs is a path, except that a reader who chose Linux over Windows in one group doesn't choose Windows over Linux in another. A finding about a resource names one choice of tabs that leads to it.
@@ -124,17 +141,19 @@ Each proof is about one stage, for the calls that return. That the stages are jo
 | A long option that's read as one is accepted exactly if it's among the options in force. | Which options are in force at each word is only tested. So is that a correct command gets no other finding. |
 | A finding about a command's subcommands, options or arguments is at the start of one of its words, and a place in the text is turned into the right line and column. | That it's the right word, where each word starts, the places of findings about values and syntax, and printing are only tested. |
 | A step changes resources, and a container's contents, for just the readers who take it. | Working out from the markup which readers those are is only tested. |
-| One command uses, then deletes, then creates. | Which resources it names, through variables and selections, is only tested. |
+| One command uses, then deletes, then creates. | Which resources it names, through variables, ids and selections, is only tested. |
 | A step that uses, selects or deletes what any of its readers lacks is reported. So is one that creates something in a selected container which they've deleted by name. The exceptions are a step that may fail, and a placeholder that no step creates. | Marking a step as a placeholder's, keeping the list of a resource's creations, working out its containers, and that deleting a container deletes its contents are only tested. |
 | A step is judged wrong about a resource that it names for exactly those readers who lack what it needs, or already have what it creates. | That a second creation is then reported, and that nothing else is, are only tested. |
+| A step by the id of a resource that's been replaced changes no resource. It's reported if it uses, selects or deletes it, unless it may fail. | Telling that it's been replaced is only tested. |
 | "Isn't created until" names a creation that the finding's readers see, and "never created" means that they see no later one. | Which creations count as later is only tested. |
 | A billable resource that any reader has created and still has is reported, unless they keep it or it's `existing`. Only a step that deletes something can take it off their bill. | Recording who keeps it is only tested. So is that a deletion takes along nothing but its own contents. |
+| A step that deletes a resource takes it off its readers' bill, and only what's on a reader's bill at the end is reported as left behind. | That a step by an id is about the resource that the id stands for is only tested. |
 | Dividing readers by their favorite of some alternatives gives each of them exactly one. | Which branches are alternatives, which are still open to a reader where statements share conditions, and that a condition goes the same way everywhere are only tested. |
 | Each finding about a resource is for a path that some reader takes. | Naming that path's tabs and branches is only tested, and so is the same rule for a variable's invalid value. |
 
 For resources, "reported" means that the problem is on the list that findings are made from. Wording them, and merging the same finding on several paths or runs, are only tested.
 
-Reading Markdown, tabs and shell, following loops, functions, traps, defaults and branches, putting a variable's options in its place, telling which steps may fail, and telling commands from output have no proofs. Besides examples, there are these generated tests:
+Reading Markdown, tabs and shell, following loops, functions, traps, defaults and branches, putting a variable's options in its place, capturing ids, telling which steps may fail, and telling commands from output have no proofs. Besides examples, there are these generated tests:
 - **Options** (src/options.tests). A command is written with known mistakes for a generated tool, and has to give exactly those findings.
 - **Options in variables** (src/templates.tests). Some of those commands' words are moved into variables that differ between tabs, and have to give the same findings.
 - **Places** (src/columns.tests). Those commands are spread over lines in scripts and sessions, POSIX and PowerShell, and each finding has to be at its word.
@@ -143,9 +162,9 @@ Reading Markdown, tabs and shell, following loops, functions, traps, defaults an
 - **Output** (src/output.tests). Here-documents, quotes, a session's output and what follows `# Output:` are filled with text that looks like commands. Just what's typed has to be checked, with each kind of prompt.
 - **Prose** (src/paragraphs.tests). Paragraphs, wrapped at random in lists, quotes and tabs, have to be judged by their last sentence.
 - **Code groups** (src/code_groups.tests). A tutorial has to give the same findings with code groups as with `<Tabs>`.
-- **Resources and tabs** (src/model.tests). A plain model follows each reader through tutorials with every other style of tabs, nested containers, variables, placeholders and comments. Each finding has to be true, word for word, in the tabs that it names, and no wrong step or leftover may be missed.
-- **Scripts** (src/runner.tests). A plain shell takes each reader through nested loops, functions, traps, defaults, branches and tabs, and writes out their steps. Each finding has to be one that those steps get on the path that it names, and none may be missed. Every command has to be counted once, and have its bad option reported once.
+- **Resources and tabs** (src/model.tests). A plain model follows each reader through tutorials with every other style of tabs, nested containers, variables, captured ids, placeholders and comments. Each finding has to be true, word for word, in the tabs that it names, and no wrong step or leftover may be missed.
+- **Scripts** (src/runner.tests). A plain shell takes each reader through nested loops, functions, traps, defaults, branches, captured ids and tabs, and writes out their steps. Each finding has to be one that those steps get on the path that it names, and none may be missed. Every command has to be counted once, and have its bad option reported once.
 
 Checked at run time: findings are in order and inside the text when their lines are counted, and a path has a reader when its tabs are named.
 
-Paths aren't listed one by one, so a thousand tutorials with 40 groups of tabs each take about a second. Three kinds of tutorial are still slow. If a single name or list of options is built up in many unrelated groups, each makes the work about four times as long, and ten take one to three seconds. If one command has many variables whose options differ in unrelated groups, each doubles it, and fourteen take a second. If one resource is changed in many unrelated nested groups, each doubles it, and sixteen take three seconds. Alternatives count as groups of tabs in all three, and a variable that's changed in many nested groups, even a loop's, is as slow as a resource. So is a long chain of statements that each share a condition with the next and have no `else`. Every turn and call is followed, so three nested loops of 100 words take about seven seconds and a gigabyte. The work has no limit, so such a tutorial can hang a run, and repeating `A=$A$A` can use up memory.
+Paths aren't listed one by one, so a thousand tutorials with 40 groups of tabs each take about a second. Three kinds of tutorial are still slow. If a single name or list of options is built up in many unrelated groups, each makes the work about four times as long, and ten take one to three seconds. If one command has many variables whose options differ in unrelated groups, each doubles it, and fourteen take a second. If one resource is changed in many unrelated nested groups, each doubles it, and sixteen take three seconds. Alternatives count as groups of tabs in all three, and a variable that's changed in many nested groups, even a loop's, is as slow as a resource. So is a long chain of statements that each share a condition with the next and have no `else`. Every turn and call is followed, so three nested loops of 100 words take about seven seconds and a gigabyte. A tutorial whose loops or tests depend on an id is followed twice. The work has no limit, so such a tutorial can hang a run, and repeating `A=$A$A` can use up memory.
