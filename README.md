@@ -132,26 +132,32 @@ Where the commands don't tell the whole story, a comment can. Keep it on one lin
 
 ## What's proved, and what's tested
 
-Each proof is about one stage, for the calls that return. That the stages are joined up rightly, and that the program never panics, are only tested.
+Each proof is about one stage of the program, and says nothing if that stage panics or hangs. That the stages are joined up rightly, and that the program never panics, are only tested.
+
+It's proved of the whole program that it starts no other program, uses no network, and only reads files.
+
+For options and places:
 
 | Proved | Where the proof stops |
 |-|-|
-| The program starts no other program, uses no network, and only reads files. | It covers the whole program. |
 | An unquoted `--option` that the tool has nowhere is reported, if it comes before any `--` in a command that's a step. | It leaves out short options, words that hold a variable or a substitution, names that are placeholders, synopses, help, dry runs, and subcommands that are unknown or left out. Telling what's a placeholder or a step is only tested. |
-| A long option that's read as one is accepted exactly if it's among the options in force. | Which options are in force at each word is only tested. So is that a correct command gets no other finding. |
+| A long option is accepted exactly if it's on the command's list of options. | Making that list from the subcommands, and telling options from other words, are only tested. So is that a correct command gets no other finding. |
 | A finding about a command's subcommands, options or arguments is at the start of one of its words, and a place in the text is turned into the right line and column. | That it's the right word, where each word starts, the places of findings about values and syntax, and printing are only tested. |
-| A step changes resources, and a container's contents, for just the readers who take it. | Working out from the markup which readers those are is only tested. |
-| One command uses, then deletes, then creates. | Which resources it names, through variables, ids and selections, is only tested. |
-| A step that uses, selects or deletes what any of its readers lacks is reported. So is one that creates something in a selected container which they've deleted by name. The exceptions are a step that may fail, and a placeholder that no step creates. | Marking a step as a placeholder's, keeping the list of a resource's creations, working out its containers, and that deleting a container deletes its contents are only tested. |
-| A step is judged wrong about a resource that it names for exactly those readers who lack what it needs, or already have what it creates. | That a second creation is then reported, and that nothing else is, are only tested. |
-| A step by the id of a resource that's been replaced changes no resource. It's reported if it uses, selects or deletes it, unless it may fail. | Telling that it's been replaced is only tested. |
-| "Isn't created until" names a creation that the finding's readers see, and "never created" means that they see no later one. | Which creations count as later is only tested. |
-| A billable resource that any reader has created and still has is reported, unless they keep it or it's `existing`. Only a step that deletes something can take it off their bill. | Recording who keeps it is only tested. So is that a deletion takes along nothing but its own contents. |
-| A step that deletes a resource takes it off its readers' bill, and only what's on a reader's bill at the end is reported as left behind. | That a step by an id is about the resource that the id stands for is only tested. |
-| Dividing readers by their favorite of some alternatives gives each of them exactly one. | Which branches are alternatives, which are still open to a reader where statements share conditions, and that a condition goes the same way everywhere are only tested. |
-| Each finding about a resource is for a path that some reader takes. | Naming that path's tabs and branches is only tested, and so is the same rule for a variable's invalid value. |
 
-For resources, "reported" means that the problem is on the list that findings are made from. Wording them, and merging the same finding on several paths or runs, are only tested.
+The proofs about resources begin once it's known which resources a command names, and which readers run it. Working those out from tabs, branches, variables, ids and selections is only tested, so a resource that's missed or mistaken there isn't covered. They end at a list of problems, which is what "reported" means below. Wording those, and merging repeats, are only tested.
+
+| Proved | Where the proof stops |
+|-|-|
+| A step never changes a resource for a reader who doesn't take it. | |
+| One command uses, then deletes, then creates. | |
+| A step that uses, selects or deletes what any of its readers lacks is reported. So is one that creates something in a selected container which they've deleted. The exceptions are a step that may fail, and a placeholder that no step creates. | Telling those exceptions is only tested. So is that deleting a container deletes its contents, including other containers. |
+| A step is judged wrong about a resource that it names for exactly those readers who lack what it needs, or already have what it creates. | That a second creation is then reported, and that nothing else is, are only tested. |
+| If a resource is deleted and its name is created again, a step that uses, selects or deletes it by the old id is reported, unless it may fail. The new resource isn't deleted. | What's inside it isn't covered: `--group $OLD_ID` can still change what's in the new group. Telling that an id is old is only tested. |
+| "Isn't created until" names a creation that the finding's readers see, and "never created" means that they see no later one. | Which creations count as later is only tested. |
+| A billable resource that a reader has created and still has at the end is reported as left behind, unless they keep it or it's `existing`. One that they no longer have never is. | Recording who keeps it is only tested. |
+| Deleting a resource takes it off the reader's bill, and a step that deletes nothing never does. | That a deletion takes along its own contents, and nothing else, is only tested. |
+| When readers are shared out among a list of alternatives, each gets exactly one. | Which branches are on that list, and that a condition goes the same way everywhere, are only tested. |
+| A finding about a resource is never for choices of tabs or branches that rule each other out. | Which choices do so is only tested, and conditions that are written differently never do. So a finding can still be for a path that no real reader takes, such as both `[ -n "$A" ]` and `[ -z "$A" ]`. Naming the path is only tested, and so is this rule for a variable's invalid value. |
 
 Reading Markdown, tabs and shell, following loops, functions, traps, defaults and branches, putting a variable's options in its place, capturing ids, telling which steps may fail, and telling commands from output have no proofs. Besides examples, there are these generated tests:
 - **Options** (src/options.tests). A command is written with known mistakes for a generated tool, and has to give exactly those findings.
