@@ -239,3 +239,33 @@ test "a command in a default is checked, and runs if the default is used" {
   expect findings_in(source).last() == "3:35: cloud vm create has no option --x [unknown-option]"
   expect findings_in(source).size == 1 + left and command_count(source) == 1
 }
+
+test "beside a variable, the right word is taken for the name" {
+  source = script("""
+    VM=web
+    QUIET=""
+    cloud vm create $QUIET "$VM"
+    cloud vm start "$VM" now
+    cloud vm start $FLAGS "$VM"
+    ID=$(cloud vm create db)
+    cloud vm start "$ID" now
+    cloud vm delete "$ID"
+    """)
+  expect findings_in(source) == [
+    `4:24: vm "web" is billable, and is never deleted [left-behind]`,
+    "5:22: cloud vm start doesn't expect the argument now [unexpected]",
+    "8:22: cloud vm start doesn't expect the argument now [unexpected]",
+  ]
+  expect command_count(source) == 6
+}
+
+test "a variable can be empty for one reader, and an option for another" {
+  source = group([("Linux", script("QUIET=")), ("Mac", script("QUIET=--quiet"))]) + script("""
+    VM=web
+    cloud vm create $QUIET "$VM"
+    cloud vm delete "$VM"
+    cloud vm start $QUIET $VM
+    """)
+  expect findings_in(source) == [`17:23: vm "web" was deleted on line 16 [already-deleted]`]
+  expect command_count(source) == 3
+}
