@@ -94,7 +94,7 @@ fn Design.tool(self) -> Tool {
   }
 }
 
-pub data Word { text: Text, mistakes: List<Code> = [] }
+pub data Word { text: Text, mistakes: List<Code> = [], is_operand: Bool = false }
 
 // Its index among the words. It's doubtful if it may be an unknown option's value.
 type Operand { index: Size, is_doubtful: Bool }
@@ -270,6 +270,7 @@ fn Writer.add_options(edit self, edit rng: Rng) {
 fn Writer.add_operand(edit self, text: Str) {
   is_doubtful = @appetite is :unknown
   @add(text)
+  @words[@words.size - 1].is_operand = true
   @operands.push(Operand { index: @words.size - 1, is_doubtful })
 }
 

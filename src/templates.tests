@@ -39,6 +39,28 @@ fn draw_slots(edit rng: Rng, words: [Text]) -> List<Slot> {
   slots
 }
 
+// Each variable stands where an argument would, and the second reader has other words in it.
+fn draw_argument_slots(edit rng: Rng, words: [options.Word]) -> List<Slot> {
+  var slots = List<Slot>(), next = 0
+  while words.get(next) is some(word) {
+    name = pick(edit rng, ["$V{slots.size}", "$\{V{slots.size}}", "$\{V{slots.size}:-}"])
+    held = words[next..].first_items(rng.between(1, 4)).map(later => copy later.text)
+    slot = match (if word.is_operand { rng.below(6) } else { 0 }) {
+      0 => Slot { written: word.text, words: [[word.text], [word.text]] }
+      1 => Slot { written: name, words: [[], pick<List<Text>>(edit rng, [[], ["-v"], ["x"]])] }
+      2 => Slot { written: name, words: [[word.text], ["x"]] }
+      3 => Slot { written: "\"{name}\"", words: [[word.text], [pick(edit rng, ["x", "-v"])]] }
+      4 => Slot { written: "$\{NONE:-}{name}", words: [held, held] }
+      else => Slot { written: name, words: [held, ["x"] + held[1..]] }
+    }
+
+    next += slot.words[0].size
+    slots.push(slot)
+  }
+
+  slots
+}
+
 // A ~ stands for the variable, and a _ for its value.
 const assignments: List<Text> = [
   `~="_"`,
@@ -54,7 +76,8 @@ fn assign(edit rng: Rng, slots: [Slot], reader: Size) -> Text {
   for index, slot in slots {
     if slot.words[reader] == [slot.written] { continue }
     value = slot.words[reader].join(pick(edit rng, [" ", " \t", "\n  "])).replace("\"", "\\\"")
-    lines.push(pick(edit rng, assignments).replace("~", "V{index}").replace("_", value))
+    form = if slot.written.starts_with("\"") { assignments[0] } else { pick(edit rng, assignments) }
+    lines.push(form.replace("~", "V{index}").replace("_", value))
   }
 
   script(lines.join("\n"))
@@ -111,5 +134,31 @@ test "options give the same findings in a variable as written out, for each read
     texts = slots.map(slot => slot.written)
     source = tabs + texts.join(" ")
     expect [source] + shown(placed(tool, tabs, texts)) == [source] + shown(expected)
+  }
+}
+
+test "so do arguments, and an empty variable among them is no word" (seed: u64) {
+  var rng = random.new(seed)
+  for _ in 0..20 {
+    (json, words) = draw_command(edit rng)
+    tool = description.parse(json)
+    slots = draw_argument_slots(edit rng, words)
+
+    var expected = List<Placed>()
+    for reader in 0..2 {
+      var excuses = slots.count(slot => slot.words[reader].is_empty())
+      for finding in placed(tool, "", slots.map(slot => slot.words[reader].join(" "))) {
+        if excuses > 0 and finding.message.contains("needs ARG") {
+          excuses -= 1
+        } else {
+          expected.push(finding)
+        }
+      }
+    }
+
+    tabs = group([("A", assign(edit rng, slots, 0)), ("B", assign(edit rng, slots, 1))])
+    texts = slots.map(slot => slot.written)
+    source = tabs + texts.join(" ")
+    expect (source, Set.of(shown(placed(tool, tabs, texts)))) == (source, Set.of(shown(expected)))
   }
 }
