@@ -26,6 +26,7 @@ These are the answers that the program gives where SPEC.md and the owner are sil
 15. Every mix of tabs and alternatives that a reader can take is checked, and no finding about a resource comes from any other.
 16. A resource that's deleted by its captured id isn't reported as left behind.
 17. Following ids changes neither the answers nor the speed of a tutorial that captures none.
+18. Putting an argument in an assigned variable changes only where findings point.
 
 ## Other rules that a user would notice
 Files
@@ -54,6 +55,9 @@ Commands
 - After an unknown option, a word that may be its value is only taken as an argument if a required one is missing, and surplus arguments aren't reported.
 - A variable that's assigned in PowerShell can then be spelled in any case, and `$env:NAME` is `$NAME`. `@params` is an ordinary word.
 - Quotes inside a variable's options are ordinary characters, as in a shell. A mistake in its options that's made twice is reported twice, but the same finding about a resource only once.
+- An empty variable doesn't excuse a missing option, and as an option's value it's still that value. In quotes, it's an empty argument.
+- Among the arguments, a variable is still unknown if all that it holds is `...`, a synopsis or an array. So is a quoted one that holds several words of options, such as `--size small`, and any that holds an option in PowerShell. Outside PowerShell, a quoted one that holds one option is that option.
+- A finding about a surplus argument gives its value, or for an id, its variable.
 - A list isn't split inside brackets or backticks.
 - Where an option's real choices are in capitals, a word in capitals is only a placeholder if it begins with `YOUR_` or `MY_`, or is the option's own name.
 

@@ -61,6 +61,7 @@ An **option or argument** has a `name`, and any of these:
 - **The words that introduce a block** are the last sentence of the paragraph before it, however that's wrapped. A blank line, a heading, a tab's mark or a new list item starts a new paragraph. A last sentence that's only a title, such as "Output:", announces output too.
 - **Placeholders** are `<name>`, `{name}`, `{{ name }}`, `[NAME]`, `YOUR_NAME`, `...` and variables whose values aren't known. They're accepted as any value. A line with `[OPTIONS]` or `[--size SIZE]` is a synopsis, whose option names are checked but which isn't a step.
 - **Variables** that the tutorial assigns are replaced in the values of options and arguments. Outside PowerShell, an unquoted `$FLAGS` whose first word begins with `-` is split at blanks and read in its place, with each reader's own value. Findings about those words point to the `$`. An empty variable where a subcommand is due is no word. An array, or a variable that holds a subcommand or the tool's name, isn't looked into.
+- **Among the arguments,** an assigned variable counts as its value written out, for each reader, and a captured id as one argument. So after `VM=web`, `cloud vm create "$VM" small` has an argument too many. Outside PowerShell, the value is split at blanks if its word has no quotes or escapes. An unquoted empty variable is no word, though it excuses one missing argument. A variable that was never assigned, or that holds only something unknown such as `$(pick)`, is an argument if there's room for it, and is otherwise taken to hold options.
 - **A step may fail,** and so isn't out of order, after `!`, in the condition of an `if` or a `while`, or before `||`. But it has to succeed if the `||` is followed by `exit`, `return` or `throw`, alone or last in braces, other than `exit 0` and `return 0`.
 
 Prose can mislead. After "Create the machine (the output will show its address):", a block of real commands is taken for output, and isn't checked. So when only the prose makes a block output, and the block runs the tool with one of its subcommands, a line on standard error points to the first such command:
@@ -159,9 +160,9 @@ The proofs about resources begin once it's known which resources a command names
 | When readers are shared out among a list of alternatives, each gets exactly one. | Which branches are on that list, and that a condition goes the same way everywhere, are only tested. |
 | A finding about a resource is never for choices of tabs or branches that rule each other out. | Which choices do so is only tested, and conditions that are written differently never do. So a finding can still be for a path that no real reader takes, such as both `[ -n "$A" ]` and `[ -z "$A" ]`. Naming the path is only tested, and so is this rule for a variable's invalid value. |
 
-Reading Markdown, tabs and shell, following loops, functions, traps, defaults and branches, putting a variable's options in its place, capturing ids, telling which steps may fail, and telling commands from output have no proofs. Besides examples, there are these generated tests:
+Reading Markdown, tabs and shell, following loops, functions, traps, defaults and branches, putting a variable's options or arguments in its place, capturing ids, telling which steps may fail, and telling commands from output have no proofs. Besides examples, there are these generated tests:
 - **Options** (src/options.tests). A command is written with known mistakes for a generated tool, and has to give exactly those findings.
-- **Options in variables** (src/templates.tests). Some of those commands' words are moved into variables that differ between tabs, and have to give the same findings.
+- **Options and arguments in variables** (src/templates.tests). Some of those commands' words are moved into variables that differ between tabs, and have to give the same findings.
 - **Places** (src/columns.tests). Those commands are spread over lines in scripts and sessions, POSIX and PowerShell, and each finding has to be at its word.
 - **Surroundings** (src/frames.tests). They're also put in loops, functions and wrappers, where they have to give the same findings, in code that never runs, where only those about resources go, and in arrays, where they have to give none.
 - **Fallbacks** (src/fallbacks.tests). In chains of `||`, a step has to be reported unless its fallback lets the reader carry on.
@@ -173,4 +174,4 @@ Reading Markdown, tabs and shell, following loops, functions, traps, defaults an
 
 Checked at run time: findings are in order and inside the text when their lines are counted, and a path has a reader when its tabs are named.
 
-Paths aren't listed one by one, so a thousand tutorials with 40 groups of tabs each take about a second. Three kinds of tutorial are still slow. If a single name or list of options is built up in many unrelated groups, each makes the work about four times as long, and ten take one to three seconds. If one command has many variables whose options differ in unrelated groups, each doubles it, and fourteen take a second. If one resource is changed in many unrelated nested groups, each doubles it, and sixteen take three seconds. Alternatives count as groups of tabs in all three, and a variable that's changed in many nested groups, even a loop's, is as slow as a resource. So is a long chain of statements that each share a condition with the next and have no `else`. Every turn and call is followed, so three nested loops of 100 words take about seven seconds and a gigabyte. A tutorial whose loops or tests depend on an id is followed twice. The work has no limit, so such a tutorial can hang a run, and repeating `A=$A$A` can use up memory.
+Paths aren't listed one by one, so a thousand tutorials with 40 groups of tabs each take about a second. Three kinds of tutorial are still slow. If a single name or list of options is built up in many unrelated groups, each makes the work about four times as long, and ten take one to three seconds. If one command has many variables that differ in unrelated groups, in their options or in how many arguments they make, each doubles it, and fourteen take a second. If one resource is changed in many unrelated nested groups, each doubles it, and sixteen take three seconds. Alternatives count as groups of tabs in all three, and a variable that's changed in many nested groups, even a loop's, is as slow as a resource. So is a long chain of statements that each share a condition with the next and have no `else`. Every turn and call is followed, so three nested loops of 100 words take about seven seconds and a gigabyte. A tutorial whose loops or tests depend on an id is followed twice. The work has no limit, so such a tutorial can hang a run, and repeating `A=$A$A` can use up memory.

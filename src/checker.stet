@@ -103,12 +103,14 @@ fn Checker.run(edit self, execution: Execution, route: [Preference]) {
 }
 
 fn Checker.fill(edit self, execution: Execution, route: [Preference]) {
-  template = Template { words: @program.commands[execution.command].words, slots: execution.slots }
+  template = Template { command: @program.commands[execution.command], slots: execution.slots }
   var runs = List<Case<Run>>()
   for case in template.calls(@tool, @variables, route) {
     var run = Run(case.value)
     @tally.add_run(
-      case.value.findings + run.values.flat_map(value => @check_value(value, case.route))
+      case.value.findings
+        + case.value.surplus.flat_map(surplus => @reject(surplus, case.route))
+        + run.values.flat_map(value => @check_value(value, case.route))
     )
     run.values.retain(value => value.parameter.resource is not none)
     runs.push(Case { route: case.route, value: run })
@@ -118,13 +120,26 @@ fn Checker.fill(edit self, execution: Execution, route: [Preference]) {
   for case in routes.joined(runs, route) { @follow(case.value, execution, case.route) }
 }
 
+// An id has no value to show, so it's called what the command calls it.
+fn Checker.reject(self, surplus: usage.Surplus, route: [Preference]) -> List<Finding> {
+  texts = @variables.expand(surplus.word, route).map(case => {
+    if case.value.output() is none { case.value.text() } else { surplus.word.text() }
+  })
+
+  Set.of(texts).map(text => surplus.finding(text))
+}
+
 fn Checker.check_value(self, value: usage.Value, route: [Preference]) -> List<Finding> {
   var messages = Set<Text>()
   for case in @variables.expand(value.word, route) {
-    if not case.value.is_literal() { continue }
-    text = case.value.text()
-    items = values.items(value.parameter, value.word, text)
-    messages.extend(items.filter_map(item => values.problem(value.parameter, item)))
+    is_split = values.is_split(value.parameter, value.word)
+    fields: List<shell.Word> = if is_split { case.value.split() } else { [case.value] }
+    for field in fields {
+      if not field.is_literal() { continue }
+      text = field.text()
+      items = values.items(value.parameter, field, text)
+      messages.extend(items.filter_map(item => values.problem(value.parameter, item)))
+    }
   }
 
   messages.map(message => Finding { at: value.word.at, code: :invalid_value, message })
@@ -139,7 +154,7 @@ fn Checker.follow(edit self, run: Run, execution: Execution, route: [Preference]
     variables: @variables,
     selections: @selections,
     ids: @ids,
-    follows_ids: command.follows_ids,
+    follows_ids: command.dialect is :posix,
   }
 
   for mention in scope.steps(route) {

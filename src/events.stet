@@ -1,10 +1,10 @@
 // What happens as a tutorial is followed, and which of it later steps depend on.
 import ./description { Tool }
-import ./program { Program, Run }
+import ./program { Program }
 import ./routes { Readers }
 import ./shell
 import ./statements { positionals }
-import ./templates { Template }
+import ./templates { Slot, Template }
 import ./variables { Change, Variables }
 
 pub data Event { readers: Frozen<Readers>, effect: Effect }
@@ -12,18 +12,18 @@ pub data Event { readers: Frozen<Readers>, effect: Effect }
 pub type Effect = change(Change) | run(Execution)
 
 // One run of one of the program's commands. If it has `slots`, it can't be checked until their
-// values are known, and `inputs` are the variables that its checked values turn out to have. A
+// values are known, and `inputs` are the variables that it then turns out to depend on. A
 // trial only checks a command that never runs.
 pub data Execution {
   command: Size,
   may_fail: Bool,
   is_trial: Bool,
-  slots: List<Size>,
+  slots: List<Slot>,
   inputs: List<Text> = [],
 }
 
-// Which of a template's words are checked values is only known once it's filled. So this fills each
-// one, following just the assignments that its slots need.
+// Which of a template's words matter is only known once its early slots are filled. So this fills
+// them, following just the assignments that they need.
 pub fn with_inputs(tool: Tool, program: Program, take events: List<Event>) -> List<Event> {
   if not events.any(event => event.effect is :run(execution) and not execution.slots.is_empty()) {
     return events
@@ -35,14 +35,9 @@ pub fn with_inputs(tool: Tool, program: Program, take events: List<Event>) -> Li
     match edit event.effect {
       :change(change) => if not is_idle[index] { variables.apply(change, event.readers) }
       :run(execution) => if not execution.slots.is_empty() {
-        template = Template {
-          words: program.commands[execution.command].words,
-          slots: execution.slots,
-        }
-
-        cases = event.readers.flat_map(route => template.calls(tool, variables, route))
-        execution.inputs =
-          cases.flat_map(case => Run(case.value).values).flat_map(value => variables_in(value.word))
+        template = Template { command: program.commands[execution.command], slots: execution.slots }
+        words = event.readers.flat_map(route => template.inputs(tool, variables, route))
+        execution.inputs = words.flat_map(variables_in)
       }
     }
   }
@@ -70,7 +65,10 @@ fn find_idle(program: Program, events: [Event], slots_only: Bool) -> List<Bool> 
     match event.effect {
       :run(execution) => {
         command = program.commands[execution.command]
-        for slot in execution.slots { needed.extend(variables_in(command.words[slot])) }
+        for slot in execution.slots {
+          if slot.is_early { needed.extend(variables_in(command.words[slot.index])) }
+        }
+
         needed.extend(execution.inputs)
         if execution.slots.is_empty() and not slots_only {
           for value in command.run.values { needed.extend(variables_in(value.word)) }

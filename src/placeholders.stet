@@ -27,6 +27,8 @@ pub fn is_synopsis(text: Str) -> Bool {
   is_bracketed and (inner.starts_with("-") or is_options)
 }
 
+pub fn is_gap(text: Str) -> Bool { is_omission(text) or is_synopsis(text) }
+
 const synopsis_marks = ascii_set("<>[]\{}(),.=| ")
 
 // Returns the options that are named in a word such as [--a=X | --b]. A lone - and a negative

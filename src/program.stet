@@ -2,9 +2,9 @@
 import ./comparisons { Comparison }
 import ./findings { Finding }
 import ./loops { Item }
-import ./shell { Word }
+import ./shell { Dialect, Word }
 import ./statements { Assignment, Call, positionals }
-import ./usage { Value }
+import ./usage { Seating, Value }
 
 pub data Program {
   blocks: List<Block> = [],
@@ -63,16 +63,16 @@ pub fn Run.new(take call: usage.Call) -> Run {
   Run { values, is_step: call.is_step }
 }
 
-// A run of the tool, read as it's written. Its `words` are only kept if a variable among them could
-// hold options.
+// A run of the tool, read as it's written. Its `words` are only kept if they have variables.
 pub data Invocation {
   run: Run,
   findings: List<Finding> = [],
   may_fail: Bool = false,
   words: List<Word> = [],
   leaf_at: Size? = none,
+  seating: Seating = Seating {},
   is_captured: Bool = false,  // A variable is assigned its output.
-  follows_ids: Bool = true,
+  dialect: Dialect = :posix,
 }
 
 pub fn Program.add_command(edit self, take command: Invocation) {

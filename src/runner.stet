@@ -5,11 +5,12 @@ import ./events { Effect, Event, Execution }
 import ./functions { Functions, by_span, no_spans }
 import ./loops { Listed }
 import ./program { Branch, Loop, Program, Span, Trap }
+import ./prospects { Prospects }
 import ./routes { Case, Readers, Route, Varying }
 import ./shell { Output, Word }
 import ./statements { Assignment, Call }
 import ./tabs { Layout }
-import ./templates { Prospects }
+import ./templates
 import ./variables { Change, Variables }
 
 type Runner {
@@ -177,7 +178,7 @@ fn Runner.add(edit self, take effect: Effect, context: Context) {
 
 fn Runner.run(edit self, command: Size, context: Context, is_trial: Bool = false) {
   written = @program.commands[command]
-  slots = @prospects.slots(written.words, written.leaf_at)
+  slots = templates.slots(written, @prospects)
   may_fail = written.may_fail or context.may_fail
   @add(:run(Execution { command, slots, may_fail, is_trial }), context)
 }

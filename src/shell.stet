@@ -21,6 +21,8 @@ pub data Word {
   pieces: List<Piece>,
   starts_quoted: Bool = false,
   is_empty_variable: Bool = false,   // It's known to be one, so a shell would drop it.
+  is_one_argument: Bool = false,     // It has variables, which are known to come to just that.
+  has_quotes: Bool = false,          // Or escapes.
   has_bare_expansion: Bool = false,  // A variable or a substitution is outside its quotes.
   has_bare_mark: Bool = false,       // So is a wildcard or a bracket.
   places: Box<List<Place>>? = none,  // After `trap`, where each character is written.
@@ -92,6 +94,8 @@ pub fn Word.text(self) -> Text {
 pub fn Word.is_literal(self) -> Bool { @pieces.all(piece => piece is :literal(_)) }
 
 pub fn Word.is_variable(self) -> Bool { @pieces is [piece] and piece.is_variable() }
+
+pub fn Word.has_variables(self) -> Bool { @pieces.any(piece => piece.is_variable()) }
 
 pub fn Word.output(self) -> read Output? {
   if @pieces is [:output(output)] { output.value } else { none }
@@ -791,6 +795,7 @@ fn Reader.read_word(edit self, closer: Closer, needs_places: Bool = false) -> Wo
         // A word goes on across a proper continuation. Any other is left to be reported.
         if @rest.text.size == 1 and @next_line() { continue }
         if @is_at_continuation() { break }
+        word.has_quotes = true
         @skip(1)
         @move_char_to(edit word)
       }
@@ -818,6 +823,7 @@ fn Reader.read_quoted(edit self, edit word: Word, quote: u8, has_escapes: Bool) 
   opened_at = @rest.at
   first_row = @row
   expands = quote == '"'
+  word.has_quotes = true
   @skip(1)
   loop {
     word.note_place(@rest.at)

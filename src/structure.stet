@@ -9,7 +9,6 @@ import ./loops
 import ./program { Branch, Function, Invocation, Loop, Program, Run, Span, Trap }
 import ./shell { Command, Joint, Output, Word }
 import ./statements { Assignment, Call, Statement }
-import ./templates
 import ./traps
 import ./usage
 
@@ -303,14 +302,15 @@ fn Builder.add_local(edit self, word: Word, rest: Rest) {
 fn Builder.add_run(edit self, run: statements.Run, command: Command) {
   @findings.extend(command.slips)
   var call = usage.check(@tool, run.words)
-  may_have_slots = command.dialect is :posix and run.words.any(templates.may_be_slot)
+  has_variables = run.words.any(word => word.has_variables())
   @indexes[command.words[0].at] = @program.commands.size
   @program.add_command(Invocation {
     findings: replace(edit call.findings, []),
     may_fail: run.may_fail,
-    words: if may_have_slots { copy run.words } else { [] },
+    words: if has_variables { copy run.words } else { [] },
     leaf_at: call.leaf_at,
-    follows_ids: command.dialect is :posix,
+    seating: replace(edit call.seating, usage.Seating {}),
+    dialect: command.dialect,
     run: Run(call),
   })
 }

@@ -8,21 +8,21 @@ import ./options { draw_command }
 import ./testing { group, pick, script }
 
 // What stands in the command, and the words that each of two readers gets for it.
-type Slot { written: Text, words: [List<Text>; 2] }
+type DrawnSlot { written: Text, words: [List<Text>; 2] }
 
 fn is_subcommand(word: Str) -> Bool { word.starts_with("sub") or word.starts_with("alias") }
 
 // The second reader lacks some of the first one's words.
-fn draw_slots(edit rng: Rng, words: [Text]) -> List<Slot> {
-  var slots = List<Slot>(), next = 0
+fn draw_slots(edit rng: Rng, words: [Text]) -> List<DrawnSlot> {
+  var slots = List<DrawnSlot>(), next = 0
   while words.get(next) is some(word) {
     name = pick(edit rng, ["$V{slots.size}", "$\{V{slots.size}}"])
     if word.starts_with("-") and rng.chance(0.5) {
       held = copy words[next..].first_items(rng.between(1, 5))
-      slots.push(Slot { written: name, words: [held, copy held[..rng.between(1, held.size)]] })
+      slots.push(DrawnSlot { written: name, words: [held, copy held[..rng.between(1, held.size)]] })
       next += held.size
     } else {
-      slots.push(Slot { written: word, words: [[word], [word]] })
+      slots.push(DrawnSlot { written: word, words: [[word], [word]] })
       next += 1
     }
 
@@ -32,7 +32,7 @@ fn draw_slots(edit rng: Rng, words: [Text]) -> List<Slot> {
       and (next == 1 or is_subcommand(word))
       and slots.all(slot => slot.words[0] == slot.words[1])
     if is_due and rng.chance(0.5) {
-      slots.push(Slot { written: "$V{slots.size}", words: [[], []] })
+      slots.push(DrawnSlot { written: "$V{slots.size}", words: [[], []] })
     }
   }
 
@@ -40,18 +40,18 @@ fn draw_slots(edit rng: Rng, words: [Text]) -> List<Slot> {
 }
 
 // Each variable stands where an argument would, and the second reader has other words in it.
-fn draw_argument_slots(edit rng: Rng, words: [options.Word]) -> List<Slot> {
-  var slots = List<Slot>(), next = 0
+fn draw_argument_slots(edit rng: Rng, words: [options.Word]) -> List<DrawnSlot> {
+  var slots = List<DrawnSlot>(), next = 0
   while words.get(next) is some(word) {
     name = pick(edit rng, ["$V{slots.size}", "$\{V{slots.size}}", "$\{V{slots.size}:-}"])
     held = words[next..].first_items(rng.between(1, 4)).map(later => copy later.text)
     slot = match (if word.is_operand { rng.below(6) } else { 0 }) {
-      0 => Slot { written: word.text, words: [[word.text], [word.text]] }
-      1 => Slot { written: name, words: [[], pick<List<Text>>(edit rng, [[], ["-v"], ["x"]])] }
-      2 => Slot { written: name, words: [[word.text], ["x"]] }
-      3 => Slot { written: "\"{name}\"", words: [[word.text], [pick(edit rng, ["x", "-v"])]] }
-      4 => Slot { written: "$\{NONE:-}{name}", words: [held, held] }
-      else => Slot { written: name, words: [held, ["x"] + held[1..]] }
+      0 => DrawnSlot { written: word.text, words: [[word.text], [word.text]] }
+      1 => DrawnSlot { written: name, words: [[], pick<List<Text>>(edit rng, [[], ["-v"], ["x"]])] }
+      2 => DrawnSlot { written: name, words: [[word.text], ["x"]] }
+      3 => DrawnSlot { written: "\"{name}\"", words: [[word.text], [pick(edit rng, ["x", "-v"])]] }
+      4 => DrawnSlot { written: "$\{NONE:-}{name}", words: [held, held] }
+      else => DrawnSlot { written: name, words: [held, ["x"] + held[1..]] }
     }
 
     next += slot.words[0].size
@@ -71,7 +71,7 @@ const assignments: List<Text> = [
   `A=" "; ~="${A}_"`,
 ]
 
-fn assign(edit rng: Rng, slots: [Slot], reader: Size) -> Text {
+fn assign(edit rng: Rng, slots: [DrawnSlot], reader: Size) -> Text {
   var lines = List<Text>()
   for index, slot in slots {
     if slot.words[reader] == [slot.written] { continue }

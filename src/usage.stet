@@ -14,7 +14,29 @@ pub data Call {
   is_step: Bool,
   has_subcommand: Bool,
   leaf_at: Size?,  // The word after which no subcommand is due, if it gets that far.
+  seating: Seating,
   findings: List<Finding>,
+  surplus: List<Surplus>,  // Those whose findings have to wait for their variables' values.
+}
+
+// Which words were read where an argument would be, and how much room there is for them.
+pub data Seating {
+  indexes: List<Size> = [],
+  is_crowded: Bool = false,  // There are more of them than arguments.
+  // From this position on they all go to the last argument, and their number doesn't matter.
+  rest: Int? = none,
+  is_rest_checked: Bool = false,
+}
+
+// A word for which the command has no argument.
+pub data Surplus { command: Text, word: Word }
+
+pub fn Surplus.finding(self, value: Str) -> Finding {
+  Finding {
+    at: @word.at,
+    code: :unexpected,
+    message: "{@command} doesn't expect the argument {value}",
+  }
 }
 
 // A word that follows an unknown option is doubtful, because it may be that option's value.
@@ -35,8 +57,10 @@ type Parser {
   may_lack_subcommand: Bool = false,  // There's been such an omission since the last subcommand.
   is_synopsis: Bool = false,
   operands: List<Operand> = [],
+  seating: Seating = Seating {},
   values: List<Value> = [],
   findings: List<Finding> = [],
+  surplus: List<Surplus> = [],
 }
   // Every place that it holds is the start of one of the command's words.
   claim is_at_word(@words, @name_at)
@@ -131,7 +155,15 @@ pub fn check(tool: Tool, words: [Word]) -> Call {
     is_understood and not parser.is_synopsis and parser.given.all(given => given.means is none)
   has_subcommand = parser.name != tool.name
   leaf_at: Size? = if parser.subcommands.is_empty() { parser.name_at } else { none }
-  Call { values: parser.values, is_step, has_subcommand, leaf_at, findings: parser.findings }
+  Call {
+    values: parser.values,
+    is_step,
+    has_subcommand,
+    leaf_at,
+    seating: parser.seating,
+    findings: parser.findings,
+    surplus: parser.surplus,
+  }
 }
 
 fn Parser.report(edit self, at: Size, code: Code, take message: Text) {
@@ -145,7 +177,7 @@ fn suggestion(guess: Text?) -> Text {
 }
 
 // A lone - and a negative number are values.
-fn looks_like_option(word: Word) -> Bool {
+pub fn looks_like_option(word: Word) -> Bool {
   word.head().starts_with("-") and word.head().get(1) is some(second) and not second.is_digit()
 }
 
@@ -196,10 +228,12 @@ fn Parser.read_words(edit self) -> Bool {
       is_doubtful = not word.text().has('=')
     } else if takes_options and (looks_like_option(word) or @find_option(word.text()) is not none) {
       is_doubtful = not @read_option(word) and not word.head().has('=')
-    } else if @subcommands.is_empty() {
-      @operands.push(Operand { word, is_doubtful: follows_unknown })
     } else if word.is_empty_variable {
       is_doubtful = follows_unknown
+      if @subcommands.is_empty() { @seating.indexes.push(@next - 1) }
+    } else if @subcommands.is_empty() {
+      @operands.push(Operand { word, is_doubtful: follows_unknown })
+      @seating.indexes.push(@next - 1)
     } else if not @enter(word) and not follows_unknown {
       if is_placeholder(word) or @may_lack_subcommand { return false }
       guess = typos.nearest(word.text(), @subcommands.keys())
@@ -390,20 +424,34 @@ fn Parser.take_value(edit self, option: read Parameter) -> Bool {
 
 // Gives the operands to the arguments, and reports what's missing or left over.
 fn Parser.finish(edit self) {
+  if @arguments.last() is some(last)
+      and last.takes is :many
+      and last.deprecated is none
+      and not @operands.any(operand => operand.is_doubtful) {
+    @seating.rest = @arguments.size - 1
+    @seating.is_rest_checked = last.describes_value()
+  }
+
   @drop_doubtful_operands()
+  @seating.is_crowded =
+    not @operands.is_empty() and argument_at(@arguments, @operands.size - 1) is none
   @drop_spare_variables()
   var filled: Size = 0
   for operand in replace(edit @operands, []) {
     if argument_at(@arguments, filled) is some(argument) {
       @report_if_deprecated(operand.word.at, argument.name, argument.deprecated)
-      @values.push(Value { parameter: argument, word: operand.word })
+
+      // Readers who differ only in what's known of the word have the same value.
+      word = Word { ..operand.word, is_one_argument: false }
+      @values.push(Value { parameter: argument, word })
       filled += 1
     } else if not @has_unknown_option {
-      @report(
-        operand.word.at,
-        :unexpected,
-        "{@name} doesn't expect the argument {operand.word.text()}",
-      )
+      surplus = Surplus { command: @name, word: operand.word }
+      if operand.word.is_one_argument {
+        @surplus.push(surplus)
+      } else {
+        @findings.push(surplus.finding(operand.word.text()))
+      }
     }
   }
 
@@ -422,11 +470,16 @@ fn Parser.drop_doubtful_operands(edit self) {
   })
 }
 
-// A variable for which there's no argument is taken to hold options, as $FLAGS would.
+// Whether it's one variable or substitution, which may come to any number of words.
+pub fn is_unknown(word: Word) -> Bool {
+  not word.is_one_argument and word.pieces is [piece] and piece is not (:literal(_) | :output(_))
+}
+
+// An unknown word for which there's no argument is taken to hold options, as $FLAGS would.
 fn Parser.drop_spare_variables(edit self) {
   for index in reverse 0..@operands.size {
     if argument_at(@arguments, @operands.size - 1) is not none { return }
-    if @operands[index].word.pieces is [piece] and piece is not :literal(_) {
+    if is_unknown(@operands[index].word) {
       _ = @operands.remove(index)
       @is_abridged = true
     }
@@ -445,9 +498,10 @@ fn Parser.needs(self, filled: Size) -> List<Text> {
     return if @name.has(' ') { ["a subcommand"] } else { [] }
   }
 
+  excused = @seating.indexes.count(index => @words[index].is_empty_variable)
   var needs = List<Text>()
   for index, argument in @arguments {
-    if argument.required and index >= filled { needs.push(argument.name) }
+    if argument.required and index >= filled + excused { needs.push(argument.name) }
   }
 
   for option in @options {

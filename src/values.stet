@@ -4,19 +4,23 @@ import ./placeholders
 import ./shell { Word }
 import ./typos
 
+// Whether each word of the variable is one of the parameter's values.
+pub fn is_split(parameter: Parameter, word: Word) -> Bool {
+  parameter.takes is :many and not word.starts_quoted and word.is_variable()
+}
+
 // Splits what `word` came to, if it's declared to be a list or a shell would make it several words.
 pub fn items(parameter: Parameter, word: Word, value: Str) -> List<Str> {
   from value
 
-  if parameter.takes is :many and not word.starts_quoted and word.is_variable() {
-    return placeholders.split(value, [" ", "\t", "\n"]).filter(item => not item.is_empty())
-  }
-
-  if parameter.separator is some(separator) {
-    placeholders.split(value, [separator])
+  fields: List<Str> = if is_split(parameter, word) {
+    placeholders.split(value, [" ", "\t", "\n"]).filter(field => not field.is_empty())
   } else {
     [value]
   }
+
+  separator = parameter.separator else return fields
+  fields.flat_map(field => placeholders.split(field, [separator]))
 }
 
 // Says what's wrong with one item of a value, if anything is.

@@ -145,12 +145,13 @@ test "a placeholder among a variable's options stays whole, and an unknown part 
     == ["3:19: cloud vm create has no option --x [unknown-option]"]
 }
 
-test "only an unquoted variable whose first word is an option is split" {
+test "some values aren't read in their variable's place" {
   block = each(
     `sh|F="--x y"|cloud login "$F"`,
-    `sh|F="y --x"|cloud login $F`,
-    `sh|F="$G --x"|cloud login $F`,
-    `sh|F="-q --x"|cloud bucket copy a b$F`,
+    `sh|F="y --x"|cloud vm create a --dry-run --label $F`,
+    `sh|F=...|cloud login $F`,
+    `sh|F="[OPTIONS]"|cloud login $F`,
+    `pwsh|$F = @("--x", "y")|cloud login $F`,
     `sh|F=(--x y)|cloud login $F ${F[@]} "${F[@]}"`,
     `pwsh|$F = "--x y"|cloud login $F`,
     `console|PS> $F = "--x y"|PS> $a = cloud login $F`,
@@ -158,7 +159,7 @@ test "only an unquoted variable whose first word is an option is split" {
   expect findings_in("```{block.replace("|", "\n")}\n```") == []
 }
 
-test "an empty variable is only dropped where a subcommand is due" {
+test "an empty variable is dropped where a subcommand is due" {
   expect findings_in(script("E=\ncloud $E vm $E list --x\ncloud vm $E")) == [
     "3:21: cloud vm list has no option --x [unknown-option]",
     "4:7: cloud vm needs a subcommand [missing]",
@@ -268,4 +269,47 @@ test "a variable can be empty for one reader, and an option for another" {
     """)
   expect findings_in(source) == [`17:23: vm "web" was deleted on line 16 [already-deleted]`]
   expect command_count(source) == 3
+}
+
+fn messages(info: Str, commands: Str) -> List<Text> {
+  findings_in("```{info}\n{commands}\n```")
+    .map(finding => copy finding[finding.find_or_end(' ')..])
+    .sorted()
+}
+
+test "among the arguments, a variable is its value written out" {
+  (info, commands, written_out) = each(
+    ("sh", `F="y --x"; cloud login $F`, "cloud login y --x"),
+    ("sh", `F="$G --x"; cloud login $F`, "cloud login $G --x"),
+    ("sh", `F="-q --x"; cloud bucket copy a b$F`, "cloud bucket copy a b-q --x"),
+    ("sh", `D="a b"; cloud bucket copy $U/"$D" c\ $U`, `cloud bucket copy "$U/a b" "c $U"`),
+    ("sh", `R=10/8; cloud network create n "$R"`, "cloud network create n 10/8"),
+    ("sh", `E=; cloud network create n $E`, "cloud network create n"),
+    ("sh", `E=; cloud vm create "$E" web`, `cloud vm create "" web`),
+    ("sh", `E= V=web; cloud vm ssh $E $V uptime`, "cloud vm ssh web uptime"),
+    ("sh", `A="web -g" G=g; cloud vm ssh $A $G`, "cloud vm ssh web -g g"),
+    ("sh", `V=web-$RANDOM; cloud vm create $V small`, "cloud vm create web-$RANDOM small"),
+    ("sh", `F=$(flags); cloud vm create $F web`, "cloud vm create $(flags) web"),
+    ("sh", `f() { cloud vm create $2 "$1"; }; f web`, "cloud vm create web"),
+    ("sh", `V=web; trap "cloud vm start $V now" EXIT`, "cloud vm start web now"),
+    ("sh", `V=web; f() { cloud vm start $V now; }`, "cloud vm start web now --dry-run"),
+    ("pwsh", `$v = "a b"; $e = ""; cloud vm create $e $V small`, "cloud vm create 'a b' small"),
+  )
+  expect messages(info, commands) == messages(info, written_out)
+}
+
+test "a surplus id is called by its variable" {
+  expect findings_in(script("G=$(cloud group create g)\ncloud group use g $G"))
+    == ["3:19: cloud group use doesn't expect the argument $G [unexpected]"]
+}
+
+test "arguments that differ between tabs don't multiply the paths, or name needless tabs" {
+  (value, command, count) = each(("", "cloud vm delete -g g", 1), ("<y>", "cloud vm list -g g", 81))
+  groups = List.filled_by(40, n => group([
+    ("a{n}", script("V{n}=<x{n}>")),
+    ("b{n}", script("V{n}={value}")),
+  ]))
+  words = List.filled_by(40, n => " $V{n}")
+  findings = findings_in(groups.join("") + script(command + words.join("")))
+  expect findings.size == count and findings.all(finding => not finding.contains("tabs:"))
 }
