@@ -1,5 +1,6 @@
 // Substitutions that take more than one line.
-import ./testing { command_count, findings_in, script }
+import random
+import ./testing { command_count, findings_in, pick, script }
 
 test "a resource or its container can be named by a wrapped substitution" {
   source = script("""
@@ -15,4 +16,73 @@ test "a resource or its container can be named by a wrapped substitution" {
   expect findings_in(source)
     == [`4:17: vm "web-$(date +%s | cut -c 5-)" is billable, and is never deleted [left-behind]`]
   expect command_count(source) == 4
+}
+
+// A ~ is a space where a line can be continued, and at a ^ it can also just be broken.
+const names: List<Text> = [
+  "$(date~+%s~|^cut~-c~5-)",
+  "web-$(^whoami^)-1",
+  "\"$(echo~\"$(id~-u)\"~&&^echo~é)\"",
+  "$(cloud~vm~list~--x)",
+]
+
+const posix_names: List<Text> = [
+  "`date~|^cksum`",
+  "n$((1~+^2))",
+  `${U:-web-$(date~|^cksum)}`,
+  `"${U:-${W:-$(cloud~vm~list~--x~|^head)}}"`,
+  `${U:=$(date~|^cksum)}`,
+]
+
+// A _ stands for the name.
+const frames: List<Text> = [
+  "cloud vm create _",
+  "cloud vm create _; cloud vm delete _; cloud vm start _",
+  "cloud group create _; cloud vm create a -g _; cloud group delete _; cloud vm start a -g _",
+  "cloud bucket create _; cloud bucket delete _; cloud bucket copy bucket://_/a b",
+]
+
+const posix_frames: List<Text> = [
+  `N=_; cloud vm create "a-$N"; N=_; cloud vm create $N`,
+  `f() { cloud vm create "$1"; }; f _`,
+  `ID=$(cloud~vm~create~_); cloud bucket create "logs-$ID"`,
+  "for n in $(seq~1~2); do cloud vm create $n-_; done",
+  "cloud vm create _; trap 'cloud vm delete _' EXIT",
+]
+
+table Setting | start: Str    | margin: Str | escape: Str {
+  script      | "sh\n"        | ""          | "\\"
+  session     | "console\n$ " | "> "        | "\\"
+  powershell  | "pwsh\n"      | ""          | "`"
+}
+
+fn Setting.messages(self, commands: Str) -> List<Text> {
+  output = if self is :session { "" } else { "# Output:\n" }
+  findings_in("```{@start}{commands}\n{output}cloud is ready}\n```")
+    .map(finding => copy finding[finding.find_or_end(' ')..])
+}
+
+test "wrapping a substitution changes only where findings point" (seed: u64) {
+  var rng = random.new(seed)
+  setting = each(Setting.all)
+  is_posix = setting is not :powershell
+  name = pick(edit rng, if is_posix { names + posix_names } else { copy names })
+  commands =
+    pick(edit rng, if is_posix { frames + posix_frames } else { copy frames }).replace("_", name)
+
+  var wrapped = ""
+  for char in commands.chars {
+    if char is not ('~' | '^') {
+      wrapped.push_char(char)
+    } else if rng.chance(0.5) {
+      wrapped.add(" ")
+    } else {
+      ends: List<Text> = [" {setting.escape}", " \t{setting.escape}", "", " ", "\n{setting.margin}"]
+      end = pick(edit rng, ends[..if char == '^' { 5 } else { 2 }])
+      wrapped.add("{end}\n{setting.margin}{pick(edit rng, ["", "  ", "\t"])}")
+    }
+  }
+
+  joined = commands.replace("~", " ").replace("^", " ")
+  expect [wrapped] + setting.messages(wrapped) == [wrapped] + setting.messages(joined)
 }
