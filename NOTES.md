@@ -26,7 +26,7 @@ These are the answers that the program gives where SPEC.md and the owner are sil
 15. Every mix of tabs and alternatives that a reader can take is checked, and no finding about a resource comes from any other.
 16. A resource that's deleted by its captured id isn't reported as left behind.
 17. Following ids changes neither the answers nor the speed of a tutorial that captures none.
-18. Putting an argument in an assigned variable changes only where findings point.
+18. Putting an argument in an assigned variable, or wrapping a `$(…)`, changes only where findings point.
 
 ## Other rules that a user would notice
 Files

@@ -62,6 +62,7 @@ An **option or argument** has a `name`, and any of these:
 - **Placeholders** are `<name>`, `{name}`, `{{ name }}`, `[NAME]`, `YOUR_NAME`, `...` and variables whose values aren't known. They're accepted as any value. A line with `[OPTIONS]` or `[--size SIZE]` is a synopsis, whose option names are checked but which isn't a step.
 - **Variables** that the tutorial assigns are replaced in the values of options and arguments. Outside PowerShell, an unquoted `$FLAGS` whose first word begins with `-` is split at blanks and read in its place, with each reader's own value. Findings about those words point to the `$`. An empty variable where a subcommand is due is no word. An array, or a variable that holds a subcommand or the tool's name, isn't looked into.
 - **Among the arguments,** an assigned variable counts as its value written out, for each reader, and a captured id as one argument. So after `VM=web`, `cloud vm create "$VM" small` has an argument too many. Outside PowerShell, the value is split at blanks if its word has no quotes or escapes. An unquoted empty variable is no word, though it excuses one missing argument. A variable that was never assigned, or that holds only something unknown such as `$(pick)`, is an argument if there's room for it, and is otherwise taken to hold options.
+- **A wrapped `$(…)`** names the same resource as it would on one line. A line break, with its continuing backslash and the blanks around it, counts as one space. Other spacing and any comments inside it are part of the name.
 - **A step may fail,** and so isn't out of order, after `!`, in the condition of an `if` or a `while`, or before `||`. But it has to succeed if the `||` is followed by `exit`, `return` or `throw`, alone or last in braces, other than `exit 0` and `return 0`.
 
 Prose can mislead. After "Create the machine (the output will show its address):", a block of real commands is taken for output, and isn't checked. So when only the prose makes a block output, and the block runs the tool with one of its subcommands, a line on standard error points to the first such command:
@@ -163,6 +164,7 @@ The proofs about resources begin once it's known which resources a command names
 Reading Markdown, tabs and shell, following loops, functions, traps, defaults and branches, putting a variable's options or arguments in its place, capturing ids, telling which steps may fail, and telling commands from output have no proofs. Besides examples, there are these generated tests:
 - **Options** (src/options.tests). A command is written with known mistakes for a generated tool, and has to give exactly those findings.
 - **Options and arguments in variables** (src/templates.tests). Some of those commands' words are moved into variables that differ between tabs, and have to give the same findings.
+- **Wrapped substitutions** (src/wrapping.tests). Names that hold one are wrapped at random, and have to give the findings of the joined lines.
 - **Places** (src/columns.tests). Those commands are spread over lines in scripts and sessions, POSIX and PowerShell, and each finding has to be at its word.
 - **Surroundings** (src/frames.tests). They're also put in loops, functions and wrappers, where they have to give the same findings, in code that never runs, where only those about resources go, and in arrays, where they have to give none.
 - **Fallbacks** (src/fallbacks.tests). In chains of `||`, a step has to be reported unless its fallback lets the reader carry on.

@@ -854,9 +854,7 @@ fn Reader.read_quoted(edit self, edit word: Word, quote: u8, has_escapes: Bool) 
 
 // Reads what begins with $, a backtick or a parenthesis.
 fn Reader.read_expansion(edit self, edit word: Word, is_quoted: Bool = false) {
-  if @dialect is :posix and default_at(@rest, is_quoted) is some((default, commands)) {
-    if not commands.is_empty() { @add_default_commands(default.name, commands) }
-    @skip(default.written.size)
+  if @dialect is :posix and @read_default(is_quoted) is some(default) {
     return word.pieces.push(:defaulted(Frozen.of(default)))
   }
 
@@ -880,8 +878,12 @@ fn Reader.read_expansion(edit self, edit word: Word, is_quoted: Bool = false) {
     @read_nested(:backtick, start.at)
   } else if @eat("$\{") {
     (inner, after) = @rest.text.cut('}')
-    if after is none { fail Unclosed { at: start.at, what: "brace" } }
-    @skip(inner.size + 1)
+    if after is not none {
+      @skip(inner.size + 1)
+    } else if @dialect is not :posix or @read_to_brace(0, is_quoted) is none {
+      fail Unclosed { at: start.at, what: "brace" }
+    }
+
     name = inner[@scope_size(inner)..]
     if is_name(name) { return word.pieces.push(:variable(name)) }
     if inner.starts_with("\{") { _ = @eat("}") }
@@ -896,23 +898,65 @@ fn Reader.read_expansion(edit self, edit word: Word, is_quoted: Bool = false) {
     if name != "RANDOM" { return word.pieces.push(:variable(name)) }
   }
 
-  written: Text = if row == @row { start.text[..@rest.at - start.at] } else { "{start.text}…" }
-  word.pieces.push(:computed(written))
+  word.pieces.push(:computed(@written_since(start, row)))
 }
 
-// Returns the ${name:-fallback} that `line` begins with, and the commands in its fallback.
-fn default_at(line: Line, is_quoted: Bool) -> (Default, List<Command>)? {
-  inner = try line.text.strip_prefix("$\{")
+// Returns what's been read since `start`, which is in the line at `row`, as if it were one line.
+fn Reader.written_since(self, start: Line, row: Size) -> Text {
+  if row == @row { return start.text[..@rest.at - start.at] }
+  last = @lines[@row]
+  var parts =
+    ([start] + @lines[row + 1..@row]).map(line => without_continuation(line.text, @dialect))
+  parts.push(last.text[..@rest.at - last.at].trim_start())
+  parts.filter(part => not part.is_empty()).join(" ")
+}
+
+fn without_continuation(line: Str, dialect: Dialect) -> Str {
+  text = line.trim()
+  escapes = text.size - 1 - (text.bytes.find_last_where(byte => byte != dialect.escape) else -1)
+  text[..text.size - escapes % 2].trim_end()
+}
+
+// Reads a ${name:-fallback}, if one comes next.
+fn Reader.read_default(edit self, is_quoted: Bool) -> Default? {
+  (start, row) = (@rest, @row)
+  inner = try start.text.strip_prefix("$\{")
   name = inner[..inner.bytes.skip(0, name_bytes)]
   if name.is_empty() or not inner[name.size..].starts_with(":-") { return none }
-  size = 1 + matched_size(line.text[1..], '{', '}')
-  if size == 1 { return none }
+  (fallback, commands) = try @read_to_brace("$\{:-".size + name.size, is_quoted)
+  if not commands.is_empty() { @add_default_commands(name, commands) }
+  Default { name, fallback, written: @written_since(start, row) }
+}
 
-  rest = Line { at: line.at, text: line.text[..size - 1] }.after("$\{:-".size + name.size)
-  lines = [rest]
-  var reader = Reader { lines, dialect: :posix, extent: :first_line, rest }
-  fallback = reader.read_fallback(is_quoted) catch _ { return none }
-  (Default { name, fallback, written: line.text[..size] }, reader.commands)
+// Reads the rest of a ${…}, from `offset` on, and returns its pieces and the commands in them. If
+// it can't, it reads nothing.
+fn Reader.read_to_brace(edit self, offset: Size, is_quoted: Bool) -> (List<Piece>, List<Command>)? {
+  lines = try up_to_brace(@rest.after(offset), @lines[@row + 1..])
+  var reader = Reader { lines, dialect: :posix, extent: :first_line, rest: lines[0] }
+  pieces = reader.read_fallback(is_quoted) catch _ { return none }
+
+  // Only a substitution or a quote goes on to another line.
+  if reader.row < lines.size - 1 { return none }
+  for row in reader.text_rows { @text_rows.push(@row + row) }
+  for _ in 0..reader.row { _ = @next_line() }
+  @skip(reader.rest.at + 1 - @rest.at)
+  (pieces, reader.commands)
+}
+
+// Returns the text before the brace that closes one which is open.
+fn up_to_brace(first: Line, later: [Line]) -> List<Line>? {
+  var lines = List<Line>(), line = first, depth = 1
+  loop {
+    for at, byte in line.text.bytes {
+      if byte == '{' { depth += 1 }
+      if byte == '}' { depth -= 1 }
+      if depth == 0 { return lines + [Line { at: line.at, text: line.text[..at] }] }
+      if depth > max_bracket_depth { return none }
+    }
+
+    lines.push(line)
+    line = try later.get(lines.size - 1)
+  }
 }
 
 fn Reader.add_default_commands(edit self, name: Str, commands: [Command]) {

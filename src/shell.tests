@@ -55,7 +55,7 @@ test "a here-document isn't commands" {
 
 test "substitutions are commands too, and run first" {
   expect commands("a \"$(b \"c d\")\" `e`") == ["b,c d", "e", "a,$(b \"c d\"),`e`"]
-  expect commands("a $(\n b\n) c") == ["b", "a,$(…,c"]
+  expect commands("a $(\n b\n) c") == ["b", "a,$( b ),c"]
   expect read_script(lines_of(`x$A${B}'$C'${D:+1}${E:-1}$RANDOM`)).commands[0].words[0].pieces == [
     :literal("x"),
     :variable("A"),

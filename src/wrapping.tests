@@ -56,10 +56,11 @@ table Setting | start: Str    | margin: Str | escape: Str {
   powershell  | "pwsh\n"      | ""          | "`"
 }
 
+// Returns the findings without their places, or the lines that they name.
 fn Setting.messages(self, commands: Str) -> List<Text> {
   output = if self is :session { "" } else { "# Output:\n" }
   findings_in("```{@start}{commands}\n{output}cloud is ready}\n```")
-    .map(finding => copy finding[finding.find_or_end(' ')..])
+    .map(finding => copy finding[finding.find_or_end(' ')..].cut_text(" on line ").0)
 }
 
 test "wrapping a substitution changes only where findings point" (seed: u64) {
@@ -85,4 +86,9 @@ test "wrapping a substitution changes only where findings point" (seed: u64) {
 
   joined = commands.replace("~", " ").replace("^", " ")
   expect [wrapped] + setting.messages(wrapped) == [wrapped] + setting.messages(joined)
+}
+
+test "a brace that's left open isn't closed by one in the output" {
+  expect findings_in("```console\n$ cloud vm start $\{VM{each("", ":-web")}\ncloud is ready}\n```")
+    == ["2:18: this brace is never closed [syntax]"]
 }
