@@ -163,3 +163,17 @@ test "a local variable in a branch is only local for its readers" {
       `15:25: vm "y" is billable, and is never deleted (tabs: B) [left-behind]`,
     ]
 }
+
+test "braces that only follow a failure never run, and are still checked" {
+  source = script("""
+    cloud vm create web
+    cloud vm start web || \{ cloud vm delete web --now; exit 1; }
+    [ -z "$KEY" ] && \{ cloud vm delete web; exit 2; }
+    cloud vm start web
+    """)
+  expect findings_in(source) == [
+    `2:17: vm "web" is billable, and is never deleted [left-behind]`,
+    "3:45: cloud vm delete has no option --now [unknown-option]",
+  ]
+  expect command_count(source) == 5
+}

@@ -165,3 +165,19 @@ test "a step is too early if an earlier line creates what it needs on a later tu
   expect findings_in(script("for n in 1 2; do\ncloud group create g$n\ncloud group use g2\ndone"))
     == [`4:17: group "g2" isn't created until line 3 [out-of-order]`]
 }
+
+test "a loop that returns on success is read once, and one that only gives up isn't" {
+  source = script("""
+    make() \{
+      for i in 1 2 3; do
+        cloud vm create "$1" && return 0
+        sleep 5
+      done
+      return 1
+    }
+    for n in a b; do make $n || exit 1; done
+    cloud vm delete a
+    """)
+  expect findings_in(source) == [`4:21: vm "b" is billable, and is never deleted [left-behind]`]
+  expect command_count(source) == 2
+}
