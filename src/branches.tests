@@ -177,3 +177,41 @@ test "braces that only follow a failure never run, and are still checked" {
   ]
   expect command_count(source) == 5
 }
+
+test "cleanup in braces counts exactly if the same cleanup in an if does" {
+  body = each("_", "undo", "for n in 1; do _; done", "V=db")
+    + "; "
+    + each(
+      "exit 1",
+      "exit",
+      "return $code",
+      "echo no && exit 2",
+      "\{ echo; exit 1; } >&2",
+      "exit 0",
+      "return 0",
+      "exit 1; echo",
+      "y || exit 1",
+      "y || \{ exit 1; }",
+      "(exit 1)",
+      "echo",
+    )
+  braces = each(
+    "x || \{ ~; }",
+    "x && \{ ~; }",
+    "x ||\n\{\n~\n} >&2",
+    "x && y || \{ ~; }",
+    "x || \{ \{ ~; }; }",
+    "A=$(x) || \{ echo $(y); ~; }",
+  )
+  frame = "undo() \{ _; }; V=web; cloud vm create web\n~\ncloud vm start $V"
+  [actual, expected] = [braces, "if x; then ~; fi"].map(statement => {
+    commands = frame.replace("~", statement.replace("~", body)).replace("_", "cloud vm delete web")
+    left_by(commands).map(finding => copy (finding.cut('[').1 else finding))
+  }) else panic("there are two")
+
+  expect actual == expected
+}
+
+test "braces that zsh closes without a semicolon go by their exit code" {
+  expect made_by("x || \{ +a; exit 1 }\nx || \{ +b; exit 0 }") == "b"
+}

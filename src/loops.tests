@@ -181,3 +181,25 @@ test "a loop that returns on success is read once, and one that only gives up is
   expect findings_in(source) == [`4:21: vm "b" is billable, and is never deleted [left-behind]`]
   expect command_count(source) == 2
 }
+
+test "leaving a loop with a success is the same as a break, and failing isn't" {
+  (leaving, same) = each(
+    ("x && return 0", "x && break 9"),
+    ("x && exit 0", "x && break 9"),
+    ("x && return", "x && break 9"),
+    ("x && exit", "x && break 9"),
+    ("x || return '0'", "x || break 9"),
+    ("if x; then exit 0; fi", "if x; then break 9; fi"),
+    ("x && \{ echo; return 0; }", "x && \{ echo; break 9; }"),
+    (each("x || exit 1", "x || return", "x && exit 1", "x && \{ exit; }", "echo exit 0"), "x"),
+  )
+  commands = each(
+    "for n in a b; do _; ~; done",
+    "f() \{ for n in a b; do ~; _; done; }; f",
+    "for n in a b; do for m in c; do _; ~; done; done",
+    "for n in a b; do _; while y; do ~; done; done",
+    "for n in a b; do _; f() \{ ~; }; f; done",
+    "for n in a b; do _; (~); trap \"~\" INT; done; ~",
+  ).replace("_", "cloud vm create $n")
+  expect left_by(commands.replace("~", leaving)) == left_by(commands.replace("~", same))
+}

@@ -81,7 +81,7 @@ fn Writer.enclosed(edit self, take start: Text, setting: Setting, take end: Text
 fn Writer.form(edit self, setting: Setting) -> Form {
   function: Text = pick(edit @rng, ["f", "g"])
   words = List.filled_by(@rng.between(0, 2), _ => @word(setting))
-  match @rng.below(if setting.depth < 4 { 14 } else { 7 }) {
+  match @rng.below(if setting.depth < 4 { 15 } else { 7 }) {
     0 | 1 => {
       (name, is_local) = (pick(edit @rng, ["V", "W"]), setting.is_in_function and @rng.chance(0.5))
       value: Text = if name == "W" and @rng.chance(0.2) { "" } else { @word(setting) }
@@ -110,6 +110,7 @@ fn Writer.form(edit self, setting: Setting) -> Form {
     }
     11 | 12 => @lone_or_pair(setting)
     13 => @full_menu(setting)
+    14 => @braces(setting)
     4 if @has_ids => @capture(setting)
     else => @step(setting)
   }
@@ -142,6 +143,14 @@ fn Writer.lone_or_pair(edit self, setting: Setting) -> Form {
 
   @add(if is_case { "esac" } else { "fi" })
   :choose(arms)
+}
+
+// They're a branch that's taken unless it gives up.
+fn Writer.braces(edit self, setting: Setting) -> Form {
+  @add(pick(edit @rng, ["ls || \{", "[ -f x ] && \{"]))
+  arm = @arm(:otherwise, setting)
+  @add("}")
+  :choose([arm])
 }
 
 fn Writer.arm(edit self, take test: Test, setting: Setting) -> Arm {
