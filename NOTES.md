@@ -27,6 +27,7 @@ These are the answers that the program gives where SPEC.md and the owner are sil
 16. A resource that's deleted by its captured id isn't reported as left behind.
 17. Following ids changes neither the answers nor the speed of a tutorial that captures none.
 18. Putting an argument in an assigned variable, or wrapping a `$(…)`, changes only where findings point.
+19. Cleanup that only runs on the way to a failing `exit` never hides a bill, whether it's in an `if` or in braces.
 
 ## Other rules that a user would notice
 Files
@@ -65,11 +66,11 @@ Scripts
 - A loop, a branch or a function that isn't closed in its block is read in a row.
 - A range can count down, have leading zeros or be part of a word, as in `node-{01..03}`. `seq` can have one number or two, which can be variables. Letters, steps, `{a,b}`, wildcards and variables that were never assigned are "anything else".
 - A list is followed if a variable in it is assigned but not known, so long as it's quoted or like `web-$RANDOM`. An unquoted one that holds `$(ls)` may be any number of words, so the body is read once.
-- A loop's variable keeps its last word afterward. `break 2` belongs to both loops.
+- A loop's variable keeps its last word afterward. `break 2` belongs to both loops, and a `return 0` or `exit 0` to every loop around it in its own function or subshell. A bare `&& exit` counts as `&& return` does.
 - A call's unquoted variables are split at blanks, and `A=b f` assigns A for that call. A `"$@"` at its end passes on the caller's words. `$1` to `$9` are unknown from any other `"$@"` or array on, and after `set --` or a `shift` by an unknown count. `sudo f` isn't a call.
 - A trap that's set while one is running never runs. A trap's block is the one that's running when it's set. In double quotes, its variables have the values that they had then.
 - `read` and a loop that's read once give a variable a value, so its default isn't used. After `unset` it is. A command inside a default runs for the readers who use that default.
-- A branch doesn't end in an `exit` that follows `||`, or a test and `&&`, or that's inside a subshell, a loop or another branch.
+- A branch or braces don't end in an `exit` that follows `||`, or a test and `&&`, or that's inside a subshell, a loop or another branch.
 - A branch that ends in `exit 0`, `return 0` or `continue` goes by the other rules, and reading goes on after it.
 - A test is `[ … ]`, `[[ … ]]` or `test`, and `[[ … ]]` can have a pattern. A pattern with `?` or `[…]` isn't decided. A value in capitals is a placeholder, but a word in capitals that a variable is compared with isn't.
 - `read` and `local A=b` assign a variable, as far as alternatives go. Defining a function, setting a trap, a loop's own variable, `unset` and a call that isn't followed don't count.

@@ -75,7 +75,7 @@ It isn't a finding, and changes neither the counts nor the exit code. To have th
 
 Scripts and sessions are followed in the order that they run, for each reader. PowerShell is read once, from top to bottom.
 
-- **Loops.** `for n in a b` runs its body once for each word. The list can hold placeholders, `{1..3}`, `$(seq 1 3)` and assigned variables, which are split at blanks unless they're quoted. The body is read once if the list has anything else or over 100 words, if it has its own `break`, or in any other kind of loop.
+- **Loops.** `for n in a b` runs its body once for each word. The list can hold placeholders, `{1..3}`, `$(seq 1 3)` and assigned variables, which are split at blanks unless they're quoted. The body is read once if the list has anything else or over 100 words, if it has its own `break`, `return 0`, `exit 0` or bare `&& return`, or in any other kind of loop. One with only `|| exit 1` still runs for each word.
 - **Functions.** A function's steps happen at each call, even in a later block, with the last definition on the reader's path. `$1` to `$9` are the call's words, or empty, and `shift` moves them. `local` variables end with the call. If a call may fail, so may its steps. A function with the tool's name is still the tool.
 - **Traps.** `trap cleanup EXIT`, or the same with commands in quotes, runs at the end of its block if that begins with `#!`, and otherwise at the tutorial's end. A later trap on `EXIT` replaces one that's still waiting, and `trap - EXIT` cancels it.
 - **Defaults.** `${VM:-web}` is `$VM` if the reader's path has given that a nonempty value, and otherwise `web`.
@@ -87,10 +87,13 @@ The branches of `if` and `case` go by the first rule that fits:
 4. Where two or more branches run the tool or assign a variable, directly or by a call, those are alternatives, and each reader takes one. Their conditions, where written the same, go the same way throughout the tutorial.
 5. Any other branch is taken.
 
+Braces after `||` or `&&` go by the first rule too. So the deletion in `cloud vm start web || { cloud vm delete web; exit 1; }` never runs, and doesn't count as cleanup.
+
 A finding points to the word as it's written in the body or the trap's quotes, and so do the lines that it names. "Until" and "already" go by the order of running. However often a command runs, it counts once, and each of its different findings is given once. A command that never runs is counted and checked where it's written, but is no step. A finding about a resource names its alternatives, each by the line of its `if`, `elif`, `else` or pattern in the first statement that has it, as in `(tabs: Linux; branches: line 4, line 9)`.
 
 These still aren't followed:
 - `continue`, `exit` and `return` don't skip what comes after them, and nor do `set -e`, `&&` and `||`.
+- Only braces give up that way. `|| ( …; exit 1 )`, and braces that end in a function such as `die`, are taken to run.
 - Traps without the word `EXIT`, even `trap cleanup 0`, never run.
 - A call to a function that's already running, a call through a variable or `"$@"`, `unset -f`, and a function whose body isn't in braces or parentheses.
 - `"$@"` anywhere but at the end of a call, `$#`, `${10}`, arrays, arithmetic, `getopts`, and other expansions such as `${VM-web}` and `${VM:=web}`.
@@ -172,7 +175,7 @@ Reading Markdown, tabs and shell, following loops, functions, traps, defaults an
 - **Prose** (src/paragraphs.tests). Paragraphs, wrapped at random in lists, quotes and tabs, have to be judged by their last sentence.
 - **Code groups** (src/code_groups.tests). A tutorial has to give the same findings with code groups as with `<Tabs>`.
 - **Resources and tabs** (src/model.tests). A plain model follows each reader through tutorials with every other style of tabs, nested containers, variables, captured ids, placeholders and comments. Each finding has to be true, word for word, in the tabs that it names, and no wrong step or leftover may be missed.
-- **Scripts** (src/runner.tests). A plain shell takes each reader through nested loops, functions, traps, defaults, branches, captured ids and tabs, and writes out their steps. Each finding has to be one that those steps get on the path that it names, and none may be missed. Every command has to be counted once, and have its bad option reported once.
+- **Scripts** (src/runner.tests). A plain shell takes each reader through nested loops, functions, traps, defaults, branches, braces that give up, captured ids and tabs, and writes out their steps. Each finding has to be one that those steps get on the path that it names, and none may be missed. Every command has to be counted once, and have its bad option reported once.
 
 Checked at run time: findings are in order and inside the text when their lines are counted, and a path has a reader when its tabs are named.
 

@@ -69,12 +69,19 @@ fn Writer.command(edit self, depth: Int) -> Code {
 }
 
 fn Writer.braces(edit self, depth: Int) -> Code {
-  var text: Text = pick(edit @rng, ["\{ ", "\{~", "\{ # exit 0~"]), gives_up = false
+  var text: Text = pick(edit @rng, ["\{ ", "\{~", "\{ # exit 0~"]), gives_up = false, throws = false
+  first_step = @is_needed.size
   for index in 0..@rng.between(1, 3) {
     code = if @rng.chance(0.3) { @chain(depth) } else { @command(depth: 2) }
     if index > 0 { text.add(pick(edit @rng, ["; ", "~"])) }
     text.add(code.text)
     gives_up = code.gives_up
+    throws = code.text.starts_with("throw")
+  }
+
+  // Outside PowerShell, braces that give up by exit or return never run.
+  if gives_up and not throws and @shell.is_posix {
+    for edit is_needed in @is_needed[first_step..] { is_needed = false }
   }
 
   end = pick(edit @rng, ["; }", ";}", "~}", if @shell.is_posix { "; } >&2" } else { " }" }])

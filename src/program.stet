@@ -32,7 +32,7 @@ pub type Node =
   | call(Call)
   | trap(Trap)
   | branch(List<Branch>)
-  | nothing  // It holds the place of something that's never closed.
+  | nothing  // It holds the place of something that's read in a row.
 
 // A `for` loop. It has no items if every reader's is read once. Like every node that has others
 // inside it, it comes just before them.
@@ -40,8 +40,8 @@ pub data Loop { variable: Text, items: List<Item>?, body: Span }
 
 pub data Function { name: Text, body: Span }
 
-// One branch of an `if` or a `case`. `at` is its `if`, `elif`, `else` or pattern, and `heading` has
-// the commands of its condition.
+// One branch of an `if` or a `case`, or braces after || or && that give up. `at` is its `if`,
+// `elif`, `else`, pattern or brace, and `heading` has the commands of its condition.
 pub data Branch {
   at: Size,
   heading: Span,

@@ -398,8 +398,12 @@ type Trouble { line: Int, machine: Text, what: Text, code: Text }
 // Reads a line of the report, and returns it with the tabs and lines that it names.
 fn read_finding(finding: Str) -> (Trouble, List<Text>)? {
   (line, rest) = finding.cut_text(":17: vm \"")
-  (machine, message) = (try rest).cut_text("\" ")
-  (sentence, code) = (try message).trim_suffix("]").cut_text(" [")
+  (spelling, message) = (try rest).cut_last('"')
+
+  // A step with an empty name prints no id. Its output is spelled as the step is, which differs once
+  // that's written out.
+  machine = if spelling.starts_with("$(") { "output" } else { spelling }
+  (sentence, code) = (try message).trim_start().trim_suffix("]").cut_text(" [")
   (what, path) = sentence.trim_suffix(")").cut_text(" (")
   names = (path else "").words()
     .map(word => word.trim_chars(ascii_set(",;")))
@@ -430,7 +434,7 @@ fn disagreement(writer: Writer, listings: [Listing]) -> Text? {
   outcomes = written_out(listings, readers)
     .map(steps => copy by_steps.get_or_insert_by(steps, () => troubles_of(steps)))
 
-  var reported = List<Trouble>(), option_lines = List<Int>()
+  var reported = List<Trouble>(), option_lines = List<Int>(), said = Set<(Text, Trouble)>()
   for finding in findings_in(source) {
     if finding.ends_with("[unknown-option]") {
       option_lines.push(finding.cut(':').0.to_int() else 0)
@@ -438,7 +442,7 @@ fn disagreement(writer: Writer, listings: [Listing]) -> Text? {
     }
 
     (trouble, names) = read_finding(finding) else return "odd: {finding}"
-    if reported.has(trouble) { return "twice: {finding}" }
+    if not said.add((finding.cut_last('"').0, trouble)) { return "twice: {finding}" }
     reported.push(trouble)
 
     // An `elif` is named without the conditions before it, so that says less about the reader.

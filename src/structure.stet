@@ -30,7 +30,7 @@ type Open { start: Size, form: Form }
 // Only a `for` with a variable becomes a Loop.
 type Form =
   | repeat(Loop?)
-  | braces(is_conditional: Bool)
+  | braces(is_conditional: Bool, joined_at: Size?)  // They have that place if they follow || or &&.
   | function(Text)
   | trap
   | branching(Branching)
@@ -99,10 +99,16 @@ fn Builder.add_command(edit self, commands: [Command]) {
   @add_commands(rest.nested)
   if rest.words.first() is some(word) {
     name = keyword(word)
-    if name == "break" { @note_break(rest.words[1..]) }
+    own = if command.closes_block { rest.words[..rest.words.size - 1] } else { rest.words }
+    if name == "break" { @leave_loops(own.get(1)?.text().to_int() else 1) }
+    is_exit = name is "exit" | "return"
+    is_failure = is_exit and shell.gives_up(own, :posix)
+
+    // Straight after &&, a bare one passes on a success.
+    follows_success = command.words.size == 1 and earlier.last()?.joint == :and_then
+    if is_exit and (follows_success or not is_failure) { @leave_loops(@open.size) }
     @add_statement(command, command.words.size - rest.words.size, rest.nested)
-    @gives_up =
-      name is "exit" | "return" and not is_guarded(earlier) and shell.gives_up(rest.words, :posix)
+    @gives_up = is_failure and not is_guarded(earlier)
   }
 
   if command.closes_block { @close_braces() }
@@ -163,7 +169,10 @@ fn Builder.read_keyword(edit self, rest: Rest, joint: Joint, earlier: [Command])
     }
     "while" | "until" => @begin(:repeat(none))
     "done" => @close_loop()
-    "\{" => @open_braces(is_guarded(earlier))
+    "\{" => {
+      is_joined = earlier.last()?.joint is some(:or_else | :and_then)
+      @open_braces(is_guarded(earlier), if is_joined { word.at } else { none })
+    }
     "}" => @close_braces()
     "if" => @open_if(word.at, earlier.size)
     "then" => @read_then(earlier)
@@ -224,23 +233,33 @@ fn Builder.close_loop(edit self) {
   }
 }
 
-fn Builder.open_braces(edit self, is_conditional: Bool = false) {
-  name = @function.take() else return @begin(:braces(is_conditional))
-  @program.functions.add(name)
-  @begin(:function(name))
+fn Builder.open_braces(edit self, is_conditional: Bool = false, joined_at: Size? = none) {
+  if @function.take() is some(name) {
+    @program.functions.add(name)
+    @begin(:function(name))
+  } else {
+    @begin(:braces(is_conditional, joined_at))
+  }
+
   @program.nodes.push(:nothing)
 }
 
 fn Builder.close_braces(edit self) {
-  open = @end(form => form is :braces(_) | :function(_)) else return
-  if open.form is not :braces(false) { @gives_up = false }
+  open = @end(form => form is :braces(_, _) | :function(_)) else return
+  body = @span_after(open.start)
   if open.form is :function(name) {
-    @program.nodes[open.start] = :define(Function { name, body: @span_after(open.start) })
+    @program.nodes[open.start] = :define(Function { name, body })
+  } else if @gives_up and open.form is :braces(_, some(at)) {
+    branch = Branch { ..branch_at(at, body.start), body, gives_up: true }
+    @program.nodes[open.start] = :branch([branch])
   }
+
+  if open.form is not :braces(false, _) { @gives_up = false }
 }
 
-fn Builder.note_break(edit self, arguments: [Word]) {
-  var count = arguments.first()?.text().to_int() else 1
+// The innermost `levels` loops may end early, so they're read once.
+fn Builder.leave_loops(edit self, levels: Int) {
+  var count = levels
   for index in reverse @floor..@open.size {
     if count <= 0 or @open[index].form is :function(_) { return }
     if edit @open[index].form is :repeat(repeat) {
