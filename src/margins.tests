@@ -31,3 +31,96 @@ test "a fence that's left open ends at the next item of its list" {
   ]
   expect command_count(source) == 1
 }
+
+// What its first line follows, what the others begin with, and what comes after it.
+table Container | start: Str          | margin: Str | end: Str {
+  bullet        | "- "                | "  "        | ""
+  number        | "10. "              | "    "      | ""
+  wide          | "1)  "              | "    "      | ""
+  quote         | "> "                | "> "        | ""
+  tab           | "=== \"A\"\n\n    " | "    "      | ""
+  callout       | "!!! note\n    "    | "    "      | ""
+  element       | "<Step>\n\n    "    | "    "      | "\n</Step>"
+}
+
+fn inside(containers: [Container], content: Str) -> Text {
+  var text: Text = content
+  for container in containers {
+    text = container.start + text.replace("\n", "\n{container.margin}") + container.end
+  }
+
+  text
+}
+
+// A reader is meant to type each --typed, and no --text.
+fn expect_only_typed(source: Str) {
+  messages = findings_in(source).map(finding => copy finding[finding.find_or_end(' ')..])
+  expected =
+    List<Text>.filled(source.count("--typed"), " cloud has no option --typed [unknown-option]")
+  expect (source, messages) == (source, expected)
+}
+
+const typed = "```sh\ncloud --typed\n```"
+const skipped = "```sh\ncloud --text\n```"
+
+test "a skip hides the next code block and no other, wherever it is" (containers: List<Container>) {
+  following = each(
+    "\n    cloud --text",
+    "    cloud --text",
+    "\nNot this:\n\n      cloud --text\n    more",
+    "## Old\n    cloud --text",
+    "\n    - name: a\n      size: b",
+    "\n    # Old\n\n    $ cloud --text",
+    "\n    $ cloud --text",
+    "\n- Not this:\n\n      cloud --text",
+    "\nThis is\n    wrapped:\n\n{skipped}",
+    "\n   It fails:\n\n{skipped}",
+    "\n1. One\nlazy line.\n\n    It fails:\n\n{skipped}",
+    "\n- - a\n\n    b\n\n  c\n\n     It fails:\n\n{skipped}",
+    "\n" + inside([each(Container.all)], "a\n\nIt fails:\n\n{skipped}"),
+  )
+  expect_only_typed(inside(containers, "a\n\n{skip}\n{following}\n\n{typed}") + "\n\n{typed}")
+}
+
+test "indentation never makes code in MDX's tabs" {
+  (outer, inner) = each(("", ""), ("", "    "), ("  ", "    "), ("    ", "        "))
+  tab = "{outer}<TabItem value=\"a\">\n{inner}{skip}\n\n{inner}{each("", "    ")}It fails:\n\n{skipped}\n"
+  expect_only_typed("<Tabs>\n{tab}</TabItem>\n</Tabs>\n{typed}")
+}
+
+test "leaving a fence open before the next item changes nothing" (containers: List<Container>) {
+  (bullet, margin) = each(("- ", "  "), ("1. ", "   "), ("1) ", "    "))
+  open = each(
+    "a\n\n```sh\ncloud --typed",
+    "a\n```text\n- cloud --text\n1. cloud --text\n",
+    "a\n~~~\n$ cloud --typed\ncloud --text",
+    "a\n* ````sh\n  cloud --typed",
+  )
+  next =
+    each("b\n{typed}", "cloud --text", "b\n\n```\n$ cloud --typed\ncloud --text\n```", "\n{typed}")
+  list = [open, next].map(item => bullet + item.replace("\n", "\n{margin}")).join("\n")
+  expect_only_typed(inside(containers, list) + each("", "\n\n{typed}"))
+}
+
+test "a fence that's closed doesn't end at a line that looks like an item" {
+  expect_only_typed(
+    each(
+      "- a\n  ```text\n- cloud --text\n\n    $ cloud --text\n  ```",
+      "- a\n  ```sh\ncat <<END\n- b\nEND\ncloud --typed\n```",
+      "1. a\n   ````md\n2. b\n{skipped}\n   ````",
+    ) + each("", "\n{typed}", "\n```\n$ cloud --typed\n```")
+  )
+}
+
+test "any other fence that's left open is still reported" {
+  source = each(
+    "```sh\na\n- b",
+    "- a\n```sh\n- b",
+    "- ```sh\n  a\n\nb",
+    "- ```sh\n  a\n  - b",
+    "- ```sh\n  a\n1. b",
+    "- ```sh\n  a\n\nb\n\n- c",
+    "* ```sh\n  a\n* * *",
+  )
+  expect findings_in(source) is [finding] and finding.contains("this code block is never closed")
+}
