@@ -34,6 +34,7 @@ Files
 - A folder is searched for .md, .mdx and .markdown files, apart from hidden folders and node_modules. A link to a folder isn't followed. A folder with none is an error, and so is a link to a file outside the folder, or a file that isn't UTF-8. The other files are still checked.
 - A description with an unknown field, or one that contradicts itself, stops the run.
 - Blocks inside an HTML or MDX comment aren't read. Nor are inline code, `<pre>` elements and included files.
+- Text that's indented under a line with only an opening tag, a shortcode, a definition's `:` or a footnote's label is prose, as it is under a tab. A `skip` that's itself indented as far as code isn't used up by the lines that are indented with it.
 - A code block or a comment that's never closed is a finding, and nothing after it is read. So are tab tags that don't pair up, though reading goes on.
 
 Commands

@@ -135,6 +135,8 @@ Where the commands don't tell the whole story, a comment can. Keep it on one lin
 | `<!-- doccheck: creates vm web in group demo -->` | The reader does this some other way, such as in a browser. So too for `uses` and `deletes` |
 | `<!-- doccheck: skip -->` | The next code block isn't read |
 
+An indented code block uses up a `skip`, even if it has no prompt. Its lines are four columns further in than the list item, tab or callout that it's in, and don't continue a paragraph. In MDX's tabs, such as `<TabItem>`, indented text with no prompt is always prose.
+
 ## What's proved, and what's tested
 
 Each proof is about one stage of the program, and says nothing if that stage panics or hangs. That the stages are joined up rightly, and that the program never panics, are only tested.
@@ -173,6 +175,7 @@ Reading Markdown, tabs and shell, following loops, functions, traps, defaults an
 - **Fallbacks** (src/fallbacks.tests). In chains of `||`, a step has to be reported unless its fallback lets the reader carry on.
 - **Output** (src/output.tests). Here-documents, quotes, a session's output and what follows `# Output:` are filled with text that looks like commands. Just what's typed has to be checked, with each kind of prompt.
 - **Prose** (src/paragraphs.tests). Paragraphs, wrapped at random in lists, quotes and tabs, have to be judged by their last sentence.
+- **Indentation** (src/margins.tests). In any nest of lists, quotes and tabs, a `skip` has to hide just the next block.
 - **Code groups** (src/code_groups.tests). A tutorial has to give the same findings with code groups as with `<Tabs>`.
 - **Resources and tabs** (src/model.tests). A plain model follows each reader through tutorials with every other style of tabs, nested containers, variables, captured ids, placeholders and comments. Each finding has to be true, word for word, in the tabs that it names, and no wrong step or leftover may be missed.
 - **Scripts** (src/runner.tests). A plain shell takes each reader through nested loops, functions, traps, defaults, branches, braces that give up, captured ids and tabs, and writes out their steps. Each finding has to be one that those steps get on the path that it names, and none may be missed. Every command has to be counted once, and have its bad option reported once.

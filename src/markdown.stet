@@ -1,5 +1,6 @@
 // Splits a Markdown document into code blocks, comments and lines of prose.
 import ./findings { Finding }
+import ./margins { Margins }
 import ./prompts
 
 // A piece of one line of the document, and the offset at which it starts.
@@ -16,7 +17,8 @@ pub data Part {
   indent: Size,      // Inside its quotes.
   quote_depth: Size,
   follows_blank: Bool,
-  code_span: CodeSpan,  // For prose, the `inline code` that the last line left open.
+  is_indented_code: Bool,  // It's shown as code, although it's read as prose if it has no prompt.
+  code_span: CodeSpan,     // For prose, the `inline code` that the last line left open.
   content: Content,
 }
 
@@ -49,8 +51,9 @@ fn column_after(column: Size, blank: u8) -> Size {
   if blank == '\t' { column + 4 - column % 4 } else { column + 1 }
 }
 
-pub fn Line.indent(self) -> Size {
-  var column: Size = 0
+// Returns the column where its blanks end, if it begins in column `start`.
+pub fn Line.indent(self, start: Size = 0) -> Size {
+  var column = start
   for blank in @text.bytes.span(blanks) { column = column_after(column, blank) }
   column
 }
@@ -67,7 +70,7 @@ fn Line.dedented(self, columns: Size) -> Line {
 }
 
 // Removes the marks of at most `limit` levels of block quote, and says how many there were.
-fn Line.unquoted(self, limit: Size) -> (Line, Size) {
+pub fn Line.unquoted(self, limit: Size) -> (Line, Size) {
   var line = self, depth: Size = 0
   while depth < limit {
     start = line.text.bytes.skip(0, blanks)
@@ -95,13 +98,19 @@ fn split_lines(source: Str) -> List<Line> {
   lines
 }
 
-// Returns the size of the `- ` or `1. ` that begins a list item, or 0 if there's none.
-pub fn bullet_size(text: Str) -> Size {
+// Returns the size of the `-` or `1.` that the text begins with, or 0 if there's none.
+pub fn marker_size(text: Str) -> Size {
   number = text.bytes.skip(0, digits)
   mark = text.get(number) else return 0
   is_mark = if number == 0 { mark is '-' | '*' | '+' } else { mark is '.' | ')' }
-  end = text.bytes.skip(number + 1, blanks)
-  if is_mark and end > number + 1 { end } else { 0 }
+  if is_mark { number + 1 } else { 0 }
+}
+
+// Returns the size of the `- ` or `1. ` that begins a list item, or 0 if there's none.
+pub fn bullet_size(text: Str) -> Size {
+  marker = marker_size(text)
+  end = text.bytes.skip(marker, blanks)
+  if 0 < marker < end { end } else { 0 }
 }
 
 // Returns what follows the bullets that begin a line and any quote marks among them, with its
@@ -152,6 +161,7 @@ type Reader {
   quote_depth: Size = 0,              // Of that line.
   follows_blank: Bool = false,        // There's been a blank line since the last part.
   code_span: CodeSpan = CodeSpan {},  // As the last part left it.
+  margins: Margins = Margins(),
   parts: List<Part> = [],
   findings: List<Finding> = [],
 }
@@ -164,12 +174,16 @@ pub fn parse(source: Str) -> (List<Part>, List<Finding>) {
     reader.first = reader.next
     reader.next += 1
     reader.quote_depth = depth
+    if line.text.is_blank() {
+      reader.follows_blank = true
+      continue
+    }
+
+    reader.margins.enter(reader.lines[reader.first], reader.follows_blank)
     if opening_fence(line) is some(fence) {
       reader.read_fenced(fence, line.indent())
     } else if reader.starts_indented_session(line) {
       reader.read_indented(line)
-    } else if line.text.is_blank() {
-      reader.follows_blank = true
     } else {
       reader.read_prose(line)
     }
@@ -186,6 +200,7 @@ fn Reader.add(edit self, indent: Size, take content: Content, code_span: CodeSpa
     indent,
     quote_depth: @quote_depth,
     follows_blank: @follows_blank,
+    is_indented_code: @margins.is_in_code(),
     code_span,
     content,
   })

@@ -64,7 +64,7 @@ fn is_underline(text: Str) -> Bool {
 }
 
 // Whether the line is a heading or other markup that never shares a paragraph.
-fn stands_alone(text: Str) -> Bool {
+pub fn stands_alone(text: Str) -> Bool {
   is_heading = markdown.is_heading(text)
   is_rule = text.size >= 3 and text.bytes.all(byte => rule_bytes.has(byte))
   is_row = text.starts_with("|") and text.ends_with("|")

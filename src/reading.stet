@@ -19,12 +19,21 @@ pub data Reading {
   command_count: Size = 0,
 }
 
+// How far a `skip` comment has got. An indented block may be several parts, and it covers them all.
+type Skip = off | waiting | in_indented_block
+
 pub fn read(tool: Tool, parts: [Part], layout: tabs.Layout) -> Reading {
-  var reading = Reading {}, lead_in = Paragraph(), skips_next_block = false
+  var reading = Reading {}, lead_in = Paragraph(), skip = Skip.off
   for index, part in parts {
+    if skip is :in_indented_block and not part.is_indented_code { skip = :off }
+    begins_block = part.is_indented_code and parts.get(index - 1)?.is_indented_code != true
+    if skip is :waiting and begins_block and not layout.is_in_element(index) {
+      skip = :in_indented_block
+    }
+
     if layout.is_output(index) {
       if part.content is not :comment(_) { lead_in = Paragraph() }
-      if part.content is :code(_) { skips_next_block = false }
+      if part.content is :code(_) { skip = :off }
       continue
     }
 
@@ -33,7 +42,7 @@ pub fn read(tool: Tool, parts: [Part], layout: tabs.Layout) -> Reading {
       :prose(line) => lead_in.add(part, line.text)
       :comment(line) => match directives.parse(line, tool) {
         none => {}
-        some(:skip) => skips_next_block = true
+        some(:skip) => skip = :waiting
         some(:step(values)) => {
           for value in values { reading.program.note_defaults(value.word) }
           reading.program.add_command(Invocation { run: Run { values } })
@@ -43,11 +52,11 @@ pub fn read(tool: Tool, parts: [Part], layout: tabs.Layout) -> Reading {
           reading.findings.push(Finding { at: line.at, code: :directive, message })
       }
       :code(block) => {
-        if not skips_next_block {
+        if skip is :off {
           reading.read_block(tool, index, block, lead_in.text(), layout.is_own_tab(index))
         }
 
-        skips_next_block = false
+        skip = :off
         lead_in = Paragraph()
       }
     }

@@ -400,8 +400,8 @@ fn read_finding(finding: Str) -> (Trouble, List<Text>)? {
   (line, rest) = finding.cut_text(":17: vm \"")
   (spelling, message) = (try rest).cut_last('"')
 
-  // A step with an empty name prints no id. Its output is spelled as the step is, which differs once
-  // that's written out.
+  // A step with an empty name prints no id. Its output is spelled as the step is, which differs
+  // once that's written out.
   machine = if spelling.starts_with("$(") { "output" } else { spelling }
   (sentence, code) = (try message).trim_start().trim_suffix("]").cut_text(" [")
   (what, path) = sentence.trim_suffix(")").cut_text(" (")

@@ -67,7 +67,7 @@ fn container_mark(text: Str) -> Mark? {
   if rest.ends_with(":::") { none } else { :open_container(name == "code-group") }
 }
 
-fn is_rule(text: Str) -> Bool {
+pub fn is_rule(text: Str) -> Bool {
   text.get(0) is some('-' | '*' | '_')
     and text.bytes.all(byte => byte == text[0] or byte == ' ')
     and text.bytes.count(byte => byte != ' ') >= 3

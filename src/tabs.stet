@@ -13,6 +13,7 @@ pub type Layout {
   tab_routes: List<Route>,
   part_tabs: List<Size?>,
   tab_changes: List<Bool>,
+  elements: List<Bool>,  // Whether each group is one of MDX's elements.
 }
 
 // Returns the readers who see the part at this index.
@@ -28,6 +29,11 @@ pub fn Layout.is_output(self, part: Size) -> Bool {
 // Whether the block at this index is a tab of a code group.
 pub fn Layout.is_own_tab(self, part: Size) -> Bool {
   @part_tabs[part] is some(tab) and @tabs[tab].block == part
+}
+
+// Whether the part is in a tab such as <TabItem>, where indentation never makes code.
+pub fn Layout.is_in_element(self, part: Size) -> Bool {
+  @part_tabs[part] is some(tab) and @elements[@tabs[tab].group]
 }
 
 // Whether the part's line ends in another tab than the one before it.
@@ -102,6 +108,7 @@ pub fn lay_out(source: Str, parts: [Part]) -> Layout {
     tab_routes,
     part_tabs: places.map(place => reader.tab_of(place)),
     tab_changes,
+    elements: reader.groups.map(group => source[group.at] == '<'),
   }
 }
 

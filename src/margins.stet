@@ -1,0 +1,105 @@
+// Follows the list items, tabs and callouts that indent a document's lines, to tell what a line's
+// own indentation means.
+import ./markdown { Line }
+import ./paragraphs
+import ./tab_marks
+
+// Where the lines inside something begin. The column is inside that many quotes.
+type Margin {
+  quote_depth: Size = 0,
+  column: Size = 0,
+  is_code: Bool = false,  // It's an indented code block, or is inside one.
+}
+
+pub type Margins {
+  open: List<Margin> = [],  // Outermost first.
+  is_in_paragraph: Bool = false,
+}
+
+pub fn Margins.new() -> Margins { Margins {} }
+
+fn Margins.innermost(self) -> Margin { @open.last() else Margin {} }
+
+pub fn Margins.is_in_code(self) -> Bool { @innermost().is_code }
+
+fn Margin.holds(self, whole: Line) -> Bool {
+  (line, depth) = whole.unquoted(@quote_depth)
+  depth == @quote_depth and line.indent() >= @column
+}
+
+// Call this with each line that isn't blank, or inside a code block or a comment that's being read.
+pub fn Margins.enter(edit self, whole: Line, follows_blank: Bool) {
+  (line, quote_depth) = whole.unquoted(whole.text.size)
+  follows_prose = @is_in_paragraph and not follows_blank
+  if follows_prose and @is_wrapped(whole, line.trimmed().text) { return }
+  while @open.last() is some(margin) and not margin.holds(whole) { _ = @open.pop() }
+
+  outer = @innermost()
+  if not outer.is_code and not follows_prose {
+    code = Margin { quote_depth: outer.quote_depth, column: outer.column + 4, is_code: true }
+    if code.holds(whole) {
+      @open.push(code)
+    } else if quote_depth > outer.quote_depth and line.indent() >= 4 {
+      @open.push(Margin { quote_depth, column: 4, is_code: true })
+    }
+  }
+
+  @open_margins(line, quote_depth)
+}
+
+// Whether the line goes on with the paragraph above it, and so needn't be indented as that is.
+fn Margins.is_wrapped(self, whole: Line, text: Str) -> Bool {
+  if bullet_of(text) is some(bullet) {
+    return bullet is not ("-" | "*" | "+" | "1." | "1)") and @innermost().holds(whole)
+  }
+
+  is_prose(text) and not indents_content(text)
+}
+
+// Adds the margins of all that the line begins.
+fn Margins.open_margins(edit self, line: Line, quote_depth: Size) {
+  var rest = line.trimmed()
+  var margin = Margin { quote_depth, column: line.indent(), is_code: @is_in_code() }
+  while bullet_of(rest.text) is some(bullet) {
+    after = rest.after(bullet.size)
+    margin.column += bullet.size
+    margin.column = max(after.indent(margin.column), margin.column + 1)
+    @open.push(margin)
+    (inside, depth) = after.unquoted(after.text.size)
+    if depth > 0 { margin.column = inside.indent() }
+    margin.quote_depth += depth
+    rest = inside.trimmed()
+  }
+
+  if not margin.is_code and indents_content(rest.text) {
+    @open.extend([margin, Margin { ..margin, column: margin.column + 4 }])
+  }
+
+  @is_in_paragraph = not margin.is_code and is_prose(rest.text)
+}
+
+// Returns the `-` or `1.` that begins a list item, even an empty one.
+fn bullet_of(text: Str) -> Str? {
+  bullet = text[..markdown.marker_size(text)]
+  if bullet.is_empty() or text.get(bullet.size) is not (none | some(' ' | '\t')) { return none }
+  if text.ends_with(bullet) and tab_marks.is_rule(text) { none } else { bullet }
+}
+
+fn is_prose(text: Str) -> Bool {
+  if text.get(0) is some('<' | '{') { return not markdown.without_comments(text).is_blank() }
+  not (text.starts_with("```") or text.starts_with("~~~") or paragraphs.stands_alone(text))
+}
+
+// MkDocs's callouts, shortcodes, definitions and footnotes.
+const openers = ["!!! ", "??? ", "???+ ", "\{\{<", "\{\{%", "\{%", ": ", "[^"]
+
+// Whether what follows the line may be indented to show that it's inside.
+fn indents_content(text: Str) -> Bool {
+  if text.starts_with("<") {
+    is_opening = text.get(1) is some(first) and first.is_letter() and not text.ends_with("/>")
+    return is_opening and (text.ends_with(">") or not text.has('>'))
+  }
+
+  openers.any(opener => text.starts_with(opener))
+    or tab_marks.whole_line_mark(text) is some(:indented_tab(_, _))
+}
