@@ -35,7 +35,8 @@ Files
 - A description with an unknown field, or one that contradicts itself, stops the run.
 - Blocks inside an HTML or MDX comment aren't read. Nor are inline code, `<pre>` elements and included files.
 - Text that's indented under a line with only an opening tag, a shortcode, a definition's `:` or a footnote's label is prose, as it is under a tab. A `skip` that's itself indented as far as code isn't used up by the lines that are indented with it.
-- A code block or a comment that's never closed is a finding, and nothing after it is read. So are tab tags that don't pair up, though reading goes on.
+- A list's next item has the same bullet, or the same `.` or `)` after its number, with no unindented text before it. It also ends a fence that's left open in a list inside the last item. A fence that's closed further on doesn't end at a line that looks like an item.
+- Any other code block, or a comment, that's never closed is a finding, and nothing after it is read. So are tab tags that don't pair up, though reading goes on.
 
 Commands
 - A block that could be either commands or output is taken for output. So a `console` block or an unlabeled one that has no prompt isn't checked.

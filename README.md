@@ -58,6 +58,7 @@ An **option or argument** has a `name`, and any of these:
 - **Sessions** are blocks labeled `console`, `terminal` or `shell-session`, scripts that have prompts, and unlabeled or indented blocks that begin with one. Only what follows a prompt is a command.
 - **Prompts** are `$ `, `ann@host:~$ `, `bash-5.1$ `, `sh-4.2# ` and `PS> `, and `% ` in a block that begins with it. Any of them can follow one name in parentheses, as in `(venv) $ `.
 - **Output** is every other block, any block or tab that's titled "Output", a block that's introduced by words such as "The output looks like this:", and the rest of a script after `# Output:`. Output that's pasted into a script with no prompt and no such mark can't be told from commands.
+- **A fence that's left open** in a list item ends at the next item of that list, with no finding. Any other goes on to the next fence that can close it or the end of its quote, and is a finding if there's neither.
 - **The words that introduce a block** are the last sentence of the paragraph before it, however that's wrapped. A blank line, a heading, a tab's mark or a new list item starts a new paragraph. A last sentence that's only a title, such as "Output:", announces output too.
 - **Placeholders** are `<name>`, `{name}`, `{{ name }}`, `[NAME]`, `YOUR_NAME`, `...` and variables whose values aren't known. They're accepted as any value. A line with `[OPTIONS]` or `[--size SIZE]` is a synopsis, whose option names are checked but which isn't a step.
 - **Variables** that the tutorial assigns are replaced in the values of options and arguments. Outside PowerShell, an unquoted `$FLAGS` whose first word begins with `-` is split at blanks and read in its place, with each reader's own value. Findings about those words point to the `$`. An empty variable where a subcommand is due is no word. An array, or a variable that holds a subcommand or the tool's name, isn't looked into.
@@ -175,7 +176,7 @@ Reading Markdown, tabs and shell, following loops, functions, traps, defaults an
 - **Fallbacks** (src/fallbacks.tests). In chains of `||`, a step has to be reported unless its fallback lets the reader carry on.
 - **Output** (src/output.tests). Here-documents, quotes, a session's output and what follows `# Output:` are filled with text that looks like commands. Just what's typed has to be checked, with each kind of prompt.
 - **Prose** (src/paragraphs.tests). Paragraphs, wrapped at random in lists, quotes and tabs, have to be judged by their last sentence.
-- **Indentation** (src/margins.tests). In any nest of lists, quotes and tabs, a `skip` has to hide just the next block.
+- **Indentation** (src/margins.tests). In any nest of lists, quotes and tabs, a `skip` has to hide just the next block, and a fence that's left open before the next item has to hide nothing.
 - **Code groups** (src/code_groups.tests). A tutorial has to give the same findings with code groups as with `<Tabs>`.
 - **Resources and tabs** (src/model.tests). A plain model follows each reader through tutorials with every other style of tabs, nested containers, variables, captured ids, placeholders and comments. Each finding has to be true, word for word, in the tabs that it names, and no wrong step or leftover may be missed.
 - **Scripts** (src/runner.tests). A plain shell takes each reader through nested loops, functions, traps, defaults, branches, braces that give up, captured ids and tabs, and writes out their steps. Each finding has to be one that those steps get on the path that it names, and none may be missed. Every command has to be counted once, and have its bad option reported once.

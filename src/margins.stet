@@ -8,6 +8,7 @@ import ./tab_marks
 type Margin {
   quote_depth: Size = 0,
   column: Size = 0,
+  mark: u8? = none,  // The last character of a list item's bullet, which its whole list shares.
   is_code: Bool = false,  // It's an indented code block, or is inside one.
 }
 
@@ -25,6 +26,20 @@ pub fn Margins.is_in_code(self) -> Bool { @innermost().is_code }
 fn Margin.holds(self, whole: Line) -> Bool {
   (line, depth) = whole.unquoted(@quote_depth)
   depth == @quote_depth and line.indent() >= @column
+}
+
+pub fn Margins.depth(self) -> Size { @open.size }
+
+// Returns how many of the outermost `depth` margins the line is inside.
+pub fn Margins.depth_of(self, whole: Line, depth: Size) -> Size {
+  (@open[..depth].find_last_where(margin => margin.holds(whole)) else -1) + 1
+}
+
+// Whether the margin at this index is a list item's, and the line begins another item of that list.
+pub fn Margins.is_next_item(self, whole: Line, index: Size) -> Bool {
+  margin = @open[index]
+  bullet = bullet_of(whole.unquoted(margin.quote_depth).0.trimmed().text) else return false
+  margin.mark == bullet[bullet.size - 1] and not margin.holds(whole)
 }
 
 // Call this with each line that isn't blank, or inside a code block or a comment that's being read.
@@ -64,7 +79,7 @@ fn Margins.open_margins(edit self, line: Line, quote_depth: Size) {
     after = rest.after(bullet.size)
     margin.column += bullet.size
     margin.column = max(after.indent(margin.column), margin.column + 1)
-    @open.push(margin)
+    @open.push(Margin { ..margin, mark: bullet[bullet.size - 1] })
     (inside, depth) = after.unquoted(after.text.size)
     if depth > 0 { margin.column = inside.indent() }
     margin.quote_depth += depth

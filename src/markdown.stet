@@ -213,18 +213,42 @@ fn Reader.read_fenced(edit self, fence: Fence, indent: Size) {
   from fence
 
   quote_depth = @quote_depth + fence.quote_depth
-  var lines = List<Line>()
+  var lines = List<Line>(), held = @margins.depth()
   loop {
     // The rest of the document is probably prose, so none of it is taken for code.
     whole = @lines.get(@next) else return @never_closed(fence.at, "code block")
     (line, depth) = whole.unquoted(quote_depth)
     if depth < quote_depth { break }  // A block ends with the quote that it's in.
+    if held > 0 and not line.text.is_blank() {
+      before = replace(edit held, @margins.depth_of(whole, held))
+      if held < before and @margins.is_next_item(whole, held) and @is_left_open(fence, held) {
+        break
+      }
+    }
+
     @next += 1
     if fence.is_closed_by(line) { break }
     lines.push(line.dedented(fence.indent))
   }
 
   @add(indent, :code(Block { at: fence.at, info: fence.info, lines }))
+}
+
+// The next line looks like the item after the one whose margin has this index, but it may be code
+// that isn't indented. Then the fence is closed further on, by one that has no partner of its own.
+fn Reader.is_left_open(self, fence: Fence, item: Size) -> Bool {
+  var closers = 0
+  for whole in @lines[@next..] {
+    line = whole.unquoted(@quote_depth + fence.quote_depth).0
+    if fence.is_closed_by(line) {
+      closers += 1
+    } else if opening_fence(line)?.marks.starts_with(fence.marks) == true
+        or (closers > 0 and @margins.is_next_item(whole, item)) {
+      break
+    }
+  }
+
+  closers % 2 == 0
 }
 
 // Indentation alone may also mean a list or a tab, so it's only code if it begins with a prompt.
