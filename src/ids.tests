@@ -348,3 +348,19 @@ test "other output still has its loop read once" {
   capture = each("A=$(cloud vm list)", "F=--dry-run; A=$(cloud vm create a $F)")
   expect left_by("{capture}\nfor n in $A b; do cloud vm create x-$n; done") == ["x-$n"]
 }
+
+test "a machine that's been dealt with isn't left behind" {
+  source = script("""
+    A=$(cloud vm create a)
+    B=$(cloud vm create b)
+    trap 'cloud vm delete c' 0
+    cloud vm create c
+    cloud vm create d
+    cloud vm create "$\{VM:?set VM}"
+    cloud vm delete "$\{A:?}"
+    cloud vm delete "$VM"
+    """)
+    + "\n<!-- doccheck: keeps vm $B -->\n"
+  expect findings_in(source) == [`6:17: vm "d" is billable, and is never deleted [left-behind]`]
+  expect command_count(source) == 8
+}
