@@ -247,10 +247,11 @@ test "that's so even if the id's resource outlives the container" {
     == [`5:31: group "g" was deleted on line 4 [already-deleted]`]
 }
 
-test "a comment keeps a resource by its name, in a container that an id can name" {
+test "a comment keeps a resource by its name or its id" {
   source = script("G=$(cloud group create demo)\nID=$(cloud vm create web -g $G)")
   expect findings_in(source + "<!-- doccheck: keeps vm web in group $G -->") == []
-  expect findings_in(source + "<!-- doccheck: keeps vm $ID -->")
+  expect findings_in(source + "<!-- doccheck: keeps vm $ID -->") == []
+  expect findings_in(source + "<!-- doccheck: assumes vm $ID -->")
     == [`3:22: vm "web" in group "demo" is billable, and is never deleted [left-behind]`]
 }
 
@@ -363,4 +364,28 @@ test "a machine that's been dealt with isn't left behind" {
     + "\n<!-- doccheck: keeps vm $B -->\n"
   expect findings_in(source) == [`6:17: vm "d" is billable, and is never deleted [left-behind]`]
   expect command_count(source) == 8
+}
+
+test "an id keeps just the machine that its step made, for the readers who see the comment" {
+  keep = "<!-- doccheck: keeps vm $ID -->\n"
+  again = script("cloud vm delete web\ncloud vm create web")
+  (rest, tabs) = each<(Text, List<Text>)>(
+    (keep, []),
+    (keep + again, [""]),
+    (again + keep, [""]),
+    (keep + script("cloud vm delete web\nID=$(cloud vm create web)") + keep, []),
+    (group([("A", keep), ("B", "")]), ["B"]),
+    (keep + group([("A", again), ("B", "")]), ["A"]),
+    (group([("A", script("ID=$(cloud vm list)")), ("B", "")]) + keep, ["A"]),
+  )
+  findings = findings_in(script("ID=$(cloud vm create web)") + rest)
+  expect findings.all(finding => finding.ends_with("[left-behind]"))
+  expect findings.map(finding => copy (finding.cut_text("tabs: ").1 else "").cut(')').0) == tabs
+}
+
+test "assuming still needs a name" {
+  source = script("ID=$(cloud vm create web); cloud vm delete web")
+    + "<!-- doccheck: assumes vm $ID -->\n"
+    + script("cloud vm start web")
+  expect findings_in(source) == [`6:16: vm "web" was deleted on line 2 [already-deleted]`]
 }

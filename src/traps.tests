@@ -52,7 +52,7 @@ test "any other runs at the tutorial's end, unless it's replaced" {
   expect command_count(source) == 4
 }
 
-test "only the last trap on EXIT runs" {
+test "only the last trap on EXIT, or 0, runs" {
   (traps, is_deleted) = each(
     ("trap _ INT EXIT TERM", true),
     ("trap -- _ EXIT", true),
@@ -60,12 +60,14 @@ test "only the last trap on EXIT runs" {
     ("f() \{ trap _ EXIT; }; f", true),
     ("f() \{ trap _ EXIT; }", false),
     ("trap _ INT ERR", false),
+    ("trap _ 1 10", false),
     ("trap _ EXIT; trap - EXIT", false),
     ("trap _ EXIT; trap '' EXIT", false),
     ("trap _ EXIT; trap EXIT", false),
   )
+  spelled = traps.replace("_ EXIT", each("_ EXIT", "_ 0")).replace("EXIT", each("EXIT", "0"))
   commands =
-    "{each("", "#!/bin/sh")}\n{traps.replace("_", "'cloud vm delete a'")}\ncloud vm create a"
+    "{each("", "#!/bin/sh")}\n{spelled.replace("_", "'cloud vm delete a'")}\ncloud vm create a"
   expect left_by(commands).size == (if is_deleted { 0 } else { 1 })
   expect command_count(script(commands)) == 2
 }

@@ -313,3 +313,25 @@ test "arguments that differ between tabs don't multiply the paths, or name needl
   findings = findings_in(groups.join("") + script(command + words.join("")))
   expect findings.size == count and findings.all(finding => not finding.contains("tabs:"))
 }
+
+test "a variable that's required is that variable, wherever it's used" {
+  required =
+    each(`${~:?}`, `${~?}`, `${~:?don't forget it}`, `${~?set ${U} or <name>}`, "$\{~:?$(a |\nb)}")
+  commands = each(
+    "cloud vm create _; cloud vm delete $V; cloud vm start \"_\"",
+    "V=web; cloud vm create x-_ small",
+    "V='-o xml'; cloud _ login",
+    "V=$(cloud vm create a); W=_; cloud vm delete $W",
+    "V='a b'; for n in _; do cloud vm create $n; done",
+    "V=a; if [ _ = b ]; then cloud vm create b; fi; cloud vm create $\{U:-_}",
+    "V=a; cloud vm create a; trap \"cloud vm delete _\" EXIT; V=b",
+    "f() \{ cloud vm create _; }; f a",
+  )
+  name = if commands.starts_with("f(") { "1" } else { "V" }
+  [actual, expected] = [required, `${~}`].map(word => {
+    messages("sh", commands.replace("_", word.replace("~", name)))
+      .map(message => copy message.cut_text(" on line").0)
+  }) else panic("there are two")
+
+  expect actual == expected
+}
