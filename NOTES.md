@@ -3,10 +3,10 @@
 ## Open questions about the spec
 These are the answers that the program gives where SPEC.md and the owner are silent.
 
-- **Does an id stand for a later resource with the same name?** No, only for the one that its step made. Once that's deleted and the name is created again, a step by the old id is reported as already deleted, and leaves the new one alone.
-- **Is a loop followed if its list has an unquoted id?** Yes, an id is one word. Otherwise `for id in $A $B; do cloud vm delete $id; done` would leave both behind.
-- **Do comments follow ids?** `uses` and `deletes` do, and so does any comment's `in group $G`. The ticket doesn't list keeping or assuming, so `keeps vm $ID` needs the name instead.
-- **What about a `deletes` comment that was added for a deletion by id?** It's now a second deletion, and is reported until it's removed.
+- **Does an empty variable excuse a missing option?** No, only one missing argument. So with an empty `E`, `cloud network create n $E` needs `--range`.
+- **Is a variable that holds just `...` written out?** No, it stays unknown. Writers use `VM=...` as a placeholder, and written out, `cloud vm ssh $VM uptime` would name a machine `uptime`.
+- **Whose is a `return 0` in nested loops?** Every loop's, as far as its function or subshell, like a `break 2`. So is an `exit 0`, and a bare `&& exit` counts as `&& return` does.
+- **Does a fence that's left open in an inner list end at the outer list's next item?** Yes, as it does on the page. Otherwise that item's block would be lost.
 
 ## Rules that must always hold
 1. No example is ever run, and no file is changed.
@@ -35,7 +35,7 @@ Files
 - A description with an unknown field, or one that contradicts itself, stops the run.
 - Blocks inside an HTML or MDX comment aren't read. Nor are inline code, `<pre>` elements and included files.
 - Text that's indented under a line with only an opening tag, a shortcode, a definition's `:` or a footnote's label is prose, as it is under a tab. A `skip` that's itself indented as far as code isn't used up by the lines that are indented with it.
-- A list's next item has the same bullet, or the same `.` or `)` after its number, with no unindented text before it. It also ends a fence that's left open in a list inside the last item. A fence that's closed further on doesn't end at a line that looks like an item.
+- A list's next item has the same bullet, or the same `.` or `)` after its number, with no unindented text before it. A fence that's closed further on doesn't end at a line that looks like an item.
 - Any other code block, or a comment, that's never closed is a finding, and nothing after it is read. So are tab tags that don't pair up, though reading goes on.
 
 Commands
@@ -58,8 +58,8 @@ Commands
 - After an unknown option, a word that may be its value is only taken as an argument if a required one is missing, and surplus arguments aren't reported.
 - A variable that's assigned in PowerShell can then be spelled in any case, and `$env:NAME` is `$NAME`. `@params` is an ordinary word.
 - Quotes inside a variable's options are ordinary characters, as in a shell. A mistake in its options that's made twice is reported twice, but the same finding about a resource only once.
-- An empty variable doesn't excuse a missing option, and as an option's value it's still that value. In quotes, it's an empty argument.
-- Among the arguments, a variable is still unknown if all that it holds is `...`, a synopsis or an array. So is a quoted one that holds several words of options, such as `--size small`, and any that holds an option in PowerShell. Outside PowerShell, a quoted one that holds one option is that option.
+- An empty variable is still a word where it's an option's value. In quotes, it's an empty argument.
+- Among the arguments, a variable is still unknown if all that it holds is a synopsis or an array. So is a quoted one that holds several words of options, such as `--size small`, and any that holds an option in PowerShell. Outside PowerShell, a quoted one that holds one option is that option.
 - A finding about a surplus argument gives its value, or for an id, its variable.
 - A list isn't split inside brackets or backticks.
 - Where an option's real choices are in capitals, a word in capitals is only a placeholder if it begins with `YOUR_` or `MY_`, or is the option's own name.
@@ -68,7 +68,7 @@ Scripts
 - A loop, a branch or a function that isn't closed in its block is read in a row.
 - A range can count down, have leading zeros or be part of a word, as in `node-{01..03}`. `seq` can have one number or two, which can be variables. Letters, steps, `{a,b}`, wildcards and variables that were never assigned are "anything else".
 - A list is followed if a variable in it is assigned but not known, so long as it's quoted or like `web-$RANDOM`. An unquoted one that holds `$(ls)` may be any number of words, so the body is read once.
-- A loop's variable keeps its last word afterward. `break 2` belongs to both loops, and a `return 0` or `exit 0` to every loop around it in its own function or subshell. A bare `&& exit` counts as `&& return` does.
+- A loop's variable keeps its last word afterward. `break 2` belongs to both loops.
 - A call's unquoted variables are split at blanks, and `A=b f` assigns A for that call. A `"$@"` at its end passes on the caller's words. `$1` to `$9` are unknown from any other `"$@"` or array on, and after `set --` or a `shift` by an unknown count. `sudo f` isn't a call.
 - A trap that's set while one is running never runs. A trap's block is the one that's running when it's set. In double quotes, its variables have the values that they had then.
 - `read` and a loop that's read once give a variable a value, so its default isn't used. After `unset` it is. A command inside a default runs for the readers who use that default.
@@ -99,7 +99,8 @@ Resources
 Captured ids
 - `readonly`, `declare` and `typeset` capture as `export` does. A step can also be piped into, and can have substitutions in its own words. A pipeline that runs the tool twice captures nothing.
 - Whether a step makes exactly one resource is decided for each reader, with their own variables. Naming the same one twice is one.
-- In a loop's list, a step's output is one word if that step prints an id for any reader, in any of its runs.
+- The comments `uses`, `deletes` and `keeps` follow ids, and so does any comment's `in group $G`.
+- An unquoted id in a loop's list is one word. There, a step's output is one word if that step prints an id for any reader, in any of its runs.
 - An id's own containers win over any that the command names or that are selected. Those that it names are still steps of their own.
 - A container that's selected by its id brings its own containers, but only for what's inside it.
 - An id that names a container can't create it, so there `creates` and `ensures` only use it.

@@ -78,8 +78,8 @@ Scripts and sessions are followed in the order that they run, for each reader. P
 
 - **Loops.** `for n in a b` runs its body once for each word. The list can hold placeholders, `{1..3}`, `$(seq 1 3)` and assigned variables, which are split at blanks unless they're quoted. The body is read once if the list has anything else or over 100 words, if it has its own `break`, `return 0`, `exit 0` or bare `&& return`, or in any other kind of loop. One with only `|| exit 1` still runs for each word.
 - **Functions.** A function's steps happen at each call, even in a later block, with the last definition on the reader's path. `$1` to `$9` are the call's words, or empty, and `shift` moves them. `local` variables end with the call. If a call may fail, so may its steps. A function with the tool's name is still the tool.
-- **Traps.** `trap cleanup EXIT`, or the same with commands in quotes, runs at the end of its block if that begins with `#!`, and otherwise at the tutorial's end. A later trap on `EXIT` replaces one that's still waiting, and `trap - EXIT` cancels it.
-- **Defaults.** `${VM:-web}` is `$VM` if the reader's path has given that a nonempty value, and otherwise `web`.
+- **Traps.** `trap cleanup EXIT`, or the same with commands in quotes, runs at the end of its block if that begins with `#!`, and otherwise at the tutorial's end. A later trap on `EXIT` replaces one that's still waiting, and `trap - EXIT` cancels it. `0` is the same as `EXIT`.
+- **Defaults.** `${VM:-web}` is `$VM` if the reader's path has given that a nonempty value, and otherwise `web`. `${VM:?}` and `${VM?}`, with or without a message, are `$VM`. A command in that message isn't checked.
 
 The branches of `if` and `case` go by the first rule that fits:
 1. A branch that ends in `exit` or `return`, other than `exit 0` or `return 0`, never runs.
@@ -95,7 +95,7 @@ A finding points to the word as it's written in the body or the trap's quotes, a
 These still aren't followed:
 - `continue`, `exit` and `return` don't skip what comes after them, and nor do `set -e`, `&&` and `||`.
 - Only braces give up that way. `|| ( …; exit 1 )`, and braces that end in a function such as `die`, are taken to run.
-- Traps without the word `EXIT`, even `trap cleanup 0`, never run.
+- Traps with neither `EXIT` nor `0` never run.
 - A call to a function that's already running, a call through a variable or `"$@"`, `unset -f`, and a function whose body isn't in braces or parentheses.
 - `"$@"` anywhere but at the end of a call, `$#`, `${10}`, arrays, arithmetic, `getopts`, and other expansions such as `${VM-web}` and `${VM:=web}`.
 - `source`, `eval` and `sh -c`.
@@ -109,14 +109,15 @@ These still aren't followed:
 
 A variable captures an id when its whole value is one `$(…)` or backticks, quoted or not, holding one step that creates or ensures exactly one resource. The step may be in a pipeline, or be followed by `|| true` or `|| exit`, and `export` or `local` may come first. `B=$ID` copies the id, and so does passing it to a function or looping over it.
 
-Where a command names a resource of that kind by the id alone, it acts on that resource, and needn't name its container. That goes for using, selecting and deleting it, and for naming it as a container, as in `--group $G`. The id can be one item of a list, or follow a `prefix`. Findings point to the word, and give the resource's own name and containers. No `deletes` comment is needed, and one that's still there is reported as a second deletion.
+Where a command names a resource of that kind by the id alone, it acts on that resource, and needn't name its container. That goes for using, selecting, deleting and keeping it, and for naming it as a container, as in `--group $G`. The id can be one item of a list, or follow a `prefix`. Findings point to the word, and give the resource's own name and containers. No `deletes` comment is needed, and one that's still there is reported as a second deletion.
 
 The limits:
 - An id stands for the resource that its step made. If that's deleted and its name is created again, a step by the old id is reported, and leaves the new one alone.
+- `<!-- doccheck: keeps vm $ID -->` has to come after the capture, and doesn't keep a later machine with the same name. `assumes` needs a name.
 - Any other output is unknown. That covers a listing, a dry run, a step that makes several resources, a substitution with other commands after `;` or `&&`, and a function's, as in `$(make_vm web)`.
 - Only an assignment captures. `f "$(…)"`, `ID=$(…) f`, `${ID:-$(…)}`, `ALL="$ALL $(…)"` and `… | read ID` don't.
 - Pipes, redirections and the tool's output format aren't looked into, so `| jq -r .address` gives an id too.
-- Anywhere else an id is an unknown value: as part of a name such as `$ID-disk`, for another kind of resource, as the name of what's created, kept or assumed, and in a comparison.
+- Anywhere else an id is an unknown value: as part of a name such as `$ID-disk`, for another kind of resource, as the name of what's created or assumed, and in a comparison.
 - PowerShell neither captures ids nor follows them.
 
 ## Tabs

@@ -66,6 +66,7 @@ fn follow_program(tool: Tool, program: Program, layout: tabs.Layout) -> (Checker
     all_events = events.with_inputs(tool, program, take trace.events)
     var checker = Checker { tool, program, ledger: Ledger(tool) }
     for event in events.without_idle_assignments(program, all_events) { checker.apply(event) }
+    for step in checker.ids.keeping_steps() { checker.ledger.record(step) }
 
     learned = trace.doubted.filter(command => checker.ids.is_printed_by(command))
     if learned.is_empty() { return (checker, trace.choices) }
@@ -163,6 +164,8 @@ fn Checker.follow(edit self, run: Run, execution: Execution, route: [Preference]
     if step.action is :selects { @selections.select(mention) }
     if mention.ending is some(ending) {
       @ledger.record_too_late(step, ending)
+    } else if mention.is_by_id and step.action is :keeps {
+      @ids.keep(step)
     } else {
       @ids.retire(step, @ledger)
       @ledger.record(step)

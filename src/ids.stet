@@ -17,6 +17,8 @@ pub type Ids {
   printed: Map<Size, Size?> = Map(),
   referents: List<Varying<Referent?>> = [],   // By the id's number.
   current: Map<Resource, Set<Size>> = Map(),  // The ids that have no ending for some reader.
+  // The steps that keep something by its id, each with a copy of that.
+  keepings: List<(Size, Step)> = [],
 }
 
 pub fn Ids.new() -> Ids { Ids {} }
@@ -83,4 +85,24 @@ pub fn Ids.retire(edit self, step: Step, ledger: Ledger) {
   }
 
   ids.retain(id => @referents[id].on([]).any(case => case.value == live))
+}
+
+// The ledger keeps whatever has a resource's name, even a later one. So a step that keeps it by its
+// id waits here until the end.
+pub fn Ids.keep(edit self, step: Step) {
+  var referents = routes.everywhere<Referent?>(none)
+  referents.set(step.route, Referent { resource: step.resource })
+  @current.get_or_insert(step.resource, Set()).add(@referents.size)
+  @keepings.push((@referents.size, step))
+  @referents.push(referents)
+}
+
+// Returns those steps, for the readers who haven't replaced what they kept.
+pub fn Ids.keeping_steps(self) -> List<Step> {
+  @keepings.flat_map(((id, step)) => {
+    cases = @referents[id].on(step.route)
+    routes
+      .having(cases, step.route, referent => referent == Referent { resource: step.resource })
+      .map(route => Step { ..step, route })
+  })
 }

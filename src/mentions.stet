@@ -63,7 +63,8 @@ pub fn Scope.steps(self, route: [Preference]) -> List<Mention> {
     kind = value.parameter.resource else continue
     words = @variables.expand(value.word, route)
     if @has_id(words)
-        and (value.parameter.action is :uses | :selects | :deletes or @is_container(index, kind)) {
+        and (value.parameter.action is :uses | :selects | :deletes | :keeps
+          or @is_container(index, kind)) {
       @add_with_ids(edit found, value, kind, words, route)
       continue
     }

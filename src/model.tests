@@ -213,6 +213,7 @@ type Account {
   endings: Map<Text, List<Text>> = Map(),  // How each went that has been replaced.
   ever_made: Set<Text> = Set(),
   kept: Set<Text> = Set(),
+  kept_by_id: Set<Text> = Set(),  // Until each is replaced.
   troubles: List<Trouble> = [],
 }
 
@@ -234,13 +235,15 @@ fn Account.filled(self, mention: Mention) -> Mention {
   }
 }
 
-// An id counts where it's used, selected or deleted, or names a container.
+// An id counts where it's used, selected, deleted or kept, or names a container.
 fn with_ids_that_count(take command: List<Mention>) -> List<Mention> {
   kinds = command.map(mention => mention.kind)
   for index, edit mention in command {
     is_container =
       kinds.find(mention.kind) == index and kinds.any(kind => Int(kind) > Int(mention.kind))
-    if mention.verb is not (:uses | :selects | :deletes) and not is_container { mention.id = none }
+    if mention.verb is not (:uses | :selects | :deletes | :keeps) and not is_container {
+      mention.id = none
+    }
   }
 
   command
@@ -340,6 +343,7 @@ fn Account.change(edit self, mention: Mention, thing: Str, line: Int) {
   match mention.verb {
     :uses | :selects => {}
     :assumes => if @fates[thing] is not :made(_, _) { @fates[thing] = :given }
+    :keeps if mention.id is not none => @kept_by_id.add(thing)
     :keeps => @kept.add(thing)
     :deletes => {
       @fates[thing] = :gone("was deleted on line {line}")
@@ -350,7 +354,11 @@ fn Account.change(edit self, mention: Mention, thing: Str, line: Int) {
       }
     }
     :creates | :ensures => {
-      if @fates[thing] is :gone(how) { @endings.get_or_insert(thing, []).push(how) }
+      if @fates[thing] is :gone(how) {
+        @endings.get_or_insert(thing, []).push(how)
+        _ = @kept_by_id.swap_remove(thing)
+      }
+
       @fates[thing] = :made(line, mention.column)
       @ever_made.add(thing)
       for edit trouble in @troubles {
@@ -401,7 +409,10 @@ fn Account.final_troubles(self, made_anywhere: Set<Text>) -> List<Trouble> {
 
   for thing, fate in @fates {
     is_free = thing.starts_with("group") or is_existing(thing)
-    if fate is :made(line, column) and not is_free and not @kept.has(thing) {
+    if fate is :made(line, column)
+        and not is_free
+        and not @kept.has(thing)
+        and not @kept_by_id.has(thing) {
       what = "is billable, and is never deleted"
       troubles.push(Trouble { place: "{line}:{column}", thing, what, code: "left-behind" })
     }

@@ -858,6 +858,10 @@ fn Reader.read_expansion(edit self, edit word: Word, is_quoted: Bool = false) {
     return word.pieces.push(:defaulted(Frozen.of(default)))
   }
 
+  if @dialect is :posix and @read_required(is_quoted) is some(name) {
+    return word.pieces.push(:variable(name))
+  }
+
   start = @rest
   row = @row
   if @dialect is :powershell and wrapped_variable(start.text) is some(name) {
@@ -917,12 +921,28 @@ fn without_continuation(line: Str, dialect: Dialect) -> Str {
   text[..text.size - escapes % 2].trim_end()
 }
 
+// Returns the name, if the text begins with ${, a name and the operator.
+fn name_before(operator: Str, text: Str) -> Str? {
+  from text
+
+  inner = try text.strip_prefix("$\{")
+  name = inner[..inner.bytes.skip(0, name_bytes)]
+  if name.is_empty() or not inner[name.size..].starts_with(operator) { none } else { name }
+}
+
+// Reads a ${name:?message} or ${name?message}, if one comes next, and returns the name.
+fn Reader.read_required(edit self, is_quoted: Bool) -> Text? {
+  text = @rest.text
+  name = try (name_before(":?", text) else name_before("?", text))
+  size = matched_size(text[1..], '{', '}')
+  if size > 0 { @skip(1 + size) } else { _ = try @read_to_brace("$\{".size, is_quoted) }
+  name
+}
+
 // Reads a ${name:-fallback}, if one comes next.
 fn Reader.read_default(edit self, is_quoted: Bool) -> Default? {
   (start, row) = (@rest, @row)
-  inner = try start.text.strip_prefix("$\{")
-  name = inner[..inner.bytes.skip(0, name_bytes)]
-  if name.is_empty() or not inner[name.size..].starts_with(":-") { return none }
+  name = try name_before(":-", start.text)
   (fallback, commands) = try @read_to_brace("$\{:-".size + name.size, is_quoted)
   if not commands.is_empty() { @add_default_commands(name, commands) }
   Default { name, fallback, written: @written_since(start, row) }

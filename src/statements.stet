@@ -91,7 +91,7 @@ fn trap(arguments: [Word]) -> Statement {
   words = if arguments.first()?.text() == "--" { arguments[1..] } else { arguments }
   action = words.first() else return :other
   if action.text() is "-p" | "-l" { return :other }
-  is_on_exit = words.any(word => word.text() == "EXIT")
+  is_on_exit = words.any(word => word.text() is "EXIT" | "0")
   :trap(if words.size == 1 { Word { at: action.at, pieces: [] } } else { action }, is_on_exit)
 }
 
