@@ -30,10 +30,9 @@ pub fn slots(command: Invocation, known: Prospects) -> List<Slot> {
     found.push(Slot { index, prospect, is_early })
   }
 
-  is_needed = found.any(slot => slot.is_early)
-    or not Template { command, slots: found }.open_arguments(command.words, command.seating)
-      .is_empty()
-  if is_needed { found } else { [] }
+  if first_early is not none { return found }
+  open = Template { command, slots: found }.open_arguments(command.words, command.seating)
+  if open.is_empty() { [] } else { found }
 }
 
 pub data Template { command: read Invocation, slots: [Slot] }
