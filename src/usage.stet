@@ -32,6 +32,8 @@ pub data Seating {
 pub data Surplus { command: Text, word: Word }
 
 pub fn Surplus.finding(self, value: Str) -> Finding {
+  claim result.at == @word.at
+
   Finding {
     at: @word.at,
     code: :unexpected,
@@ -67,6 +69,7 @@ type Parser {
   claim every operand in @operands { is_at_word(@words, operand.word.at) }
   claim every value in @values { is_at_word(@words, value.word.at) }
   claim every finding in @findings { is_at_word(@words, finding.at) }
+  claim every surplus in @surplus { is_at_word(@words, surplus.word.at) }
 
   claim every method { (old @findings).is_prefix_of(@findings) }
 
@@ -128,6 +131,7 @@ pub fn check(tool: Tool, words: [Word]) -> Call {
 
   claim every finding in result.findings { is_at_word(words, finding.at) }
   claim every value in result.values { is_at_word(words, value.word.at) }
+  claim every surplus in result.surplus { is_at_word(words, surplus.word.at) }
 
   // In a step, a long option that the tool has nowhere is always reported.
   claim every index in 1..words.size {
