@@ -1,33 +1,16 @@
 # Notes
 
-## Open questions about the spec
-These are the answers that the program gives where SPEC.md and the owner are silent.
-
-- **Does an empty variable excuse a missing option?** No, only one missing argument. So with an empty `E`, `cloud network create n $E` needs `--range`.
-- **Is a variable that holds just `...` written out?** No, it stays unknown. Writers use `VM=...` as a placeholder, and written out, `cloud vm ssh $VM uptime` would name a machine `uptime`.
-- **Whose is a `return 0` in nested loops?** Every loop's, as far as its function or subshell, like a `break 2`. So is an `exit 0`, and a bare `&& exit` counts as `&& return` does.
-- **Does a fence that's left open in an inner list end at the outer list's next item?** Yes, as it does on the page. Otherwise that item's block would be lost.
-
 ## Rules that must always hold
 1. No example is ever run, and no file is changed.
-2. Sample output is never taken for a command.
-3. Every finding points to the line and column where I wrote the word, even in a continued command. For a word that a variable holds, that's the variable's `$` in the command.
-4. An option that the tool doesn't have is reported, and a correct command isn't.
-5. A step that needs a resource which the reader hasn't created, or has deleted, is reported.
-6. A billable resource that a reader still has at the end is reported.
-7. Every path through the tabs is checked, and nothing is reported for a path that no reader takes.
+2. Sample output is never taken for a command. Whichever known prompt a session uses, just the same commands are checked.
+3. Every finding points to the line and column where its word is written, even in a continued command. For a word that a variable holds, that's the variable's `$` in the command.
+4. An option that the tool doesn't have is reported, whether its command runs once, often or never. A correct command isn't reported.
+5. A step that needs a resource which the reader hasn't created, or has deleted, is reported. That includes creating something in a deleted container, whether the command names the container or it was selected.
+6. A billable resource that a reader still has at the end is reported, and one that they've deleted, by its name or its captured id, isn't. Cleanup that only runs on the way to a failing `exit` never hides a bill, whether it's in an `if` or in braces.
+7. Every mix of tabs and alternatives that a reader can take is checked, and a code group gives the same paths as any other tabs. Nothing is reported for tabs that no reader takes together, and no finding about a resource for any other mix.
 8. Where the lines of a paragraph break never changes what is taken for a command.
-9. Creating something in a container that the reader has deleted is reported, whether the command names the container or it was selected.
-10. Options give the same findings and steps in a variable as written out, apart from where the findings point.
-11. Whichever known prompt a session uses, just the same commands are checked, and its output never is.
-12. A code group gives the same paths as the same tabs written any other way.
-13. A script gives the same findings about resources as its steps written out in the order that they run, apart from places and repeats.
-14. Every command's options are checked, whether it runs once, often or never.
-15. Every mix of tabs and alternatives that a reader can take is checked, and no finding about a resource comes from any other.
-16. A resource that's deleted by its captured id isn't reported as left behind.
-17. Following ids changes neither the answers nor the speed of a tutorial that captures none.
-18. Putting an argument in an assigned variable, or wrapping a `$(…)`, changes only where findings point.
-19. Cleanup that only runs on the way to a failing `exit` never hides a bill, whether it's in an `if` or in braces.
+9. Putting options or arguments in an assigned variable, or wrapping a `$(…)`, changes only where findings point.
+10. A script gives the same findings about resources as its steps written out in the order that they run, apart from places and repeats.
 
 ## Other rules that a user would notice
 Files
@@ -35,7 +18,7 @@ Files
 - A description with an unknown field, or one that contradicts itself, stops the run.
 - Blocks inside an HTML or MDX comment aren't read. Nor are inline code, `<pre>` elements and included files.
 - Text that's indented under a line with only an opening tag, a shortcode, a definition's `:` or a footnote's label is prose, as it is under a tab. A `skip` that's itself indented as far as code isn't used up by the lines that are indented with it.
-- A list's next item has the same bullet, or the same `.` or `)` after its number, with no unindented text before it. A fence that's closed further on doesn't end at a line that looks like an item.
+- A list's next item has the same bullet, or the same `.` or `)` after its number, with no unindented text before it. A fence that's left open in an inner list also ends at the outer list's next item. A fence that's closed further on doesn't end at a line that looks like an item.
 - Any other code block, or a comment, that's never closed is a finding, and nothing after it is read. So are tab tags that don't pair up, though reading goes on.
 
 Commands
@@ -58,7 +41,8 @@ Commands
 - After an unknown option, a word that may be its value is only taken as an argument if a required one is missing, and surplus arguments aren't reported.
 - A variable that's assigned in PowerShell can then be spelled in any case, and `$env:NAME` is `$NAME`. `@params` is an ordinary word.
 - Quotes inside a variable's options are ordinary characters, as in a shell. A mistake in its options that's made twice is reported twice, but the same finding about a resource only once.
-- An empty variable is still a word where it's an option's value. In quotes, it's an empty argument.
+- An empty variable is still a word where it's an option's value. In quotes, it's an empty argument. Unquoted, it excuses one missing argument but no missing option, so with an empty `E`, `cloud network create n $E` needs `--range`.
+- A variable that holds just `...` stays unknown, so after `VM=...`, `cloud vm ssh $VM uptime` doesn't name a machine `uptime`.
 - Among the arguments, a variable is still unknown if all that it holds is a synopsis or an array. So is a quoted one that holds several words of options, such as `--size small`, and any that holds an option in PowerShell. Outside PowerShell, a quoted one that holds one option is that option.
 - A finding about a surplus argument gives its value, or for an id, its variable.
 - A list isn't split inside brackets or backticks.
@@ -68,7 +52,7 @@ Scripts
 - A loop, a branch or a function that isn't closed in its block is read in a row.
 - A range can count down, have leading zeros or be part of a word, as in `node-{01..03}`. `seq` can have one number or two, which can be variables. Letters, steps, `{a,b}`, wildcards and variables that were never assigned are "anything else".
 - A list is followed if a variable in it is assigned but not known, so long as it's quoted or like `web-$RANDOM`. An unquoted one that holds `$(ls)` may be any number of words, so the body is read once.
-- A loop's variable keeps its last word afterward. `break 2` belongs to both loops.
+- A loop's variable keeps its last word afterward. `break 2` belongs to both loops. A `return 0` or an `exit 0` belongs to every loop around it, as far as its function or subshell, and a bare `&& exit` counts as `&& return` does.
 - A call's unquoted variables are split at blanks, and `A=b f` assigns A for that call. A `"$@"` at its end passes on the caller's words. `$1` to `$9` are unknown from any other `"$@"` or array on, and after `set --` or a `shift` by an unknown count. `sudo f` isn't a call.
 - A trap that's set while one is running never runs. A trap's block is the one that's running when it's set. In double quotes, its variables have the values that they had then.
 - `read` and a loop that's read once give a variable a value, so its default isn't used. After `unset` it is. A command inside a default runs for the readers who use that default.
