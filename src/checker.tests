@@ -1,5 +1,5 @@
 import random
-import ./testing { findings_in, group, script }
+import ./testing { command_count, findings_in, group, script }
 
 test "a finding points into a continued command, in a quote in a list" {
   source = """
@@ -251,4 +251,39 @@ test "a tool is known by its name in a label or a hidden line, however it's spel
   expect findings_in(script("echo 'a\n./{name} --x"), tool)
     == ["2:6: this quote is never closed [syntax]"]
   expect findings_in(script("echo 'a\nother --x"), tool) == []
+}
+
+test "three dashes below prose end a group of headings, and four don't" {
+  source = """
+    # [Linux](#tab/linux)
+
+    ```bash
+    cloud vm create web
+    ```
+
+    # [Mac](#tab/mac)
+
+    ```bash
+    cloud vm create web
+    ```
+
+    Clean up
+    ----
+
+    ```bash
+    cloud vm delete web
+    ```
+
+    That is all.
+    ---
+
+    ```bash
+    cloud vm start web
+    ```
+    """
+  expect findings_in(source) == [
+    `4:17: vm "web" is billable, and is never deleted (tabs: linux) [left-behind]`,
+    `24:16: vm "web" was deleted on line 17 (tabs: mac) [already-deleted]`,
+  ]
+  expect command_count(source) == 4
 }

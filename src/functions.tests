@@ -150,3 +150,25 @@ test "calls in many unrelated tabs don't multiply the paths" {
 
   expect findings_in(start + groups.join("")) == []
 }
+
+test "a session's function is followed past its here-document, and returns from both loops" {
+  source = """
+    ```console
+    $ function make
+    > \{
+    >   for zone in a b; do
+    >     for try in 1 2; do cloud vm create "$\{1:?no name}" && return 0; done
+    >   done
+    > }
+    $ cat <<END
+    $ cloud vm delete web
+    END
+    $ make web
+    cloud is ready
+    $ make $\{VM:-web}
+    $ cloud vm delete web
+    ```
+    """
+  expect findings_in(source) == [`5:42: vm "web" was already created on line 5 [already-exists]`]
+  expect command_count(source) == 2
+}

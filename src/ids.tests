@@ -389,3 +389,24 @@ test "assuming still needs a name" {
     + script("cloud vm start web")
   expect findings_in(source) == [`6:16: vm "web" was deleted on line 2 [already-deleted]`]
 }
+
+test "ids are followed through a trap's quotes, a list and a prefix in one script" {
+  source = """
+    ```bash
+    N=$(cloud network create net --range 10.0.0.0/8)
+    B=$(cloud bucket create site)
+    ID=$(cloud vm create web --networks default,$N)
+    trap "cloud vm delete $ID" EXIT
+    cloud network delete $N
+    ID=$(cloud vm create db --networks default,$N)
+    cloud bucket delete $B
+    cloud bucket copy a.txt bucket://$B/a.txt
+    ```
+    """
+  expect findings_in(source) == [
+    `7:22: vm "db" is billable, and is never deleted [left-behind]`,
+    `7:36: network "net" was deleted on line 6 [already-deleted]`,
+    `9:25: bucket "site" was deleted on line 8 [already-deleted]`,
+  ]
+  expect command_count(source) == 8
+}

@@ -53,6 +53,34 @@ test "what can't be read is an error, and the rest is still checked" with scenar
   })
 }
 
+test "each file in a folder is a tutorial of its own, even after one is missing" with scenarios {
+  with_tool(() => {
+    write_file("docs/a.md", script("cloud vm create web"))
+    write_file(
+      "docs/more/b.mdx",
+      script("cloud vm delete web\ncloud vm create NAME [--size SIZE] [--zone ZONE]"),
+    )
+    for name in ["notes.txt", "node_modules/c.md"] {
+      write_file("docs/{name}", script("cloud vm list --wide"))
+    }
+
+    expect run_command("--tool cloud.json gone.md docs") == CommandResult {
+      exit_code: 2,
+      stdout: """
+        docs/a.md:2:17: vm "web" is billable, and is never deleted [left-behind]
+        docs/more/b.mdx:2:17: vm "web" was never created [never-created]
+        docs/more/b.mdx:3:36: cloud vm create has no option --zone [unknown-option]
+
+        """,
+      stderr: """
+        doccheck: gone.md: no such file or folder
+        3 findings; checked 3 commands in 2 tutorials
+
+        """,
+    }
+  })
+}
+
 test "nothing is checked without a good description" with scenarios {
   with_tool(() => {
     write_file("odd.json", `{"name": "a b"}`)

@@ -124,3 +124,39 @@ test "any other fence that's left open is still reported" {
   )
   expect findings_in(source) is [finding] and finding.contains("this code block is never closed")
 }
+
+test "a callout's prose, a wrapped number and an open fence in an inner list lose no block" {
+  source = """
+    !!! note
+
+        <!-- doccheck: skip -->
+
+        This one fails:
+
+        ```bash
+        cloud vm list --old
+        ```
+
+    The output looks like this (as in step
+    2) of the last page:
+
+    ```bash
+    cloud is ready
+    ```
+
+    1. Prepare.
+
+       - Save this:
+
+         ```json
+         \{}
+
+    2. List them:
+
+       ```bash
+       cloud vm list --wide
+       ```
+    """
+  expect findings_in(source) == [`28:18: cloud vm list has no option --wide [unknown-option]`]
+  expect command_count(source) == 1
+}

@@ -1,4 +1,4 @@
-import ./testing { findings_in }
+import ./testing { command_count, findings_in }
 
 // The commands begin on line 2.
 fn in_powershell(commands: Str) -> List<Text> { findings_in("```powershell\n{commands}\n```") }
@@ -33,4 +33,23 @@ test "a block comment isn't commands" {
 
 test "a block's closing brace isn't part of the word before it" {
   expect in_powershell("if ($a) \{ cloud login {each("-q", "-o 'id'", "-o \{format}")}}") == []
+}
+
+test "PowerShell's braces that throw excuse no step, and are still taken to run" {
+  source = """
+    ```powershell
+    $vmName = "web"
+    cloud vm start $VMNAME || \{ cloud vm delete old; throw "no machine" }
+    cloud vm create $vmname `
+      --flavor big --cpus 2 --size small
+    cloud vm delete web
+    ```
+    """
+  expect findings_in(source) == [
+    `3:16: vm "web" isn't created until line 4 [out-of-order]`,
+    `3:45: vm "old" was never created [never-created]`,
+    `5:3: --flavor is deprecated: use --size [deprecated]`,
+    `5:25: --size can't be used with --cpus [conflict]`,
+  ]
+  expect command_count(source) == 4
 }

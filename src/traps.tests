@@ -127,3 +127,21 @@ test "a quote that's never closed in a trap is reported if it hides the tool" {
   expect left_by(`trap 'cloud vm delete "a' EXIT`) == ["2:23: this quote is never closed [syntax]"]
   expect left_by(`trap "echo it's over" EXIT`) == []
 }
+
+test "a trap waits for the tutorial's end if its block begins with an ordinary comment" {
+  source = """
+    ```bash
+    # Clean up afterward.
+    trap 'cloud vm delete web' EXIT
+    cloud vm create web
+    ```
+
+    Start it.
+
+    ```bash
+    cloud vm start web
+    ```
+    """
+  expect findings_in(source) == []
+  expect command_count(source) == 3
+}

@@ -335,3 +335,22 @@ test "a variable that's required is that variable, wherever it's used" {
 
   expect actual == expected
 }
+
+test "an empty variable excuses no option, an id is one argument, and ... stays unknown" {
+  source = """
+    ```bash
+    E=
+    cloud vm start $E
+    cloud network create net $E
+    G=$(cloud group create demo)
+    cloud group use demo $G
+    VM=...
+    cloud vm ssh $VM uptime
+    ```
+    """
+  expect findings_in(source) == [
+    `4:15: cloud network create needs --range [missing]`,
+    `6:22: cloud group use doesn't expect the argument $G [unexpected]`,
+  ]
+  expect command_count(source) == 5
+}
