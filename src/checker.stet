@@ -11,7 +11,6 @@ import ./reading
 import ./resources { Ledger }
 import ./routes { Case, Preference, Route }
 import ./runner
-import ./shell { Output }
 import ./statements { Assignment }
 import ./tabs
 import ./templates { Template }
@@ -19,6 +18,7 @@ import ./usage
 import ./values
 import ./variables { Variables }
 import ./wording
+import ./words { Output, Word }
 
 // Both lists are in the order of the text. `unchecked` has an offset in each block that only the
 // prose kept from being checked.
@@ -134,7 +134,7 @@ fn Checker.check_value(self, value: usage.Value, route: [Preference]) -> List<Fi
   var messages = Set<Text>()
   for case in @variables.expand(value.word, route) {
     is_split = values.is_split(value.parameter, value.word)
-    fields: List<shell.Word> = if is_split { case.value.split() } else { [case.value] }
+    fields: List<Word> = if is_split { case.value.split() } else { [case.value] }
     for field in fields {
       if not field.is_literal() { continue }
       text = field.text()

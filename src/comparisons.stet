@@ -1,8 +1,8 @@
 // Decides the conditions that only compare two words, for the readers whose values are known.
 import ./placeholders
 import ./routes { Case, Preference }
-import ./shell { Word }
 import ./variables { Variables }
+import ./words { Word }
 
 // It holds if the subject matches any of the `others`, or with `is_negated`, if it matches none.
 pub data Comparison {

@@ -2,10 +2,10 @@
 import ./description { Tool }
 import ./program { Program }
 import ./routes { Readers }
-import ./shell
 import ./statements { positionals }
 import ./templates { Slot, Template }
 import ./variables { Change, Variables }
+import ./words { Word }
 
 pub data Event { readers: Frozen<Readers>, effect: Effect }
 
@@ -97,4 +97,4 @@ fn find_idle(program: Program, events: [Event], slots_only: Bool) -> List<Bool> 
 }
 
 // They're in lower case, since PowerShell ignores it.
-fn variables_in(word: shell.Word) -> List<Text> { word.variables().map(name => name.lower_ascii()) }
+fn variables_in(word: Word) -> List<Text> { word.variables().map(name => name.lower_ascii()) }

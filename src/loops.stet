@@ -1,8 +1,9 @@
 // Works out the words that a `for` loop runs its body for.
 import ./markdown { Line }
 import ./routes { Case, Preference }
-import ./shell { Piece, Word }
+import ./shell
 import ./variables { Variables }
+import ./words { Piece, Word }
 
 const max_words = 100  // From the ticket. A longer list's body is read once.
 

@@ -5,10 +5,10 @@ import ./lifecycle { State }
 import ./placeholders
 import ./resources { Name, Resource, Step }
 import ./routes { Case, Preference, Varying }
-import ./shell { Word }
 import ./usage { Value }
 import ./values
 import ./variables { Variables }
+import ./words { Word }
 
 // How a value names a resource.
 type Reference = name(Text) | id(Referent)

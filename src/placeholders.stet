@@ -71,3 +71,66 @@ pub fn split(text: Str, separators: [Str]) -> List<Str> {
   items.push(text[start..])
   items
 }
+
+const angles = ascii_set("<>")
+const squares = ascii_set("[]")
+const braces = ascii_set("\{}")
+
+// Returns the size of the <placeholder>, [placeholder] or {{ placeholder }} that `text` begins
+// with, or 0. It's kept in one word, whatever a shell would make of it. `<in >out` and `[ -f x ]`
+// aren't placeholders, as their spaces show.
+pub fn bracketed_size(text: Str) -> Size {
+  // A synopsis such as [--tags "TAG" [TAG ...]] goes on to its matching bracket.
+  if text.starts_with("[-") or text.starts_with("[ --") { return matched_size(text, '[', ']') }
+  if text.strip_prefix("\{\{") is some(inner) {
+    end = inner.bytes.find_in_or_end(braces)
+    return if inner[end..].starts_with("}}") { end + 4 } else { 0 }
+  }
+
+  (set, closer) = match text.get(0) {
+    some('<') => (angles, ">")
+    some('[') => (squares, "]")
+    some('{') => (braces, "}")
+    else => return 0
+  }
+
+  (inner, _) = text[1..].cut_in(set)
+  is_tight = not inner.is_empty() and inner == inner.trim()
+  if is_tight and text[1 + inner.size..].starts_with(closer) and is_prose(inner) {
+    inner.size + 2
+  } else {
+    0
+  }
+}
+
+// Prose can have an apostrophe inside a word, or an aside, but none of a shell's other marks.
+fn is_prose(text: Str) -> Bool {
+  for at, byte in text.bytes {
+    before = text.get(at - 1) else '<'
+    is_apostrophe = before.is_letter() and text.get(at + 1) is some('a'..='z' | 'S')
+    match byte {
+      '"' | '$' | '`' | ';' => return false
+      '\'' if not is_apostrophe => return false
+      '(' if not (before == ' ' or before.is_letter()) => return false
+      else => {}
+    }
+  }
+
+  true
+}
+
+// This keeps a line of unclosed brackets from being searched once for each of them.
+pub const max_bracket_depth = 20
+
+// Returns the size of the brackets that `text` begins with, or 0 if they aren't closed.
+pub fn matched_size(text: Str, opener: u8, closer: u8) -> Size {
+  var depth = 0
+  for at, byte in text.bytes {
+    if byte == opener { depth += 1 }
+    if byte == closer { depth -= 1 }
+    if depth == 0 { return at + 1 }
+    if depth > max_bracket_depth { break }
+  }
+
+  0
+}

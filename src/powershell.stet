@@ -1,6 +1,7 @@
 // Rewrites PowerShell's assignments in the form that other shells have, so that later stages only
 // need to know one.
-import ./shell { Command, Piece, Word }
+import ./shell { Command }
+import ./words { Piece, Word }
 
 // `$name = "value"` becomes `name="value"`, and `$name = program …` becomes a run of the program
 // and then `name=$(program …)`. A command that assigns nothing is returned as it is.

@@ -2,9 +2,10 @@
 import ./comparisons { Comparison }
 import ./findings { Finding }
 import ./loops { Item }
-import ./shell { Dialect, Word }
+import ./shell { Dialect }
 import ./statements { Assignment, Call, positionals }
 import ./usage { Seating, Value }
+import ./words { Word }
 
 pub data Program {
   blocks: List<Block> = [],

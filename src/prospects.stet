@@ -1,8 +1,8 @@
 // What the variables may have been given so far, on any path. Working out values can be slow, and
 // this tells which are worth it.
 import ./placeholders
-import ./shell { Piece, Word }
 import ./variables { Change }
+import ./words { Piece, Word }
 
 // The names are in lower case, since PowerShell ignores it.
 pub type Prospects { by_name: Map<Text, Prospect> = Map() }

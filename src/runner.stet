@@ -7,11 +7,11 @@ import ./loops { Listed }
 import ./program { Branch, Loop, Program, Span, Trap }
 import ./prospects { Prospects }
 import ./routes { Case, Readers, Route, Varying }
-import ./shell { Output, Word }
 import ./statements { Assignment, Call }
 import ./tabs { Layout }
 import ./templates
 import ./variables { Change, Variables }
+import ./words { Output, Word }
 
 type Runner {
   program: read Program,

@@ -1,32 +1,8 @@
 // Splits lines of shell into commands and words, as a shell would, and runs nothing.
 import ./findings { Finding }
 import ./markdown { Line, blanks, digits }
-
-pub type Piece =
-  | literal(Text)
-  | variable(Text)
-  | computed(Text)  // Only known when it runs, like $(date). It holds what was written.
-  | defaulted(Frozen<Default>)  // It's kept apart, so that the common pieces stay small.
-  | input(Text)  // Whatever the reader gave this variable. It's only found in a variable's value.
-  | output(Frozen<Output>)  // A substitution that's all of an assignment's value, and has one step.
-
-// What one of the program's commands printed. In a variable's value, it always has an id's number.
-pub data Output { written: Text, command: Size, id: Size? = none }
-
-// As in ${name:-fallback}.
-pub data Default { name: Text, fallback: List<Piece>, written: Text }
-
-pub data Word {
-  at: Size,
-  pieces: List<Piece>,
-  starts_quoted: Bool = false,
-  is_empty_variable: Bool = false,   // It's known to be one, so a shell would drop it.
-  is_one_argument: Bool = false,     // It has variables, which are known to come to just that.
-  has_quotes: Bool = false,          // Or escapes.
-  has_bare_expansion: Bool = false,  // A variable or a substitution is outside its quotes.
-  has_bare_mark: Bool = false,       // So is a wildcard or a bracket.
-  places: Box<List<Place>>? = none,  // After `trap`, where each character is written.
-}
+import ./placeholders
+import ./words { Default, Piece, Word }
 
 pub data Command {
   words: List<Word> = [],
@@ -44,9 +20,6 @@ pub data Command {
   nested: Size = 0,
 }
 
-// The text from `offset` on in one of a word's pieces is written at `at`.
-pub data Place { piece: Size, offset: Size, at: Size }
-
 pub fn Command.is_tested(self) -> Bool { @excuses > 0 }
 
 // Commands are in the order that they'd run, so one in $(…) comes before the one that it's in.
@@ -60,122 +33,6 @@ pub data Script {
 
 // Something is never closed, so the lines from `unread` on have no commands.
 pub data Broken { finding: Finding, unread: Size }
-
-// What follows this in a variable's name isn't shown. It sets a copy apart from the original.
-pub const name_end: u8 = '\n'
-
-pub fn Piece.text(self) -> Text {
-  match self {
-    :literal(text) | :computed(text) => text
-    :variable(name) | :input(name) => "${name.cut(name_end).0}"
-    :defaulted(default) => default.written
-    :output(output) => output.written
-  }
-}
-
-pub fn Piece.is_variable(self) -> Bool { self is :variable(_) | :defaulted(_) }
-
-// Adds the names of the variables that the piece's value may come from.
-fn Piece.add_variables(self, edit names: List<Text>) {
-  match self {
-    :variable(name) => names.push(name)
-    :defaulted(default) => {
-      names.push(default.name)
-      for piece in default.fallback { piece.add_variables(edit names) }
-    }
-    :literal(_) | :computed(_) | :input(_) | :output(_) => {}
-  }
-}
-
-pub fn Word.text(self) -> Text {
-  if @pieces is [only] { only.text() } else { @pieces.map(piece => piece.text()).join("") }
-}
-
-pub fn Word.is_literal(self) -> Bool { @pieces.all(piece => piece is :literal(_)) }
-
-pub fn Word.is_variable(self) -> Bool { @pieces is [piece] and piece.is_variable() }
-
-pub fn Word.has_variables(self) -> Bool { @pieces.any(piece => piece.is_variable()) }
-
-pub fn Word.output(self) -> read Output? {
-  if @pieces is [:output(output)] { output.value } else { none }
-}
-
-pub fn Word.variables(self) -> List<Text> {
-  var names = List<Text>()
-  for piece in @pieces { piece.add_variables(edit names) }
-  names
-}
-
-// Returns the literal text that the word begins with.
-pub fn Word.head(self) -> Str {
-  if @pieces.first() is some(:literal(text)) { text } else { "" }
-}
-
-// Returns the word without `count` bytes of its head, as for the value in --size=small. It keeps
-// the whole word's place, since quotes and continuations may lie between the two.
-pub fn Word.without_head(self, count: Size) -> Word {
-  rest = @head()[count..]
-  start: List<Piece> = if rest.is_empty() { [] } else { [:literal(rest)] }
-  Word { at: @at, pieces: start + @pieces[1..] }
-}
-
-// As in `{`, `else{` or `f(){`.
-fn Word.opens_braces(self) -> Bool { not @starts_quoted and @text().ends_with("\{") }
-
-fn Word.closes_braces(self) -> Bool { not @starts_quoted and @head().starts_with("}") }
-
-fn Word.add(edit self, text: Str) {
-  if edit @pieces.last() is some(:literal(last)) {
-    last.add(text)
-  } else {
-    @pieces.push(:literal(text))
-  }
-}
-
-// What's added next is written at `at`.
-fn Word.note_place(edit self, at: Size) {
-  edit places = @places else return
-  places.push(
-    if @pieces.last() is some(:literal(text)) {
-      Place { piece: @pieces.size - 1, offset: text.size, at }
-    } else {
-      Place { piece: @pieces.size, offset: 0, at }
-    }
-  )
-}
-
-pub fn Word.push(edit self, piece: Piece) {
-  if piece is :literal(text) { @add(text) } else { @pieces.push(piece) }
-}
-
-// Splits a variable's value at its blanks. Placeholders and unknown parts stay whole, and every
-// word has the place of this one.
-pub fn Word.split(self) -> List<Word> {
-  // A letter stands for each unknown part, so that its spelling can't end a placeholder.
-  outline = @pieces.map(piece => if piece is :literal(text) { copy text } else { "x" }).join("")
-  var words: List<Word> = [Word { at: @at, pieces: [] }], at: Size = 0, placeholder_end: Size = 0
-  for piece in @pieces {
-    :literal(text) = piece else {
-      words[words.size - 1].push(piece)
-      at += 1
-      continue
-    }
-
-    for char in text.chars {
-      if at >= placeholder_end { placeholder_end = at + bracketed_size(outline[at..]) }
-      if at >= placeholder_end and outline[at].is_space() {
-        words.push(Word { at: @at, pieces: [] })
-      } else {
-        words[words.size - 1].add("{char}")
-      }
-
-      at += char.utf8_size()
-    }
-  }
-
-  words.filter(word => not word.pieces.is_empty())
-}
 
 // The escape also continues a line.
 pub table Dialect | escape: u8 {
@@ -653,7 +510,8 @@ fn Reader.skip_redirection(edit self, closer: Closer) -> Bool {
     return true
   }
 
-  if @peek(descriptor) is not some('<' | '>') or bracketed_size(@rest.text[descriptor..]) > 0 {
+  if @peek(descriptor) is not some('<' | '>')
+      or placeholders.bracketed_size(@rest.text[descriptor..]) > 0 {
     return false
   }
 
@@ -715,74 +573,11 @@ fn Reader.read_here_string(edit self, edit word: Word) {
   @skip(closer.size)
 }
 
-const angles = ascii_set("<>")
-const squares = ascii_set("[]")
-const braces = ascii_set("\{}")
-
-// Returns the size of the <placeholder>, [placeholder] or {{ placeholder }} that `text` begins
-// with, or 0. It's kept in one word, whatever a shell would make of it. `<in >out` and `[ -f x ]`
-// aren't placeholders, as their spaces show.
-fn bracketed_size(text: Str) -> Size {
-  // A synopsis such as [--tags "TAG" [TAG ...]] goes on to its matching bracket.
-  if text.starts_with("[-") or text.starts_with("[ --") { return matched_size(text, '[', ']') }
-  if text.strip_prefix("\{\{") is some(inner) {
-    end = inner.bytes.find_in_or_end(braces)
-    return if inner[end..].starts_with("}}") { end + 4 } else { 0 }
-  }
-
-  (set, closer) = match text.get(0) {
-    some('<') => (angles, ">")
-    some('[') => (squares, "]")
-    some('{') => (braces, "}")
-    else => return 0
-  }
-
-  (inner, _) = text[1..].cut_in(set)
-  is_tight = not inner.is_empty() and inner == inner.trim()
-  if is_tight and text[1 + inner.size..].starts_with(closer) and is_prose(inner) {
-    inner.size + 2
-  } else {
-    0
-  }
-}
-
-// Prose can have an apostrophe inside a word, or an aside, but none of a shell's other marks.
-fn is_prose(text: Str) -> Bool {
-  for at, byte in text.bytes {
-    before = text.get(at - 1) else '<'
-    is_apostrophe = before.is_letter() and text.get(at + 1) is some('a'..='z' | 'S')
-    match byte {
-      '"' | '$' | '`' | ';' => return false
-      '\'' if not is_apostrophe => return false
-      '(' if not (before == ' ' or before.is_letter()) => return false
-      else => {}
-    }
-  }
-
-  true
-}
-
-// This keeps a line of unclosed brackets from being searched once for each of them.
-const max_bracket_depth = 20
-
-// Returns the size of the brackets that `text` begins with, or 0 if they aren't closed.
-fn matched_size(text: Str, opener: u8, closer: u8) -> Size {
-  var depth = 0
-  for at, byte in text.bytes {
-    if byte == opener { depth += 1 }
-    if byte == closer { depth -= 1 }
-    if depth == 0 { return at + 1 }
-    if depth > max_bracket_depth { break }
-  }
-
-  0
-}
-
 fn Reader.read_word(edit self, closer: Closer, needs_places: Bool = false) -> Word {
   var word = Word { at: @rest.at, pieces: [], starts_quoted: @peek() is some('"' | '\'') }
   if needs_places { word.places = Box.of([]) }
   while @peek() is some(byte) {
-    bracketed = bracketed_size(@rest.text)
+    bracketed = placeholders.bracketed_size(@rest.text)
     word.note_place(@rest.at)
     if byte is '*' | '?' | '[' | '{' { word.has_bare_mark = true }
     match byte {
@@ -934,7 +729,7 @@ fn name_before(operator: Str, text: Str) -> Str? {
 fn Reader.read_required(edit self, is_quoted: Bool) -> Text? {
   text = @rest.text
   name = try (name_before(":?", text) else name_before("?", text))
-  size = matched_size(text[1..], '{', '}')
+  size = placeholders.matched_size(text[1..], '{', '}')
   if size > 0 { @skip(1 + size) } else { _ = try @read_to_brace("$\{".size, is_quoted) }
   name
 }
@@ -971,7 +766,7 @@ fn up_to_brace(first: Line, later: [Line]) -> List<Line>? {
       if byte == '{' { depth += 1 }
       if byte == '}' { depth -= 1 }
       if depth == 0 { return lines + [Line { at: line.at, text: line.text[..at] }] }
-      if depth > max_bracket_depth { return none }
+      if depth > placeholders.max_bracket_depth { return none }
     }
 
     lines.push(line)
@@ -989,7 +784,7 @@ fn Reader.add_default_commands(edit self, name: Str, commands: [Command]) {
 fn Reader.read_fallback(edit self, is_quoted: Bool) -> List<Piece> {
   var word = Word { at: @rest.at, pieces: [] }
   while @peek() is some(byte) {
-    bracketed = bracketed_size(@rest.text)
+    bracketed = placeholders.bracketed_size(@rest.text)
     match byte {
       _ if bracketed > 0 => @move_to(edit word, bracketed)
       '"' => @read_quoted(edit word, byte, has_escapes: true)

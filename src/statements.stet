@@ -1,5 +1,6 @@
 // Works out what a shell command is for, as far as the checker cares.
-import ./shell { Output, Word }
+import ./shell
+import ./words { Output, Word }
 
 pub type Statement =
   | run(Run)

@@ -7,10 +7,11 @@ import ./findings { Finding }
 import ./listings { Listing }
 import ./loops
 import ./program { Branch, Function, Invocation, Loop, Program, Run, Span, Trap }
-import ./shell { Command, Joint, Output, Word }
+import ./shell { Command, Joint }
 import ./statements { Assignment, Call, Statement }
 import ./traps
 import ./usage
+import ./words { Output, Word }
 
 type Builder {
   tool: read Tool,

@@ -4,9 +4,10 @@ import ./placeholders
 import ./program { Invocation }
 import ./prospects { Prospect, Prospects }
 import ./routes { Case, Preference }
-import ./shell { Dialect, Word }
+import ./shell { Dialect }
 import ./usage { Call, Seating }
 import ./variables { Variables }
+import ./words { Word }
 
 // A word that has variables. An early one is filled in wherever it stands, since it may hold
 // options or come before a subcommand. The others only are if they then turn out to be among the

@@ -3,8 +3,9 @@
 import ./findings { Finding }
 import ./listings
 import ./markdown { Line }
-import ./shell { Command, Default, Piece, Place, Word }
+import ./shell { Command }
 import ./statements { Assignment }
+import ./words { Default, Piece, Place, Word }
 
 // A shell fills in the variables in double quotes when the trap is set. So `copies` set their
 // values aside, and the commands use those.
@@ -24,7 +25,7 @@ pub fn read(word: Word, tool: Str) -> Action {
     starts.push(text.size)
     text.add(if piece is :literal(own) { copy own } else { "{Char(fence)}{index}{Char(fence)}" })
     if piece.is_variable() {
-      name = "{piece.text()[1..]}{Char(shell.name_end)}{word.at}"
+      name = "{piece.text()[1..]}{Char(words.name_end)}{word.at}"
       copies.push(Assignment { name, value: Word { at: word.at, pieces: [piece] } })
       source.pieces.push(:variable(name))
     } else {

@@ -2,8 +2,8 @@
 import ./description { Command, Parameter, Tool }
 import ./findings { Code, Finding }
 import ./placeholders
-import ./shell { Word }
 import ./typos
+import ./words { Word }
 
 // A value, and the option or argument that it's for.
 pub data Value { parameter: Parameter, word: Word }

@@ -1,5 +1,6 @@
 import ./markdown { Line }
 import ./testing { cloud_json }
+import ./shell
 
 fn words_of(line: Str) -> List<Word> {
   shell.read_first([Line { at: 0, text: line }]).commands[0].words

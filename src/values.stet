@@ -1,8 +1,8 @@
 // Checks the value of an option or an argument.
 import ./description { Parameter }
 import ./placeholders
-import ./shell { Word }
 import ./typos
+import ./words { Word }
 
 // Whether each word of the variable is one of the parameter's values.
 pub fn is_split(parameter: Parameter, word: Word) -> Bool {

@@ -1,7 +1,7 @@
 // The values that shell variables have, on every path at once.
 import ./routes { Case, Preference, Readers, Route, Varying }
-import ./shell { Default, Output, Piece, Word }
 import ./statements { Assignment }
+import ./words { Default, Output, Piece, Word }
 
 // A part that isn't known is computed, and has what was written for it, such as $USER. So a later
 // assignment to USER doesn't change it.
