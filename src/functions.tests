@@ -172,3 +172,9 @@ test "a session's function is followed past its here-document, and returns from 
   expect findings_in(source) == [`5:42: vm "web" was already created on line 5 [already-exists]`]
   expect command_count(source) == 2
 }
+
+test "a body whose heading has no plain name is read where it's written" {
+  heading = each("()", "$name()", "function $name")
+  expect left_by("{heading} \{ cloud vm create a; }") == ["a"]
+  expect left_by("f() \{ cloud vm create a; }") == []
+}

@@ -1,5 +1,6 @@
 // Splits lines of shell into commands and words, as a shell would, and runs nothing.
 import ./findings { Finding }
+import ./grammar
 import ./markdown { Line, blanks, digits }
 import ./placeholders
 import ./words { Default, Piece, Word }
@@ -186,11 +187,11 @@ fn Reader.read_joint(edit self) -> Joint {
 fn Reader.finish(edit self, edit command: Command, edit pipeline: Pipeline, joint: Joint = :end) {
   done = replace(edit command, Command {})
   is_pattern = joint is :pattern_end and done.words.size == 1
-  if @dialect is :posix and not is_pattern { @open_blocks += blocks_opened(done.words) }
-  if begins_condition(done.words) { pipeline.is_condition = true }
+  if @dialect is :posix and not is_pattern { @open_blocks += grammar.blocks_opened(done.words) }
+  if grammar.begins_condition(done.words) { pipeline.is_condition = true }
   if not done.words.is_empty() {
     @awaits_body = @dialect is :posix
-      and heading(done.words) is some(found)
+      and grammar.heading(done.words) is some(found)
       and found.size == done.words.size
       and not found.has_brace
     closes_block = @add_to_fallback(done.words)
@@ -261,68 +262,6 @@ pub fn gives_up(words: [Word], dialect: Dialect) -> Bool {
     or (keyword is "exit" | "return" and line[name.size..].trim_chars(code_edges).to_int() != 0)
 }
 
-// The words that a command can follow.
-pub const keywords = ["if", "elif", "while", "until", "then", "else", "do", "!", "\{"]
-
-fn begins_condition(words: [Word]) -> Bool {
-  for word in without_function_name(words) {
-    if word.head() is "if" | "elif" | "elseif" | "while" | "until" { return true }
-    if not keywords.has(word.head()) { break }
-  }
-
-  false
-}
-
-// It's negative if the words close one. A keyword only counts where a command could begin.
-fn blocks_opened(words: [Word]) -> Int {
-  body = without_function_name(words)
-  var count = if body.size < words.size { 1 } else { 0 }
-  for word in body {
-    match word.head() {
-      "if" | "while" | "until" | "\{" => count += 1
-      "for" | "case" | "select" => return count + 1
-      "fi" | "done" | "esac" | "}" => return count - 1
-      other => if other != "time" and not keywords.has(other) { break }
-    }
-  }
-
-  count
-}
-
-// The first command of a function can be on the line of its `f() {` or `function f {`.
-pub fn without_function_name(words: [Word]) -> [Word] {
-  brace = words.first_items(4).find_where(word => word.opens_braces()) else return words
-  heading = words[..=brace].map(word => word.text())
-  if heading[0] == "function" or heading.join("").ends_with("()\{") {
-    words[brace + 1..]
-  } else {
-    words
-  }
-}
-
-// The first `size` words of a function's definition, and whether they include its opening brace.
-pub data Heading { name: Text, size: Size, has_brace: Bool }
-
-// Reads `f()`, `function f` or `function f()`, however they're spaced.
-pub fn heading(words: [Word]) -> Heading? {
-  has_keyword = words.first()?.pieces is some([:literal("function")])
-  start: Size = if has_keyword { 1 } else { 0 }
-  name = (try words.get(start)).head().trim_suffix("\{")
-  has_parentheses = words[start..].first_items(2).any(word => word.pieces.has(:computed("()")))
-  if not (has_keyword or has_parentheses) or name.is_empty() or name.has('=') { return none }
-
-  var text = "", found: Heading? = none
-  for index, word in words[start..].first_items(3) {
-    text.add(word.text())
-    rest = text[name.size..]
-    if rest is "()" | "()\{" or (has_keyword and rest is "" | "\{") {
-      found = Heading { name, size: start + index + 1, has_brace: rest.ends_with("\{") }
-    }
-  }
-
-  found
-}
-
 fn Reader.read_commands(edit self, closer: Closer, opened_at: Size) {
   max_depth 200  // Deeper input is reported, and can't overflow the stack.
 
@@ -370,7 +309,7 @@ fn Reader.read_commands(edit self, closer: Closer, opened_at: Size) {
       } else if closer is not :array_end {
         command.words.push(word)
         if closer is :parenthesis and @dialect is :posix {
-          open_cases += cases_opened(command.words)
+          open_cases += grammar.cases_opened(command.words)
         }
       }
 
@@ -378,16 +317,6 @@ fn Reader.read_commands(edit self, closer: Closer, opened_at: Size) {
       needs_more = false
     }
   }
-}
-
-// Says whether the last of the words opens or closes a `case`.
-fn cases_opened(words: [Word]) -> Int {
-  if words is [only] and only.head() == "esac" { return -1 }
-  [first, _, last] = words.last_items(3) else return 0
-  is_opened = first.head() == "case"
-    and last.head() == "in"
-    and words[..words.size - 3].all(word => keywords.has(word.head()))
-  if is_opened { 1 } else { 0 }
 }
 
 fn ends_with_trap(words: [Word]) -> Bool {

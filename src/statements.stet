@@ -1,4 +1,5 @@
 // Works out what a shell command is for, as far as the checker cares.
+import ./grammar
 import ./shell
 import ./words { Output, Word }
 
@@ -50,10 +51,10 @@ pub fn classify(command: shell.Command, tool: Str, start: Size = 0) -> Statement
 
   var assignments = List<Assignment>()
   var wrapper: Wrapper? = none, is_value = false
-  words = shell.without_function_name(command.words[start..])
+  words = grammar.after_heading(command.words[start..])
   for index, word in words {
     text = word.text()
-    if replace(edit is_value, false) or shell.keywords.has(text) { continue }
+    if replace(edit is_value, false) or grammar.keywords.has(text) { continue }
 
     if text == "local" and command.dialect is :posix {
       return :localize(copy words[index + 1..])

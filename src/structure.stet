@@ -4,6 +4,7 @@ part structure_branches, structure_captures
 import ./comparisons { Comparison }
 import ./description { Tool }
 import ./findings { Finding }
+import ./grammar { keyword }
 import ./listings { Listing }
 import ./loops
 import ./program { Branch, Function, Invocation, Loop, Program, Run, Span, Trap }
@@ -66,12 +67,6 @@ fn outermost(commands: [Command]) -> List<Size> {
 
   indexes.reverse()
   indexes
-}
-
-// Returns the word's text, if a shell could take it for a keyword. `for((…))` is `for`.
-fn keyword(word: Word) -> Str {
-  if word.starts_quoted { return "" }
-  if word.pieces is [_] | [_, :computed(_)] { word.head() } else { "" }
 }
 
 // What's left to read of a command. `nested` has the commands in those words.
@@ -143,7 +138,7 @@ fn Builder.read_keyword(edit self, rest: Rest, joint: Joint, earlier: [Command])
     }
   }
 
-  if shell.heading(words) is some(heading) {
+  if grammar.heading(words) is some(heading) {
     @function = heading.name
     if heading.has_brace { @open_braces() }
     return @skip(rest, heading.size)
