@@ -215,3 +215,9 @@ test "cleanup in braces counts exactly if the same cleanup in an if does" {
 test "braces that zsh closes without a semicolon go by their exit code" {
   expect made_by("x || \{ +a; exit 1 }\nx || \{ +b; exit 0 }") == "b"
 }
+
+test "braces can end in a failure without giving up, and then excuse no step but still run" {
+  expect left_by(
+    "cloud vm start a || \{ cloud vm create b; {each("[ -f x ] && exit 1", "throw")}; }"
+  ) == [`2:16: vm "a" was never created [never-created]`, "b"]
+}

@@ -1,4 +1,5 @@
 // Splits lines of shell into commands and words, as a shell would, and runs nothing.
+import ./failures { Fallbacks }
 import ./findings { Finding }
 import ./grammar
 import ./markdown { Line, blanks, digits }
@@ -78,13 +79,9 @@ type Reader {
   lacks_end_mark: Bool = false,
   text_rows: List<Size> = [],
   open_blocks: Int = 0,
-  awaits_body: Bool = false,       // The last command was only a function's name.
-  fallbacks: List<Fallback> = [],  // Those that are being read, outermost first.
+  awaits_body: Bool = false,  // The last command was only a function's name.
+  fallbacks: Fallbacks = Fallbacks(),
 }
-
-// What follows a ||. It excuses the commands from `first` up to `end`, unless it turns out to end
-// by giving up. `open_blocks` is how many were open at the ||.
-type Fallback { first: Size, end: Size, open_blocks: Int, gives_up: Bool = false }
 
 // `margin` is how far its end mark may be indented, if there's a limit.
 type HereDocument { end_mark: Word, margin: Size? }
@@ -203,14 +200,9 @@ fn Reader.finish(edit self, edit command: Command, edit pipeline: Pipeline, join
   pipeline.latest = @commands.size
   if joint is :pipe { return }
 
-  if pipeline.is_condition { @excuse(pipeline) }
+  if pipeline.is_condition { failures.excuse(edit @commands[pipeline.first..]) }
   if joint is :or_else {
-    @excuse(pipeline)
-    @fallbacks.push(Fallback {
-      first: pipeline.first,
-      end: @commands.size,
-      open_blocks: @open_blocks,
-    })
+    @fallbacks.begin(edit @commands, pipeline.first, @open_blocks)
   }
 
   pipeline = Pipeline {
@@ -220,46 +212,18 @@ fn Reader.finish(edit self, edit command: Command, edit pipeline: Pipeline, join
   }
 }
 
-fn Reader.excuse(edit self, pipeline: Pipeline) {
-  for edit command in @commands[pipeline.first..] { command.excuses += 1 }
-}
-
 // Returns whether the last word closes the fallback's braces. zsh needs no ; before that.
 fn Reader.add_to_fallback(edit self, words: [Word]) -> Bool {
-  edit fallback = @fallbacks.last() else return false
-  depth = @open_blocks - fallback.open_blocks
+  depth = @fallbacks.depth(@open_blocks) else return false
   is_closed = depth > 0 and not words[0].closes_braces() and words[words.size - 1].closes_braces()
   if not words[0].closes_braces() {
     if is_closed { @open_blocks -= 1 }
     own_words = if is_closed { words[..words.size - 1] } else { words }
-    fallback.gives_up = depth <= 1 and gives_up(own_words, @dialect)
+    @fallbacks.note_command(own_words, @dialect, depth)
   }
 
-  @end_fallbacks()
+  @fallbacks.end(edit @commands, @open_blocks)
   is_closed
-}
-
-// A fallback ends with its first command, or with the block that this opens.
-fn Reader.end_fallbacks(edit self) {
-  while @fallbacks.last() is some(fallback) and @open_blocks <= fallback.open_blocks {
-    if fallback.gives_up {
-      for edit command in @commands[fallback.first..fallback.end] { command.excuses -= 1 }
-    }
-
-    _ = @fallbacks.pop()
-  }
-}
-
-const code_edges = ascii_set(" ()")
-
-// Whether the command ends the script or the function, and doesn't call that a success.
-pub fn gives_up(words: [Word], dialect: Dialect) -> Bool {
-  start = words.find_where(word => word.head() != "\{") else return false
-  name = words[start].head()
-  line = words[start..].map(word => word.text()).join(" ")
-  keyword: Text = if dialect is :powershell { name.lower_ascii() } else { name }
-  keyword == "throw"
-    or (keyword is "exit" | "return" and line[name.size..].trim_chars(code_edges).to_int() != 0)
 }
 
 fn Reader.read_commands(edit self, closer: Closer, opened_at: Size) {
@@ -335,13 +299,13 @@ fn Reader.count_brace(edit self, word: Word) {
   if word.opens_braces() { @open_blocks += 1 }
   if word.closes_braces() {
     @open_blocks -= 1
-    @end_fallbacks()
+    @fallbacks.end(edit @commands, @open_blocks)
   }
 }
 
 // The commands in a substitution are no part of a fallback that's being read around it.
 fn Reader.read_nested(edit self, closer: Closer, opened_at: Size) {
-  outer = replace(edit @fallbacks, [])
+  outer = replace(edit @fallbacks, Fallbacks())
   @read_commands(closer, opened_at)
   @fallbacks = outer
 }

@@ -3,6 +3,7 @@ part structure_branches, structure_captures
 
 import ./comparisons { Comparison }
 import ./description { Tool }
+import ./failures
 import ./findings { Finding }
 import ./grammar { keyword }
 import ./listings { Listing }
@@ -19,7 +20,7 @@ type Builder {
   program: Program,
   findings: List<Finding> = [],
   function: Text? = none,  // The one whose body comes next.
-  gives_up: Bool = false,  // The last command is sure to exit or return with a failure.
+  gives_up: Bool = false,  // What `failures.gives_up` said of the last command.
   open: List<Open> = [],   // Outermost first.
   floor: Size = 0,         // So many of those are outside the substitution that's being read.
   // The indexes of the block's commands in the program, by the offsets of their first words.
@@ -97,26 +98,18 @@ fn Builder.add_command(edit self, commands: [Command]) {
     name = keyword(word)
     own = if command.closes_block { rest.words[..rest.words.size - 1] } else { rest.words }
     if name == "break" { @leave_loops(own.get(1)?.text().to_int() else 1) }
-    is_exit = name is "exit" | "return"
-    is_failure = is_exit and shell.gives_up(own, :posix)
+    if name is "exit" | "return" {
+      // Straight after &&, a bare one passes on a success.
+      follows_success = command.words.size == 1 and earlier.last()?.joint == :and_then
+      if follows_success or not failures.is_failure(own, :posix) { @leave_loops(@open.size) }
+    }
 
-    // Straight after &&, a bare one passes on a success.
-    follows_success = command.words.size == 1 and earlier.last()?.joint == :and_then
-    if is_exit and (follows_success or not is_failure) { @leave_loops(@open.size) }
     @add_statement(command, command.words.size - rest.words.size, rest.nested)
-    @gives_up = is_failure and not is_guarded(earlier)
+    @gives_up = failures.gives_up(own, earlier)
   }
 
   if command.closes_block { @close_braces() }
   if command.ends_arm { @end_arm() }
-}
-
-// Whether what follows these commands only runs in some cases, as in `[ -f x ] && exit 1`.
-fn is_guarded(earlier: [Command]) -> Bool {
-  command = earlier.last() else return false
-  command.joint is :or_else | :pipe
-    or (command.joint is :and_then
-      and command.words.any(word => word.text() is "]" | "]]" | "test"))
 }
 
 // Reads the keyword, pattern or heading that the words begin with, if they do.
@@ -167,7 +160,7 @@ fn Builder.read_keyword(edit self, rest: Rest, joint: Joint, earlier: [Command])
     "done" => @close_loop()
     "\{" => {
       is_joined = earlier.last()?.joint is some(:or_else | :and_then)
-      @open_braces(is_guarded(earlier), if is_joined { word.at } else { none })
+      @open_braces(failures.is_guarded(earlier), if is_joined { word.at } else { none })
     }
     "}" => @close_braces()
     "if" => @open_if(word.at, earlier.size)
