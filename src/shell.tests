@@ -67,6 +67,11 @@ test "substitutions are commands too, and run first" {
   ]
 }
 
+test "a default or a message ends at the matching brace, and any other expansion at the first" {
+  expect commands(`a ${A:-{b} c} ${A:?{b} c} ${A:+{b} c} ${A#{} d`)
+    == [`a,${A:-{b} c},$A,${A:+{b},c},${A#{},d`]
+}
+
 test "a placeholder is one word" {
   expect commands(`a <my name> --b=<c|d> {{ e }} [--f G] {h|i} 1<j>`)
     == [`a,<my name>,--b=<c|d>,{{ e }},[--f G],{h|i},1<j>`]

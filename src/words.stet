@@ -114,7 +114,7 @@ pub fn Word.note_place(edit self, at: Size) {
   )
 }
 
-pub fn Word.push(edit self, piece: Piece) {
+pub fn Word.push(edit self, take piece: Piece) {
   if piece is :literal(text) { @add(text) } else { @pieces.push(piece) }
 }
 
