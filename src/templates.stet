@@ -5,7 +5,7 @@ import ./program { Invocation }
 import ./prospects { Prospect, Prospects }
 import ./routes { Case, Preference }
 import ./shell { Dialect }
-import ./usage { Call, Seating }
+import ./usage { Call, Seating, Width }
 import ./variables { Variables }
 import ./words { Word }
 
@@ -38,6 +38,28 @@ pub fn slots(command: Invocation, known: Prospects) -> List<Slot> {
 
 pub data Template { command: read Invocation, slots: [Slot] }
 
+// Some readers' words, with the slots so far filled in, and the width of each.
+type Draft { words: List<Word> = [], widths: List<Width> = [] }
+
+// What a slot comes to. A word that's kept still has its variables, so readers don't part over what
+// its value is.
+type Filling = kept(Width) | replaced(List<Word>)
+
+fn Draft.add(edit self, word: Word, take filling: Filling) {
+  match take filling {
+    :kept(width) => {
+      @words.push(word)
+      @widths.push(width)
+    }
+    :replaced(fields) => {
+      @widths.grow_by(fields.size, :unknown)
+      @words.append(fields)
+    }
+  }
+}
+
+fn Draft.call(self, tool: Tool) -> Call { usage.check(tool, @words, @widths) }
+
 // Returns what the command is for the readers on `route`.
 pub fn Template.calls(
   self,
@@ -46,16 +68,12 @@ pub fn Template.calls(
   route: [Preference],
 ) -> List<Case<Call>> {
   @with_options(variables, route).flat_map(start => {
-    call = usage.check(tool, start.value)
-    open = @open_arguments(start.value, call.seating)
+    draft = start.value
+    call = draft.call(tool)
+    open = @open_arguments(draft.words, call.seating)
     if open.is_empty() { return [Case { route: start.route, value: call }] }
-    filled(
-      start.value,
-      open,
-      variables,
-      start.route,
-      (word, value) => as_arguments(word, value, @command.dialect),
-    ).map(case => Case { route: case.route, value: usage.check(tool, case.value) })
+    @with_arguments(draft, open, variables, start.route)
+      .map(case => Case { route: case.route, value: case.value.call(tool) })
   })
 }
 
@@ -63,19 +81,29 @@ pub fn Template.calls(
 // the early slots' variables.
 pub fn Template.inputs(self, tool: Tool, variables: Variables, route: [Preference]) -> List<Word> {
   @with_options(variables, route).flat_map(case => {
-    call = usage.check(tool, case.value)
-    open = @open_arguments(case.value, call.seating).map(index => copy case.value[index])
-    open + program.Run(call).values.map(value => copy value.word)
+    draft = case.value
+    call = draft.call(tool)
+    open = @open_arguments(draft.words, call.seating)
+    open.map(index => copy draft.words[index])
+      + program.Run(call).values.map(value => copy value.word)
   })
 }
 
-fn Template.with_options(
+fn Template.with_options(self, variables: Variables, route: [Preference]) -> List<Case<Draft>> {
+  early = @slots.filter(slot => slot.is_early).map(slot => slot.index)
+  filled(@command.words, [], early, variables, route, (_, value) => as_options(value))
+}
+
+fn Template.with_arguments(
   self,
+  draft: Draft,
+  open: [Size],
   variables: Variables,
   route: [Preference],
-) -> List<Case<List<Word>>> {
-  early = @slots.filter(slot => slot.is_early).map(slot => slot.index)
-  filled(@command.words, early, variables, route, as_options)
+) -> List<Case<Draft>> {
+  filled(draft.words, draft.widths, open, variables, route, (word, value) => {
+    as_arguments(word, value, @command.dialect)
+  })
 }
 
 // Returns the indexes of the words among the arguments that have to be filled in. Where the number
@@ -86,7 +114,6 @@ fn Template.open_arguments(self, words: [Word], seating: Seating) -> List<Size> 
   var open = List<Size>(), rest = seating.rest, seated = 0, may_shift = seating.is_crowded
   for index in seating.indexes {
     word = words[index]
-    if word.is_empty_variable { continue }
     prospect = @prospect(word) else {
       seated += 1
       continue
@@ -110,24 +137,24 @@ fn Template.prospect(self, word: Word) -> Prospect? {
   @slots[@slots.partition_point(slot => @command.words[slot.index].at < word.at)].prospect
 }
 
-// Replaces the words at these indexes. `reading` gets each with its value, and returns the words
-// that are read in its place.
+// Fills in the words at these indexes, which are in order. `reading` gets each with its value.
 fn filled(
   words: [Word],
+  widths: [Width],
   indexes: [Size],
   variables: Variables,
   route: [Preference],
-  reading: fn(Word, Word) -> List<Word>,
-) -> List<Case<List<Word>>> {
-  var cases: List<Case<List<Word>>> = [Case { route: copy route, value: [] }]
-  chosen = Set.of(indexes)
+  reading: fn(Word, Word) -> Filling,
+) -> List<Case<Draft>> {
+  var cases: List<Case<Draft>> = [Case { route: copy route, value: Draft {} }], waiting = indexes
   for index, word in words {
-    if not chosen.has(index) {
-      for edit case in cases { case.value.push(word) }
+    if waiting.first() != index {
+      for edit case in cases { case.value.add(word, :kept(usage.width_at(widths, index))) }
       continue
     }
 
-    cases = with_slot(cases, readers => {
+    waiting = waiting[1..]
+    cases = with_slot(cases, word, readers => {
       values = variables.expand(word, readers)
       routes.joined(
         values.map(case => Case { route: case.route, value: reading(word, case.value) }),
@@ -141,49 +168,51 @@ fn filled(
 
 // The words so far are only copied where readers part, so a long command takes linear time.
 fn with_slot(
-  take cases: List<Case<List<Word>>>,
-  fillings: fn([Preference]) -> List<Case<List<Word>>>,
-) -> List<Case<List<Word>>> {
-  var longer = List<Case<List<Word>>>()
+  take cases: List<Case<Draft>>,
+  word: Word,
+  fillings: fn([Preference]) -> List<Case<Filling>>,
+) -> List<Case<Draft>> {
+  var longer = List<Case<Draft>>()
   for start in take cases {
     var ends = fillings(start.route)
     last = ends.pop() else continue
-    for end in ends {
-      longer.push(Case { route: end.route, value: start.value + end.value })
-    }
-
-    var words = take start.value
-    words.extend(last.value)
-    longer.push(Case { route: last.route, value: words })
+    for end in take ends { longer.push(extended(start.value, word, end)) }
+    longer.push(extended(take start.value, word, last))
   }
 
   longer
 }
 
-fn as_options(word: Word, value: Word) -> List<Word> {
-  fields = value.split()
-  holds_options = fields.first() is some(first) and first.head().starts_with("-")
-  if holds_options { fields } else { [Word { ..word, is_empty_variable: fields.is_empty() }] }
+fn extended(take draft: Draft, word: Word, take end: Case<Filling>) -> Case<Draft> {
+  draft.add(word, take end.value)
+  Case { route: end.route, value: draft }
 }
 
-// One plain argument keeps its variables, so that readers don't part over what its value is.
-fn as_arguments(word: Word, value: Word, dialect: Dialect) -> List<Word> {
+fn as_options(value: Word) -> Filling {
+  fields = value.split()
+  first = fields.first() else return :kept(:empty)
+  if first.head().starts_with("-") { :replaced(fields) } else { :kept(:unknown) }
+}
+
+fn as_arguments(word: Word, value: Word, dialect: Dialect) -> Filling {
   is_split = not word.has_quotes and (dialect is :posix or value.text().is_empty())
   fields: List<Word> = if is_split { value.split() } else { [value] }
   match fields {
-    [] => [Word { ..word, is_empty_variable: true }]
-    [only] if is_opaque(only, dialect) => if word.is_variable() { [word] } else { fields }
-    [only] if only == value and not only.head().starts_with("-") => [
-      Word { ..word, is_one_argument: true },
-    ]
-    else => fields
+    [] => :kept(:empty)
+    [only] if is_opaque(only, dialect) => if word.is_variable() {
+      :kept(:unknown)
+    } else {
+      :replaced(fields)
+    }
+    [only] if only == value and not only.head().starts_with("-") => :kept(:one)
+    else => :replaced(fields)
   }
 }
 
 // Whether a value says no more than a variable that was never assigned.
 fn is_opaque(value: Word, dialect: Dialect) -> Bool {
   text = value.text()
-  usage.is_unknown(value) or placeholders.is_gap(text) or match dialect {
+  value.is_unknown() or placeholders.is_gap(text) or match dialect {
     :posix => usage.looks_like_option(value) and value.head().cut('=').0.words().count() > 1
     :powershell => usage.looks_like_option(value) or text.starts_with("@(")
   }

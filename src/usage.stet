@@ -5,8 +5,18 @@ import ./placeholders
 import ./typos
 import ./words { Word }
 
-// A value, and the option or argument that it's for.
-pub data Value { parameter: Parameter, word: Word }
+// How many words a word's variables come to, for the readers whose command is being checked. An
+// empty one is no argument and no subcommand, since a shell would drop it.
+pub type Width = unknown | empty | one
+
+// `widths` has one for each of a command's words, or is empty if it's read as it's written.
+pub fn width_at(widths: [Width], index: Size) -> Width {
+  if widths.is_empty() { :unknown } else { widths[index] }
+}
+
+// A value, and the option or argument that it's for. An option's value has its word's width, so
+// readers who differ in that are followed apart, and their findings name their tabs.
+pub data Value { parameter: Parameter, word: Word, width: Width = :unknown }
 
 // `is_step` is false if the command would leave the reader's resources as they are.
 pub data Call {
@@ -42,10 +52,11 @@ pub fn Surplus.finding(self, value: Str) -> Finding {
 }
 
 // A word that follows an unknown option is doubtful, because it may be that option's value.
-type Operand { word: Word, is_doubtful: Bool }
+type Operand { word: Word, width: Width, is_doubtful: Bool }
 
 type Parser {
   words: [Word],
+  widths: [Width],
   next: Size = 1,
   name: Text,  // The command so far, such as "cloud vm", and where its last word is.
   name_at: Size,
@@ -59,6 +70,7 @@ type Parser {
   may_lack_subcommand: Bool = false,  // There's been such an omission since the last subcommand.
   is_synopsis: Bool = false,
   operands: List<Operand> = [],
+  empty_count: Size = 0,  // Each empty word among the operands excuses a missing argument.
   seating: Seating = Seating {},
   values: List<Value> = [],
   findings: List<Finding> = [],
@@ -126,7 +138,7 @@ spec fn is_at_word(words: [Word], at: Size) -> Bool {
 }
 
 // `words` begins with the tool's name.
-pub fn check(tool: Tool, words: [Word]) -> Call {
+pub fn check(tool: Tool, words: [Word], widths: [Width] = []) -> Call {
   require not words.is_empty()
 
   claim every finding in result.findings { is_at_word(words, finding.at) }
@@ -145,6 +157,7 @@ pub fn check(tool: Tool, words: [Word]) -> Call {
 
   var parser = Parser {
     words,
+    widths,
     name: tool.name,
     name_at: words[0].at,
     subcommands: tool.commands,
@@ -215,6 +228,7 @@ fn Parser.read_words(edit self) -> Bool {
     invariant takes_options
       or any index in 0..min(@next, @words.size) { @words[index].text() == "--" }
 
+    width = width_at(@widths, @next)
     @next += 1
     follows_unknown = replace(edit is_doubtful, false)
     if takes_options and word.text() == "--" {
@@ -232,11 +246,11 @@ fn Parser.read_words(edit self) -> Bool {
       is_doubtful = not word.text().has('=')
     } else if takes_options and (looks_like_option(word) or @find_option(word.text()) is not none) {
       is_doubtful = not @read_option(word) and not word.head().has('=')
-    } else if word.is_empty_variable {
+    } else if width is :empty {
       is_doubtful = follows_unknown
-      if @subcommands.is_empty() { @seating.indexes.push(@next - 1) }
+      if @subcommands.is_empty() { @empty_count += 1 }
     } else if @subcommands.is_empty() {
-      @operands.push(Operand { word, is_doubtful: follows_unknown })
+      @operands.push(Operand { word, width, is_doubtful: follows_unknown })
       @seating.indexes.push(@next - 1)
     } else if not @enter(word) and not follows_unknown {
       if is_placeholder(word) or @may_lack_subcommand { return false }
@@ -421,7 +435,7 @@ fn Parser.take_value(edit self, option: read Parameter) -> Bool {
   word = @words.get(@next) else return false
   is_option = word.head().starts_with("--") or @find_option(word.text()) is not none
   if is_option and not word.starts_quoted { return false }
-  @values.push(Value { parameter: copy option, word })
+  @values.push(Value { parameter: copy option, word, width: width_at(@widths, @next) })
   @next += 1
   true
 }
@@ -444,14 +458,11 @@ fn Parser.finish(edit self) {
   for operand in replace(edit @operands, []) {
     if argument_at(@arguments, filled) is some(argument) {
       @report_if_deprecated(operand.word.at, argument.name, argument.deprecated)
-
-      // Readers who differ only in what's known of the word have the same value.
-      word = Word { ..operand.word, is_one_argument: false }
-      @values.push(Value { parameter: argument, word })
+      @values.push(Value { parameter: argument, word: operand.word })
       filled += 1
     } else if not @has_unknown_option {
       surplus = Surplus { command: @name, word: operand.word }
-      if operand.word.is_one_argument {
+      if operand.width is :one {
         @surplus.push(surplus)
       } else {
         @findings.push(surplus.finding(operand.word.text()))
@@ -474,16 +485,11 @@ fn Parser.drop_doubtful_operands(edit self) {
   })
 }
 
-// Whether it's one variable or substitution, which may come to any number of words.
-pub fn is_unknown(word: Word) -> Bool {
-  not word.is_one_argument and word.pieces is [piece] and piece is not (:literal(_) | :output(_))
-}
-
 // An unknown word for which there's no argument is taken to hold options, as $FLAGS would.
 fn Parser.drop_spare_variables(edit self) {
   for index in reverse 0..@operands.size {
     if argument_at(@arguments, @operands.size - 1) is not none { return }
-    if is_unknown(@operands[index].word) {
+    if @operands[index].width is :unknown and @operands[index].word.is_unknown() {
       _ = @operands.remove(index)
       @is_abridged = true
     }
@@ -502,10 +508,9 @@ fn Parser.needs(self, filled: Size) -> List<Text> {
     return if @name.has(' ') { ["a subcommand"] } else { [] }
   }
 
-  excused = @seating.indexes.count(index => @words[index].is_empty_variable)
   var needs = List<Text>()
   for index, argument in @arguments {
-    if argument.required and index >= filled + excused { needs.push(argument.name) }
+    if argument.required and index >= filled + @empty_count { needs.push(argument.name) }
   }
 
   for option in @options {

@@ -180,6 +180,15 @@ test "options that make no difference to a resource don't put their tabs in its 
     == [`14:17: vm "a" is billable, and is never deleted [left-behind]`]
 }
 
+test "readers are followed apart if an option's value is empty for some, before a subcommand" {
+  tabs = group([("A", script("G=")), ("B", script("G=<g>"))])
+  (command, finding) = each(
+    ("cloud vm -g $G create a", `14:36: network "n" was never created (tabs: A) [never-created]`),
+    ("cloud vm create a -g $G", `14:36: network "n" was never created [never-created]`),
+  )
+  expect findings_in(tabs + script("{command} --networks n\ncloud vm delete a -g $G")) == [finding]
+}
+
 test "unset forgets a value" {
   source = script("""
     SIZE=tiny

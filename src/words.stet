@@ -19,8 +19,6 @@ pub data Word {
   at: Size,
   pieces: List<Piece>,
   starts_quoted: Bool = false,
-  is_empty_variable: Bool = false,   // It's known to be one, so a shell would drop it.
-  is_one_argument: Bool = false,     // It has variables, which are known to come to just that.
   has_quotes: Bool = false,          // Or escapes.
   has_bare_expansion: Bool = false,  // A variable or a substitution is outside its quotes.
   has_bare_mark: Bool = false,       // So is a wildcard or a bracket.
@@ -65,6 +63,11 @@ pub fn Word.is_literal(self) -> Bool { @pieces.all(piece => piece is :literal(_)
 pub fn Word.is_variable(self) -> Bool { @pieces is [piece] and piece.is_variable() }
 
 pub fn Word.has_variables(self) -> Bool { @pieces.any(piece => piece.is_variable()) }
+
+// Whether it's one variable or substitution, which may come to any number of words.
+pub fn Word.is_unknown(self) -> Bool {
+  @pieces is [piece] and piece is not (:literal(_) | :output(_))
+}
 
 pub fn Word.output(self) -> read Output? {
   if @pieces is [:output(output)] { output.value } else { none }
