@@ -23,13 +23,13 @@ pub data Execution {
 }
 
 // Which of a template's words matter is only known once its early slots are filled. So this fills
-// them, following just the assignments that they need.
+// them, following just the assignments that they need. It's the second of templates.stet's stages.
 pub fn with_inputs(tool: Tool, program: Program, take events: List<Event>) -> List<Event> {
   if not events.any(event => event.effect is :run(execution) and not execution.slots.is_empty()) {
     return events
   }
 
-  is_idle = find_idle(program, events, slots_only: true)
+  is_idle = find_idle(program, events, early_slots_only: true)
   var variables = Variables()
   for index, edit event in events {
     match edit event.effect {
@@ -48,7 +48,7 @@ pub fn with_inputs(tool: Tool, program: Program, take events: List<Event>) -> Li
 // Drops the assignments that no checked value depends on. Something like PATH=$PATH:… in each of
 // many groups of tabs would otherwise have a different value on every path.
 pub fn without_idle_assignments(program: Program, take events: List<Event>) -> List<Event> {
-  is_idle = find_idle(program, events, slots_only: false)
+  is_idle = find_idle(program, events, early_slots_only: false)
   var kept = List<Event>()
   for index, event in take events {
     if not is_idle[index] { kept.push(event) }
@@ -58,7 +58,7 @@ pub fn without_idle_assignments(program: Program, take events: List<Event>) -> L
 }
 
 // Says of each event whether it's an assignment that nothing later depends on.
-fn find_idle(program: Program, events: [Event], slots_only: Bool) -> List<Bool> {
+fn find_idle(program: Program, events: [Event], early_slots_only: Bool) -> List<Bool> {
   var needed = Set<Text>(), is_idle = List.filled(events.size, false)
   var needed_outside = List<List<Text>>()
   for index, event in reverse events {
@@ -70,7 +70,7 @@ fn find_idle(program: Program, events: [Event], slots_only: Bool) -> List<Bool> 
         }
 
         needed.extend(execution.inputs)
-        if execution.slots.is_empty() and not slots_only {
+        if execution.slots.is_empty() and not early_slots_only {
           for value in command.run.values { needed.extend(variables_in(value.word)) }
         }
       }

@@ -1,5 +1,5 @@
 // What the variables may have been given so far, on any path. Working out values can be slow, and
-// this tells which are worth it.
+// this tells which are worth it. It's the first of templates.stet's stages.
 import ./placeholders
 import ./variables { Change }
 import ./words { Piece, Word }

@@ -1,11 +1,23 @@
 // Reads a command once for each reader's values, if its variables may change which word is which.
+//
+// Readers can multiply with each value that's worked out, so the work goes in three stages, and
+// each asks for as few values as it can:
+// 1. As runner.stet follows the script, prospects.stet notes what each variable may hold. From that
+//    alone, `slots` tells which commands are templates. Any other is checked as it's written.
+// 2. `events.with_inputs` works out just the early slots' values, and asks `Template.inputs` which
+//    other variables matter. Assignments to the rest are then dropped.
+// 3. checker.stet follows those that are left, and `Template.calls` gives it each reader's command.
+//
+// A template is filled in two passes, because its options decide which words are arguments.
+// `with_options` fills the early slots, and usage.stet reads the result. If `open_arguments` then
+// finds words that may move the arguments, `with_arguments` fills those, and it's read again.
 import ./description { Tool }
 import ./placeholders
 import ./program { Invocation }
 import ./prospects { Prospect, Prospects }
 import ./routes { Case, Preference }
 import ./shell { Dialect }
-import ./usage { Call, Seating, Width }
+import ./usage { Call, Seating, Tail, Width }
 import ./variables { Variables }
 import ./words { Word }
 
@@ -110,26 +122,58 @@ fn Template.with_arguments(
 // of words doesn't matter they're left, or many variables in one list would multiply the cases.
 fn Template.open_arguments(self, words: [Word], seating: Seating) -> List<Size> {
   if @slots.is_empty() { return [] }
+  var seats = @seats(words, seating)
+  if seating.tail is some(tail) {
+    // An option may take the words after it for its value, and so out of the tail.
+    tail_end = seats.first_where(seat => seat.may_hold_options)?.index else words.size
+    seats.retain(seat => seat.index >= tail_end or not seat.can_stay_in(tail))
+  }
+
+  // If there's room for them all and each is one word, the arguments are as they're written.
+  is_needed = seating.is_crowded or seats.any(seat => seat.may_move_others())
+  if is_needed { seats.map(seat => seat.index) } else { [] }
+}
+
+// A word with variables that was read where an argument would be.
+type Seat {
+  index: Size,
+  lowest_position: Size,  // Among the arguments, if all that may be empty before it are.
+  prospect: Prospect,
+  is_variable: Bool,
+  may_hold_options: Bool,
+}
+
+// values.stet splits a lone variable when it's checked, but not a word such as x$REST.
+fn Seat.can_stay_in(self, tail: Tail) -> Bool {
+  @lowest_position >= tail.position and (@is_variable or not tail.is_checked)
+}
+
+fn Seat.may_move_others(self) -> Bool {
+  @may_hold_options or @prospect.is_empty or @prospect.has_blanks
+}
+
+fn Template.seats(self, words: [Word], seating: Seating) -> List<Seat> {
   options_end = words.find_where(word => word.pieces is [:literal("--")]) else words.size
-  var open = List<Size>(), rest = seating.rest, seated = 0, may_shift = seating.is_crowded
+  var seats = List<Seat>(), lowest_position: Size = 0
   for index in seating.indexes {
-    word = words[index]
-    prospect = @prospect(word) else {
-      seated += 1
+    prospect = @prospect(words[index]) else {
+      lowest_position += 1
       continue
     }
 
-    has_options = prospect.has_gaps
-      or (index < options_end and (prospect.has_options or prospect.has_later_options))
-    if has_options { rest = none }
-    is_in_rest = rest is some(position) and seated >= position
-    if is_in_rest and (word.is_variable() or not seating.is_rest_checked) { continue }
-    if has_options or prospect.is_empty or prospect.has_blanks { may_shift = true }
-    if not prospect.is_empty { seated += 1 }
-    open.push(index)
+    has_dashes = prospect.has_options or prospect.has_later_options
+    seats.push(Seat {
+      index,
+      lowest_position,
+      prospect,
+      is_variable: words[index].is_variable(),
+      may_hold_options: prospect.has_gaps or (has_dashes and index < options_end),
+    })
+
+    if not prospect.is_empty { lowest_position += 1 }
   }
 
-  if may_shift { open } else { [] }
+  seats
 }
 
 fn Template.prospect(self, word: Word) -> Prospect? {

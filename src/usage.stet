@@ -33,10 +33,11 @@ pub data Call {
 pub data Seating {
   indexes: List<Size> = [],
   is_crowded: Bool = false,  // There are more of them than arguments.
-  // From this position on they all go to the last argument, and their number doesn't matter.
-  rest: Int? = none,
-  is_rest_checked: Bool = false,
+  tail: Tail? = none,
 }
+
+// From this position on, the words all go to the last argument, and their number doesn't matter.
+pub data Tail { position: Int, is_checked: Bool }
 
 // A word for which the command has no argument.
 pub data Surplus { command: Text, word: Word }
@@ -446,8 +447,7 @@ fn Parser.finish(edit self) {
       and last.takes is :many
       and last.deprecated is none
       and not @operands.any(operand => operand.is_doubtful) {
-    @seating.rest = @arguments.size - 1
-    @seating.is_rest_checked = last.describes_value()
+    @seating.tail = Tail { position: @arguments.size - 1, is_checked: last.describes_value() }
   }
 
   @drop_doubtful_operands()
