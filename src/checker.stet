@@ -82,7 +82,11 @@ fn Checker.apply(edit self, event: Event) {
     :change(change) => @variables.apply(change, event.readers)
     :run(execution) => {
       for route in event.readers.value {
-        if execution.slots.is_empty() { @run(execution, route) } else { @fill(execution, route) }
+        if execution.slots.is_empty() {
+          @run_as_written(execution, route)
+        } else {
+          @run_template(execution, route)
+        }
       }
 
       if @program.commands[execution.command].is_captured { @ids.end_run(execution.command) }
@@ -95,30 +99,31 @@ fn Checker.capture(edit self, assignment: Assignment, output: Output, readers: [
   @variables.apply(:assign(assignment.with_output(Output { ..output, id })), readers)
 }
 
-fn Checker.run(edit self, execution: Execution, route: [Preference]) {
+fn Checker.run_as_written(edit self, execution: Execution, route: [Preference]) {
   command = @program.commands[execution.command]
-  @tally.add_run(
-    command.findings + command.run.values.flat_map(value => @check_value(value, route))
-  )
+  @tally_run(command.findings, command.run, route)
   @follow(command.run, execution, route)
 }
 
-fn Checker.fill(edit self, execution: Execution, route: [Preference]) {
+fn Checker.run_template(edit self, execution: Execution, route: [Preference]) {
   template = Template { command: @program.commands[execution.command], slots: execution.slots }
   var runs = List<Case<Run>>()
   for case in template.calls(@tool, @variables, route) {
     var run = Run(case.value)
-    @tally.add_run(
-      case.value.findings
-        + case.value.surplus.flat_map(surplus => @reject(surplus, case.route))
-        + run.values.flat_map(value => @check_value(value, case.route))
-    )
+    rejections = case.value.surplus.flat_map(surplus => @reject(surplus, case.route))
+    @tally_run(case.value.findings + rejections, run, case.route)
     run.values.retain(value => value.parameter.resource is not none)
     runs.push(Case { route: case.route, value: run })
   }
 
   // Options that make no difference to resources don't put their tabs in a message.
   for case in routes.joined(runs, route) { @follow(case.value, execution, case.route) }
+}
+
+// Records what reading a command's words found, along with what's wrong with its values.
+fn Checker.tally_run(edit self, take found: List<Finding>, run: Run, route: [Preference]) {
+  for value in run.values { found.append(@check_value(value, route)) }
+  @tally.add_run(found)
 }
 
 // An id has no value to show, so it's called what the command calls it.
