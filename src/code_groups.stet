@@ -1,5 +1,5 @@
 // Reads the label of a block in a code group from what follows its opening fence.
-import ./markdown { blanks }
+import ./lines { blanks }
 import ./tab_marks
 
 // `info` is what the block would have if its label were on a tab around it.

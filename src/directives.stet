@@ -1,7 +1,7 @@
 // Comments in which a writer tells the checker what the commands don't show, such as
 // <!-- doccheck: creates vm web in group demo --> in a tab that has the reader click through a form.
 import ./description { Action, Parameter, Tool }
-import ./markdown { Line }
+import ./lines { Line }
 import ./shell
 import ./usage { Value }
 

@@ -1,7 +1,8 @@
 // Tells the commands in a code block from sample output. When in doubt, it's output.
 import ./code_groups
 import ./findings { Finding }
-import ./markdown { Block, Line }
+import ./lines { Line, blanks }
+import ./markdown { Block }
 import ./powershell
 import ./prompts
 import ./shell { Dialect }
@@ -114,7 +115,7 @@ fn Margin.new(first: Line) -> Margin {
 // Returns what follows the line's prompt, or none if it has none.
 fn typed_text(line: Line, margin: Margin) -> Line? {
   if line.indent() > margin.indent { return none }
-  start = line.after(line.text.bytes.skip(0, markdown.blanks))
+  start = line.after(line.text.bytes.skip(0, blanks))
   prompt = try prompts.find(start.text)
   if prompt.kind is :percent and not margin.has_percent { none } else { start.after(prompt.size) }
 }

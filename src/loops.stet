@@ -1,5 +1,5 @@
 // Works out the words that a `for` loop runs its body for.
-import ./markdown { Line }
+import ./lines { Line }
 import ./routes { Case, Preference }
 import ./shell
 import ./variables { Variables }

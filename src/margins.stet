@@ -1,6 +1,7 @@
 // Follows the list items, tabs and callouts that indent a document's lines, to tell what a line's
 // own indentation means.
-import ./markdown { Line }
+import ./lines { Line }
+import ./markdown
 import ./paragraphs
 import ./tab_marks
 
@@ -95,7 +96,7 @@ fn Margins.open_margins(edit self, line: Line, quote_depth: Size) {
 
 // Returns the `-` or `1.` that begins a list item, even an empty one.
 fn bullet_of(text: Str) -> Str? {
-  bullet = text[..markdown.marker_size(text)]
+  bullet = text[..lines.marker_size(text)]
   if bullet.is_empty() or text.get(bullet.size) is not (none | some(' ' | '\t')) { return none }
   if text.ends_with(bullet) and tab_marks.is_rule(text) { none } else { bullet }
 }

@@ -1,10 +1,8 @@
 // Splits a Markdown document into code blocks, comments and lines of prose.
 import ./findings { Finding }
+import ./lines { Line, blanks, bullet_size, lines_of }
 import ./margins { Margins }
 import ./prompts
-
-// A piece of one line of the document, and the offset at which it starts.
-pub data Line { at: Size, text: Str }
 
 pub data Block {
   at: Size,
@@ -37,94 +35,10 @@ pub fn CodeSpan.pass(edit self, text: Str, at: Size) {
   if not @is_open() { @backticks = run } else if run == @backticks { @backticks = 0 }
 }
 
-pub const blanks = ascii_set(" \t")
-pub const digits = ascii_set("0123456789")
-
-pub fn Line.after(self, count: Int) -> Line { Line { at: @at + count, text: @text[count..] } }
-
-pub fn Line.trimmed(self) -> Line {
-  rest = @after(@text.bytes.skip(0, blanks))
-  Line { at: rest.at, text: rest.text.trim_end() }
-}
-
-fn column_after(column: Size, blank: u8) -> Size {
-  if blank == '\t' { column + 4 - column % 4 } else { column + 1 }
-}
-
-// Returns the column where its blanks end, if it begins in column `start`.
-pub fn Line.indent(self, start: Size = 0) -> Size {
-  var column = start
-  for blank in @text.bytes.span(blanks) { column = column_after(column, blank) }
-  column
-}
-
-// Removes at most `columns` of indentation.
-fn Line.dedented(self, columns: Size) -> Line {
-  var column: Size = 0, count = 0
-  while column < columns and @text.get(count) is some(byte) and blanks.has(byte) {
-    column = column_after(column, byte)
-    count += 1
-  }
-
-  @after(count)
-}
-
-// Removes the marks of at most `limit` levels of block quote, and says how many there were.
-pub fn Line.unquoted(self, limit: Size) -> (Line, Size) {
-  var line = self, depth: Size = 0
-  while depth < limit {
-    start = line.text.bytes.skip(0, blanks)
-    if line.text.get(start) != '>' { break }
-    line = line.after(start + 1).dedented(1)
-    depth += 1
-  }
-
-  (line, depth)
-}
-
 // Returns the part's indentation inside its first `depth` quotes, which is that of any deeper
 // quote.
 pub fn Part.indent_inside(self, depth: Size) -> Size {
   if depth >= @quote_depth { @indent } else { @first_line.unquoted(depth).0.indent() }
-}
-
-fn split_lines(source: Str) -> List<Line> {
-  var lines = List<Line>(), at: Size = 0
-  for text in source.split('\n') {
-    lines.push(Line { at, text: text.trim_suffix("\r") })
-    at += text.size + 1
-  }
-
-  lines
-}
-
-// Returns the size of the `-` or `1.` that the text begins with, or 0 if there's none.
-pub fn marker_size(text: Str) -> Size {
-  number = text.bytes.skip(0, digits)
-  mark = text.get(number) else return 0
-  is_mark = if number == 0 { mark is '-' | '*' | '+' } else { mark is '.' | ')' }
-  if is_mark { number + 1 } else { 0 }
-}
-
-// Returns the size of the `- ` or `1. ` that begins a list item, or 0 if there's none.
-pub fn bullet_size(text: Str) -> Size {
-  marker = marker_size(text)
-  end = text.bytes.skip(marker, blanks)
-  if 0 < marker < end { end } else { 0 }
-}
-
-// Returns what follows the bullets that begin a line and any quote marks among them, with its
-// column inside those quotes, and how many of them there are.
-pub fn Line.without_markers(self) -> (Line, Size, Size) {
-  var rest = @trimmed(), column = @indent(), quote_depth: Size = 0
-  loop {
-    bullet = bullet_size(rest.text)
-    if bullet == 0 { return (rest, column, quote_depth) }
-    (inside, depth) = rest.after(bullet).unquoted(rest.text.size)
-    column = if depth > 0 { inside.indent() } else { column + bullet }
-    quote_depth += depth
-    rest = inside.trimmed()
-  }
 }
 
 pub fn is_heading(text: Str) -> Bool {
@@ -168,7 +82,8 @@ type Reader {
 
 // A fence counts at any indentation, since lists and tabs indent the blocks that are in them.
 pub fn parse(source: Str) -> (List<Part>, List<Finding>) {
-  var reader = Reader { lines: split_lines(source) }
+  var reader = Reader { lines: lines_of(source) }
+  for edit line in reader.lines { line.text = line.text.trim_suffix("\r") }
   while reader.next < reader.lines.size {
     (line, depth) = reader.lines[reader.next].unquoted(source.size)
     reader.first = reader.next

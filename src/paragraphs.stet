@@ -1,5 +1,6 @@
 // Gathers the paragraph before a code block, so that nothing later sees where its lines broke.
-import ./markdown { Line, Part }
+import ./lines { Line }
+import ./markdown { Part }
 import ./tab_marks
 
 // The latest paragraph. It's still the latest after it ends, until another begins.
@@ -40,7 +41,7 @@ pub fn Paragraph.add(edit self, part: Part, line: Str) {
 fn without_markers(line: Str) -> Str {
   var text = line
   loop {
-    size = if text.starts_with(">") { 1 } else { markdown.bullet_size(text) }
+    size = if text.starts_with(">") { 1 } else { lines.bullet_size(text) }
     if size == 0 { return text }
     text = text[size..].trim_start()
   }
@@ -49,7 +50,7 @@ fn without_markers(line: Str) -> Str {
 // As in Markdown, a line can go on with a paragraph without repeating its indentation or its quote
 // marks, and a wrapped "2) " is only text unless it's the next item of a list.
 fn Paragraph.is_continued_by(self, part: Part, text: Str) -> Bool {
-  bullet = text[..markdown.bullet_size(text)].trim()
+  bullet = text[..lines.bullet_size(text)].trim()
   is_outside = part.indent < @margin or part.quote_depth < @quote_depth
   is_item = bullet is "-" | "*" | "+" | "1." | "1)" or (not bullet.is_empty() and is_outside)
   @is_open and not is_item and part.quote_depth <= @quote_depth and not stands_alone(text)

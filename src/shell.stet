@@ -4,7 +4,7 @@ part shell_blocks, shell_expansions, shell_redirections, shell_words
 import ./failures { Fallbacks }
 import ./findings { Finding }
 import ./grammar
-import ./markdown { Line, blanks, digits }
+import ./lines { Line, blanks, digits }
 import ./placeholders
 import ./words { Default, Piece, Word }
 

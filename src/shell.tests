@@ -1,14 +1,5 @@
 import shlex
-
-fn lines_of(source: Str) -> List<Line> {
-  var lines = List<Line>(), at: Size = 0
-  for text in source.split('\n') {
-    lines.push(Line { at, text })
-    at += text.size + 1
-  }
-
-  lines
-}
+import ./lines { lines_of }
 
 // Shows each command as its words with commas between them.
 fn shown(script: Script) -> List<Text> {

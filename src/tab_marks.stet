@@ -1,5 +1,6 @@
 // Recognizes the marks that documentation sites put around tabs.
-import ./markdown { CodeSpan, Line, blanks }
+import ./lines { Line, blanks }
+import ./markdown { CodeSpan }
 
 // A tab's label links it to tabs in other groups. Its title is what a reader sees, and may differ.
 pub type Mark =

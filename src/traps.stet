@@ -1,8 +1,8 @@
 // Reads the commands in a trap's quotes. Their text is put together from the word's pieces, so
 // this is the one stage whose offsets have to be mapped back to the tutorial's.
 import ./findings { Finding }
+import ./lines { lines_of }
 import ./listings
-import ./markdown { Line }
 import ./shell { Command }
 import ./statements { Assignment }
 import ./words { Default, Piece, Place, Word }
@@ -47,16 +47,6 @@ pub fn read(word: Word, tool: Str) -> Action {
   }
 
   Action { copies, commands: script.commands.map(command => source.command(command)), broken }
-}
-
-fn lines_of(text: Str) -> List<Line> {
-  var lines = List<Line>(), at: Size = 0
-  for line in text.split('\n') {
-    lines.push(Line { at, text: line })
-    at += line.size + 1
-  }
-
-  lines
 }
 
 fn Source.offset(self, in_text: Size) -> Size {

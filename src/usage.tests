@@ -1,4 +1,4 @@
-import ./markdown { Line }
+import ./lines { Line }
 import ./testing { cloud_json }
 import ./shell
 
