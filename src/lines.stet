@@ -59,31 +59,40 @@ pub fn Line.unquoted(self, limit: Size) -> (Line, Size) {
   (line, depth)
 }
 
-// Returns the size of the `-` or `1.` that the text begins with, or 0 if there's none.
-pub fn marker_size(text: Str) -> Size {
+// Returns the `-` or `1.` that begins a list item, even an empty one.
+pub fn bullet_of(text: Str) -> Str? {
   number = text.bytes.skip(0, digits)
-  mark = text.get(number) else return 0
+  mark = try text.get(number)
   is_mark = if number == 0 { mark is '-' | '*' | '+' } else { mark is '.' | ')' }
-  if is_mark { number + 1 } else { 0 }
+  if is_mark and text.get(number + 1) is none | some(' ' | '\t') { text[..=number] } else { none }
 }
 
-// Returns the size of the `- ` or `1. ` that begins a list item, or 0 if there's none.
-pub fn bullet_size(text: Str) -> Size {
-  marker = marker_size(text)
-  end = text.bytes.skip(marker, blanks)
-  if 0 < marker < end { end } else { 0 }
+// Whether a trimmed line begins a list item that isn't empty. A bullet alone counts for
+// indentation, but in prose it may be the wrapped end of a sentence, as "2." is.
+pub fn begins_filled_item(text: Str) -> Bool {
+  bullet_of(text) is some(bullet) and bullet.size < text.size
+}
+
+// The start of a list item. `after` follows its bullet, and `inside` follows any quote marks there.
+pub data Item { bullet: Str, after: Line, quote_depth: Size, inside: Line }
+
+pub fn Line.item(self) -> Item? {
+  bullet = try bullet_of(@text)
+  after = @after(bullet.size)
+  (inside, quote_depth) = after.unquoted(after.text.size)
+  Item { bullet, after, quote_depth, inside }
 }
 
 // Returns what follows the bullets that begin a line and any quote marks among them, with its
-// column inside those quotes, and how many of them there are.
+// column inside those quotes, and how many of them there are. An empty item's bullet stays.
 pub fn Line.without_markers(self) -> (Line, Size, Size) {
   var rest = @trimmed(), column = @indent(), quote_depth: Size = 0
-  loop {
-    bullet = bullet_size(rest.text)
-    if bullet == 0 { return (rest, column, quote_depth) }
-    (inside, depth) = rest.after(bullet).unquoted(rest.text.size)
-    column = if depth > 0 { inside.indent() } else { column + bullet }
-    quote_depth += depth
-    rest = inside.trimmed()
+  while rest.item() is some(item) and not item.after.text.is_empty() {
+    content = item.inside.trimmed()
+    column = if item.quote_depth > 0 { item.inside.indent() } else { column + content.at - rest.at }
+    quote_depth += item.quote_depth
+    rest = content
   }
+
+  (rest, column, quote_depth)
 }

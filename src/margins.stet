@@ -1,6 +1,6 @@
 // Follows the list items, tabs and callouts that indent a document's lines, to tell what a line's
 // own indentation means.
-import ./lines { Line }
+import ./lines { Item, Line }
 import ./markdown
 import ./paragraphs
 import ./tab_marks
@@ -39,8 +39,8 @@ pub fn Margins.depth_of(self, whole: Line, depth: Size) -> Size {
 // Whether the margin at this index is a list item's, and the line begins another item of that list.
 pub fn Margins.is_next_item(self, whole: Line, index: Size) -> Bool {
   margin = @open[index]
-  bullet = bullet_of(whole.unquoted(margin.quote_depth).0.trimmed().text) else return false
-  margin.mark == bullet[bullet.size - 1] and not margin.holds(whole)
+  item = item_in(whole.unquoted(margin.quote_depth).0.trimmed()) else return false
+  margin.mark == item.bullet.bytes.last() and not margin.holds(whole)
 }
 
 // Call this with each line that isn't blank, or inside a code block or a comment that's being read.
@@ -65,26 +65,25 @@ pub fn Margins.enter(edit self, whole: Line, follows_blank: Bool) {
 
 // Whether the line goes on with the paragraph above it, and so needn't be indented as that is.
 fn Margins.is_wrapped(self, whole: Line, text: Str) -> Bool {
-  if bullet_of(text) is some(bullet) {
+  if lines.bullet_of(text) is some(bullet) {
     return bullet is not ("-" | "*" | "+" | "1." | "1)") and @innermost().holds(whole)
   }
 
   is_prose(text) and not indents_content(text)
 }
 
-// Adds the margins of all that the line begins.
+// Adds the margins of all that the line begins. Later lines' indentation is compared with them, so
+// a tab after a bullet goes to the next tab stop. To `Line.without_markers` it's one column.
 fn Margins.open_margins(edit self, line: Line, quote_depth: Size) {
   var rest = line.trimmed()
   var margin = Margin { quote_depth, column: line.indent(), is_code: @is_in_code() }
-  while bullet_of(rest.text) is some(bullet) {
-    after = rest.after(bullet.size)
-    margin.column += bullet.size
-    margin.column = max(after.indent(margin.column), margin.column + 1)
-    @open.push(Margin { ..margin, mark: bullet[bullet.size - 1] })
-    (inside, depth) = after.unquoted(after.text.size)
-    if depth > 0 { margin.column = inside.indent() }
-    margin.quote_depth += depth
-    rest = inside.trimmed()
+  while item_in(rest) is some(item) {
+    bullet_end = margin.column + item.bullet.size
+    margin.column = max(item.after.indent(bullet_end), bullet_end + 1)
+    @open.push(Margin { ..margin, mark: item.bullet.bytes.last() })
+    if item.quote_depth > 0 { margin.column = item.inside.indent() }
+    margin.quote_depth += item.quote_depth
+    rest = item.inside.trimmed()
   }
 
   if not margin.is_code and indents_content(rest.text) {
@@ -94,11 +93,11 @@ fn Margins.open_margins(edit self, line: Line, quote_depth: Size) {
   @is_in_paragraph = not margin.is_code and is_prose(rest.text)
 }
 
-// Returns the `-` or `1.` that begins a list item, even an empty one.
-fn bullet_of(text: Str) -> Str? {
-  bullet = text[..lines.marker_size(text)]
-  if bullet.is_empty() or text.get(bullet.size) is not (none | some(' ' | '\t')) { return none }
-  if text.ends_with(bullet) and tab_marks.is_rule(text) { none } else { bullet }
+// A rule such as `* * *` is no item. Its end is tested first, or a line with many bullets would be
+// searched once for each.
+fn item_in(line: Line) -> Item? {
+  item = try line.item()
+  if line.text.ends_with(item.bullet) and tab_marks.is_rule(line.text) { none } else { item }
 }
 
 fn is_prose(text: Str) -> Bool {

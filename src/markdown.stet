@@ -1,6 +1,6 @@
 // Splits a Markdown document into code blocks, comments and lines of prose.
 import ./findings { Finding }
-import ./lines { Line, blanks, bullet_size, lines_of }
+import ./lines { Line, begins_filled_item, blanks, lines_of }
 import ./margins { Margins }
 import ./prompts
 
@@ -235,7 +235,7 @@ fn Reader.read_prose(edit self, whole: Line) {
 
   // Inline code can be wrapped, but a blank line, a list item or a line's opening comment ends it.
   is_wrapped = not @follows_blank
-    and bullet_size(line.text) == 0
+    and not begins_filled_item(line.text)
     and find_comment(line.text) is not some((0, _))
   var code_span = if is_wrapped { @code_span } else { CodeSpan {} }
   var rest = line, has_prose = false

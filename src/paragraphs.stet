@@ -22,7 +22,7 @@ pub fn Paragraph.add(edit self, part: Part, line: Str) {
   if @is_open and is_underline(line) { return @end() }
   if @is_continued_by(part, line) { return @lines.push(line) }
 
-  text = without_markers(line)
+  text = text_of(line)
   markers = line[..line.size - text.size]
   (_, in_quote) = markers.cut_last('>')
   self = Paragraph {
@@ -37,20 +37,22 @@ pub fn Paragraph.add(edit self, part: Part, line: Str) {
   }
 }
 
-// Removes the bullets and quote marks that begin a line.
-fn without_markers(line: Str) -> Str {
+// Returns what follows a line's bullets and quote marks. Only its words matter here, so this also
+// passes over quote marks that a comment left at its start, and any white space after a marker.
+fn text_of(line: Str) -> Str {
   var text = line
   loop {
-    size = if text.starts_with(">") { 1 } else { lines.bullet_size(text) }
-    if size == 0 { return text }
-    text = text[size..].trim_start()
+    (unquoted, _) = Line { at: 0, text }.unquoted(text.size)
+    rest = unquoted.without_markers().0.text
+    if rest.size == text.size { return text }
+    text = rest.trim_start()
   }
 }
 
 // As in Markdown, a line can go on with a paragraph without repeating its indentation or its quote
 // marks, and a wrapped "2) " is only text unless it's the next item of a list.
 fn Paragraph.is_continued_by(self, part: Part, text: Str) -> Bool {
-  bullet = text[..lines.bullet_size(text)].trim()
+  bullet = if lines.begins_filled_item(text) { lines.bullet_of(text) else "" } else { "" }
   is_outside = part.indent < @margin or part.quote_depth < @quote_depth
   is_item = bullet is "-" | "*" | "+" | "1." | "1)" or (not bullet.is_empty() and is_outside)
   @is_open and not is_item and part.quote_depth <= @quote_depth and not stands_alone(text)
