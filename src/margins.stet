@@ -2,7 +2,7 @@
 // own indentation means.
 import ./lines { Item, Line }
 import ./markdown
-import ./paragraphs
+import ./markup
 import ./tab_marks
 
 // Where the lines inside something begin. The column is inside that many quotes.
@@ -63,13 +63,12 @@ pub fn Margins.enter(edit self, whole: Line, follows_blank: Bool) {
   @open_margins(line, quote_depth)
 }
 
-// Whether the line goes on with the paragraph above it, and so needn't be indented as that is.
+// A line that goes on with a paragraph changes no margins. Unlike paragraphs.stet, this also sees
+// fences and comments, and can't pass over a tag whose content is indented.
 fn Margins.is_wrapped(self, whole: Line, text: Str) -> Bool {
-  if lines.bullet_of(text) is some(bullet) {
-    return bullet is not ("-" | "*" | "+" | "1." | "1)") and @innermost().holds(whole)
-  }
-
-  is_prose(text) and not indents_content(text)
+  not is_fence_or_comment(text)
+    and markup.continues_paragraph(text, is_inside: @innermost().holds(whole))
+    and not indents_content(text)
 }
 
 // Adds the margins of all that the line begins. Later lines' indentation is compared with them, so
@@ -90,23 +89,24 @@ fn Margins.open_margins(edit self, line: Line, quote_depth: Size) {
     @open.extend([margin, Margin { ..margin, column: margin.column + 4 }])
   }
 
-  @is_in_paragraph = not margin.is_code and is_prose(rest.text)
+  @is_in_paragraph =
+    not margin.is_code and not is_fence_or_comment(rest.text) and not markup.stands_alone(rest.text)
 }
 
 // A rule such as `* * *` is no item. Its end is tested first, or a line with many bullets would be
 // searched once for each.
 fn item_in(line: Line) -> Item? {
   item = try line.item()
-  if line.text.ends_with(item.bullet) and tab_marks.is_rule(line.text) { none } else { item }
+  if line.text.ends_with(item.bullet) and markup.is_rule(line.text) { none } else { item }
 }
 
-fn is_prose(text: Str) -> Bool {
-  if text.get(0) is some('<' | '{') { return not markdown.without_comments(text).is_blank() }
-  not (text.starts_with("```") or text.starts_with("~~~") or paragraphs.stands_alone(text))
+fn is_fence_or_comment(text: Str) -> Bool {
+  if text.get(0) is some('<' | '{') { return markdown.without_comments(text).is_blank() }
+  text.starts_with("```") or text.starts_with("~~~")
 }
 
-// MkDocs's callouts, shortcodes, definitions and footnotes.
-const openers = ["!!! ", "??? ", "???+ ", "\{\{<", "\{\{%", "\{%", ": ", "[^"]
+// Shortcodes, definitions and footnotes.
+const openers = ["\{\{<", "\{\{%", "\{%", ": ", "[^"]
 
 // Whether what follows the line may be indented to show that it's inside.
 fn indents_content(text: Str) -> Bool {
@@ -116,5 +116,6 @@ fn indents_content(text: Str) -> Bool {
   }
 
   openers.any(opener => text.starts_with(opener))
+    or markup.is_indenting_callout(text)
     or tab_marks.whole_line_mark(text) is some(:indented_tab(_, _))
 }

@@ -2,6 +2,7 @@
 import ./findings { Finding }
 import ./lines { Line, begins_filled_item, blanks, lines_of }
 import ./margins { Margins }
+import ./markup
 import ./prompts
 
 pub data Block {
@@ -39,10 +40,6 @@ pub fn CodeSpan.pass(edit self, text: Str, at: Size) {
 // quote.
 pub fn Part.indent_inside(self, depth: Size) -> Size {
   if depth >= @quote_depth { @indent } else { @first_line.unquoted(depth).0.indent() }
-}
-
-pub fn is_heading(text: Str) -> Bool {
-  text.cut_in(blanks).0 is "#" | "##" | "###" | "####" | "#####" | "######"
 }
 
 // `quote_depth` only counts the quotes that begin after a bullet on its line.
@@ -170,7 +167,7 @@ fn Reader.is_left_open(self, fence: Fence, item: Size) -> Bool {
 fn Reader.starts_indented_session(self, line: Line) -> Bool {
   if line.indent() < 4 or prompts.find(line.trimmed().text) is none { return false }
   previous = (@lines.get(@first - 1) else return true).unquoted(@quote_depth).0.text.trim()
-  previous.is_empty() or is_heading(previous)
+  previous.is_empty() or markup.is_heading(previous)
 }
 
 fn Reader.read_indented(edit self, first: Line) {

@@ -1,6 +1,7 @@
 // Gathers the paragraph before a code block, so that nothing later sees where its lines broke.
 import ./lines { Line }
 import ./markdown { Part }
+import ./markup
 import ./tab_marks
 
 // The latest paragraph. It's still the latest after it ends, until another begins.
@@ -19,7 +20,7 @@ pub fn Paragraph.end(edit self) { @is_open = false }
 pub fn Paragraph.add(edit self, part: Part, line: Str) {
   from line
 
-  if @is_open and is_underline(line) { return @end() }
+  if @is_open and markup.is_underline(line) { return @end() }
   if @is_continued_by(part, line) { return @lines.push(line) }
 
   text = text_of(line)
@@ -27,7 +28,7 @@ pub fn Paragraph.add(edit self, part: Part, line: Str) {
   (_, in_quote) = markers.cut_last('>')
   self = Paragraph {
     lines: [text],
-    is_open: not (stands_alone(line) or stands_alone(text) or is_wrapper(text)),
+    is_open: not (markup.stands_alone(line) or markup.stands_alone(text) or is_wrapper(text)),
     margin: if in_quote is some(rest) {
       rest.trim_prefix(" ").size
     } else {
@@ -49,30 +50,11 @@ fn text_of(line: Str) -> Str {
   }
 }
 
-// As in Markdown, a line can go on with a paragraph without repeating its indentation or its quote
-// marks, and a wrapped "2) " is only text unless it's the next item of a list.
+// A deeper quote's words are another paragraph's, and a bullet with no words can't begin one.
 fn Paragraph.is_continued_by(self, part: Part, text: Str) -> Bool {
-  bullet = if lines.begins_filled_item(text) { lines.bullet_of(text) else "" } else { "" }
-  is_outside = part.indent < @margin or part.quote_depth < @quote_depth
-  is_item = bullet is "-" | "*" | "+" | "1." | "1)" or (not bullet.is_empty() and is_outside)
-  @is_open and not is_item and part.quote_depth <= @quote_depth and not stands_alone(text)
-}
-
-const rule_bytes = ascii_set("-=*_ ")
-const callouts = [":::", "!!! ", "??? ", "???+ "]
-
-// It makes a heading of the paragraph above it.
-fn is_underline(text: Str) -> Bool {
-  text.size >= 3 and text[0] is '=' | '-' and text.bytes.all(byte => byte == text[0])
-}
-
-// Whether the line is a heading or other markup that never shares a paragraph.
-pub fn stands_alone(text: Str) -> Bool {
-  is_heading = markdown.is_heading(text)
-  is_rule = text.size >= 3 and text.bytes.all(byte => rule_bytes.has(byte))
-  is_row = text.starts_with("|") and text.ends_with("|")
-  is_callout = callouts.any(mark => text.starts_with(mark))
-  is_heading or is_rule or is_row or is_callout or tab_marks.whole_line_mark(text) is not none
+  if not @is_open or part.quote_depth > @quote_depth { return false }
+  is_inside = part.indent >= @margin and part.quote_depth == @quote_depth
+  lines.bullet_of(text) == text or markup.continues_paragraph(text, is_inside)
 }
 
 // Whether a first line such as <Note> or [!NOTE] only wraps the paragraph that follows it.
@@ -90,13 +72,13 @@ pub fn Paragraph.text(self) -> Text {
   without_formatting(callout_title(text) else after_tabs(text)).words().list().join(" ")
 }
 
-const callout_marks = ascii_set(":!?+ ")
+const callout_bytes = ascii_set(":!?+ ")
 const title_marks = ascii_set(" \"[]")
 
 // Returns the title in `!!! note "Title"` or `:::note[Title]`.
 fn callout_title(text: Str) -> Str? {
-  if not callouts.any(mark => text.starts_with(mark)) { return none }
-  (kind, rest) = text.trim_start_chars(callout_marks).cut_in(title_marks)
+  if not markup.is_callout(text) { return none }
+  (kind, rest) = text.trim_start_chars(callout_bytes).cut_in(title_marks)
   title = (rest else "").trim_chars(title_marks)
   if title.is_empty() { kind } else { title }
 }

@@ -1,6 +1,7 @@
 // Recognizes the marks that documentation sites put around tabs.
 import ./lines { Line, blanks }
 import ./markdown { CodeSpan }
+import ./markup
 
 // A tab's label links it to tabs in other groups. Its title is what a reader sees, and may differ.
 pub type Mark =
@@ -51,7 +52,7 @@ pub fn find(source: Str, line: Line, start: CodeSpan = CodeSpan {}) -> List<(Siz
 const mkdocs_flags = ascii_set("!+")
 
 pub fn whole_line_mark(text: Str) -> Mark? {
-  if is_rule(text) { return :rule }
+  if markup.is_rule(text) { return :rule }
   if text.starts_with("#") and text.cut_text("](#tab/") is (start, some(id)) {
     return :heading_tab(id.cut(')').0, start.cut('[').1 else "")
   }
@@ -66,12 +67,6 @@ fn container_mark(text: Str) -> Mark? {
   rest = markdown.without_comments((try text.strip_prefix(":::")).trim_start_chars(":"))
   name = rest.words().first() else return :close_container
   if rest.ends_with(":::") { none } else { :open_container(name == "code-group") }
-}
-
-pub fn is_rule(text: Str) -> Bool {
-  text.get(0) is some('-' | '*' | '_')
-    and text.bytes.all(byte => byte == text[0] or byte == ' ')
-    and text.bytes.count(byte => byte != ' ') >= 3
 }
 
 const tag_openers = ["\{\{<", "\{\{%", "\{%", "<"]

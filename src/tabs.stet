@@ -72,7 +72,7 @@ pub fn lay_out(source: Str, parts: [Part]) -> Layout {
   var reader = Reader {}, places = List<Place>(), tab_changes = List<Bool>()
   for index, part in parts {
     previous = reader.place()
-    marks = if is_underline(part, parts[..index]) {
+    marks = if is_heading_dashes(part, parts[..index]) {
       []
     } else {
       marks_in(source, part, parts[index + 1..])
@@ -112,8 +112,10 @@ pub fn lay_out(source: Str, parts: [Part]) -> Layout {
   }
 }
 
-// Dashes just below prose make it a heading. Exactly three are still taken to end a group of tabs.
-fn is_underline(part: Part, earlier: [Part]) -> Bool {
+// Dashes just below prose make it a heading, so their line has no marks, whatever else is on it.
+// `markup.is_underline` takes three as well, but that's how a group of Microsoft Learn's tabs ends,
+// so here they're still a rule.
+fn is_heading_dashes(part: Part, earlier: [Part]) -> Bool {
   part.content is :prose(line)
     and line.text.starts_with("----")
     and not part.follows_blank
