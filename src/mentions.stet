@@ -2,6 +2,7 @@
 import ./description { Action, Tool }
 import ./ids { Ids, Referent }
 import ./lifecycle { State }
+import ./masks
 import ./placeholders
 import ./resources { Name, Resource, Step }
 import ./routes { Case, Preference, Varying }
@@ -154,10 +155,6 @@ fn by_id(value: Value, referent: Referent, route: [Preference]) -> Mention {
   Mention { step, is_by_id: true, ending: referent.ending }
 }
 
-// An id is spelled as its step was. So while a value is divided into names, each id is the index of
-// its piece between two of these.
-const fence: u8 = 0
-
 // For each name in what the value came to, returns what it is to each of the word's readers.
 fn Scope.references(
   self,
@@ -165,13 +162,14 @@ fn Scope.references(
   kind: Str,
   word: Case<Word>,
 ) -> List<List<Case<Reference?>>> {
+  // An id is spelled as its step was, so it's masked while the value is divided into names.
   var text = ""
   for index, piece in word.value.pieces {
-    text.add(if piece is :output(_) { "{Char(fence)}{index}{Char(fence)}" } else { piece.text() })
+    text.add(if piece is :output(_) { masks.for_piece(index) } else { piece.text() })
   }
 
-  names_in(value, text).map(fenced => {
-    name = unfenced(fenced, word.value)
+  names_in(value, text).map(masked => {
+    name = Word { at: word.value.at, pieces: masks.unmasked(masked, word.value.pieces) }
     spelling = name.text()
     by_name: Reference? = if placeholders.has_ellipsis(spelling) { none } else { :name(spelling) }
     id = name.output()?.id else return [Case { route: copy word.route, value: by_name }]
@@ -180,20 +178,6 @@ fn Scope.references(
       value: case.value.map(referent => Reference.id(referent)) else by_name,
     })
   })
-}
-
-// Puts the word's own pieces back in a part of its text.
-fn unfenced(text: Str, word: Word) -> Word {
-  var name = Word { at: word.at, pieces: [] }
-  for index, part in text.split(fence).list() {
-    if index % 2 == 1 and word.pieces.get(part.to_int() else -1) is some(piece) {
-      name.push(piece)
-    } else if not part.is_empty() {
-      name.push(:literal(part))
-    }
-  }
-
-  name
 }
 
 // In bucket://logs/$FILE, the name is known although the whole value isn't.

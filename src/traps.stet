@@ -3,6 +3,7 @@
 import ./findings { Finding }
 import ./lines { lines_of }
 import ./listings
+import ./masks
 import ./shell { Command }
 import ./statements { Assignment }
 import ./words { Default, Piece, Place, Word }
@@ -10,9 +11,6 @@ import ./words { Default, Piece, Place, Word }
 // A shell fills in the variables in double quotes when the trap is set. So `copies` set their
 // values aside, and the commands use those.
 pub data Action { copies: List<Assignment>, commands: List<Command>, broken: Finding? }
-
-// In the text, a piece that isn't literal is its index between two of these.
-const fence: u8 = 0
 
 type Source {
   pieces: List<Piece> = [],
@@ -23,7 +21,7 @@ pub fn read(word: Word, tool: Str) -> Action {
   var text = "", starts = List<Size>(), source = Source {}, copies = List<Assignment>()
   for index, piece in word.pieces {
     starts.push(text.size)
-    text.add(if piece is :literal(own) { copy own } else { "{Char(fence)}{index}{Char(fence)}" })
+    text.add(if piece is :literal(own) { copy own } else { masks.for_piece(index) })
     if piece.is_variable() {
       name = "{piece.text()[1..]}{Char(words.name_end)}{word.at}"
       copies.push(Assignment { name, value: Word { at: word.at, pieces: [piece] } })
@@ -67,14 +65,14 @@ fn Source.command(self, command: Command) -> Command {
 }
 
 fn Source.word(self, word: Word) -> Word {
-  // A trap that a trap sets never runs. Its text has to keep its size, so the fences become unknown
+  // A trap that a trap sets never runs. Its text has to keep its size, so the masks become unknown
   // variables.
   if word.places is some(places) {
     return Word {
       ..word,
       at: @offset(word.at),
       pieces: word.pieces.map(piece => if piece is :literal(text) {
-        :literal(text.replace("{Char(fence)}", "$"))
+        :literal(masks.as_variables(text))
       } else {
         piece
       }),
@@ -82,7 +80,7 @@ fn Source.word(self, word: Word) -> Word {
     }
   }
 
-  is_filled = word.pieces.any(piece => piece is :literal(text) and text.has(fence))
+  is_filled = word.pieces.any(piece => piece is :literal(text) and masks.are_in(text))
   Word {
     ..word,
     at: @offset(word.at),
@@ -94,7 +92,7 @@ fn Source.word(self, word: Word) -> Word {
 // Puts the trap's own pieces back.
 fn Source.filled(self, pieces: [Piece]) -> List<Piece> {
   pieces.flat_map(piece => match piece {
-    :literal(text) => @pieces_in(text)
+    :literal(text) => masks.unmasked(text, @pieces)
     :computed(text) => [Piece.computed(@shown(text))]
     :defaulted(default) => [
       Piece.defaulted(Frozen.of(Default {
@@ -107,17 +105,6 @@ fn Source.filled(self, pieces: [Piece]) -> List<Piece> {
   })
 }
 
-fn Source.pieces_in(self, text: Str) -> List<Piece> {
-  var word = Word { at: 0, pieces: [] }
-  for index, part in text.split(fence).list() {
-    if index % 2 == 1 and @pieces.get(part.to_int() else -1) is some(piece) {
-      word.push(piece)
-    } else if not part.is_empty() {
-      word.push(:literal(part))
-    }
-  }
-
-  word.pieces
+fn Source.shown(self, text: Str) -> Text {
+  masks.unmasked(text, @pieces).map(piece => piece.text()).join("")
 }
-
-fn Source.shown(self, text: Str) -> Text { @pieces_in(text).map(piece => piece.text()).join("") }
