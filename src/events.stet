@@ -4,8 +4,8 @@ import ./program { Program }
 import ./routes { Readers }
 import ./statements { positionals }
 import ./templates { Slot, Template }
+import ./variable_names { NameSet }
 import ./variables { Change, Variables }
-import ./words { Word }
 
 pub data Event { readers: Frozen<Readers>, effect: Effect }
 
@@ -37,7 +37,7 @@ pub fn with_inputs(tool: Tool, program: Program, take events: List<Event>) -> Li
       :run(execution) => if not execution.slots.is_empty() {
         template = Template { command: program.commands[execution.command], slots: execution.slots }
         words = event.readers.flat_map(route => template.inputs(tool, variables, route))
-        execution.inputs = words.flat_map(variables_in)
+        execution.inputs = words.flat_map(word => word.variables())
       }
     }
   }
@@ -59,33 +59,33 @@ pub fn without_idle_assignments(program: Program, take events: List<Event>) -> L
 
 // Says of each event whether it's an assignment that nothing later depends on.
 fn find_idle(program: Program, events: [Event], early_slots_only: Bool) -> List<Bool> {
-  var needed = Set<Text>(), is_idle = List.filled(events.size, false)
+  var needed = NameSet(), is_idle = List.filled(events.size, false)
   var needed_outside = List<List<Text>>()
   for index, event in reverse events {
     match event.effect {
       :run(execution) => {
         command = program.commands[execution.command]
         for slot in execution.slots {
-          if slot.is_early { needed.extend(variables_in(command.words[slot.index])) }
+          if slot.is_early { needed.extend(command.words[slot.index].variables()) }
         }
 
         needed.extend(execution.inputs)
         if execution.slots.is_empty() and not early_slots_only {
-          for value in command.run.values { needed.extend(variables_in(value.word)) }
+          for value in command.run.values { needed.extend(value.word.variables()) }
         }
       }
       :change(:assign(assignment)) => {
-        is_idle[index] = not needed.has(assignment.name.lower_ascii())
-        if not is_idle[index] { needed.extend(variables_in(assignment.value)) }
+        is_idle[index] = not needed.has(assignment.name)
+        if not is_idle[index] { needed.extend(assignment.value.variables()) }
       }
       :change(:bind(names, words)) => {
-        is_idle[index] = not names.any(name => needed.has(name.lower_ascii()))
-        if not is_idle[index] { needed.extend(words.flat_map(variables_in)) }
+        is_idle[index] = not names.any(name => needed.has(name))
+        if not is_idle[index] { needed.extend(words.flat_map(word => word.variables())) }
       }
       // One function's $1 has nothing to do with another's.
       :change(:restore(names, _)) => {
         own = names.filter(name => positionals.has(name) and needed.has(name))
-        for name in own { _ = needed.swap_remove(name) }
+        for name in own { needed.remove(name) }
         needed_outside.push(own)
       }
       :change(:save(_)) => needed.extend(needed_outside.pop() else panic("it's restored later"))
@@ -95,6 +95,3 @@ fn find_idle(program: Program, events: [Event], early_slots_only: Bool) -> List<
 
   is_idle
 }
-
-// They're in lower case, since PowerShell ignores it.
-fn variables_in(word: Word) -> List<Text> { word.variables().map(name => name.lower_ascii()) }

@@ -5,6 +5,7 @@ import ./loops { Item }
 import ./shell { Dialect }
 import ./statements { Assignment, Call, positionals }
 import ./usage { Seating, Value }
+import ./variable_names { NameMap, NameSet }
 import ./words { Word }
 
 pub data Program {
@@ -91,29 +92,28 @@ pub fn Program.end_block(edit self, part: Size, has_shebang: Bool = false) {
   @blocks.push(Block { part, nodes: Span { start, end: @nodes.size }, has_shebang })
 }
 
-// Returns the variables that can decide what runs, in lower case since PowerShell ignores it.
-// Working out any others' values could be slow, and isn't needed to follow the program.
-pub fn Program.deciding_variables(self) -> Set<Text> {
-  var waiting = @nodes.flat_map(node => node.deciding_variables()), found = Set<Text>()
+// Returns the variables that can decide what runs. Working out any others' values could be slow,
+// and isn't needed to follow the program.
+pub fn Program.deciding_variables(self) -> NameSet {
+  var waiting = @nodes.flat_map(node => node.deciding_variables()), found = NameSet()
   if waiting.is_empty() { return found }
 
   // Any word of a call may end up in any of $1 to $9, so they all come from "@".
-  var sources = Map<Text, List<Text>>.of(positionals, name => (name, ["@"]))
+  var sources = NameMap<List<Text>>()
+  for name in positionals { sources.put(name, ["@"]) }
   for node in @nodes {
     if node is :assign(assignment) {
-      sources.get_or_insert(assignment.name.lower_ascii(), []).append(assignment.value.variables())
+      sources.get_or_insert(assignment.name, []).append(assignment.value.variables())
     } else if node is :call(call) {
       sources.get_or_insert("@", []).append(call.words.flat_map(word => word.variables()))
       for name in call.names[..call.names.size - positionals.size] {
-        sources.get_or_insert(name.lower_ascii(), []).push("@")
+        sources.get_or_insert(name, []).push("@")
       }
     }
   }
 
   while waiting.pop() is some(name) {
-    if found.add(name.lower_ascii()) and sources.get(name.lower_ascii()) is some(more) {
-      waiting.extend(more)
-    }
+    if found.add(name) and sources.get(name) is some(more) { waiting.extend(more) }
   }
 
   found

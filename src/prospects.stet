@@ -1,11 +1,11 @@
 // What the variables may have been given so far, on any path. Working out values can be slow, and
 // this tells which are worth it. It's the first of templates.stet's stages.
 import ./placeholders
+import ./variable_names { NameMap }
 import ./variables { Change }
 import ./words { Piece, Word }
 
-// The names are in lower case, since PowerShell ignores it.
-pub type Prospects { by_name: Map<Text, Prospect> = Map() }
+pub type Prospects { by_name: NameMap<Prospect> = NameMap() }
 
 pub fn Prospects.new() -> Prospects { Prospects {} }
 
@@ -78,9 +78,7 @@ fn of_literal(text: Str) -> Prospect {
   }
 }
 
-fn Prospects.of_variable(self, name: Str) -> Prospect {
-  @by_name.get(name.lower_ascii()) else Prospect {}
-}
+fn Prospects.of_variable(self, name: Str) -> Prospect { @by_name.get(name) else Prospect {} }
 
 pub fn Prospects.note(edit self, change: Change) {
   match change {
@@ -99,7 +97,5 @@ pub fn Prospects.note(edit self, change: Change) {
 }
 
 fn Prospects.add(edit self, name: Str, prospect: Prospect) {
-  if prospect != Prospect {} {
-    @by_name[name.lower_ascii()] = @of_variable(name).union(prospect)
-  }
+  if prospect != Prospect {} { @by_name.put(name, @of_variable(name).union(prospect)) }
 }

@@ -10,13 +10,14 @@ import ./routes { Case, Readers, Route, Varying }
 import ./statements { Assignment, Call }
 import ./tabs { Layout }
 import ./templates
+import ./variable_names { NameSet }
 import ./variables { Change, Variables }
 import ./words { Output, Word }
 
 type Runner {
   program: read Program,
   choices: Choices,
-  deciding: Set<Text>,
+  deciding: NameSet,
   id_commands: read Set<Size>,
   doubted: Set<Size> = Set(),
   variables: Variables = Variables(),  // Just the deciding ones.
@@ -205,8 +206,8 @@ fn Runner.decide_by(edit self, change: Change, readers: [Route]) {
 fn Runner.is_deciding(self, change: Change) -> Bool {
   if @deciding.is_empty() { return false }
   match change {
-    :assign(assignment) => @deciding.has(assignment.name.lower_ascii())
-    :bind(names, _) => names.any(name => @deciding.has(name.lower_ascii()))
+    :assign(assignment) => @deciding.has(assignment.name)
+    :bind(names, _) => names.any(name => @deciding.has(name))
     :forget(_) | :save(_) | :restore(_, _) => true
   }
 }
@@ -257,11 +258,11 @@ fn Runner.turns(edit self, name: Str, list: Listed?, context: Context) -> List<C
     copy listed.words
   } else {
     // The body may change the list's variables, so its words are set aside first.
-    spares = List.filled_by(listed.count, turn => "{name} {turn} {@events.size}")
-    if @deciding.has(name.lower_ascii()) {
-      @deciding.extend(spares.map(spare => spare.lower_ascii()))
-    }
-
+    spares = List.filled_by(
+      listed.count,
+      turn => variable_names.hidden(name, tag: "{turn} {@events.size}"),
+    )
+    if @deciding.has(name) { @deciding.extend(spares) }
     @change(:bind(spares, listed.words), context)
     spares.map(spare => Word { at: 0, pieces: [:variable(spare)] })
   }

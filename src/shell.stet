@@ -6,6 +6,7 @@ import ./findings { Finding }
 import ./grammar
 import ./lines { Line, blanks, digits }
 import ./placeholders
+import ./variable_names { is_name, name_bytes }
 import ./words { Default, Piece, Word }
 
 pub data Command {
@@ -65,12 +66,6 @@ pub fn read_first_block(lines: [Line], dialect: Dialect) -> Script {
 }
 
 type Extent = all | first_line | first_block
-
-const name_bytes = ascii_set_where(c => c is 'a'..='z' | 'A'..='Z' | '0'..='9' | '_')
-
-pub fn is_name(text: Str) -> Bool {
-  not text.is_empty() and text.bytes.all(b => name_bytes.has(b))
-}
 
 type Reader {
   lines: [Line],

@@ -1,6 +1,7 @@
 // Works out what a shell command is for, as far as the checker cares.
 import ./grammar
 import ./shell
+import ./variable_names { is_name }
 import ./words { Output, Word }
 
 pub type Statement =
@@ -72,7 +73,7 @@ pub fn classify(command: shell.Command, tool: Str, start: Size = 0) -> Statement
     } else {
       rest = words[index + 1..]
       return match text {
-        "read" => :ask(rest.map(name => name.text()).filter(name => shell.is_name(name)))
+        "read" => :ask(rest.map(name => name.text()).filter(name => is_name(name)))
         "unset" => :unset(rest.map(name => name.text()))
         "set" if rest.any(option => option.text() == "--") => :unset(positionals)
         "trap" if command.dialect is :posix => trap(rest)
@@ -145,7 +146,7 @@ fn program_name(path: Str) -> Str {
 pub fn assignment(word: Word, ignores_case: Bool = false) -> Assignment? {
   (target, some(_)) = word.head().cut('=') else return none
   name = target.trim_suffix("+")
-  if not shell.is_name(name) { return none }
+  if not is_name(name) { return none }
   var value = word.without_head(target.size + 1)
   if name != target { value.pieces.insert(0, :variable(name)) }
   Assignment { name, value, ignores_case }

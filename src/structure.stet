@@ -13,6 +13,7 @@ import ./shell { Command, Joint }
 import ./statements { Assignment, Call, Statement }
 import ./traps
 import ./usage
+import ./variable_names { is_name }
 import ./words { Output, Word }
 
 type Builder {
@@ -302,7 +303,7 @@ fn Builder.add_local(edit self, word: Word, rest: Rest) {
   if statements.assignment(word) is some(assignment) {
     @program.nodes.push(:localize(assignment.name, is_emptied: false))
     @add_assignment(assignment, rest)
-  } else if shell.is_name(word.text()) {
+  } else if is_name(word.text()) {
     @program.nodes.push(:localize(word.text(), is_emptied: true))
   }
 }

@@ -6,6 +6,7 @@ import ./listings
 import ./masks
 import ./shell { Command }
 import ./statements { Assignment }
+import ./variable_names
 import ./words { Default, Piece, Place, Word }
 
 // A shell fills in the variables in double quotes when the trap is set. So `copies` set their
@@ -23,7 +24,7 @@ pub fn read(word: Word, tool: Str) -> Action {
     starts.push(text.size)
     text.add(if piece is :literal(own) { copy own } else { masks.for_piece(index) })
     if piece.is_variable() {
-      name = "{piece.text()[1..]}{Char(words.name_end)}{word.at}"
+      name = variable_names.hidden(piece.text()[1..], tag: "{word.at}")
       copies.push(Assignment { name, value: Word { at: word.at, pieces: [piece] } })
       source.pieces.push(:variable(name))
     } else {

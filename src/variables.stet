@@ -1,6 +1,7 @@
 // The values that shell variables have, on every path at once.
 import ./routes { Case, Preference, Readers, Route, Varying }
 import ./statements { Assignment }
+import ./variable_names { NameMap }
 import ./words { Default, Output, Piece, Word }
 
 // A part that isn't known is computed, and has what was written for it, such as $USER. So a later
@@ -10,7 +11,7 @@ type Expansion = List<Piece>
 pub type Variables {
   values: Map<Text, Varying<Expansion>> = Map(),
   computations: Map<Text, Int> = Map(),  // How often each has been assigned.
-  caseless: Map<Text, Text> = Map(),     // The names that PowerShell assigned, by their lower case.
+  caseless: NameMap<Text> = NameMap(),   // The spellings of the names that PowerShell assigned.
   saved: List<Varying<Expansion>?> = [],
 }
 
@@ -20,7 +21,7 @@ fn unknown(name: Str) -> Expansion { [:computed("${name}")] }
 
 // Returns the spelling under which the variable's value is kept.
 fn Variables.spelling(self, name: Str) -> Text {
-  if @values.has(name) { name } else { @caseless.get(name.lower_ascii()) else name }
+  if @values.has(name) { name } else { @caseless.get(name) else name }
 }
 
 // Returns what the word comes to for the readers on `route`.
@@ -114,7 +115,7 @@ pub fn Variables.apply(edit self, change: Change, readers: [Route]) {
 
 fn Variables.assign(edit self, assignment: Assignment, readers: [Route]) {
   name: Text = if assignment.ignores_case { @spelling(assignment.name) } else { assignment.name }
-  if assignment.ignores_case { @caseless[name.lower_ascii()] = name }
+  if assignment.ignores_case { @caseless.put(name, name) }
 
   var word = copy assignment.value
   for edit piece in word.pieces {

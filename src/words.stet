@@ -1,5 +1,6 @@
 // A word of a command, with its quotes taken off and its variables still to be filled in.
 import ./placeholders
+import ./variable_names
 
 pub type Piece =
   | literal(Text)
@@ -28,13 +29,10 @@ pub data Word {
 // The text from `offset` on in one of a word's pieces is written at `at`.
 pub data Place { piece: Size, offset: Size, at: Size }
 
-// What follows this in a variable's name isn't shown. It sets a copy apart from the original.
-pub const name_end: u8 = '\n'
-
 pub fn Piece.text(self) -> Text {
   match self {
     :literal(text) | :computed(text) => text
-    :variable(name) | :input(name) => "${name.cut(name_end).0}"
+    :variable(name) | :input(name) => "${variable_names.shown(name)}"
     :defaulted(default) => default.written
     :output(output) => output.written
   }
