@@ -18,8 +18,8 @@ pub table Code    | label: Str {
   left_behind     | "left-behind"
 }
 
-// `at` is an offset in the bytes of the tutorial. Every stage passes on such offsets, so a finding
-// needs no mapping back.
+// `at` is an offset in the bytes of the tutorial. Every stage passes on such offsets, apart from
+// traps.stet, which reads a text of its own and maps its offsets back.
 pub data Finding { at: Size, code: Code, message: Text }
 
 // Puts together the findings of commands that run often, or on several paths. Each is given as

@@ -5,7 +5,9 @@ import ./shell
 import ./variables { Variables }
 import ./words { Piece, Word }
 
-const max_words = 100  // From the ticket. A longer list's body is read once.
+// Every turn is followed, so this keeps a list such as {1..1000000} from stalling a run. A longer
+// list's body is read once.
+const max_words = 100
 
 // A part of a loop's list. A sequence is $(seq FIRST LAST).
 pub type Item = word(Word) | sequence(first: Word, last: Word)

@@ -63,9 +63,7 @@ pub fn Scope.steps(self, route: [Preference]) -> List<Mention> {
   for index, value in @given {
     kind = value.parameter.resource else continue
     words = @variables.expand(value.word, route)
-    if @has_id(words)
-        and (value.parameter.action is :uses | :selects | :deletes | :keeps
-          or @is_container(index, kind)) {
+    if @has_id(words) and @accepts_id(index, kind) {
       @add_with_ids(edit found, value, kind, words, route)
       continue
     }
@@ -105,8 +103,19 @@ fn Scope.add_named(
   }
 }
 
+// `steps` and `first_reference` each have one path for a value with an id, and one for any other.
+// Each capture makes a new id, so the first has to mask the ids, look them up, and join the readers
+// whose ids stand for the same resource. Names need none of that work, and joining their readers
+// could take tabs out of their findings.
 fn Scope.has_id(self, words: [Case<Word>]) -> Bool {
   @follows_ids and words.any(word => word.value.pieces.any(piece => piece is :output(_)))
+}
+
+// An id stands for something that was made already. As the name of what's created or assumed, it's
+// only an unknown value.
+fn Scope.accepts_id(self, index: Int, kind: Str) -> Bool {
+  @given[index].parameter.action is :uses | :selects | :deletes | :keeps
+    or @is_container(index, kind)
 }
 
 // Whether the value at this index names the container of another of the command's resources.
