@@ -47,7 +47,7 @@ pub fn Line.dedented(self, columns: Size) -> Line {
 }
 
 // Removes the marks of at most `limit` levels of block quote, and says how many there were.
-pub fn Line.unquoted(self, limit: Size) -> (Line, Size) {
+pub inline fn Line.unquoted(self, limit: Size) -> (Line, Size) {
   var line = self, depth: Size = 0
   while depth < limit {
     start = line.text.bytes.skip(0, blanks)
@@ -60,7 +60,7 @@ pub fn Line.unquoted(self, limit: Size) -> (Line, Size) {
 }
 
 // Returns the `-` or `1.` that begins a list item, even an empty one.
-pub fn bullet_of(text: Str) -> Str? {
+pub inline fn bullet_of(text: Str) -> Str? {
   number = text.bytes.skip(0, digits)
   mark = try text.get(number)
   is_mark = if number == 0 { mark is '-' | '*' | '+' } else { mark is '.' | ')' }
@@ -76,7 +76,7 @@ pub fn begins_filled_item(text: Str) -> Bool {
 // The start of a list item. `after` follows its bullet, and `inside` follows any quote marks there.
 pub data Item { bullet: Str, after: Line, quote_depth: Size, inside: Line }
 
-pub fn Line.item(self) -> Item? {
+pub inline fn Line.item(self) -> Item? {
   bullet = try bullet_of(@text)
   after = @after(bullet.size)
   (inside, quote_depth) = after.unquoted(after.text.size)

@@ -228,7 +228,6 @@ fn Reader.read_prose(edit self, whole: Line) {
 
   line = whole.trimmed()
   indent = whole.indent()
-  text_at = line.without_markers().0.at
 
   // Inline code can be wrapped, but a blank line, a list item or a line's opening comment ends it.
   is_wrapped = not @follows_blank
@@ -246,10 +245,11 @@ fn Reader.read_prose(edit self, whole: Line) {
     (start, kind) = comment else break
     code_span = CodeSpan {}
     opened_at = rest.at + start
+    begins_line = rest.at == line.at and opened_at == line.without_markers().0.at
     rest = rest.after(start + kind.opener.size)
     loop {
       (text, after) = rest.text.cut_text(kind.closer)
-      if after is none and opened_at != text_at { return }
+      if after is none and not begins_line { return }
       @add(indent, :comment(Line { at: rest.at, text }.trimmed()))
       if after is not none {
         rest = rest.after(text.size + kind.closer.size).trimmed()

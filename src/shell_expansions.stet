@@ -17,7 +17,11 @@ fn Reader.read_expansion(edit self, edit word: Word, is_quoted: Bool = false) {
     @read_variable()
   }
 
-  word.push(known else :computed(@written_since(start, row)))
+  match take known {
+    some(:literal(text)) => word.add(text)
+    some(piece) => word.pieces.push(piece)
+    none => word.pieces.push(:computed(@written_since(start, row)))
+  }
 }
 
 // Reads the commands in parentheses or backticks, if those come next. `before` is the word so far.

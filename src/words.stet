@@ -115,7 +115,7 @@ pub fn Word.note_place(edit self, at: Size) {
   )
 }
 
-pub fn Word.push(edit self, take piece: Piece) {
+pub fn Word.push(edit self, piece: Piece) {
   if piece is :literal(text) { @add(text) } else { @pieces.push(piece) }
 }
 
