@@ -1,4 +1,4 @@
-import ./testing { command_count, findings_in, group, left_by, script }
+import ./testing { command_count, findings_in, group, left_by, reported_in, script }
 
 // A word such as +a creates that machine.
 fn made_by(commands: Str) -> Text { left_by(commands.replace("+", "cloud vm create ")).join("") }
@@ -206,7 +206,8 @@ test "cleanup in braces counts exactly if the same cleanup in an if does" {
   frame = "undo() \{ _; }; V=web; cloud vm create web\n~\ncloud vm start $V"
   [actual, expected] = [braces, "if x; then ~; fi"].map(statement => {
     commands = frame.replace("~", statement.replace("~", body)).replace("_", "cloud vm delete web")
-    left_by(commands).map(finding => copy (finding.cut('[').1 else finding))
+    reported_in(script(commands))
+      .map(finding => if finding.code == "left-behind" { finding.name() } else { finding.code })
   }) else panic("there are two")
 
   expect actual == expected

@@ -1,15 +1,11 @@
-import ./testing { command_count, findings_in, group, script }
+import ./testing { command_count, findings_in, group, reported_in, script }
 
 // A word such as +a creates that machine, and ~a deletes it. Each finding is cut down to its
 // machine, its code and the path that it names.
 fn outcome(commands: Str, before: Str = "") -> List<Text> {
   source =
     before + script(commands.replace("+", "cloud vm create ").replace("~", "cloud vm delete "))
-  findings_in(source).map(finding => {
-    path = (finding.cut('(').1 else "").cut(')').0
-    "{finding.split('"').get(1) else ""} {finding.cut_last('[').1 else ""} {path}".replace("]", "")
-      .trim()
-  })
+  reported_in(source).map(finding => copy "{finding.name()} {finding.code} {finding.path}".trim())
 }
 
 test "each reader takes one alternative, and goes the same way later" {

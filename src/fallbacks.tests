@@ -1,7 +1,7 @@
 // Generated chains of || whose steps each need a missing machine. A step has to be reported unless
 // the script copes with its failure.
 import random { Rng }
-import ./testing { findings_in, pick }
+import ./testing { pick, reported_in }
 
 // A ~ stands for a line break.
 table Shell          | info: Str | prompt: Str | line_break: Str | is_posix: Bool {
@@ -116,6 +116,6 @@ test "a step is reported unless its fallback lets the reader carry on" (seed: u6
     }
   }
 
-  found = findings_in("{source}```").map(finding => copy finding[finding.find_or_end('v')..])
+  found = reported_in("{source}```").map(finding => finding.text)
   expect [source] + found == [source] + expected
 }

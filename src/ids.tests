@@ -1,4 +1,4 @@
-import ./testing { actions_json, command_count, findings_in, group, left_by, script }
+import ./testing { actions_json, command_count, findings_in, group, left_by, reported_in, script }
 
 fn findings_of(commands: Str) -> List<Text> { findings_in(script(commands)) }
 
@@ -378,9 +378,9 @@ test "an id keeps just the machine that its step made, for the readers who see t
     (keep + group([("A", again), ("B", "")]), ["A"]),
     (group([("A", script("ID=$(cloud vm list)")), ("B", "")]) + keep, ["A"]),
   )
-  findings = findings_in(script("ID=$(cloud vm create web)") + rest)
-  expect findings.all(finding => finding.ends_with("[left-behind]"))
-  expect findings.map(finding => copy (finding.cut_text("tabs: ").1 else "").cut(')').0) == tabs
+  findings = reported_in(script("ID=$(cloud vm create web)") + rest)
+  expect findings.all(finding => finding.code == "left-behind")
+  expect findings.map(finding => finding.named("tabs").join(", ")) == tabs
 }
 
 test "assuming still needs a name" {

@@ -1,4 +1,4 @@
-import ./testing { command_count, findings_in, script }
+import ./testing { command_count, findings_in, reported_in, script }
 
 const skip = "<!-- doccheck: skip -->"
 
@@ -54,9 +54,9 @@ fn inside(containers: [Container], content: Str) -> Text {
 
 // A reader is meant to type each --typed, and no --text.
 fn expect_only_typed(source: Str) {
-  messages = findings_in(source).map(finding => copy finding[finding.find_or_end(' ')..])
+  messages = reported_in(source).map(finding => finding.text)
   expected =
-    List<Text>.filled(source.count("--typed"), " cloud has no option --typed [unknown-option]")
+    List<Text>.filled(source.count("--typed"), "cloud has no option --typed [unknown-option]")
   expect (source, messages) == (source, expected)
 }
 

@@ -1,4 +1,4 @@
-import ./testing { findings_in, script }
+import ./testing { Reported, findings_in, script }
 
 // Each kind is inside the one before it, and has one resource, named x.
 table Kind | fields: Str         | containers: Str {
@@ -45,12 +45,11 @@ test "creating in a deleted container is reported alike, whether it's named or s
 ) {
   // What's said of a container that's written out moves to the new resource's name. Other steps
   // are only reported for their own resource.
-  expected = findings_for(moves, is_written_out: true).filter_map(finding => {
-    (place, some(message)) = finding.cut(' ') else panic("a message follows the place")
-    line = place.cut(':').0.to_int() else panic("a finding begins with its line")
-    move = moves[line - 6]
-    is_kept = move.verb is :creates | :ensures or message.starts_with(move.kind.name)
-    if is_kept { "{line}:{move.command().size + 1}: {message}" } else { none }
+  expected = findings_for(moves, is_written_out: true).filter_map(line => {
+    finding = Reported(line)
+    move = moves[finding.line - 6]
+    is_kept = move.verb is :creates | :ensures or finding.text.starts_with(move.kind.name)
+    if is_kept { "{finding.line}:{move.command().size + 1}: {finding.text}" } else { none }
   })
 
   expect findings_for(moves, is_written_out: false).sorted() == expected.sorted()

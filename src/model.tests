@@ -1,7 +1,7 @@
 // Compares the checker with a plain model, which follows one reader at a time through a generated
 // tutorial. The model shares no code with the checker.
 import random { Rng }
-import ./testing { actions_json, findings_in, pick }
+import ./testing { Reported, actions_json, findings_in, pick }
 
 // Each kind is inside the one before it.
 type Kind = group | vm | disk
@@ -422,13 +422,11 @@ fn Account.final_troubles(self, made_anywhere: Set<Text>) -> List<Trouble> {
 }
 
 // Reads a line of the report, and returns it with the labels of the tabs that it names.
-fn read_finding(finding: Str) -> (Trouble, Text)? {
-  (place, rest) = finding.cut_text(": ")
-  (message, code) = (try rest).trim_suffix("]").cut_text(" [")
-  (sentence, tabs) = message.trim_suffix(")").cut_text(" (tabs: ")
-  (thing, what) = sentence.cut_last('"')
-  trouble = Trouble { place, thing: "{thing}\"", what: (try what).trim(), code: try code }
-  (trouble, (tabs else "").replace(", ", ""))
+fn read_finding(line: Str) -> (Trouble, Text)? {
+  finding = Reported(line)
+  (thing, what) = try finding.about_resource()
+  trouble = Trouble { place: "{finding.line}:{finding.column}", thing, what, code: finding.code }
+  (trouble, finding.named("tabs").join(""))
 }
 
 // Says how the findings differ from what goes wrong for the readers, if they do.

@@ -4,7 +4,7 @@ import json
 import random { Rng }
 import ./description { Arity, Command, Meaning, Parameter, Tool }
 import ./findings { Code }
-import ./testing { findings_in, pick, script }
+import ./testing { pick, reported_in, script }
 
 // Every tool has this, for ending another option's values and for leading a run of letters.
 const verbose = Parameter { name: "--verbose", aliases: ["-v"], takes: :nothing, repeatable: true }
@@ -377,11 +377,8 @@ fn draw_words(edit rng: Rng, design: Design) -> List<Word> {
 
 // Returns the place and the code of each finding, as in `2:3: missing`, sorted.
 pub fn codes_in(source: Str, tool: Str) -> List<Text> {
-  findings_in(source, tool)
-    .map(finding => {
-      code = finding.cut_last('[').1 else panic("a finding ends with its code")
-      "{finding.cut(' ').0} {code.trim_suffix("]")}"
-    })
+  reported_in(source, tool)
+    .map(finding => "{finding.line}:{finding.column}: {finding.code}")
     .sorted()
 }
 

@@ -1,7 +1,7 @@
 // Compares the checker with a plain model, which takes one reader at a time through a generated
 // script and writes out their steps. The checker then only has to judge those, in a row.
 import random { Rng }
-import ./testing { command_count, findings_in, pick, script }
+import ./testing { Reported, command_count, findings_in, pick, script }
 
 // A word is a name such as `a`, a variable such as `$V` or `$1`, or one with a default.
 type Form =
@@ -395,26 +395,21 @@ fn written_out(listings: [Listing], readers: [List<Text>]) -> List<List<(Int, Te
 // Every step's word is in the same column.
 type Trouble { line: Int, machine: Text, what: Text, code: Text }
 
-// Reads a line of the report, and returns it with the tabs and lines that it names.
-fn read_finding(finding: Str) -> (Trouble, List<Text>)? {
-  (line, rest) = finding.cut_text(":17: vm \"")
-  (spelling, message) = (try rest).cut_last('"')
+fn trouble_in(finding: Reported) -> Trouble? {
+  if finding.column != 17 { return none }
+  (resource, what) = try finding.about_resource()
+  spelling = (try resource.strip_prefix("vm \"")).trim_suffix("\"")
 
   // A step with an empty name prints no id. Its output is spelled as the step is, which differs
   // once that's written out.
   machine = if spelling.starts_with("$(") { "output" } else { spelling }
-  (sentence, code) = (try message).trim_start().trim_suffix("]").cut_text(" [")
-  (what, path) = sentence.trim_suffix(")").cut_text(" (")
-  names = (path else "").words()
-    .map(word => word.trim_chars(ascii_set(",;")))
-    .filter(word => word is "A" | "B" or word.to_int() is not none)
-  (Trouble { line: try line.to_int(), machine, what, code: try code }, names.map(name => copy name))
+  Trouble { line: finding.line, machine, what, code: finding.code }
 }
 
 // Checks the steps in a row, and puts back the lines that they're from.
 fn troubles_of(steps: [(Int, Text)]) -> List<Trouble> {
   findings_in(script(steps.map(step => step.1).join("\n"))).map(finding => {
-    (trouble, _) = read_finding(finding) else panic("a finding about a machine: {finding}")
+    trouble = trouble_in(Reported(finding)) else panic("a finding about a machine: {finding}")
     (start, number) = trouble.what.cut_text("line ")
     what: Text = if number?.to_int() is some(line) {
       "{start}line {steps[line - 2].0}"
@@ -435,21 +430,20 @@ fn disagreement(writer: Writer, listings: [Listing]) -> Text? {
     .map(steps => copy by_steps.get_or_insert_by(steps, () => troubles_of(steps)))
 
   var reported = List<Trouble>(), option_lines = List<Int>(), said = Set<(Text, Trouble)>()
-  for finding in findings_in(source) {
-    if finding.ends_with("[unknown-option]") {
-      option_lines.push(finding.cut(':').0.to_int() else 0)
+  for text in findings_in(source) {
+    finding = Reported(text)
+    if finding.code == "unknown-option" {
+      option_lines.push(finding.line)
       continue
     }
 
-    (trouble, names) = read_finding(finding) else return "odd: {finding}"
-    if not said.add((finding.cut_last('"').0, trouble)) { return "twice: {finding}" }
+    trouble = trouble_in(finding) else return "odd: {text}"
+    if not said.add((finding.sentence, trouble)) { return "twice: {text}" }
     reported.push(trouble)
 
     // An `elif` is named without the conditions before it, so that says less about the reader.
-    facts = names.flat_map(name => if name.to_int() is some(line) {
-      copy writer.meanings[line]
-    } else {
-      [name]
+    facts = finding.named("tabs") + finding.named("branches").flat_map(branch => {
+      copy writer.meanings[branch.trim_prefix("line ").to_int() else panic("a branch has a line")]
     })
 
     var verdicts = List<Bool>()
@@ -458,7 +452,7 @@ fn disagreement(writer: Writer, listings: [Listing]) -> Text? {
     }
 
     if not verdicts.has(true) or (verdicts.has(false) and not writer.has_elif) {
-      return "false: {finding}"
+      return "false: {text}"
     }
   }
 

@@ -5,7 +5,7 @@ import ./checker
 import ./description { Tool }
 import ./findings { Code }
 import ./options { draw_command }
-import ./testing { group, pick, script }
+import ./testing { group, pick, script, split_path }
 
 // What stands in the command, and the words that each of two readers gets for it.
 type DrawnSlot { written: Text, words: [List<Text>; 2] }
@@ -100,7 +100,7 @@ fn placed(tool: Tool, before: Str, texts: [Text]) -> List<Placed> {
   outcome.findings.map(finding => Placed {
     slot: starts.find_last_where(start => start <= finding.at) else -1,
     code: finding.code,
-    message: finding.message.cut_text(" (tabs: ").0,
+    message: split_path(finding.message).0,
   })
 }
 

@@ -28,6 +28,58 @@ pub fn findings_in(source: Str, tool: [u8] = cloud_json) -> List<Text> {
   report.format("", source, outcome.findings).lines().map(line => copy line[1..])
 }
 
+// One of those lines, taken apart. In `2:17: vm "a" was never created (tabs: A) [never-created]`,
+// the sentence ends before the path, which is `tabs: A`.
+pub data Reported {
+  line: Int,
+  column: Int,
+  text: Text,  // All that follows the place.
+  sentence: Text,
+  path: Text,
+  code: Text,
+}
+
+pub fn Reported.new(finding: Str) -> Reported {
+  (place, some(text)) = finding.cut_text(": ") else panic("a message follows the place")
+  [line, column] = place.split(':').filter_map(number => number.to_int()) else {
+    panic("a place is a line and a column")
+  }
+
+  (message, some(code)) = text.trim_suffix("]").cut_last('[') else panic("a finding has a code")
+  (sentence, path) = split_path(message.strip_suffix(" ") else panic("a space comes before it"))
+  Reported { line, column, text, sentence, path, code }
+}
+
+// Returns a message's sentence, and the path that it names, if any.
+pub fn split_path(message: Str) -> (Str, Str) {
+  start = (message.find_bytes(" (tabs: ") else message.find_bytes(" (branches: "))
+    else return (message, "")
+
+  (message[..start], message[start + " (".size..].trim_suffix(")"))
+}
+
+// Returns what the path lists after "tabs" or "branches".
+pub fn Reported.named(self, heading: Str) -> List<Text> {
+  (_, some(rest)) = @path.cut_text("{heading}: ") else return []
+  rest.cut(';').0.split_text(", ").map(name => copy name)
+}
+
+// Returns a resource's own name, or an empty text if the finding quotes nothing.
+pub fn Reported.name(self) -> Text { @sentence.split('"').get(1) else "" }
+
+// Returns a resource with its containers, such as `vm "a" in group "g"`, and what's said of it.
+pub fn Reported.about_resource(self) -> (Text, Text)? {
+  (start, complaint) = @sentence.cut_last('"')
+  ("{start}\"", (try complaint).trim())
+}
+
+// Returns its text as far as any line that it names.
+pub fn Reported.without_lines(self) -> Text { @text.cut_text(" on line ").0 }
+
+pub fn reported_in(source: Str, tool: [u8] = cloud_json) -> List<Reported> {
+  findings_in(source, tool).map(line => Reported(line))
+}
+
 pub fn command_count(source: Str) -> Int {
   checker.check(description.parse(cloud_json), source).command_count
 }
@@ -43,12 +95,9 @@ pub fn script(commands: Str) -> Text { "```bash\n{commands}\n```\n" }
 
 // Returns the machines that a script leaves behind. Any other finding is returned whole.
 pub fn left_by(commands: Str) -> List<Text> {
-  findings_in(script(commands)).map(finding => {
-    if finding.ends_with("[left-behind]") {
-      copy (finding.split('"').get(1) else "")
-    } else {
-      finding
-    }
+  findings_in(script(commands)).map(line => {
+    finding = Reported(line)
+    if finding.code == "left-behind" { finding.name() } else { line }
   })
 }
 

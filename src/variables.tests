@@ -1,4 +1,4 @@
-import ./testing { command_count, findings_in, group, script }
+import ./testing { command_count, findings_in, group, reported_in, script }
 
 test "a name can be spelled with a variable in one place, and in full in another" {
   assignment = each("APP=web", `export X=w APP="${X}eb"`, "APP=a; declare -x APP='web'")
@@ -281,9 +281,7 @@ test "a variable can be empty for one reader, and an option for another" {
 }
 
 fn messages(info: Str, commands: Str) -> List<Text> {
-  findings_in("```{info}\n{commands}\n```")
-    .map(finding => copy finding[finding.find_or_end(' ')..])
-    .sorted()
+  reported_in("```{info}\n{commands}\n```").map(finding => finding.text).sorted()
 }
 
 test "among the arguments, a variable is its value written out" {
@@ -338,8 +336,9 @@ test "a variable that's required is that variable, wherever it's used" {
   )
   name = if commands.starts_with("f(") { "1" } else { "V" }
   [actual, expected] = [required, `${~}`].map(word => {
-    messages("sh", commands.replace("_", word.replace("~", name)))
-      .map(message => copy message.cut_text(" on line").0)
+    reported_in(script(commands.replace("_", word.replace("~", name))))
+      .map(finding => finding.without_lines())
+      .sorted()
   }) else panic("there are two")
 
   expect actual == expected

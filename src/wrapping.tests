@@ -1,6 +1,6 @@
 // Substitutions that take more than one line.
 import random
-import ./testing { command_count, findings_in, pick, script }
+import ./testing { command_count, findings_in, pick, reported_in, script }
 
 test "a resource or its container can be named by a wrapped substitution" {
   source = script("""
@@ -59,8 +59,8 @@ table Setting | start: Str    | margin: Str | escape: Str {
 // Returns the findings without their places, or the lines that they name.
 fn Setting.messages(self, commands: Str) -> List<Text> {
   output = if self is :session { "" } else { "# Output:\n" }
-  findings_in("```{@start}{commands}\n{output}cloud is ready}\n```")
-    .map(finding => copy finding[finding.find_or_end(' ')..].cut_text(" on line ").0)
+  reported_in("```{@start}{commands}\n{output}cloud is ready}\n```")
+    .map(finding => finding.without_lines())
 }
 
 test "wrapping a substitution changes only where findings point" (seed: u64) {
