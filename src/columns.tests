@@ -2,20 +2,10 @@
 import random { Rng }
 import ./findings { Code }
 import ./options { Word, codes_in, draw_command }
-import ./testing { pick }
+import ./testing { Shell, pick }
 
 // A ^ marks the place of a finding, and is taken out before the text is checked. A ~ stands for the
 // shell's escape, and a _ for the command.
-table Shell          | info: Str | escape: Str | prompt: Str    | second_prompt: Str {
-  script             | "bash"    | "\\"        | ""             | ""
-  session            | "console" | "\\"        | "$ "           | ""
-  prompted           | ""        | "\\"        | "zoé@host:~$ " | "> "
-  powershell         | "pwsh"    | "`"         | ""             | ""
-  powershell_session | "console" | "`"         | "PS C:\\Zoé> " | ">> "
-}
-
-fn Shell.is_posix(self) -> Bool { @escape == "\\" }
-
 const gaps: List<Text> = [
   " ",
   " ",
@@ -78,7 +68,7 @@ fn lay_out(edit rng: Rng, words: [Word], shell: Shell) -> (Text, List<Code>) {
         text.add(pick(edit rng, slipped_gaps))
         codes.push(:syntax)
       }
-      1 if is_long_option and shell.prompt.is_empty() => {
+      1 if is_long_option and shell.is_script() => {
         text.add("\n  ^")
         codes.push(:syntax)
       }
@@ -99,8 +89,8 @@ test "every kind of finding is at its word, in any shell and however it's laid o
     for margin in margins {
       (tool, words) = draw_command(edit rng)
       (command, codes) = lay_out(edit rng, words, shell)
-      typed = command.replace("~", shell.escape).replace("\n", "\n{shell.second_prompt}")
-      block = "Voilà:\n```{shell.info}\n{shell.prompt}{typed}\n```"
+      typed = shell.typed(command.replace("~", shell.escape))
+      block = "Voilà:\n```{shell.info}\n{typed}\n```"
       lines = block.lines().map(line => margin + line)
 
       var expected = List<Text>()

@@ -1,16 +1,9 @@
 // Generated chains of || whose steps each need a missing machine. A step has to be reported unless
 // the script copes with its failure.
 import random { Rng }
-import ./testing { pick, reported_in }
+import ./testing { Shell, pick, reported_in }
 
 // A ~ stands for a line break.
-table Shell          | info: Str | prompt: Str | line_break: Str | is_posix: Bool {
-  script             | "bash"    | ""          | "\n"            | true
-  session            | "console" | "$ "        | "\n> "          | true
-  powershell         | "pwsh"    | ""          | "\n"            | false
-  powershell_session | "console" | "PS> "      | "\n>> "         | false
-}
-
 const failures: List<Text> = [
   "exit",
   "exit 1",
@@ -35,11 +28,11 @@ const others: List<Text> = [
 ]
 
 fn Shell.failures(self) -> List<Text> {
-  if @is_posix { failures } else { failures + ["Exit 1", "exit(1)", "Throw $error"] }
+  if @is_posix() { failures } else { failures + ["Exit 1", "exit(1)", "Throw $error"] }
 }
 
 fn Shell.others(self) -> List<Text> {
-  if @is_posix {
+  if @is_posix() {
     others + ["if a; then exit 1; fi", "if a; then~exit 1~fi", "Exit 1"]
   } else {
     others + ["if ($a) \{ exit 1 }", "EXIT 0", "exit(0)"]
@@ -80,11 +73,11 @@ fn Writer.braces(edit self, depth: Int) -> Code {
   }
 
   // Outside PowerShell, braces that give up by exit or return never run.
-  if gives_up and not throws and @shell.is_posix {
+  if gives_up and not throws and @shell.is_posix() {
     for edit is_needed in @is_needed[first_step..] { is_needed = false }
   }
 
-  end = pick(edit @rng, ["; }", ";}", "~}", if @shell.is_posix { "; } >&2" } else { " }" }])
+  end = pick(edit @rng, ["; }", ";}", "~}", if @shell.is_posix() { "; } >&2" } else { " }" }])
   Code { text: text + end, gives_up }
 }
 
@@ -105,8 +98,8 @@ test "a step is reported unless its fallback lets the reader carry on" (seed: u6
   var writer = Writer { shell: each(Shell.all), rng: random.new(seed) }
   var source = "```{writer.shell.info}\n"
   for _ in 0..5 {
-    typed = writer.chain(depth: 0).text.replace("~", writer.shell.line_break)
-    source.add("{writer.shell.prompt}{typed}\n")
+    chain = writer.chain(depth: 0).text.replace("~", "\n")
+    source.add("{writer.shell.typed(chain)}\n")
   }
 
   var expected = List<Text>()

@@ -1,9 +1,8 @@
-import ./testing { actions_json, command_count, findings_in, group, left_by, reported_in, script }
+import ./testing {
+  command_count, findings_in, findings_of_actions, group, left_by, reported_in, script,
+}
 
 fn findings_of(commands: Str) -> List<Text> { findings_in(script(commands)) }
-
-// For the tool that can do anything in one command.
-fn actions(commands: Str) -> List<Text> { findings_in(script(commands), actions_json()) }
 
 test "a resource that's deleted by its id isn't left behind" {
   source = script("ID=$(cloud vm create web)\ncloud vm start $ID")
@@ -130,8 +129,8 @@ test "these don't" {
 }
 
 test "the step has to make exactly one resource" {
-  expect actions("ID=$(t --ensures-vm a --ensures-vm a)\nt --deletes-vm $ID") == []
-  expect actions("ID=$(t --ensures-group g --creates-vm a)\nt --deletes-vm $ID")
+  expect findings_of_actions("ID=$(t --ensures-vm a --ensures-vm a)\nt --deletes-vm $ID") == []
+  expect findings_of_actions("ID=$(t --ensures-group g --creates-vm a)\nt --deletes-vm $ID")
     == [`2:39: vm "a" in group "g" is billable, and is never deleted [left-behind]`]
 }
 
@@ -219,25 +218,30 @@ test "an id's own containers win" {
 const in_group = "t --creates-group g\nV=$(t --uses-group g --creates-vm v)\n"
 
 test "a container that's selected by its id brings its own" {
-  expect actions(in_group + "t --selects-vm $V\nt --creates-disk d\nt --deletes-group g") == []
-  expect actions(in_group + "t --selects-vm $V\nt --deletes-group g\nt --creates-disk d") == [
-    `6:18: group "g" was deleted on line 5 [already-deleted]`,
-    `6:18: vm "v" in group "g" was deleted with its container on line 5 [already-deleted]`,
-    `6:18: disk "d" in vm "v" in group "g" is billable, and is never deleted [left-behind]`,
-  ]
+  expect findings_of_actions(
+    in_group + "t --selects-vm $V\nt --creates-disk d\nt --deletes-group g"
+  ) == []
+  expect findings_of_actions(
+    in_group + "t --selects-vm $V\nt --deletes-group g\nt --creates-disk d"
+  )
+    == [
+      `6:18: group "g" was deleted on line 5 [already-deleted]`,
+      `6:18: vm "v" in group "g" was deleted with its container on line 5 [already-deleted]`,
+      `6:18: disk "d" in vm "v" in group "g" is billable, and is never deleted [left-behind]`,
+    ]
 }
 
 test "creating something in a deleted container is reported, if an id names that" {
   verb = each("uses", "ensures")
   source =
     in_group + "t --deletes-group g\nt --creates-disk d --{verb}-vm $V\nt --deletes-group g || true"
-  expect actions(source) == [
+  expect findings_of_actions(source) == [
     "5:{26 + verb.size}: vm \"v\" in group \"g\" was deleted with its container on line 4 [already-deleted]",
   ]
 }
 
 test "that's so even if the id's resource outlives the container" {
-  expect actions("""
+  expect findings_of_actions("""
     t --creates-group g
     V=$(t --uses-group g --ensures-vm default)
     t --deletes-group g

@@ -1,4 +1,4 @@
-import ./testing { actions_json, findings_in, group, script }
+import ./testing { findings_in, findings_of_actions, group, script }
 
 // Each command is on its own line, from line 2 on.
 fn after(commands: [Str]) -> List<Text> {
@@ -127,27 +127,24 @@ test "a placeholder that one tab creates isn't the reader's own in another" {
     == [`11:17: group "<name>" was never created (tabs: B) [never-created]`]
 }
 
-fn with_actions(commands: [Str]) -> List<Text> {
-  findings_in(script(commands.map(command => "t {command}").join("\n")), actions_json())
-}
-
 test "a command uses, then deletes, then creates, in whatever order it's written" {
   replace_it = each(
     "--creates-vm a --deletes-vm a --uses-vm a",
     "--uses-vm a --deletes-vm a --creates-vm a",
     "--ensures-vm a --deletes-vm a",
   )
-  expect with_actions(["--creates-vm a", replace_it, "--deletes-vm a"]) == []
+  expect findings_of_actions("t --creates-vm a\nt {replace_it}\nt --deletes-vm a") == []
 }
 
 test "what exists from the start outlives its container, but what was put in it doesn't" {
-  expect with_actions([
-    "--creates-group g",
-    "--uses-group g --uses-vm default --creates-disk d",
-    "--deletes-group g",
-    "--creates-group g",
-    "--uses-group g --uses-vm default",
-  ]) == []
+  expect findings_of_actions("""
+    t --creates-group g
+    t --uses-group g --uses-vm default --creates-disk d
+    t --deletes-group g
+    t --creates-group g
+    t --uses-group g --uses-vm default
+    """)
+    == []
 }
 
 test "a container doesn't take along what only another tab names" {

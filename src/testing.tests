@@ -93,12 +93,38 @@ pub fn group(tabs: [(Str, Text)]) -> Text {
 // The commands begin on line 2.
 pub fn script(commands: Str) -> Text { "```bash\n{commands}\n```\n" }
 
+// Checks a script whose commands are those of `actions_json`'s tool.
+pub fn findings_of_actions(commands: Str) -> List<Text> {
+  findings_in(script(commands), actions_json())
+}
+
 // Returns the machines that a script leaves behind. Any other finding is returned whole.
 pub fn left_by(commands: Str) -> List<Text> {
   findings_in(script(commands)).map(line => {
     finding = Reported(line)
     if finding.code == "left-behind" { finding.name() } else { line }
   })
+}
+
+// The kinds of block that a command can be typed in.
+pub table Shell      | info: Str | escape: Str | prompt: Str    | second_prompt: Str {
+  bash               | "bash"    | "\\"        | ""             | ""
+  sh                 | "sh"      | "\\"        | ""             | ""
+  session            | "console" | "\\"        | "$ "           | ""
+  full_session       | "console" | "\\"        | "$ "           | "> "
+  unlabeled_session  | ""        | "\\"        | "zoé@host:~$ " | "> "
+  powershell         | "pwsh"    | "`"         | ""             | ""
+  powershell_session | "console" | "`"         | "PS> "         | ">> "
+  windows_session    | "console" | "`"         | "PS C:\\Zoé> " | ">> "
+}
+
+pub fn Shell.is_posix(self) -> Bool { @escape == "\\" }
+
+pub fn Shell.is_script(self) -> Bool { @prompt.is_empty() }
+
+// Returns a command of any number of lines, with their prompts.
+pub fn Shell.typed(self, command: Str) -> Text {
+  @prompt + command.replace("\n", "\n{@second_prompt}")
 }
 
 pub fn pick<T: Copy>(edit rng: Rng, items: [T]) -> T { items[rng.below(items.size)] }

@@ -1,6 +1,6 @@
 // Substitutions that take more than one line.
 import random
-import ./testing { command_count, findings_in, pick, reported_in, script }
+import ./testing { Shell, command_count, findings_in, pick, reported_in, script }
 
 test "a resource or its container can be named by a wrapped substitution" {
   source = script("""
@@ -50,23 +50,17 @@ const posix_frames: List<Text> = [
   "cloud vm create _; trap 'cloud vm delete _' EXIT",
 ]
 
-table Setting | start: Str    | margin: Str | escape: Str {
-  script      | "sh\n"        | ""          | "\\"
-  session     | "console\n$ " | "> "        | "\\"
-  powershell  | "pwsh\n"      | ""          | "`"
-}
-
 // Returns the findings without their places, or the lines that they name.
-fn Setting.messages(self, commands: Str) -> List<Text> {
-  output = if self is :session { "" } else { "# Output:\n" }
-  reported_in("```{@start}{commands}\n{output}cloud is ready}\n```")
+fn messages(shell: Shell, commands: Str) -> List<Text> {
+  output = if shell.is_script() { "# Output:\n" } else { "" }
+  reported_in("```{shell.info}\n{shell.typed(commands)}\n{output}cloud is ready}\n```")
     .map(finding => finding.without_lines())
 }
 
 test "wrapping a substitution changes only where findings point" (seed: u64) {
   var rng = random.new(seed)
-  setting = each(Setting.all)
-  is_posix = setting is not :powershell
+  shell = each(Shell.all)
+  is_posix = shell.is_posix()
   name = pick(edit rng, if is_posix { names + posix_names } else { copy names })
   commands =
     pick(edit rng, if is_posix { frames + posix_frames } else { copy frames }).replace("_", name)
@@ -78,14 +72,14 @@ test "wrapping a substitution changes only where findings point" (seed: u64) {
     } else if rng.chance(0.5) {
       wrapped.add(" ")
     } else {
-      ends: List<Text> = [" {setting.escape}", " \t{setting.escape}", "", " ", "\n{setting.margin}"]
+      ends: List<Text> = [" {shell.escape}", " \t{shell.escape}", "", " ", "\n"]
       end = pick(edit rng, ends[..if char == '^' { 5 } else { 2 }])
-      wrapped.add("{end}\n{setting.margin}{pick(edit rng, ["", "  ", "\t"])}")
+      wrapped.add("{end}\n{pick(edit rng, ["", "  ", "\t"])}")
     }
   }
 
   joined = commands.replace("~", " ").replace("^", " ")
-  expect [wrapped] + setting.messages(wrapped) == [wrapped] + setting.messages(joined)
+  expect [wrapped] + messages(shell, wrapped) == [wrapped] + messages(shell, joined)
 }
 
 test "a brace that's left open isn't closed by one in the output" {
