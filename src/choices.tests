@@ -76,7 +76,7 @@ test "a branch is an alternative if it runs the tool or assigns, directly or by 
   expect outcome(frame.replace("_", busy)) == ["a never-created branches: line 4"]
 }
 
-test "any other branch is taken" {
+test "a branch is taken by everyone if no other in its statement runs the tool or assigns" {
   start = "f() \{ cloud login; }; h() \{ echo; h; }\n"
   idle = each(
     "echo",

@@ -80,7 +80,7 @@ test "PowerShell neither captures nor follows an id" {
     == [`2:22: vm "web" is billable, and is never deleted [left-behind]`]
 }
 
-test "these capture an id" {
+test "a variable captures an id if its whole value is one step's output" {
   capture = each(
     "ID=$(cloud vm create web)",
     "ID=\"`cloud vm create web`\"",
@@ -101,7 +101,7 @@ test "these capture an id" {
   expect left_by("{capture}\ncloud vm delete $ID") == []
 }
 
-test "these don't" {
+test "a variable holds no id unless its value is just the output of one step that creates" {
   capture = each(
     "ID=x$(cloud vm create web)",
     "ID=$(cloud vm create web)$(date)",
@@ -128,7 +128,7 @@ test "these don't" {
   expect left_by("{capture}\ncloud vm delete $ID") == ["web"]
 }
 
-test "the step has to make exactly one resource" {
+test "a step only prints an id if it makes exactly one resource" {
   expect findings_of_actions("ID=$(t --ensures-vm a --ensures-vm a)\nt --deletes-vm $ID") == []
   expect findings_of_actions("ID=$(t --ensures-group g --creates-vm a)\nt --deletes-vm $ID")
     == [`2:39: vm "a" in group "g" is billable, and is never deleted [left-behind]`]
@@ -149,7 +149,7 @@ test "an id is passed on as any value is" {
     == []
 }
 
-test "anywhere else, an id is unknown" {
+test "an id is an unknown value unless it's the whole name of an existing resource of its kind" {
   expect left_by(
     "ID=$(cloud vm create web)\n" + each(
       "cloud vm delete $ID-old",
@@ -240,7 +240,7 @@ test "creating something in a deleted container is reported, if an id names that
   ]
 }
 
-test "that's so even if the id's resource outlives the container" {
+test "creating in a deleted container is reported, even by the id of something that outlives it" {
   expect findings_of_actions("""
     t --creates-group g
     V=$(t --uses-group g --ensures-vm default)
@@ -313,7 +313,7 @@ test "an id doesn't stand for a later resource with the same name" {
   expect findings_of("for n in 1 2; do ID=$(cloud vm create web); cloud vm delete $ID; done") == []
 }
 
-test "nor for one in a later container" {
+test "an id doesn't stand for a resource with the same name in a later container" {
   expect findings_of("""
     G=$(cloud group create g); V=$(cloud vm create web -g g)
     cloud group delete g
@@ -349,7 +349,7 @@ test "an id is one word in a loop's list" {
     == []
 }
 
-test "other output still has its loop read once" {
+test "a loop over output that isn't an id is read once" {
   capture = each("A=$(cloud vm list)", "F=--dry-run; A=$(cloud vm create a $F)")
   expect left_by("{capture}\nfor n in $A b; do cloud vm create x-$n; done") == ["x-$n"]
 }
@@ -387,7 +387,7 @@ test "an id keeps just the machine that its step made, for the readers who see t
   expect findings.map(finding => finding.named("tabs").join(", ")) == tabs
 }
 
-test "assuming still needs a name" {
+test "a comment can't assume a resource by its id" {
   source = script("ID=$(cloud vm create web); cloud vm delete web")
     + "<!-- doccheck: assumes vm $ID -->\n"
     + script("cloud vm start web")

@@ -34,7 +34,7 @@ test "the body of a loop in a session is commands" {
   expect commands("console", "$ t a\n> t b") == ["t a"]
 }
 
-test "other blocks are never commands" {
+test "a block that's neither a script nor a session has no commands" {
   expect commands(
     each("text", "output", "json", "python", `bash title="Output"`, "bash output"),
     each("t a", "$ t a"),

@@ -50,7 +50,7 @@ test "a list has words, placeholders, ranges and assigned variables" {
   expect created_for(list) == names
 }
 
-test "any other list's body is read once" {
+test "a loop's body is read once if its list can't be worked out" {
   other = each(
     "$(ls)",
     "*.txt",

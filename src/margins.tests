@@ -112,7 +112,7 @@ test "a fence that's closed doesn't end at a line that looks like an item" {
   )
 }
 
-test "any other fence that's left open is still reported" {
+test "a fence that's left open is reported if no item of its list follows" {
   source = each(
     "```sh\na\n- b",
     "- a\n```sh\n- b",

@@ -470,7 +470,7 @@ test "the findings are exactly what goes wrong for some reader" (seed: u64) {
   }
 }
 
-test "that's so with captured ids too" (seed: u64) {
+test "with captured ids, the findings are exactly what goes wrong for some reader" (seed: u64) {
   var rng = random.new(seed)
   for _ in 0..20 {
     tutorial = draw_tutorial(edit rng, has_ids: true)

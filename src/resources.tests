@@ -11,7 +11,7 @@ test "a tutorial that cleans up has no findings" {
   ]) == []
 }
 
-test "steps out of order" {
+test "a step is reported if its resource is missing, deleted or already created" {
   expect after(["vm start a"]) == [`2:16: vm "a" was never created [never-created]`]
   expect after(["vm start a", "vm create a", "vm delete a"])
     == [`2:16: vm "a" isn't created until line 3 [out-of-order]`]

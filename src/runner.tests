@@ -485,7 +485,7 @@ test "a script has the findings of each reader's steps written out" (seed: u64) 
   }
 }
 
-test "so does one that captures ids" (seed: u64) {
+test "a script that captures ids has the findings of each reader's steps written out" (seed: u64) {
   var rng = random.new(seed)
   for _ in 0..5 {
     var writer = Writer { rng: random.new(u64(rng.below(1 << 60))), has_ids: true }

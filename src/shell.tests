@@ -13,7 +13,7 @@ fn slips(source: Str) -> List<Int> {
     .flat_map(command => command.slips.map(slip => Int(slip.at)))
 }
 
-test "quotes and escapes" {
+test "quotes and escapes are taken off a word, and keep it whole" {
   expect commands(`a 'b c' "d \"e\" \n" f\ g h'i'"j" ''`) == [`a,b c,d "e" \n,f g,hij,`]
   expect commands("a 'b\nc' \"d\\\ne\"") == ["a,b\nc,de"]
   expect commands("a b#c # it's a comment\n# d") == ["a,b#c"]

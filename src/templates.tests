@@ -137,7 +137,9 @@ test "options give the same findings in a variable as written out, for each read
   }
 }
 
-test "so do arguments, and an empty variable among them is no word" (seed: u64) {
+test "arguments give the same findings in a variable as written out, and an empty one is no word" (
+  seed: u64,
+) {
   var rng = random.new(seed)
   for _ in 0..20 {
     (json, words) = draw_command(edit rng)

@@ -29,7 +29,7 @@ test "a script's trap runs at the end of its block" {
   expect command_count(source) == 6
 }
 
-test "any other runs at the tutorial's end, unless it's replaced" {
+test "a trap in a block with no #! runs at the tutorial's end, unless it's replaced" {
   source = """
     ```sh
     tidy() \{ cloud vm delete db --force; }

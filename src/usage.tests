@@ -45,7 +45,7 @@ test "values go to their options and arguments" {
   expect values("cloud vm delete a b") == "NAME=a NAME=b"
 }
 
-test "unknown commands and options" {
+test "an unknown command or option is reported, with a guess at what was meant" {
   expect problems("cloud vm craete web --x")
     == ["craete: cloud vm has no command craete; did you mean create?"]
   expect problems("cloud vm create web --szie=small")
@@ -60,7 +60,7 @@ test "one mistake makes one finding" {
   expect values(each("cloud vm create --zone a web", "cloud vm create --fast web")) == "NAME=web"
 }
 
-test "what's missing or left over" {
+test "a subcommand, an argument or a value that's missing or left over is reported" {
   expect problems("cloud vm") == ["vm: cloud vm needs a subcommand"]
   expect problems("cloud network create")
     == ["create: cloud network create needs NAME", "create: cloud network create needs --range"]
@@ -69,7 +69,7 @@ test "what's missing or left over" {
   expect problems("cloud login --quiet=1") == ["--quiet=1: --quiet takes no value"]
 }
 
-test "conflicts and deprecations" {
+test "options that conflict, and anything that's deprecated, are reported" {
   expect problems("cloud login -q --quiet") == ["--quiet: --quiet is given twice"]
   expect problems("cloud vm create a -s small --cpus 2")
     == ["--cpus: --cpus can't be used with --size"]
