@@ -1,10 +1,17 @@
 #!/bin/sh
-# Runs the built program on the example in README.md, with a full disk, and on a tutorial that tries
-# to run things.
+# Runs the built program on README.md's tutorial and the longer example, with a full disk, and on a
+# tutorial that tries to run things.
 set -eu
 
 project=$(cd "$(dirname "$0")/.." && pwd)
 cp -R "$project/examples" .
+
+sed -n '/^````markdown$/,/^````$/p' "$project/README.md" | sed '1d;$d' > tutorial.md
+echo '$ tmp/main --tool examples/cloud.json tutorial.md' > out
+code=0
+"$PROGRAM" --tool examples/cloud.json tutorial.md >> out 2>&1 || code=$?
+[ "$code" = 1 ]
+sed -n '/^```console$/,/^```$/p' "$project/README.md" | sed '1d;$d' | diff - out
 
 code=0
 "$PROGRAM" --tool examples/cloud.json examples > out 2> err || code=$?
