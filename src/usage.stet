@@ -14,8 +14,8 @@ pub fn width_at(widths: [Width], index: Size) -> Width {
   if widths.is_empty() { :unknown } else { widths[index] }
 }
 
-// A value, and the option or argument that it's for. An option's value has its word's width, so
-// readers who differ in that are followed apart, and their findings name their tabs.
+// A value, and the option or argument that it's for. Only an option's has a `width`, which is there
+// to be compared: readers who differ in it are followed apart, so their findings name their tabs.
 pub data Value { parameter: Parameter, word: Word, width: Width = :unknown }
 
 // `is_step` is false if the command would leave the reader's resources as they are.
